@@ -1,0 +1,3 @@
+// Turns opaque triangle meshes into line art for a parallel view.
+
+pub module
