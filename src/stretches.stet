@@ -20,11 +20,100 @@ pub fn place_at(fraction: F64) -> Place {
 
 pub fn fraction_at(place: Place) -> F64 { F64(place) / F64(whole) }
 
+// The stretches run from 0 to `end`, each beginning where the one before it ends.
+pub spec fn tiles(stretches: [Stretch], end: Int) -> Bool {
+  if stretches.size == 0 { return end == 0 }
+  stretches[0].from == 0
+    and stretches[stretches.size - 1].to == end
+    and (every stretch in stretches { stretch.from < stretch.to })
+    and every i in 1..stretches.size { stretches[i - 1].to == stretches[i].from }
+}
+
+spec fn alternates(stretches: [Stretch]) -> Bool {
+  every i in 1..stretches.size { stretches[i - 1].visibility != stretches[i].visibility }
+}
+
+// How many of the stretches have the step from `place` to the next one.
+pub spec fn times_covered(stretches: [Stretch], place: Int) -> Int {
+  stretches.count(stretch => stretch.from <= place < stretch.to)
+}
+
+spec fn is_near_shadow(shadows: [Shadow], place: Int, slack: Int) -> Bool {
+  any shadow in shadows { shadow.from - slack <= place < shadow.to + slack }
+}
+
+// No visible stretch overlaps the shadow.
+spec fn is_dark(stretches: [Stretch], shadow: Shadow) -> Bool {
+  every stretch in stretches {
+    stretch.visibility == :hidden or shadow.to <= stretch.from or stretch.to <= shadow.from
+  }
+}
+
+spec fn is_hidden_only_near(stretches: [Stretch], shadows: [Shadow], slack: Int) -> Bool {
+  every stretch in stretches {
+    if stretch.visibility == :hidden {
+      every place in stretch.from..stretch.to { is_near_shadow(shadows, place, slack) }
+    }
+  }
+}
+
+spec fn hides_only(stretches: [Stretch], runs: [Shadow], slack: Int) -> Bool {
+  every stretch in stretches {
+    if stretch.visibility == :hidden {
+      any run in runs {
+        run.from - slack <= stretch.from and stretch.to <= run.to + slack
+      }
+    }
+  }
+}
+
+spec fn are_apart(runs: [Shadow], slack: Int) -> Bool {
+  every i in 0..runs.size {
+    every j in 0..i { runs[j].to + slack < runs[i].from }
+  }
+}
+
 // Returns an edge's stretches in order. A gap or a shadow that's no longer than `slack` is put down
-// to rounding, and takes on the visibility of what's around it. This sorts `shadows`.
-pub fn divide(edit shadows: [Shadow], slack: Place) -> List<Stretch> {
+// to rounding, and takes on the visibility of what's around it.
+pub fn divide(take shadows: List<Shadow>, slack: Place) -> List<Stretch> {
+  claim tiles(result, whole) and alternates(result)
+  claim every place in 0..whole { times_covered(result, place) == 1 }
+
+  // Nothing shows through a shadow, and nothing is hidden without one.
+  claim every shadow in old shadows { shadow.to - shadow.from <= slack or is_dark(result, shadow) }
+  claim is_hidden_only_near(result, old shadows, slack)
+
+  shadows.sort_by_int(shadow => shadow.from)
+  runs = merge(shadows, slack)
+  prove every run in runs {
+    every place in run.from - slack..run.to + slack { is_near_shadow(old shadows, place, slack) }
+  }
+
+  fill_between(runs, slack)
+}
+
+// Makes a hidden stretch of each run of shadow that's longer than `slack`, and visible ones
+// between.
+fn fill_between(runs: [Shadow], slack: Place) -> List<Stretch> {
+  proved require are_apart(runs, slack)
+  claim tiles(result, whole) and alternates(result)
+  claim every place in 0..whole { times_covered(result, place) == 1 }
+  claim every run in runs { run.to - run.from <= slack or is_dark(result, run) }
+  claim hides_only(result, runs, slack)
+
   var stretches = List<Stretch>(), done: Place = 0
-  for run in merge(edit shadows, slack) {
+  for at, run in runs {
+    invariant tiles(stretches, done) and alternates(stretches)
+    invariant every place in 0..whole { times_covered(stretches, place) == Int(place < done) }
+    invariant done == 0 or every later in runs[at..] { done + slack < later.from }
+    invariant done == 0 or stretches[stretches.size - 1].visibility == :hidden
+    invariant every stretch in stretches { stretch.to <= done }
+    invariant every past in runs[..at] {
+      past.to - past.from <= slack or (past.to <= done and is_dark(stretches, past))
+    }
+
+    invariant hides_only(stretches, runs, slack)
+
     if run.to - run.from <= slack { continue }
     from = if run.from <= slack { 0 } else { run.from }
     if done < from {
@@ -42,9 +131,21 @@ pub fn divide(edit shadows: [Shadow], slack: Place) -> List<Stretch> {
   stretches
 }
 
-// Joins the shadows that overlap or come within `slack` of each other, and returns them in order.
-fn merge(edit shadows: [Shadow], slack: Place) -> List<Shadow> {
-  shadows.sort_by_int(shadow => shadow.from)
+// Joins the shadows that overlap or come within `slack` of each other.
+fn merge(shadows: [Shadow], slack: Place) -> List<Shadow> {
+  proved require every i in 0..shadows.size {
+    every j in 0..i { shadows[j].from <= shadows[i].from }
+  }
+
+  claim are_apart(result, slack)
+  claim every shadow in shadows {
+    any run in result { run.from <= shadow.from and shadow.to <= run.to }
+  }
+
+  claim every run in result {
+    every place in run.from - slack..run.to + slack { is_near_shadow(shadows, place, slack) }
+  }
+
   var runs = List<Shadow>()
   for shadow in shadows {
     if runs.last() is some(run) and shadow.from - run.to <= slack {

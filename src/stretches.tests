@@ -2,8 +2,8 @@ const sixteenth = whole / 16
 
 // Draws an edge in sixteenths, with a dash for each visible one and a dot for each hidden one.
 fn sketch(covered: [(Int, Int)], slack: Int = 0) -> Text {
-  var shadows = covered.map(((from, to)) => Shadow { from: from * sixteenth, to: to * sixteenth })
-  marks = divide(edit shadows, slack * sixteenth).map(stretch => {
+  shadows = covered.map(((from, to)) => Shadow { from: from * sixteenth, to: to * sixteenth })
+  marks = divide(shadows, slack * sixteenth).map(stretch => {
     mark = if stretch.visibility == :visible { "-" } else { "." }
     mark.repeat((stretch.to - stretch.from) / sixteenth)
   })
