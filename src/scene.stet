@@ -1,0 +1,94 @@
+// The meshes as the viewer sees them: joined at their vertices, scaled to a size of about 1, and
+// turned so that x and y are on the page and z grows toward the viewer.
+
+import vectors { Vec3 }
+import ./mesh { Mesh, checked_bounds }
+import ./view { View }
+import ./weld { Welder }
+
+// The least tolerance, as a share of the scene's size. That's some thousands of times what one
+// operation can lose to rounding.
+const least_tolerance = 1e-12
+
+// A model that's far from the origin arrives with coarser rounding, by this share of its distance.
+const input_rounding = 16.0 * F64.epsilon()
+
+// Any two points of the scaled scene are closer than this, so a larger tolerance means no more.
+const scene_diameter = 4.0
+
+// `mesh` and `vertex` say which of the caller's vertices this came from.
+pub data Point { position: Vec3<F64>, mesh: Int, vertex: Int }
+
+// A triangle that's wider than the tolerance. Its corners are indexes of the scene's points, in the
+// order that the caller gave them, and `triangle` is its number in its mesh. `wobble` is the angle
+// in radians that its unit normal could turn through if a corner moved by the tolerance.
+pub data Face { corners: [Int; 3], triangle: Int, normal: Vec3<F64>, wobble: F64 }
+
+pub fn Face.is_edge_on(self) -> Bool { @normal.z.abs() <= @wobble }
+
+// Things that are closer than `tolerance` count as touching.
+pub data Scene { points: List<Point> = [], faces: List<Face> = [], tolerance: F64 }
+
+// `tolerance` is in the model's units. It's raised to cover rounding if it's less than that.
+pub fn Scene.new(meshes: [Mesh], view: View, tolerance: F64) -> Scene {
+  bounds = checked_bounds(meshes)
+  center = bounds.center()
+
+  // Scaling by a power of two is exact, and keeps products from overflowing or vanishing.
+  (_, exponent) = (bounds.high - center).max_abs_component().frexp()
+  model_tolerance = max(tolerance, center.max_abs_component() * input_rounding)
+  var scene = Scene {
+    tolerance: model_tolerance.ldexp(-exponent).clamp(least_tolerance, scene_diameter),
+  }
+
+  for number, mesh in meshes {
+    scene.add_mesh(mesh, number, view, vertex => (vertex - center).map(x => x.ldexp(-exponent)))
+  }
+
+  scene
+}
+
+fn Scene.add_mesh(
+  edit self,
+  mesh: Mesh,
+  number: Int,
+  view: View,
+  scaled: fn(Vec3<F64>) -> Vec3<F64>,
+) {
+  first_point = @points.size
+  var welder = Welder(@tolerance), point_of = List<Int?>.filled(mesh.vertices.size, none)
+  for triangle, vertices in mesh.triangles {
+    var corners = [0; 3]
+    for at, vertex in vertices {
+      corners[at] = point_of[vertex] else {
+        position = scaled(mesh.vertices[vertex])
+        point = first_point + welder.number(position)
+        if point == @points.size {
+          @points.push(Point { position: view.turn(position), mesh: number, vertex })
+        }
+
+        point_of[vertex] = point
+        point
+      }
+    }
+
+    @add_triangle(corners, triangle)
+  }
+}
+
+fn Scene.add_triangle(edit self, corners: [Int; 3], triangle: Int) {
+  [a, b, c] = @positions(corners)
+  across = (b - a).cross(c - a)
+  twice_area = across.length()
+  longest = max((b - a).length(), max((c - b).length(), (a - c).length()))
+
+  // A triangle's least width is twice its area over its longest side.
+  if twice_area > @tolerance * longest {
+    wobble = @tolerance * longest / twice_area
+    @faces.push(Face { corners, triangle, normal: across / twice_area, wobble })
+  }
+}
+
+pub fn Scene.positions(self, corners: [Int; 3]) -> [Vec3<F64>; 3] {
+  [@points[corners[0]].position, @points[corners[1]].position, @points[corners[2]].position]
+}
