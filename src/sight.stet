@@ -1,0 +1,90 @@
+// Works out which part of an edge one face covers.
+//
+// The lines of sight through an edge make up a plane. That plane cuts a face in a line, and the
+// face covers the edge where its cut is nearer to the viewer. Each end of a cut is worked out from
+// one corner or one side alone, so two faces that share it get the very same number, and leave no
+// crack.
+
+import vectors { Vec2, Vec3 }
+import ./stretches { Place, Shadow, place_at }
+
+// `run` is the edge as it lies on the page, and `length` is its length there.
+pub type Sight { start: Vec3<F64>, end: Vec3<F64>, run: Vec2<F64>, length: F64, tolerance: F64 }
+
+// The edge has to be longer on the page than the tolerance.
+pub fn Sight.new(start: Vec3<F64>, end: Vec3<F64>, tolerance: F64) -> Sight {
+  run = end.xy() - start.xy()
+  Sight { start, end, run, length: run.length(), tolerance }
+}
+
+// The tolerance, as a distance along the edge.
+pub fn Sight.slack(self) -> Place { place_at(@tolerance / @length) }
+
+// A point of the plane of sight. On the page, `fraction` is 0 at the edge's start and 1 at its end.
+data Spot { fraction: F64, z: F64 }
+
+// Returns the part of the edge that a triangle covers. Its outline covers too, but a triangle that
+// only touches the edge, or has it as a side, doesn't. `normal` is the triangle's unit normal.
+pub fn Sight.shadow(self, corners: [Vec3<F64>; 3], normal: Vec3<F64>) -> Shadow? {
+  (first, last) = try @cut(corners)
+  var from = max(first.fraction, 0.0), to = min(last.fraction, 1.0)
+  if from >= to { return none }
+
+  // Depth is measured square to the triangle, or a steep one would magnify rounding. The margin is
+  // doubled because a corner may have been moved onto the plane of sight.
+  depth_at_from = @depth_behind(first, last, from) * normal.z.abs()
+  depth_at_to = @depth_behind(first, last, to) * normal.z.abs()
+  margin = 2.0 * @tolerance
+  if max(depth_at_from, depth_at_to) <= margin { return none }
+
+  // Meshes shouldn't intersect, but where they do, the edge is hidden from where it goes in.
+  if min(depth_at_from, depth_at_to) < -margin {
+    entry = min(from + (to - from) * (depth_at_from / (depth_at_from - depth_at_to)), to)
+    if depth_at_from < 0.0 { from = entry } else { to = entry }
+  }
+
+  (start, end) = (place_at(from), place_at(to))
+  if start < end { Shadow { from: start, to: end } } else { none }
+}
+
+// Returns the ends of the line in which the plane of sight cuts a triangle, in the edge's order.
+fn Sight.cut(self, corners: [Vec3<F64>; 3]) -> (Spot, Spot)? {
+  offsets = [@offset(corners[0]), @offset(corners[1]), @offset(corners[2])]
+  var ends: (Spot, Spot)? = none
+  for at in 0..3 {
+    if offsets[at] == 0.0 { ends = including(ends, @spot(corners[at])) }
+
+    // A side is always followed from right to left, so that both of its faces round alike.
+    for other in 0..3 {
+      if offsets[at] < 0.0 and offsets[other] > 0.0 {
+        share = offsets[at] / (offsets[at] - offsets[other])
+        ends = including(ends, @spot(corners[at].mix(corners[other], share)))
+      }
+    }
+  }
+
+  ends
+}
+
+fn including(ends: (Spot, Spot)?, spot: Spot) -> (Spot, Spot) {
+  (first, last) = ends else return (spot, spot)
+  if spot.fraction < first.fraction { return (spot, last) }
+  if spot.fraction > last.fraction { (first, spot) } else { (first, last) }
+}
+
+// How far a point is to the left of the edge on the page, times the edge's length. It's 0 within
+// the tolerance, so that rounding doesn't decide the fate of lines that coincide.
+fn Sight.offset(self, point: Vec3<F64>) -> F64 {
+  offset = @run.cross(point.xy() - @start.xy())
+  if offset.abs() <= @tolerance * @length { 0.0 } else { offset }
+}
+
+fn Sight.spot(self, point: Vec3<F64>) -> Spot {
+  Spot { fraction: @run.dot(point.xy() - @start.xy()) / @run.dot(@run), z: point.z }
+}
+
+// How far the edge is behind the cut from `first` to `last`, at a fraction of its length.
+fn Sight.depth_behind(self, first: Spot, last: Spot, fraction: F64) -> F64 {
+  share = (fraction - first.fraction) / (last.fraction - first.fraction)
+  (first.z + (last.z - first.z) * share) - (@start.z + (@end.z - @start.z) * fraction)
+}
