@@ -1,8 +1,57 @@
-// Turns opaque triangle meshes into line art for a parallel view.
+// Turns opaque triangle meshes into line art for a parallel view. `draw` finds the creases, open
+// borders and silhouettes, and splits each into visible and hidden stretches.
 
 pub module
 
+import ./src/edges { drawn_edges }
+import ./src/hiding { stretches_of }
+import ./src/kinds
+import ./src/mesh
+import ./src/polylines { Stroke }
+import ./src/scene { Scene }
+import ./src/stretches
 import ./src/view as views
 
+pub type Mesh = mesh.Mesh
 pub type View = views.View
+
+pub type Polyline = polylines.Polyline
+pub type Source = polylines.Source
+pub type Kind = kinds.Kind
+pub type Visibility = stretches.Visibility
+
+pub type BadIndex = mesh.BadIndex
+pub type BadVertex = mesh.BadVertex
 pub type ViewError = views.ViewError
+pub type SettingError = bad_crease_angle | bad_tolerance
+
+pub SettingError is Shown {
+  fn text(self) -> Text {
+    match self {
+      :bad_crease_angle => "the crease angle must be from 0 to 180 degrees"
+      :bad_tolerance => "the tolerance must be finite and not negative"
+    }
+  }
+}
+
+// Returns the line drawing of some meshes, which may touch but shouldn't intersect.
+//
+// An edge is a crease if the surface bends there by `crease_degrees` or more, where flat is 0.
+//
+// Things that are within `tolerance` of each other, in the model's units, count as touching, and
+// faces that are within it of one plane count as flat. The rounding of F64s is always allowed for,
+// so only give one for coarser data, such as a millionth of the largest coordinate for F32s.
+pub fn draw(meshes: [Mesh], view: View, crease_degrees: F64, tolerance: F64 = 0.0) -> List<Polyline>
+    fails BadIndex | BadVertex | SettingError {
+  if not 0.0 <= crease_degrees <= 180.0 { fail SettingError.bad_crease_angle }
+  if not tolerance.is_finite() or tolerance < 0.0 { fail SettingError.bad_tolerance }
+
+  scene = Scene(meshes, view, tolerance)
+  var lines = List<Polyline>()
+  for edge in drawn_edges(scene, crease_degrees.to_radians()) {
+    stroke = Stroke(edge, scene, meshes, view)
+    for stretch in stretches_of(scene, edge) { lines.push(stroke.polyline(stretch)) }
+  }
+
+  lines
+}

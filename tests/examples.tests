@@ -1,0 +1,85 @@
+// Small scenes whose drawings can be worked out by hand.
+
+import hiddenline { BadIndex, BadVertex, Mesh, View, draw }
+import vectors { vec3 }
+import ../demo/solids { box, moved }
+import ./checks { checked_drawing, listed }
+
+const cube = box(vec3(0.0, 0.0, 0.0), vec3(1.0, 1.0, 1.0))
+const down = vec3(0.0, 0.0, -1.0)
+const oblique = vec3(-3.0, -2.0, -1.5)
+const near_edges = "1-3 1-5 2-3 2-6 3-7 4-5 4-6 5-7 6-7"
+const far_edges = "0-1 0-2 0-4"
+
+// In the isometric view, the hidden edges are exactly behind the diagonals of the near faces.
+test "a cube shows nine edges and hides three, at any scale" {
+  scale = each(1.0, 1e-300, 1e300)
+  direction = each(oblique, vec3(-1.0, -1.0, -1.0))
+  lines = checked_drawing([moved(cube, p => p * scale)], direction, each(0.0, 30.0, 90.0))
+  expect listed(lines, 0, :visible) == near_edges
+  expect listed(lines, 0, :hidden) == far_edges
+}
+
+test "above its crease angle, a cube has only its outline" {
+  lines = checked_drawing([cube], oblique, each(90.001, 180.0))
+  expect listed(lines, 0, :visible) == "1-3 1-5 2-3 2-6 4-5 4-6"
+  expect lines.all(line => line.kind == :silhouette and line.visibility == :visible)
+}
+
+test "a cube that's seen face on hides its back square" {
+  lines = checked_drawing([cube], down)
+  expect listed(lines, 0, :visible) == "4-5 4-6 5-7 6-7"
+  expect listed(lines, 0, :hidden) == "0-1 0-2 1-3 2-3"
+}
+
+test "one solid hides part of another" {
+  bar = box(vec3(-1.0, 0.25, -2.0), vec3(3.0, 0.75, -1.0))
+  expect listed(checked_drawing([cube, bar], down), 1, :visible)
+    == "4-5:0..0.25 4-5:0.5..1 4-6 5-7 6-7:0..0.25 6-7:0.5..1"
+}
+
+test "a table doesn't hide the foot of a cube that stands on it" {
+  slab = box(vec3(-1e6, -1e6, -1.0), vec3(1e6, 1e6, 0.0))
+  expect listed(checked_drawing([cube, slab], oblique), 0, :visible) == near_edges
+}
+
+test "a sheet hides what's just under it, whichever way it faces" {
+  sheet = Mesh {
+    vertices: [
+      vec3(-9.0, -9.0, 1.0 + 1e-9),
+      vec3(9.0, -9.0, 1.0 + 1e-9),
+      vec3(0.0, 9.0, 1.0 + 1e-9),
+    ],
+    triangles: [each([0, 1, 2], [2, 1, 0])],
+  }
+
+  lines = checked_drawing([cube, sheet], oblique)
+  expect listed(lines, 0, :visible) == ""
+  expect listed(lines, 1, :visible) == "0-1 0-2 1-2"
+  expect lines.all(line => (line.kind == :border) == (line.sources[0].mesh == 1))
+}
+
+test "triangles with vertices of their own make one solid" {
+  soup = Mesh {
+    vertices: cube.triangles.flat_map(corners => corners.map(at => cube.vertices[at])),
+    triangles: List.filled_by(12, i => [3 * i, 3 * i + 1, 3 * i + 2]),
+  }
+
+  lines = checked_drawing([soup], oblique)
+  expect listed(lines, 0, :visible).words().count() == 9
+  expect listed(lines, 0, :hidden).words().count() == 3
+}
+
+test "nothing to draw makes an empty drawing" {
+  expect checked_drawing([], down).is_empty()
+  expect checked_drawing([Mesh { vertices: [down], triangles: [[0, 0, 0]] }], down).is_empty()
+  expect checked_drawing([cube], down, tolerance: F64.max_value()).is_empty()
+}
+
+test "bad input is refused" {
+  view = View(down)
+  expect draw([cube], view, each(-1.0, 180.1, F64.nan())) fails :bad_crease_angle
+  expect draw([cube], view, 30.0, each(-1.0, F64.nan(), F64.infinity())) fails :bad_tolerance
+  expect draw([Mesh { ..cube, vertices: [] }], view, 30.0) fails BadIndex { .. }
+  expect draw([cube, moved(cube, p => p / 0.0)], view, 30.0) fails BadVertex { mesh: 1, .. }
+}
