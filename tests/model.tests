@@ -1,0 +1,171 @@
+// Compares drawings with a slow model in exact integers, which shares no code with the package.
+//
+// The scenes are packed onto a tiny grid, so they're full of ties: solids that touch, faces seen
+// edge on, and edges right behind other edges. The package gets them turned and moved, so that it
+// has to see those ties through rounding.
+
+import arrays
+import hiddenline { Kind, Mesh }
+import random { Rng }
+import vectors { Vec3, vec3 }
+import extra/space { Quat }
+import ../demo/solids { box, moved }
+import ./checks { EdgeName, checked_drawing, parts_by_edge }
+
+type Exact3 = [Int; 3]
+
+fn exact(v: Vec3<F64>) -> Exact3 {
+  arrays.map([v.x, v.y, v.z], x => x.to_int() else panic("small"))
+}
+
+fn minus(a: Exact3, b: Exact3) -> Exact3 { [a[0] - b[0], a[1] - b[1], a[2] - b[2]] }
+fn scaled(a: Exact3, k: Int) -> Exact3 { [a[0] * k, a[1] * k, a[2] * k] }
+fn dot(a: Exact3, b: Exact3) -> Int { a[0] * b[0] + a[1] * b[1] + a[2] * b[2] }
+
+fn cross(a: Exact3, b: Exact3) -> Exact3 {
+  [a[1] * b[2] - a[2] * b[1], a[2] * b[0] - a[0] * b[2], a[0] * b[1] - a[1] * b[0]]
+}
+
+// The meshes here are wound consistently, and have at most two triangles at an edge.
+fn model_edges(meshes: [Mesh], direction: Exact3, crease_degrees: F64) -> Map<EdgeName, Kind> {
+  var normals = Map<EdgeName, List<Exact3>>()
+  for number, mesh in meshes {
+    for [i, j, k] in mesh.triangles {
+      [a, b, c] = arrays.map([i, j, k], at => exact(mesh.vertices[at]))
+      for (from, to) in [(i, j), (j, k), (k, i)] {
+        along = exact(mesh.vertices[to] - mesh.vertices[from])
+        if cross(along, direction) == [0, 0, 0] { continue }
+        name = (number, min(from, to), max(from, to))
+        normals.get_or_insert(name, []).push(cross(minus(b, a), minus(c, a)))
+      }
+    }
+  }
+
+  var kinds = Map<EdgeName, Kind>()
+  for name, pair in normals {
+    if model_kind(pair, direction, crease_degrees) is some(kind) { kinds[name] = kind }
+  }
+
+  kinds
+}
+
+fn model_kind(normals: [Exact3], direction: Exact3, crease_degrees: F64) -> Kind? {
+  [m, n] = normals else return :border
+  if cross(m, n) == [0, 0, 0] { return none }
+  if dot(m, direction) * dot(n, direction) <= 0 { return :silhouette }
+  cosine = F64(dot(m, n)) / F64(dot(m, m) * dot(n, n)).sqrt()
+  if cosine <= crease_degrees.to_radians().cos() + 1e-9 { :crease } else { none }
+}
+
+// Edges are sampled at multiples of 1 / steps. It's a prime, and larger than the denominator of any
+// place where visibility can change.
+const steps = 10_007
+
+// Casts a ray to the viewer from a point, which is given times `steps`.
+fn model_is_hidden(triangles: [[Exact3; 3]], direction: Exact3, point: Exact3) -> Bool {
+  triangles.any(triangle => {
+    [a, b, c] = arrays.map(triangle, corner => minus(scaled(corner, steps), point))
+    turns = arrays.map([cross(a, b), cross(b, c), cross(c, a)], n => dot(n, direction))
+    is_inside = turns.all(turn => turn >= 0) or turns.all(turn => turn <= 0)
+    is_inside and dot(a, cross(b, c)).sign() * turns.sum().sign() < 0
+  })
+}
+
+fn random_point(edit rng: Rng, low: Int, high: Int) -> Vec3<F64> {
+  [x, y, z] = arrays.map([0; 3], _ => F64(low + rng.below(high - low + 1)))
+  vec3(x, y, z)
+}
+
+// Returns a box, a tetrahedron or a crumpled sheet, within the cube from 0 to 2.
+fn random_shape(edit rng: Rng) -> Mesh {
+  match rng.below(3) {
+    0 => {
+      low = random_point(edit rng, 0, 1)
+      box(low, (low + random_point(edit rng, 1, 2)).min(vec3(2.0, 2.0, 2.0)))
+    }
+    1 => loop {
+      [a, b, c, d] = arrays.map([0; 4], _ => random_point(edit rng, 0, 2))
+      if (b - a).cross(c - a).dot(d - a) == 0.0 { continue }
+      return Mesh {
+        vertices: [a, b, c, d],
+        triangles: [[0, 2, 1], [0, 1, 3], [1, 2, 3], [2, 0, 3]],
+      }
+    }
+    else => Mesh {
+      vertices: List.filled_by(9, i => vec3(F64(i % 3), F64(i / 3), F64(rng.below(3)))),
+      triangles: [0, 1, 3, 4].flat_map(i => [[i, i + 1, i + 4], [i, i + 4, i + 3]]),
+    }
+  }
+}
+
+// Each shape has its own cell of a 3 by 2 by 2 block, so they may touch but can't intersect.
+fn random_scene(edit rng: Rng) -> List<Mesh> {
+  var meshes = List<Mesh>()
+  for cell in 0..12 {
+    corner = vec3(F64(cell % 3), F64(cell / 3 % 2), F64(cell / 6)) * 2.0
+    if rng.below(3) > 0 { meshes.push(moved(random_shape(edit rng), p => p + corner)) }
+  }
+
+  meshes
+}
+
+type Placing = as_is | turned | far_away | rounded_to_f32
+
+fn placed(point: Vec3<F64>, placing: Placing, turn: Quat<F64>) -> Vec3<F64> {
+  match placing {
+    :as_is => point
+    :turned => turn.rotate(point) * 0.37
+    :far_away => turn.rotate(point) + vec3(5e6, -3e6, 100.0)
+    :rounded_to_f32 => turn.rotate(point).to_f32().to_f64()
+  }
+}
+
+fn expect_like_model(seed: u64, placing: Placing) {
+  var rng = random.new(seed)
+  meshes = random_scene(edit rng)
+  drawn = random_point(edit rng, -2, 2)
+  direction = if drawn.length() == 0.0 { vec3(0.0, 0.0, -1.0) } else { drawn }
+  crease_degrees = [0.0, 45.0, 60.0, 90.0, 180.0][rng.below(5)]
+  turn = Quat.from_rotation_vector(vec3(rng.float(), rng.float(), rng.float()) * 3.0)
+
+  var given = meshes.map(mesh => moved(mesh, point => placed(point, placing, turn)))
+  for edit mesh in given {
+    for edit corners in mesh.triangles { rng.shuffle(edit corners) }
+  }
+
+  lines = checked_drawing(
+    given,
+    if placing == :as_is { direction } else { turn.rotate(direction) },
+    crease_degrees,
+    if placing == :rounded_to_f32 { 8e-6 } else { 0.0 },
+  )
+
+  kinds = model_edges(meshes, exact(direction), crease_degrees)
+  edges = parts_by_edge(lines)
+  expect edges.keys().sorted() == kinds.keys().sorted()
+  for line in lines {
+    expect line.sources.all(it => kinds.get((it.mesh, it.edge.0, it.edge.1)) == line.kind)
+  }
+
+  triangles = meshes.flat_map(mesh => {
+    mesh.triangles.map(corners => arrays.map(corners, at => exact(mesh.vertices[at])))
+  })
+
+  for (number, i, j), parts in edges {
+    (a, b) = (exact(meshes[number].vertices[i]), exact(meshes[number].vertices[j]))
+    for part in parts {
+      first = (part.from * F64(steps)).ceil().to_int_clamped() + 1
+      last = (part.to * F64(steps)).floor().to_int_clamped() - 1
+      expect first < last  // A shorter part could only come from rounding.
+      for step in [first, first + rng.below(last - first), last] {
+        point = minus(scaled(a, steps), scaled(minus(a, b), step))
+        expect model_is_hidden(triangles, exact(direction), point) == (part.visibility == :hidden)
+      }
+    }
+  }
+}
+
+test "a drawing agrees with the exact model" (seed: u64) {
+  set_time_limit(120s)
+  expect_like_model(seed, each(Placing.all))
+}
