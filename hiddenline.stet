@@ -7,7 +7,7 @@ import ./src/edges { drawn_edges }
 import ./src/hiding { stretches_of }
 import ./src/kinds
 import ./src/mesh
-import ./src/polylines { Stroke }
+import ./src/polylines { Segment, Stroke }
 import ./src/scene { Scene }
 import ./src/stretches
 import ./src/view as views
@@ -47,11 +47,11 @@ pub fn draw(meshes: [Mesh], view: View, crease_degrees: F64, tolerance: F64 = 0.
   if not tolerance.is_finite() or tolerance < 0.0 { fail SettingError.bad_tolerance }
 
   scene = Scene(meshes, view, tolerance)
-  var lines = List<Polyline>()
+  var segments = List<Segment>()
   for edge in drawn_edges(scene, crease_degrees.to_radians()) {
     stroke = Stroke(edge, scene, meshes, view)
-    for stretch in stretches_of(scene, edge) { lines.push(stroke.polyline(stretch)) }
+    for stretch in stretches_of(scene, edge) { segments.push(Segment { stroke, stretch }) }
   }
 
-  lines
+  polylines.join(segments)
 }

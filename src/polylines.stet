@@ -1,6 +1,7 @@
 // Lays the stretches of edges on the page as polylines, in the caller's own units and numbering.
 
 import vectors { Vec2 }
+import ./chains { Piece, Step, chains }
 import ./edges { Edge }
 import ./kinds { Kind }
 import ./mesh { Mesh }
@@ -8,7 +9,8 @@ import ./scene { Scene }
 import ./stretches { Place, Stretch, Visibility, fraction_at, whole }
 import ./view { View }
 
-// `sources[i]` is where the segment from `points[i]` to `points[i + 1]` came from.
+// `sources[i]` is where the segment from `points[i]` to `points[i + 1]` came from. A closed loop
+// ends on the point that it starts on.
 pub data Polyline {
   visibility: Visibility,
   kind: Kind,
@@ -21,9 +23,18 @@ pub data Polyline {
 // `from` is the larger where a polyline runs against the edge.
 pub data Source { mesh: Int, edge: (Int, Int), from: F64, to: F64 }
 
-// An edge as the caller knows it, with its ends on the page. `vertices` and `ends` are in the order
-// that its stretches are measured in.
-pub data Stroke { kind: Kind, mesh: Int, vertices: (Int, Int), ends: (Vec2<F64>, Vec2<F64>) }
+// An edge as the caller knows it. `points` are the scene's numbers for its ends, `vertices` are the
+// caller's, and `ends` are their places on the page, all in the order of its stretches.
+pub data Stroke {
+  kind: Kind,
+  mesh: Int,
+  points: (Int, Int),
+  vertices: (Int, Int),
+  ends: (Vec2<F64>, Vec2<F64>),
+}
+
+// One stretch of a stroke.
+pub data Segment { stroke: Stroke, stretch: Stretch }
 
 pub fn Stroke.new(edge: Edge, scene: Scene, meshes: [Mesh], view: View) -> Stroke {
   (from, to) = (scene.points[edge.from], scene.points[edge.to])
@@ -35,6 +46,7 @@ pub fn Stroke.new(edge: Edge, scene: Scene, meshes: [Mesh], view: View) -> Strok
   Stroke {
     kind: edge.kind,
     mesh: from.mesh,
+    points: (edge.from, edge.to),
     vertices: (
       named[face.corners.find(edge.from) else panic("an edge is a side of its faces")],
       named[face.corners.find(edge.to) else panic("an edge is a side of its faces")],
@@ -57,11 +69,39 @@ fn Stroke.source(self, from: Place, to: Place) -> Source {
   Source { mesh: @mesh, edge: (b, a), from: fraction_at(whole - from), to: fraction_at(whole - to) }
 }
 
-pub fn Stroke.polyline(self, stretch: Stretch) -> Polyline {
-  Polyline {
-    visibility: stretch.visibility,
-    kind: @kind,
-    points: [@point_at(stretch.from), @point_at(stretch.to)],
-    sources: [@source(stretch.from, stretch.to)],
+// Joins the segments that meet at a vertex and are drawn alike.
+pub fn join(segments: [Segment]) -> List<Polyline> {
+  chains(segments.map(piece_of)).map(chain => polyline_of(chain, segments))
+}
+
+fn piece_of(segment: Segment) -> Piece {
+  (start, end) = segment.stroke.points
+  Piece {
+    start: if segment.stretch.from == 0 { segment.joint_at(start) } else { none },
+    end: if segment.stretch.to == whole { segment.joint_at(end) } else { none },
   }
+}
+
+// A point has a joint for each kind and visibility, so that a polyline has only one of each.
+fn Segment.joint_at(self, point: Int) -> Int {
+  (point * Kind.all.size + Int(@stroke.kind)) * Visibility.all.size + Int(@stretch.visibility)
+}
+
+fn polyline_of(chain: [Step], segments: [Segment]) -> Polyline {
+  var points = List<Vec2<F64>>(), sources = List<Source>()
+  for step in chain {
+    Segment { stroke, stretch } = segments[step.piece]
+    (from, to) = if step.is_reversed {
+      (stretch.to, stretch.from)
+    } else {
+      (stretch.from, stretch.to)
+    }
+
+    if points.is_empty() { points.push(stroke.point_at(from)) }
+    points.push(stroke.point_at(to))
+    sources.push(stroke.source(from, to))
+  }
+
+  first = segments[chain[0].piece]
+  Polyline { visibility: first.stretch.visibility, kind: first.stroke.kind, points, sources }
 }

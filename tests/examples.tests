@@ -83,3 +83,18 @@ test "bad input is refused" {
   expect draw([Mesh { ..cube, vertices: [] }], view, 30.0) fails BadIndex { .. }
   expect draw([cube, moved(cube, p => p / 0.0)], view, 30.0) fails BadVertex { mesh: 1, .. }
 }
+
+test "stretches that are drawn alike are joined, except at a fork" {
+  lines = checked_drawing([cube], oblique)
+  [outline] = lines.filter(line => line.kind == :silhouette) else panic("there's one outline")
+  expect outline.sources.size == 6 and outline.points[0] == outline.points[6]
+  expect lines.filter(line => line.kind == :crease).map(line => line.sources.size) == [1; 6]
+}
+
+test "a polyline ends where it goes out of sight" {
+  bar = box(vec3(-1.0, 0.25, -2.0), vec3(3.0, 0.75, -1.0))
+  lines = checked_drawing([cube, bar], down)
+  seen = lines.filter(line => line.sources[0].mesh == 1 and line.visibility == :visible)
+  expect seen.map(line => line.points.map(point => point.x)).sorted_by(xs => xs[0])
+    == [[0.0, -1.0, -1.0, 0.0], [1.0, 3.0, 3.0, 1.0]]
+}

@@ -1,0 +1,68 @@
+// Strings pieces of line together, end to end.
+
+// A piece runs from one numbered joint to another. An end without a joint joins nothing.
+pub data Piece { start: Int?, end: Int? }
+
+// A piece, and which way it's followed.
+pub data Step { piece: Int, is_reversed: Bool }
+
+fn Step.turned(self) -> Step { Step { piece: @piece, is_reversed: not @is_reversed } }
+
+// Puts each piece in one chain. A chain goes through each joint where just two pieces meet, and
+// stops at any other, since no way on from a fork is better than another.
+pub fn chains(pieces: [Piece]) -> List<List<Step>> {
+  onward = link(pieces)
+  var found = List<List<Step>>(), is_used = List.filled(pieces.size, false)
+
+  // Open chains are followed from a loose end, so what's left after them is closed loops.
+  for piece in 0..pieces.size {
+    if not is_used[piece] and onward[piece].has(none) {
+      first = Step { piece, is_reversed: onward[piece][1] is not none }
+      found.push(follow(first, onward, edit is_used))
+    }
+  }
+
+  for piece in 0..pieces.size {
+    if not is_used[piece] {
+      found.push(follow(Step { piece, is_reversed: false }, onward, edit is_used))
+    }
+  }
+
+  found
+}
+
+// For one piece, the step that comes after following it forward, and after following it reversed.
+type Onward = [Step?; 2]
+
+// A step that ends at a joint.
+data Arrival { joint: Int, step: Step }
+
+fn link(pieces: [Piece]) -> List<Onward> {
+  var arrivals = List<Arrival>()
+  for number, piece in pieces {
+    forward = Step { piece: number, is_reversed: false }
+    if piece.end is some(joint) { arrivals.push(Arrival { joint, step: forward }) }
+    if piece.start is some(joint) { arrivals.push(Arrival { joint, step: forward.turned() }) }
+  }
+
+  arrivals.sort_by_int(arrival => arrival.joint)
+  var onward = List<Onward>.filled(pieces.size, [none, none])
+  for meeting in arrivals.chunks_by(arrival => arrival.joint) {
+    [a, b] = meeting else continue
+    onward[a.step.piece][Int(a.step.is_reversed)] = b.step.turned()
+    onward[b.step.piece][Int(b.step.is_reversed)] = a.step.turned()
+  }
+
+  onward
+}
+
+fn follow(first: Step, onward: [Onward], edit is_used: [Bool]) -> List<Step> {
+  var chain = List<Step>(), next: Step? = first
+  while next is some(step) and not is_used[step.piece] {
+    is_used[step.piece] = true
+    chain.push(step)
+    next = onward[step.piece][Int(step.is_reversed)]
+  }
+
+  chain
+}
