@@ -10,6 +10,7 @@ import ./src/mesh
 import ./src/polylines { Segment, Stroke }
 import ./src/scene { Scene }
 import ./src/stretches
+import ./src/tree { Tree }
 import ./src/view as views
 
 pub type Mesh = mesh.Mesh
@@ -47,10 +48,11 @@ pub fn draw(meshes: [Mesh], view: View, crease_degrees: F64, tolerance: F64 = 0.
   if not tolerance.is_finite() or tolerance < 0.0 { fail SettingError.bad_tolerance }
 
   scene = Scene(meshes, view, tolerance)
+  faces = Tree(scene)
   var segments = List<Segment>()
   for edge in drawn_edges(scene, crease_degrees.to_radians()) {
     stroke = Stroke(edge, scene, meshes, view)
-    for stretch in stretches_of(scene, edge) { segments.push(Segment { stroke, stretch }) }
+    for stretch in stretches_of(scene, faces, edge) { segments.push(Segment { stroke, stretch }) }
   }
 
   polylines.join(segments)

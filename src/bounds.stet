@@ -16,3 +16,8 @@ pub fn Bounds.include(edit self, point: Vec3<F64>) {
 }
 
 pub fn Bounds.center(self) -> Vec3<F64> { (@low + @high) / 2.0 }
+
+pub fn Bounds.include_box(edit self, other: Bounds) {
+  @low = @low.min(other.low)
+  @high = @high.max(other.high)
+}

@@ -6,6 +6,7 @@
 // crack.
 
 import vectors { Vec2, Vec3 }
+import ./bounds { Bounds }
 import ./stretches { Place, Shadow, place_at }
 
 // `run` is the edge as it lies on the page, and `length` is its length there.
@@ -19,6 +20,20 @@ pub fn Sight.new(start: Vec3<F64>, end: Vec3<F64>, tolerance: F64) -> Sight {
 
 // The tolerance, as a distance along the edge.
 pub fn Sight.slack(self) -> Place { place_at(@tolerance / @length) }
+
+// Returns false only if nothing in the box can cover any of the edge.
+pub fn Sight.may_pass_behind(self, bounds: Bounds) -> Bool {
+  margin = 2.0 * @tolerance
+  (low, high) = (@start.min(@end), @start.max(@end))
+  if bounds.high.z <= low.z { return false }
+  if bounds.high.x < low.x - margin or bounds.low.x > high.x + margin { return false }
+  if bounds.high.y < low.y - margin or bounds.low.y > high.y + margin { return false }
+
+  // A slanting edge misses most of what's in its own box, so the line itself is tested too.
+  half = (bounds.high - bounds.low) / 2.0
+  reach = @run.x.abs() * half.y + @run.y.abs() * half.x + margin * @length
+  @run.cross(bounds.center().xy() - @start.xy()).abs() <= reach
+}
 
 // A point of the plane of sight. On the page, `fraction` is 0 at the edge's start and 1 at its end.
 data Spot { fraction: F64, z: F64 }

@@ -1,0 +1,33 @@
+import random
+import vectors { vec3 }
+import ./edges { drawn_edges }
+import ./mesh { Mesh }
+import ./view { View }
+
+// Tries every face, without the tree and without stopping early.
+fn plain_stretches(scene: Scene, edge: Edge) -> List<Stretch> {
+  sight = Sight(scene.points[edge.from].position, scene.points[edge.to].position, scene.tolerance)
+  faces = scene.faces.filter(face => not face.is_edge_on())
+  shadows = faces.filter_map(face => sight.shadow(scene.positions(face.corners), face.normal))
+  divide(shadows, sight.slack())
+}
+
+// The triangles pierce each other freely, and a coarse tolerance makes many of them nearly touch.
+test "the tree finds all that a look at every face does" (seed: u64) {
+  var rng = random.new(seed), mesh = Mesh { vertices: [], triangles: [] }
+  for triangle in 0..60 {
+    center = vec3(rng.float(), rng.float(), rng.float())
+    size = rng.float()
+    for _ in 0..3 {
+      mesh.vertices.push(center + vec3(rng.float(), rng.float(), rng.float()) * size)
+    }
+
+    mesh.triangles.push([3 * triangle, 3 * triangle + 1, 3 * triangle + 2])
+  }
+
+  scene = Scene([mesh], View(vec3(0.0, 0.0, -1.0)), each(0.0, 0.02))
+  faces = Tree(scene)
+  for edge in drawn_edges(scene, 0.5) {
+    expect stretches_of(scene, faces, edge) == plain_stretches(scene, edge)
+  }
+}
