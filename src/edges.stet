@@ -2,6 +2,7 @@
 
 import ./kinds { Kind, Wing, classify }
 import ./scene { Scene }
+import ./slivers { Splits }
 
 // `from` and `to` index the scene's points, and `faces` are the ones that meet along the edge.
 pub data Edge { from: Int, to: Int, kind: Kind, faces: List<Int> }
@@ -33,10 +34,14 @@ pub fn drawn_edges(scene: Scene, crease_angle: F64) -> List<Edge> {
 }
 
 fn all_sides(scene: Scene) -> List<Side> {
+  splits = Splits(scene)
   var sides = List<Side>()
   for number, face in scene.faces {
+    if face.is_sliver() { continue }
     [a, b, c] = face.corners
-    sides.extend([Side(a, b, number), Side(b, c, number), Side(c, a, number)])
+    for (from, to) in [(a, b), (b, c), (c, a)] {
+      splits.each_part(from, to, (start, end) => sides.push(Side(start, end, number)))
+    }
   }
 
   sides

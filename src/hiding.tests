@@ -7,8 +7,7 @@ import ./view { View }
 // Tries every face, without the tree and without stopping early.
 fn plain_stretches(scene: Scene, edge: Edge) -> List<Stretch> {
   sight = Sight(scene.points[edge.from].position, scene.points[edge.to].position, scene.tolerance)
-  faces = scene.faces.filter(face => not face.is_edge_on())
-  shadows = faces.filter_map(face => sight.shadow(scene.positions(face.corners), face.normal))
+  shadows = scene.faces.filter_map(face => sight.shadow(scene.positions(face.corners), face.normal))
   divide(shadows, sight.slack())
 }
 

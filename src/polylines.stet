@@ -39,20 +39,26 @@ pub data Segment { stroke: Stroke, stretch: Stretch }
 pub fn Stroke.new(edge: Edge, scene: Scene, meshes: [Mesh], view: View) -> Stroke {
   (from, to) = (scene.points[edge.from], scene.points[edge.to])
   mesh = meshes[from.mesh]
-
-  // Where vertices were joined, the edge is named as one of its own triangles names it.
-  face = scene.faces[edge.faces[0]]
-  named = mesh.triangles[face.triangle]
   Stroke {
     kind: edge.kind,
     mesh: from.mesh,
     points: (edge.from, edge.to),
-    vertices: (
-      named[face.corners.find(edge.from) else panic("an edge is a side of its faces")],
-      named[face.corners.find(edge.to) else panic("an edge is a side of its faces")],
-    ),
+    vertices: vertices_of(edge, scene, mesh),
     ends: (view.project(mesh.vertices[from.vertex]), view.project(mesh.vertices[to.vertex])),
   }
+}
+
+// Where vertices were joined, an edge is named as one of its own triangles names it. An edge along
+// a sliver may be only part of a side of each of them.
+fn vertices_of(edge: Edge, scene: Scene, mesh: Mesh) -> (Int, Int) {
+  for number in edge.faces {
+    face = scene.faces[number]
+    if face.corners.find(edge.from) is some(from) and face.corners.find(edge.to) is some(to) {
+      return (mesh.triangles[face.triangle][from], mesh.triangles[face.triangle][to])
+    }
+  }
+
+  (scene.points[edge.from].vertex, scene.points[edge.to].vertex)
 }
 
 // This gives the ends exactly, so strokes that share a vertex meet on the page.

@@ -19,12 +19,14 @@ const scene_diameter = 4.0
 // `mesh` and `vertex` say which of the caller's vertices this came from.
 pub data Point { position: Vec3<F64>, mesh: Int, vertex: Int }
 
-// A triangle that's wider than the tolerance. Its corners are indexes of the scene's points, in the
-// order that the caller gave them, and `triangle` is its number in its mesh. `wobble` is the angle
-// in radians that its unit normal could turn through if a corner moved by the tolerance.
+// A triangle with three different corners. They're indexes of the scene's points, in the order that
+// the caller gave them, and `triangle` is its number in its mesh. `normal` has length 1, or 0 if
+// there's no area. `wobble` is about the angle in radians that it could turn through if a corner
+// moved by the tolerance.
 pub data Face { corners: [Int; 3], triangle: Int, normal: Vec3<F64>, wobble: F64 }
 
-pub fn Face.is_edge_on(self) -> Bool { @normal.z.abs() <= @wobble }
+// A sliver is no wider than the tolerance, so its normal can't be trusted.
+pub fn Face.is_sliver(self) -> Bool { @wobble >= 1.0 }
 
 // Things that are closer than `tolerance` count as touching.
 pub data Scene { points: List<Point> = [], faces: List<Face> = [], tolerance: F64 }
@@ -77,16 +79,17 @@ fn Scene.add_mesh(
 }
 
 fn Scene.add_triangle(edit self, corners: [Int; 3], triangle: Int) {
+  [i, j, k] = corners
+  if i == j or j == k or k == i { return }
+
   [a, b, c] = @positions(corners)
   across = (b - a).cross(c - a)
   twice_area = across.length()
+  normal = if twice_area > 0.0 { across / twice_area } else { Vec3<F64>.zero() }
   longest = max((b - a).length(), max((c - b).length(), (a - c).length()))
 
   // A triangle's least width is twice its area over its longest side.
-  if twice_area > @tolerance * longest {
-    wobble = @tolerance * longest / twice_area
-    @faces.push(Face { corners, triangle, normal: across / twice_area, wobble })
-  }
+  @faces.push(Face { corners, triangle, normal, wobble: @tolerance * longest / twice_area })
 }
 
 pub fn Scene.positions(self, corners: [Int; 3]) -> [Vec3<F64>; 3] {

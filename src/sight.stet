@@ -65,6 +65,10 @@ pub fn Sight.shadow(self, corners: [Vec3<F64>; 3], normal: Vec3<F64>) -> Shadow?
 // Returns the ends of the line in which the plane of sight cuts a triangle, in the edge's order.
 fn Sight.cut(self, corners: [Vec3<F64>; 3]) -> (Spot, Spot)? {
   offsets = [@offset(corners[0]), @offset(corners[1]), @offset(corners[2])]
+
+  // A triangle that's seen edge on along this very line has no area to cover it with.
+  if offsets.all(offset => offset == 0.0) { return none }
+
   var ends: (Spot, Spot)? = none
   for at in 0..3 {
     if offsets[at] == 0.0 { ends = including(ends, @spot(corners[at])) }

@@ -6,8 +6,8 @@ import ./scene { Scene }
 
 const leaf_size = 4
 
-// A face that can hide things. It has its own copy of its corners, so that a search reads memory
-// in order.
+// A face, as something that hides edges. It has its own copy of its corners, so that a search reads
+// memory in order.
 pub data Screen { face: Int, corners: [Vec3<F64>; 3], normal: Vec3<F64> }
 
 // Nodes are stored depth first, so a node's descendants are the ones after it, up to `next`. A leaf
@@ -18,11 +18,10 @@ pub type Tree { nodes: List<Node> = [], screens: List<Screen> = [] }
 
 data Item { center: Vec3<F64>, face: Int }
 
-// A face that's seen edge on covers nothing, so it's left out.
+// Even slivers go in, or an edge that crossed behind one at a slant would show through it.
 pub fn Tree.new(scene: Scene) -> Tree {
   var items = List<Item>()
   for number, face in scene.faces {
-    if face.is_edge_on() { continue }
     var bounds = Bounds.empty()
     for corner in scene.positions(face.corners) { bounds.include(corner) }
     items.push(Item { center: bounds.center(), face: number })
