@@ -1,6 +1,7 @@
 // Simple solids, for the demo and the tests.
 
 import hiddenline { Mesh }
+import math { pi, tau }
 import vectors { Vec3, vec3 }
 
 // Bits 0, 1 and 2 of a vertex's index say whether its x, y and z are the high ones.
@@ -19,4 +20,40 @@ pub fn box(low: Vec3<F64>, high: Vec3<F64>) -> Mesh {
 
 pub fn moved(mesh: Mesh, move: fn(Vec3<F64>) -> Vec3<F64>) -> Mesh {
   Mesh { vertices: mesh.vertices.map(move), triangles: mesh.triangles }
+}
+
+// Turns a profile of (radius, height) pairs around the z axis. Repeat the first pair at the end to
+// close it. The vertices that this leaves in one place, at the seam and on the axis, are joined by
+// `draw`.
+pub fn lathe(profile: [(F64, F64)], segments: Int) -> Mesh {
+  var mesh = Mesh { vertices: [], triangles: [] }
+  for row, (radius, height) in profile {
+    for column in 0..=segments {
+      angle = tau * F64(column) / F64(segments)
+      here = mesh.vertices.size
+      mesh.vertices.push(vec3(radius * angle.cos(), radius * angle.sin(), height))
+      if row > 0 and column > 0 {
+        below = here - segments - 1
+        mesh.triangles.extend([[below - 1, below, here], [below - 1, here, here - 1]])
+      }
+    }
+  }
+
+  mesh
+}
+
+pub fn cylinder(radius: F64, bottom: F64, top: F64, segments: Int) -> Mesh {
+  lathe([(0.0, bottom), (radius, bottom), (radius, top), (0.0, top)], segments)
+}
+
+pub fn sphere(radius: F64, segments: Int) -> Mesh {
+  rows = segments / 2
+  angles = List.filled_by(rows + 1, row => pi * F64(row) / F64(rows))
+  lathe(angles.map(angle => (radius * angle.sin(), -radius * angle.cos())), segments)
+}
+
+pub fn torus(radius: F64, thickness: F64, segments: Int) -> Mesh {
+  rows = segments / 2
+  angles = List.filled_by(rows + 1, row => tau * F64(row) / F64(rows))
+  lathe(angles.map(angle => (radius + thickness * angle.cos(), thickness * angle.sin())), segments)
 }

@@ -8,7 +8,7 @@ import ./tree { Tree }
 
 // Returns the edge's visible and hidden stretches, in order. `faces` is the scene's tree.
 pub fn stretches_of(scene: Scene, faces: Tree, edge: Edge) -> List<Stretch> {
-  sight = Sight(scene.points[edge.from].position, scene.points[edge.to].position, scene.tolerance)
+  sight = sight_of(scene, edge)
 
   // All of the edge before `open_from` and after `open_to` is known to be hidden. Once they meet,
   // the search stops, which saves looking through every layer in front of a deep edge.
@@ -28,4 +28,9 @@ pub fn stretches_of(scene: Scene, faces: Tree, edge: Edge) -> List<Stretch> {
   )
 
   divide(shadows, sight.slack())
+}
+
+fn sight_of(scene: Scene, edge: Edge) -> Sight {
+  (start, end) = (scene.points[edge.from].position, scene.points[edge.to].position)
+  Sight(start, end, scene.rounding, scene.tolerance)
 }

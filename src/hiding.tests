@@ -6,7 +6,7 @@ import ./view { View }
 
 // Tries every face, without the tree and without stopping early.
 fn plain_stretches(scene: Scene, edge: Edge) -> List<Stretch> {
-  sight = Sight(scene.points[edge.from].position, scene.points[edge.to].position, scene.tolerance)
+  sight = sight_of(scene, edge)
   shadows = scene.faces.filter_map(face => sight.shadow(scene.positions(face.corners), face.normal))
   divide(shadows, sight.slack())
 }

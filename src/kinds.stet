@@ -5,9 +5,19 @@ import vectors { Vec3 }
 // An edge that's both a silhouette and a crease is a silhouette.
 pub type Kind = border | silhouette | crease
 
-// A face as it leaves an edge. Its normal is the edge's direction crossed with the way that the
-// face leaves, so it doesn't depend on the winding. `wobble` is how far off it may be, in radians.
-pub data Wing { normal: Vec3<F64>, wobble: F64 }
+// A face as it leaves an edge.
+pub data Wing {
+  // The edge's direction crossed with the way that the face leaves, whatever its winding.
+  normal: Vec3<F64>,
+
+  // How far off the normal may be, in radians.
+  wobble: F64,
+
+  // 1 if the face lies to the left of the edge on the page, and -1 if to the right. A face that's
+  // seen edge on has the lean that it inherited, or else 0.
+  lean: Int,
+  is_edge_on: Bool,
+}
 
 // Returns none for an edge that isn't drawn. `crease_angle` is in radians.
 pub fn classify(wings: [Wing], crease_angle: F64) -> Kind? {
@@ -18,14 +28,18 @@ pub fn classify(wings: [Wing], crease_angle: F64) -> Kind? {
   second = wings.first_where(wing => not coincide(first, wing)) else return :border
   is_junction = wings.any(wing => not coincide(first, wing) and not coincide(second, wing))
 
-  if not is_junction and lie_flat(first, second) { return none }
+  // Faces that are truly flat never lean the same way, but those of a very gentle curve can.
+  if not is_junction and lie_flat(first, second) {
+    return if first.lean * second.lean > 0 { :silhouette } else { none }
+  }
+
   if turn_away(wings) { return :silhouette }
   if is_junction or bend_by(first, second, crease_angle) { :crease } else { none }
 }
 
 fn coincide(a: Wing, b: Wing) -> Bool { a.normal.dot(b.normal) > 0.0 and share_plane(a, b) }
 
-fn lie_flat(a: Wing, b: Wing) -> Bool { a.normal.dot(b.normal) <= 0.0 and share_plane(a, b) }
+pub fn lie_flat(a: Wing, b: Wing) -> Bool { a.normal.dot(b.normal) <= 0.0 and share_plane(a, b) }
 
 fn share_plane(a: Wing, b: Wing) -> Bool {
   a.normal.cross(b.normal).length() <= a.wobble + b.wobble
@@ -41,7 +55,7 @@ fn bend_by(a: Wing, b: Wing, angle: F64) -> Bool {
 // The surface turns away at an edge unless it carries on to both sides of it on the page. A face
 // that's seen edge on is on neither side.
 fn turn_away(wings: [Wing]) -> Bool {
-  has_left = wings.any(wing => wing.normal.z > wing.wobble)
-  has_right = wings.any(wing => wing.normal.z < -wing.wobble)
+  has_left = wings.any(wing => wing.lean > 0 and not wing.is_edge_on)
+  has_right = wings.any(wing => wing.lean < 0 and not wing.is_edge_on)
   not (has_left and has_right)
 }

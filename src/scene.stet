@@ -6,9 +6,9 @@ import ./mesh { Mesh, checked_bounds }
 import ./view { View }
 import ./weld { Welder }
 
-// The least tolerance, as a share of the scene's size. That's some thousands of times what one
-// operation can lose to rounding.
-const least_tolerance = 1e-12
+// What's allowed for rounding, as a share of the scene's size. That's some thousands of times what
+// one operation can lose.
+const least_rounding = 1e-12
 
 // A model that's far from the origin arrives with coarser rounding, by this share of its distance.
 const input_rounding = 16.0 * F64.epsilon()
@@ -19,17 +19,29 @@ const scene_diameter = 4.0
 // `mesh` and `vertex` say which of the caller's vertices this came from.
 pub data Point { position: Vec3<F64>, mesh: Int, vertex: Int }
 
+// 1 for a face that's wound counterclockwise on the page, -1 for clockwise, and 0 for one that's
+// seen edge on, which means that it's no wider there than the tolerance.
+pub type Facing = Int where -1 <= it <= 1
+
 // A triangle with three different corners. They're indexes of the scene's points, in the order that
 // the caller gave them, and `triangle` is its number in its mesh. `normal` has length 1, or 0 if
 // there's no area. `wobble` is about the angle in radians that it could turn through if a corner
 // moved by the tolerance.
-pub data Face { corners: [Int; 3], triangle: Int, normal: Vec3<F64>, wobble: F64 }
+pub data Face { corners: [Int; 3], triangle: Int, normal: Vec3<F64>, wobble: F64, facing: Facing }
 
 // A sliver is no wider than the tolerance, so its normal can't be trusted.
 pub fn Face.is_sliver(self) -> Bool { @wobble >= 1.0 }
 
-// Things that are closer than `tolerance` count as touching.
-pub data Scene { points: List<Point> = [], faces: List<Face> = [], tolerance: F64 }
+pub data Scene {
+  points: List<Point> = [],
+  faces: List<Face> = [],
+
+  // How far the rounding of F64s alone may have moved a point.
+  rounding: F64,
+
+  // Things that are closer than this count as touching. It's at least `rounding`.
+  tolerance: F64,
+}
 
 // `tolerance` is in the model's units. It's raised to cover rounding if it's less than that.
 pub fn Scene.new(meshes: [Mesh], view: View, tolerance: F64) -> Scene {
@@ -38,9 +50,11 @@ pub fn Scene.new(meshes: [Mesh], view: View, tolerance: F64) -> Scene {
 
   // Scaling by a power of two is exact, and keeps products from overflowing or vanishing.
   (_, exponent) = (bounds.high - center).max_abs_component().frexp()
-  model_tolerance = max(tolerance, center.max_abs_component() * input_rounding)
+  distance = center.max_abs_component().ldexp(-exponent)
+  rounding = (distance * input_rounding).clamp(least_rounding, scene_diameter)
   var scene = Scene {
-    tolerance: model_tolerance.ldexp(-exponent).clamp(least_tolerance, scene_diameter),
+    rounding,
+    tolerance: tolerance.ldexp(-exponent).clamp(rounding, scene_diameter),
   }
 
   for number, mesh in meshes {
@@ -86,10 +100,17 @@ fn Scene.add_triangle(edit self, corners: [Int; 3], triangle: Int) {
   across = (b - a).cross(c - a)
   twice_area = across.length()
   normal = if twice_area > 0.0 { across / twice_area } else { Vec3<F64>.zero() }
-  longest = max((b - a).length(), max((c - b).length(), (a - c).length()))
 
   // A triangle's least width is twice its area over its longest side.
-  @faces.push(Face { corners, triangle, normal, wobble: @tolerance * longest / twice_area })
+  sides = [b - a, c - b, a - c]
+  wobble = @tolerance * longest(sides, side => side.length()) / twice_area
+  is_edge_on = across.z.abs() <= @tolerance * longest(sides, side => side.xy().length())
+  facing = if is_edge_on { 0 } else if across.z > 0.0 { 1 } else { -1 }
+  @faces.push(Face { corners, triangle, normal, wobble, facing })
+}
+
+fn longest(sides: [Vec3<F64>; 3], length: fn(Vec3<F64>) -> F64) -> F64 {
+  max(length(sides[0]), max(length(sides[1]), length(sides[2])))
 }
 
 pub fn Scene.positions(self, corners: [Int; 3]) -> [Vec3<F64>; 3] {

@@ -10,12 +10,19 @@ import ./bounds { Bounds }
 import ./stretches { Place, Shadow, place_at }
 
 // `run` is the edge as it lies on the page, and `length` is its length there.
-pub type Sight { start: Vec3<F64>, end: Vec3<F64>, run: Vec2<F64>, length: F64, tolerance: F64 }
+pub type Sight {
+  start: Vec3<F64>,
+  end: Vec3<F64>,
+  run: Vec2<F64>,
+  length: F64,
+  rounding: F64,
+  tolerance: F64,
+}
 
-// The edge has to be longer on the page than the tolerance.
-pub fn Sight.new(start: Vec3<F64>, end: Vec3<F64>, tolerance: F64) -> Sight {
+// The edge has to be longer on the page than the tolerance. That and `rounding` are the scene's.
+pub fn Sight.new(start: Vec3<F64>, end: Vec3<F64>, rounding: F64, tolerance: F64) -> Sight {
   run = end.xy() - start.xy()
-  Sight { start, end, run, length: run.length(), tolerance }
+  Sight { start, end, run, length: run.length(), rounding, tolerance }
 }
 
 // The tolerance, as a distance along the edge.
@@ -23,7 +30,7 @@ pub fn Sight.slack(self) -> Place { place_at(@tolerance / @length) }
 
 // Returns false only if nothing in the box can cover any of the edge.
 pub fn Sight.may_pass_behind(self, bounds: Bounds) -> Bool {
-  margin = 2.0 * @tolerance
+  margin = 2.0 * @rounding
   (low, high) = (@start.min(@end), @start.max(@end))
   if bounds.high.z <= low.z { return false }
   if bounds.high.x < low.x - margin or bounds.low.x > high.x + margin { return false }
@@ -92,10 +99,11 @@ fn including(ends: (Spot, Spot)?, spot: Spot) -> (Spot, Spot) {
 }
 
 // How far a point is to the left of the edge on the page, times the edge's length. It's 0 within
-// the tolerance, so that rounding doesn't decide the fate of lines that coincide.
+// rounding, so that lines that coincide are treated alike in every view. The caller's tolerance is
+// too wide for this, since it would let a curved surface hide its own outline.
 fn Sight.offset(self, point: Vec3<F64>) -> F64 {
   offset = @run.cross(point.xy() - @start.xy())
-  if offset.abs() <= @tolerance * @length { 0.0 } else { offset }
+  if offset.abs() <= @rounding * @length { 0.0 } else { offset }
 }
 
 fn Sight.spot(self, point: Vec3<F64>) -> Spot {

@@ -32,8 +32,9 @@ pub fn Tree.new(scene: Scene) -> Tree {
   tree
 }
 
-// Adds a node for the items, and returns its box. Each level halves the spread of the centers on
-// one axis, until that's down to the tolerance, so the tree is never much over 120 levels deep.
+// Adds a node for the items, and returns its box.
+// allow(may-not-terminate): Each level halves the spread of the centers on one axis, until that's
+// down to the tolerance, so the tree is never much over 120 levels deep.
 fn Tree.add_node(edit self, scene: Scene, edit items: [Item]) -> Bounds {
   at = @nodes.size
   @nodes.push(Node { bounds: Bounds.empty(), next: at + 1 })

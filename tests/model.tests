@@ -71,6 +71,19 @@ fn model_is_hidden(triangles: [[Exact3; 3]], direction: Exact3, point: Exact3) -
   })
 }
 
+// Says whether a point, given times `steps`, of an edge that runs `along` is right behind one of
+// the `others` that runs the same way on the page.
+fn runs_behind(others: [[Exact3; 2]], direction: Exact3, point: Exact3, along: Exact3) -> Bool {
+  across = cross(along, direction)
+  sideways = cross(direction, across)
+  others.any(other => {
+    [c, d] = arrays.map(other, end => minus(scaled(end, steps), point))
+    (from, to) = (dot(c, sideways), dot(d, sideways))
+    is_in_line = dot(c, across) == 0 and dot(d, across) == 0 and from.sign() != to.sign()
+    is_in_line and (dot(c, direction) * to - dot(d, direction) * from).sign() == (from - to).sign()
+  })
+}
+
 fn random_point(edit rng: Rng, low: Int, high: Int) -> Vec3<F64> {
   [x, y, z] = arrays.map([0; 3], _ => F64(low + rng.below(high - low + 1)))
   vec3(x, y, z)
@@ -151,14 +164,29 @@ fn expect_like_model(seed: u64, placing: Placing) {
     mesh.triangles.map(corners => arrays.map(corners, at => exact(mesh.vertices[at])))
   })
 
-  for (number, i, j), parts in edges {
-    (a, b) = (exact(meshes[number].vertices[i]), exact(meshes[number].vertices[j]))
+  ends =
+    edges.map(((number, i, j), _) => arrays.map([i, j], at => exact(meshes[number].vertices[at])))
+  for at, parts in edges.values() {
+    [a, b] = ends[at]
     for part in parts {
       first = (part.from * F64(steps)).ceil().to_int_clamped() + 1
       last = (part.to * F64(steps)).floor().to_int_clamped() - 1
-      expect first < last  // A shorter part could only come from rounding.
-      for step in [first, first + rng.below(last - first), last] {
-        point = minus(scaled(a, steps), scaled(minus(a, b), step))
+      points = [first, first + rng.below(max(last - first, 1)), last].map(
+        step => minus(scaled(a, steps), scaled(minus(a, b), step))
+      )
+
+      // Rounding to F32 really does move a line that was right behind another to either side of it.
+      decided = points.filter(point => {
+        placing != :rounded_to_f32 or not runs_behind(ends, exact(direction), point, minus(b, a))
+      })
+
+      // Anywhere else, a part that's too short to sample could only be a fault.
+      if first >= last {
+        expect decided.size < points.size
+        continue
+      }
+
+      for point in decided {
         expect model_is_hidden(triangles, exact(direction), point) == (part.visibility == :hidden)
       }
     }

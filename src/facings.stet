@@ -1,0 +1,63 @@
+// Decides which way the faces that are seen edge on count as facing.
+//
+// On a surface that's finer than the tolerance, every edge counts as flat, and the turn from front
+// to back is spread over a band of faces that all count as edge on. So that it still has an
+// outline, each of those inherits the facing of a face that it lies flat with, and front meets back
+// inside the band. A surface that really is flat has only one facing to hand on, and so gains no
+// line.
+
+import ./kinds { lie_flat }
+import ./scene { Facing, Scene }
+import ./sides { Side }
+
+// A face that's seen edge on, and lies flat with some other.
+data Heir { face: Int, is_wound_alike: Bool }
+
+// Returns a facing for each of the scene's faces. `sides` is from `sorted_sides`.
+pub fn settle_facings(scene: Scene, sides: [Side]) -> List<Facing> {
+  var facings = scene.faces.map(face => face.facing)
+  heirs = find_heirs(scene, sides, facings)
+
+  var offers = Deque<(Int, Facing)>()
+  for face, _ in heirs {
+    if facings[face] != 0 { offers.push_back((face, facings[face])) }
+  }
+
+  var is_settled = List.filled(facings.size, false)
+  while offers.pop_front() is some((face, facing)) {
+    if is_settled[face] { continue }
+    is_settled[face] = true
+    facings[face] = facing
+
+    next = heirs.get(face) else continue
+    for heir in next {
+      inherited = if heir.is_wound_alike { facing } else { -facing }
+
+      // An offer that agrees with the heir's own slight tilt goes first. That puts the outline
+      // where the surface really turns, and not behind it, where it would be hidden.
+      if scene.faces[heir.face].normal.z * F64(inherited) > 0.0 {
+        offers.push_front((heir.face, inherited))
+      } else {
+        offers.push_back((heir.face, inherited))
+      }
+    }
+  }
+
+  facings
+}
+
+fn find_heirs(scene: Scene, sides: [Side], facings: [Facing]) -> Map<Int, List<Heir>> {
+  var heirs = Map<Int, List<Heir>>()
+  for meeting in sides.chunks_by(side => side.edge()) {
+    for side in meeting {
+      if facings[side.face] != 0 { continue }
+      for other in meeting {
+        if not lie_flat(side.wing(scene, facings), other.wing(scene, facings)) { continue }
+        heir = Heir { face: side.face, is_wound_alike: side.is_forward != other.is_forward }
+        heirs.get_or_insert(other.face, []).push(heir)
+      }
+    }
+  }
+
+  heirs
+}

@@ -1,0 +1,68 @@
+// Round solids, whose drawings are known from geometry.
+
+import hiddenline { Kind, Polyline, Visibility }
+import math { pi, tau }
+import vectors { vec3 }
+import ../demo/solids { cylinder, moved, sphere, torus }
+import ./checks { checked_drawing, parts_by_edge }
+
+fn length(lines: [Polyline], visibility: Visibility, kind: Kind? = none) -> F64 {
+  var total = 0.0
+  for line in lines {
+    if line.visibility != visibility or (kind is not none and kind != line.kind) { continue }
+    for i in 1..line.points.size { total += (line.points[i] - line.points[i - 1]).length() }
+  }
+
+  total
+}
+
+test "a sphere is one closed outline, from any side" (x: i8, y: i8, z: i8) {
+  set_time_limit(120s)
+  lines = checked_drawing([sphere(1.0, 24)], vec3(F64(x) + 0.123, F64(y) + 0.456, F64(z) + 0.789))
+  [outline] = lines else panic("there are {lines.size} lines")
+  expect outline.kind == :silhouette and outline.visibility == :visible
+  expect outline.points.first() == outline.points.last()
+  expect length(lines, :visible).is_near(tau, 0.1)
+}
+
+test "a cylinder hides half of its lower rim, and has no spokes at any crease angle" {
+  direction = vec3(3.0, 4.0, -5.0)
+  lines = checked_drawing([cylinder(1.0, 0.0, 2.0, 64)], direction)
+  half_rim = 3.8202 / 2.0 * 2.0.sqrt()  // The rim is an ellipse, with half axes of 1 and 1 / √2.
+  expect length(lines, :hidden).is_near(half_rim, 0.01)
+  expect length(lines, :visible).is_near(3.0 * half_rim + 2.0 * 2.0.sqrt(), 0.01)
+  expect parts_by_edge(checked_drawing([cylinder(1.0, 0.0, 2.0, 64)], direction, 0.0)).size
+    == 3 * 64
+}
+
+test "a torus is two circles from above, and hides some of its inner outline from the side" {
+  ring = torus(2.0, 0.5, 64)
+  above = checked_drawing([ring], vec3(0.0, 0.0, -1.0))
+  expect above.size == 2 and length(above, :visible).is_near(tau * (1.5 + 2.5), 0.02)
+  expect length(checked_drawing([ring], vec3(3.0, 1.0, -1.0)), :hidden) > 2.0
+}
+
+// Each bend here is so slight that the faces on its two sides count as flat.
+test "a surface that's finer than the tolerance keeps its outline" {
+  direction = each(vec3(3.0, 1.0, -1.0), vec3(0.0, 1.0, 0.0), vec3(0.0, 0.0, -1.0))
+  lines = checked_drawing([sphere(1.0, 96)], direction, tolerance: each(0.002, 0.004))
+  outline = lines.filter(line => line.kind == :silhouette and line.visibility == :visible)
+  bearings = outline
+    .flat_map(line => line.points.filter(point => point.length() > 0.98))
+    .map(point => point.y.atan2(point.x))
+
+  for step in 0..60 {
+    expect bearings.any(bearing => (bearing + pi - tau * F64(step) / 60.0).abs() < 0.1)
+  }
+}
+
+test "a flat diagonal isn't drawn as the view grazes its face" {
+  rod = moved(cylinder(1.0, 0.0, 2.0, 7), p => vec3(p.x * 0.01, p.y, p.z + p.y * 0.3))
+  tilt = 0.7.powi(each(0..100))
+  lines = checked_drawing([rod], vec3(0.6, 0.8, 0.24 + tilt), 0.0, each(0.0, 1e-6))
+  for (_, a, b), _ in parts_by_edge(lines) {
+    (start, end) = (rod.vertices[a], rod.vertices[b])
+    expect start.xy().length() > 0.0 and end.xy().length() > 0.0
+    expect (start.xy() - end.xy()).length() < 1e-9 or a / 8 == b / 8
+  }
+}
