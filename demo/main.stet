@@ -1,0 +1,69 @@
+// Draws a flanged bearing with a ball and a ring beside it, and prints the drawing as an SVG file.
+
+import hiddenline { Mesh, Polyline, View, draw }
+import markup
+import math { tau }
+import vectors { Vec2, vec2, vec3 }
+import ./solids { box, cylinder, lathe, moved, sphere, torus }
+
+const pixels_per_unit = 60.0
+const margin = 20.0
+
+fn parts() -> List<Mesh> {
+  flange = [
+    (1.0, 0.0),
+    (3.2, 0.0),
+    (3.2, 0.5),
+    (1.7, 0.5),
+    (1.7, 2.8),
+    (1.45, 3.05),
+    (1.0, 3.05),
+    (1.0, 0.0),
+  ]
+  var meshes: List<Mesh> = [
+    box(vec3(-4.0, -4.0, -0.6), vec3(7.5, 4.0, 0.0)),
+    lathe(flange, 96),
+    moved(sphere(1.1, 96), point => point + vec3(5.2, -2.2, 1.1)),
+    moved(torus(1.4, 0.45, 128), point => vec3(point.x + 5.0, point.z + 2.0, point.y + 1.85)),
+  ]
+
+  for bolt in 0..4 {
+    angle = tau * (F64(bolt) + 0.3) / 4.0
+    place = vec3(angle.cos(), angle.sin(), 0.0) * 2.5
+    meshes.push(moved(cylinder(0.42, 0.5, 0.9, 6), point => point + place))
+  }
+
+  meshes
+}
+
+// SVG's y runs down the page.
+fn pixel(point: Vec2<F64>) -> Vec2<F64> { vec2(point.x, -point.y) * pixels_per_unit }
+
+fn stroke(line: Polyline) -> Html {
+  points = line.points.map(pixel).map(at => "{at.x.to_fixed(2)},{at.y.to_fixed(2)}").join(" ")
+  if line.visibility == :hidden {
+    return "<polyline points='{points}' stroke='#999' stroke-width='0.7' stroke-dasharray='5 4'/>\n"
+  }
+
+  width = if line.kind == :crease { 1.1 } else { 2.0 }
+  "<polyline points='{points}' stroke='black' stroke-width='{width}'/>\n"
+}
+
+fn picture(lines: [Polyline]) -> Html {
+  pixels = lines.flat_map(line => line.points.map(pixel))
+  var low = pixels[0], high = pixels[0]
+  for at in pixels { (low, high) = (low.min(at - margin), high.max(at + margin)) }
+
+  // Hidden lines go first, so that visible ones are drawn over them.
+  strokes = lines.sorted_by(line => line.visibility == :visible).map(stroke)
+  frame = [low.x, low.y, high.x - low.x, high.y - low.y].map(n => n.to_fixed(0)).join(" ")
+  """
+    <svg xmlns="http://www.w3.org/2000/svg" viewBox="{frame}" fill="none" stroke-linecap="round" stroke-linejoin="round">
+    {strokes}</svg>
+    """
+}
+
+fn main() {
+  lines = draw(parts(), View(vec3(-2.0, 3.0, -2.1)), crease_degrees: 30.0)
+  Console.print(picture(lines).text())
+}
