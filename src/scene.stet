@@ -14,7 +14,7 @@ const least_rounding = 1e-12
 const input_rounding = 16.0 * F64.epsilon()
 
 // Any two points of the scaled scene are closer than this, so a larger tolerance means no more.
-const scene_diameter = 4.0
+pub const scene_diameter = 4.0
 
 // `mesh` and `vertex` say which of the caller's vertices this came from.
 pub data Point { position: Vec3<F64>, mesh: Int, vertex: Int }

@@ -2,7 +2,7 @@
 
 import vectors { Vec3 }
 import ./bounds { Bounds }
-import ./scene { Scene }
+import ./scene { Scene, scene_diameter }
 
 const leaf_size = 4
 
@@ -22,6 +22,9 @@ data Item { center: Vec3<F64>, face: Int }
 pub fn Tree.new(scene: Scene) -> Tree {
   var items = List<Item>()
   for number, face in scene.faces {
+    // Nothing is far enough behind a face that's this steep to be hidden by it.
+    if face.normal.z.abs() * scene_diameter <= scene.tolerance { continue }
+
     var bounds = Bounds.empty()
     for corner in scene.positions(face.corners) { bounds.include(corner) }
     items.push(Item { center: bounds.center(), face: number })
