@@ -8,14 +8,25 @@ pub data Step { piece: Int, is_reversed: Bool }
 
 fn Step.turned(self) -> Step { Step { piece: @piece, is_reversed: not @is_reversed } }
 
+spec fn times_in(chain: [Step], piece: Int) -> Int { chain.count(step => step.piece == piece) }
+
+spec fn times_used(found: [List<Step>], piece: Int) -> Int {
+  found.sum(chain => times_in(chain, piece))
+}
+
 // Puts each piece in one chain. A chain goes through each joint where just two pieces meet, and
 // stops at any other, since no way on from a fork is better than another.
 pub fn chains(pieces: [Piece]) -> List<List<Step>> {
+  claim every piece in 0..pieces.size { times_used(result, piece) == 1 }
+
   onward = link(pieces)
   var found = List<List<Step>>(), is_used = List.filled(pieces.size, false)
 
   // Open chains are followed from a loose end, so what's left after them is closed loops.
   for piece in 0..pieces.size {
+    invariant is_used.size == pieces.size
+    invariant every other in 0..pieces.size { times_used(found, other) == Int(is_used[other]) }
+
     if not is_used[piece] and onward[piece].has(none) {
       first = Step { piece, is_reversed: onward[piece][1] is not none }
       found.push(follow(first, onward, edit is_used))
@@ -23,6 +34,10 @@ pub fn chains(pieces: [Piece]) -> List<List<Step>> {
   }
 
   for piece in 0..pieces.size {
+    invariant is_used.size == pieces.size
+    invariant every other in 0..pieces.size { times_used(found, other) == Int(is_used[other]) }
+    invariant every earlier in 0..piece { is_used[earlier] }
+
     if not is_used[piece] {
       found.push(follow(Step { piece, is_reversed: false }, onward, edit is_used))
     }
@@ -57,8 +72,19 @@ fn link(pieces: [Piece]) -> List<Onward> {
 }
 
 fn follow(first: Step, onward: [Onward], edit is_used: [Bool]) -> List<Step> {
+  claim is_used[first.piece]
+  claim every piece in 0..is_used.size {
+    times_in(result, piece) == Int(is_used[piece]) - Int((old is_used)[piece])
+  }
+
   var chain = List<Step>(), next: Step? = first
   while next is some(step) and not is_used[step.piece] {
+    invariant every piece in 0..is_used.size {
+      times_in(chain, piece) == Int(is_used[piece]) - Int((old is_used)[piece])
+    }
+
+    invariant next == first or is_used[first.piece]
+
     is_used[step.piece] = true
     chain.push(step)
     next = onward[step.piece][Int(step.is_reversed)]

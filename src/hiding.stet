@@ -3,12 +3,32 @@
 import ./edges { Edge }
 import ./scene { Scene }
 import ./sight { Sight }
-import ./stretches { Place, Shadow, Stretch, divide, whole }
-import ./tree { Tree }
+import ./stretches { Place, Shadow, Stretch, divide, times_covered, whole }
+import ./tree { Screen, Tree }
+
+// Some face other than the edge's own casts this shadow.
+spec fn is_cast_by_other(shadow: Shadow, sight: Sight, screens: [Screen], edge: Edge) -> Bool {
+  any screen in screens {
+    not edge.faces.has(screen.face) and sight.shadow(screen.corners, screen.normal) == shadow
+  }
+}
 
 // Returns the edge's visible and hidden stretches, in order. `faces` is the scene's tree.
 pub fn stretches_of(scene: Scene, faces: Tree, edge: Edge) -> List<Stretch> {
+  claim every place in 0..whole { times_covered(result, place) == 1 }
+
+  // An edge with nothing around it but its own faces is visible from end to end.
+  claim if faces.screens.all(screen => edge.faces.has(screen.face)) {
+    every stretch in result { stretch.visibility == :visible }
+  }
+
   sight = sight_of(scene, edge)
+  divide(shadows_on(edge, sight, faces), sight.slack())
+}
+
+// Returns enough of the shadows on an edge to cover all that's hidden of it.
+fn shadows_on(edge: Edge, sight: Sight, faces: Tree) -> List<Shadow> {
+  claim every shadow in result { is_cast_by_other(shadow, sight, faces.screens, edge) }
 
   // All of the edge before `open_from` and after `open_to` is known to be hidden. Once they meet,
   // the search stops, which saves looking through every layer in front of a deep edge.
@@ -16,6 +36,8 @@ pub fn stretches_of(scene: Scene, faces: Tree, edge: Edge) -> List<Stretch> {
   faces.search(
     bounds => sight.may_pass_behind(bounds),
     screen => {
+      invariant every shadow in shadows { is_cast_by_other(shadow, sight, faces.screens, edge) }
+
       if not edge.faces.has(screen.face)
           and sight.shadow(screen.corners, screen.normal) is some(shadow) {
         shadows.push(shadow)
@@ -27,7 +49,7 @@ pub fn stretches_of(scene: Scene, faces: Tree, edge: Edge) -> List<Stretch> {
     },
   )
 
-  divide(shadows, sight.slack())
+  shadows
 }
 
 fn sight_of(scene: Scene, edge: Edge) -> Sight {

@@ -14,7 +14,7 @@ pub data Screen { face: Int, corners: [Vec3<F64>; 3], normal: Vec3<F64> }
 // has the screens from `first` up to `end`, and for any other node that range is empty.
 data Node { bounds: Bounds, next: Int, first: Int = 0, end: Int = 0 }
 
-pub type Tree { nodes: List<Node> = [], screens: List<Screen> = [] }
+pub type Tree { nodes: List<Node> = [], pub readonly screens: List<Screen> = [] }
 
 data Item { center: Vec3<F64>, face: Int }
 
