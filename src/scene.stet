@@ -14,7 +14,7 @@ const least_rounding = 1e-12
 const input_rounding = 16.0 * F64.epsilon()
 
 // Any two points of the scaled scene are closer than this, so a larger tolerance means no more.
-pub const scene_diameter = 4.0
+pub const scene_diameter = 2.0
 
 // `mesh` and `vertex` say which of the caller's vertices this came from.
 pub data Point { position: Vec3<F64>, mesh: Int, vertex: Int }
@@ -49,7 +49,7 @@ pub fn Scene.new(meshes: [Mesh], view: View, tolerance: F64) -> Scene {
   center = bounds.center()
 
   // Scaling by a power of two is exact, and keeps products from overflowing or vanishing.
-  (_, exponent) = (bounds.high - center).max_abs_component().frexp()
+  (_, exponent) = (bounds.high - bounds.low).max_abs_component().frexp()
   distance = center.max_abs_component().ldexp(-exponent)
   rounding = (distance * input_rounding).clamp(least_rounding, scene_diameter)
   var scene = Scene {

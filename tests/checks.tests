@@ -33,6 +33,11 @@ pub fn checked_drawing(
   view = View(direction)
   lines = draw(meshes, view, crease_degrees, tolerance)
   for line in lines { expect_on_sources(line, meshes, view, tolerance) }
+  expect_covered_once(lines)
+  lines
+}
+
+pub fn expect_covered_once(lines: [Polyline]) {
   for _, parts in parts_by_edge(lines) {
     expect parts[0].from == 0.0 and parts[parts.size - 1].to == 1.0
     expect parts.all(part => part.from < part.to)
@@ -40,8 +45,6 @@ pub fn checked_drawing(
       expect parts[i - 1].to == parts[i].from and parts[i - 1].visibility != parts[i].visibility
     }
   }
-
-  lines
 }
 
 fn expect_on_sources(line: Polyline, meshes: [Mesh], view: View, tolerance: F64) {
