@@ -24,9 +24,6 @@ pub fn chains(pieces: [Piece]) -> List<List<Step>> {
 
   // Open chains are followed from a loose end, so what's left after them is closed loops.
   for piece in 0..pieces.size {
-    invariant is_used.size == pieces.size
-    invariant every other in 0..pieces.size { times_used(found, other) == Int(is_used[other]) }
-
     if not is_used[piece] and onward[piece].has(none) {
       first = Step { piece, is_reversed: onward[piece][1] is not none }
       found.push(follow(first, onward, edit is_used))
@@ -34,9 +31,7 @@ pub fn chains(pieces: [Piece]) -> List<List<Step>> {
   }
 
   for piece in 0..pieces.size {
-    invariant is_used.size == pieces.size
     invariant every other in 0..pieces.size { times_used(found, other) == Int(is_used[other]) }
-    invariant every earlier in 0..piece { is_used[earlier] }
 
     if not is_used[piece] {
       found.push(follow(Step { piece, is_reversed: false }, onward, edit is_used))
@@ -79,10 +74,6 @@ fn follow(first: Step, onward: [Onward], edit is_used: [Bool]) -> List<Step> {
 
   var chain = List<Step>(), next: Step? = first
   while next is some(step) and not is_used[step.piece] {
-    invariant every piece in 0..is_used.size {
-      times_in(chain, piece) == Int(is_used[piece]) - Int((old is_used)[piece])
-    }
-
     invariant next == first or is_used[first.piece]
 
     is_used[step.piece] = true

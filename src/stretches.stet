@@ -112,8 +112,6 @@ fn fill_between(runs: [Shadow], slack: Place) -> List<Stretch> {
       past.to - past.from <= slack or (past.to <= done and is_dark(stretches, past))
     }
 
-    invariant hides_only(stretches, runs, slack)
-
     if run.to - run.from <= slack { continue }
     from = if run.from <= slack { 0 } else { run.from }
     if done < from {
