@@ -4,7 +4,6 @@
 // edge on, and edges right behind other edges. The package gets them turned and moved, so that it
 // has to see those ties through rounding.
 
-import arrays
 import hiddenline { Kind, Mesh }
 import random { Rng }
 import vectors { Vec3, vec3 }
@@ -14,9 +13,11 @@ import ./checks { EdgeName, checked_drawing, parts_by_edge }
 
 type Exact3 = [Int; 3]
 
-fn exact(v: Vec3<F64>) -> Exact3 {
-  arrays.map([v.x, v.y, v.z], x => x.to_int() else panic("small"))
+fn map3<T: Plain, U: Plain>(items: [T; 3], f: fn(T) -> U) -> [U; 3] {
+  [f(items[0]), f(items[1]), f(items[2])]
 }
+
+fn exact(v: Vec3<F64>) -> Exact3 { map3([v.x, v.y, v.z], x => x.to_int() else panic("small")) }
 
 fn minus(a: Exact3, b: Exact3) -> Exact3 { [a[0] - b[0], a[1] - b[1], a[2] - b[2]] }
 fn scaled(a: Exact3, k: Int) -> Exact3 { [a[0] * k, a[1] * k, a[2] * k] }
@@ -31,7 +32,7 @@ fn model_edges(meshes: [Mesh], direction: Exact3, crease_degrees: F64) -> Map<Ed
   var normals = Map<EdgeName, List<Exact3>>()
   for number, mesh in meshes {
     for [i, j, k] in mesh.triangles {
-      [a, b, c] = arrays.map([i, j, k], at => exact(mesh.vertices[at]))
+      [a, b, c] = map3([i, j, k], at => exact(mesh.vertices[at]))
       for (from, to) in [(i, j), (j, k), (k, i)] {
         along = exact(mesh.vertices[to] - mesh.vertices[from])
         if cross(along, direction) == [0, 0, 0] { continue }
@@ -64,8 +65,8 @@ const steps = 10_007
 // Casts a ray to the viewer from a point, which is given times `steps`.
 fn model_is_hidden(triangles: [[Exact3; 3]], direction: Exact3, point: Exact3) -> Bool {
   triangles.any(triangle => {
-    [a, b, c] = arrays.map(triangle, corner => minus(scaled(corner, steps), point))
-    turns = arrays.map([cross(a, b), cross(b, c), cross(c, a)], n => dot(n, direction))
+    [a, b, c] = map3(triangle, corner => minus(scaled(corner, steps), point))
+    turns = map3([cross(a, b), cross(b, c), cross(c, a)], n => dot(n, direction))
     is_inside = turns.all(turn => turn >= 0) or turns.all(turn => turn <= 0)
     is_inside and dot(a, cross(b, c)).sign() * turns.sum().sign() < 0
   })
@@ -77,7 +78,7 @@ fn runs_behind(others: [[Exact3; 2]], direction: Exact3, point: Exact3, along: E
   across = cross(along, direction)
   sideways = cross(direction, across)
   others.any(other => {
-    [c, d] = arrays.map(other, end => minus(scaled(end, steps), point))
+    (c, d) = (minus(scaled(other[0], steps), point), minus(scaled(other[1], steps), point))
     (from, to) = (dot(c, sideways), dot(d, sideways))
     is_in_line = dot(c, across) == 0 and dot(d, across) == 0 and from.sign() != to.sign()
     is_in_line and (dot(c, direction) * to - dot(d, direction) * from).sign() == (from - to).sign()
@@ -85,7 +86,7 @@ fn runs_behind(others: [[Exact3; 2]], direction: Exact3, point: Exact3, along: E
 }
 
 fn random_point(edit rng: Rng, low: Int, high: Int) -> Vec3<F64> {
-  [x, y, z] = arrays.map([0; 3], _ => F64(low + rng.below(high - low + 1)))
+  [x, y, z] = map3([0; 3], _ => F64(low + rng.below(high - low + 1)))
   vec3(x, y, z)
 }
 
@@ -97,7 +98,8 @@ fn random_shape(edit rng: Rng) -> Mesh {
       box(low, (low + random_point(edit rng, 1, 2)).min(vec3(2.0, 2.0, 2.0)))
     }
     1 => loop {
-      [a, b, c, d] = arrays.map([0; 4], _ => random_point(edit rng, 0, 2))
+      a = random_point(edit rng, 0, 2)
+      [b, c, d] = map3([0; 3], _ => random_point(edit rng, 0, 2))
       if (b - a).cross(c - a).dot(d - a) == 0.0 { continue }
       return Mesh {
         vertices: [a, b, c, d],
@@ -161,11 +163,13 @@ fn expect_like_model(seed: u64, placing: Placing) {
   }
 
   triangles = meshes.flat_map(mesh => {
-    mesh.triangles.map(corners => arrays.map(corners, at => exact(mesh.vertices[at])))
+    mesh.triangles.map(corners => map3(corners, at => exact(mesh.vertices[at])))
   })
 
-  ends =
-    edges.map(((number, i, j), _) => arrays.map([i, j], at => exact(meshes[number].vertices[at])))
+  ends = edges.map(((number, i, j), _) => [
+    exact(meshes[number].vertices[i]),
+    exact(meshes[number].vertices[j]),
+  ])
   for at, parts in edges.values() {
     [a, b] = ends[at]
     for part in parts {
