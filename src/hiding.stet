@@ -13,9 +13,27 @@ spec fn is_cast_by_other(shadow: Shadow, sight: Sight, screens: [Screen], edge: 
   }
 }
 
+// Some face other than the edge's own covers this place on it, or one that's within the slack.
+spec fn is_behind_other(place: Int, sight: Sight, screens: [Screen], edge: Edge) -> Bool {
+  any screen in screens {
+    not edge.faces.has(screen.face)
+      and sight.shadow(screen.corners, screen.normal) is some(shadow)
+      and shadow.from - sight.slack() <= place < shadow.to + sight.slack()
+  }
+}
+
 // Returns the edge's visible and hidden stretches, in order. `faces` is the scene's tree.
 pub fn stretches_of(scene: Scene, faces: Tree, edge: Edge) -> List<Stretch> {
   claim every place in 0..whole { times_covered(result, place) == 1 }
+
+  // An edge is hidden only by faces other than its own.
+  claim every stretch in result {
+    if stretch.visibility == :hidden {
+      every place in stretch.from..stretch.to {
+        is_behind_other(place, sight_of(scene, edge), faces.screens, edge)
+      }
+    }
+  }
 
   // An edge with nothing around it but its own faces is visible from end to end.
   claim if faces.screens.all(screen => edge.faces.has(screen.face)) {
