@@ -1,13 +1,25 @@
 # Notes
 
 ## Open questions
-- Is an edge that lies exactly behind the outline of a nearer triangle hidden? The spec doesn't say. It's hidden here, so a cube seen face on has a visible front square and a hidden back one.
+- Is an edge that lies exactly behind the outline of a nearer triangle hidden? The spec doesn't say. It's hidden here, so a cube seen face on has a visible front square and a hidden back one. In data that's coarser than F64s, such an edge has really moved to one side, and may be either.
 - Does a bend of exactly the crease angle count as a crease? It does here, so a cube has creases at 90 degrees.
+- Should intersecting meshes be refused? The spec rules them out, and they aren't looked for. An edge is hidden from where it enters a face, and no line is drawn where two faces cross.
 
 ## Rules that must always hold
 1. The visible and hidden stretches of each drawn edge cover it exactly once.
 2. An edge is never hidden by its own two faces.
 3. The diagonal between two triangles lying flat in one plane is never drawn.
-4. Every crease, open border and silhouette is drawn, and nothing else is.
+4. Every crease, open border and silhouette is drawn, unless it's seen end on, and nothing else is.
 5. A stretch is hidden where a nearer triangle covers it, and only there. Nothing shows through the seam between two triangles.
 6. Each segment of a polyline lies on the source edge that it names.
+
+## Other rules
+- A face doesn't hide an edge that lies on it, or is behind it by up to twice the tolerance. Both sides of a face hide things.
+- A face that's seen edge on hides nothing. Its near and far edges are both silhouettes, unless they're flat.
+- An edge where three or more faces part is always drawn. Faces that lie on top of each other count as one, so a two-sided sheet has a border.
+- Separate meshes are never joined, so each draws its own edges where they touch.
+- A triangle without area isn't drawn. If it fills the seam where a vertex lies partway along another triangle's side, the faces on its two sides count as joined. Without one, that seam is an open border.
+- A source edge is a side of one of the caller's triangles, in that triangle's numbering. The exception is along two triangles without area that share their long side, where it can run between their middle vertices.
+- A polyline has one mesh, kind and visibility. It goes on through a vertex where just two such stretches meet, and ends at a fork.
+- The tolerance is never less than 1e-12 to 2e-12 of the scene's size, or 4e-15 of its distance from the origin. Anything smaller isn't drawn.
+- A vertex is refused if it isn't finite, or has a coordinate over half of the largest F64. One that no triangle uses is ignored.
