@@ -18,6 +18,7 @@
 - A face that's seen edge on hides nothing. Its near and far edges are both silhouettes, unless they're flat.
 - An edge where three or more faces part is always drawn. Faces that lie on top of each other count as one, so a two-sided sheet has a border.
 - Separate meshes are never joined, so each draws its own edges where they touch.
+- A triangle that's under a hundred tolerances wide goes with the wider faces that it lies flattest with. So a crease beside it is still drawn, though if the triangle is tilted more like the far side, the line runs along its other edges.
 - A triangle without area isn't drawn. If it fills the seam where a vertex lies partway along another triangle's side, the faces on its two sides count as joined. Without one, that seam is an open border.
 - A source edge is a side of one of the caller's triangles, in that triangle's numbering. The exception is along two triangles without area that share their long side, where it can run between their middle vertices.
 - A polyline has one mesh, kind and visibility. It goes on through a vertex where just two such stretches meet, and ends at a fork.

@@ -1,6 +1,7 @@
 // Finds the edges of a scene that are to be drawn.
 
 import ./facings { settle_facings }
+import ./guides { find_guides }
 import ./kinds { Kind, Wing, classify }
 import ./scene { Scene }
 import ./sides { sorted_sides }
@@ -11,12 +12,13 @@ pub data Edge { from: Int, to: Int, kind: Kind, faces: List<Int> }
 // `crease_angle` is in radians.
 pub fn drawn_edges(scene: Scene, crease_angle: F64) -> List<Edge> {
   sides = sorted_sides(scene)
-  facings = settle_facings(scene, sides)
+  guides = find_guides(scene, sides)
+  facings = settle_facings(scene, sides, guides)
 
   var edges = List<Edge>(), wings = List<Wing>()
   for meeting in sides.chunks_by(side => side.edge()) {
     wings.clear()
-    for side in meeting { wings.push(side.wing(scene, facings)) }
+    for side in meeting { wings.push(side.wing(scene, guides, facings)) }
     kind = classify(wings, crease_angle) else continue
     (from, to) = meeting[0].edge()
     if is_seen_end_on(scene, from, to) { continue }

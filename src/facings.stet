@@ -14,9 +14,9 @@ import ./sides { Side }
 data Heir { face: Int, is_wound_alike: Bool }
 
 // Returns a facing for each of the scene's faces. `sides` is from `sorted_sides`.
-pub fn settle_facings(scene: Scene, sides: [Side]) -> List<Facing> {
+pub fn settle_facings(scene: Scene, sides: [Side], guides: [Int]) -> List<Facing> {
   var facings = scene.faces.map(face => face.facing)
-  heirs = find_heirs(scene, sides, facings)
+  heirs = find_heirs(scene, sides, guides, facings)
 
   var offers = Deque<(Int, Facing)>()
   for face, _ in heirs {
@@ -35,7 +35,7 @@ pub fn settle_facings(scene: Scene, sides: [Side]) -> List<Facing> {
 
       // An offer that agrees with the heir's own slight tilt goes first. That puts the outline
       // where the surface really turns, and not behind it, where it would be hidden.
-      if scene.faces[heir.face].normal.z * F64(inherited) > 0.0 {
+      if scene.faces[heir.face].plane.normal.z * F64(inherited) > 0.0 {
         offers.push_front((heir.face, inherited))
       } else {
         offers.push_back((heir.face, inherited))
@@ -46,13 +46,19 @@ pub fn settle_facings(scene: Scene, sides: [Side]) -> List<Facing> {
   facings
 }
 
-fn find_heirs(scene: Scene, sides: [Side], facings: [Facing]) -> Map<Int, List<Heir>> {
+fn find_heirs(
+  scene: Scene,
+  sides: [Side],
+  guides: [Int],
+  facings: [Facing],
+) -> Map<Int, List<Heir>> {
   var heirs = Map<Int, List<Heir>>()
   for meeting in sides.chunks_by(side => side.edge()) {
     for side in meeting {
       if facings[side.face] != 0 { continue }
+      wing = side.wing(scene, guides, facings)
       for other in meeting {
-        if not lie_flat(side.wing(scene, facings), other.wing(scene, facings)) { continue }
+        if not lie_flat(wing, other.wing(scene, guides, facings)) { continue }
         heir = Heir { face: side.face, is_wound_alike: side.is_forward != other.is_forward }
         heirs.get_or_insert(other.face, []).push(heir)
       }

@@ -7,7 +7,8 @@ import ./view { View }
 // Tries every face, without the tree and without stopping early.
 fn plain_stretches(scene: Scene, edge: Edge) -> List<Stretch> {
   sight = sight_of(scene, edge)
-  shadows = scene.faces.filter_map(face => sight.shadow(scene.positions(face.corners), face.normal))
+  shadows =
+    scene.faces.filter_map(face => sight.shadow(scene.positions(face.corners), face.plane.normal))
   divide(shadows, sight.slack())
 }
 

@@ -5,12 +5,8 @@ fn kind(angles: [F64], crease_degrees: F64 = 30.0) -> Kind? {
   wings = angles.map(degrees => {
     angle = degrees.to_radians()
     lean = if angle.cos().abs() <= 1e-12 { 0 } else if angle.cos() > 0.0 { 1 } else { -1 }
-    Wing {
-      normal: vec3(0.0, -angle.sin(), angle.cos()),
-      wobble: 1e-12,
-      lean,
-      is_edge_on: lean == 0,
-    }
+    plane = Plane { normal: vec3(0.0, -angle.sin(), angle.cos()), wobble: 1e-12 }
+    Wing { own: plane, guide: plane, lean, is_edge_on: lean == 0 }
   })
 
   classify(wings, crease_degrees.to_radians())

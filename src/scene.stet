@@ -3,6 +3,7 @@
 
 import vectors { Vec3 }
 import ./mesh { Mesh, checked_bounds }
+import ./planes { Plane }
 import ./view { View }
 import ./weld { Welder }
 
@@ -24,13 +25,16 @@ pub data Point { position: Vec3<F64>, mesh: Int, vertex: Int }
 pub type Facing = Int where -1 <= it <= 1
 
 // A triangle with three different corners. They're indexes of the scene's points, in the order that
-// the caller gave them, and `triangle` is its number in its mesh. `normal` has length 1, or 0 if
-// there's no area. `wobble` is about the angle in radians that it could turn through if a corner
-// moved by the tolerance.
-pub data Face { corners: [Int; 3], triangle: Int, normal: Vec3<F64>, wobble: F64, facing: Facing }
+// the caller gave them, and `triangle` is its number in its mesh. Its plane's normal is 0 if
+// there's no area, and its wobble is about what it could turn through if a corner moved by the
+// tolerance.
+pub data Face { corners: [Int; 3], triangle: Int, plane: Plane, facing: Facing }
 
 // A sliver is no wider than the tolerance, so its normal can't be trusted.
-pub fn Face.is_sliver(self) -> Bool { @wobble >= 1.0 }
+pub fn Face.is_sliver(self) -> Bool { @plane.wobble >= 1.0 }
+
+// A thin face is under a hundred tolerances wide, so its normal may be off by over half a degree.
+pub fn Face.is_thin(self) -> Bool { @plane.wobble > 0.01 }
 
 pub data Scene {
   points: List<Point> = [],
@@ -106,7 +110,7 @@ fn Scene.add_triangle(edit self, corners: [Int; 3], triangle: Int) {
   wobble = @tolerance * longest(sides, side => side.length()) / twice_area
   is_edge_on = across.z.abs() <= @tolerance * longest(sides, side => side.xy().length())
   facing = if is_edge_on { 0 } else if across.z > 0.0 { 1 } else { -1 }
-  @faces.push(Face { corners, triangle, normal, wobble, facing })
+  @faces.push(Face { corners, triangle, plane: Plane { normal, wobble }, facing })
 }
 
 fn longest(sides: [Vec3<F64>; 3], length: fn(Vec3<F64>) -> F64) -> F64 {

@@ -15,7 +15,7 @@ test "vertices that differ only by rounding are joined, at any scale" {
   scene = Scene([cracked_square(each(0.0, 3e-16), each(1e-300, 1.0, 1e300))], from_above, 0.0)
   expect scene.faces.map(face => face.corners) == [[0, 1, 2], [0, 2, 3]]
   expect scene.points.map(point => point.vertex) == [0, 1, 2, 5]
-  expect scene.faces.all(face => face.normal == vec3(0.0, 0.0, 1.0) and not face.is_sliver())
+  expect scene.faces.all(face => face.plane.normal == vec3(0.0, 0.0, 1.0) and not face.is_sliver())
 }
 
 test "a wider crack is closed only by a tolerance in the model's units" {

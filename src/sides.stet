@@ -1,6 +1,7 @@
 // Lists the sides of the faces, so that those along one edge can be looked at together.
 
 import ./kinds { Wing }
+import ./planes { Plane }
 import ./scene { Facing, Scene }
 import ./slivers { Splits }
 
@@ -14,15 +15,24 @@ fn Side.new(from: Int, to: Int, face: Int) -> Side {
 
 pub fn Side.edge(self) -> (Int, Int) { (@low, @high) }
 
-// `facings` has one for each of the scene's faces.
-pub fn Side.wing(self, scene: Scene, facings: [Facing]) -> Wing {
-  face = scene.faces[@face]
-  sign = if @is_forward { 1 } else { -1 }
+// The face's plane, with the normal that it would have if this side were forward.
+pub fn Side.plane(self, scene: Scene) -> Plane {
+  plane = scene.faces[@face].plane
+  if @is_forward { plane } else { plane.flipped() }
+}
+
+// `guides` and `facings` have one for each of the scene's faces.
+pub fn Side.wing(self, scene: Scene, guides: [Int], facings: [Facing]) -> Wing {
+  (own, guide) = (@plane(scene), scene.faces[guides[@face]])
   Wing {
-    normal: face.normal * F64(sign),
-    wobble: face.wobble,
-    lean: facings[@face] * sign,
-    is_edge_on: face.facing == 0,
+    own,
+    guide: if guide.plane.normal.dot(own.normal) < 0.0 {
+      guide.plane.flipped()
+    } else {
+      guide.plane
+    },
+    lean: if @is_forward { facings[@face] } else { -facings[@face] },
+    is_edge_on: scene.faces[@face].facing == 0 and guide.facing == 0,
   }
 }
 

@@ -23,7 +23,7 @@ pub fn Tree.new(scene: Scene) -> Tree {
   var items = List<Item>()
   for number, face in scene.faces {
     // Nothing is far enough behind a face that's this steep to be hidden by it.
-    if face.normal.z.abs() * scene_diameter <= scene.tolerance { continue }
+    if face.plane.normal.z.abs() * scene_diameter <= scene.tolerance { continue }
 
     var bounds = Bounds.empty()
     for corner in scene.positions(face.corners) { bounds.include(corner) }
@@ -60,7 +60,7 @@ fn Tree.fill_leaf(edit self, at: Int, scene: Scene, items: [Item]) {
     face = scene.faces[item.face]
     corners = scene.positions(face.corners)
     for corner in corners { @nodes[at].bounds.include(corner) }
-    @screens.push(Screen { face: item.face, corners, normal: face.normal })
+    @screens.push(Screen { face: item.face, corners, normal: face.plane.normal })
   }
 
   @nodes[at].end = @screens.size

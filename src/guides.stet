@@ -1,0 +1,62 @@
+// Finds a wider face to stand for the plane of each thin one.
+//
+// A triangle that's only a few tolerances wide lies flat with almost anything. Beside a crease it
+// would lie flat with the faces on both sides, and so the crease would vanish. So thin faces are
+// gathered into flat patches with their neighbors, and each is guided by the widest in its patch.
+
+import graph { UnionFind }
+import ./scene { Scene }
+import ./sides { Side }
+
+// Two faces that share an edge and may lie flat, with the sine of the bend between them.
+data Seam { faces: (Int, Int), sine: F64 }
+
+// Returns the number of each face's guide, which for most is the face itself. `sides` is from
+// `sorted_sides`.
+pub fn find_guides(scene: Scene, sides: [Side]) -> List<Int> {
+  var guides = List.filled_by(scene.faces.size, face => face)
+  if not scene.faces.any(face => face.is_thin()) { return guides }
+
+  // The flattest seams close first, so a thin face goes with the side that it fits best.
+  var patches = UnionFind(), widest = copy guides
+  for seam in flat_seams(scene, sides).sorted_by(seam => seam.sine) {
+    (a, b) = (widest[patches.find(seam.faces.0)], widest[patches.find(seam.faces.1)])
+    (first, second) = (scene.faces[a].plane, scene.faces[b].plane)
+    if first.may_be_parallel(second) and patches.union(a, b) {
+      widest[patches.find(a)] = if first.wobble <= second.wobble { a } else { b }
+    }
+  }
+
+  // On a fine curve a patch can spread too far to be flat, and its faces are all about as wide.
+  for number, face in scene.faces {
+    guide = widest[patches.find(number)]
+    plane = scene.faces[guide].plane
+    is_much_wider = 2.0 * plane.wobble <= face.plane.wobble
+    if face.is_thin() and is_much_wider and plane.may_be_parallel(face.plane) {
+      guides[number] = guide
+    }
+  }
+
+  guides
+}
+
+// Returns the seams that a thin face is on.
+fn flat_seams(scene: Scene, sides: [Side]) -> List<Seam> {
+  var seams = List<Seam>()
+  for meeting in sides.chunks_by(side => side.edge()) {
+    for at, side in meeting {
+      for other in meeting[..at] {
+        if not scene.faces[side.face].is_thin() and not scene.faces[other.face].is_thin() {
+          continue
+        }
+
+        (a, b) = (side.plane(scene), other.plane(scene))
+        if a.normal.dot(b.normal) <= 0.0 and a.may_be_parallel(b) {
+          seams.push(Seam { faces: (side.face, other.face), sine: a.sine_to(b) })
+        }
+      }
+    }
+  }
+
+  seams
+}

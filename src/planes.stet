@@ -1,0 +1,15 @@
+// The way that something flat is tilted, as far as that's known.
+
+import vectors { Vec3 }
+
+// `normal` has length 1, and `wobble` is how far off it may be, in radians.
+pub data Plane { normal: Vec3<F64>, wobble: F64 }
+
+pub fn Plane.flipped(self) -> Plane { Plane { normal: -@normal, wobble: @wobble } }
+
+// The sine of the angle between two planes.
+pub fn Plane.sine_to(self, other: Plane) -> F64 { @normal.cross(other.normal).length() }
+
+pub fn Plane.may_be_parallel(self, other: Plane) -> Bool {
+  @sine_to(other) <= @wobble + other.wobble
+}
