@@ -16,6 +16,7 @@
 ## Other rules
 - A face doesn't hide an edge that lies on it, or is behind it by up to twice the tolerance. Both sides of a face hide things.
 - A face that's seen edge on hides nothing. Its near and far edges are both silhouettes, unless they're flat.
+- A curve whose bends are all within the tolerance still has an outline. That's the one case in which a line is drawn between faces that count as flat, and never if they're within 1e-9 radians of one plane.
 - An edge where three or more faces part is always drawn. Faces that lie on top of each other count as one, so a two-sided sheet has a border.
 - Separate meshes are never joined, so each draws its own edges where they touch.
 - A triangle that's under a hundred tolerances wide goes with the wider faces that it lies flattest with. So a crease beside it is still drawn, though if the triangle is tilted more like the far side, the line runs along its other edges.

@@ -7,24 +7,36 @@
 // line.
 
 import ./kinds { lie_flat }
-import ./scene { Facing, Scene }
+import ./planes { least_tilt }
+import ./scene { Face, Facing, Scene }
 import ./sides { Side }
 
 // A face that's seen edge on, and lies flat with some other.
 data Heir { face: Int, is_wound_alike: Bool }
+
+// Why a face might take the facing that it's offered. Earlier reasons go first.
+type Reason =
+  // The faces are in one plane, so the outline mustn't come between them.
+  | same_plane
+  // It agrees with the heir's own slight tilt. That puts the outline where the surface really
+  // turns, and not behind it, where it would be hidden.
+  | same_tilt
+  // It comes from farther away, which puts the outline along the heir's near side.
+  | from_behind
+  | any_other
 
 // Returns a facing for each of the scene's faces. `sides` is from `sorted_sides`.
 pub fn settle_facings(scene: Scene, sides: [Side], guides: [Int]) -> List<Facing> {
   var facings = scene.faces.map(face => face.facing)
   heirs = find_heirs(scene, sides, guides, facings)
 
-  var offers = Deque<(Int, Facing)>()
+  var offers = Reason.all.map(_ => Deque<(Int, Facing)>())
   for face, _ in heirs {
-    if facings[face] != 0 { offers.push_back((face, facings[face])) }
+    if facings[face] != 0 { offers[0].push_back((face, facings[face])) }
   }
 
   var is_settled = List.filled(facings.size, false)
-  while offers.pop_front() is some((face, facing)) {
+  while offers.first_where(queue => not queue.is_empty())?.pop_front() is some((face, facing)) {
     if is_settled[face] { continue }
     is_settled[face] = true
     facings[face] = facing
@@ -32,18 +44,23 @@ pub fn settle_facings(scene: Scene, sides: [Side], guides: [Int]) -> List<Facing
     next = heirs.get(face) else continue
     for heir in next {
       inherited = if heir.is_wound_alike { facing } else { -facing }
-
-      // An offer that agrees with the heir's own slight tilt goes first. That puts the outline
-      // where the surface really turns, and not behind it, where it would be hidden.
-      if scene.faces[heir.face].plane.normal.z * F64(inherited) > 0.0 {
-        offers.push_front((heir.face, inherited))
-      } else {
-        offers.push_back((heir.face, inherited))
-      }
+      reason = reason_for(scene, scene.faces[face], scene.faces[heir.face], inherited)
+      offers[Int(reason)].push_back((heir.face, inherited))
     }
   }
 
   facings
+}
+
+fn reason_for(scene: Scene, giver: Face, heir: Face, inherited: Facing) -> Reason {
+  if heir.plane.is_parallel(giver.plane) { return :same_plane }
+  if heir.plane.normal.z * F64(inherited) > least_tilt { return :same_tilt }
+  if nearness(scene, giver) < nearness(scene, heir) { :from_behind } else { :any_other }
+}
+
+fn nearness(scene: Scene, face: Face) -> F64 {
+  [a, b, c] = scene.positions(face.corners)
+  a.z + b.z + c.z
 }
 
 fn find_heirs(

@@ -29,9 +29,10 @@ pub fn classify(wings: [Wing], crease_angle: F64) -> Kind? {
   second = wings.first_where(wing => not coincide(first, wing)) else return :border
   is_junction = wings.any(wing => not coincide(first, wing) and not coincide(second, wing))
 
-  // Faces that are truly flat never lean the same way, but those of a very gentle curve can.
+  // A curve can be so gentle that its faces lie flat, and still turn away.
   if not is_junction and lie_flat(first, second) {
-    return if first.lean * second.lean > 0 { :silhouette } else { none }
+    is_curved = not first.own.is_parallel(second.own)
+    return if is_curved and first.lean * second.lean > 0 { :silhouette } else { none }
   }
 
   if turn_away(wings) { return :silhouette }

@@ -3,7 +3,7 @@
 import hiddenline { Kind, Polyline, Visibility }
 import math { pi, tau }
 import vectors { vec3 }
-import ../demo/solids { cylinder, moved, sphere, torus }
+import ../demo/solids { cylinder, lathe, moved, sphere, torus }
 import ./checks { checked_drawing, parts_by_edge }
 
 fn length(lines: [Polyline], visibility: Visibility, kind: Kind? = none) -> F64 {
@@ -65,4 +65,28 @@ test "a flat diagonal isn't drawn as the view grazes its face" {
     expect start.xy().length() > 0.0 and end.xy().length() > 0.0
     expect (start.xy() - end.xy()).length() < 1e-9 or a / 8 == b / 8
   }
+}
+
+// The sides of these prisms bend so little that they all count as flat.
+test "the outline of a fine surface doesn't run along a flat diagonal" {
+  rod = cylinder(1.0, 0.0, 2.0, 96)
+  angle = tau * (F64(each(0..12)) + each(0.0, 0.5)) / 96.0
+  lines = checked_drawing([rod], vec3(angle.cos(), angle.sin(), each(0.0, -0.4, 0.4)), 30.0, 0.004)
+  ends = parts_by_edge(lines).keys().map(((_, a, b)) => (rod.vertices[a], rod.vertices[b]))
+  upright = ends.filter(((a, b)) => a.z != b.z)
+  expect upright.size == 2 and upright.all(((a, b)) => (a.xy() - b.xy()).length() < 1e-9)
+}
+
+test "a fine capsule that's seen end on shows its near outline" {
+  dome = List.filled_by(25, row => ((pi * F64(row) / 48.0).sin(), (pi * F64(row) / 48.0).cos()))
+  profile = dome.map(((radius, z)) => (radius, z + 1.0))
+    + dome.reversed().map(((radius, z)) => (radius, -z - 1.0))
+  lines = checked_drawing([lathe(profile, 96)], vec3(0.0, 0.0, each(1.0, -1.0)), 30.0, 0.004)
+  expect length(lines, :visible).is_near(tau, 0.01)
+}
+
+test "the needles at a sphere's poles add nothing to its outline" {
+  direction = each(vec3(3.0, 1.0, -1.0), vec3(3.0, 1.0, -2.5), vec3(0.1, 0.2, -1.0))
+  lines = checked_drawing([sphere(1.0, 96)], direction, 10.0, each(0.0003, 0.001, 0.003))
+  expect lines.all(line => line.points.all(point => point.length() > 0.98))
 }
