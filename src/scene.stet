@@ -17,6 +17,9 @@ const input_rounding = 16.0 * F64.epsilon()
 // Any two points of the scaled scene are closer than this, so a larger tolerance means no more.
 pub const scene_diameter = 2.0
 
+// A thin face is under a hundred tolerances wide, so its normal may be off by over half a degree.
+const thin_wobble = 0.01
+
 // `mesh` and `vertex` say which of the caller's vertices this came from.
 pub data Point { position: Vec3<F64>, mesh: Int, vertex: Int }
 
@@ -33,8 +36,10 @@ pub data Face { corners: [Int; 3], triangle: Int, plane: Plane, facing: Facing }
 // A sliver is no wider than the tolerance, so its normal can't be trusted.
 pub fn Face.is_sliver(self) -> Bool { @plane.wobble >= 1.0 }
 
-// A thin face is under a hundred tolerances wide, so its normal may be off by over half a degree.
-pub fn Face.is_thin(self) -> Bool { @plane.wobble > 0.01 }
+pub fn Face.is_thin(self) -> Bool { @plane.wobble > thin_wobble }
+
+// A thin face can be narrower on the page than the tolerance while it's still well tilted.
+pub fn Face.is_edge_on(self) -> Bool { @facing == 0 and @plane.normal.z.abs() <= thin_wobble }
 
 pub data Scene {
   points: List<Point> = [],
@@ -108,9 +113,25 @@ fn Scene.add_triangle(edit self, corners: [Int; 3], triangle: Int) {
   // A triangle's least width is twice its area over its longest side.
   sides = [b - a, c - b, a - c]
   wobble = @tolerance * longest(sides, side => side.length()) / twice_area
-  is_edge_on = across.z.abs() <= @tolerance * longest(sides, side => side.xy().length())
-  facing = if is_edge_on { 0 } else if across.z > 0.0 { 1 } else { -1 }
+  is_narrow = across.z.abs() <= @tolerance * longest(sides, side => side.xy().length())
+  facing = if is_narrow { 0 } else if across.z > 0.0 { 1 } else { -1 }
   @faces.push(Face { corners, triangle, plane: Plane { normal, wobble }, facing })
+}
+
+// Returns a face's plane as it's seen along a line, so with only its tilt about that line. That's
+// all that a bend along the line depends on, and a needle's tilt about its short side is well
+// known.
+pub fn Scene.plane_along(self, face: Face, line: Vec3<F64>) -> Plane {
+  Plane { normal, wobble } = face.plane
+  across = normal - line * (normal.dot(line) / line.dot(line))
+  if not face.is_thin() { return Plane { normal: across, wobble } }
+
+  // The rounding in working out the normal can tilt it any way.
+  [a, b, c] = @positions(face.corners)
+  sides = [b - a, c - b, a - c]
+  extent = longest(sides, side => side.dot(line).abs()) / line.length()
+  share = max(extent / longest(sides, side => side.length()), @rounding / @tolerance)
+  Plane { normal: across, wobble: wobble * share }
 }
 
 fn longest(sides: [Vec3<F64>; 3], length: fn(Vec3<F64>) -> F64) -> F64 {

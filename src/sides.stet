@@ -1,5 +1,6 @@
 // Lists the sides of the faces, so that those along one edge can be looked at together.
 
+import vectors { Vec3 }
 import ./kinds { Wing }
 import ./planes { Plane }
 import ./scene { Facing, Scene }
@@ -15,10 +16,15 @@ fn Side.new(from: Int, to: Int, face: Int) -> Side {
 
 pub fn Side.edge(self) -> (Int, Int) { (@low, @high) }
 
-// The face's plane, with the normal that it would have if this side were forward.
+// The face's plane as it's seen along this side, with the normal that it would have if the side
+// were forward.
 pub fn Side.plane(self, scene: Scene) -> Plane {
-  plane = scene.faces[@face].plane
+  plane = scene.plane_along(scene.faces[@face], @run(scene))
   if @is_forward { plane } else { plane.flipped() }
+}
+
+fn Side.run(self, scene: Scene) -> Vec3<F64> {
+  scene.points[@high].position - scene.points[@low].position
 }
 
 // `guides` and `facings` have one for each of the scene's faces.
@@ -26,13 +32,13 @@ pub fn Side.wing(self, scene: Scene, guides: [Int], facings: [Facing]) -> Wing {
   (own, guide) = (@plane(scene), scene.faces[guides[@face]])
   Wing {
     own,
-    guide: if guide.plane.normal.dot(own.normal) < 0.0 {
-      guide.plane.flipped()
+    guide: if guides[@face] == @face {
+      own
     } else {
-      guide.plane
+      own.narrowed_by(scene.plane_along(guide, @run(scene)))
     },
     lean: if @is_forward { facings[@face] } else { -facings[@face] },
-    is_edge_on: scene.faces[@face].facing == 0 and guide.facing == 0,
+    is_edge_on: scene.faces[@face].facing == 0 and guide.is_edge_on(),
   }
 }
 

@@ -80,12 +80,13 @@ test "a frustum whose caps were cut into ears is drawn alike with or without a t
   expect listed(lines, 0, :hidden) == ""
 }
 
-// At 1,024 facets no triangle of a fan is over 25 tolerances wide, which blurs a bend by 6 degrees.
+// At 1,024 facets no triangle of a fan is over 25 tolerances wide, which blurs a bend by up
+// to 5 degrees.
 test "a rim beside thin triangles is a crease just if the surface bends enough there" {
   set_time_limit(120s)
   (facets, degrees) = (each(128, 256, 300, 1024), each(10.0, 25.0, 45.0, 60.0))
   mesh = turned([(5.0, 0.0), (2.0, 3.0 * degrees.to_radians().tan())], facets, each(Cut.all))
-  for crease_degrees in [0.0, degrees, degrees + 10.0, 180.0] {
+  for crease_degrees in [0.0, degrees, degrees + 5.0, 180.0] {
     lines = checked_drawing([mesh], from_above, crease_degrees, tolerance)
     expect drawn_on_ring(lines, 0, facets) == List.filled(facets, Kind.silhouette)
     expect drawn_on_ring(lines, 1, facets)
@@ -130,4 +131,21 @@ test "a corner with a chamfer of any width has a line along it, and no diagonal"
 test "a thin strip that's askew within the tolerance makes no crease on a gentle bend" {
   askew = folded([(1.0, 0.0), (0.0, 0.0), (-tolerance, 0.7 * tolerance), (-1.0, each(0.0, 0.05))])
   expect creases(askew, vec3(0.0, 0.0, -1.0), 10.0) == ""
+}
+
+// Each facet is a needle that's 5 tolerances wide and 6,000 long, so the bend at its end is sure.
+test "a bend where needles meet end to end is measured along their length" {
+  degrees = each(2.0, 20.0)
+  flare = degrees.to_radians().tan()
+  pin = turned([(0.1 + 3.0 * flare, 0.0), (0.1, 3.0), (0.1, 6.0)], 256, :ears)
+
+  // The outline follows the ring for a little way on each side, and may gain an edge at each end.
+  outline = drawn_on_ring(checked_drawing([pin], vec3(1.0, 2.0, 1.0), 180.0), 1, 256).size
+  for crease_degrees in [degrees, degrees + 0.2] {
+    lines = checked_drawing([pin], vec3(1.0, 2.0, 1.0), crease_degrees, tolerance)
+    kinds = drawn_on_ring(lines, 1, 256)
+    silhouettes = kinds.count(kind => kind == :silhouette)
+    expect silhouettes <= outline + 4
+    expect kinds.size == if crease_degrees == degrees { 256 } else { silhouettes }
+  }
 }
