@@ -6,6 +6,7 @@
 // inside the band. A surface that really is flat has only one facing to hand on, and so gains no
 // line.
 
+import vectors { vec3 }
 import ./kinds { lie_flat }
 import ./planes { least_tilt }
 import ./scene { Face, Facing, Scene }
@@ -13,6 +14,9 @@ import ./sides { Side }
 
 // A face that's seen edge on, and lies flat with some other.
 data Heir { face: Int, is_wound_alike: Bool }
+
+// A facing for a face. It was handed on from `origin`, which isn't seen edge on.
+data Offer { face: Int, facing: Facing, origin: Int }
 
 // Why a face might take the facing that it's offered. Earlier reasons go first.
 type Reason =
@@ -30,26 +34,40 @@ pub fn settle_facings(scene: Scene, sides: [Side], guides: [Int]) -> List<Facing
   var facings = scene.faces.map(face => face.facing)
   heirs = find_heirs(scene, sides, guides, facings)
 
-  var offers = Reason.all.map(_ => Deque<(Int, Facing)>())
+  var offers = Reason.all.map(_ => Deque<Offer>())
   for face, _ in heirs {
-    if facings[face] != 0 { offers[0].push_back((face, facings[face])) }
+    if facings[face] != 0 {
+      offers[0].push_back(Offer { face, facing: facings[face], origin: face })
+    }
   }
 
   var is_settled = List.filled(facings.size, false)
-  while offers.first_where(queue => not queue.is_empty())?.pop_front() is some((face, facing)) {
-    if is_settled[face] { continue }
-    is_settled[face] = true
-    facings[face] = facing
+  while offers.first_where(queue => not queue.is_empty())?.pop_front() is some(offer) {
+    if is_settled[offer.face] { continue }
+    is_settled[offer.face] = true
+    facings[offer.face] = offer.facing
 
-    next = heirs.get(face) else continue
+    next = heirs.get(offer.face) else continue
     for heir in next {
-      inherited = if heir.is_wound_alike { facing } else { -facing }
-      reason = reason_for(scene, scene.faces[face], scene.faces[heir.face], inherited)
-      offers[Int(reason)].push_back((heir.face, inherited))
+      (giver, taker) = (scene.faces[offer.face], scene.faces[heir.face])
+      inherited = if heir.is_wound_alike { offer.facing } else { -offer.facing }
+      reason = reason_for(scene, giver, taker, inherited)
+      turns = reason == :any_other and ends_in_wall(scene, scene.faces[offer.origin], giver, taker)
+      facing = if turns { -inherited } else { inherited }
+      offers[Int(reason)].push_back(Offer { face: heir.face, facing, origin: offer.origin })
     }
   }
 
   facings
+}
+
+// Says whether a curve that runs from `origin` ends at a face that's exactly edge on. If such a
+// wall carried the facing on, the outline would be at its far side, and hidden by the curve.
+fn ends_in_wall(scene: Scene, origin: Face, giver: Face, heir: Face) -> Bool {
+  normal = heir.plane.normal
+  if normal.z.abs() > least_tilt or giver.plane.normal.z.abs() <= least_tilt { return false }
+  level = vec3(-normal.y, normal.x, 0.0)
+  not scene.plane_along(heir, level).may_be_parallel(scene.plane_along(origin, level))
 }
 
 fn reason_for(scene: Scene, giver: Face, heir: Face, inherited: Facing) -> Reason {

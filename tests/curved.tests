@@ -90,3 +90,12 @@ test "the needles at a sphere's poles add nothing to its outline" {
   lines = checked_drawing([sphere(1.0, 96)], direction, 10.0, each(0.0003, 0.001, 0.003))
   expect lines.all(line => line.points.all(point => point.length() > 0.98))
 }
+
+test "a wall under a fine dome has its outline at the top, where it shows" {
+  dome = List.filled_by(25, row => ((pi * F64(row) / 48.0).sin(), (pi * F64(row) / 48.0).cos()))
+  wall = List.filled_by(each(1, 3), row => (1.0, -F64(row + 1)))
+  post = lathe(dome + wall + [(0.0, -F64(wall.size))], 96)
+  lines = checked_drawing([post], vec3(0.0, 0.0, -1.0), 30.0, each(0.0, 0.004))
+  expect length(lines, :visible, :silhouette).is_near(tau, 0.01)
+  expect length(lines, :hidden, :silhouette).is_near(tau, 0.01)
+}

@@ -167,3 +167,7 @@ test "far from the origin, about 4e-15 of the distance is allowed for" {
   expect pattern(checked_drawing(far, down))
     == if limit == :inside { [:visible] } else { [:hidden] }
 }
+
+test "two faces that are flat have no line between them when just one is seen edge on" {
+  expect kind(drawing([hinge((1.5 * tolerance, 1.0), (0.0, -1.0))], each(down, -down))) is none
+}
