@@ -7,7 +7,7 @@
 // line.
 
 import vectors { vec3 }
-import ./kinds { lie_flat }
+import ./kinds { Wing, lie_flat }
 import ./planes { least_tilt }
 import ./scene { Face, Facing, Scene }
 import ./sides { Side }
@@ -87,13 +87,16 @@ fn find_heirs(
   guides: [Int],
   facings: [Facing],
 ) -> Map<Int, List<Heir>> {
-  var heirs = Map<Int, List<Heir>>()
+  var heirs = Map<Int, List<Heir>>(), wings = List<Wing>()
   for meeting in sides.chunks_by(side => side.edge()) {
-    for side in meeting {
+    if meeting.all(side => facings[side.face] != 0) { continue }
+    wings.clear()
+    for side in meeting { wings.push(side.wing(scene, guides, facings)) }
+
+    for at, side in meeting {
       if facings[side.face] != 0 { continue }
-      wing = side.wing(scene, guides, facings)
-      for other in meeting {
-        if not lie_flat(wing, other.wing(scene, guides, facings)) { continue }
+      for other_at, other in meeting {
+        if not lie_flat(wings[at], wings[other_at]) { continue }
         heir = Heir { face: side.face, is_wound_alike: side.is_forward != other.is_forward }
         heirs.get_or_insert(other.face, []).push(heir)
       }

@@ -8,8 +8,8 @@ import graph { UnionFind }
 import ./scene { Scene }
 import ./sides { Side }
 
-// Two faces that share an edge and may lie flat, with the sine of the bend between them.
-data Seam { faces: (Int, Int), sine: F64 }
+// Two faces that share an edge and may lie flat, with the sine of their bend in millionths.
+data Seam { faces: (Int, Int), bend: Int }
 
 // Returns the number of each face's guide, which for most is the face itself. `sides` is from
 // `sorted_sides`.
@@ -18,8 +18,9 @@ pub fn find_guides(scene: Scene, sides: [Side]) -> List<Int> {
   if not scene.faces.any(face => face.is_thin()) { return guides }
 
   // The flattest seams close first, so a thin face goes with the side that it fits best.
-  var patches = UnionFind(), widest = copy guides
-  for seam in flat_seams(scene, sides).sorted_by(seam => seam.sine) {
+  var seams = flat_seams(scene, sides), patches = UnionFind(), widest = copy guides
+  seams.sort_by_int(seam => seam.bend)
+  for seam in seams {
     (a, b) = (widest[patches.find(seam.faces.0)], widest[patches.find(seam.faces.1)])
     (first, second) = (scene.faces[a].plane, scene.faces[b].plane)
     if first.may_be_parallel(second) and patches.union(a, b) {
@@ -52,7 +53,10 @@ fn flat_seams(scene: Scene, sides: [Side]) -> List<Seam> {
 
         (a, b) = (side.plane(scene), other.plane(scene))
         if a.normal.dot(b.normal) <= 0.0 and a.may_be_parallel(b) {
-          seams.push(Seam { faces: (side.face, other.face), sine: a.sine_to(b) })
+          seams.push(Seam {
+            faces: (side.face, other.face),
+            bend: (a.sine_to(b) * 1e6).to_int_clamped(),
+          })
         }
       }
     }

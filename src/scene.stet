@@ -129,8 +129,9 @@ pub fn Scene.plane_along(self, face: Face, line: Vec3<F64>) -> Plane {
   // The rounding in working out the normal can tilt it any way.
   [a, b, c] = @positions(face.corners)
   sides = [b - a, c - b, a - c]
-  extent = longest(sides, side => side.dot(line).abs()) / line.length()
-  share = max(extent / longest(sides, side => side.length()), @rounding / @tolerance)
+  extent = longest(sides, side => side.dot(line).abs())
+  most_extent = (longest(sides, side => side.length_squared()) * line.length_squared()).sqrt()
+  share = max(extent / most_extent, @rounding / @tolerance)
   Plane { normal: across, wobble: wobble * share }
 }
 
