@@ -1,5 +1,8 @@
 // Decides whether an edge is drawn, and as what, from the faces that meet along it.
 
+part proofs/kinds
+
+import vectors { Vec3 }
 import ./planes { Plane }
 
 // An edge that's both a silhouette and a crease is a silhouette.
@@ -20,14 +23,79 @@ pub data Wing {
   is_edge_on: Bool,
 }
 
+// The wing lies in the plane that has this normal, but for the rounding of F64s, and has no less
+// than the least wobble that a scene gives.
+spec fn lies_along(wing: Wing, normal: Vec3<F64>) -> Bool {
+  (wing.own.normal.x - normal.x).abs() <= 1e-13
+    and (wing.own.normal.y - normal.y).abs() <= 1e-13
+    and (wing.own.normal.z - normal.z).abs() <= 1e-13
+    and 5e-13 <= wing.own.wobble <= 1.0
+    and 5e-13 <= wing.guide.wobble <= 1.0
+}
+
+// Any unit vector is.
+spec fn is_about_unit(v: Vec3<F64>) -> Bool {
+  (v.x.abs() <= 1.01 and v.y.abs() <= 1.01 and v.z.abs() <= 1.01)
+    and (v.x.abs() >= 0.5 or v.y.abs() >= 0.5 or v.z.abs() >= 0.5)
+}
+
+// The faces all lie in one plane, and on both sides of the edge.
+spec fn are_flat(wings: [Wing]) -> Bool {
+  if wings.is_empty() { return false }
+  normal = wings[0].own.normal
+  is_about_unit(normal)
+    and lies_along(wings[0], normal)
+    and (any wing in wings { lies_along(wing, -normal) })
+    and every wing in wings { lies_along(wing, normal) or lies_along(wing, -normal) }
+}
+
+spec fn may_be_flat(a: Plane, b: Plane) -> Bool {
+  a.normal.dot(b.normal) <= 0.0 and a.normal.cross(b.normal).length() <= a.wobble + b.wobble
+}
+
+spec fn surely_bend(a: Plane, b: Plane) -> Bool {
+  a.normal.cross(b.normal).length() > a.wobble + b.wobble
+}
+
+spec fn may_bend_by(a: Plane, b: Plane, angle: F64) -> Bool {
+  a.normal.cross(b.normal).length().atan2(-a.normal.dot(b.normal)) + a.wobble + b.wobble >= angle
+}
+
 // Returns none for an edge that isn't drawn. `crease_angle` is in radians.
 pub fn classify(wings: [Wing], crease_angle: F64) -> Kind? {
   require not wings.is_empty()
 
+  // A flat diagonal is never drawn, whatever the view and the crease angle.
+  claim if are_flat(wings) { result is none }
+
+  // Nor is a line between faces that are only flat to within their wobble, unless they turn away.
+  claim if wings is [a, b] and may_be_flat(a.own, b.own) and may_be_flat(a.guide, b.guide) {
+    result is none or (result == :silhouette and a.lean * b.lean > 0)
+  }
+
+  // A lone face has a line, and so do two that surely bend, if they turn away or bend enough.
+  claim if wings.size == 1 { result is not none }
+  claim if wings is [a, b] and surely_bend(a.own, b.own) {
+    if a.lean * b.lean >= 0 { result is not none }
+  }
+
+  claim if wings is [a, b] and surely_bend(a.own, b.own) {
+    if may_bend_by(a.own, b.own, crease_angle) and may_bend_by(a.guide, b.guide, crease_angle) {
+      result is not none
+    }
+  }
+
+  // And two faces that can't bend that much have no crease.
+  claim if wings is [a, b] and result == :crease { may_bend_by(a.own, b.own, crease_angle) }
+
+  proof if are_flat(wings) { flat_wings_pair_off(wings) }
+
   // Faces that lie on top of each other, as in a two-sided sheet, count as one.
   first = wings[0]
-  second = wings.first_where(wing => not coincide(first, wing)) else return :border
-  is_junction = wings.any(wing => not coincide(first, wing) and not coincide(second, wing))
+  at = 1 + (wings[1..].find_where(wing => not coincide(first, wing)) else return :border)
+  second = wings[at]
+  is_junction =
+    wings[at + 1..].any(wing => not coincide(first, wing) and not coincide(second, wing))
 
   // A curve can be so gentle that its faces lie flat, and still turn away.
   if not is_junction and lie_flat(first, second) {
