@@ -1,22 +1,40 @@
 // Finds the edges of a scene that are to be drawn.
 
+part proofs/edges
+
 import ./facings { settle_facings }
 import ./guides { find_guides }
 import ./kinds { Kind, Wing, classify }
 import ./scene { Scene }
-import ./sides { sorted_sides }
+import ./sides { Side, are_sorted, sorted_sides }
 
 // `from` and `to` index the scene's points, and `faces` are the ones that meet along the edge.
 pub data Edge { from: Int, to: Int, kind: Kind, faces: List<Int> }
 
+// The edge lists every face that has it as a side, apart from slivers. It lists no others, unless a
+// sliver has split a longer side.
+pub spec fn knows_its_faces(edge: Edge, scene: Scene) -> Bool {
+  (every number, face in scene.faces {
+    if face.has_side((edge.from, edge.to)) and not face.is_sliver() { edge.faces.has(number) }
+  })
+    and (scene.has_slivers() or every number in edge.faces {
+      0 <= number < scene.faces.size and scene.faces[number].has_side((edge.from, edge.to))
+    })
+}
+
 // `crease_angle` is in radians.
 pub fn drawn_edges(scene: Scene, crease_angle: F64) -> List<Edge> {
+  claim every edge in result { knows_its_faces(edge, scene) }
+
   sides = sorted_sides(scene)
   guides = find_guides(scene, sides)
   facings = settle_facings(scene, sides, guides)
 
   var edges = List<Edge>(), wings = List<Wing>()
+  proof meetings_are_complete(sides)
   for meeting in sides.chunks_by(side => side.edge()) {
+    invariant every edge in edges { knows_its_faces(edge, scene) }
+
     wings.clear()
     for side in meeting { wings.push(side.wing(scene, guides, facings)) }
     kind = classify(wings, crease_angle) else continue

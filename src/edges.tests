@@ -40,6 +40,15 @@ test "a solid has silhouettes and creases, however its triangles are wound" {
   expect listed(mesh, down, 15.0, :border) == ""
 }
 
+test "an edge lists all of the faces that meet along it" {
+  var mesh = pyramid
+  mesh.vertices.push(vec3(0.0, -2.0, 0.1))
+  mesh.triangles.push([1, 0, 5])
+  edges = drawn_edges(Scene([mesh], View(down), 0.0), 0.0)
+  expect (edges[0].from, edges[0].to, edges[0].faces) == (0, 1, [0, 4, 6])
+  expect edges.map(edge => edge.faces.size).sorted() == [1, 1, 2, 2, 2, 2, 2, 2, 2, 3]
+}
+
 test "an open surface has borders" {
   var mesh = pyramid
   mesh.triangles.truncate(3)

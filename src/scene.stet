@@ -41,15 +41,34 @@ pub fn Face.is_thin(self) -> Bool { @plane.wobble > thin_wobble }
 // A thin face can be narrower on the page than the tolerance while it's still well tilted.
 pub fn Face.is_edge_on(self) -> Bool { @facing == 0 and @plane.normal.z.abs() <= thin_wobble }
 
-pub data Scene {
-  points: List<Point> = [],
-  faces: List<Face> = [],
+// One of the face's sides runs between these points, which are given with the lower first.
+pub spec fn Face.has_side(self, ends: (Int, Int)) -> Bool {
+  [a, b, c] = @corners
+  ends == (min(a, b), max(a, b)) or ends == (min(b, c), max(b, c)) or ends == (min(c, a), max(c, a))
+}
+
+pub type Scene {
+  pub readonly points: List<Point> = [],
+  pub readonly faces: List<Face> = [],
 
   // How far the rounding of F64s alone may have moved a point.
-  rounding: F64,
+  pub readonly rounding: F64,
 
   // Things that are closer than this count as touching. It's at least `rounding`.
-  tolerance: F64,
+  pub readonly tolerance: F64,
+}
+  claim every face in @faces { are_corners(@points, face.corners) }
+
+pub spec fn Scene.has_slivers(self) -> Bool {
+  any face in @faces { face.is_sliver() }
+}
+
+pub spec fn in_one_mesh(points: [Point], a: Int, b: Int) -> Bool {
+  0 <= a < points.size and 0 <= b < points.size and points[a].mesh == points[b].mesh
+}
+
+pub spec fn are_corners(points: [Point], corners: [Int; 3]) -> Bool {
+  in_one_mesh(points, corners[0], corners[1]) and in_one_mesh(points, corners[0], corners[2])
 }
 
 // `tolerance` is in the model's units. It's raised to cover rounding if it's less than that.
@@ -83,8 +102,25 @@ fn Scene.add_mesh(
   first_point = @points.size
   var welder = Welder(@tolerance), point_of = List<Int?>.filled(mesh.vertices.size, none)
   for triangle, vertices in mesh.triangles {
+    invariant @points.size == first_point + welder.count()
+    invariant every i in first_point..@points.size { @points[i].mesh == number }
+    invariant every found in point_of {
+      if found is some(point) { first_point <= point < @points.size }
+    }
+
+    invariant every face in @faces { are_corners(@points, face.corners) }
+
     var corners = [0; 3]
     for at, vertex in vertices {
+      invariant @points.size == first_point + welder.count()
+      invariant every i in first_point..@points.size { @points[i].mesh == number }
+      invariant every found in point_of {
+        if found is some(point) { first_point <= point < @points.size }
+      }
+
+      invariant every i in 0..at { first_point <= corners[i] < @points.size }
+      invariant every face in @faces { are_corners(@points, face.corners) }
+
       corners[at] = point_of[vertex] else {
         position = scaled(mesh.vertices[vertex])
         point = first_point + welder.number(position)
@@ -102,6 +138,8 @@ fn Scene.add_mesh(
 }
 
 fn Scene.add_triangle(edit self, corners: [Int; 3], triangle: Int) {
+  proved require are_corners(@points, corners)
+
   [i, j, k] = corners
   if i == j or j == k or k == i { return }
 

@@ -3,7 +3,7 @@
 import vectors { Vec3 }
 import ./kinds { Wing }
 import ./planes { Plane }
-import ./scene { Facing, Scene }
+import ./scene { Face, Facing, Scene, in_one_mesh }
 import ./slivers { Splits }
 
 // One side of one face, between the points `low` and `high`. It's forward if the face's winding
@@ -42,18 +42,110 @@ pub fn Side.wing(self, scene: Scene, guides: [Int], facings: [Facing]) -> Wing {
   }
 }
 
+// The sides of each edge are next to each other.
+pub spec fn are_sorted(sides: [Side]) -> Bool {
+  every i in 0..sides.size {
+    every j in 0..i { sides[j].edge() <= sides[i].edge() }
+  }
+}
+
+pub spec fn lists(sides: [Side], face: Int, ends: (Int, Int)) -> Bool {
+  any side in sides { side.face == face and side.edge() == ends }
+}
+
+// The side is within one mesh, and nothing splits it.
+spec fn is_whole(side: Side, scene: Scene, splits: Splits) -> Bool {
+  in_one_mesh(scene.points, side.low, side.high)
+    and side.low <= side.high
+    and splits.middle(side.low, side.high) is none
+}
+
+// It's all of a side of its face, and not a part of one.
+pub spec fn is_own(side: Side, scene: Scene) -> Bool {
+  0 <= side.face < scene.faces.size and scene.faces[side.face].has_side(side.edge())
+}
+
+// Each of the face's sides is either split or listed.
+spec fn lists_whole_sides(sides: [Side], number: Int, face: Face, splits: Splits) -> Bool {
+  [a, b, c] = face.corners
+  (splits.middle(a, b) is not none or lists(sides, number, (min(a, b), max(a, b))))
+    and (splits.middle(b, c) is not none or lists(sides, number, (min(b, c), max(b, c))))
+    and (splits.middle(c, a) is not none or lists(sides, number, (min(c, a), max(c, a))))
+}
+
 // Returns all of the sides, with those of each edge next to each other.
 pub fn sorted_sides(scene: Scene) -> List<Side> {
-  splits = Splits(scene)
-  var sides = List<Side>()
-  for number, face in scene.faces {
-    if face.is_sliver() { continue }
-    [a, b, c] = face.corners
-    for (from, to) in [(a, b), (b, c), (c, a)] {
-      splits.each_part(from, to, (start, end) => sides.push(Side(start, end, number)))
+  claim are_sorted(result)
+  claim every side in result {
+    in_one_mesh(scene.points, side.low, side.high) and side.low <= side.high
+  }
+
+  // Where one face is listed along an edge, so is every other that has it as a side.
+  claim every side in result {
+    every number, face in scene.faces {
+      if face.has_side(side.edge()) and not face.is_sliver() { lists(result, number, side.edge()) }
     }
   }
 
-  sides.sort_by_int(side => side.low * scene.points.size + side.high)
+  claim scene.has_slivers() or every side in result { is_own(side, scene) }
+
+  splits = Splits(scene)
+  var sides = List<Side>()
+  for number, face in scene.faces {
+    invariant every side in sides { is_whole(side, scene, splits) }
+    invariant scene.has_slivers() or every side in sides { is_own(side, scene) }
+    invariant every past in 0..number {
+      scene.faces[past].is_sliver() or lists_whole_sides(sides, past, scene.faces[past], splits)
+    }
+
+    if face.is_sliver() { continue }
+    [a, b, c] = face.corners
+    add_parts(edit sides, Side(a, b, number), scene, splits)
+    add_parts(edit sides, Side(b, c, number), scene, splits)
+    add_parts(edit sides, Side(c, a, number), scene, splits)
+  }
+
+  sort_by_edge(edit sides, scene.points.size)
   sides
+}
+
+fn sort_by_edge(edit sides: [Side], point_count: Int) {
+  require 0 <= point_count <= 3_000_000_000  // Any more would overflow the keys.
+  proved require every side in sides { 0 <= side.low <= side.high < point_count }
+  claim are_sorted(sides) and is_permutation(sides, old sides)
+
+  sides.sort_by_int(side => side.low * point_count + side.high)
+}
+
+// Adds the parts of a side in order, which for nearly every side is just the side itself.
+fn add_parts(edit sides: List<Side>, whole: Side, scene: Scene, splits: Splits) {
+  proved require splits.fit(scene)
+    and in_one_mesh(scene.points, whole.low, whole.high)
+    and whole.low <= whole.high
+  claim (old sides).is_prefix_of(sides)
+  claim every i in (old sides).size..sides.size { is_whole(sides[i], scene, splits) }
+  claim if splits.middle(whole.low, whole.high) is none { sides == old sides + [whole] }
+
+  var part = whole, later = List<Side>()
+  loop {
+    invariant (old sides).is_prefix_of(sides)
+    invariant every i in (old sides).size..sides.size { is_whole(sides[i], scene, splits) }
+    invariant every side in later {
+      in_one_mesh(scene.points, side.low, side.high) and side.low <= side.high
+    }
+
+    invariant in_one_mesh(scene.points, part.low, part.high) and part.low <= part.high
+    invariant if splits.middle(whole.low, whole.high) is none {
+      sides == old sides and part == whole and later.is_empty()
+    }
+
+    if splits.middle(part.low, part.high) is some(middle) {
+      (from, to) = if part.is_forward { (part.low, part.high) } else { (part.high, part.low) }
+      later.push(Side(middle, to, whole.face))
+      part = Side(from, middle, whole.face)
+    } else {
+      sides.push(part)
+      part = later.pop() else return
+    }
+  }
 }

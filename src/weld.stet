@@ -16,8 +16,13 @@ pub type Welder {
 
 pub fn Welder.new(tolerance: F64) -> Welder { Welder { tolerance } }
 
+pub spec fn Welder.count(self) -> Int { @points.size }
+
 // Returns the number of an earlier point that's within the tolerance, or else the next new number.
 pub fn Welder.number(edit self, point: Vec3<F64>) -> Int {
+  claim 0 <= result < @count() and @count() == max((old self).count(), result + 1)
+  claim result <= (old self).count()
+
   if @find(point) is some(found) { return found }
 
   number = @points.size
@@ -29,6 +34,8 @@ pub fn Welder.number(edit self, point: Vec3<F64>) -> Int {
 }
 
 fn Welder.find(self, point: Vec3<F64>) -> Int? {
+  claim if result is some(found) { 0 <= found < @points.size }
+
   for x in @cell_at(point.x - @tolerance)..=@cell_at(point.x + @tolerance) {
     for y in @cell_at(point.y - @tolerance)..=@cell_at(point.y + @tolerance) {
       for z in @cell_at(point.z - @tolerance)..=@cell_at(point.z + @tolerance) {
