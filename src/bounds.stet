@@ -17,7 +17,39 @@ pub fn Bounds.include(edit self, point: Vec3<F64>) {
 
 pub fn Bounds.center(self) -> Vec3<F64> { (@low + @high) / 2.0 }
 
-pub fn Bounds.include_box(edit self, other: Bounds) {
-  @low = @low.min(other.low)
-  @high = @high.max(other.high)
+// No corner of the triangle is outside the box.
+pub spec fn Bounds.holds(self, corners: [Vec3<F64>; 3]) -> Bool {
+  opaque
+  every p in corners {
+    not (p.x < @low.x
+      or p.y < @low.y
+      or p.z < @low.z
+      or p.x > @high.x
+      or p.y > @high.y
+      or p.z > @high.z)
+  }
+}
+
+pub fn Bounds.around(corners: [Vec3<F64>; 3]) -> Bounds {
+  claim result.holds(corners)
+
+  [a, b, c] = corners
+  Bounds { low: lowest(lowest(a, b), c), high: highest(highest(a, b), c) }
+}
+
+pub fn Bounds.joined(self, other: Bounds) -> Bounds {
+  claim every corners: [Vec3<F64>; 3] {
+    if @holds(corners) or other.holds(corners) { result.holds(corners) }
+  }
+
+  Bounds { low: lowest(@low, other.low), high: highest(@high, other.high) }
+}
+
+// Unlike a vector's own `min` and `max`, these keep a NaN, so the claims hold for any input.
+fn lowest(a: Vec3<F64>, b: Vec3<F64>) -> Vec3<F64> {
+  vec3(min(a.x, b.x), min(a.y, b.y), min(a.z, b.z))
+}
+
+fn highest(a: Vec3<F64>, b: Vec3<F64>) -> Vec3<F64> {
+  vec3(max(a.x, b.x), max(a.y, b.y), max(a.z, b.z))
 }

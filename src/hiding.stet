@@ -1,36 +1,48 @@
 // Finds what hides each edge.
 
-import ./edges { Edge }
-import ./scene { Scene }
+import ./edges { Edge, knows_its_faces }
+import ./scene { Face, Scene }
 import ./sight { Sight }
-import ./stretches { Place, Shadow, Stretch, divide, times_covered, whole }
-import ./tree { Screen, Tree }
+import ./stretches {
+  Place, Shadow, Stretch, alternates, divide, is_dark, is_near_shadow, tiles, times_covered, whole,
+}
+import ./tree { Screen, Tree, is_too_steep }
 
-// Some face other than the edge's own casts this shadow.
-spec fn is_cast_by_other(shadow: Shadow, sight: Sight, screens: [Screen], edge: Edge) -> Bool {
-  any screen in screens {
-    not edge.faces.has(screen.face) and sight.shadow(screen.corners, screen.normal) == shadow
+// The face covers this place on the edge, or one that's within `slack` of it.
+spec fn covers(face: Face, place: Int, slack: Int, scene: Scene, sight: Sight) -> Bool {
+  sight.shadow(scene.positions(face.corners), face.plane.normal) is some(shadow)
+    and shadow.from - slack <= place < shadow.to + slack
+}
+
+// A sliver isn't one of an edge's own faces, since the faces on each side of it count as joined.
+spec fn is_behind_other(place: Int, edge: Edge, scene: Scene, sight: Sight) -> Bool {
+  any face in scene.faces {
+    (face.is_sliver() or not face.has_side((edge.from, edge.to)))
+      and covers(face, place, sight.slack(), scene, sight)
   }
 }
 
-// Some face other than the edge's own covers this place on it, or one that's within the slack.
-spec fn is_behind_other(place: Int, sight: Sight, screens: [Screen], edge: Edge) -> Bool {
-  any screen in screens {
-    not edge.faces.has(screen.face)
-      and sight.shadow(screen.corners, screen.normal) is some(shadow)
-      and shadow.from - sight.slack() <= place < shadow.to + sight.slack()
+// A face other than the edge's own covers the place, and no quick test has ruled that face out.
+spec fn must_be_hidden(place: Int, edge: Edge, scene: Scene, faces: Tree, sight: Sight) -> Bool {
+  any number, face in scene.faces {
+    not edge.faces.has(number)
+      and covers(face, place, 0, scene, sight)
+      and not is_too_steep(face, scene)
+      and not faces.rules_out(scene.positions(face.corners), sight)
   }
 }
 
-// Returns the edge's visible and hidden stretches, in order. `faces` is the scene's tree.
+// Returns the edge's visible and hidden stretches, in order.
 pub fn stretches_of(scene: Scene, faces: Tree, edge: Edge) -> List<Stretch> {
+  proved require faces.is_of(scene) and knows_its_faces(edge, scene)
+  claim tiles(result, whole) and alternates(result)
   claim every place in 0..whole { times_covered(result, place) == 1 }
 
   // An edge is hidden only by faces other than its own.
   claim every stretch in result {
     if stretch.visibility == :hidden {
       every place in stretch.from..stretch.to {
-        is_behind_other(place, sight_of(scene, edge), faces.screens, edge)
+        is_behind_other(place, edge, scene, sight_of(scene, edge))
       }
     }
   }
@@ -40,32 +52,90 @@ pub fn stretches_of(scene: Scene, faces: Tree, edge: Edge) -> List<Stretch> {
     every stretch in result { stretch.visibility == :visible }
   }
 
+  // Any span that's longer than the slack is hidden, if other faces cover it between them.
+  claim every span: Shadow {
+    if span.to - span.from > sight_of(scene, edge).slack() and every place in span.from..span.to {
+      must_be_hidden(place, edge, scene, faces, sight_of(scene, edge))
+    } {
+      is_dark(result, span)
+    }
+  }
+
   sight = sight_of(scene, edge)
-  divide(shadows_on(edge, sight, faces), sight.slack())
+  shadows = shadows_on(edge, sight, faces)
+  prove every place in 0..whole {
+    if must_be_hidden(place, edge, scene, faces, sight) { is_near_shadow(shadows, place, 0) }
+  }
+
+  prove every shadow in shadows {
+    every place in shadow.from - sight.slack()..shadow.to + sight.slack() {
+      is_behind_other(place, edge, scene, sight)
+    }
+  }
+
+  divide(shadows, sight.slack())
+}
+
+// Some face other than the edge's own casts this shadow.
+spec fn is_cast_by_other(shadow: Shadow, sight: Sight, screens: [Screen], edge: Edge) -> Bool {
+  any screen in screens {
+    not edge.faces.has(screen.face) and sight.shadow(screen.corners, screen.normal) == shadow
+  }
+}
+
+// The screen's shadow is among these, if it's one that counts.
+spec fn is_dealt_with(
+  screen: Screen,
+  shadows: [Shadow],
+  edge: Edge,
+  sight: Sight,
+  faces: Tree,
+) -> Bool {
+  if edge.faces.has(screen.face) or faces.rules_out(screen.corners, sight) { return true }
+  shadow = sight.shadow(screen.corners, screen.normal) else return true
+  shadows.has(shadow)
 }
 
 // Returns enough of the shadows on an edge to cover all that's hidden of it.
 fn shadows_on(edge: Edge, sight: Sight, faces: Tree) -> List<Shadow> {
   claim every shadow in result { is_cast_by_other(shadow, sight, faces.screens, edge) }
+  claim (every place in 0..whole { is_near_shadow(result, place, 0) })
+    or every screen in faces.screens { is_dealt_with(screen, result, edge, sight, faces) }
 
   // All of the edge before `open_from` and after `open_to` is known to be hidden. Once they meet,
   // the search stops, which saves looking through every layer in front of a deep edge.
-  var shadows = List<Shadow>(), open_from: Place = 0, open_to: Place = whole
-  faces.search(
-    bounds => sight.may_pass_behind(bounds),
-    screen => {
-      invariant every shadow in shadows { is_cast_by_other(shadow, sight, faces.screens, edge) }
+  var shadows = List<Shadow>(), open_from: Place = 0, open_to: Place = whole, node: Size = 0
+  while faces.next_leaf(node, sight) is some(leaf) {
+    invariant every shadow in shadows { is_cast_by_other(shadow, sight, faces.screens, edge) }
+    invariant every place in 0..whole {
+      open_from <= place < open_to or is_near_shadow(shadows, place, 0)
+    }
 
-      if not edge.faces.has(screen.face)
-          and sight.shadow(screen.corners, screen.normal) is some(shadow) {
-        shadows.push(shadow)
-        if shadow.from <= open_from { open_from = max(open_from, shadow.to) }
-        if shadow.to >= open_to { open_to = min(open_to, shadow.from) }
+    invariant every i, screen in faces.screens {
+      i >= faces.screens_before(node) or is_dealt_with(screen, shadows, edge, sight, faces)
+    }
+
+    for at in leaf.first..leaf.end {
+      invariant every shadow in shadows { is_cast_by_other(shadow, sight, faces.screens, edge) }
+      invariant every place in 0..whole {
+        open_from <= place < open_to or is_near_shadow(shadows, place, 0)
       }
 
-      open_from < open_to
-    },
-  )
+      invariant every i, screen in faces.screens {
+        i >= at or is_dealt_with(screen, shadows, edge, sight, faces)
+      }
+
+      screen = faces.screens[at]
+      if edge.faces.has(screen.face) { continue }
+      shadow = sight.shadow(screen.corners, screen.normal) else continue
+      shadows.push(shadow)
+      if shadow.from <= open_from { open_from = max(open_from, shadow.to) }
+      if shadow.to >= open_to { open_to = min(open_to, shadow.from) }
+      if open_from >= open_to { return shadows }
+    }
+
+    node = leaf.next
+  }
 
   shadows
 }

@@ -29,7 +29,7 @@ pub spec fn tiles(stretches: [Stretch], end: Int) -> Bool {
     and every i in 1..stretches.size { stretches[i - 1].to == stretches[i].from }
 }
 
-spec fn alternates(stretches: [Stretch]) -> Bool {
+pub spec fn alternates(stretches: [Stretch]) -> Bool {
   every i in 1..stretches.size { stretches[i - 1].visibility != stretches[i].visibility }
 }
 
@@ -38,12 +38,17 @@ pub spec fn times_covered(stretches: [Stretch], place: Int) -> Int {
   stretches.count(stretch => stretch.from <= place < stretch.to)
 }
 
-spec fn is_near_shadow(shadows: [Shadow], place: Int, slack: Int) -> Bool {
+pub spec fn is_near_shadow(shadows: [Shadow], place: Int, slack: Int) -> Bool {
   any shadow in shadows { shadow.from - slack <= place < shadow.to + slack }
 }
 
+// Between them, the shadows cover all of the span.
+spec fn fill(shadows: [Shadow], span: Shadow) -> Bool {
+  every place in span.from..span.to { is_near_shadow(shadows, place, 0) }
+}
+
 // No visible stretch overlaps the shadow.
-spec fn is_dark(stretches: [Stretch], shadow: Shadow) -> Bool {
+pub spec fn is_dark(stretches: [Stretch], shadow: Shadow) -> Bool {
   every stretch in stretches {
     stretch.visibility == :hidden or shadow.to <= stretch.from or stretch.to <= shadow.from
   }
@@ -83,13 +88,37 @@ pub fn divide(take shadows: List<Shadow>, slack: Place) -> List<Stretch> {
   claim every shadow in old shadows { shadow.to - shadow.from <= slack or is_dark(result, shadow) }
   claim is_hidden_only_near(result, old shadows, slack)
 
+  // Nor does anything show through the seam where shadows meet.
+  claim every span: Shadow {
+    if span.to - span.from > slack and fill(old shadows, span) { is_dark(result, span) }
+  }
+
   shadows.sort_by_int(shadow => shadow.from)
   runs = merge(shadows, slack)
   prove every run in runs {
     every place in run.from - slack..run.to + slack { is_near_shadow(old shadows, place, slack) }
   }
 
+  prove every span: Shadow {
+    if fill(old shadows, span) {
+      any run in runs { run.from <= span.from and span.to <= run.to }
+    }
+  } by {
+    one_run_fills(runs, span, slack)
+  }
+
   fill_between(runs, slack)
+}
+
+proof fn one_run_fills(runs: [Shadow], span: Shadow, slack: Place) {
+  require are_apart(runs, slack), fill(runs, span)
+  claim any run in runs { run.from <= span.from and span.to <= run.to }
+
+  prove is_near_shadow(runs, span.from, 0)
+
+  if runs.first_where(run => run.from <= span.from < run.to) is some(run) and run.to < span.to {
+    prove is_near_shadow(runs, run.to, 0)
+  }
 }
 
 // Makes a hidden stretch of each run of shadow that's longer than `slack`, and visible ones

@@ -2,7 +2,8 @@
 
 import vectors { Vec3 }
 import ./bounds { Bounds }
-import ./scene { Scene, scene_diameter }
+import ./scene { Face, Scene, scene_diameter }
+import ./sight { Sight }
 
 const leaf_size = 4
 
@@ -10,65 +11,141 @@ const leaf_size = 4
 // memory in order.
 pub data Screen { face: Int, corners: [Vec3<F64>; 3], normal: Vec3<F64> }
 
-// Nodes are stored depth first, so a node's descendants are the ones after it, up to `next`. A leaf
-// has the screens from `first` up to `end`, and for any other node that range is empty.
-data Node { bounds: Bounds, next: Int, first: Int = 0, end: Int = 0 }
+// Nodes are stored depth first, so a node's descendants are the ones after it, up to `next`. Its
+// box is around the screens from `first` up to `end`.
+pub data Node { bounds: Bounds, next: Int, first: Int, end: Int }
 
-pub type Tree { nodes: List<Node> = [], pub readonly screens: List<Screen> = [] }
+pub type Tree { nodes: List<Node>, pub readonly screens: List<Screen> }
+  claim every at in 0..@nodes.size { is_sound(@nodes, @screens, at) }
+  claim first_screen(@nodes, @screens, 0) == 0
 
 data Item { center: Vec3<F64>, face: Int }
 
+spec fn first_screen(nodes: [Node], screens: [Screen], at: Int) -> Int {
+  if 0 <= at < nodes.size { nodes[at].first } else { screens.size }
+}
+
+spec fn is_sound(nodes: [Node], screens: [Screen], at: Int) -> Bool {
+  node = nodes.get(at) else return false
+  at < node.next <= nodes.size
+    and 0 <= node.first <= node.end <= screens.size
+    and first_screen(nodes, screens, node.next) == node.end
+    and (node.next == at + 1 or nodes[at + 1].first == node.first)
+    and every i in node.first..node.end { node.bounds.holds(screens[i].corners) }
+}
+
+spec fn is_copy(screen: Screen, scene: Scene) -> Bool {
+  face = scene.faces.get(screen.face) else return false
+  identical(screen.corners, scene.positions(face.corners))
+    and identical(screen.normal, face.plane.normal)
+}
+
+// Each screen is a face of the scene, and each face that could hide something has a screen.
+pub spec fn Tree.is_of(self, scene: Scene) -> Bool {
+  (every screen in @screens { is_copy(screen, scene) }) and every number, face in scene.faces {
+    is_too_steep(face, scene) or any screen in @screens { screen.face == number }
+  }
+}
+
+// The sight misses one of the tree's boxes that the triangle is inside.
+pub spec fn Tree.rules_out(self, corners: [Vec3<F64>; 3], sight: Sight) -> Bool {
+  any node in @nodes {
+    node.bounds.holds(corners) and not sight.may_pass_behind(node.bounds)
+  }
+}
+
+// How many screens come before those of node number `at`.
+pub spec fn Tree.screens_before(self, at: Int) -> Int { first_screen(@nodes, @screens, at) }
+
+// Nothing is far enough behind a face that's this steep to be hidden by it.
+pub fn is_too_steep(face: Face, scene: Scene) -> Bool {
+  face.plane.normal.z.abs() * scene_diameter <= scene.tolerance
+}
+
 // Even slivers go in, or an edge that crossed behind one at a slant would show through it.
 pub fn Tree.new(scene: Scene) -> Tree {
+  claim result.is_of(scene)
+
   var items = List<Item>()
   for number, face in scene.faces {
-    // Nothing is far enough behind a face that's this steep to be hidden by it.
-    if face.plane.normal.z.abs() * scene_diameter <= scene.tolerance { continue }
+    invariant every past in 0..number {
+      is_too_steep(scene.faces[past], scene) or any item in items { item.face == past }
+    }
 
-    var bounds = Bounds.empty()
-    for corner in scene.positions(face.corners) { bounds.include(corner) }
-    items.push(Item { center: bounds.center(), face: number })
+    if is_too_steep(face, scene) { continue }
+    items.push(Item { center: Bounds.around(scene.positions(face.corners)).center(), face: number })
   }
 
-  var tree = Tree {}
-  _ = tree.add_node(scene, edit items)
-  tree
+  var nodes = List<Node>(), screens = List<Screen>()
+  add_node(edit nodes, edit screens, scene, edit items)
+  Tree { nodes, screens }
 }
 
-// Adds a node for the items, and returns its box.
+// Adds a node for the items, with all of its descendants.
 // allow(may-not-terminate): Each level halves the spread of the centers on one axis, until that's
 // down to the tolerance, so the tree is never much over 120 levels deep.
-fn Tree.add_node(edit self, scene: Scene, edit items: [Item]) -> Bounds {
-  at = @nodes.size
-  @nodes.push(Node { bounds: Bounds.empty(), next: at + 1 })
+fn add_node(edit nodes: List<Node>, edit screens: List<Screen>, scene: Scene, edit items: [Item]) {
+  spec root = (old nodes).size
+  spec earlier = (old screens).size
+  claim root < nodes.size and identical(nodes[..root], old nodes)
+  claim earlier <= screens.size and identical(screens[..earlier], old screens)
+  claim nodes[root].first == earlier
+    and nodes[root].end == screens.size
+    and nodes[root].next == nodes.size
+  claim every at in root..nodes.size { is_sound(nodes, screens, at) }
+  claim every i in earlier..screens.size { is_copy(screens[i], scene) }
+  claim every item in old items {
+    any screen in screens { screen.face == item.face }
+  }
 
+  (at, first) = (nodes.size, screens.size)
   middle = if items.size <= leaf_size { none } else { halve(edit items, scene.tolerance) }
   if middle is some(split) {
-    var bounds = @add_node(scene, edit items[..split])
-    bounds.include_box(@add_node(scene, edit items[split..]))
-    @nodes[at] = Node { bounds, next: @nodes.size }
+    nodes.push(Node { bounds: Bounds.empty(), next: at + 1, first, end: first })
+    add_node(edit nodes, edit screens, scene, edit items[..split])
+    second = nodes.size
+    add_node(edit nodes, edit screens, scene, edit items[split..])
+    bounds = nodes[at + 1].bounds.joined(nodes[second].bounds)
+    nodes[at] = Node { bounds, next: nodes.size, first, end: screens.size }
   } else {
-    @fill_leaf(at, scene, items)
+    bounds = add_screens(edit screens, scene, items)
+    nodes.push(Node { bounds, next: at + 1, first, end: screens.size })
   }
-
-  @nodes[at].bounds
 }
 
-fn Tree.fill_leaf(edit self, at: Int, scene: Scene, items: [Item]) {
-  @nodes[at].first = @screens.size
-  for item in items {
-    face = scene.faces[item.face]
-    corners = scene.positions(face.corners)
-    for corner in corners { @nodes[at].bounds.include(corner) }
-    @screens.push(Screen { face: item.face, corners, normal: face.plane.normal })
+// Returns the box around the screens that it adds.
+fn add_screens(edit screens: List<Screen>, scene: Scene, items: [Item]) -> Bounds {
+  spec earlier = (old screens).size
+  claim screens.size == earlier + items.size and identical(screens[..earlier], old screens)
+  claim every i in earlier..screens.size {
+    is_copy(screens[i], scene) and result.holds(screens[i].corners)
   }
 
-  @nodes[at].end = @screens.size
+  claim every i, item in items { screens[earlier + i].face == item.face }
+
+  var bounds = Bounds.empty()
+  for done, item in items {
+    invariant screens.size == earlier + done and identical(screens[..earlier], old screens)
+    invariant every i in earlier..screens.size {
+      is_copy(screens[i], scene) and bounds.holds(screens[i].corners)
+    }
+
+    invariant every i in 0..done { screens[earlier + i].face == items[i].face }
+
+    face = scene.faces[item.face]
+    corners = scene.positions(face.corners)
+    bounds = bounds.joined(Bounds.around(corners))
+    screens.push(Screen { face: item.face, corners, normal: face.plane.normal })
+  }
+
+  bounds
 }
 
 // Splits the items across their widest spread, and returns how many are in the first part. That's
 // the higher part, so a search meets nearer faces sooner. Returns none if they're all in one place.
 fn halve(edit items: [Item], tolerance: F64) -> Int? {
+  claim is_permutation(items, old items)
+
   var centers = Bounds.empty()
   for item in items { centers.include(item.center) }
   spread = centers.high - centers.low
@@ -86,21 +163,33 @@ fn halve(edit items: [Item], tolerance: F64) -> Int? {
   split
 }
 
-// Visits the screens of each leaf whose box, and all the boxes around it, pass `may_matter`. It
-// stops once `visit` returns false.
-pub fn Tree.search(self, may_matter: fn(Bounds) -> Bool, visit: fn(Screen) -> Bool) {
-  var at = 0
-  while at < @nodes.size {
-    node = @nodes[at]
-    if not may_matter(node.bounds) {
-      at = node.next
-      continue
-    }
-
-    for screen in @screens[node.first..node.end] {
-      if not visit(screen) { return }
-    }
-
-    at += 1
+// Returns the first leaf, from node number `from` on, that the edge may pass behind. To carry on
+// from there, pass its `next`.
+pub fn Tree.next_leaf(self, from: Size, sight: Sight) -> Node? {
+  claim if result is some(leaf) {
+    leaf.next > from and leaf.first <= leaf.end and @screens_before(leaf.next) == leaf.end
   }
+
+  claim every i in @screens_before(from)..(result?.first else @screens.size) {
+    0 <= i < @screens.size and @rules_out(@screens[i].corners, sight)
+  }
+
+  var at = from
+  while at < @nodes.size {
+    invariant at >= from
+    invariant every i in @screens_before(from)..@screens_before(at) {
+      0 <= i < @screens.size and @rules_out(@screens[i].corners, sight)
+    }
+
+    node = @nodes[at]
+    if not sight.may_pass_behind(node.bounds) {
+      at = node.next
+    } else if node.next == at + 1 {
+      return node
+    } else {
+      at += 1
+    }
+  }
+
+  none
 }
