@@ -3,11 +3,11 @@
 
 pub module
 
+import ./src/drawing { covers_once, lines_of }
 import ./src/edges { drawn_edges }
-import ./src/hiding { stretches_of }
 import ./src/kinds
 import ./src/mesh
-import ./src/polylines { Segment, Stroke }
+import ./src/polylines
 import ./src/scene { Scene }
 import ./src/stretches
 import ./src/tree { Tree }
@@ -44,16 +44,13 @@ pub SettingError is Shown {
 // so only give one for coarser data, such as a millionth of the largest coordinate for F32s.
 pub fn draw(meshes: [Mesh], view: View, crease_degrees: F64, tolerance: F64 = 0.0) -> List<Polyline>
     fails BadIndex | BadVertex | SettingError {
+  // The visible and hidden stretches of each drawn edge cover it exactly once.
+  claim if succeeds { covers_once(result) }
+
   if not 0.0 <= crease_degrees <= 180.0 { fail SettingError.bad_crease_angle }
   if not tolerance.is_finite() or tolerance < 0.0 { fail SettingError.bad_tolerance }
 
   scene = Scene(meshes, view, tolerance)
-  faces = Tree(scene)
-  var segments = List<Segment>()
-  for edge in drawn_edges(scene, crease_degrees.to_radians()) {
-    stroke = Stroke(edge, scene, meshes, view)
-    for stretch in stretches_of(scene, faces, edge) { segments.push(Segment { stroke, stretch }) }
-  }
-
-  polylines.join(segments)
+  edges = drawn_edges(scene, crease_degrees.to_radians())
+  lines_of(edges, scene, Tree(scene), meshes, view)
 }

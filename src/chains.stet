@@ -8,16 +8,42 @@ pub data Step { piece: Int, is_reversed: Bool }
 
 fn Step.turned(self) -> Step { Step { piece: @piece, is_reversed: not @is_reversed } }
 
-spec fn times_in(chain: [Step], piece: Int) -> Int { chain.count(step => step.piece == piece) }
+pub spec fn times_in(chain: [Step], piece: Int) -> Int { chain.count(step => step.piece == piece) }
 
-spec fn times_used(found: [List<Step>], piece: Int) -> Int {
+pub spec fn times_used(found: [List<Step>], piece: Int) -> Int {
   found.sum(chain => times_in(chain, piece))
+}
+
+spec fn meet(pieces: [Piece], a: Int, b: Int) -> Bool {
+  0 <= a < pieces.size and 0 <= b < pieces.size and any joint in [pieces[a].start, pieces[a].end] {
+    joint is not none and (joint == pieces[b].start or joint == pieces[b].end)
+  }
+}
+
+// Each step is a piece, and shares a joint with the one before it.
+pub spec fn is_unbroken(chain: [Step], pieces: [Piece]) -> Bool {
+  (every step in chain { 0 <= step.piece < pieces.size })
+    and every i in 1..chain.size { meet(pieces, chain[i - 1].piece, chain[i].piece) }
+}
+
+spec fn are_links(onward: [Onward], pieces: [Piece]) -> Bool {
+  onward.size == pieces.size and every piece, ways in onward {
+    every way in ways {
+      if way is some(step) { meet(pieces, piece, step.piece) }
+    }
+  }
+}
+
+spec fn is_at_joint(arrival: Arrival, pieces: [Piece]) -> Bool {
+  pieces.get(arrival.step.piece) is some(piece)
+    and (piece.start == arrival.joint or piece.end == arrival.joint)
 }
 
 // Puts each piece in one chain. A chain goes through each joint where just two pieces meet, and
 // stops at any other, since no way on from a fork is better than another.
 pub fn chains(pieces: [Piece]) -> List<List<Step>> {
   claim every piece in 0..pieces.size { times_used(result, piece) == 1 }
+  claim every chain in result { is_unbroken(chain, pieces) }
 
   onward = link(pieces)
   var found = List<List<Step>>(), is_used = List.filled(pieces.size, false)
@@ -48,8 +74,12 @@ type Onward = [Step?; 2]
 data Arrival { joint: Int, step: Step }
 
 fn link(pieces: [Piece]) -> List<Onward> {
+  claim are_links(result, pieces)
+
   var arrivals = List<Arrival>()
   for number, piece in pieces {
+    invariant every arrival in arrivals { is_at_joint(arrival, pieces) }
+
     forward = Step { piece: number, is_reversed: false }
     if piece.end is some(joint) { arrivals.push(Arrival { joint, step: forward }) }
     if piece.start is some(joint) { arrivals.push(Arrival { joint, step: forward.turned() }) }
@@ -58,7 +88,10 @@ fn link(pieces: [Piece]) -> List<Onward> {
   arrivals.sort_by_int(arrival => arrival.joint)
   var onward = List<Onward>.filled(pieces.size, [none, none])
   for meeting in arrivals.chunks_by(arrival => arrival.joint) {
+    invariant are_links(onward, pieces)
+
     [a, b] = meeting else continue
+    prove a.joint == b.joint and is_at_joint(a, pieces) and is_at_joint(b, pieces)
     onward[a.step.piece][Int(a.step.is_reversed)] = b.step.turned()
     onward[b.step.piece][Int(b.step.is_reversed)] = a.step.turned()
   }
@@ -68,6 +101,8 @@ fn link(pieces: [Piece]) -> List<Onward> {
 
 fn follow(first: Step, onward: [Onward], edit is_used: [Bool]) -> List<Step> {
   claim is_used[first.piece]
+  claim every step in result { 0 <= step.piece < onward.size }
+  claim every i in 1..result.size { onward[result[i - 1].piece].has(result[i]) }
   claim every piece in 0..is_used.size {
     times_in(result, piece) == Int(is_used[piece]) - Int((old is_used)[piece])
   }
@@ -75,6 +110,9 @@ fn follow(first: Step, onward: [Onward], edit is_used: [Bool]) -> List<Step> {
   var chain = List<Step>(), next: Step? = first
   while next is some(step) and not is_used[step.piece] {
     invariant next == first or is_used[first.piece]
+    invariant every past in chain { 0 <= past.piece < onward.size }
+    invariant every i in 1..chain.size { onward[chain[i - 1].piece].has(chain[i]) }
+    invariant chain.is_empty() or onward[chain[chain.size - 1].piece].has(next)
 
     is_used[step.piece] = true
     chain.push(step)

@@ -5,7 +5,7 @@ part proofs/edges
 import ./facings { settle_facings }
 import ./guides { find_guides }
 import ./kinds { Kind, Wing, classify }
-import ./scene { Scene }
+import ./scene { Scene, in_one_mesh }
 import ./sides { Side, are_sorted, sorted_sides }
 
 // `from` and `to` index the scene's points, and `faces` are the ones that meet along the edge.
@@ -22,8 +22,18 @@ pub spec fn knows_its_faces(edge: Edge, scene: Scene) -> Bool {
     })
 }
 
+// Each edge is within one mesh, and no two have the same ends.
+pub spec fn are_distinct(edges: [Edge], scene: Scene) -> Bool {
+  every i, edge in edges {
+    in_one_mesh(scene.points, edge.from, edge.to)
+      and edge.from <= edge.to
+      and every earlier in edges[..i] { (earlier.from, earlier.to) < (edge.from, edge.to) }
+  }
+}
+
 // `crease_angle` is in radians.
 pub fn drawn_edges(scene: Scene, crease_angle: F64) -> List<Edge> {
+  claim are_distinct(result, scene)
   claim every edge in result { knows_its_faces(edge, scene) }
 
   sides = sorted_sides(scene)
@@ -32,7 +42,13 @@ pub fn drawn_edges(scene: Scene, crease_angle: F64) -> List<Edge> {
 
   var edges = List<Edge>(), wings = List<Wing>()
   proof meetings_are_complete(sides)
-  for meeting in sides.chunks_by(side => side.edge()) {
+  meetings = sides.chunks_by(side => side.edge())
+  for at, meeting in meetings {
+    invariant are_distinct(edges, scene)
+    invariant every edge in edges {
+      every later in meetings[at..] { (edge.from, edge.to) < later[0].edge() }
+    }
+
     invariant every edge in edges { knows_its_faces(edge, scene) }
 
     wings.clear()

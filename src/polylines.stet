@@ -1,11 +1,13 @@
 // Lays the stretches of edges on the page as polylines, in the caller's own units and numbering.
 
+part proofs/polylines
+
 import vectors { Vec2 }
-import ./chains { Piece, Step, chains }
+import ./chains { Piece, Step, chains, is_unbroken, times_in, times_used }
 import ./edges { Edge }
 import ./kinds { Kind }
 import ./mesh { Mesh }
-import ./scene { Scene }
+import ./scene { Scene, in_one_mesh }
 import ./stretches { Place, Stretch, Visibility, fraction_at, whole }
 import ./view { View }
 
@@ -23,6 +25,22 @@ pub data Polyline {
 // `from` is the larger where a polyline runs against the edge.
 pub data Source { mesh: Int, edge: (Int, Int), from: F64, to: F64 }
 
+// The source runs over the fraction `x` of this edge. That leaves out its end at the higher
+// fraction, where the next one starts.
+internal spec fn Source.covers(self, mesh: Int, edge: (Int, Int), x: F64) -> Bool {
+  @mesh == mesh and @edge == edge and (@from <= x < @to or @to <= x < @from)
+}
+
+// The source's two vertices became the edge's two ends.
+internal spec fn Source.names(self, edge: Edge, scene: Scene) -> Bool {
+  (a, b) = (scene.point_named(@mesh, @edge.0), scene.point_named(@mesh, @edge.1))
+  (a == edge.from and b == edge.to) or (a == edge.to and b == edge.from)
+}
+
+pub spec fn times_drawn(lines: [Polyline], mesh: Int, edge: (Int, Int), x: F64) -> Int {
+  lines.sum(line => line.sources.count(source => source.covers(mesh, edge, x)))
+}
+
 // An edge as the caller knows it. `points` are the scene's numbers for its ends, `vertices` are the
 // caller's, and `ends` are their places on the page, all in the order of its stretches.
 pub data Stroke {
@@ -36,7 +54,41 @@ pub data Stroke {
 // One stretch of a stroke.
 pub data Segment { stroke: Stroke, stretch: Stretch }
 
+pub spec fn Stroke.is_along(self, edge: Edge, scene: Scene) -> Bool {
+  @kind == edge.kind
+    and scene.point_named(@mesh, @vertices.0) == edge.from
+    and scene.point_named(@mesh, @vertices.1) == edge.to
+}
+
+pub spec fn Stroke.edge(self) -> (Int, Int) {
+  (min(@vertices.0, @vertices.1), max(@vertices.0, @vertices.1))
+}
+
+pub spec fn Segment.source(self) -> Source { @stroke.source(@stretch.from, @stretch.to) }
+
+// The source is the segment's, in one direction or the other.
+spec fn lays(source: Source, segment: Segment) -> Bool {
+  forward = segment.source()
+  identical(source, forward)
+    or identical(source, Source { ..forward, from: forward.to, to: forward.from })
+}
+
+pub spec fn draws(line: Polyline, source: Source, segment: Segment) -> Bool {
+  lays(source, segment)
+    and line.visibility == segment.stretch.visibility
+    and line.kind == segment.stroke.kind
+}
+
+spec fn follows(line: Polyline, chain: [Step], segments: [Segment]) -> Bool {
+  line.sources.size == chain.size and every i, step in chain {
+    0 <= step.piece < segments.size and draws(line, line.sources[i], segments[step.piece])
+  }
+}
+
 pub fn Stroke.new(edge: Edge, scene: Scene, meshes: [Mesh], view: View) -> Stroke {
+  proved require scene.is_from(meshes) and in_one_mesh(scene.points, edge.from, edge.to)
+  claim result.is_along(edge, scene)
+
   (from, to) = (scene.points[edge.from], scene.points[edge.to])
   mesh = meshes[from.mesh]
   Stroke {
@@ -75,12 +127,65 @@ fn Stroke.source(self, from: Place, to: Place) -> Source {
   Source { mesh: @mesh, edge: (b, a), from: fraction_at(whole - from), to: fraction_at(whole - to) }
 }
 
+// The lines draw nothing but the segments, and each place as often as the segments cover it.
+pub spec fn draw_just(lines: [Polyline], segments: [Segment]) -> Bool {
+  (every line in lines {
+    every source in line.sources {
+      any segment in segments { draws(line, source, segment) }
+    }
+  })
+    and every mesh: Int {
+      every edge: (Int, Int) {
+        every x: F64 {
+          times_drawn(lines, mesh, edge, x)
+            == segments.count(segment => segment.source().covers(mesh, edge, x))
+        }
+      }
+    }
+}
+
 // Joins the segments that meet at a vertex and are drawn alike.
 pub fn join(segments: [Segment]) -> List<Polyline> {
-  chains(segments.map(piece_of)).map(chain => polyline_of(chain, segments))
+  claim draw_just(result, segments)
+  claim every segment in segments {
+    any line in result {
+      any source in line.sources { draws(line, source, segment) }
+    }
+  }
+
+  pieces = segments.map(piece_of)
+  found = chains(pieces)
+  prove every chain in found { are_alike(chain, segments) } by {
+    joined_are_alike(chain, pieces, segments)
+  }
+
+  lines = found.map(chain => polyline_of(chain, segments))
+  prove every i in 0..found.size { follows(lines[i], found[i], segments) }
+  prove every mesh: Int {
+    every edge: (Int, Int) {
+      every x: F64 {
+        times_drawn(lines, mesh, edge, x)
+          == segments.count(segment => segment.source().covers(mesh, edge, x))
+      }
+    }
+  } by {
+    drawn_as_often(lines, found, segments, mesh, edge, x)
+  }
+
+  prove every piece in 0..segments.size {
+    any chain in found {
+      any step in chain { step.piece == piece }
+    }
+  } by {
+    is_in_a_chain(found, piece)
+  }
+
+  lines
 }
 
 fn piece_of(segment: Segment) -> Piece {
+  claim has_own_joints(result, segment)
+
   (start, end) = segment.stroke.points
   Piece {
     start: if segment.stretch.from == 0 { segment.joint_at(start) } else { none },
@@ -94,8 +199,16 @@ fn Segment.joint_at(self, point: Int) -> Int {
 }
 
 fn polyline_of(chain: [Step], segments: [Segment]) -> Polyline {
+  claim if are_alike(chain, segments) { follows(result, chain, segments) }
+  claim result.points.size == result.sources.size + 1
+
   var points = List<Vec2<F64>>(), sources = List<Source>()
-  for step in chain {
+  for at, step in chain {
+    invariant sources.size == at and points.size == if at == 0 { 0 } else { at + 1 }
+    invariant every i in 0..at {
+      0 <= chain[i].piece < segments.size and lays(sources[i], segments[chain[i].piece])
+    }
+
     Segment { stroke, stretch } = segments[step.piece]
     (from, to) = if step.is_reversed {
       (stretch.to, stretch.from)

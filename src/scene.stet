@@ -56,6 +56,9 @@ pub type Scene {
 
   // Things that are closer than this count as touching. It's at least `rounding`.
   pub readonly tolerance: F64,
+
+  // For each mesh, the point that each of its vertices became.
+  joins: ProofOnly<List<List<Int?>>> = proof_only([]),
 }
   claim every face in @faces { are_corners(@points, face.corners) }
 
@@ -71,8 +74,36 @@ pub spec fn are_corners(points: [Point], corners: [Int; 3]) -> Bool {
   in_one_mesh(points, corners[0], corners[1]) and in_one_mesh(points, corners[0], corners[2])
 }
 
+// Several vertices can name one point, but a vertex names no more than one.
+pub spec fn Scene.point_named(self, mesh: Int, vertex: Int) -> Int? {
+  look_up(@joins, mesh, vertex)
+}
+
+// Each point is named by its own vertex, and each corner by its triangle's.
+pub spec fn Scene.is_from(self, meshes: [Mesh]) -> Bool {
+  are_named(@points, @faces, @joins, meshes)
+}
+
+spec fn look_up(joins: [List<Int?>], mesh: Int, vertex: Int) -> Int? {
+  if 0 <= mesh < joins.size and 0 <= vertex < joins[mesh].size { joins[mesh][vertex] } else { none }
+}
+
+spec fn is_named(face: Face, points: [Point], joins: [List<Int?>], meshes: [Mesh]) -> Bool {
+  point = points.get(face.corners[0]) else return false
+  mesh = meshes.get(point.mesh) else return false
+  vertices = mesh.triangles.get(face.triangle) else return false
+  every at in 0..3 { look_up(joins, point.mesh, vertices[at]) == face.corners[at] }
+}
+
+spec fn are_named(points: [Point], faces: [Face], joins: [List<Int?>], meshes: [Mesh]) -> Bool {
+  (every number, point in points { look_up(joins, point.mesh, point.vertex) == number })
+    and every face in faces { is_named(face, points, joins, meshes) }
+}
+
 // `tolerance` is in the model's units. It's raised to cover rounding if it's less than that.
 pub fn Scene.new(meshes: [Mesh], view: View, tolerance: F64) -> Scene {
+  claim if succeeds { result.is_from(meshes) }
+
   bounds = checked_bounds(meshes)
   center = bounds.center()
 
@@ -85,8 +116,10 @@ pub fn Scene.new(meshes: [Mesh], view: View, tolerance: F64) -> Scene {
     tolerance: tolerance.ldexp(-exponent).clamp(rounding, scene_diameter),
   }
 
-  for number, mesh in meshes {
-    scene.add_mesh(mesh, number, view, vertex => (vertex - center).map(x => x.ldexp(-exponent)))
+  for number in 0..meshes.size {
+    invariant scene.joins.size == number and scene.is_from(meshes)
+
+    scene.add_mesh(meshes, number, view, vertex => (vertex - center).map(x => x.ldexp(-exponent)))
   }
 
   scene
@@ -94,14 +127,20 @@ pub fn Scene.new(meshes: [Mesh], view: View, tolerance: F64) -> Scene {
 
 fn Scene.add_mesh(
   edit self,
-  mesh: Mesh,
+  meshes: [Mesh],
   number: Int,
   view: View,
   scaled: fn(Vec3<F64>) -> Vec3<F64>,
 ) {
+  proved require @joins.size == number and @is_from(meshes)
+  claim @joins.size == number + 1 and @is_from(meshes)
+
+  mesh = meshes[number]
   first_point = @points.size
   var welder = Welder(@tolerance), point_of = List<Int?>.filled(mesh.vertices.size, none)
   for triangle, vertices in mesh.triangles {
+    invariant identical(@joins, old @joins) and point_of.size == mesh.vertices.size
+    invariant are_named(@points, @faces, @joins + [point_of], meshes)
     invariant @points.size == first_point + welder.count()
     invariant every i in first_point..@points.size { @points[i].mesh == number }
     invariant every found in point_of {
@@ -112,6 +151,12 @@ fn Scene.add_mesh(
 
     var corners = [0; 3]
     for at, vertex in vertices {
+      invariant identical(@joins, old @joins) and point_of.size == mesh.vertices.size
+      invariant are_named(@points, @faces, @joins + [point_of], meshes)
+      invariant every i in 0..at {
+        look_up(@joins + [point_of], number, vertices[i]) == corners[i]
+      }
+
       invariant @points.size == first_point + welder.count()
       invariant every i in first_point..@points.size { @points[i].mesh == number }
       invariant every found in point_of {
@@ -135,6 +180,8 @@ fn Scene.add_mesh(
 
     @add_triangle(corners, triangle)
   }
+
+  @joins = proof_only(@joins + [point_of])
 }
 
 fn Scene.add_triangle(edit self, corners: [Int; 3], triangle: Int) {

@@ -1,0 +1,134 @@
+// Divides each edge into stretches, and joins them all into polylines.
+
+part proofs/drawing
+
+import ./edges { Edge, are_distinct, knows_its_faces }
+import ./hiding { stretches_of }
+import ./mesh { Mesh }
+import ./polylines { Polyline, Segment, Source, Stroke, draw_just, draws, join, times_drawn }
+import ./scene { Scene }
+import ./stretches { Place, Stretch, fraction_at, times_covered, whole }
+import ./tree { Tree }
+import ./view { View }
+
+// Each place along each edge that the lines name is drawn by exactly one segment of one of them.
+pub spec fn covers_once(lines: [Polyline]) -> Bool {
+  every line in lines {
+    every source in line.sources {
+      every x: F64 {
+        if 0.0 <= x < 1.0 { times_drawn(lines, source.mesh, source.edge, x) == 1 }
+      }
+    }
+  }
+}
+
+pub fn lines_of(
+  edges: [Edge],
+  scene: Scene,
+  faces: Tree,
+  meshes: [Mesh],
+  view: View,
+) -> List<Polyline> {
+  proved require scene.is_from(meshes) and faces.is_of(scene) and are_distinct(edges, scene)
+  proved require every edge in edges { knows_its_faces(edge, scene) }
+  claim covers_once(result)
+
+  // No edge is left out, and nothing else is drawn.
+  claim every edge in edges {
+    any line in result {
+      any source in line.sources { source.names(edge, scene) }
+    }
+  }
+
+  claim every line in result {
+    every source in line.sources {
+      any edge in edges { source.names(edge, scene) and line.kind == edge.kind }
+    }
+  }
+
+  // Each segment is a stretch of its edge, and is in a line of that stretch's visibility.
+  claim every line in result {
+    every source in line.sources {
+      any edge in edges {
+        any stretch in stretches_of(scene, faces, edge) {
+          draws(line, source, Segment { stroke: Stroke(edge, scene, meshes, view), stretch })
+        }
+      }
+    }
+  }
+
+  segments = segments_of(edges, scene, faces, meshes, view)
+  lines = join(segments)
+  proof joining_keeps_cover(lines, segments)
+  lines
+}
+
+spec fn cover_once(segments: [Segment]) -> Bool {
+  every segment in segments {
+    every x: F64 {
+      if 0.0 <= x < 1.0 {
+        segments.count(
+          other => other.source().covers(segment.source().mesh, segment.source().edge, x)
+        ) == 1
+      }
+    }
+  }
+}
+
+fn segments_of(
+  edges: [Edge],
+  scene: Scene,
+  faces: Tree,
+  meshes: [Mesh],
+  view: View,
+) -> List<Segment> {
+  proved require scene.is_from(meshes) and faces.is_of(scene) and are_distinct(edges, scene)
+  proved require every edge in edges { knows_its_faces(edge, scene) }
+  claim cover_once(result)
+  claim every segment in result {
+    any edge in edges {
+      identical(segment.stroke, Stroke(edge, scene, meshes, view))
+        and stretches_of(scene, faces, edge).has(segment.stretch)
+    }
+  }
+
+  claim every edge in edges {
+    any segment in result { segment.stroke.is_along(edge, scene) }
+  }
+
+  claim every segment in result {
+    any edge in edges { segment.stroke.is_along(edge, scene) }
+  }
+
+  var segments = List<Segment>()
+  for at, edge in edges {
+    invariant cover_once(segments)
+    invariant every segment in segments {
+      any past in edges {
+        identical(segment.stroke, Stroke(past, scene, meshes, view))
+          and stretches_of(scene, faces, past).has(segment.stretch)
+      }
+    }
+
+    invariant every past in edges[..at] {
+      any segment in segments { segment.stroke.is_along(past, scene) }
+    }
+
+    invariant every segment in segments {
+      any past in edges[..at] { segment.stroke.is_along(past, scene) }
+    }
+
+    stroke = Stroke(edge, scene, meshes, view)
+    stretches = stretches_of(scene, faces, edge)
+    prove every segment in segments {
+      segment.stroke.mesh != stroke.mesh or segment.stroke.edge() != stroke.edge()
+    }
+
+    proof new_edge_is_covered_once(segments, stroke, stretches)
+    spec before = segments
+    segments.append(stretches.map(stretch => Segment { stroke, stretch }))
+    prove segments[before.size].stroke.is_along(edge, scene)
+  }
+
+  segments
+}
