@@ -4,12 +4,12 @@
 // edge on, and edges right behind other edges. The package gets them turned and moved, so that it
 // has to see those ties through rounding.
 
-import hiddenline { Kind, Mesh }
+import hiddenline { Kind, Mesh, Visibility }
 import random { Rng }
 import vectors { Vec3, vec3 }
 import extra/space { Quat }
 import ../demo/solids { box, moved }
-import ./checks { EdgeName, checked_drawing, parts_by_edge }
+import ./checks { EdgeName, Part, checked_drawing, parts_by_edge }
 
 type Exact3 = [Int; 3]
 
@@ -62,6 +62,10 @@ fn model_kind(normals: [Exact3], direction: Exact3, crease_degrees: F64) -> Kind
 // place where visibility can change.
 const steps = 10_007
 
+fn point_at(a: Exact3, b: Exact3, step: Int) -> Exact3 {
+  minus(scaled(a, steps), scaled(minus(a, b), step))
+}
+
 // Casts a ray to the viewer from a point, which is given times `steps`.
 fn model_is_hidden(triangles: [[Exact3; 3]], direction: Exact3, point: Exact3) -> Bool {
   triangles.any(triangle => {
@@ -70,6 +74,59 @@ fn model_is_hidden(triangles: [[Exact3; 3]], direction: Exact3, point: Exact3) -
     is_inside = turns.all(turn => turn >= 0) or turns.all(turn => turn <= 0)
     is_inside and dot(a, cross(b, c)).sign() * turns.sum().sign() < 0
   })
+}
+
+// Returns the fractions of the edge from `a` to `b` between which a triangle hides it. Each is one
+// division of small integers, so they're equal just if the exact fractions are.
+fn model_shadow(triangle: [Exact3; 3], direction: Exact3, a: Exact3, b: Exact3) -> (F64, F64)? {
+  (at_a, at_b) = (clearances(triangle, direction, a), clearances(triangle, direction, b))
+  if at_a[3] <= 0 and at_b[3] <= 0 { return none }
+
+  var from = 0.0, to = 1.0
+  for i in 0..4 {
+    if at_a[i] < 0 and at_b[i] < 0 { return none }
+    crossing = F64(at_a[i]) / F64(at_a[i] - at_b[i])
+    if at_a[i] < 0 { from = max(from, crossing) }
+    if at_b[i] < 0 { to = min(to, crossing) }
+  }
+
+  if from < to { (from, to) } else { none }
+}
+
+// How far a point is inside each of a triangle's sides on the page, and then how far behind it.
+fn clearances(triangle: [Exact3; 3], direction: Exact3, point: Exact3) -> [Int; 4] {
+  [a, b, c] = map3(triangle, corner => minus(corner, point))
+  turns = map3([cross(a, b), cross(b, c), cross(c, a)], n => dot(n, direction))
+  sign = turns.sum().sign()
+  [turns[0] * sign, turns[1] * sign, turns[2] * sign, -dot(a, cross(b, c)) * sign]
+}
+
+// Returns all of an edge's stretches.
+fn model_parts(triangles: [[Exact3; 3]], direction: Exact3, a: Exact3, b: Exact3) -> List<Part> {
+  shadows = triangles.filter_map(triangle => model_shadow(triangle, direction, a, b))
+  var marks = (shadows.flat_map(((from, to)) => [from, to]) + [0.0, 1.0]).sorted_by(mark => mark)
+  marks.dedup()
+
+  var parts = List<Part>()
+  for i in 1..marks.size {
+    is_hidden = shadows.any(((from, to)) => from <= marks[i - 1] and marks[i] <= to)
+    visibility: Visibility = if is_hidden { :hidden } else { :visible }
+    if parts.last()?.visibility == visibility {
+      parts[parts.size - 1].to = marks[i]
+    } else {
+      parts.push(Part { from: marks[i - 1], to: marks[i], visibility })
+    }
+  }
+
+  parts
+}
+
+// Returns the middle of each span that's over `error` long, and on which two edges' parts differ.
+fn differences(parts: [Part], others: [Part], error: F64) -> List<F64> {
+  parts.flat_map(part => others.filter_map(other => {
+    (from, to) = (max(part.from, other.from), min(part.to, other.to))
+    if part.visibility != other.visibility and to - from > error { (from + to) / 2.0 } else { none }
+  }))
 }
 
 // Says whether a point, given times `steps`, of an edge that runs `along` is right behind one of
@@ -124,7 +181,13 @@ fn random_scene(edit rng: Rng) -> List<Mesh> {
   meshes
 }
 
-type Placing = as_is | turned | far_away | rounded_to_f32
+// `error` is how far rounding may move the end of a stretch, as a fraction of its edge.
+table Placing    | error: F64 {
+  as_is          | 1e-12
+  turned         | 1e-12
+  far_away       | 1e-6
+  rounded_to_f32 | 2e-4
+}
 
 fn placed(point: Vec3<F64>, placing: Placing, turn: Quat<F64>) -> Vec3<F64> {
   match placing {
@@ -172,12 +235,19 @@ fn expect_like_model(seed: u64, placing: Placing) {
   ])
   for at, parts in edges.values() {
     [a, b] = ends[at]
+    expected = model_parts(triangles, exact(direction), a, b)
+    expect parts.size == expected.size or placing == :rounded_to_f32
+    for fraction in differences(parts, expected, placing.error) {
+      point = point_at(a, b, (fraction * F64(steps)).round().to_int_clamped())
+      expect placing == :rounded_to_f32 and runs_behind(ends, exact(direction), point, minus(b, a))
+    }
+
+    // The ray caster gives a second opinion, at a few places on each stretch.
     for part in parts {
       first = (part.from * F64(steps)).ceil().to_int_clamped() + 1
       last = (part.to * F64(steps)).floor().to_int_clamped() - 1
-      points = [first, first + rng.below(max(last - first, 1)), last].map(
-        step => minus(scaled(a, steps), scaled(minus(a, b), step))
-      )
+      points =
+        [first, first + rng.below(max(last - first, 1)), last].map(step => point_at(a, b, step))
 
       // Rounding to F32 really does move a line that was right behind another to either side of it.
       decided = points.filter(point => {
