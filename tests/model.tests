@@ -10,6 +10,7 @@ import vectors { Vec3, vec3 }
 import extra/space { Quat }
 import ../demo/solids { box, moved }
 import ./checks { EdgeName, Part, checked_drawing, parts_by_edge }
+import ./flaws { with_flaws }
 
 type Exact3 = [Int; 3]
 
@@ -17,7 +18,10 @@ fn map3<T: Plain, U: Plain>(items: [T; 3], f: fn(T) -> U) -> [U; 3] {
   [f(items[0]), f(items[1]), f(items[2])]
 }
 
-fn exact(v: Vec3<F64>) -> Exact3 { map3([v.x, v.y, v.z], x => x.to_int() else panic("small")) }
+// The model counts in quarters.
+fn exact(v: Vec3<F64>) -> Exact3 {
+  map3([v.x, v.y, v.z], x => (x * 4.0).to_int() else panic("small"))
+}
 
 fn minus(a: Exact3, b: Exact3) -> Exact3 { [a[0] - b[0], a[1] - b[1], a[2] - b[2]] }
 fn scaled(a: Exact3, k: Int) -> Exact3 { [a[0] * k, a[1] * k, a[2] * k] }
@@ -27,35 +31,73 @@ fn cross(a: Exact3, b: Exact3) -> Exact3 {
   [a[1] * b[2] - a[2] * b[1], a[2] * b[0] - a[0] * b[2], a[0] * b[1] - a[1] * b[0]]
 }
 
-// The meshes here are wound consistently, and have at most two triangles at an edge.
-fn model_edges(meshes: [Mesh], direction: Exact3, crease_degrees: F64) -> Map<EdgeName, Kind> {
-  var normals = Map<EdgeName, List<Exact3>>()
+// A mesh's number and the two ends of a line, the lesser first. Vertices in one place count as one.
+type Line = (Int, Exact3, Exact3)
+
+fn line_between(mesh: Int, a: Exact3, b: Exact3) -> Line { (mesh, min(a, b), max(a, b)) }
+
+fn corners_of(mesh: Mesh) -> List<[Exact3; 3]> {
+  mesh.triangles.map(corners => map3(corners, at => exact(mesh.vertices[at])))
+}
+
+// Cuts a side wherever a triangle without area has a corner partway along it.
+fn model_pieces(triangles: [[Exact3; 3]], a: Exact3, b: Exact3) -> List<(Exact3, Exact3)> {
+  max_depth 8
+
+  for middle in triangles.filter(corners => corners.has(a) and corners.has(b)).flat_map(it => it) {
+    (back, on) = (minus(a, middle), minus(b, middle))
+    if cross(back, on) == [0, 0, 0] and dot(back, on) < 0 {
+      return model_pieces(triangles, a, middle) + model_pieces(triangles, middle, b)
+    }
+  }
+
+  [(a, b)]
+}
+
+fn model_edges(meshes: [Mesh], direction: Exact3, crease_degrees: F64) -> Map<Line, Kind> {
+  var tips = Map<Line, List<Exact3>>()
   for number, mesh in meshes {
-    for [i, j, k] in mesh.triangles {
-      [a, b, c] = map3([i, j, k], at => exact(mesh.vertices[at]))
-      for (from, to) in [(i, j), (j, k), (k, i)] {
-        along = exact(mesh.vertices[to] - mesh.vertices[from])
-        if cross(along, direction) == [0, 0, 0] { continue }
-        name = (number, min(from, to), max(from, to))
-        normals.get_or_insert(name, []).push(cross(minus(b, a), minus(c, a)))
+    triangles = corners_of(mesh)
+    for [a, b, c] in triangles {
+      if cross(minus(b, a), minus(c, a)) == [0, 0, 0] { continue }
+      for (from, to, tip) in [(a, b, c), (b, c, a), (c, a, b)] {
+        for (start, end) in model_pieces(triangles, from, to) {
+          tips.get_or_insert(line_between(number, start, end), []).push(tip)
+        }
       }
     }
   }
 
-  var kinds = Map<EdgeName, Kind>()
-  for name, pair in normals {
-    if model_kind(pair, direction, crease_degrees) is some(kind) { kinds[name] = kind }
+  var kinds = Map<Line, Kind>()
+  for line, around in tips {
+    (_, a, b) = line
+    if cross(minus(b, a), direction) == [0, 0, 0] { continue }
+
+    // Faces that leave the edge the same way count as one.
+    var normals = List<Exact3>()
+    for tip in around {
+      n = cross(minus(b, a), minus(tip, a))
+      if not normals.any(m => cross(m, n) == [0, 0, 0] and dot(m, n) > 0) { normals.push(n) }
+    }
+
+    if model_kind(normals, direction, crease_degrees) is some(kind) { kinds[line] = kind }
   }
 
   kinds
 }
 
+// Each normal is the edge crossed with the way that a face leaves it.
 fn model_kind(normals: [Exact3], direction: Exact3, crease_degrees: F64) -> Kind? {
-  [m, n] = normals else return :border
-  if cross(m, n) == [0, 0, 0] { return none }
-  if dot(m, direction) * dot(n, direction) <= 0 { return :silhouette }
-  cosine = F64(dot(m, n)) / F64(dot(m, m) * dot(n, n)).sqrt()
-  if cosine <= crease_degrees.to_radians().cos() + 1e-9 { :crease } else { none }
+  [m, n, ..] = normals else return :border
+  if normals.size == 2 and cross(m, n) == [0, 0, 0] { return none }
+  sides = normals.map(normal => dot(normal, direction).sign())
+  if not sides.has(1) or not sides.has(-1) { return :silhouette }
+  cosine = -F64(dot(m, n)) / F64(dot(m, m) * dot(n, n)).sqrt()
+  if normals.size > 2 or cosine <= crease_degrees.to_radians().cos() + 1e-9 {
+    :crease
+  } else {
+    none
+  }
 }
 
 // Edges are sampled at multiples of 1 / steps. It's a prime, and larger than the denominator of any
@@ -147,9 +189,23 @@ fn random_point(edit rng: Rng, low: Int, high: Int) -> Vec3<F64> {
   vec3(x, y, z)
 }
 
-// Returns a box, a tetrahedron or a crumpled sheet, within the cube from 0 to 2.
+// Returns some faces of the six tetrahedra that fill a cube. Up to six of those meet at an edge.
+fn random_fins(edit rng: Rng) -> Mesh {
+  var fins = Mesh { ..box(vec3(0.0, 0.0, 0.0), vec3(2.0, 2.0, 2.0)), triangles: [] }
+  for a in 0..8 {
+    for b in a + 1..8 {
+      for c in b + 1..8 {
+        if (a & b) == a and (b & c) == b and rng.below(2) == 0 { fins.triangles.push([a, b, c]) }
+      }
+    }
+  }
+
+  fins
+}
+
+// Returns a box, a tetrahedron, a cluster of fins or a crumpled sheet, within the cube from 0 to 2.
 fn random_shape(edit rng: Rng) -> Mesh {
-  match rng.below(3) {
+  match rng.below(4) {
     0 => {
       low = random_point(edit rng, 0, 1)
       box(low, (low + random_point(edit rng, 1, 2)).min(vec3(2.0, 2.0, 2.0)))
@@ -163,6 +219,7 @@ fn random_shape(edit rng: Rng) -> Mesh {
         triangles: [[0, 2, 1], [0, 1, 3], [1, 2, 3], [2, 0, 3]],
       }
     }
+    2 => random_fins(edit rng)
     else => Mesh {
       vertices: List.filled_by(9, i => vec3(F64(i % 3), F64(i / 3), F64(rng.below(3)))),
       triangles: [0, 1, 3, 4].flat_map(i => [[i, i + 1, i + 4], [i, i + 4, i + 3]]),
@@ -198,9 +255,12 @@ fn placed(point: Vec3<F64>, placing: Placing, turn: Quat<F64>) -> Vec3<F64> {
   }
 }
 
-fn expect_like_model(seed: u64, placing: Placing) {
-  var rng = random.new(seed)
-  meshes = random_scene(edit rng)
+fn line_of(name: EdgeName, meshes: [Mesh]) -> Line {
+  (number, i, j) = name
+  line_between(number, exact(meshes[number].vertices[i]), exact(meshes[number].vertices[j]))
+}
+
+fn expect_like_model(meshes: [Mesh], placing: Placing, edit rng: Rng) {
   drawn = random_point(edit rng, -2, 2)
   direction = if drawn.length() == 0.0 { vec3(0.0, 0.0, -1.0) } else { drawn }
   crease_degrees = [0.0, 45.0, 60.0, 90.0, 180.0][rng.below(5)]
@@ -220,15 +280,14 @@ fn expect_like_model(seed: u64, placing: Placing) {
 
   kinds = model_edges(meshes, exact(direction), crease_degrees)
   edges = parts_by_edge(lines)
-  expect edges.keys().sorted() == kinds.keys().sorted()
+  expect edges.keys().map(name => line_of(name, meshes)).sorted() == kinds.keys().sorted()
   for line in lines {
-    expect line.sources.all(it => kinds.get((it.mesh, it.edge.0, it.edge.1)) == line.kind)
+    expect line.sources.all(
+      it => kinds.get(line_of((it.mesh, it.edge.0, it.edge.1), meshes)) == line.kind
+    )
   }
 
-  triangles = meshes.flat_map(mesh => {
-    mesh.triangles.map(corners => map3(corners, at => exact(mesh.vertices[at])))
-  })
-
+  triangles = meshes.flat_map(corners_of)
   ends = edges.map(((number, i, j), _) => [
     exact(meshes[number].vertices[i]),
     exact(meshes[number].vertices[j]),
@@ -269,5 +328,13 @@ fn expect_like_model(seed: u64, placing: Placing) {
 
 test "a drawing agrees with the exact model" (seed: u64) {
   set_time_limit(120s)
-  expect_like_model(seed, each(Placing.all))
+  var rng = random.new(seed)
+  expect_like_model(random_scene(edit rng), each(Placing.all), edit rng)
+}
+
+test "so does one with joined solids, doubled faces, repeated vertices and slivers" (seed: u64) {
+  set_time_limit(120s)
+  var rng = random.new(seed)
+  meshes = random_scene(edit rng)
+  expect_like_model(with_flaws(meshes, edit rng), each(Placing.all), edit rng)
 }

@@ -1,0 +1,58 @@
+// Puts the flaws of real meshes into the model's scenes, whose coordinates stay whole quarters.
+
+import hiddenline { Mesh }
+import random { Rng }
+
+// Returns the same solids, with some joined into one mesh, and some faces doubled, split or loose.
+pub fn with_flaws(meshes: [Mesh], edit rng: Rng) -> List<Mesh> {
+  var flawed = List<Mesh>()
+  for mesh in meshes {
+    if flawed.is_empty() or rng.below(3) == 0 {
+      flawed.push(mesh)
+    } else {
+      add_mesh(edit flawed[flawed.size - 1], mesh)
+    }
+  }
+
+  for edit mesh in flawed {
+    for _ in 0..rng.below(1 + mesh.triangles.size / 2) {
+      at = rng.below(mesh.triangles.size)
+      rng.shuffle(edit mesh.triangles[at])
+      match rng.below(3) {
+        0 => mesh.triangles.push(mesh.triangles[at])
+        1 => repeat_vertex(edit mesh, at)
+        else => add_sliver(edit mesh, at)
+      }
+    }
+
+    rng.shuffle(edit mesh.triangles)
+  }
+
+  flawed
+}
+
+// Where two solids touch, that makes edges with four faces or more.
+fn add_mesh(edit mesh: Mesh, other: Mesh) {
+  first = mesh.vertices.size
+  mesh.vertices.extend(other.vertices)
+  for [a, b, c] in other.triangles { mesh.triangles.push([first + a, first + b, first + c]) }
+}
+
+fn repeat_vertex(edit mesh: Mesh, triangle: Int) {
+  mesh.vertices.push(mesh.vertices[mesh.triangles[triangle][0]])
+  mesh.triangles[triangle][0] = mesh.vertices.size - 1
+}
+
+// Halves a triangle that has an area, and fills the seam along its first side with one that hasn't.
+fn add_sliver(edit mesh: Mesh, triangle: Int) {
+  [a, b, apex] = mesh.triangles[triangle]
+  (start, end) = (mesh.vertices[a], mesh.vertices[b])
+  halfway = start.mix(end, 0.5)
+  has_area = (end - start).cross(mesh.vertices[apex] - start).length() > 0.0
+  if not has_area or (halfway * 4.0).map(x => x.round()) != halfway * 4.0 { return }
+
+  middle = mesh.vertices.size
+  mesh.vertices.push(halfway)
+  mesh.triangles[triangle] = [a, middle, apex]
+  mesh.triangles.extend([[middle, b, apex], [a, b, middle]])
+}
