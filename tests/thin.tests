@@ -2,7 +2,10 @@
 
 import hiddenline { Kind, Mesh, Polyline }
 import math { tau }
+import random { Rng }
 import vectors { Vec3, vec3 }
+import extra/space { Quat }
+import ../demo/solids { moved }
 import ./checks { checked_drawing, listed }
 
 // The solids stand this far from the origin, and so README.md advises this tolerance for F32s.
@@ -148,4 +151,80 @@ test "a bend where needles meet end to end is measured along their length" {
     expect silhouettes <= outline + 4
     expect kinds.size == if crease_degrees == degrees { 256 } else { silhouettes }
   }
+}
+
+// A sheet has this many rows and columns of vertices.
+const side = 7
+
+// Returns rising marks, whose gaps are from 1.5 to 1,500 tolerances.
+fn uneven_marks(edit rng: Rng) -> List<F64> {
+  var mark = 0.0
+  List.filled_by(side, _ => {
+    mark += 1.5 * tolerance * 1000.0.pow(rng.float())
+    mark
+  })
+}
+
+// A grid of uneven cells, each with either diagonal, whose heights differ by up to `roughness`.
+fn uneven_sheet(edit rng: Rng, xs: [F64], ys: [F64], roughness: F64) -> Mesh {
+  var sheet = Mesh { vertices: [], triangles: [] }
+  for row, y in ys {
+    for column, x in xs {
+      d = sheet.vertices.size
+      sheet.vertices.push(vec3(x, y, roughness * rng.float()))
+      if row == 0 or column == 0 { continue }
+      (a, b, c) = (d - side - 1, d - side, d - 1)
+      sheet.triangles.extend(
+        if rng.below(2) == 0 { [[a, b, d], [a, d, c]] } else { [[a, b, c], [b, d, c]] }
+      )
+    }
+  }
+
+  rng.shuffle(edit sheet.triangles)
+  sheet
+}
+
+// Draws a sheet that's turned at random along with the view, and returns the lines inside its rim.
+fn inner_lines(
+  sheet: Mesh,
+  direction: Vec3<F64>,
+  crease_degrees: F64,
+  edit rng: Rng,
+) -> List<(Int, Int)> {
+  turn = Quat.from_rotation_vector(vec3(rng.float(), rng.float(), rng.float()) * 3.0)
+  given = moved(sheet, point => turn.rotate(point))
+  checked_drawing([given], turn.rotate(direction), crease_degrees, tolerance)
+    .flat_map(line => line.sources.map(source => source.edge))
+    .filter(((a, b)) => not (is_rim(a / side, b / side) or is_rim(a % side, b % side)))
+    .sorted()
+}
+
+fn is_rim(a: Int, b: Int) -> Bool { a == b and (a == 0 or a == side - 1) }
+
+test "a rough, flat sheet of thin and wide triangles has no line inside it" (seed: u64) {
+  var rng = random.new(seed)
+  (xs, ys) = (uneven_marks(edit rng), uneven_marks(edit rng))
+  sheet = uneven_sheet(edit rng, xs, ys, tolerance * each(0.0, 0.1, 0.5, 0.99))
+  direction = vec3(rng.float() - 0.5, rng.float() - 0.5, each(-1.0, -0.01 * rng.float(), 0.0))
+  expect inner_lines(sheet, direction, 0.0, edit rng) == []
+}
+
+test "a fold across such a sheet is drawn from end to end, and nothing else is" (seed: u64) {
+  var rng = random.new(seed), ys = uneven_marks(edit rng)
+  xs = uneven_marks(edit rng)
+
+  // Each half has a wide row at its rim, for its thin triangles to go by.
+  ys[0] -= 1.0
+  ys[side - 1] += 1.0
+  degrees = 20.0 + 100.0 * rng.float()
+  half = (degrees / 2.0).to_radians()
+  sheet = moved(uneven_sheet(edit rng, xs.map(x => x * 30.0), ys, 0.1 * tolerance), p => {
+    y = p.y - ys[3]
+    vec3(p.x, y * half.cos(), p.z - y.abs() * half.sin())
+  })
+
+  direction = vec3(0.2, 0.1, -1.0)
+  expect inner_lines(sheet, direction, each(0.0, degrees), edit rng)
+    == List.filled_by(side - 1, i => (3 * side + i, 3 * side + i + 1))
+  expect inner_lines(sheet, direction, degrees + 3.0, edit rng) == []
 }
