@@ -110,8 +110,6 @@ fn follow(first: Step, onward: [Onward], edit is_used: [Bool]) -> List<Step> {
   var chain = List<Step>(), next: Step? = first
   while next is some(step) and not is_used[step.piece] {
     invariant next == first or is_used[first.piece]
-    invariant every past in chain { 0 <= past.piece < onward.size }
-    invariant every i in 1..chain.size { onward[chain[i - 1].piece].has(chain[i]) }
     invariant chain.is_empty() or onward[chain[chain.size - 1].piece].has(next)
 
     is_used[step.piece] = true

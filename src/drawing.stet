@@ -102,32 +102,15 @@ fn segments_of(
 
   var segments = List<Segment>()
   for at, edge in edges {
-    invariant cover_once(segments)
-    invariant every segment in segments {
-      any past in edges {
-        identical(segment.stroke, Stroke(past, scene, meshes, view))
-          and stretches_of(scene, faces, past).has(segment.stretch)
-      }
-    }
-
-    invariant every past in edges[..at] {
-      any segment in segments { segment.stroke.is_along(past, scene) }
-    }
-
     invariant every segment in segments {
       any past in edges[..at] { segment.stroke.is_along(past, scene) }
     }
 
     stroke = Stroke(edge, scene, meshes, view)
     stretches = stretches_of(scene, faces, edge)
-    prove every segment in segments {
-      segment.stroke.mesh != stroke.mesh or segment.stroke.edge() != stroke.edge()
-    }
 
     proof new_edge_is_covered_once(segments, stroke, stretches)
-    spec before = segments
     segments.append(stretches.map(stretch => Segment { stroke, stretch }))
-    prove segments[before.size].stroke.is_along(edge, scene)
   }
 
   segments

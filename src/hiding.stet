@@ -106,17 +106,11 @@ fn shadows_on(edge: Edge, sight: Sight, faces: Tree) -> List<Shadow> {
   // the search stops, which saves looking through every layer in front of a deep edge.
   var shadows = List<Shadow>(), open_from: Place = 0, open_to: Place = whole, node: Size = 0
   while faces.next_leaf(node, sight) is some(leaf) {
-    invariant every shadow in shadows { is_cast_by_other(shadow, sight, faces.screens, edge) }
-    invariant every place in 0..whole {
-      open_from <= place < open_to or is_near_shadow(shadows, place, 0)
-    }
-
     invariant every i, screen in faces.screens {
       i >= faces.screens_before(node) or is_dealt_with(screen, shadows, edge, sight, faces)
     }
 
     for at in leaf.first..leaf.end {
-      invariant every shadow in shadows { is_cast_by_other(shadow, sight, faces.screens, edge) }
       invariant every place in 0..whole {
         open_from <= place < open_to or is_near_shadow(shadows, place, 0)
       }

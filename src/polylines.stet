@@ -160,7 +160,6 @@ pub fn join(segments: [Segment]) -> List<Polyline> {
   }
 
   lines = found.map(chain => polyline_of(chain, segments))
-  prove every i in 0..found.size { follows(lines[i], found[i], segments) }
   prove every mesh: Int {
     every edge: (Int, Int) {
       every x: F64 {
@@ -176,8 +175,6 @@ pub fn join(segments: [Segment]) -> List<Polyline> {
     any chain in found {
       any step in chain { step.piece == piece }
     }
-  } by {
-    is_in_a_chain(found, piece)
   }
 
   lines
@@ -205,9 +202,6 @@ fn polyline_of(chain: [Step], segments: [Segment]) -> Polyline {
   var points = List<Vec2<F64>>(), sources = List<Source>()
   for at, step in chain {
     invariant sources.size == at and points.size == if at == 0 { 0 } else { at + 1 }
-    invariant every i in 0..at {
-      0 <= chain[i].piece < segments.size and lays(sources[i], segments[chain[i].piece])
-    }
 
     Segment { stroke, stretch } = segments[step.piece]
     (from, to) = if step.is_reversed {

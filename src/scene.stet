@@ -117,8 +117,6 @@ pub fn Scene.new(meshes: [Mesh], view: View, tolerance: F64) -> Scene {
   }
 
   for number in 0..meshes.size {
-    invariant scene.joins.size == number and scene.is_from(meshes)
-
     scene.add_mesh(meshes, number, view, vertex => (vertex - center).map(x => x.ldexp(-exponent)))
   }
 
@@ -139,32 +137,22 @@ fn Scene.add_mesh(
   first_point = @points.size
   var welder = Welder(@tolerance), point_of = List<Int?>.filled(mesh.vertices.size, none)
   for triangle, vertices in mesh.triangles {
-    invariant identical(@joins, old @joins) and point_of.size == mesh.vertices.size
     invariant are_named(@points, @faces, @joins + [point_of], meshes)
     invariant @points.size == first_point + welder.count()
-    invariant every i in first_point..@points.size { @points[i].mesh == number }
-    invariant every found in point_of {
-      if found is some(point) { first_point <= point < @points.size }
-    }
-
-    invariant every face in @faces { are_corners(@points, face.corners) }
 
     var corners = [0; 3]
     for at, vertex in vertices {
-      invariant identical(@joins, old @joins) and point_of.size == mesh.vertices.size
       invariant are_named(@points, @faces, @joins + [point_of], meshes)
       invariant every i in 0..at {
         look_up(@joins + [point_of], number, vertices[i]) == corners[i]
       }
 
-      invariant @points.size == first_point + welder.count()
       invariant every i in first_point..@points.size { @points[i].mesh == number }
       invariant every found in point_of {
         if found is some(point) { first_point <= point < @points.size }
       }
 
       invariant every i in 0..at { first_point <= corners[i] < @points.size }
-      invariant every face in @faces { are_corners(@points, face.corners) }
 
       corners[at] = point_of[vertex] else {
         position = scaled(mesh.vertices[vertex])

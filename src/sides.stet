@@ -128,16 +128,11 @@ fn add_parts(edit sides: List<Side>, whole: Side, scene: Scene, splits: Splits) 
 
   var part = whole, later = List<Side>()
   loop {
-    invariant (old sides).is_prefix_of(sides)
-    invariant every i in (old sides).size..sides.size { is_whole(sides[i], scene, splits) }
     invariant every side in later {
       in_one_mesh(scene.points, side.low, side.high) and side.low <= side.high
     }
 
     invariant in_one_mesh(scene.points, part.low, part.high) and part.low <= part.high
-    invariant if splits.middle(whole.low, whole.high) is none {
-      sides == old sides and part == whole and later.is_empty()
-    }
 
     if splits.middle(part.low, part.high) is some(middle) {
       (from, to) = if part.is_forward { (part.low, part.high) } else { (part.high, part.low) }

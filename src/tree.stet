@@ -124,14 +124,7 @@ fn add_screens(edit screens: List<Screen>, scene: Scene, items: [Item]) -> Bound
   claim every i, item in items { screens[earlier + i].face == item.face }
 
   var bounds = Bounds.empty()
-  for done, item in items {
-    invariant screens.size == earlier + done and identical(screens[..earlier], old screens)
-    invariant every i in earlier..screens.size {
-      is_copy(screens[i], scene) and bounds.holds(screens[i].corners)
-    }
-
-    invariant every i in 0..done { screens[earlier + i].face == items[i].face }
-
+  for item in items {
     face = scene.faces[item.face]
     corners = scene.positions(face.corners)
     bounds = bounds.joined(Bounds.around(corners))

@@ -13,22 +13,6 @@ spec fn last_place(x: F64, most: Place) -> Place {
   if most == 0 or fraction_at(most) <= x { most } else { last_place(x, most - 1) }
 }
 
-proof fn fraction_is_a_number(place: Place) { claim 0.0 <= fraction_at(place) <= 1.0 }
-
-proof fn covers_by_place(stroke: Stroke, stretch: Stretch, x: F64) {
-  require 0.0 <= x < 1.0, stretch.from < stretch.to
-
-  spec last = last_place(x, whole)
-  spec place = if stroke.vertices.0 < stroke.vertices.1 { Int(last) } else { whole - 1 - last }
-  claim Segment { stroke, stretch }.source().covers(stroke.mesh, stroke.edge(), x)
-    == (stretch.from <= place < stretch.to)
-
-  fraction_is_a_number(stretch.from)
-  fraction_is_a_number(stretch.to)
-  fraction_is_a_number(whole - stretch.from)
-  fraction_is_a_number(whole - stretch.to)
-}
-
 proof fn one_edge_is_covered_once(stroke: Stroke, stretches: [Stretch], x: F64) {
   require 0.0 <= x < 1.0, every stretch in stretches { stretch.from < stretch.to }
   require every place in 0..whole { times_covered(stretches, place) == 1 }
@@ -38,14 +22,10 @@ proof fn one_edge_is_covered_once(stroke: Stroke, stretches: [Stretch], x: F64) 
     == 1
 
   last = last_place(x, whole)
-  prove fraction_at(whole) == 1.0
-  prove last < whole
   place = if stroke.vertices.0 < stroke.vertices.1 { Int(last) } else { whole - 1 - last }
   prove every stretch in stretches {
     Segment { stroke, stretch }.source().covers(stroke.mesh, stroke.edge(), x)
       == (stretch.from <= place < stretch.to)
-  } by {
-    covers_by_place(stroke, stretch, x)
   }
 
   prove times_covered(stretches, place) == 1

@@ -25,18 +25,7 @@ proof fn cross_is_small(a: F64, b: F64, c: F64, d: F64, x: F64, y: F64, is_oppos
 
   claim (a * d - b * c).abs() <= 4.6e-13
 
-  if is_opposite {
-    product_is_near(a, d, x, -y)
-    product_is_near(b, c, y, -x)
-  } else {
-    product_is_near(a, d, x, y)
-    product_is_near(b, c, y, x)
-  }
-}
-
-proof fn length_is_small(v: Vec3<F64>) {
-  require v.x.abs() <= 4.6e-13, v.y.abs() <= 4.6e-13, v.z.abs() <= 4.6e-13
-  claim v.length() <= 1e-12
+  if is_opposite { product_is_near(a, d, x, -y) } else { product_is_near(a, d, x, y) }
 }
 
 proof fn sine_is_small(a: Wing, b: Wing, n: Vec3<F64>, is_opposite: Bool) {
@@ -47,7 +36,6 @@ proof fn sine_is_small(a: Wing, b: Wing, n: Vec3<F64>, is_opposite: Bool) {
   cross_is_small(p.y, p.z, q.y, q.z, n.y, n.z, is_opposite)
   cross_is_small(p.z, p.x, q.z, q.x, n.z, n.x, is_opposite)
   cross_is_small(p.x, p.y, q.x, q.y, n.x, n.y, is_opposite)
-  length_is_small(p.cross(q))
 }
 
 proof fn same_side(a: Wing, b: Wing, n: Vec3<F64>) {
@@ -100,7 +88,6 @@ proof fn flat_wings_pair_off(wings: [Wing]) {
     opposite_sides(wings[0], wing, n)
   }
 
-  prove is_about_unit(-n)
   prove every second in wings {
     every wing in wings {
       if lies_along(second, -n) and lies_along(wing, -n) { coincide(second, wing) }

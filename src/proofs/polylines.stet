@@ -36,12 +36,6 @@ proof fn all_chains(found: [List<Step>], count: Int, counts: fn(Int) -> Bool) {
     one_chain(chain, count, counts)
   }
 
-  prove every piece in 0..count {
-    found.sum(chain => if counts(piece) { times_in(chain, piece) } else { 0 }) == Int(counts(piece))
-  } by {
-    cases counts(piece)
-  }
-
   sum_by_rows_or_columns(
     found,
     range_list(0, count),
@@ -73,13 +67,6 @@ proof fn drawn_as_often(
   prove every i in 0..found.size {
     lines[i].sources.count(source => source.covers(mesh, edge, x))
       == found[i].count(step => piece_covers(segments, step.piece, mesh, edge, x))
-  }
-}
-
-proof fn is_in_a_chain(found: [List<Step>], piece: Int) {
-  require times_used(found, piece) == 1
-  claim any chain in found {
-    any step in chain { step.piece == piece }
   }
 }
 
