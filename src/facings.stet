@@ -7,7 +7,6 @@
 // line.
 
 import vectors { vec3 }
-import ./kinds { Wing, lie_flat }
 import ./planes { least_tilt }
 import ./scene { Face, Facing, Scene }
 import ./sides { Side }
@@ -87,21 +86,28 @@ fn find_heirs(
   guides: [Int],
   facings: [Facing],
 ) -> Map<Int, List<Heir>> {
-  var heirs = Map<Int, List<Heir>>(), wings = List<Wing>()
+  var heirs = Map<Int, List<Heir>>()
   for meeting in sides.chunks_by(side => side.edge()) {
-    if meeting.all(side => facings[side.face] != 0) { continue }
-    wings.clear()
-    for side in meeting { wings.push(side.wing(scene, guides, facings)) }
-
-    for at, side in meeting {
+    for side in meeting {
       if facings[side.face] != 0 { continue }
-      for other_at, other in meeting {
-        if not lie_flat(wings[at], wings[other_at]) { continue }
-        heir = Heir { face: side.face, is_wound_alike: side.is_forward != other.is_forward }
-        heirs.get_or_insert(other.face, []).push(heir)
+      for other in meeting {
+        is_wound_alike = side.is_forward != other.is_forward
+        if may_inherit(scene, guides, side.face, other.face, is_wound_alike) {
+          heirs.get_or_insert(other.face, []).push(Heir { face: side.face, is_wound_alike })
+        }
       }
     }
   }
 
   heirs
+}
+
+// This goes by each face's whole wobble, and not just that along the edge. Otherwise a narrow face
+// could be cut off from the side that it's tilted toward, and leave a gap in the outline.
+fn may_inherit(scene: Scene, guides: [Int], heir: Int, giver: Int, is_wound_alike: Bool) -> Bool {
+  (a, b) = (scene.faces[heir].plane, scene.faces[giver].plane)
+  (guide_a, guide_b) = (scene.faces[guides[heir]].plane, scene.faces[guides[giver]].plane)
+  (a.normal.dot(b.normal) > 0.0) == is_wound_alike
+    and a.may_be_parallel(b)
+    and (a.sine_to(b) <= guide_a.wobble + guide_b.wobble or guide_a.may_be_parallel(guide_b))
 }

@@ -109,7 +109,7 @@ pub fn classify(wings: [Wing], crease_angle: F64) -> Kind? {
 
 fn coincide(a: Wing, b: Wing) -> Bool { a.own.normal.dot(b.own.normal) > 0.0 and share_plane(a, b) }
 
-pub fn lie_flat(a: Wing, b: Wing) -> Bool {
+fn lie_flat(a: Wing, b: Wing) -> Bool {
   a.own.normal.dot(b.own.normal) <= 0.0 and share_plane(a, b)
 }
 

@@ -29,17 +29,18 @@ fn Side.run(self, scene: Scene) -> Vec3<F64> {
 
 // `guides` and `facings` have one for each of the scene's faces.
 pub fn Side.wing(self, scene: Scene, guides: [Int], facings: [Facing]) -> Wing {
-  (own, guide) = (@plane(scene), scene.faces[guides[@face]])
-  Wing {
-    own,
-    guide: if guides[@face] == @face {
-      own
-    } else {
-      own.narrowed_by(scene.plane_along(guide, @run(scene)))
-    },
-    lean: if @is_forward { facings[@face] } else { -facings[@face] },
-    is_edge_on: scene.faces[@face].facing == 0 and guide.is_edge_on(),
+  (own, guide_face) = (@plane(scene), scene.faces[guides[@face]])
+  guide = if guides[@face] == @face {
+    own
+  } else {
+    own.narrowed_by(scene.plane_along(guide_face, @run(scene)))
   }
+
+  lean = if @is_forward { facings[@face] } else { -facings[@face] }
+
+  // A face that's narrow on the page is on one side only if it's well tilted, and tilted that way.
+  is_in_doubt = guide_face.is_edge_on() or guide.normal.z * F64(lean) <= 0.0
+  Wing { own, guide, lean, is_edge_on: scene.faces[@face].facing == 0 and is_in_doubt }
 }
 
 // The sides of each edge are next to each other.

@@ -99,3 +99,21 @@ test "a wall under a fine dome has its outline at the top, where it shows" {
   expect length(lines, :visible, :silhouette).is_near(tau, 0.01)
   expect length(lines, :hidden, :silhouette).is_near(tau, 0.01)
 }
+
+// At these tolerances, some of the bends count as flat and some don't.
+test "a sphere whose faces are thin has no gap in its outline" {
+  (segments, tolerance) = each((48, 0.004), (48, 0.008), (96, 0.002))
+  direction = each(vec3(3.0, 1.0, -1.0), vec3(0.3, 1.0, 0.05), vec3(1.0, 2.0, 4.0))
+  var is_seen = [false; 360]
+  for line in checked_drawing([sphere(1.0, segments)], direction, 30.0, tolerance) {
+    for i in 1..line.points.size {
+      for step in 0..=20 {
+        point = line.points[i - 1].mix(line.points[i], F64(step) / 20.0)
+        degree = (point.y.atan2(point.x).to_degrees() + 180.0).to_int_clamped(0, 359)
+        if line.visibility == :visible and point.length() > 0.98 { is_seen[degree] = true }
+      }
+    }
+  }
+
+  expect is_seen.count(seen => seen) == 360
+}

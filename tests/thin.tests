@@ -1,6 +1,6 @@
 // Triangles that are only a few tolerances wide, whose own normals say little.
 
-import hiddenline { Kind, Mesh, Polyline }
+import hiddenline { Kind, Mesh, Polyline, View }
 import math { tau }
 import random { Rng }
 import vectors { Vec3, vec3 }
@@ -227,4 +227,16 @@ test "a fold across such a sheet is drawn from end to end, and nothing else is" 
   expect inner_lines(sheet, direction, each(0.0, degrees), edit rng)
     == List.filled_by(side - 1, i => (3 * side + i, 3 * side + i + 1))
   expect inner_lines(sheet, direction, degrees + 3.0, edit rng) == []
+}
+
+test "a cap that's seen at a grazing angle has no line inside its rim" {
+  turn = Quat.from_rotation_vector(vec3(0.001, 0.9, 0.002))
+  mesh = moved(turned(frustum, 256, each(Cut.all)), p => turn.rotate(p).to_f32().to_f64())
+  direction = turn.rotate(vec3(1.0, 2.0, each(1.0, -1.0) * each(0.01, 0.03, 0.1, 0.3)))
+
+  // An edge that's seen end on isn't drawn.
+  rim = mesh.vertices[256..].map(vertex => View(direction).project(vertex))
+  long =
+    List.filled_by(256, i => (rim[(i + 1) % 256] - rim[i]).length()).count(it => it > tolerance)
+  expect drawn_on_ring(checked_drawing([mesh], direction, 30.0, tolerance), 1, 256).size == long
 }
