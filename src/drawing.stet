@@ -22,6 +22,7 @@ pub spec fn covers_once(lines: [Polyline]) -> Bool {
   }
 }
 
+// `edges` and `faces` are the scene's, and the scene is of `meshes` and `view`.
 pub fn lines_of(
   edges: [Edge],
   scene: Scene,
@@ -63,6 +64,7 @@ pub fn lines_of(
   lines
 }
 
+// The same as `covers_once`, for segments that are yet to be joined.
 spec fn cover_once(segments: [Segment]) -> Bool {
   every segment in segments {
     every x: F64 {

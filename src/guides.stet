@@ -14,6 +14,14 @@ data Seam { faces: (Int, Int), bend: Int }
 // Returns the number of each face's guide, which for most is the face itself. `sides` is from
 // `sorted_sides`.
 pub fn find_guides(scene: Scene, sides: [Side]) -> List<Int> {
+  // A face is only ever guided by one that it could be parallel to.
+  claim result.size == scene.faces.size
+  claim every number, guide in result {
+    guide == number
+      or (0 <= guide < scene.faces.size
+        and scene.faces[guide].plane.may_be_parallel(scene.faces[number].plane))
+  }
+
   var guides = List.filled_by(scene.faces.size, face => face)
   if not scene.faces.any(face => face.is_thin()) { return guides }
 

@@ -33,7 +33,7 @@ spec fn lies_along(wing: Wing, normal: Vec3<F64>) -> Bool {
     and 5e-13 <= wing.guide.wobble <= 1.0
 }
 
-// Any unit vector is.
+// This holds for any unit vector, however it was rounded.
 spec fn is_about_unit(v: Vec3<F64>) -> Bool {
   (v.x.abs() <= 1.01 and v.y.abs() <= 1.01 and v.z.abs() <= 1.01)
     and (v.x.abs() >= 0.5 or v.y.abs() >= 0.5 or v.z.abs() >= 0.5)

@@ -23,6 +23,18 @@ test "flat faces have no line between them, even edge on or at a crease angle of
   expect kind([angle, angle, angle + 180.0, angle + 180.0], 0.0) is none
 }
 
+test "faces in one plane have no line between them, whatever leans they inherited" {
+  plane = Plane { normal: vec3(0.0, 1.0, 0.0), wobble: 0.01 }
+  wings = [plane, plane.flipped()].map(own => Wing {
+    own,
+    guide: own,
+    lean: each(-1, 0, 1),
+    is_edge_on: true,
+  })
+
+  expect classify(wings, 0.0) is none
+}
+
 test "a bend of the crease angle or more is a crease, whether it's a ridge or a valley" {
   way = each(1.0, -1.0)
   expect kind([0.0, 180.0 + way * 29.999]) is none

@@ -103,7 +103,8 @@ test "a wall under a fine dome has its outline at the top, where it shows" {
 // At these tolerances, some of the bends count as flat and some don't.
 test "a sphere whose faces are thin has no gap in its outline" {
   (segments, tolerance) = each((48, 0.004), (48, 0.008), (96, 0.002))
-  direction = each(vec3(3.0, 1.0, -1.0), vec3(0.3, 1.0, 0.05), vec3(1.0, 2.0, 4.0))
+  direction =
+    each(vec3(3.0, 1.0, -1.0), vec3(0.3, 1.0, 0.05), vec3(1.0, 2.0, F64(each(1..9)) / 2.0))
   var is_seen = [false; 360]
   for line in checked_drawing([sphere(1.0, segments)], direction, 30.0, tolerance) {
     for i in 1..line.points.size {

@@ -82,3 +82,13 @@ test "a mesh that's one rounding wide is too small to draw" {
   expect checked_drawing([Mesh { vertices, triangles: [[0, 1, 2]] }], vec3(0.0, 0.0, 1.0))
     .is_empty()
 }
+
+// Rounding can tilt such a needle's normal any way, even about its short side.
+test "two needles that are barely wider than rounding lie flat end to end" (seed: u64) {
+  var rng = random.new(seed)
+  long = vec3(0.2 + rng.float(), rng.float(), rng.float() / 2.0)
+  short = long.cross(vec3(0.0, 0.0, 1.0)).normalize_or_zero() * 3e-11
+  kite = Mesh { vertices: [-short, short, long, long * -0.7], triangles: [[2, 0, 1], [3, 1, 0]] }
+  expect parts_by_edge(checked_drawing([kite], vec3(0.0, 0.0, -1.0), 0.0)).keys().sorted()
+    == [(0, 0, 2), (0, 0, 3), (0, 1, 2), (0, 1, 3)]
+}
