@@ -24,9 +24,9 @@ pub spec fn covers_once(lines: [Polyline]) -> Bool {
 
 // `edges` and `faces` are the scene's, and the scene is of `meshes` and `view`.
 pub fn lines_of(
-  edges: [Edge],
+  take edges: List<Edge>,
   scene: Scene,
-  faces: Tree,
+  take faces: Tree,
   meshes: [Mesh],
   view: View,
 ) -> List<Polyline> {
@@ -35,7 +35,7 @@ pub fn lines_of(
   claim covers_once(result)
 
   // No edge is left out, and nothing else is drawn.
-  claim every edge in edges {
+  claim every edge in old edges {
     any line in result {
       any source in line.sources { source.names(edge, scene) }
     }
@@ -43,15 +43,15 @@ pub fn lines_of(
 
   claim every line in result {
     every source in line.sources {
-      any edge in edges { source.names(edge, scene) and line.kind == edge.kind }
+      any edge in old edges { source.names(edge, scene) and line.kind == edge.kind }
     }
   }
 
   // Each segment is a stretch of its edge, and is in a line of that stretch's visibility.
   claim every line in result {
     every source in line.sources {
-      any edge in edges {
-        any stretch in stretches_of(scene, faces, edge) {
+      any edge in old edges {
+        any stretch in stretches_of(scene, old faces, edge) {
           draws(line, source, Segment { stroke: Stroke(edge, scene, meshes, view), stretch })
         }
       }
@@ -59,6 +59,11 @@ pub fn lines_of(
   }
 
   segments = segments_of(edges, scene, faces, meshes, view)
+
+  // These are large, so they're freed before the lines are made.
+  _ = take edges
+  _ = take faces
+
   lines = join(segments)
   proof joining_keeps_cover(lines, segments)
   lines
