@@ -40,8 +40,9 @@ pub SettingError is Shown {
 // An edge is a crease if the surface bends there by `crease_degrees` or more, where flat is 0.
 //
 // Things that are within `tolerance` of each other, in the model's units, count as touching, and
-// faces that are within it of one plane count as flat. The rounding of F64s is always allowed for,
-// so only give one for coarser data, such as a millionth of the largest coordinate for F32s.
+// two faces count as flat if they fit between planes that far apart. The rounding of F64s is always
+// allowed for, so only give one for coarser data, such as a millionth of the largest coordinate for
+// F32s.
 pub fn draw(meshes: [Mesh], view: View, crease_degrees: F64, tolerance: F64 = 0.0) -> List<Polyline>
     fails BadIndex | BadVertex | SettingError {
   // The visible and hidden stretches of each drawn edge cover it exactly once.
