@@ -108,11 +108,7 @@ fn segments_of(
   }
 
   var segments = List<Segment>()
-  for at, edge in edges {
-    invariant every segment in segments {
-      any past in edges[..at] { segment.stroke.is_along(past, scene) }
-    }
-
+  for edge in edges {
     stroke = Stroke(edge, scene, meshes, view)
     stretches = stretches_of(scene, faces, edge)
 

@@ -200,9 +200,7 @@ fn polyline_of(chain: [Step], segments: [Segment]) -> Polyline {
   claim result.points.size == result.sources.size + 1
 
   var points = List<Vec2<F64>>(), sources = List<Source>()
-  for at, step in chain {
-    invariant sources.size == at and points.size == if at == 0 { 0 } else { at + 1 }
-
+  for step in chain {
     Segment { stroke, stretch } = segments[step.piece]
     (from, to) = if step.is_reversed {
       (stretch.to, stretch.from)

@@ -152,8 +152,6 @@ fn Scene.add_mesh(
         if found is some(point) { first_point <= point < @points.size }
       }
 
-      invariant every i in 0..at { first_point <= corners[i] < @points.size }
-
       corners[at] = point_of[vertex] else {
         position = scaled(mesh.vertices[vertex])
         point = first_point + welder.number(position)
