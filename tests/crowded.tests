@@ -1,0 +1,51 @@
+// Flat faces whose vertices are only about a tolerance apart, so that slivers lie side by side.
+
+import hiddenline { Mesh }
+import vectors { Vec3, vec3 }
+import ./checks { checked_drawing, parts_by_edge }
+
+const down = vec3(0.0, 0.0, -1.0)
+
+// Cuts a square into triangles, by joining each point in turn to the corners around it. Vertices 0
+// to 3 are the square's own.
+fn square(size: Int, points: [(Int, Int)]) -> Mesh {
+  corners = [(0, 0), (size, 0), (size, size), (0, size)]
+  var mesh = Mesh { vertices: corners.map(level), triangles: [[0, 1, 2], [0, 2, 3]] }
+  for point in points.map(level) {
+    if mesh.vertices.has(point) { continue }
+    mesh.triangles = mesh.triangles.flat_map(triangle => cut_at(point, triangle, mesh.vertices))
+    mesh.vertices.push(point)
+  }
+
+  mesh
+}
+
+fn level(point: (Int, Int)) -> Vec3<F64> { vec3(F64(point.0), F64(point.1), 0.0) }
+
+// The point is to be the next vertex.
+fn cut_at(point: Vec3<F64>, triangle: [Int; 3], vertices: [Vec3<F64>]) -> List<[Int; 3]> {
+  [a, b, c] = triangle
+  var pieces = List<[Int; 3]>()
+  for (from, to) in [(a, b), (b, c), (c, a)] {
+    area = (vertices[from] - point).cross(vertices[to] - point).z
+    if area < 0.0 { return [triangle] }
+    if area > 0.0 { pieces.push([from, to, vertices.size]) }
+  }
+
+  pieces
+}
+
+fn drawn(mesh: Mesh, direction: Vec3<F64>, tolerance: F64) -> List<(Int, Int)> {
+  edges = parts_by_edge(checked_drawing([mesh], direction, 0.0, tolerance))
+  edges.keys().map(((_, a, b)) => (a, b)).sorted()
+}
+
+const rim = [(0, 1), (0, 3), (1, 2), (2, 3)]
+
+test "slivers that lie side by side leave no hole in a flat square" {
+  expect drawn(square(36, [(14, 16), (18, 16), (17, 18), (15, 14)]), down, 0.9) == rim
+}
+
+test "nor do two that mirror each other" {
+  expect drawn(square(36, [(17, 18), (18, 17)]), down, 0.9) == rim
+}
