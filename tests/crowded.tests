@@ -1,6 +1,7 @@
 // Flat faces whose vertices are only about a tolerance apart, so that slivers lie side by side.
 
 import hiddenline { Mesh }
+import random { Rng }
 import vectors { Vec3, vec3 }
 import ./checks { checked_drawing, parts_by_edge }
 
@@ -48,4 +49,18 @@ test "slivers that lie side by side leave no hole in a flat square" {
 
 test "nor do two that mirror each other" {
   expect drawn(square(36, [(17, 18), (18, 17)]), down, 0.9) == rim
+}
+
+// Its points are in its middle third, well away from the rim.
+fn crowded_square(edit rng: Rng) -> Mesh {
+  square(36, List.filled_by(rng.below(80), _ => (12 + rng.below(13), 12 + rng.below(13))))
+}
+
+fn any_direction(edit rng: Rng) -> Vec3<F64> {
+  vec3(rng.float() - 0.5, rng.float() - 0.5, -0.05 - rng.float())
+}
+
+test "a flat square is just its rim, however it's cut up" (seed: u64) {
+  var rng = random.new(seed)
+  expect drawn(crowded_square(edit rng), any_direction(edit rng), 0.99 * rng.float()) == rim
 }
