@@ -58,7 +58,7 @@ pub spec fn lists(sides: [Side], face: Int, ends: (Int, Int)) -> Bool {
 spec fn is_whole(side: Side, scene: Scene, splits: Splits) -> Bool {
   in_one_mesh(scene.points, side.low, side.high)
     and side.low <= side.high
-    and splits.middle(side.low, side.high) is none
+    and splits.path(side.low, side.high) is none
 }
 
 // It's all of a side of its face, and not a part of one.
@@ -69,9 +69,9 @@ pub spec fn is_own(side: Side, scene: Scene) -> Bool {
 // Each of the face's sides is either split or listed.
 spec fn lists_whole_sides(sides: [Side], number: Int, face: Face, splits: Splits) -> Bool {
   [a, b, c] = face.corners
-  (splits.middle(a, b) is not none or lists(sides, number, (min(a, b), max(a, b))))
-    and (splits.middle(b, c) is not none or lists(sides, number, (min(b, c), max(b, c))))
-    and (splits.middle(c, a) is not none or lists(sides, number, (min(c, a), max(c, a))))
+  (splits.path(a, b) is not none or lists(sides, number, (min(a, b), max(a, b))))
+    and (splits.path(b, c) is not none or lists(sides, number, (min(b, c), max(b, c))))
+    and (splits.path(c, a) is not none or lists(sides, number, (min(c, a), max(c, a))))
 }
 
 // Returns all of the sides, with those of each edge next to each other.
@@ -118,14 +118,14 @@ fn sort_by_edge(edit sides: [Side], point_count: Int) {
   sides.sort_by_int(side => side.low * point_count + side.high)
 }
 
-// Adds the parts of a side in order, which for nearly every side is just the side itself.
+// Adds the parts of a side, which for nearly every side is just the side itself.
 fn add_parts(edit sides: List<Side>, whole: Side, scene: Scene, splits: Splits) {
   proved require splits.fit(scene)
     and in_one_mesh(scene.points, whole.low, whole.high)
     and whole.low <= whole.high
   claim (old sides).is_prefix_of(sides)
   claim every i in (old sides).size..sides.size { is_whole(sides[i], scene, splits) }
-  claim if splits.middle(whole.low, whole.high) is none { sides == old sides + [whole] }
+  claim if splits.path(whole.low, whole.high) is none { sides == old sides + [whole] }
 
   var part = whole, later = List<Side>()
   loop {
@@ -135,13 +135,15 @@ fn add_parts(edit sides: List<Side>, whole: Side, scene: Scene, splits: Splits) 
 
     invariant in_one_mesh(scene.points, part.low, part.high) and part.low <= part.high
 
-    if splits.middle(part.low, part.high) is some(middle) {
-      (from, to) = if part.is_forward { (part.low, part.high) } else { (part.high, part.low) }
-      later.push(Side(middle, to, whole.face))
-      part = Side(from, middle, whole.face)
+    if splits.path(part.low, part.high) is some(path) {
+      for at in 1..path.size {
+        (a, b) = (path[at - 1], path[at])
+        later.push(if part.is_forward { Side(a, b, whole.face) } else { Side(b, a, whole.face) })
+      }
     } else {
       sides.push(part)
-      part = later.pop() else return
     }
+
+    part = later.pop() else return
   }
 }

@@ -4,63 +4,98 @@
 // plane to measure a bend against, so that side is split at the vertex instead. Then the faces on
 // each side of the sliver meet each other directly.
 
-import ./scene { Scene, are_corners }
+import ./scene { Scene, in_one_mesh }
 
-// For each side that's split, by its lower and higher point, the point that splits it. Both parts
-// are shorter than the side, so splitting them in turn comes to an end.
-pub type Splits { middles: Map<(Int, Int), Int> }
+// For each side that's split, by its lower and higher point, the path that it takes between them.
+// Each step of that ranks below the side, so splitting those in turn comes to an end.
+pub type Splits { paths: Map<(Int, Int), List<Int>> }
 
+// Each sliver leaves a gap between the other faces, which is given as the ring of points around it.
+// A gap is closed by splitting its longest side, and that may leave smaller gaps.
 pub fn Splits.new(scene: Scene) -> Splits {
   claim result.fit(scene)
   claim if not scene.has_slivers() { result.is_empty() }
 
-  var middles = Map<(Int, Int), Int>(), seen = Set<(Int, Int, Int)>()
-  var pending = scene.faces.filter(face => face.is_sliver()).map(face => face.corners)
-  while pending.pop() is some(corners) {
-    invariant every triple in pending { are_corners(scene.points, triple) }
-    invariant Splits { middles }.fit(scene)
-    invariant scene.has_slivers() or (pending.is_empty() and middles.is_empty())
+  var paths = Map<(Int, Int), List<Int>>()
+  var gaps = scene.faces.filter(face => face.is_sliver()).map(face => copy face.corners[..])
+  while gaps.pop() is some(ring) {
+    invariant every gap in gaps { are_in_one_mesh(scene, gap) }
+    invariant Splits { paths }.fit(scene)
+    invariant scene.has_slivers() or (gaps.is_empty() and paths.is_empty())
 
-    (low, middle, high) = in_line(scene, corners) else continue
-    if seen.has((low, middle, high)) { continue }
-    seen.add((low, middle, high))
+    if ring.size < 3 { continue }
+    if find_pinch(ring) is some((first, again)) {
+      gaps.push(ring[first..again])
+      gaps.push(ring[again..] + ring[..first])
+      continue
+    }
 
-    // If two slivers share their long side, each has to be split at the other's middle too.
-    other: Int = middles.get_or_insert((low, high), middle)
-    if other != middle {
-      pending.extend([[low, other, middle], [other, middle, high]])
+    around = around_longest(scene, ring)
+    (low, high) = (around[0], around[around.size - 1])
+    if paths.get((low, high)) is some(taken) {
+      // Another gap shares this side, so what's left is between their two paths.
+      gaps.push(around[1..] + taken.reversed()[1..])
+    } else if find_middle(scene, around) is some(at) {
+      paths[(low, high)] = [low, around[at], high]
+      gaps.push(around[..at + 1])
+      gaps.push(around[at..])
+    } else {
+      // Slivers that lie side by side can add up to a gap that's as wide as it's long.
+      paths[(low, high)] = around
     }
   }
 
-  Splits { middles }
+  Splits { paths }
 }
 
-// Returns the corners with the one that's opposite the longest side in the middle.
-fn in_line(scene: Scene, corners: [Int; 3]) -> (Int, Int, Int)? {
-  claim if result is some((low, middle, high)) and are_corners(scene.points, corners) {
-    are_corners(scene.points, [low, middle, high])
-  }
-
-  for at in 0..3 {
-    (a, middle, b) = (corners[at], corners[(at + 1) % 3], corners[(at + 2) % 3])
-    [start, between, end] = scene.positions([a, middle, b])
-    length = (end - start).length()
-    if (between - start).length() < length and (end - between).length() < length {
-      return (min(a, b), middle, max(a, b))
-    }
+// Returns two places at which a ring has the same point.
+fn find_pinch(ring: [Int]) -> (Int, Int)? {
+  var places = Map<Int, Int>()
+  for at, point in ring {
+    if places.get(point) is some(first) { return (first, at) }
+    places[point] = at
   }
 
   none
 }
 
-// Returns the point at which the line between two others is split, if it is.
-pub fn Splits.middle(self, from: Int, to: Int) -> Int? {
-  @middles.get((min(from, to), max(from, to)))
+// Orders lines by their length, and those of one length by their points, so that no two tie.
+fn rank(scene: Scene, from: Int, to: Int) -> (F64, Int, Int) {
+  run = scene.points[to].position - scene.points[from].position
+  (run.length_squared(), min(from, to), max(from, to))
 }
 
-pub spec fn Splits.is_empty(self) -> Bool { @middles.is_empty() }
+// Returns the other way around a ring, from the lower end of its longest side to the higher.
+fn around_longest(scene: Scene, ring: [Int]) -> List<Int> {
+  ranks = List.filled_by(ring.size, at => rank(scene, ring[at], ring[(at + 1) % ring.size]))
+  after = 1 + (ranks.find_max_by(it => it) else panic("a ring has sides"))
+  path = ring[after..] + ring[..after]
+  if path[0] < path[path.size - 1] { path } else { path.reversed() }
+}
 
-// Each line is split at a point of its own mesh.
+// Returns the place of a point on a path that's nearer to both ends than they are to each other.
+fn find_middle(scene: Scene, path: [Int]) -> Int? {
+  (low, high) = (path[0], path[path.size - 1])
+
+  // Each end scores the rank of the whole line, so the first wins if no other point does better.
+  at = path.find_min_by(point => max(rank(scene, low, point), rank(scene, point, high)))
+  if at == 0 { none } else { at }
+}
+
+// Returns the path that takes the place of the line between two points, from the lower of them.
+pub fn Splits.path(self, from: Int, to: Int) -> read List<Int>? {
+  @paths.get((min(from, to), max(from, to)))
+}
+
+pub spec fn Splits.is_empty(self) -> Bool { @paths.is_empty() }
+
+spec fn are_in_one_mesh(scene: Scene, points: [Int]) -> Bool {
+  every point in points { in_one_mesh(scene.points, points[0], point) }
+}
+
+// Each line is split at points of its own mesh.
 pub spec fn Splits.fit(self, scene: Scene) -> Bool {
-  every ends, middle in @middles { are_corners(scene.points, [ends.0, middle, ends.1]) }
+  every ends, path in @paths {
+    every point in path { in_one_mesh(scene.points, ends.0, point) }
+  }
 }
