@@ -64,3 +64,7 @@ test "a flat square is just its rim, however it's cut up" (seed: u64) {
   var rng = random.new(seed)
   expect drawn(crowded_square(edit rng), any_direction(edit rng), 0.99 * rng.float()) == rim
 }
+
+test "a sliver that's turned over by joining its corners to others makes no border" {
+  expect drawn(square(36, [(18, 19), (15, 21), (16, 23), (17, 17)]), down, 2.5) == rim
+}
