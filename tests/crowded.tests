@@ -62,7 +62,8 @@ fn any_direction(edit rng: Rng) -> Vec3<F64> {
 
 test "a flat square is just its rim, however it's cut up" (seed: u64) {
   var rng = random.new(seed)
-  expect drawn(crowded_square(edit rng), any_direction(edit rng), 0.99 * rng.float()) == rim
+  tolerance = each(0.99, 3.0) * rng.float()  // From 1 up, it joins vertices too.
+  expect drawn(crowded_square(edit rng), any_direction(edit rng), tolerance) == rim
 }
 
 test "a sliver that's turned over by joining its corners to others makes no border" {
