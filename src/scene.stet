@@ -1,6 +1,7 @@
 // The meshes as the viewer sees them: joined at their vertices, scaled to a size of about 1, and
 // turned so that x and y are on the page and z grows toward the viewer.
 
+import arrays
 import vectors { Vec3 }
 import ./mesh { Mesh, checked_bounds }
 import ./planes { Plane }
@@ -164,13 +165,14 @@ fn Scene.add_mesh(
       }
     }
 
-    @add_triangle(corners, triangle)
+    @add_triangle(corners, triangle, arrays.map(vertices, vertex => scaled(mesh.vertices[vertex])))
   }
 
   @joins = proof_only(@joins + [point_of])
 }
 
-fn Scene.add_triangle(edit self, corners: [Int; 3], triangle: Int) {
+// `given` is where the corners were before they were joined to others.
+fn Scene.add_triangle(edit self, corners: [Int; 3], triangle: Int, given: [Vec3<F64>; 3]) {
   proved require are_corners(@points, corners)
 
   [i, j, k] = corners
@@ -181,9 +183,9 @@ fn Scene.add_triangle(edit self, corners: [Int; 3], triangle: Int) {
   twice_area = across.length()
   normal = if twice_area > 0.0 { across / twice_area } else { Vec3<F64>.zero() }
 
-  // A triangle's least width is twice its area over its longest side.
+  // Joining can widen a sliver, and even turn it over, but that makes its normal no surer.
+  wobble = @tolerance / min(least_width([a, b, c]), least_width(given))
   sides = [b - a, c - b, a - c]
-  wobble = @tolerance * longest(sides, side => side.length()) / twice_area
   is_narrow = across.z.abs() <= @tolerance * longest(sides, side => side.xy().length())
   facing = if is_narrow { 0 } else if across.z > 0.0 { 1 } else { -1 }
   @faces.push(Face { corners, triangle, plane: Plane { normal, wobble }, facing })
@@ -204,6 +206,13 @@ pub fn Scene.plane_along(self, face: Face, line: Vec3<F64>) -> Plane {
   most_extent = (longest(sides, side => side.length_squared()) * line.length_squared()).sqrt()
   share = max(extent / most_extent, @rounding / @tolerance)
   Plane { normal: across, wobble: wobble * share }
+}
+
+// That's twice a triangle's area over its longest side.
+fn least_width(corners: [Vec3<F64>; 3]) -> F64 {
+  [a, b, c] = corners
+  most = longest([b - a, c - b, a - c], side => side.length_squared())
+  ((b - a).cross(c - a).length_squared() / most).sqrt()
 }
 
 fn longest(sides: [Vec3<F64>; 3], length: fn(Vec3<F64>) -> F64) -> F64 {
