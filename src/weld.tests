@@ -16,6 +16,13 @@ test "a point gets an earlier number exactly if a kept point is near" (places: L
   }
 }
 
+test "a point gets the same number, whatever has been added since" (places: List<[Near; 3]>) {
+  var welder = Welder(1.0)
+  points = places.map(([x, y, z]) => vec3(F64(x), F64(y), F64(z)) / 4.0 + 12.0)
+  numbers = points.map(point => welder.number(point))
+  expect points.map(point => welder.number(point)) == numbers
+}
+
 test "points are joined across the corner of a cell" {
   var welder = Welder(1.0)
   expect welder.number(vec3(15.8, 15.8, 15.8)) == 0

@@ -1,8 +1,9 @@
 // Flat faces whose vertices are only about a tolerance apart, so that slivers lie side by side.
 
-import hiddenline { Mesh }
+import hiddenline { Mesh, View, draw }
 import random { Rng }
 import vectors { Vec3, vec3 }
+import ../demo/solids { moved }
 import ./checks { checked_drawing, parts_by_edge }
 
 const down = vec3(0.0, 0.0, -1.0)
@@ -82,4 +83,15 @@ fn loosened(mesh: Mesh) -> Mesh {
 test "copies of a vertex that's near two others stay together" {
   mesh = loosened(square(36, [(22, 13), (18, 20), (17, 22), (20, 19)]))
   expect drawn(mesh, down, 2.5).size == rim.size
+}
+
+test "loose triangles are drawn just like those that share their vertices" (seed: u64) {
+  var rng = random.new(seed)
+  hills = moved(crowded_square(edit rng), p => vec3(p.x, p.y, 2.0 * rng.float()))
+  (view, tolerance) = (View(any_direction(edit rng)), 3.0 * rng.float())
+  [joined, loose] = [hills, loosened(hills)].map(mesh => {
+    draw([mesh], view, 30.0, tolerance).map(line => (line.visibility, line.kind, line.points))
+  }) else panic("there are two meshes")
+
+  expect loose == joined
 }
