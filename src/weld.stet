@@ -18,7 +18,8 @@ pub fn Welder.new(tolerance: F64) -> Welder { Welder { tolerance } }
 
 pub spec fn Welder.count(self) -> Int { @points.size }
 
-// Returns the number of an earlier point that's within the tolerance, or else the next new number.
+// Returns the number of the earliest point that's within the tolerance, or else the next new
+// number. So a point gets the same number each time that it's given.
 pub fn Welder.number(edit self, point: Vec3<F64>) -> Int {
   claim 0 <= result < @count() and @count() == max((old self).count(), result + 1)
   claim result <= (old self).count()
@@ -36,19 +37,23 @@ pub fn Welder.number(edit self, point: Vec3<F64>) -> Int {
 fn Welder.find(self, point: Vec3<F64>) -> Int? {
   claim if result is some(found) { 0 <= found < @points.size }
 
+  var earliest: Int? = none
   for x in @cell_at(point.x - @tolerance)..=@cell_at(point.x + @tolerance) {
     for y in @cell_at(point.y - @tolerance)..=@cell_at(point.y + @tolerance) {
       for z in @cell_at(point.z - @tolerance)..=@cell_at(point.z + @tolerance) {
         var next: Int? = @last_in_cell.get((x, y, z))
         while next is some(number) {
-          if (@points[number] - point).length() <= @tolerance { return number }
+          if (@points[number] - point).length() <= @tolerance {
+            earliest = min(number, earliest else number)
+          }
+
           next = @earlier_in_cell[number]
         }
       }
     }
   }
 
-  none
+  earliest
 }
 
 // Rounding to the nearest puts round coordinates in the middle of a cell, and not on its wall.
