@@ -118,3 +118,9 @@ test "a sphere whose faces are thin has no gap in its outline" {
 
   expect is_seen.count(seen => seen) == 360
 }
+
+// Each side of a rim is three tolerances long, but many are under one on the page.
+test "a fine rim that's seen at a slant has no gaps at its ends" {
+  lines = checked_drawing([cylinder(1.0, 0.0, 0.5, 1000)], vec3(1.0, 0.0, -0.3), 30.0, 0.002)
+  expect parts_by_edge(lines).size == 2 * 1000 + 2
+}
