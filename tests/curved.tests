@@ -2,6 +2,7 @@
 
 import hiddenline { Kind, Polyline, Visibility }
 import math { pi, tau }
+import random
 import vectors { vec3 }
 import ../demo/solids { cylinder, lathe, moved, sphere, torus }
 import ./checks { checked_drawing, parts_by_edge }
@@ -123,4 +124,24 @@ test "a sphere whose faces are thin has no gap in its outline" {
 test "a fine rim that's seen at a slant has no gaps at its ends" {
   lines = checked_drawing([cylinder(1.0, 0.0, 0.5, 1000)], vec3(1.0, 0.0, -0.3), 30.0, 0.002)
   expect parts_by_edge(lines).size == 2 * 1000 + 2
+}
+
+test "a tolerance breaks no line of a cylinder, from any side" (seed: u64) {
+  set_time_limit(120s)
+  var rng = random.new(seed)
+  disc = cylinder(1.0, 0.0, 0.5, 128)
+  direction = vec3(1.0, rng.float(), -0.05 - rng.float())
+  exact = checked_drawing([disc], direction)
+  rough = checked_drawing([disc], direction, 30.0, 0.5 * rng.float() * tau / 128.0)
+
+  // No line of a closed solid has a loose end.
+  var ends = Map<(Int, Int), Int>()
+  for (_, a, b), _ in parts_by_edge(rough) {
+    for vertex in [a, b] { ends.increment((vertex / 129, vertex % 129 % 128)) }
+  }
+
+  expect ends.size == 2 * 128 and ends.all((_, count) => count >= 2)
+  for visibility in Visibility.all {
+    expect length(rough, visibility).is_near(length(exact, visibility), 0.5)
+  }
 }
