@@ -5,7 +5,7 @@ part proofs/edges
 import ./facings { settle_facings }
 import ./guides { find_guides }
 import ./kinds { Kind, Wing, classify }
-import ./scene { Scene, in_one_mesh }
+import ./scene { Scene, in_one_mesh, slight_angle }
 import ./sides { Side, are_sorted, sorted_sides }
 
 // `from` and `to` index the scene's points, and `faces` are the ones that meet along the edge.
@@ -62,7 +62,9 @@ pub fn drawn_edges(scene: Scene, crease_angle: F64) -> List<Edge> {
   edges
 }
 
-// Such an edge is only a point on the page, so there's no stroke to draw.
+// Such an edge is only a point on the page, so there's no stroke to draw. An edge that's just short
+// is drawn, since many of those can add up to a line.
 fn is_seen_end_on(scene: Scene, from: Int, to: Int) -> Bool {
-  (scene.points[to].position - scene.points[from].position).xy().length() <= scene.tolerance
+  run = scene.points[to].position - scene.points[from].position
+  run.xy().length() <= (slight_angle * run.length()).clamp(scene.rounding, scene.tolerance)
 }

@@ -18,8 +18,8 @@ const input_rounding = 16.0 * F64.epsilon()
 // Any two points of the scaled scene are closer than this, so a larger tolerance means no more.
 pub const scene_diameter = 2.0
 
-// A thin face is under a hundred tolerances wide, so its normal may be off by over half a degree.
-const thin_wobble = 0.01
+// About half a degree. Nothing that's tilted by more than this counts as seen edge on or end on.
+pub const slight_angle = 0.01
 
 // `mesh` and `vertex` say which of the caller's vertices this came from.
 pub data Point { position: Vec3<F64>, mesh: Int, vertex: Int }
@@ -37,10 +37,11 @@ pub data Face { corners: [Int; 3], triangle: Int, plane: Plane, facing: Facing }
 // A sliver is no wider than the tolerance, so its normal can't be trusted.
 pub fn Face.is_sliver(self) -> Bool { @plane.wobble >= 1.0 }
 
-pub fn Face.is_thin(self) -> Bool { @plane.wobble > thin_wobble }
+// A thin face is under a hundred tolerances wide, so its normal may be off by over half a degree.
+pub fn Face.is_thin(self) -> Bool { @plane.wobble > slight_angle }
 
 // A thin face can be narrower on the page than the tolerance while it's still well tilted.
-pub fn Face.is_edge_on(self) -> Bool { @facing == 0 and @plane.normal.z.abs() <= thin_wobble }
+pub fn Face.is_edge_on(self) -> Bool { @facing == 0 and @plane.normal.z.abs() <= slight_angle }
 
 // One of the face's sides runs between these points, which are given with the lower first.
 pub spec fn Face.has_side(self, ends: (Int, Int)) -> Bool {

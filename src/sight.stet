@@ -19,14 +19,17 @@ pub type Sight {
   tolerance: F64,
 }
 
-// The edge has to be longer on the page than the tolerance. That and `rounding` are the scene's.
+// The edge has to be longer on the page than `rounding`. That and `tolerance` are the scene's.
 pub fn Sight.new(start: Vec3<F64>, end: Vec3<F64>, rounding: F64, tolerance: F64) -> Sight {
   run = end.xy() - start.xy()
   Sight { start, end, run, length: run.length(), rounding, tolerance }
 }
 
-// The tolerance, as a distance along the edge.
-pub fn Sight.slack(self) -> Place { place_at(@tolerance / @length) }
+// The tolerance, as a distance along the edge. An edge that's no longer than that gets half of its
+// length, so that it's hidden if most of it is covered.
+pub fn Sight.slack(self) -> Place {
+  place_at(if @length > @tolerance { @tolerance / @length } else { 0.5 })
+}
 
 // Returns false only if nothing in the box can cover any of the edge.
 pub fn Sight.may_pass_behind(self, bounds: Bounds) -> Bool {

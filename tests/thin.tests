@@ -233,10 +233,5 @@ test "a cap that's seen at a grazing angle has no line inside its rim" {
   turn = Quat.from_rotation_vector(vec3(0.001, 0.9, 0.002))
   mesh = moved(turned(frustum, 256, each(Cut.all)), p => turn.rotate(p).to_f32().to_f64())
   direction = turn.rotate(vec3(1.0, 2.0, each(1.0, -1.0) * each(0.01, 0.03, 0.1, 0.3)))
-
-  // An edge that's seen end on isn't drawn.
-  rim = mesh.vertices[256..].map(vertex => View(direction).project(vertex))
-  long =
-    List.filled_by(256, i => (rim[(i + 1) % 256] - rim[i]).length()).count(it => it > tolerance)
-  expect drawn_on_ring(checked_drawing([mesh], direction, 30.0, tolerance), 1, 256).size == long
+  expect drawn_on_ring(checked_drawing([mesh], direction, 30.0, tolerance), 1, 256).size == 256
 }

@@ -141,6 +141,21 @@ test "an edge is seen end on if it's no longer on the page than the tolerance" {
   expect kind(drawing([post], down)) == if limit == :inside { none } else { :border }
 }
 
+test "a short edge is seen end on only within a hundredth of a radian" {
+  limit = each(Limit.all)
+  top = vec3(0.01 * limit.share, 0.0, 1.0) * 10.0 * tolerance
+  post = triangle(vec3(0.0, 0.0, 0.0), top, vec3(0.0, 1.0, 0.0))
+  expect kind(drawing([post], down)) == if limit == :inside { none } else { :border }
+}
+
+test "an edge that's shorter on the page than the tolerance is hidden if over half is covered" {
+  limit = each(Limit.all)
+  top = vec3(0.5, 0.0, 10.0) * tolerance
+  post = triangle(vec3(0.0, 0.0, 0.0), top, vec3(0.0, 1.0, 0.0))
+  expect pattern(drawing([post, cover(-0.1, top.x * 0.5 * limit.share)], down))
+    == if limit == :inside { [:visible] } else { [:hidden] }
+}
+
 test "a triangle has no area if it's no wider than the tolerance" {
   limit = each(Limit.all)
   tip = vec3(0.5, tolerance * limit.share, 0.0)
