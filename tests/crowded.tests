@@ -95,3 +95,36 @@ test "loose triangles are drawn just like those that share their vertices" (seed
 
   expect loose == joined
 }
+
+// Hangs `wall` from the side of `top` that's at x = 0, and looks at that corner from over the top.
+// Returns how much of its length has no visible line.
+fn missing_outline(top: Mesh, wall: Mesh, tolerance: F64) -> F64 {
+  first = top.vertices.size
+  corner = Mesh {
+    vertices: top.vertices + wall.vertices.map(p => vec3(0.0, p.y, -p.x)),
+    triangles: top.triangles + wall.triangles.map(([a, b, c]) => [first + a, first + b, first + c]),
+  }
+
+  var spans = List<(F64, F64)>()
+  for line in draw([corner], View(vec3(-1.0, 0.0, -1.2)), 30.0, tolerance) {
+    for source in line.sources {
+      (a, b) = (corner.vertices[source.edge.0], corner.vertices[source.edge.1])
+      if line.visibility == :hidden or max(a.xz().length(), b.xz().length()) > 10.0 { continue }
+      (from, to) = (a.mix(b, source.from).y, a.mix(b, source.to).y)
+      spans.push((min(from, to), max(from, to)))
+    }
+  }
+
+  var missing = 0.0, reached = 0.0
+  for (from, to) in spans.sorted_by(span => span.0) {
+    missing += max(from - reached, 0.0)
+    reached = max(reached, to)
+  }
+
+  missing + top.vertices[3].y - reached
+}
+
+test "an outline that follows stacked slivers isn't hidden by the face that it bounds" {
+  wall = square(2000, [(2, 146), (4, 337), (6, 463)])
+  expect missing_outline(square(2000, [(5, 532)]), wall, 2.5) == 0.0
+}
