@@ -128,3 +128,12 @@ test "an outline that follows stacked slivers isn't hidden by the face that it b
   wall = square(2000, [(2, 146), (4, 337), (6, 463)])
   expect missing_outline(square(2000, [(5, 532)]), wall, 2.5) == 0.0
 }
+
+test "a corner's outline shows from end to end, however its faces are cut up" (seed: u64) {
+  var rng = random.new(seed)
+  [top, wall] = List.filled_by(2, _ => {
+    square(2000, List.filled_by(rng.below(40), _ => (1 + rng.below(8), 100 + rng.below(1800))))
+  }) else panic("there are two faces")
+
+  expect missing_outline(top, wall, 3.0 * rng.float()) == 0.0
+}
