@@ -105,12 +105,13 @@ fn missing_outline(top: Mesh, wall: Mesh, tolerance: F64) -> F64 {
     triangles: top.triangles + wall.triangles.map(([a, b, c]) => [first + a, first + b, first + c]),
   }
 
+  view = View(vec3(-1.0, 0.0, -1.2))
   var spans = List<(F64, F64)>()
-  for line in draw([corner], View(vec3(-1.0, 0.0, -1.2)), 30.0, tolerance) {
-    for source in line.sources {
+  for line in draw([corner], view, 30.0, tolerance) {
+    for at, source in line.sources {
       (a, b) = (corner.vertices[source.edge.0], corner.vertices[source.edge.1])
       if line.visibility == :hidden or max(a.xz().length(), b.xz().length()) > 10.0 { continue }
-      (from, to) = (a.mix(b, source.from).y, a.mix(b, source.to).y)
+      (from, to) = (line.points[at].x, line.points[at + 1].x)
       spans.push((min(from, to), max(from, to)))
     }
   }
@@ -121,7 +122,7 @@ fn missing_outline(top: Mesh, wall: Mesh, tolerance: F64) -> F64 {
     reached = max(reached, to)
   }
 
-  missing + top.vertices[3].y - reached
+  missing + (view.project(top.vertices[3]).x - reached)
 }
 
 test "an outline that follows stacked slivers isn't hidden by the face that it bounds" {
