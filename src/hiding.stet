@@ -136,5 +136,20 @@ fn shadows_on(edge: Edge, sight: Sight, faces: Tree) -> List<Shadow> {
 
 fn sight_of(scene: Scene, edge: Edge) -> Sight {
   (start, end) = (scene.points[edge.from].position, scene.points[edge.to].position)
-  Sight(start, end, scene.rounding, scene.tolerance)
+  Sight(start, end, scene.rounding, scene.tolerance, drift_of(scene, edge))
+}
+
+// A side that's split follows the slivers beside it, which can take it behind its own surface.
+fn drift_of(scene: Scene, edge: Edge) -> F64 {
+  var drift = 0.0
+  for number in edge.faces {
+    face = scene.faces[number]
+    for end in [edge.from, edge.to] {
+      if face.corners.has(end) { continue }
+      offset = scene.points[end].position - scene.points[face.corners[0]].position
+      drift = max(drift, offset.dot(face.plane.normal).abs())
+    }
+  }
+
+  drift
 }

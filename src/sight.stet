@@ -17,12 +17,20 @@ pub type Sight {
   length: F64,
   rounding: F64,
   tolerance: F64,
+  drift: F64,
 }
 
 // The edge has to be longer on the page than `rounding`. That and `tolerance` are the scene's.
-pub fn Sight.new(start: Vec3<F64>, end: Vec3<F64>, rounding: F64, tolerance: F64) -> Sight {
+// `drift` is how far the edge is from the planes of its own faces.
+pub fn Sight.new(
+  start: Vec3<F64>,
+  end: Vec3<F64>,
+  rounding: F64,
+  tolerance: F64,
+  drift: F64 = 0.0,
+) -> Sight {
   run = end.xy() - start.xy()
-  Sight { start, end, run, length: run.length(), rounding, tolerance }
+  Sight { start, end, run, length: run.length(), rounding, tolerance, drift }
 }
 
 // The tolerance, as a distance along the edge. An edge that's no longer than that gets half of its
@@ -59,7 +67,7 @@ pub fn Sight.shadow(self, corners: [Vec3<F64>; 3], normal: Vec3<F64>) -> Shadow?
   // doubled because a corner may have been moved onto the plane of sight.
   depth_at_from = @depth_behind(first, last, from) * normal.z.abs()
   depth_at_to = @depth_behind(first, last, to) * normal.z.abs()
-  margin = 2.0 * @tolerance
+  margin = 2.0 * @tolerance + @drift
   if max(depth_at_from, depth_at_to) <= margin { return none }
 
   // Meshes shouldn't intersect, but where they do, the edge is hidden from where it goes in.
