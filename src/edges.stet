@@ -9,7 +9,16 @@ import ./scene { Scene, in_one_mesh, slight_angle }
 import ./sides { Side, are_sorted, sorted_sides }
 
 // `from` and `to` index the scene's points, and `faces` are the ones that meet along the edge.
-pub data Edge { from: Int, to: Int, kind: Kind, faces: List<Int> }
+pub data Edge {
+  from: Int,
+  to: Int,
+  kind: Kind,
+  faces: List<Int>,
+
+  // It's the outline of a fine curve, and may be a little behind where that really turns. So the
+  // faces that are seen edge on around it mustn't hide it.
+  is_approximate: Bool,
+}
 
 // The edge lists every face that has it as a side, apart from slivers. It lists no others, unless a
 // sliver has split a longer side.
@@ -56,7 +65,9 @@ pub fn drawn_edges(scene: Scene, crease_angle: F64) -> List<Edge> {
     kind = classify(wings, crease_angle) else continue
     (from, to) = meeting[0].edge()
     if is_seen_end_on(scene, from, to) { continue }
-    edges.push(Edge { from, to, kind, faces: meeting.map(side => side.face) })
+    is_approximate = kind == :silhouette
+      and meeting.any(side => facings[side.face] != scene.faces[side.face].facing)
+    edges.push(Edge { from, to, kind, faces: meeting.map(side => side.face), is_approximate })
   }
 
   edges

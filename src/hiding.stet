@@ -10,7 +10,7 @@ import ./tree { Screen, Tree, is_too_steep }
 
 // The face covers this place on the edge, or one that's within `slack` of it.
 spec fn covers(face: Face, place: Int, slack: Int, scene: Scene, sight: Sight) -> Bool {
-  sight.shadow(scene.positions(face.corners), face.plane.normal) is some(shadow)
+  sight.shadow(scene.positions(face.corners), face.plane.normal, face.is_edge_on()) is some(shadow)
     and shadow.from - slack <= place < shadow.to + slack
 }
 
@@ -79,7 +79,8 @@ pub fn stretches_of(scene: Scene, faces: Tree, edge: Edge) -> List<Stretch> {
 // Some face other than the edge's own casts this shadow.
 spec fn is_cast_by_other(shadow: Shadow, sight: Sight, screens: [Screen], edge: Edge) -> Bool {
   any screen in screens {
-    not edge.faces.has(screen.face) and sight.shadow(screen.corners, screen.normal) == shadow
+    not edge.faces.has(screen.face)
+      and sight.shadow(screen.corners, screen.normal, screen.is_edge_on) == shadow
   }
 }
 
@@ -92,7 +93,7 @@ spec fn is_dealt_with(
   faces: Tree,
 ) -> Bool {
   if edge.faces.has(screen.face) or faces.rules_out(screen.corners, sight) { return true }
-  shadow = sight.shadow(screen.corners, screen.normal) else return true
+  shadow = sight.shadow(screen.corners, screen.normal, screen.is_edge_on) else return true
   shadows.has(shadow)
 }
 
@@ -121,7 +122,7 @@ fn shadows_on(edge: Edge, sight: Sight, faces: Tree) -> List<Shadow> {
 
       screen = faces.screens[at]
       if edge.faces.has(screen.face) { continue }
-      shadow = sight.shadow(screen.corners, screen.normal) else continue
+      shadow = sight.shadow(screen.corners, screen.normal, screen.is_edge_on) else continue
       shadows.push(shadow)
       if shadow.from <= open_from { open_from = max(open_from, shadow.to) }
       if shadow.to >= open_to { open_to = min(open_to, shadow.from) }
@@ -136,7 +137,7 @@ fn shadows_on(edge: Edge, sight: Sight, faces: Tree) -> List<Shadow> {
 
 fn sight_of(scene: Scene, edge: Edge) -> Sight {
   (start, end) = (scene.points[edge.from].position, scene.points[edge.to].position)
-  Sight(start, end, scene.rounding, scene.tolerance, drift_of(scene, edge))
+  Sight(start, end, scene.rounding, scene.tolerance, drift_of(scene, edge), edge.is_approximate)
 }
 
 // A side that's split follows the slivers beside it, which can take it behind its own surface.

@@ -7,8 +7,9 @@ import ./view { View }
 // Tries every face, without the tree and without stopping early.
 fn plain_stretches(scene: Scene, edge: Edge) -> List<Stretch> {
   sight = sight_of(scene, edge)
-  shadows =
-    scene.faces.filter_map(face => sight.shadow(scene.positions(face.corners), face.plane.normal))
+  shadows = scene.faces.filter_map(
+    face => sight.shadow(scene.positions(face.corners), face.plane.normal, face.is_edge_on())
+  )
   divide(shadows, sight.slack())
 }
 

@@ -5,6 +5,7 @@
 // one corner or one side alone, so two faces that share it get the very same number, and leave no
 // crack.
 
+import arrays
 import vectors { Vec2, Vec3 }
 import ./bounds { Bounds }
 import ./stretches { Place, Shadow, place_at }
@@ -18,19 +19,22 @@ pub type Sight {
   rounding: F64,
   tolerance: F64,
   drift: F64,
+  is_approximate: Bool,
 }
 
 // The edge has to be longer on the page than `rounding`. That and `tolerance` are the scene's.
-// `drift` is how far the edge is from the planes of its own faces.
+// `drift` is how far the edge is from the planes of its own faces, and `is_approximate` is the
+// edge's.
 pub fn Sight.new(
   start: Vec3<F64>,
   end: Vec3<F64>,
   rounding: F64,
   tolerance: F64,
   drift: F64 = 0.0,
+  is_approximate: Bool = false,
 ) -> Sight {
   run = end.xy() - start.xy()
-  Sight { start, end, run, length: run.length(), rounding, tolerance, drift }
+  Sight { start, end, run, length: run.length(), rounding, tolerance, drift, is_approximate }
 }
 
 // The tolerance, as a distance along the edge. An edge that's no longer than that gets half of its
@@ -58,15 +62,20 @@ data Spot { fraction: F64, z: F64 }
 
 // Returns the part of the edge that a triangle covers. Its outline covers too, but a triangle that
 // only touches the edge, or has it as a side, doesn't. `normal` is the triangle's unit normal.
-pub fn Sight.shadow(self, corners: [Vec3<F64>; 3], normal: Vec3<F64>) -> Shadow? {
+pub fn Sight.shadow(self, corners: [Vec3<F64>; 3], normal: Vec3<F64>, is_edge_on: Bool) -> Shadow? {
   (first, last) = try @cut(corners)
   var from = max(first.fraction, 0.0), to = min(last.fraction, 1.0)
   if from >= to { return none }
 
-  // Depth is measured square to the triangle, or a steep one would magnify rounding. The margin is
-  // doubled because a corner may have been moved onto the plane of sight.
-  depth_at_from = @depth_behind(first, last, from) * normal.z.abs()
-  depth_at_to = @depth_behind(first, last, to) * normal.z.abs()
+  // Depth is measured square to the triangle, or a steep one would magnify rounding. All that's
+  // behind one that's seen edge on is in its plane, so there it's measured from the nearest side.
+  [depth_at_from, depth_at_to] = arrays.map([from, to], fraction => {
+    depth = @depth_behind(first, last, fraction)
+    if not is_edge_on or @is_approximate { return depth * normal.z.abs() }
+    distance_outside(corners, normal, @start.mix(@end, fraction)).copysign(depth)
+  })
+
+  // The margin is doubled because a corner may have been moved onto the plane of sight.
   margin = 2.0 * @tolerance + @drift
   if max(depth_at_from, depth_at_to) <= margin { return none }
 
@@ -125,4 +134,17 @@ fn Sight.spot(self, point: Vec3<F64>) -> Spot {
 fn Sight.depth_behind(self, first: Spot, last: Spot, fraction: F64) -> F64 {
   share = (fraction - first.fraction) / (last.fraction - first.fraction)
   (first.z + (last.z - first.z) * share) - (@start.z + (@end.z - @start.z) * fraction)
+}
+
+// How far a point in a triangle's plane is from the triangle.
+fn distance_outside(corners: [Vec3<F64>; 3], normal: Vec3<F64>, point: Vec3<F64>) -> F64 {
+  var nearest = F64.infinity(), is_inside = true
+  for at in 0..3 {
+    (side, offset) = (corners[(at + 1) % 3] - corners[at], point - corners[at])
+    share = (offset.dot(side) / side.dot(side)).clamp(0.0, 1.0)
+    nearest = min(nearest, (offset - side * share).length())
+    is_inside = is_inside and side.cross(offset).dot(normal) > 0.0
+  }
+
+  if is_inside { 0.0 } else { nearest }
 }

@@ -9,7 +9,7 @@ const leaf_size = 4
 
 // A face, as something that hides edges. It has its own copy of its corners, so that a search reads
 // memory in order.
-pub data Screen { face: Int, corners: [Vec3<F64>; 3], normal: Vec3<F64> }
+pub data Screen { face: Int, corners: [Vec3<F64>; 3], normal: Vec3<F64>, is_edge_on: Bool }
 
 // Nodes are stored depth first, so a node's descendants are the ones after it, up to `next`. Its
 // box is around the screens from `first` up to `end`.
@@ -38,6 +38,7 @@ spec fn is_copy(screen: Screen, scene: Scene) -> Bool {
   face = scene.faces.get(screen.face) else return false
   identical(screen.corners, scene.positions(face.corners))
     and identical(screen.normal, face.plane.normal)
+    and screen.is_edge_on == face.is_edge_on()
 }
 
 // Each screen is a face of the scene, and each face that could hide something has a screen.
@@ -57,9 +58,9 @@ pub spec fn Tree.rules_out(self, corners: [Vec3<F64>; 3], sight: Sight) -> Bool 
 // How many screens come before those of node number `at`.
 pub spec fn Tree.screens_before(self, at: Int) -> Int { first_screen(@nodes, @screens, at) }
 
-// Nothing is far enough behind a face that's this steep to be hidden by it.
+// A face that's this steep is no wider on the page than rounding, so its neighbors meet across it.
 pub fn is_too_steep(face: Face, scene: Scene) -> Bool {
-  face.plane.normal.z.abs() * scene_diameter <= scene.tolerance
+  face.plane.normal.z.abs() * scene_diameter <= scene.rounding
 }
 
 // Even slivers go in, or an edge that crossed behind one at a slant would show through it.
@@ -128,7 +129,12 @@ fn add_screens(edit screens: List<Screen>, scene: Scene, items: [Item]) -> Bound
     face = scene.faces[item.face]
     corners = scene.positions(face.corners)
     bounds = bounds.joined(Bounds.around(corners))
-    screens.push(Screen { face: item.face, corners, normal: face.plane.normal })
+    screens.push(Screen {
+      face: item.face,
+      corners,
+      normal: face.plane.normal,
+      is_edge_on: face.is_edge_on(),
+    })
   }
 
   bounds

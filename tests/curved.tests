@@ -145,3 +145,11 @@ test "a tolerance breaks no line of a cylinder, from any side" (seed: u64) {
     expect length(rough, visibility).is_near(length(exact, visibility), 0.5)
   }
 }
+
+test "the facets that are seen edge on beside a fine cylinder's outline don't hide it" {
+  angle = tau * F64(each(0..20)) / 20.0 / 400.0
+  direction = vec3(angle.cos(), angle.sin(), -0.4)
+  lines = checked_drawing([cylinder(1.0, 0.0, 2.0, 400)], direction, 30.0, 0.004)
+  upright = parts_by_edge(lines).filter(((_, a, b), _) => a / 401 != b / 401).values()
+  expect upright.map(parts => parts.map(part => part.visibility)) == [[:visible], [:visible]]
+}

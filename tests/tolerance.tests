@@ -186,3 +186,17 @@ test "far from the origin, about 4e-15 of the distance is allowed for" {
 test "two faces that are flat have no line between them when just one is seen edge on" {
   expect kind(drawing([hinge((1.5 * tolerance, 1.0), (0.0, -1.0))], each(down, -down))) is none
 }
+
+test "a face that's seen edge on hides what's over twice the tolerance behind its far side" {
+  limit = each(Limit.all)
+  (z, y) = (2.0 * tolerance * limit.share, tolerance / 100.0)
+  wall = triangle(vec3(-1.0, -y, z), vec3(2.0, -y, z), vec3(0.5, 10.0 * y, 1.0))
+  expect pattern(drawing([rail(), wall], down))
+    == if limit == :inside { [:visible] } else { [:hidden] }
+}
+
+test "but not what lies along its middle" {
+  y = tolerance / 100.0
+  wall = triangle(vec3(-9.0, -3.0 * y, -1.0), vec3(9.0, -3.0 * y, -1.0), vec3(0.5, y, 1.0))
+  expect pattern(drawing([rail(), wall], down)) == [:visible]
+}
