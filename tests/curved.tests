@@ -153,3 +153,22 @@ test "the facets that are seen edge on beside a fine cylinder's outline don't hi
   upright = parts_by_edge(lines).filter(((_, a, b), _) => a / 401 != b / 401).values()
   expect upright.map(parts => parts.map(part => part.visibility)) == [[:visible], [:visible]]
 }
+
+test "nor do they hide its rims" {
+  lines = checked_drawing([cylinder(1.0, 0.0, 2.0, 400)], vec3(1.0, 2.0, -6.0), 30.0, 0.004)
+  expect length(lines, :hidden, :silhouette) == 0.0
+}
+
+// One strip of dome runs into one of three facets of wall, so the other two have their facing from
+// the one beside them. They hand it on to a lip at their foot.
+test "a wall doesn't turn again from one facet to the next" {
+  dome = List.filled_by(14, row => ((pi * F64(row) / 24.0).sin(), (pi * F64(row) / 24.0).cos()))
+  var post = lathe(dome[10..13] + [(1.0, -1.0), (dome[13].0, dome[13].1 - 1.0)], 48)
+  post.triangles.retain(([a, _, _]) => match (a / 49, a % 49) {
+    (0..=1, 0) | (2, 0..=2) | (3, 1..=2) => true
+    else => false
+  })
+
+  lines = checked_drawing([post], vec3(0.0, 0.0, -1.0), 30.0, 0.016)
+  expect parts_by_edge(lines.filter(line => line.kind != :border)).keys() == [(0, 98, 99)]
+}

@@ -200,3 +200,24 @@ test "but not what lies along its middle" {
   wall = triangle(vec3(-9.0, -3.0 * y, -1.0), vec3(9.0, -3.0 * y, -1.0), vec3(0.5, y, 1.0))
   expect pattern(drawing([rail(), wall], down)) == [:visible]
 }
+
+test "an edge that a sliver has sunk is hidden just where its face would be" {
+  limit = each(Limit.all)
+  vertices = [
+    vec3(0.0, 0.0, 0.0),
+    vec3(0.5, 0.0, -0.9 * tolerance),
+    vec3(1.0, 0.0, 0.0),
+    vec3(0.5, 1.0, 0.0),
+  ]
+  lipped = Mesh { vertices, triangles: [[0, 2, 3], [0, 1, 2]] }
+  z = 2.0 * tolerance * limit.share
+  sheet = triangle(vec3(-3.0, -3.0, z), vec3(4.0, -3.0, z), vec3(0.5, 4.0, z))
+  expect pattern(drawing([lipped, sheet], down))
+    == if limit == :inside { [:visible] } else { [:hidden] }
+}
+
+test "an edge that's no longer on the page than rounding isn't drawn, whichever way it points" {
+  limit = each(Limit.all)
+  post = triangle(vec3(0.0, 0.0, 0.0), vec3(2e-12 * limit.share, 0.0, 1e-11), vec3(0.0, 1.0, 0.0))
+  expect kind(checked_drawing([post], down)) == if limit == :inside { none } else { :border }
+}
