@@ -1,7 +1,6 @@
 // The meshes as the viewer sees them: joined at their vertices, scaled to a size of about 1, and
 // turned so that x and y are on the page and z grows toward the viewer.
 
-import arrays
 import vectors { Vec3 }
 import ./mesh { Mesh, checked_bounds }
 import ./planes { Plane }
@@ -166,7 +165,9 @@ fn Scene.add_mesh(
       }
     }
 
-    @add_triangle(corners, triangle, arrays.map(vertices, vertex => scaled(mesh.vertices[vertex])))
+    [a, b, c] = vertices
+    given = [scaled(mesh.vertices[a]), scaled(mesh.vertices[b]), scaled(mesh.vertices[c])]
+    @add_triangle(corners, triangle, given)
   }
 
   @joins = proof_only(@joins + [point_of])

@@ -5,7 +5,6 @@
 // one corner or one side alone, so two faces that share it get the very same number, and leave no
 // crack.
 
-import arrays
 import vectors { Vec2, Vec3 }
 import ./bounds { Bounds }
 import ./stretches { Place, Shadow, place_at }
@@ -67,13 +66,15 @@ pub fn Sight.shadow(self, corners: [Vec3<F64>; 3], normal: Vec3<F64>, is_edge_on
   var from = max(first.fraction, 0.0), to = min(last.fraction, 1.0)
   if from >= to { return none }
 
-  // Depth is measured square to the triangle, or a steep one would magnify rounding. All that's
-  // behind one that's seen edge on is in its plane, so there it's measured from the nearest side.
-  [depth_at_from, depth_at_to] = arrays.map([from, to], fraction => {
-    depth = @depth_behind(first, last, fraction)
-    if not is_edge_on or @is_approximate { return depth * normal.z.abs() }
-    distance_outside(corners, normal, @start.mix(@end, fraction)).copysign(depth)
-  })
+  // Depth is measured square to the triangle, or a steep one would magnify rounding.
+  var depth_at_from = @depth_behind(first, last, from) * normal.z.abs()
+  var depth_at_to = @depth_behind(first, last, to) * normal.z.abs()
+
+  // All that's behind one that's seen edge on is in its plane, however far away.
+  if is_edge_on and not @is_approximate {
+    depth_at_from = distance_outside(corners, normal, @point_at(from)).copysign(depth_at_from)
+    depth_at_to = distance_outside(corners, normal, @point_at(to)).copysign(depth_at_to)
+  }
 
   // The margin is doubled because a corner may have been moved onto the plane of sight.
   margin = 2.0 * @tolerance + @drift
@@ -135,6 +136,8 @@ fn Sight.depth_behind(self, first: Spot, last: Spot, fraction: F64) -> F64 {
   share = (fraction - first.fraction) / (last.fraction - first.fraction)
   (first.z + (last.z - first.z) * share) - (@start.z + (@end.z - @start.z) * fraction)
 }
+
+fn Sight.point_at(self, fraction: F64) -> Vec3<F64> { @start.mix(@end, fraction) }
 
 // How far a point in a triangle's plane is from the triangle.
 fn distance_outside(corners: [Vec3<F64>; 3], normal: Vec3<F64>, point: Vec3<F64>) -> F64 {
