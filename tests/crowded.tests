@@ -138,3 +138,10 @@ test "a corner's outline shows from end to end, however its faces are cut up" (s
 
   expect missing_outline(top, wall, 3.0 * rng.float()) == 0.0
 }
+
+// Slivers split a side of the wall's thin triangle, and one part of it points out of the wall.
+test "a thin triangle stays with its own face, whichever way the parts of its sides point" {
+  top = square(2000, [(4, 1798), (6, 1515), (2, 1304), (1, 1539), (5, 1304), (3, 1781)])
+  wall = square(2000, [(2, 1540), (4, 1008), (5, 1387), (6, 1264)])
+  expect missing_outline(top, wall, 2.678) == 0.0
+}
