@@ -61,10 +61,9 @@ fn flat_seams(scene: Scene, sides: [Side]) -> List<Seam> {
 
         (a, b) = (side.plane(scene), other.plane(scene))
         if a.normal.dot(b.normal) <= 0.0 and a.may_be_parallel(b) {
-          seams.push(Seam {
-            faces: (side.face, other.face),
-            bend: (a.sine_to(b) * 1e6).to_int_clamped(),
-          })
+          // A part of a split side can point out of its face, and show little of the bend.
+          sine = scene.faces[side.face].plane.sine_to(scene.faces[other.face].plane)
+          seams.push(Seam { faces: (side.face, other.face), bend: (sine * 1e6).to_int_clamped() })
         }
       }
     }
