@@ -126,6 +126,19 @@ test "a fine rim that's seen at a slant has no gaps at its ends" {
   expect parts_by_edge(lines).size == 2 * 1000 + 2
 }
 
+// How much of the rims of a cylinder of 128 facets has this visibility.
+fn rim_length(lines: [Polyline], visibility: Visibility) -> F64 {
+  var total = 0.0
+  for line in lines.filter(line => line.visibility == visibility) {
+    for at, source in line.sources {
+      is_rim = source.edge.0 / 129 == source.edge.1 / 129
+      if is_rim { total += (line.points[at + 1] - line.points[at]).length() }
+    }
+  }
+
+  total
+}
+
 test "a tolerance breaks no line of a cylinder, from any side" (seed: u64) {
   set_time_limit(120s)
   var rng = random.new(seed)
@@ -142,8 +155,11 @@ test "a tolerance breaks no line of a cylinder, from any side" (seed: u64) {
 
   expect ends.size == 2 * 128 and ends.all((_, count) => count >= 2)
   for visibility in Visibility.all {
-    expect length(rough, visibility).is_near(length(exact, visibility), 0.5)
+    expect rim_length(rough, visibility).is_near(rim_length(exact, visibility), 0.5)
   }
+
+  // Each side has one upright, or two if a facet there is seen edge on.
+  expect 2 <= parts_by_edge(rough).count(((_, a, b), _) => a / 129 != b / 129) <= 4
 }
 
 test "the facets that are seen edge on beside a fine cylinder's outline don't hide it" {
