@@ -1,14 +1,7 @@
 # Notes
 
 ## Open questions
-- Which of rules 3 and 4 wins for a triangle so thin that, within the tolerance, it's flat with the faces on both sides of a crease? Rule 4 does here: the triangle goes with the side that it fits best, and the crease is drawn along the other. If it's no wider than the tolerance, the line follows its two shorter sides, even if those are flat diagonals. Where several are stacked, that takes the line a few tolerances from the true crease. The alternative is to trust such a triangle's own plane, which rounding can tilt any way.
 - Is the outline good enough on a curve whose bends are all within about the tolerance? There rules 3 and 4 aren't fully met, and a smaller tolerance cures both. The outline can have gaps, of under 1% of a sphere's in a trial, and stray marks. In F32s it can follow the diagonal of a facet that was flat before rounding. A wall under such a curve can lose half of its outline if it's edge on only to within rounding. Letting such a wall turn, as one that's exactly edge on does, closes most of that gap but draws more of those diagonals, so it isn't done.
-- Should a line be drawn if it's within half a degree of end on, and cut so finely that each piece is no longer on the page than the tolerance? It isn't here, however long the pieces are together. Drawing those would also hatch a slightly tapered wall that's seen along its axis.
-- Should a tolerance be refused if it's as large as a mesh's detail? It isn't here. A solid whose triangles are all no wider than it isn't drawn. And where vertices are about a tolerance apart, two copies of one that differ slightly may be joined to different neighbors, which draws a crack.
-- Should a flat seam be drawn where a vertex lies partway along another triangle's side, and no triangle fills the seam? It's an open border here. The alternative is to search for such vertices and join the faces.
-- Is an edge that lies exactly behind the outline of a nearer triangle hidden? The spec doesn't say. It's hidden here, so a cube seen face on has a visible front square and a hidden back one. In data that's coarser than F64s, such an edge has really moved to one side, and may be either. So it can show between two solids that touch.
-- Does a bend of exactly the crease angle count as a crease? It does here, so a cube has creases at 90 degrees.
-- Should intersecting meshes be refused? The spec rules them out, and they aren't looked for. An edge is hidden from where it enters a face, and no line is drawn where two faces cross.
 
 ## Rules that must always hold
 1. The visible and hidden stretches of each drawn edge cover it exactly once.
@@ -20,17 +13,20 @@
 
 ## Other rules
 - A face doesn't hide an edge that lies on it, or is behind it by up to twice the tolerance. That's measured from the face's plane, or from the face itself if it's seen edge on and the edge isn't the outline of a fine curve. Both sides of a face hide things.
+- An edge that lies exactly behind the outline of a nearer triangle is hidden, so a cube seen face on has a visible front square and a hidden back one. In data that's coarser than F64s, such an edge has really moved to one side, and may be either.
+- Intersecting meshes aren't refused. An edge is hidden from where it enters a face, and no line is drawn where two faces cross.
 - A face that's seen exactly edge on hides nothing. If it's no wider on the page than the tolerance, and within about half a degree of edge on, it counts as seen edge on: its near and far edges are both silhouettes, unless they're flat.
 - A shadow, a gap between shadows or an uncovered end that's no longer on the page than the tolerance takes the visibility of what's around it.
-- An edge is seen end on if it's no longer on the page than the tolerance, and within about half a degree of the viewing direction. Any other edge that's so short is drawn, and is hidden if over half of it is covered.
-- A bend is a crease if moving the faces' corners by the tolerance would bring it to the crease angle.
+- An edge is seen end on if it's no longer on the page than the tolerance, and within about half a degree of the viewing direction. A line that's cut into such edges isn't drawn, however long they are together. Any other edge that's so short is drawn, and is hidden if over half of it is covered.
+- A bend of exactly the crease angle is a crease. So is one that moving the faces' corners by the tolerance would bring to that angle.
 - A curve whose bends are all within the tolerance still has an outline. That's drawn between faces that count as flat, but never if they're within 1e-9 radians of one plane.
 - An edge where three or more faces part is always drawn. Faces that lie on top of each other count as one, so a two-sided sheet has a border.
 - Separate meshes are never joined, so each draws its own edges where they touch.
 - A triangle that's under a hundred tolerances wide goes with the wider faces that it lies flattest with. So a crease beside it is still drawn, though if the triangle is tilted more like the far side, the line runs along its other edges.
 - A vertex is joined to the earliest one within the tolerance that wasn't itself joined to another, in the order that the triangles name them.
-- A triangle that's no wider than the tolerance, before or after that joining, counts as having no area, and isn't drawn. If it fills the seam where a vertex lies partway along another triangle's side, the faces on its two sides count as joined. Without one, that seam is an open border.
+- A triangle that's no wider than the tolerance, before or after that joining, counts as having no area, and isn't drawn. A crease beside it is, and may follow its two shorter sides, even if those are flat diagonals. If it fills the seam where a vertex lies partway along another triangle's side, the faces on its two sides count as joined. Without one, that seam is an open border.
 - A source edge is a side of one of the caller's triangles, in that triangle's numbering. The exception is along triangles without area that lie side by side, where it can run between any two of their vertices.
 - A polyline has one mesh, kind and visibility. It goes on through a vertex where just two such stretches meet, and ends at a fork.
 - The tolerance is never less than 1e-12 to 2e-12 of the scene's size, or 4e-15 of its distance from the origin. Anything smaller isn't drawn.
+- A large tolerance isn't refused. A solid whose triangles are all no wider than it isn't drawn. Where vertices are about a tolerance apart, two copies of one that differ slightly may be joined to different neighbors, which draws a crack.
 - A vertex is refused if it isn't finite, or has a coordinate over half of the largest F64. One that no triangle uses is ignored.
