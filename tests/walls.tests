@@ -4,7 +4,7 @@ import hiddenline { Mesh, Polyline, Visibility }
 import random
 import vectors { Vec3, vec3 }
 import extra/space { Quat }
-import ../demo/solids { box, cylinder, lathe, moved }
+import ../demo/solids { box, cylinder, lathe, moved, sphere }
 import ./checks { checked_drawing, listed, parts_by_edge }
 
 // Turns the meshes and the view together, so that rounding tilts each upright wall a little.
@@ -58,5 +58,45 @@ test "a buried bar doesn't show through a riser that's a little wider than the t
 test "a box that's sunk into a tread by the tolerance still only touches it" {
   sunk = box(vec3(-8.0, -5.0, -0.001), vec3(-2.0, 5.0, 2.0))
   lines = checked_drawing([stepped_sheet(0.002), sunk], vec3(1.0, 1.0, -2.0), 30.0, 0.001)
+  expect whole_edges(lines, :visible) == 9 and whole_edges(lines, :hidden) == 3
+}
+
+// Makes one mesh of two, as an STL file of an assembly does.
+fn merged(first: Mesh, second: Mesh) -> Mesh {
+  n = first.vertices.size
+  Mesh {
+    vertices: first.vertices + second.vertices,
+    triangles: first.triangles + second.triangles.map(([a, b, c]) => [n + a, n + b, n + c]),
+  }
+}
+
+// Each part has some of its outline right under the riser. The round ones may be fine curves.
+test "a covered part has no visible line, however steep its cover is" (seed: u64) {
+  set_time_limit(120s)
+  var rng = random.new(seed)
+  tolerance = [0.0, 0.02 * rng.float(), 0.02 * 1e-6.pow(rng.float())][rng.below(3)]
+  width = max(tolerance, 3e-11) * 0.01 * 1e4.pow(rng.float())
+  shape = match rng.below(3) {
+    0 => box(vec3(-1.0, -1.0, -1.0), vec3(1.0, 1.0, 1.0))
+    1 => moved(cylinder(1.0, -1.0, 1.0, 100), p => vec3(p.x, p.z, p.y))
+    else => sphere(1.0, 40)
+  }
+
+  place = vec3(1.0 + width * rng.float(), rng.float(), -1.1 - 3.0 * rng.float())
+  (sheet, part) = (stepped_sheet(width), moved(shape, point => point + place))
+  meshes: List<Mesh> = if rng.below(2) == 0 { [sheet, part] } else { [merged(sheet, part)] }
+  lines = checked_drawing(meshes, vec3(0.0, 0.0, -1.0), 180.0 * rng.float(), tolerance)
+  for line in lines.filter(line => line.visibility == :visible) {
+    expect line.sources.all(source => source.mesh == 0 and source.edge.1 < sheet.vertices.size)
+  }
+}
+
+// At a low angle, the triangle that's in front of a sunk edge often isn't the one that it touches.
+test "a box that touches a floor isn't hidden at the floor's seams" (seed: u64) {
+  var rng = random.new(seed)
+  floor = lathe(List.filled_by(10, ring => (F64(ring), 0.0)), 8 + rng.below(20))
+  sunk = box(vec3(-3.0, -2.0, -0.0019 * rng.float()), vec3(2.0, 4.0, 2.0))
+  direction = vec3(1.0, 0.2 + rng.float(), -0.02 - 0.3 * rng.float())
+  lines = checked_drawing([floor, sunk], direction, 30.0, 0.001)
   expect whole_edges(lines, :visible) == 9 and whole_edges(lines, :hidden) == 3
 }
