@@ -52,6 +52,6 @@ pub fn draw(meshes: [Mesh], view: View, crease_degrees: F64, tolerance: F64 = 0.
   if not tolerance.is_finite() or tolerance < 0.0 { fail SettingError.bad_tolerance }
 
   scene = Scene(meshes, view, tolerance)
-  edges = drawn_edges(scene, crease_degrees.to_radians())
-  lines_of(edges, scene, Tree(scene), meshes, view)
+  (edges, surfaces) = drawn_edges(scene, crease_degrees.to_radians())
+  lines_of(edges, scene, Tree(scene), surfaces, meshes, view)
 }

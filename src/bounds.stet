@@ -17,6 +17,17 @@ pub fn Bounds.include(edit self, point: Vec3<F64>) {
 
 pub fn Bounds.center(self) -> Vec3<F64> { (@low + @high) / 2.0 }
 
+// Returns the box around two points, widened by `across` in x and y, and by `deep` in z.
+pub fn Bounds.near(a: Vec3<F64>, b: Vec3<F64>, across: F64, deep: F64) -> Bounds {
+  margin = vec3(across, across, deep)
+  Bounds { low: a.min(b) - margin, high: a.max(b) + margin }
+}
+
+pub fn Bounds.overlaps(self, other: Bounds) -> Bool {
+  shared = @high.min(other.high) - @low.max(other.low)
+  shared.x >= 0.0 and shared.y >= 0.0 and shared.z >= 0.0
+}
+
 // No corner of the triangle is outside the box.
 pub spec fn Bounds.holds(self, corners: [Vec3<F64>; 3]) -> Bool {
   opaque

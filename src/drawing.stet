@@ -8,6 +8,7 @@ import ./mesh { Mesh }
 import ./polylines { Polyline, Segment, Source, Stroke, draw_just, draws, join, times_drawn }
 import ./scene { Scene }
 import ./stretches { Place, Stretch, fraction_at, times_covered, whole }
+import ./surfaces { Surfaces }
 import ./tree { Tree }
 import ./view { View }
 
@@ -27,6 +28,7 @@ pub fn lines_of(
   take edges: List<Edge>,
   scene: Scene,
   take faces: Tree,
+  surfaces: Surfaces,
   meshes: [Mesh],
   view: View,
 ) -> List<Polyline> {
@@ -51,14 +53,14 @@ pub fn lines_of(
   claim every line in result {
     every source in line.sources {
       any edge in old edges {
-        any stretch in stretches_of(scene, old faces, edge) {
+        any stretch in stretches_of(scene, old faces, surfaces, edge) {
           draws(line, source, Segment { stroke: Stroke(edge, scene, meshes, view), stretch })
         }
       }
     }
   }
 
-  segments = segments_of(edges, scene, faces, meshes, view)
+  segments = segments_of(edges, scene, faces, surfaces, meshes, view)
 
   // These are large, so they're freed before the lines are made.
   _ = take edges
@@ -86,6 +88,7 @@ fn segments_of(
   edges: [Edge],
   scene: Scene,
   faces: Tree,
+  surfaces: Surfaces,
   meshes: [Mesh],
   view: View,
 ) -> List<Segment> {
@@ -95,7 +98,7 @@ fn segments_of(
   claim every segment in result {
     any edge in edges {
       identical(segment.stroke, Stroke(edge, scene, meshes, view))
-        and stretches_of(scene, faces, edge).has(segment.stretch)
+        and stretches_of(scene, faces, surfaces, edge).has(segment.stretch)
     }
   }
 
@@ -110,7 +113,7 @@ fn segments_of(
   var segments = List<Segment>()
   for edge in edges {
     stroke = Stroke(edge, scene, meshes, view)
-    stretches = stretches_of(scene, faces, edge)
+    stretches = stretches_of(scene, faces, surfaces, edge)
 
     proof new_edge_is_covered_once(segments, stroke, stretches)
     segments.append(stretches.map(stretch => Segment { stroke, stretch }))

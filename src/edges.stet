@@ -2,23 +2,16 @@
 
 part proofs/edges
 
+import graph { UnionFind }
 import ./facings { settle_facings }
 import ./guides { find_guides }
-import ./kinds { Kind, Wing, classify }
+import ./kinds { Kind, Wing, classify, is_flat }
 import ./scene { Scene, in_one_mesh, slight_angle }
 import ./sides { Side, are_sorted, sorted_sides }
+import ./surfaces { Surfaces }
 
 // `from` and `to` index the scene's points, and `faces` are the ones that meet along the edge.
-pub data Edge {
-  from: Int,
-  to: Int,
-  kind: Kind,
-  faces: List<Int>,
-
-  // It's the outline of a fine curve, and may be a little behind where that really turns. So the
-  // faces that are seen edge on around it mustn't hide it.
-  is_approximate: Bool,
-}
+pub data Edge { from: Int, to: Int, kind: Kind, faces: List<Int> }
 
 // The edge lists every face that has it as a side, apart from slivers. It lists no others, unless a
 // sliver has split a longer side.
@@ -40,16 +33,16 @@ pub spec fn are_distinct(edges: [Edge], scene: Scene) -> Bool {
   }
 }
 
-// `crease_angle` is in radians.
-pub fn drawn_edges(scene: Scene, crease_angle: F64) -> List<Edge> {
-  claim are_distinct(result, scene)
-  claim every edge in result { knows_its_faces(edge, scene) }
+// Returns the edges, and the surfaces between them. `crease_angle` is in radians.
+pub fn drawn_edges(scene: Scene, crease_angle: F64) -> (List<Edge>, Surfaces) {
+  claim are_distinct(result.0, scene)
+  claim every edge in result.0 { knows_its_faces(edge, scene) }
 
   sides = sorted_sides(scene)
   guides = find_guides(scene, sides)
   facings = settle_facings(scene, sides, guides)
 
-  var edges = List<Edge>(), wings = List<Wing>()
+  var edges = List<Edge>(), wings = List<Wing>(), joined = UnionFind()
   proof meetings_are_complete(sides)
   meetings = sides.chunks_by(side => side.edge())
   for at, meeting in meetings {
@@ -62,15 +55,18 @@ pub fn drawn_edges(scene: Scene, crease_angle: F64) -> List<Edge> {
 
     wings.clear()
     for side in meeting { wings.push(side.wing(scene, guides, facings)) }
-    kind = classify(wings, crease_angle) else continue
+    line = classify(wings, crease_angle)
+    if line is none or is_flat(wings) {
+      for side in meeting[1..] { _ = joined.union(meeting[0].face, side.face) }
+    }
+
+    kind = line else continue
     (from, to) = meeting[0].edge()
     if is_seen_end_on(scene, from, to) { continue }
-    is_approximate = kind == :silhouette
-      and meeting.any(side => facings[side.face] != scene.faces[side.face].facing)
-    edges.push(Edge { from, to, kind, faces: meeting.map(side => side.face), is_approximate })
+    edges.push(Edge { from, to, kind, faces: meeting.map(side => side.face) })
   }
 
-  edges
+  (edges, Surfaces(scene, joined))
 }
 
 // Such an edge is only a point on the page, so there's no stroke to draw. An edge that's just short

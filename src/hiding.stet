@@ -6,11 +6,13 @@ import ./sight { Sight }
 import ./stretches {
   Place, Shadow, Stretch, alternates, divide, is_dark, is_near_shadow, tiles, times_covered, whole,
 }
+import ./surfaces { Surfaces }
+import ./touching { lies_on }
 import ./tree { Screen, Tree, is_too_steep }
 
 // The face covers this place on the edge, or one that's within `slack` of it.
 spec fn covers(face: Face, place: Int, slack: Int, scene: Scene, sight: Sight) -> Bool {
-  sight.shadow(scene.positions(face.corners), face.plane.normal, face.is_edge_on()) is some(shadow)
+  sight.shadow(scene.positions(face.corners), face.plane.normal) is some(shadow)
     and shadow.from - slack <= place < shadow.to + slack
 }
 
@@ -23,17 +25,27 @@ spec fn is_behind_other(place: Int, edge: Edge, scene: Scene, sight: Sight) -> B
 }
 
 // A face other than the edge's own covers the place, and no quick test has ruled that face out.
-spec fn must_be_hidden(place: Int, edge: Edge, scene: Scene, faces: Tree, sight: Sight) -> Bool {
+// Nor does the edge lie on that face's surface there.
+spec fn must_be_hidden(
+  place: Int,
+  edge: Edge,
+  scene: Scene,
+  faces: Tree,
+  surfaces: Surfaces,
+  sight: Sight,
+) -> Bool {
   any number, face in scene.faces {
     not edge.faces.has(number)
-      and covers(face, place, 0, scene, sight)
+      and sight.shadow(scene.positions(face.corners), face.plane.normal) is some(shadow)
+      and shadow.from <= place < shadow.to
+      and not lies_on(edge, sight, Screen(scene, number), shadow, scene, faces, surfaces)
       and not is_too_steep(face, scene)
       and not faces.rules_out(scene.positions(face.corners), sight)
   }
 }
 
 // Returns the edge's visible and hidden stretches, in order.
-pub fn stretches_of(scene: Scene, faces: Tree, edge: Edge) -> List<Stretch> {
+pub fn stretches_of(scene: Scene, faces: Tree, surfaces: Surfaces, edge: Edge) -> List<Stretch> {
   proved require faces.is_of(scene) and knows_its_faces(edge, scene)
   claim tiles(result, whole) and alternates(result)
   claim every place in 0..whole { times_covered(result, place) == 1 }
@@ -55,16 +67,18 @@ pub fn stretches_of(scene: Scene, faces: Tree, edge: Edge) -> List<Stretch> {
   // Any span that's longer than the slack is hidden, if other faces cover it between them.
   claim every span: Shadow {
     if span.to - span.from > sight_of(scene, edge).slack() and every place in span.from..span.to {
-      must_be_hidden(place, edge, scene, faces, sight_of(scene, edge))
+      must_be_hidden(place, edge, scene, faces, surfaces, sight_of(scene, edge))
     } {
       is_dark(result, span)
     }
   }
 
   sight = sight_of(scene, edge)
-  shadows = shadows_on(edge, sight, faces)
+  shadows = shadows_on(edge, sight, scene, faces, surfaces)
   prove every place in 0..whole {
-    if must_be_hidden(place, edge, scene, faces, sight) { is_near_shadow(shadows, place, 0) }
+    if must_be_hidden(place, edge, scene, faces, surfaces, sight) {
+      is_near_shadow(shadows, place, 0)
+    }
   }
 
   prove every shadow in shadows {
@@ -79,8 +93,7 @@ pub fn stretches_of(scene: Scene, faces: Tree, edge: Edge) -> List<Stretch> {
 // Some face other than the edge's own casts this shadow.
 spec fn is_cast_by_other(shadow: Shadow, sight: Sight, screens: [Screen], edge: Edge) -> Bool {
   any screen in screens {
-    not edge.faces.has(screen.face)
-      and sight.shadow(screen.corners, screen.normal, screen.is_edge_on) == shadow
+    not edge.faces.has(screen.face) and sight.shadow(screen.corners, screen.normal) == shadow
   }
 }
 
@@ -90,25 +103,36 @@ spec fn is_dealt_with(
   shadows: [Shadow],
   edge: Edge,
   sight: Sight,
+  scene: Scene,
   faces: Tree,
+  surfaces: Surfaces,
 ) -> Bool {
   if edge.faces.has(screen.face) or faces.rules_out(screen.corners, sight) { return true }
-  shadow = sight.shadow(screen.corners, screen.normal, screen.is_edge_on) else return true
-  shadows.has(shadow)
+  shadow = sight.shadow(screen.corners, screen.normal) else return true
+  shadows.has(shadow) or lies_on(edge, sight, screen, shadow, scene, faces, surfaces)
 }
 
 // Returns enough of the shadows on an edge to cover all that's hidden of it.
-fn shadows_on(edge: Edge, sight: Sight, faces: Tree) -> List<Shadow> {
+fn shadows_on(
+  edge: Edge,
+  sight: Sight,
+  scene: Scene,
+  faces: Tree,
+  surfaces: Surfaces,
+) -> List<Shadow> {
   claim every shadow in result { is_cast_by_other(shadow, sight, faces.screens, edge) }
   claim (every place in 0..whole { is_near_shadow(result, place, 0) })
-    or every screen in faces.screens { is_dealt_with(screen, result, edge, sight, faces) }
+    or every screen in faces.screens {
+      is_dealt_with(screen, result, edge, sight, scene, faces, surfaces)
+    }
 
   // All of the edge before `open_from` and after `open_to` is known to be hidden. Once they meet,
   // the search stops, which saves looking through every layer in front of a deep edge.
   var shadows = List<Shadow>(), open_from: Place = 0, open_to: Place = whole, node: Size = 0
   while faces.next_leaf(node, sight) is some(leaf) {
     invariant every i, screen in faces.screens {
-      i >= faces.screens_before(node) or is_dealt_with(screen, shadows, edge, sight, faces)
+      i >= faces.screens_before(node)
+        or is_dealt_with(screen, shadows, edge, sight, scene, faces, surfaces)
     }
 
     for at in leaf.first..leaf.end {
@@ -117,12 +141,13 @@ fn shadows_on(edge: Edge, sight: Sight, faces: Tree) -> List<Shadow> {
       }
 
       invariant every i, screen in faces.screens {
-        i >= at or is_dealt_with(screen, shadows, edge, sight, faces)
+        i >= at or is_dealt_with(screen, shadows, edge, sight, scene, faces, surfaces)
       }
 
       screen = faces.screens[at]
       if edge.faces.has(screen.face) { continue }
-      shadow = sight.shadow(screen.corners, screen.normal, screen.is_edge_on) else continue
+      shadow = sight.shadow(screen.corners, screen.normal) else continue
+      if lies_on(edge, sight, screen, shadow, scene, faces, surfaces) { continue }
       shadows.push(shadow)
       if shadow.from <= open_from { open_from = max(open_from, shadow.to) }
       if shadow.to >= open_to { open_to = min(open_to, shadow.from) }
@@ -137,7 +162,7 @@ fn shadows_on(edge: Edge, sight: Sight, faces: Tree) -> List<Shadow> {
 
 fn sight_of(scene: Scene, edge: Edge) -> Sight {
   (start, end) = (scene.points[edge.from].position, scene.points[edge.to].position)
-  Sight(start, end, scene.rounding, scene.tolerance, drift_of(scene, edge), edge.is_approximate)
+  Sight(start, end, scene.rounding, scene.tolerance, drift_of(scene, edge))
 }
 
 // A side that's split follows the slivers beside it, which can take it behind its own surface.

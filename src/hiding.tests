@@ -7,9 +7,8 @@ import ./view { View }
 // Tries every face, without the tree and without stopping early.
 fn plain_stretches(scene: Scene, edge: Edge) -> List<Stretch> {
   sight = sight_of(scene, edge)
-  shadows = scene.faces.filter_map(
-    face => sight.shadow(scene.positions(face.corners), face.plane.normal, face.is_edge_on())
-  )
+  shadows =
+    scene.faces.filter_map(face => sight.shadow(scene.positions(face.corners), face.plane.normal))
   divide(shadows, sight.slack())
 }
 
@@ -28,7 +27,8 @@ test "the tree finds all that a look at every face does" (seed: u64) {
 
   scene = Scene([mesh], View(vec3(0.0, 0.0, -1.0)), each(0.0, 0.02))
   faces = Tree(scene)
-  for edge in drawn_edges(scene, 0.5) {
-    expect stretches_of(scene, faces, edge) == plain_stretches(scene, edge)
+  (edges, surfaces) = drawn_edges(scene, 0.5)
+  for edge in edges {
+    expect stretches_of(scene, faces, surfaces, edge) == plain_stretches(scene, edge)
   }
 }

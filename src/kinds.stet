@@ -107,6 +107,9 @@ pub fn classify(wings: [Wing], crease_angle: F64) -> Kind? {
   if is_junction or bend_by(first, second, crease_angle) { :crease } else { none }
 }
 
+// Says whether there are just two faces, and they're flat to within the tolerance.
+pub fn is_flat(wings: [Wing]) -> Bool { wings is [a, b] and lie_flat(a, b) }
+
 fn coincide(a: Wing, b: Wing) -> Bool { a.own.normal.dot(b.own.normal) > 0.0 and share_plane(a, b) }
 
 fn lie_flat(a: Wing, b: Wing) -> Bool {

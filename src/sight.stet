@@ -7,7 +7,7 @@
 
 import vectors { Vec2, Vec3 }
 import ./bounds { Bounds }
-import ./stretches { Place, Shadow, place_at }
+import ./stretches { Place, Shadow, fraction_at, place_at }
 
 // `run` is the edge as it lies on the page, and `length` is its length there.
 pub type Sight {
@@ -17,23 +17,24 @@ pub type Sight {
   length: F64,
   rounding: F64,
   tolerance: F64,
-  drift: F64,
-  is_approximate: Bool,
+
+  // The edge touches whatever is this near to it.
+  margin: F64,
 }
 
 // The edge has to be longer on the page than `rounding`. That and `tolerance` are the scene's.
-// `drift` is how far the edge is from the planes of its own faces, and `is_approximate` is the
-// edge's.
+// `drift` is how far the edge is from the planes of its own faces.
 pub fn Sight.new(
   start: Vec3<F64>,
   end: Vec3<F64>,
   rounding: F64,
   tolerance: F64,
   drift: F64 = 0.0,
-  is_approximate: Bool = false,
 ) -> Sight {
+  // The tolerance is doubled because a corner may have been moved onto the plane of sight.
+  margin = 2.0 * tolerance + drift
   run = end.xy() - start.xy()
-  Sight { start, end, run, length: run.length(), rounding, tolerance, drift, is_approximate }
+  Sight { start, end, run, length: run.length(), rounding, tolerance, margin }
 }
 
 // The tolerance, as a distance along the edge. An edge that's no longer than that gets half of its
@@ -61,33 +62,53 @@ data Spot { fraction: F64, z: F64 }
 
 // Returns the part of the edge that a triangle covers. Its outline covers too, but a triangle that
 // only touches the edge, or has it as a side, doesn't. `normal` is the triangle's unit normal.
-pub fn Sight.shadow(self, corners: [Vec3<F64>; 3], normal: Vec3<F64>, is_edge_on: Bool) -> Shadow? {
+pub fn Sight.shadow(self, corners: [Vec3<F64>; 3], normal: Vec3<F64>) -> Shadow? {
   (first, last) = try @cut(corners)
   var from = max(first.fraction, 0.0), to = min(last.fraction, 1.0)
   if from >= to { return none }
 
-  // Depth is measured square to the triangle, or a steep one would magnify rounding.
-  var depth_at_from = @depth_behind(first, last, from) * normal.z.abs()
-  var depth_at_to = @depth_behind(first, last, to) * normal.z.abs()
-
-  // All that's behind one that's seen edge on is in its plane, however far away.
-  if is_edge_on and not @is_approximate {
-    depth_at_from = distance_outside(corners, normal, @point_at(from)).copysign(depth_at_from)
-    depth_at_to = distance_outside(corners, normal, @point_at(to)).copysign(depth_at_to)
+  (depth_at_from, depth_at_to) = (@depth_behind(first, last, from), @depth_behind(first, last, to))
+  if not @is_clear(from, depth_at_from, corners, normal)
+      and not @is_clear(to, depth_at_to, corners, normal) {
+    return none
   }
 
-  // The margin is doubled because a corner may have been moved onto the plane of sight.
-  margin = 2.0 * @tolerance + @drift
-  if max(depth_at_from, depth_at_to) <= margin { return none }
-
   // Meshes shouldn't intersect, but where they do, the edge is hidden from where it goes in.
-  if min(depth_at_from, depth_at_to) < -margin {
+  if @is_clear(from, -depth_at_from, corners, normal)
+      or @is_clear(to, -depth_at_to, corners, normal) {
     entry = min(from + (to - from) * (depth_at_from / (depth_at_from - depth_at_to)), to)
     if depth_at_from < 0.0 { from = entry } else { to = entry }
   }
 
   (start, end) = (place_at(from), place_at(to))
   if start < end { Shadow { from: start, to: end } } else { none }
+}
+
+// Says whether the edge is too far behind a triangle to touch it, at a fraction where it's `depth`
+// behind. Being off its plane is enough, and is quicker to test.
+fn Sight.is_clear(
+  self,
+  fraction: F64,
+  depth: F64,
+  corners: [Vec3<F64>; 3],
+  normal: Vec3<F64>,
+) -> Bool {
+  depth * normal.z.abs() > @margin
+    or (depth > @margin and distance_to(corners, normal, @point_at(fraction)) > @margin)
+}
+
+pub fn Sight.touches(self, place: Place, corners: [Vec3<F64>; 3], normal: Vec3<F64>) -> Bool {
+  distance_to(corners, normal, @point_at(fraction_at(place))) <= @margin
+}
+
+pub fn Sight.touches_plane(self, place: Place, corner: Vec3<F64>, normal: Vec3<F64>) -> Bool {
+  (@point_at(fraction_at(place)) - corner).dot(normal).abs() <= @margin
+}
+
+// Returns a box around all that the edge can touch at one place.
+pub fn Sight.surroundings(self, place: Place) -> Bounds {
+  point = @point_at(fraction_at(place))
+  Bounds.near(point, point, @margin, @margin)
 }
 
 // Returns the ends of the line in which the plane of sight cuts a triangle, in the edge's order.
@@ -139,8 +160,8 @@ fn Sight.depth_behind(self, first: Spot, last: Spot, fraction: F64) -> F64 {
 
 fn Sight.point_at(self, fraction: F64) -> Vec3<F64> { @start.mix(@end, fraction) }
 
-// How far a point in a triangle's plane is from the triangle.
-fn distance_outside(corners: [Vec3<F64>; 3], normal: Vec3<F64>, point: Vec3<F64>) -> F64 {
+// How far a point is from the nearest point of a triangle.
+fn distance_to(corners: [Vec3<F64>; 3], normal: Vec3<F64>, point: Vec3<F64>) -> F64 {
   var nearest = F64.infinity(), is_inside = true
   for at in 0..3 {
     (side, offset) = (corners[(at + 1) % 3] - corners[at], point - corners[at])
@@ -149,5 +170,5 @@ fn distance_outside(corners: [Vec3<F64>; 3], normal: Vec3<F64>, point: Vec3<F64>
     is_inside = is_inside and side.cross(offset).dot(normal) > 0.0
   }
 
-  if is_inside { 0.0 } else { nearest }
+  if is_inside { (point - corners[0]).dot(normal).abs() } else { nearest }
 }

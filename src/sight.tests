@@ -5,7 +5,7 @@ import ./stretches { fraction_at }
 fn covered(triangle: [(F64, F64, F64); 3]) -> (F64, F64)? {
   [a, b, c] = triangle.map(((x, y, z)) => vec3(x, y, z)) else panic("there are three corners")
   sight = Sight(vec3(0.0, 0.0, 0.0), vec3(8.0, 0.0, 0.0), 1e-12, 1e-12)
-  shadow = try sight.shadow([a, b, c], try (b - a).cross(c - a).normalize(), is_edge_on: false)
+  shadow = try sight.shadow([a, b, c], try (b - a).cross(c - a).normalize())
   (8.0 * fraction_at(shadow.from), 8.0 * fraction_at(shadow.to))
 }
 

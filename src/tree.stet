@@ -11,6 +11,12 @@ const leaf_size = 4
 // memory in order.
 pub data Screen { face: Int, corners: [Vec3<F64>; 3], normal: Vec3<F64>, is_edge_on: Bool }
 
+pub fn Screen.new(scene: Scene, number: Int) -> Screen {
+  face = scene.faces[number]
+  corners = scene.positions(face.corners)
+  Screen { face: number, corners, normal: face.plane.normal, is_edge_on: face.is_edge_on() }
+}
+
 // Nodes are stored depth first, so a node's descendants are the ones after it, up to `next`. Its
 // box is around the screens from `first` up to `end`.
 pub data Node { bounds: Bounds, next: Int, first: Int, end: Int }
@@ -126,15 +132,9 @@ fn add_screens(edit screens: List<Screen>, scene: Scene, items: [Item]) -> Bound
 
   var bounds = Bounds.empty()
   for item in items {
-    face = scene.faces[item.face]
-    corners = scene.positions(face.corners)
-    bounds = bounds.joined(Bounds.around(corners))
-    screens.push(Screen {
-      face: item.face,
-      corners,
-      normal: face.plane.normal,
-      is_edge_on: face.is_edge_on(),
-    })
+    screen = Screen(scene, item.face)
+    bounds = bounds.joined(Bounds.around(screen.corners))
+    screens.push(screen)
   }
 
   bounds
@@ -191,4 +191,21 @@ pub fn Tree.next_leaf(self, from: Size, sight: Sight) -> Node? {
   }
 
   none
+}
+
+// Says whether a screen that reaches into the box passes a test. Some others may be tried too.
+pub fn Tree.any_in(self, bounds: Bounds, passes: fn(Screen) -> Bool) -> Bool {
+  var at = 0
+  while at < @nodes.size {
+    node = @nodes[at]
+    if not node.bounds.overlaps(bounds) {
+      at = node.next
+    } else if node.next == at + 1 and @screens[node.first..node.end].any(passes) {
+      return true
+    } else {
+      at += 1
+    }
+  }
+
+  false
 }
