@@ -55,6 +55,12 @@ test "a buried bar doesn't show through a riser that's a little wider than the t
   expect listed(lines, 1, :visible) == "" and whole_edges(lines, :hidden) == 8
 }
 
+test "nor through one that's narrower than rounding, when it's crossed at a slant" {
+  bar = moved(box(vec3(0.0, -5.0, -3.0), vec3(5.0, 5.0, -1.0)), p => p + vec3(p.y * 0.01, 0.0, 0.0))
+  lines = checked_drawing([stepped_sheet(5e-12), bar], vec3(0.0, 0.0, -1.0))
+  expect listed(lines, 1, :visible) == ""
+}
+
 test "a box that's sunk into a tread by the tolerance still only touches it" {
   sunk = box(vec3(-8.0, -5.0, -0.001), vec3(-2.0, 5.0, 2.0))
   lines = checked_drawing([stepped_sheet(0.002), sunk], vec3(1.0, 1.0, -2.0), 30.0, 0.001)
