@@ -64,9 +64,13 @@ pub spec fn Tree.rules_out(self, corners: [Vec3<F64>; 3], sight: Sight) -> Bool 
 // How many screens come before those of node number `at`.
 pub spec fn Tree.screens_before(self, at: Int) -> Int { first_screen(@nodes, @screens, at) }
 
-// A face that's this steep is no wider on the page than rounding, so its neighbors meet across it.
+// A face that's this steep has no width on the page but for an F64's last bits, so its neighbors
+// meet across it. The scene's rounding is too wide for this, since an edge may cross at a slant.
 pub fn is_too_steep(face: Face, scene: Scene) -> Bool {
-  face.plane.normal.z.abs() * scene_diameter <= scene.rounding
+  if face.plane.normal.z.abs() * scene_diameter > scene.rounding { return false }
+  [a, b, c] = scene.positions(face.corners)
+  (first, second) = ((b - a).xy(), (c - a).xy())
+  first.cross(second).abs() <= 4.0 * F64.epsilon() * (first.length() + second.length())
 }
 
 // Even slivers go in, or an edge that crossed behind one at a slant would show through it.
