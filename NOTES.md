@@ -6,7 +6,7 @@
 ## Rules that must always hold
 1. The visible and hidden stretches of each drawn edge cover it exactly once.
 2. An edge is never hidden by its own two faces.
-3. The diagonal between two triangles lying flat in one plane is never drawn.
+3. The diagonal between two triangles that have area, and lie flat in one plane as given, is never drawn.
 4. Every crease, open border and silhouette is drawn, unless it's seen end on, and nothing else is.
 5. A stretch is hidden where a nearer triangle covers it, and only there. Nothing shows through the seam between two triangles.
 6. Each segment of a polyline lies on the source edge that it names.

@@ -7,7 +7,7 @@ import ./facings { settle_facings }
 import ./guides { find_guides }
 import ./kinds { Kind, Wing, classify, is_flat }
 import ./scene { Scene, in_one_mesh, slight_angle }
-import ./sides { Side, are_sorted, sorted_sides }
+import ./sides { Side, are_sorted, sorted_sides, were_flat }
 import ./surfaces { Surfaces }
 
 // `from` and `to` index the scene's points, and `faces` are the ones that meet along the edge.
@@ -55,7 +55,8 @@ pub fn drawn_edges(scene: Scene, crease_angle: F64) -> (List<Edge>, Surfaces) {
 
     wings.clear()
     for side in meeting { wings.push(side.wing(scene, guides, facings)) }
-    line = classify(wings, crease_angle)
+    var line = classify(wings, crease_angle)
+    if line is not none and were_flat(meeting, scene) { line = none }
     if line is none or is_flat(wings) {
       for side in meeting[1..] { _ = joined.union(meeting[0].face, side.face) }
     }

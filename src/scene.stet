@@ -31,7 +31,15 @@ pub type Facing = Int where -1 <= it <= 1
 // the caller gave them, and `triangle` is its number in its mesh. Its plane's normal is 0 if
 // there's no area, and its wobble is about what it could turn through if a corner moved by the
 // tolerance.
-pub data Face { corners: [Int; 3], triangle: Int, plane: Plane, facing: Facing }
+pub data Face {
+  corners: [Int; 3],
+  triangle: Int,
+  plane: Plane,
+  facing: Facing,
+
+  // Its normal in the model's own axes, before its corners were joined. It's 0 if it was a sliver.
+  given_normal: Vec3<F64>,
+}
 
 // A sliver is no wider than the tolerance, so its normal can't be trusted.
 pub fn Face.is_sliver(self) -> Bool { @plane.wobble >= 1.0 }
@@ -186,11 +194,19 @@ fn Scene.add_triangle(edit self, corners: [Int; 3], triangle: Int, given: [Vec3<
   normal = if twice_area > 0.0 { across / twice_area } else { Vec3<F64>.zero() }
 
   // Joining can widen a sliver, and even turn it over, but that makes its normal no surer.
-  wobble = @tolerance / min(least_width([a, b, c]), least_width(given))
+  given_width = least_width(given)
+  wobble = @tolerance / min(least_width([a, b, c]), given_width)
   sides = [b - a, c - b, a - c]
   is_narrow = across.z.abs() <= @tolerance * longest(sides, side => side.xy().length())
   facing = if is_narrow { 0 } else if across.z > 0.0 { 1 } else { -1 }
-  @faces.push(Face { corners, triangle, plane: Plane { normal, wobble }, facing })
+  given_across = (given[1] - given[0]).cross(given[2] - given[0])
+  given_normal = if given_width > @tolerance {
+    given_across / given_across.length()
+  } else {
+    Vec3<F64>.zero()
+  }
+
+  @faces.push(Face { corners, triangle, plane: Plane { normal, wobble }, facing, given_normal })
 }
 
 // Returns a face's plane as it's seen along a line, so with only its tilt about that line. That's

@@ -2,7 +2,7 @@
 
 import vectors { Vec3 }
 import ./kinds { Wing }
-import ./planes { Plane }
+import ./planes { Plane, least_tilt }
 import ./scene { Face, Facing, Scene, in_one_mesh }
 import ./slivers { Splits }
 
@@ -41,6 +41,21 @@ pub fn Side.wing(self, scene: Scene, guides: [Int], facings: [Facing]) -> Wing {
   // A face that's narrow on the page is on one side only if it's well tilted, and tilted that way.
   is_in_doubt = guide_face.is_edge_on() or guide.normal.z * F64(lean) <= 0.0
   Wing { own, guide, lean, is_edge_on: scene.faces[@face].facing == 0 and is_in_doubt }
+}
+
+// Says whether the faces along an edge lay flat in one plane, as the caller gave them. Joining
+// their corners to others may have bent them since.
+pub fn were_flat(meeting: [Side], scene: Scene) -> Bool {
+  first = meeting[0].given_plane(scene)
+  meeting[1..].all(side => side.given_plane(scene).may_be_parallel(first))
+    and meeting[1..].any(side => side.given_plane(scene).normal.dot(first.normal) < 0.0)
+}
+
+// Its wobble allows only for the rounding of F64s.
+fn Side.given_plane(self, scene: Scene) -> Plane {
+  face = scene.faces[@face]
+  wobble = min(face.plane.wobble * scene.rounding / scene.tolerance, least_tilt)
+  Plane { normal: if @is_forward { face.given_normal } else { -face.given_normal }, wobble }
 }
 
 // The sides of each edge are next to each other.
