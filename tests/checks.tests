@@ -1,6 +1,6 @@
 // Ways to read a drawing, and the checks that every drawing has to pass.
 
-import hiddenline { Mesh, Polyline, View, Visibility, draw }
+import hiddenline { Kind, Mesh, Polyline, View, Visibility, draw }
 import vectors { Vec3 }
 
 pub data Part { from: F64, to: F64, visibility: Visibility }
@@ -74,4 +74,14 @@ pub fn listed(lines: [Polyline], mesh: Int, visibility: Visibility) -> Text {
   }
 
   names.sorted().join(" ")
+}
+
+pub fn length(lines: [Polyline], visibility: Visibility, kind: Kind? = none) -> F64 {
+  var total = 0.0
+  for line in lines {
+    if line.visibility != visibility or (kind is not none and kind != line.kind) { continue }
+    for i in 1..line.points.size { total += (line.points[i] - line.points[i - 1]).length() }
+  }
+
+  total
 }

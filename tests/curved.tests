@@ -1,21 +1,11 @@
 // Round solids, whose drawings are known from geometry.
 
-import hiddenline { Kind, Polyline, Visibility }
+import hiddenline { Polyline, Visibility }
 import math { pi, tau }
 import random
 import vectors { vec3 }
 import ../demo/solids { cylinder, lathe, moved, sphere, torus }
-import ./checks { checked_drawing, parts_by_edge }
-
-fn length(lines: [Polyline], visibility: Visibility, kind: Kind? = none) -> F64 {
-  var total = 0.0
-  for line in lines {
-    if line.visibility != visibility or (kind is not none and kind != line.kind) { continue }
-    for i in 1..line.points.size { total += (line.points[i] - line.points[i - 1]).length() }
-  }
-
-  total
-}
+import ./checks { checked_drawing, length, parts_by_edge }
 
 test "a sphere is one closed outline, from any side" (x: i8, y: i8, z: i8) {
   set_time_limit(120s)

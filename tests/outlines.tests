@@ -1,0 +1,75 @@
+// Convex solids, whose outline has to show all the way round at any tolerance.
+
+import hiddenline { Mesh, View, Visibility, draw }
+import math { pi }
+import vectors { Vec3, vec3 }
+import ../demo/solids { lathe, moved }
+import ./checks { checked_drawing, expect_covered_once, length }
+
+const down = vec3(0.0, 0.0, -1.0)
+
+// A quarter of a circle around (`offset`, 0), from its side up to its top.
+fn quarter(offset: F64, radius: F64, steps: Int) -> List<(F64, F64)> {
+  angles = List.filled_by(steps, step => pi / 2.0 * F64(step) / F64(steps))
+  angles.map(angle => (offset + radius * angle.cos(), radius * angle.sin())) + [(offset, radius)]
+}
+
+fn post(radius: F64) -> Mesh {
+  lathe([(0.0, -2.0 * radius), (radius, -2.0 * radius)] + quarter(0.0, radius, 64), 256)
+}
+
+fn pin() -> Mesh {
+  lathe([(0.0, -10.0), (5.0, -10.0)] + quarter(4.5, 0.5, 16) + [(0.0, 0.5)], 48)
+}
+
+// Counts the degrees around a turned solid's axis in which a line is visible, about `radius` from
+// it.
+fn degrees_seen(mesh: Mesh, radius: F64, direction: Vec3<F64>, tolerance: F64) -> Int {
+  view = View(direction)
+  lines = draw([mesh], view, 30.0, tolerance)
+  expect_covered_once(lines)
+
+  var is_seen = [false; 360]
+  for line in lines.filter(line => line.visibility == :visible) {
+    for i in 1..line.points.size {
+      for step in 0..=20 {
+        point =
+          line.points[i - 1].mix(line.points[i], F64(step) / 20.0) - view.project(mesh.vertices[0])
+        degree = (point.y.atan2(point.x).to_degrees() + 180.0).to_int_clamped(0, 359)
+        if point.length() > 0.995 * radius { is_seen[degree] = true }
+      }
+    }
+  }
+
+  is_seen.count(seen => seen)
+}
+
+test "a domed post is a visible circle and a hidden one from above" {
+  lines = checked_drawing([post(5.0)], down, 30.0, each(0.0, 0.001))
+  expect Visibility.all.all(visibility => length(lines, visibility).is_near(31.415, 0.001))
+}
+
+test "so is a pin with a rounded rim" {
+  lines = checked_drawing([pin()], down, 30.0, each(0.0, 0.0023))
+  expect Visibility.all.all(visibility => length(lines, visibility).is_near(31.394, 0.001))
+}
+
+test "both keep their outlines at tolerances from 0.00001 to 0.01" {
+  set_time_limit(120s)
+  mesh = each(post(5.0), pin())
+  tolerances = List.filled_by(61, step => 0.00001 * 1000.0.pow(F64(step) / 60.0))
+  expect tolerances.filter(tolerance => degrees_seen(mesh, 5.0, down, tolerance) < 360) == []
+}
+
+test "a domed post keeps its outline when it's seen from just off its axis" {
+  expect degrees_seen(post(5.0), 5.0, vec3(0.0, 0.001, -1.0), 0.001) == 360
+}
+
+test "a slanted post in F32s keeps its outline when it's seen along its axis" {
+  slanted = moved(post(1.0), p => {
+    turned = vec3(2.0, -1.0, 2.0) * p.x + vec3(2.0, 2.0, -1.0) * p.y + vec3(-1.0, 2.0, 2.0) * p.z
+    (vec3(499.0, 0.0, 0.0) + turned / 3.0).to_f32().to_f64()
+  })
+
+  expect degrees_seen(slanted, 1.0, vec3(1.0, -2.0, -2.0), 0.0005) == 360
+}
