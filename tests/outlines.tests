@@ -1,18 +1,13 @@
 // Convex solids, whose outline has to show all the way round at any tolerance.
 
 import hiddenline { Mesh, View, Visibility, draw }
-import math { pi }
+import random
 import vectors { Vec3, vec3 }
 import ../demo/solids { lathe, moved }
 import ./checks { checked_drawing, expect_covered_once, length }
+import ./convex { Sitting, end_on_sides, far_points, quarter, random_sitting, true_outline }
 
 const down = vec3(0.0, 0.0, -1.0)
-
-// A quarter of a circle around (`offset`, 0), from its side up to its top.
-fn quarter(offset: F64, radius: F64, steps: Int) -> List<(F64, F64)> {
-  angles = List.filled_by(steps, step => pi / 2.0 * F64(step) / F64(steps))
-  angles.map(angle => (offset + radius * angle.cos(), radius * angle.sin())) + [(offset, radius)]
-}
 
 fn post(radius: F64) -> Mesh {
   lathe([(0.0, -2.0 * radius), (radius, -2.0 * radius)] + quarter(0.0, radius, 64), 256)
@@ -72,4 +67,17 @@ test "a slanted post in F32s keeps its outline when it's seen along its axis" {
   })
 
   expect degrees_seen(slanted, 1.0, vec3(1.0, -2.0, -2.0), 0.0005) == 360
+}
+
+// A finely cut line that's seen end on isn't drawn, so the outline is let off there.
+test "a convex solid has a visible line all the way round, from any side" (seed: u64) {
+  set_time_limit(120s)
+  var rng = random.new(seed)
+  Sitting { mesh, view, tolerance } = random_sitting(edit rng)
+  lines = draw([mesh], view, [30.0, 30.0, 0.0, 180.0][rng.below(4)], tolerance)
+  expect_covered_once(lines)
+
+  shown = lines.filter(line => line.visibility == :visible).map(line => line.points)
+  let_off = end_on_sides(mesh, view, tolerance)
+  expect far_points([true_outline(mesh, view)], shown + let_off, 4.0 * tolerance) == []
 }

@@ -1,0 +1,126 @@
+// Makes convex solids at random, and measures how well a drawing follows their true outline.
+
+import hiddenline { Mesh, View }
+import math { pi, tau }
+import random { Rng }
+import vectors { Vec2, Vec3, vec3 }
+import extra/space { Quat }
+import ../demo/solids { lathe, moved }
+
+pub data Sitting { mesh: Mesh, view: View, tolerance: F64 }
+
+pub type Track = List<Vec2<F64>>
+
+// Each power of ten in the range is as likely as any other.
+pub fn spread(edit rng: Rng, low: F64, high: F64) -> F64 { low * (high / low).pow(rng.float()) }
+
+fn how_many(edit rng: Rng, low: Int, high: Int) -> Int {
+  spread(edit rng, F64(low), F64(high + 1)).to_int_clamped(low, high)
+}
+
+// A quarter of a circle around (`offset`, 0), from its side up to its top.
+pub fn quarter(offset: F64, radius: F64, steps: Int) -> List<(F64, F64)> {
+  angles = List.filled_by(steps, step => pi / 2.0 * F64(step) / F64(steps))
+  angles.map(angle => (offset + radius * angle.cos(), radius * angle.sin())) + [(offset, radius)]
+}
+
+// One end of a solid of radius 1, from its wall to its axis. It's flat, domed or has a rounded rim.
+fn random_end(edit rng: Rng) -> List<(F64, F64)> {
+  (radius, steps) = (spread(edit rng, 0.001, 1.0), how_many(edit rng, 1, 32))
+  match rng.below(4) {
+    0 => [(1.0, 0.0), (0.0, 0.0)]
+    1 => quarter(0.0, 1.0, steps)
+    else => quarter(1.0 - radius, radius, steps) + [(0.0, radius)]
+  }
+}
+
+// Most are along the z axis or across it, or nearly so, since walls and ends are then seen edge on.
+fn random_direction(edit rng: Rng, sides: Int) -> Vec3<F64> {
+  bearing = [tau * rng.float(), pi * F64(rng.below(8)) / F64(sides)][rng.below(2)]
+  tilt = [0.0, 0.0, pi / 2.0, pi][rng.below(4)]
+    + [0.0, spread(edit rng, 1e-6, 0.3), -spread(edit rng, 1e-4, 0.3), pi * rng.float()][rng.below(
+      4
+    )]
+  vec3(tilt.sin() * bearing.cos(), tilt.sin() * bearing.sin(), tilt.cos())
+}
+
+// Returns a turned solid that may be squashed, tapered and rounded to a grid, with a tolerance of
+// up to README.md's limit. Its triangles may be far narrower than that.
+pub fn random_sitting(edit rng: Rng) -> Sitting {
+  (height, rows) = (spread(edit rng, 0.1, 10.0), [1, how_many(edit rng, 1, 32)][rng.below(2)])
+  profile = random_end(edit rng).reversed().map(((radius, z)) => (radius, -z))
+    + List.filled_by(rows - 1, row => (1.0, height * F64(row + 1) / F64(rows)))
+    + random_end(edit rng).map(((radius, z)) => (radius, height + z))
+
+  sides = [how_many(edit rng, 3, 64), 1500 / profile.size][rng.below(2)]
+  squash = [1.0, spread(edit rng, 0.2, 1.0)][rng.below(2)]
+  taper = [0.0, spread(edit rng, 1e-5, 0.5)][rng.below(2)] / (height + 1.0)
+  var mesh = moved(lathe(profile, sides), p => vec3(p.x, p.y * squash, p.z) / (1.0 + taper * p.z))
+  if rng.below(2) == 0 {
+    rng.shuffle(edit mesh.triangles)
+    for edit corners in mesh.triangles { rng.shuffle(edit corners) }
+  }
+
+  thickness = min(2.0 * squash, profile[profile.size - 1].1 - profile[0].1)
+  tolerance = thickness * spread(edit rng, [1e-6, 1e-4][rng.below(2)], 0.01)
+  grain = [0.0, 0.0, 0.06, 0.5][rng.below(4)] * tolerance
+  turn = Quat.from_rotation_vector(vec3(rng.float(), rng.float(), rng.float()) * 3.0)
+  Sitting {
+    mesh: moved(mesh, point => on_grid(turn.rotate(point), grain)),
+    view: View(turn.rotate(random_direction(edit rng, sides))),
+    tolerance,
+  }
+}
+
+pub fn on_grid(point: Vec3<F64>, grain: F64) -> Vec3<F64> {
+  if grain > 0.0 { point.map(x => (x / grain).round() * grain) } else { point }
+}
+
+// Returns a convex solid's true outline, which ends where it starts.
+pub fn true_outline(mesh: Mesh, view: View) -> Track {
+  points = mesh.vertices.map(vertex => view.project(vertex)).sorted_by(point => (point.x, point.y))
+  half_hull(points) + half_hull(points.reversed())[1..]
+}
+
+fn half_hull(points: [Vec2<F64>]) -> Track {
+  var kept = List<Vec2<F64>>()
+  for point in points {
+    // A turn that's only rounding mustn't count, or it would shield the points before it.
+    while kept is [.., a, b] and (b - a).cross(point - a) <= 1e-13 { _ = kept.pop() }
+    kept.push(point)
+  }
+
+  kept
+}
+
+// Returns the triangles' sides that aren't drawn because they're seen end on.
+pub fn end_on_sides(mesh: Mesh, view: View, tolerance: F64) -> List<Track> {
+  var found = List<Track>()
+  for corners in mesh.triangles {
+    for at in 0..3 {
+      (a, b) = (mesh.vertices[corners[at]], mesh.vertices[corners[(at + 1) % 3]])
+      if view.project(b - a).length() <= min(tolerance, 0.01 * (b - a).length()) {
+        found.push([view.project(a), view.project(b)])
+      }
+    }
+  }
+
+  found
+}
+
+// Returns the points along some tracks that are over `reach` from all of the others.
+pub fn far_points(tracks: [Track], others: [Track], reach: F64) -> List<Vec2<F64>> {
+  targets = segments(others)
+  segments(tracks)
+    .flat_map(((start, end)) => List.filled_by(5, step => start.mix(end, F64(step) / 4.0)))
+    .filter(point => targets.all(((a, b)) => distance(point, a, b) > reach))
+}
+
+fn segments(tracks: [Track]) -> List<(Vec2<F64>, Vec2<F64>)> {
+  tracks.flat_map(track => List.filled_by(track.size - 1, i => (track[i], track[i + 1])))
+}
+
+fn distance(point: Vec2<F64>, a: Vec2<F64>, b: Vec2<F64>) -> F64 {
+  share = if a == b { 0.0 } else { (point - a).dot(b - a) / (b - a).length_squared() }
+  (point - a.mix(b, share.clamp(0.0, 1.0))).length()
+}
