@@ -1,7 +1,7 @@
 # Notes
 
 ## Open questions
-- Is the outline good enough on a curve whose bends are all within about the tolerance? There rules 3 and 4 aren't fully met, and a smaller tolerance cures both. The outline can have gaps, of under 1% of a sphere's in a trial, and stray marks. In F32s it can follow the diagonal of a facet that was flat before rounding. A wall under such a curve can lose half of its outline if it's edge on only to within rounding. Letting such a wall turn, as one that's exactly edge on does, closes most of that gap but draws more of those diagonals, so it isn't done.
+None.
 
 ## Rules that must always hold
 1. The visible and hidden stretches of each drawn edge cover it exactly once.
@@ -10,6 +10,8 @@
 4. Every crease, open border and silhouette is drawn, unless it's seen end on, and nothing else is.
 5. A stretch is hidden where a nearer triangle covers it, and only there. Nothing shows through the seam between two triangles.
 6. Each segment of a polyline lies on the source edge that it names.
+7. A convex solid that's alone in the scene has a visible outline all the way round, from any side, at any tolerance inside README.md's limit.
+8. A part that's wholly covered, and well clear of what covers it, has no visible line, however steep the covering faces are.
 
 ## Other rules
 - A face doesn't hide an edge that lies on it, or is behind it by up to twice the tolerance. That's measured from the face itself, however steep it is, so being near its plane isn't enough. Both sides of a face hide things.
@@ -20,14 +22,15 @@
 - A shadow, a gap between shadows or an uncovered end that's no longer on the page than the tolerance takes the visibility of what's around it.
 - An edge is seen end on if it's no longer on the page than the tolerance, and within about half a degree of the viewing direction. A line that's cut into such edges isn't drawn, however long they are together. Any other edge that's so short is drawn, and is hidden if over half of it is covered.
 - A bend of exactly the crease angle is a crease. So is one that moving the faces' corners by the tolerance would bring to that angle.
-- A curve whose bends are all within the tolerance still has an outline. That's drawn between faces that count as flat, but never if they're within 1e-9 radians of one plane.
+- On a curve that's finer than the tolerance, a whole outline comes first. It may run between faces that count as flat, along a diagonal that rounding has bent or along triangles without area. It may be doubled, or step sideways, so long as it stays within a few tolerances of the true outline on the page. Any visible line within two tolerances can stand for it, even a crease or another mesh's.
+- A surface that's all within two tolerances of one plane never hides its own edges, however rough it is.
 - An edge where three or more faces part is always drawn. Faces that lie on top of each other count as one, so a two-sided sheet has a border.
 - Separate meshes are never joined, so each draws its own edges where they touch.
 - A triangle that's under a hundred tolerances wide goes with the wider faces that it lies flattest with. So a crease beside it is still drawn, though if the triangle is tilted more like the far side, the line runs along its other edges.
 - A vertex is joined to the earliest one within the tolerance that wasn't itself joined to another, in the order that the triangles name them.
-- A triangle that's no wider than the tolerance, before or after that joining, counts as having no area, and isn't drawn. A crease beside it is, and may follow its two shorter sides, even if those are flat diagonals. If it fills the seam where a vertex lies partway along another triangle's side, the faces on its two sides count as joined. Without one, that seam is an open border.
+- A triangle that's no wider than the tolerance, before or after that joining, counts as having no area, and is drawn only to complete an outline. A crease beside it is still drawn, and may follow its two shorter sides, even if those are flat diagonals. If it fills the seam where a vertex lies partway along another triangle's side, the faces on its two sides count as joined. Without one, that seam is an open border.
 - A source edge is a side of one of the caller's triangles, in that triangle's numbering. The exception is along triangles without area that lie side by side, where it can run between any two of their vertices.
 - A polyline has one mesh, kind and visibility. It goes on through a vertex where just two such stretches meet, and ends at a fork.
 - The tolerance is never less than 1e-12 to 2e-12 of the scene's size, or 4e-15 of its distance from the origin. Anything smaller isn't drawn.
-- A large tolerance isn't refused. A solid whose triangles are all no wider than it isn't drawn. Where vertices are about a tolerance apart, two copies of one that differ slightly may be joined to different neighbors, which draws a crack.
+- A large tolerance isn't refused. Past README.md's limit, a solid may lose its outline. Where vertices are about a tolerance apart, two copies of one that differ slightly may be joined to different neighbors, which draws a crack.
 - A vertex is refused if it isn't finite, or has a coordinate over half of the largest F64. One that no triangle uses is ignored.

@@ -7,6 +7,7 @@ import ./src/drawing { covers_once, lines_of }
 import ./src/edges { drawn_edges }
 import ./src/kinds
 import ./src/mesh
+import ./src/outlines { mend_outlines }
 import ./src/polylines
 import ./src/scene { Scene }
 import ./src/stretches
@@ -53,5 +54,7 @@ pub fn draw(meshes: [Mesh], view: View, crease_degrees: F64, tolerance: F64 = 0.
 
   scene = Scene(meshes, view, tolerance)
   (edges, surfaces) = drawn_edges(scene, crease_degrees.to_radians())
-  lines_of(edges, scene, Tree(scene), surfaces, meshes, view)
+  faces = Tree(scene)
+  mended = mend_outlines(edges, scene, faces, surfaces)
+  lines_of(mended, scene, faces, surfaces, meshes, view)
 }

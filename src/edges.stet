@@ -72,7 +72,7 @@ pub fn drawn_edges(scene: Scene, crease_angle: F64) -> (List<Edge>, Surfaces) {
 
 // Such an edge is only a point on the page, so there's no stroke to draw. An edge that's just short
 // is drawn, since many of those can add up to a line.
-fn is_seen_end_on(scene: Scene, from: Int, to: Int) -> Bool {
+pub fn is_seen_end_on(scene: Scene, from: Int, to: Int) -> Bool {
   run = scene.points[to].position - scene.points[from].position
   run.xy().length() <= (slight_angle * run.length()).clamp(scene.rounding, scene.tolerance)
 }

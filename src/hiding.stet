@@ -160,7 +160,7 @@ fn shadows_on(
   shadows
 }
 
-fn sight_of(scene: Scene, edge: Edge) -> Sight {
+pub fn sight_of(scene: Scene, edge: Edge) -> Sight {
   (start, end) = (scene.points[edge.from].position, scene.points[edge.to].position)
   Sight(start, end, scene.rounding, scene.tolerance, drift_of(scene, edge))
 }

@@ -71,6 +71,9 @@ pub type Scene {
 }
   claim every face in @faces { are_corners(@points, face.corners) }
 
+// Says whether the caller allowed for more than the rounding of F64s.
+pub fn Scene.has_tolerance(self) -> Bool { @tolerance > @rounding }
+
 pub spec fn Scene.has_slivers(self) -> Bool {
   any face in @faces { face.is_sliver() }
 }

@@ -125,6 +125,21 @@ pub fn sorted_sides(scene: Scene) -> List<Side> {
   sides
 }
 
+// Returns the sides that run between two marked points, with those of each edge next to each other.
+// Slivers are listed like any other face, and split nothing.
+pub fn sides_among(scene: Scene, is_marked: [Bool]) -> List<Side> {
+  var sides = List<Side>()
+  for number, face in scene.faces {
+    [a, b, c] = face.corners
+    if is_marked[a] and is_marked[b] { sides.push(Side(a, b, number)) }
+    if is_marked[b] and is_marked[c] { sides.push(Side(b, c, number)) }
+    if is_marked[c] and is_marked[a] { sides.push(Side(c, a, number)) }
+  }
+
+  sort_by_edge(edit sides, scene.points.size)
+  sides
+}
+
 fn sort_by_edge(edit sides: [Side], point_count: Int) {
   require 0 <= point_count <= 3_000_000_000  // Any more would overflow the keys.
   proved require every side in sides { 0 <= side.low <= side.high < point_count }

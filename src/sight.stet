@@ -111,6 +111,27 @@ pub fn Sight.surroundings(self, place: Place) -> Bounds {
   Bounds.near(point, point, @margin, @margin)
 }
 
+// Returns the part of the edge that has the line from `a` to `b` within `reach` of it on the page,
+// straight across to its left or right.
+pub fn Sight.part_beside(self, a: Vec3<F64>, b: Vec3<F64>, reach: F64) -> Shadow? {
+  (limit, offset_a, offset_b) = (reach * @length, @offset(a), @offset(b))
+  if min(offset_a, offset_b) > limit or max(offset_a, offset_b) < -limit { return none }
+
+  first = @place_beside(a.mix(b, share_beyond(limit, offset_a, offset_b)))
+  last = @place_beside(b.mix(a, share_beyond(limit, offset_b, offset_a)))
+  if first == last { none } else { Shadow { from: min(first, last), to: max(first, last) } }
+}
+
+// How far a line has gone, from an offset of `start` toward one of `end`, when it's first in
+// `limit`.
+fn share_beyond(limit: F64, start: F64, end: F64) -> F64 {
+  if start.abs() <= limit { 0.0 } else { (start - limit.copysign(start)) / (start - end) }
+}
+
+fn Sight.place_beside(self, point: Vec3<F64>) -> Place {
+  place_at(@spot(point).fraction.clamp(0.0, 1.0))
+}
+
 // Returns the ends of the line in which the plane of sight cuts a triangle, in the edge's order.
 fn Sight.cut(self, corners: [Vec3<F64>; 3]) -> (Spot, Spot)? {
   offsets = [@offset(corners[0]), @offset(corners[1]), @offset(corners[2])]

@@ -2,16 +2,57 @@
 // line.
 
 import graph { UnionFind }
+import vectors { Vec3 }
 import ./scene { Scene }
 
-// For each face, the number of the one that stands for its surface. A sliver is a surface by
-// itself.
-pub type Surfaces { numbers: List<Size> }
+// One face of each surface stands for it. A sliver is a surface by itself.
+pub type Surfaces {
+  // For each face, the one that stands for its surface.
+  numbers: List<Size>,
+
+  // For each face that stands for a surface, whether that's flat.
+  are_flat: List<Bool>,
+}
 
 // `joined` has each surface's faces in one set.
 pub fn Surfaces.new(scene: Scene, take joined: UnionFind) -> Surfaces {
-  Surfaces { numbers: List.filled_by(scene.faces.size, face => joined.find(face)) }
+  numbers = List.filled_by(scene.faces.size, face => joined.find(face))
+  are_flat = if scene.has_tolerance() {
+    find_flat(scene, numbers)
+  } else {
+    List.filled(numbers.size, false)
+  }
+
+  Surfaces { numbers, are_flat }
+}
+
+fn find_flat(scene: Scene, numbers: [Size]) -> List<Bool> {
+  // Weighting the normals by area cancels out the tilts of a rough surface's faces.
+  var normals = List.filled(numbers.size, Vec3<F64>.zero())
+  for number, face in scene.faces {
+    [a, b, c] = scene.positions(face.corners)
+    across = (b - a).cross(c - a)
+    edit normal = normals[numbers[number]]
+    normal += if normal.dot(across) < 0.0 { -across } else { across }
+  }
+
+  var are_flat = List.filled(numbers.size, true)
+  for number, surface in numbers {
+    if not are_flat[surface] { continue }
+    (origin, normal) = (scene.points[scene.faces[surface].corners[0]].position, normals[surface])
+    limit = 2.0 * scene.tolerance * normal.length()
+    corners = scene.positions(scene.faces[number].corners)
+    are_flat[surface] = corners.all(corner => (corner - origin).dot(normal).abs() <= limit)
+  }
+
+  are_flat
 }
 
 // Says whether two faces are in one surface.
 pub fn Surfaces.join(self, a: Int, b: Int) -> Bool { @numbers[a] == @numbers[b] }
+
+// Says whether a face's whole surface is within twice the caller's tolerance of one plane. With no
+// tolerance, nothing is rough enough for that to matter, and this is false.
+pub fn Surfaces.is_flat(self, face: Int) -> Bool { @are_flat[@numbers[face]] }
+
+pub fn Surfaces.join_flat(self, a: Int, b: Int) -> Bool { @join(a, b) and @is_flat(a) }

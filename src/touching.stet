@@ -11,8 +11,7 @@ import ./surfaces { Surfaces }
 import ./tree { Screen, Tree }
 
 // Says whether the part of an edge that's in a screen's shadow lies on the screen's surface, and so
-// isn't hidden by it. It has to touch the screen's plane, and a face that lies flat with the
-// screen.
+// isn't hidden by it.
 pub fn lies_on(
   edge: Edge,
   sight: Sight,
@@ -22,6 +21,10 @@ pub fn lies_on(
   faces: Tree,
   surfaces: Surfaces,
 ) -> Bool {
+  // No line is drawn along the bumps of a rough, flat surface, so they mustn't hide its rim.
+  if edge.faces.any(own => surfaces.join_flat(own, screen.face)) { return true }
+
+  // Otherwise the edge has to touch the screen's plane, and a face that lies flat with the screen.
   ends = [shadow.from, shadow.to]
   if not ends.all(end => sight.touches_plane(end, screen.corners[0], screen.normal)) {
     return false

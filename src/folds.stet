@@ -1,0 +1,76 @@
+// Finds where a fine curve really turns away, with nothing allowed for the tolerance.
+//
+// A solid's true outline is made of such folds, and nothing of the solid is in front of it. But
+// rounding makes many other folds, so these are only candidates for drawing.
+
+import graph { UnionFind }
+import ./edges { Edge, is_seen_end_on }
+import ./planes { least_tilt }
+import ./scene { Scene }
+import ./sides { Side, sides_among, were_flat }
+import ./surfaces { Surfaces }
+
+// Returns the folds that `drawn_edges` may have missed. A fold across something flat mustn't be
+// drawn, so the edges around that take its place.
+pub fn find_folds(scene: Scene, surfaces: Surfaces) -> List<Edge> {
+  sides = sides_among(scene, doubtful_points(scene, surfaces))
+  folded = folded_flat_faces(sides, scene, surfaces)
+
+  var folds = List<Edge>()
+  for meeting in sides.chunks_by(side => side.edge()) {
+    if not is_fold(meeting, scene) and not meeting.any(side => folded.has(side.face)) { continue }
+    if meeting[1..].all(side => surfaces.join_flat(side.face, meeting[0].face)) { continue }
+    (from, to) = meeting[0].edge()
+    if were_flat(meeting, scene) or is_seen_end_on(scene, from, to) { continue }
+    folds.push(Edge { from, to, kind: :silhouette, faces: meeting.map(side => side.face) })
+  }
+
+  folds
+}
+
+// Marks the corners of the slivers, and of the faces of curves that are narrow on the page. A flat
+// surface already has lines around it.
+fn doubtful_points(scene: Scene, surfaces: Surfaces) -> List<Bool> {
+  var is_marked = List.filled(scene.points.size, false)
+  for number, face in scene.faces {
+    if face.is_sliver() or (face.facing == 0 and not surfaces.is_flat(number)) {
+      for corner in face.corners { is_marked[corner] = true }
+    }
+  }
+
+  is_marked
+}
+
+// Returns the faces that are part of something flat which may have a fold across it.
+fn folded_flat_faces(sides: [Side], scene: Scene, surfaces: Surfaces) -> Set<Int> {
+  // Joining vertices can fold one flat facet of a curve.
+  var facets = UnionFind(), beside_folds = List<Int>()
+  for meeting in sides.chunks_by(side => side.edge()) {
+    if not were_flat(meeting, scene) { continue }
+    for side in meeting[1..] { _ = facets.union(meeting[0].face, side.face) }
+    if is_fold(meeting, scene) { beside_folds.push(meeting[0].face) }
+  }
+
+  folded_facets = Set.of(beside_folds.map(face => facets.find(face)))
+  var folded = Set<Int>()
+  for side in sides {
+    // Slivers can lead the line around a flat surface well away from it.
+    face = scene.faces[side.face]
+    is_flat_wall = face.facing == 0 and not face.is_sliver() and surfaces.is_flat(side.face)
+    if is_flat_wall or folded_facets.has(facets.find(side.face)) { folded.add(side.face) }
+  }
+
+  folded
+}
+
+// The faces don't carry on to both sides of the edge on the page.
+fn is_fold(meeting: [Side], scene: Scene) -> Bool {
+  meeting.all(side => lean(side, scene) <= least_tilt)
+    or meeting.all(side => lean(side, scene) >= -least_tilt)
+}
+
+// This is positive if the face lies to the left of the edge on the page.
+fn lean(side: Side, scene: Scene) -> F64 {
+  tilt = scene.faces[side.face].plane.normal.z
+  if side.is_forward { tilt } else { -tilt }
+}

@@ -1,0 +1,136 @@
+// Makes the outline of a fine curve whole.
+//
+// Where a curve is finer than the tolerance, `drawn_edges` can only guess where it turns away. Its
+// line may be hidden behind the curve, or missing. So the guess is checked on the page: wherever a
+// true fold shows with no visible line beside it, that fold is drawn too.
+
+import vectors { Vec3 }
+import ./bounds { Bounds }
+import ./edges { Edge }
+import ./folds { find_folds }
+import ./hiding { sight_of, stretches_of }
+import ./scene { Scene, scene_diameter }
+import ./stretches { Place, Shadow, fraction_at }
+import ./surfaces { Surfaces }
+import ./tree { Screen, Tree }
+
+// A line stands for an outline that's within this many tolerances of it on the page.
+const reach_tolerances = 2.0
+
+// For each of the scene's points, the numbers of the edges that end there.
+type EdgesAt = List<List<Int>>
+
+// `edges` and `surfaces` are from `drawn_edges`.
+pub fn mend_outlines(
+  take edges: List<Edge>,
+  scene: Scene,
+  faces: Tree,
+  surfaces: Surfaces,
+) -> List<Edge> {
+  if not scene.has_tolerance() { return edges }
+  folds = find_folds(scene, surfaces)
+  if folds.is_empty() { return edges }
+
+  var edges_at: EdgesAt = List.filled(scene.points.size, List<Int>())
+  for number, edge in edges { note_ends(edit edges_at, edge, number) }
+  for fold in folds {
+    if edges_at[fold.from].any(number => edges[number].to == fold.to) { continue }
+    gaps = find_gaps(fold, edges, edges_at, scene, faces, surfaces)
+    if gaps.any(gap => is_at_brink(fold, (gap.from + gap.to) / 2, scene, faces)) {
+      note_ends(edit edges_at, fold, edges.size)
+      edges.push(fold)
+    }
+  }
+
+  edges.sort_by(edge => (edge.from, edge.to))
+  edges
+}
+
+fn note_ends(edit edges_at: EdgesAt, edge: Edge, number: Int) {
+  edges_at[edge.from].push(number)
+  edges_at[edge.to].push(number)
+}
+
+// Returns the parts of a fold that would show, and that have no visible line beside them.
+fn find_gaps(
+  fold: Edge,
+  edges: [Edge],
+  edges_at: EdgesAt,
+  scene: Scene,
+  faces: Tree,
+  surfaces: Surfaces,
+) -> List<Shadow> {
+  var gaps = visible_parts(fold, scene, faces, surfaces), tried = Set<Int>()
+  if gaps.is_empty() { return gaps }
+
+  // The lines that are near on the page are found by the faces that they end on.
+  (sight, reach) = (sight_of(scene, fold), reach_tolerances * scene.tolerance)
+  (start, end) = ends_of(fold, scene)
+  _ = faces.any_in(Bounds.near(start, end, reach, scene_diameter), screen => {
+    for corner in scene.faces[screen.face].corners {
+      for number in edges_at[corner] {
+        (a, b) = ends_of(edges[number], scene)
+        if sight.part_beside(a, b, reach) is none or tried.has(number) { continue }
+        tried.add(number)
+        for part in visible_parts(edges[number], scene, faces, surfaces) {
+          (from, to) = (a.mix(b, fraction_at(part.from)), a.mix(b, fraction_at(part.to)))
+          closed = sight.part_beside(from, to, reach) else continue
+          gaps = without(gaps, closed, sight.slack())
+        }
+      }
+    }
+
+    gaps.is_empty()
+  })
+
+  gaps
+}
+
+fn ends_of(edge: Edge, scene: Scene) -> (Vec3<F64>, Vec3<F64>) {
+  (scene.points[edge.from].position, scene.points[edge.to].position)
+}
+
+fn visible_parts(edge: Edge, scene: Scene, faces: Tree, surfaces: Surfaces) -> List<Shadow> {
+  stretches_of(scene, faces, surfaces, edge)
+    .filter(stretch => stretch.visibility == :visible)
+    .map(stretch => Shadow { from: stretch.from, to: stretch.to })
+}
+
+// Returns what's left of the gaps, apart from pieces that are no longer than `slack`.
+fn without(gaps: [Shadow], closed: Shadow, slack: Place) -> List<Shadow> {
+  var rest = List<Shadow>()
+  for gap in gaps {
+    for (from, to) in [(gap.from, min(gap.to, closed.from)), (max(gap.from, closed.to), gap.to)] {
+      if to - from > slack { rest.push(Shadow { from, to }) }
+    }
+  }
+
+  rest
+}
+
+// Says whether the mesh drops away on one side of an edge, just beyond a place on it. If it carries
+// on to both sides, the edge is only a wrinkle.
+fn is_at_brink(edge: Edge, place: Place, scene: Scene, faces: Tree) -> Bool {
+  (start, end) = ends_of(edge, scene)
+  across = Vec3.of((end - start).xy().perpendicular().normalize_or_zero(), 0.0)
+  [reach_tolerances, -reach_tolerances].any(step => {
+    probe = start.mix(end, fraction_at(place)) + across * (step * scene.tolerance)
+    not faces.any_in(Bounds.near(probe, probe, 0.0, scene_diameter), screen => {
+      passes_by(screen, probe, scene)
+        and scene.points[scene.faces[screen.face].corners[0]].mesh == scene.points[edge.from].mesh
+    })
+  })
+}
+
+// Says whether a face is at a point's place on the page, and its plane may pass near the point.
+fn passes_by(screen: Screen, point: Vec3<F64>, scene: Scene) -> Bool {
+  (a, b, c) = (screen.corners[0] - point, screen.corners[1] - point, screen.corners[2] - point)
+  if [a.cross(b), b.cross(c), c.cross(a)].any(turn => turn.z * screen.normal.z < 0.0) {
+    return false
+  }
+
+  distance = a.dot(screen.normal).abs()
+  depth = distance / screen.normal.z.abs()
+  distance
+    <= 2.0 * reach_tolerances * scene.tolerance + scene.faces[screen.face].plane.wobble * depth
+}
