@@ -69,6 +69,19 @@ test "a slanted post in F32s keeps its outline when it's seen along its axis" {
   expect degrees_seen(slanted, 1.0, vec3(1.0, -2.0, -2.0), 0.0005) == 360
 }
 
+// The first few rows of the lip are flat with the wall, and the rest are slivers.
+test "a wall whose lip curls in by a few tolerances keeps its outline" {
+  var mesh = lathe([(0.0, -4.0), (1.0, -4.0)] + quarter(0.998, 0.002, 11) + [(0.0, 0.002)], 12)
+  var rng = random.new(u64(each(0..20)))
+  rng.shuffle(edit mesh.triangles)
+
+  (view, tolerance) = (View(vec3(0.0, 0.0003, -1.0)), 0.000278)
+  shown = draw([mesh], view, 30.0, tolerance)
+    .filter(line => line.visibility == :visible)
+    .map(line => line.points)
+  expect far_points([true_outline(mesh, view)], shown, 4.0 * tolerance).size == 0
+}
+
 // A finely cut line that's seen end on isn't drawn, so the outline is let off there.
 test "a convex solid has a visible line all the way round, from any side" (seed: u64) {
   set_time_limit(120s)
@@ -79,5 +92,5 @@ test "a convex solid has a visible line all the way round, from any side" (seed:
 
   shown = lines.filter(line => line.visibility == :visible).map(line => line.points)
   let_off = end_on_sides(mesh, view, tolerance)
-  expect far_points([true_outline(mesh, view)], shown + let_off, 4.0 * tolerance) == []
+  expect far_points([true_outline(mesh, view)], shown + let_off, 4.0 * tolerance).size == 0
 }
