@@ -36,13 +36,18 @@ fn find_flat(scene: Scene, numbers: [Size]) -> List<Bool> {
     normal += if normal.dot(across) < 0.0 { -across } else { across }
   }
 
+  // Each surface's lowest and highest point along its normal.
+  var spans = List.filled(numbers.size, (F64.infinity(), -F64.infinity()))
   var are_flat = List.filled(numbers.size, true)
   for number, surface in numbers {
     if not are_flat[surface] { continue }
-    (origin, normal) = (scene.points[scene.faces[surface].corners[0]].position, normals[surface])
-    limit = 2.0 * scene.tolerance * normal.length()
-    corners = scene.positions(scene.faces[number].corners)
-    are_flat[surface] = corners.all(corner => (corner - origin).dot(normal).abs() <= limit)
+    edit span = spans[surface]
+    for corner in scene.positions(scene.faces[number].corners) {
+      height = corner.dot(normals[surface])
+      span = (min(span.0, height), max(span.1, height))
+    }
+
+    are_flat[surface] = span.1 - span.0 <= 2.0 * scene.tolerance * normals[surface].length()
   }
 
   are_flat
@@ -51,7 +56,7 @@ fn find_flat(scene: Scene, numbers: [Size]) -> List<Bool> {
 // Says whether two faces are in one surface.
 pub fn Surfaces.join(self, a: Int, b: Int) -> Bool { @numbers[a] == @numbers[b] }
 
-// Says whether a face's whole surface is within twice the caller's tolerance of one plane. With no
+// Says whether a face's whole surface fits between planes that are two tolerances apart. With no
 // tolerance, nothing is rough enough for that to matter, and this is false.
 pub fn Surfaces.is_flat(self, face: Int) -> Bool { @are_flat[@numbers[face]] }
 
