@@ -1,9 +1,10 @@
 // Convex solids, whose outline has to show all the way round at any tolerance.
 
 import hiddenline { Mesh, View, Visibility, draw }
+import math { tau }
 import random
 import vectors { Vec3, vec3 }
-import ../demo/solids { lathe, moved }
+import ../demo/solids { lathe, moved, sphere }
 import ./checks { checked_drawing, expect_covered_once, length }
 import ./convex { Sitting, end_on_sides, far_points, quarter, random_sitting, true_outline }
 
@@ -93,4 +94,24 @@ test "a convex solid has a visible line all the way round, from any side" (seed:
   shown = lines.filter(line => line.visibility == :visible).map(line => line.points)
   let_off = end_on_sides(mesh, view, tolerance)
   expect far_points([true_outline(mesh, view)], shown + let_off, 4.0 * tolerance).size == 0
+}
+
+// Counts the points along silhouettes that are over four tolerances from the true outline.
+fn stray_points(mesh: Mesh, direction: Vec3<F64>, tolerance: F64) -> Int {
+  view = View(direction)
+  lines = draw([mesh], view, 30.0, tolerance).filter(line => line.kind == :silhouette)
+  far_points(lines.map(line => line.points), [true_outline(mesh, view)], 4.0 * tolerance).size
+}
+
+test "a domed post has no stray marks where its outline passes its top" {
+  expect stray_points(post(5.0), vec3(1.0, 0.0, -0.1), 0.01) == 0
+}
+
+// The outline passes the poles, where the triangles narrow from thin ones to slivers.
+test "a fine sphere's silhouettes all follow its true outline" (seed: u64) {
+  set_time_limit(120s)
+  var rng = random.new(seed)
+  bearing = tau * rng.float()
+  direction = vec3(bearing.cos(), bearing.sin(), 0.3 * rng.float())
+  expect stray_points(sphere(1.0, 120 + rng.below(80)), direction, 0.004 * rng.float()) == 0
 }
