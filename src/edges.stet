@@ -5,13 +5,21 @@ part proofs/edges
 import graph { UnionFind }
 import ./facings { settle_facings }
 import ./guides { find_guides }
-import ./kinds { Kind, Wing, classify, is_flat }
+import ./kinds { Kind, Wing, bend_by, classify, is_flat }
 import ./scene { Scene, in_one_mesh, slight_angle }
 import ./sides { Side, are_sorted, sorted_sides, were_flat }
 import ./surfaces { Surfaces }
 
 // `from` and `to` index the scene's points, and `faces` are the ones that meet along the edge.
-pub data Edge { from: Int, to: Int, kind: Kind, faces: List<Int> }
+pub data Edge {
+  from: Int,
+  to: Int,
+  kind: Kind,
+  faces: List<Int>,
+
+  // It may be only a wrinkle in a fine curve.
+  is_guess: Bool = false,
+}
 
 // The edge lists every face that has it as a side, apart from slivers. It lists no others, unless a
 // sliver has split a longer side.
@@ -64,10 +72,27 @@ pub fn drawn_edges(scene: Scene, crease_angle: F64) -> (List<Edge>, Surfaces) {
     kind = line else continue
     (from, to) = meeting[0].edge()
     if is_seen_end_on(scene, from, to) { continue }
-    edges.push(Edge { from, to, kind, faces: meeting.map(side => side.face) })
+    is_guess =
+      is_flat(wings) or (kind != :crease and is_doubtful_turn(meeting, wings, scene, crease_angle))
+    edges.push(Edge { from, to, kind, faces: meeting.map(side => side.face), is_guess })
   }
 
   (edges, Surfaces(scene, joined))
+}
+
+// Says whether two faces that bend too little for a crease may only seem to turn away. That happens
+// if a thin one is narrow on the page, or is joined to the other across slivers.
+fn is_doubtful_turn(meeting: [Side], wings: [Wing], scene: Scene, crease_angle: F64) -> Bool {
+  [side, other] = meeting else return false
+  faces = [scene.faces[side.face], scene.faces[other.face]]
+  if faces.all(face => face.corners.has(side.low) and face.corners.has(side.high)) {
+    return faces.any(face => face.is_thin() and face.facing == 0)
+      and not bend_by(wings[0], wings[1], crease_angle)
+  }
+
+  // A part of a split side can run backward along its face, so the wings can't measure the bend.
+  faces.any(face => face.is_thin())
+    and faces[0].plane.normal.dot(faces[1].plane.normal).abs() > crease_angle.cos()
 }
 
 // Such an edge is only a point on the page, so there's no stroke to draw. An edge that's just short

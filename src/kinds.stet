@@ -126,7 +126,7 @@ fn share_plane(a: Wing, b: Wing) -> Bool {
 }
 
 // Says whether the surface bends by at least `angle`.
-fn bend_by(a: Wing, b: Wing, angle: F64) -> Bool {
+pub fn bend_by(a: Wing, b: Wing, angle: F64) -> Bool {
   most_bend(a.own, b.own) >= angle and most_bend(a.guide, b.guide) >= angle
 }
 

@@ -1,21 +1,24 @@
 // Makes the outline of a fine curve whole.
 //
 // Where a curve is finer than the tolerance, `drawn_edges` can only guess where it turns away. Its
-// line may be hidden behind the curve, or missing. So the guess is checked on the page: wherever a
-// true fold shows with no visible line beside it, that fold is drawn too.
+// line may stray, be hidden behind the curve, or be missing. So the guess is checked on the page. A
+// stray edge is dropped, and a true fold is added wherever it shows with no visible line beside it.
 
 import vectors { Vec3 }
 import ./bounds { Bounds }
 import ./edges { Edge }
 import ./folds { find_folds }
 import ./hiding { sight_of, stretches_of }
-import ./scene { Scene, scene_diameter }
-import ./stretches { Place, Shadow, fraction_at }
+import ./scene { Scene, scene_diameter, slight_angle }
+import ./stretches { Place, Shadow, fraction_at, whole }
 import ./surfaces { Surfaces }
 import ./tree { Screen, Tree }
 
 // A line stands for an outline that's within this many tolerances of it on the page.
 const reach_tolerances = 2.0
+
+// A surface that goes back by more than this within that reach is seen edge on.
+const drop_tolerances = reach_tolerances / slight_angle
 
 // For each of the scene's points, the numbers of the edges that end there.
 type EdgesAt = List<List<Int>>
@@ -28,6 +31,9 @@ pub fn mend_outlines(
   surfaces: Surfaces,
 ) -> List<Edge> {
   if not scene.has_tolerance() { return edges }
+  places = [whole / 4, whole / 4 * 3]
+  edges.retain(edge => not edge.is_guess or places.any(at => is_at_brink(edge, at, scene, faces)))
+
   folds = find_folds(scene, surfaces)
   if folds.is_empty() { return edges }
 
@@ -115,7 +121,7 @@ fn is_at_brink(edge: Edge, place: Place, scene: Scene, faces: Tree) -> Bool {
   across = Vec3.of((end - start).xy().perpendicular().normalize_or_zero(), 0.0)
   [reach_tolerances, -reach_tolerances].any(step => {
     probe = start.mix(end, fraction_at(place)) + across * (step * scene.tolerance)
-    not faces.any_in(Bounds.near(probe, probe, 0.0, scene_diameter), screen => {
+    not faces.any_in(Bounds.near(probe, probe, 0.0, drop_tolerances * scene.tolerance), screen => {
       passes_by(screen, probe, scene)
         and scene.points[scene.faces[screen.face].corners[0]].mesh == scene.points[edge.from].mesh
     })
@@ -131,6 +137,7 @@ fn passes_by(screen: Screen, point: Vec3<F64>, scene: Scene) -> Bool {
 
   distance = a.dot(screen.normal).abs()
   depth = distance / screen.normal.z.abs()
-  distance
-    <= 2.0 * reach_tolerances * scene.tolerance + scene.faces[screen.face].plane.wobble * depth
+  doubt = scene.faces[screen.face].plane.wobble * depth
+  depth <= drop_tolerances * scene.tolerance
+    and distance <= 2.0 * reach_tolerances * scene.tolerance + doubt
 }

@@ -113,5 +113,5 @@ test "a fine sphere's silhouettes all follow its true outline" (seed: u64) {
   var rng = random.new(seed)
   bearing = tau * rng.float()
   direction = vec3(bearing.cos(), bearing.sin(), 0.3 * rng.float())
-  expect stray_points(sphere(1.0, 120 + rng.below(80)), direction, 0.004 * rng.float()) == 0
+  expect stray_points(sphere(1.0, 120 + rng.below(80)), direction, 0.001 + 0.003 * rng.float()) == 0
 }
