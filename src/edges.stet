@@ -32,11 +32,14 @@ pub spec fn knows_its_faces(edge: Edge, scene: Scene) -> Bool {
     })
 }
 
+pub spec fn is_in_one_mesh(edge: Edge, scene: Scene) -> Bool {
+  in_one_mesh(scene.points, edge.from, edge.to) and edge.from <= edge.to
+}
+
 // Each edge is within one mesh, and no two have the same ends.
 pub spec fn are_distinct(edges: [Edge], scene: Scene) -> Bool {
   every i, edge in edges {
-    in_one_mesh(scene.points, edge.from, edge.to)
-      and edge.from <= edge.to
+    is_in_one_mesh(edge, scene)
       and every earlier in edges[..i] { (earlier.from, earlier.to) < (edge.from, edge.to) }
   }
 }

@@ -4,24 +4,34 @@
 // rounding makes many other folds, so these are only candidates for drawing.
 
 import graph { UnionFind }
-import ./edges { Edge, is_seen_end_on }
+import ./edges { Edge, is_in_one_mesh, is_seen_end_on, knows_its_faces, meetings_are_complete }
 import ./planes { least_tilt }
 import ./scene { Scene }
-import ./sides { Side, sides_among, were_flat }
+import ./sides { Side, lists, sides_among, were_flat }
 import ./surfaces { Surfaces }
 
 // Returns the folds that `drawn_edges` may have missed. A fold across something flat mustn't be
 // drawn, so the edges around that take its place.
 pub fn find_folds(scene: Scene, surfaces: Surfaces) -> List<Edge> {
+  claim every fold in result { is_in_one_mesh(fold, scene) and knows_its_faces(fold, scene) }
+
   sides = sides_among(scene, doubtful_points(scene, surfaces))
   folded = folded_flat_faces(sides, scene, surfaces)
 
   var folds = List<Edge>()
+  proof meetings_are_complete(sides)
   for meeting in sides.chunks_by(side => side.edge()) {
+    invariant every fold in folds { is_in_one_mesh(fold, scene) }
+    invariant every fold in folds { knows_its_faces(fold, scene) }
+
     if not is_fold(meeting, scene) and not meeting.any(side => folded.has(side.face)) { continue }
     if meeting[1..].all(side => surfaces.join_flat(side.face, meeting[0].face)) { continue }
     (from, to) = meeting[0].edge()
     if were_flat(meeting, scene) or is_seen_end_on(scene, from, to) { continue }
+    prove every number, face in scene.faces {
+      if face.has_side((from, to)) { lists(meeting, number, (from, to)) }
+    }
+
     folds.push(Edge { from, to, kind: :silhouette, faces: meeting.map(side => side.face) })
   }
 

@@ -6,7 +6,7 @@
 
 import vectors { Vec3 }
 import ./bounds { Bounds }
-import ./edges { Edge }
+import ./edges { Edge, are_distinct, is_in_one_mesh, knows_its_faces }
 import ./folds { find_folds }
 import ./hiding { sight_of, stretches_of }
 import ./scene { Scene, scene_diameter, slight_angle }
@@ -30,6 +30,16 @@ pub fn mend_outlines(
   faces: Tree,
   surfaces: Surfaces,
 ) -> List<Edge> {
+  proved require faces.is_of(scene) and are_distinct(edges, scene)
+  proved require every edge in edges { knows_its_faces(edge, scene) }
+  claim are_distinct(result, scene)
+  claim every edge in result { knows_its_faces(edge, scene) }
+
+  // Only a guess is ever dropped, and a drawing with no tolerance is left alone.
+  claim every edge in old edges { edge.is_guess or has_ends(result, edge.from, edge.to) }
+
+  claim scene.has_tolerance() or identical(result, old edges)
+
   if not scene.has_tolerance() { return edges }
   places = [whole / 4, whole / 4 * 3]
   edges.retain(edge => not edge.is_guess or places.any(at => is_at_brink(edge, at, scene, faces)))
@@ -40,6 +50,8 @@ pub fn mend_outlines(
   var edges_at: EdgesAt = List.filled(scene.points.size, List<Int>())
   for number, edge in edges { note_ends(edit edges_at, edge, number) }
   for fold in folds {
+    invariant every edge in edges { is_in_one_mesh(edge, scene) and knows_its_faces(edge, scene) }
+
     if edges_at[fold.from].any(number => edges[number].to == fold.to) { continue }
     gaps = find_gaps(fold, edges, edges_at, scene, faces, surfaces)
     if gaps.any(gap => is_at_brink(fold, (gap.from + gap.to) / 2, scene, faces)) {
@@ -48,8 +60,25 @@ pub fn mend_outlines(
     }
   }
 
+  in_order(edges)
+}
+
+// Sorts the edges by their ends, and keeps one for each pair of those.
+fn in_order(take edges: List<Edge>) -> List<Edge> {
+  claim every i, edge in result {
+    every earlier in result[..i] { (earlier.from, earlier.to) < (edge.from, edge.to) }
+  }
+
+  claim every edge in result { (old edges).has(edge) }
+  claim every edge in old edges { has_ends(result, edge.from, edge.to) }
+
   edges.sort_by(edge => (edge.from, edge.to))
+  edges.dedup_by(edge => (edge.from, edge.to))
   edges
+}
+
+spec fn has_ends(edges: [Edge], from: Int, to: Int) -> Bool {
+  any edge in edges { edge.from == from and edge.to == to }
 }
 
 fn note_ends(edit edges_at: EdgesAt, edge: Edge, number: Int) {
@@ -66,6 +95,9 @@ fn find_gaps(
   faces: Tree,
   surfaces: Surfaces,
 ) -> List<Shadow> {
+  proved require faces.is_of(scene) and knows_its_faces(fold, scene)
+  proved require every edge in edges { knows_its_faces(edge, scene) }
+
   var gaps = visible_parts(fold, scene, faces, surfaces), tried = Set<Int>()
   if gaps.is_empty() { return gaps }
 
@@ -97,6 +129,8 @@ fn ends_of(edge: Edge, scene: Scene) -> (Vec3<F64>, Vec3<F64>) {
 }
 
 fn visible_parts(edge: Edge, scene: Scene, faces: Tree, surfaces: Surfaces) -> List<Shadow> {
+  proved require faces.is_of(scene) and knows_its_faces(edge, scene)
+
   stretches_of(scene, faces, surfaces, edge)
     .filter(stretch => stretch.visibility == :visible)
     .map(stretch => Shadow { from: stretch.from, to: stretch.to })

@@ -125,11 +125,42 @@ pub fn sorted_sides(scene: Scene) -> List<Side> {
   sides
 }
 
+pub spec fn is_among(side: Side, scene: Scene, is_marked: [Bool]) -> Bool {
+  is_own(side, scene)
+    and in_one_mesh(scene.points, side.low, side.high)
+    and side.low <= side.high
+    and are_marked(is_marked, side.low, side.high)
+}
+
+spec fn are_marked(is_marked: [Bool], a: Int, b: Int) -> Bool {
+  is_marked.get(a) == true and is_marked.get(b) == true
+}
+
+spec fn lists_marked_sides(sides: [Side], number: Int, face: Face, is_marked: [Bool]) -> Bool {
+  [a, b, c] = face.corners
+  (not are_marked(is_marked, a, b) or lists(sides, number, (min(a, b), max(a, b))))
+    and (not are_marked(is_marked, b, c) or lists(sides, number, (min(b, c), max(b, c))))
+    and (not are_marked(is_marked, c, a) or lists(sides, number, (min(c, a), max(c, a))))
+}
+
 // Returns the sides that run between two marked points, with those of each edge next to each other.
 // Slivers are listed like any other face, and split nothing.
 pub fn sides_among(scene: Scene, is_marked: [Bool]) -> List<Side> {
+  claim are_sorted(result)
+  claim every side in result { is_among(side, scene, is_marked) }
+  claim every side in result {
+    every number, face in scene.faces {
+      if face.has_side(side.edge()) { lists(result, number, side.edge()) }
+    }
+  }
+
   var sides = List<Side>()
   for number, face in scene.faces {
+    invariant every side in sides { is_among(side, scene, is_marked) }
+    invariant every past in 0..number {
+      lists_marked_sides(sides, past, scene.faces[past], is_marked)
+    }
+
     [a, b, c] = face.corners
     if is_marked[a] and is_marked[b] { sides.push(Side(a, b, number)) }
     if is_marked[b] and is_marked[c] { sides.push(Side(b, c, number)) }

@@ -2,7 +2,7 @@
 
 part of edges
 
-proof fn meetings_are_complete(sides: [Side]) {
+pub proof fn meetings_are_complete(sides: [Side]) {
   require are_sorted(sides)
 
   spec meetings = sides.chunks_by(side => side.edge())
