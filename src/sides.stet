@@ -156,7 +156,6 @@ pub fn sides_among(scene: Scene, is_marked: [Bool]) -> List<Side> {
 
   var sides = List<Side>()
   for number, face in scene.faces {
-    invariant every side in sides { is_among(side, scene, is_marked) }
     invariant every past in 0..number {
       lists_marked_sides(sides, past, scene.faces[past], is_marked)
     }
