@@ -1,12 +1,12 @@
 // Convex solids, whose outline has to show all the way round at any tolerance.
 
-import hiddenline { Mesh, View, Visibility, draw }
+import hiddenline { Mesh, Polyline, View, Visibility, draw }
 import math { tau }
 import random
 import vectors { Vec3, vec3 }
 import ../demo/solids { lathe, moved, sphere }
 import ./checks { checked_drawing, expect_covered_once, length }
-import ./convex { Sitting, end_on_sides, far_points, quarter, random_sitting, true_outline }
+import ./convex { Sitting, Track, end_on_sides, far_points, quarter, random_sitting, true_outline }
 
 const down = vec3(0.0, 0.0, -1.0)
 
@@ -70,6 +70,10 @@ test "a slanted post in F32s keeps its outline when it's seen along its axis" {
   expect degrees_seen(slanted, 1.0, vec3(1.0, -2.0, -2.0), 0.0005) == 360
 }
 
+fn shown(lines: [Polyline]) -> List<Track> {
+  lines.filter(line => line.visibility == :visible).map(line => line.points)
+}
+
 // The first few rows of the lip are flat with the wall, and the rest are slivers.
 test "a wall whose lip curls in by a few tolerances keeps its outline" {
   var mesh = lathe([(0.0, -4.0), (1.0, -4.0)] + quarter(0.998, 0.002, 11) + [(0.0, 0.002)], 12)
@@ -77,10 +81,8 @@ test "a wall whose lip curls in by a few tolerances keeps its outline" {
   rng.shuffle(edit mesh.triangles)
 
   (view, tolerance) = (View(vec3(0.0, 0.0003, -1.0)), 0.000278)
-  shown = draw([mesh], view, 30.0, tolerance)
-    .filter(line => line.visibility == :visible)
-    .map(line => line.points)
-  expect far_points([true_outline(mesh, view)], shown, 4.0 * tolerance).size == 0
+  lines = draw([mesh], view, 30.0, tolerance)
+  expect far_points([true_outline(mesh, view)], shown(lines), 4.0 * tolerance).size == 0
 }
 
 // A finely cut line that's seen end on isn't drawn, so the outline is let off there.
@@ -91,9 +93,8 @@ test "a convex solid has a visible line all the way round, from any side" (seed:
   lines = draw([mesh], view, [30.0, 30.0, 0.0, 180.0][rng.below(4)], tolerance)
   expect_covered_once(lines)
 
-  shown = lines.filter(line => line.visibility == :visible).map(line => line.points)
   let_off = end_on_sides(mesh, view, tolerance)
-  expect far_points([true_outline(mesh, view)], shown + let_off, 4.0 * tolerance).size == 0
+  expect far_points([true_outline(mesh, view)], shown(lines) + let_off, 4.0 * tolerance).size == 0
 }
 
 // Counts the points along silhouettes that are over four tolerances from the true outline.
@@ -114,4 +115,17 @@ test "a fine sphere's silhouettes all follow its true outline" (seed: u64) {
   bearing = tau * rng.float()
   direction = vec3(bearing.cos(), bearing.sin(), 0.3 * rng.float())
   expect stray_points(sphere(1.0, 120 + rng.below(80)), direction, 0.001 + 0.003 * rng.float()) == 0
+}
+
+// Near such an end, the surface carries on just behind the silhouette, as it does behind a wrinkle.
+test "a tolerance doesn't cut short a silhouette that fades out" (seed: u64) {
+  set_time_limit(120s)
+  var rng = random.new(seed)
+  vase = lathe(List.filled_by(60, i => (1.0 + 0.5 * (F64(i) / 8.0).sin(), F64(i) / 25.0)), 150)
+  view = View(vec3(1.0, rng.float(), 2.0 * rng.float()))
+  [exact, rough] = [0.0, 0.005 * rng.float()].map(
+    tolerance => shown(draw([vase], view, 30.0, tolerance))
+  ) else panic("there are two drawings")
+
+  expect far_points(exact, rough, 0.04).size == 0  // That's the height of one row.
 }
