@@ -23,7 +23,7 @@ None.
 - An edge is seen end on if it's no longer on the page than the tolerance, and within about half a degree of the viewing direction. A line that's cut into such edges isn't drawn, however long they are together. Any other edge that's so short is drawn, and is hidden if over half of it is covered.
 - A bend of exactly the crease angle is a crease. So is one that moving the faces' corners by the tolerance would bring to that angle.
 - On a curve that's finer than the tolerance, a whole outline comes first. It may run between faces that count as flat, along a diagonal that rounding has bent or along triangles without area. It may be doubled, or step sideways, so long as it stays within a few tolerances of the true outline on the page. Any visible line within two tolerances can stand for it, even a crease or another mesh's.
-- A silhouette between flat faces, or beside a thin face that's narrow on the page or joined across triangles without area, is drawn only if its mesh drops away within two tolerances of it, or it bends enough for a crease.
+- Flat or thin faces can seem to turn away only because of the tolerance, or because they're joined across triangles without area. They get a line only if their mesh drops away within two tolerances of it, or they bend enough for a crease.
 - A surface that fits between planes two tolerances apart never hides its own edges, however rough it is.
 - An edge where three or more faces part is always drawn. Faces that lie on top of each other count as one, so a two-sided sheet has a border.
 - Separate meshes are never joined, so each draws its own edges where they touch.

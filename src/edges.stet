@@ -7,7 +7,7 @@ import ./facings { settle_facings }
 import ./guides { find_guides }
 import ./kinds { Kind, Wing, bend_by, classify, is_flat }
 import ./scene { Scene, in_one_mesh, slight_angle }
-import ./sides { Side, are_sorted, sorted_sides, were_flat }
+import ./sides { Side, are_sorted, is_fold, sorted_sides, were_flat }
 import ./surfaces { Surfaces }
 
 // `from` and `to` index the scene's points, and `faces` are the ones that meet along the edge.
@@ -75,8 +75,7 @@ pub fn drawn_edges(scene: Scene, crease_angle: F64) -> (List<Edge>, Surfaces) {
     kind = line else continue
     (from, to) = meeting[0].edge()
     if is_seen_end_on(scene, from, to) { continue }
-    is_guess =
-      is_flat(wings) or (kind != :crease and is_doubtful_turn(meeting, wings, scene, crease_angle))
+    is_guess = kind != :crease and is_doubtful_turn(meeting, wings, scene, crease_angle)
     edges.push(Edge { from, to, kind, faces: meeting.map(side => side.face), is_guess })
   }
 
@@ -84,13 +83,15 @@ pub fn drawn_edges(scene: Scene, crease_angle: F64) -> (List<Edge>, Surfaces) {
 }
 
 // Says whether two faces that bend too little for a crease may only seem to turn away. That happens
-// if a thin one is narrow on the page, or is joined to the other across slivers.
+// if they count as flat, or a thin one is narrow on the page or is joined to the other across
+// slivers.
 fn is_doubtful_turn(meeting: [Side], wings: [Wing], scene: Scene, crease_angle: F64) -> Bool {
   [side, other] = meeting else return false
   faces = [scene.faces[side.face], scene.faces[other.face]]
   if faces.all(face => face.corners.has(side.low) and face.corners.has(side.high)) {
-    return faces.any(face => face.is_thin() and face.facing == 0)
-      and not bend_by(wings[0], wings[1], crease_angle)
+    is_narrow = faces.any(face => face.is_thin() and face.facing == 0)
+    return not is_fold(meeting, scene)
+      and (is_flat(wings) or (is_narrow and not bend_by(wings[0], wings[1], crease_angle)))
   }
 
   // A part of a split side can run backward along its face, so the wings can't measure the bend.

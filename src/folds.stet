@@ -5,9 +5,8 @@
 
 import graph { UnionFind }
 import ./edges { Edge, is_in_one_mesh, is_seen_end_on, knows_its_faces, meetings_are_complete }
-import ./planes { least_tilt }
 import ./scene { Scene }
-import ./sides { Side, lists, sides_among, were_flat }
+import ./sides { Side, is_fold, lists, sides_among, were_flat }
 import ./surfaces { Surfaces }
 
 // Returns the folds that `drawn_edges` may have missed. A fold across something flat mustn't be
@@ -71,16 +70,4 @@ fn folded_flat_faces(sides: [Side], scene: Scene, surfaces: Surfaces) -> Set<Int
   }
 
   folded
-}
-
-// The faces don't carry on to both sides of the edge on the page.
-fn is_fold(meeting: [Side], scene: Scene) -> Bool {
-  meeting.all(side => lean(side, scene) <= least_tilt)
-    or meeting.all(side => lean(side, scene) >= -least_tilt)
-}
-
-// This is positive if the face lies to the left of the edge on the page.
-fn lean(side: Side, scene: Scene) -> F64 {
-  tilt = scene.faces[side.face].plane.normal.z
-  if side.is_forward { tilt } else { -tilt }
 }

@@ -43,6 +43,19 @@ pub fn Side.wing(self, scene: Scene, guides: [Int], facings: [Facing]) -> Wing {
   Wing { own, guide, lean, is_edge_on: scene.faces[@face].facing == 0 and is_in_doubt }
 }
 
+// Says whether the faces along an edge fail to carry on to both sides of it on the page, with
+// nothing allowed for the tolerance.
+pub fn is_fold(meeting: [Side], scene: Scene) -> Bool {
+  meeting.all(side => side.lean(scene) <= least_tilt)
+    or meeting.all(side => side.lean(scene) >= -least_tilt)
+}
+
+// This is positive if the face lies to the left of the edge on the page.
+fn Side.lean(self, scene: Scene) -> F64 {
+  tilt = scene.faces[@face].plane.normal.z
+  if @is_forward { tilt } else { -tilt }
+}
+
 // Says whether the faces along an edge lay flat in one plane, as the caller gave them. Joining
 // their corners to others may have bent them since.
 pub fn were_flat(meeting: [Side], scene: Scene) -> Bool {
