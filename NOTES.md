@@ -1,7 +1,9 @@
 # Notes
 
 ## Open questions
-None.
+- Should the rule on lines that are seen end on give way to rule 7? It doesn't here, since the owner said that such a line stays undrawn. So a finely cut prism that's seen within half a degree of its axis can have a short gap at a corner of its outline, of up to a hundredth of its length. The alternative is to draw such a line just where it closes an outline.
+- Does a triangle "have area" in rule 3 if joining vertices leaves it no wider than the tolerance? It doesn't here, so a line may follow its flat diagonal. That can happen to one that's up to three tolerances wide as given.
+- Should stray lines be removed where slivers cover a whole patch of a curve? The faces around the patch are joined across it, which can draw a crease along a chord, and at larger tolerances a border or a silhouette. The ticket's post has one such crease on its top at a tolerance of 0.01. They're left here, since a real crease may follow slivers too.
 
 ## Rules that must always hold
 1. The visible and hidden stretches of each drawn edge cover it exactly once.
@@ -10,7 +12,7 @@ None.
 4. Every crease, open border and silhouette is drawn, unless it's seen end on, and nothing else is.
 5. A stretch is hidden where a nearer triangle covers it, and only there. Nothing shows through the seam between two triangles.
 6. Each segment of a polyline lies on the source edge that it names.
-7. A convex solid that's alone in the scene has a visible outline all the way round, from any side, at any tolerance inside README.md's limit.
+7. A convex solid that's alone in the scene has a visible outline all the way round, from any side, at any tolerance inside README.md's limit. Only a part that's seen end on is left out.
 8. A part that's wholly covered, and well clear of what covers it, has no visible line, however steep the covering faces are.
 
 ## Other rules

@@ -43,7 +43,7 @@ pub SettingError is Shown {
 // Things that are within `tolerance` of each other, in the model's units, count as touching, and
 // two faces count as flat if they fit between planes that far apart. The rounding of F64s is always
 // allowed for, so only give one for coarser data, such as a millionth of the largest coordinate for
-// F32s.
+// F32s. A convex solid keeps its whole outline up to a hundredth of its thickness.
 pub fn draw(meshes: [Mesh], view: View, crease_degrees: F64, tolerance: F64 = 0.0) -> List<Polyline>
     fails BadIndex | BadVertex | SettingError {
   // The visible and hidden stretches of each drawn edge cover it exactly once.

@@ -83,8 +83,7 @@ pub fn drawn_edges(scene: Scene, crease_angle: F64) -> (List<Edge>, Surfaces) {
 }
 
 // Says whether two faces that bend too little for a crease may only seem to turn away. That happens
-// if they count as flat, or a thin one is narrow on the page or is joined to the other across
-// slivers.
+// if they count as flat, or if a thin one is narrow on the page or is joined across slivers.
 fn is_doubtful_turn(meeting: [Side], wings: [Wing], scene: Scene, crease_angle: F64) -> Bool {
   [side, other] = meeting else return false
   faces = [scene.faces[side.face], scene.faces[other.face]]

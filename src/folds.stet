@@ -24,6 +24,8 @@ pub fn find_folds(scene: Scene, surfaces: Surfaces) -> List<Edge> {
     invariant every fold in folds { knows_its_faces(fold, scene) }
 
     if not is_fold(meeting, scene) and not meeting.any(side => folded.has(side.face)) { continue }
+
+    // This also skips an edge with only one face, which is a border or a lone sliver's side.
     if meeting[1..].all(side => surfaces.join_flat(side.face, meeting[0].face)) { continue }
     (from, to) = meeting[0].edge()
     if were_flat(meeting, scene) or is_seen_end_on(scene, from, to) { continue }

@@ -37,7 +37,6 @@ pub fn mend_outlines(
 
   // Only a guess is ever dropped, and a drawing with no tolerance is left alone.
   claim every edge in old edges { edge.is_guess or has_ends(result, edge.from, edge.to) }
-
   claim scene.has_tolerance() or identical(result, old edges)
 
   if not scene.has_tolerance() { return edges }

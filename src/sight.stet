@@ -122,8 +122,7 @@ pub fn Sight.part_beside(self, a: Vec3<F64>, b: Vec3<F64>, reach: F64) -> Shadow
   if first == last { none } else { Shadow { from: min(first, last), to: max(first, last) } }
 }
 
-// How far a line has gone, from an offset of `start` toward one of `end`, when it's first in
-// `limit`.
+// A line's offset runs from `start` to `end`. Returns the share of it before that's within `limit`.
 fn share_beyond(limit: F64, start: F64, end: F64) -> F64 {
   if start.abs() <= limit { 0.0 } else { (start - limit.copysign(start)) / (start - end) }
 }

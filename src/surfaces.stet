@@ -1,5 +1,4 @@
-// Gathers the faces into surfaces. A surface carries on across each edge that's flat or has no
-// line.
+// Gathers the faces into surfaces, which carry on across each edge that's flat or has no line.
 
 import graph { UnionFind }
 import vectors { Vec3 }

@@ -18,8 +18,7 @@ fn pin() -> Mesh {
   lathe([(0.0, -10.0), (5.0, -10.0)] + quarter(4.5, 0.5, 16) + [(0.0, 0.5)], 48)
 }
 
-// Counts the degrees around a turned solid's axis in which a line is visible, about `radius` from
-// it.
+// Counts the degrees around a turned solid's axis that have a visible line out at its radius.
 fn degrees_seen(mesh: Mesh, radius: F64, direction: Vec3<F64>, tolerance: F64) -> Int {
   view = View(direction)
   lines = draw([mesh], view, 30.0, tolerance)
