@@ -7,7 +7,7 @@ import ./facings { settle_facings }
 import ./guides { find_guides }
 import ./kinds { Kind, Wing, bend_by, classify, is_flat }
 import ./scene { Scene, in_one_mesh, slight_angle }
-import ./sides { Side, are_sorted, is_fold, sorted_sides, were_flat }
+import ./sides { Side, are_sorted, is_fold, lists, sorted_sides, were_flat }
 import ./surfaces { Surfaces }
 
 // `from` and `to` index the scene's points, and `faces` are the ones that meet along the edge.
@@ -76,7 +76,13 @@ pub fn drawn_edges(scene: Scene, crease_angle: F64) -> (List<Edge>, Surfaces) {
     (from, to) = meeting[0].edge()
     if is_seen_end_on(scene, from, to) { continue }
     is_guess = kind != :crease and is_doubtful_turn(meeting, wings, scene, crease_angle)
-    edges.push(Edge { from, to, kind, faces: meeting.map(side => side.face), is_guess })
+    edge = Edge { from, to, kind, faces: meeting.map(side => side.face), is_guess }
+    prove every number, face in scene.faces {
+      if face.has_side((from, to)) and not face.is_sliver() { lists(meeting, number, (from, to)) }
+    }
+
+    prove knows_its_faces(edge, scene)
+    edges.push(edge)
   }
 
   (edges, Surfaces(scene, joined))

@@ -10,6 +10,7 @@ import ./edges { Edge, are_distinct, is_in_one_mesh, knows_its_faces }
 import ./folds { find_folds }
 import ./hiding { sight_of, stretches_of }
 import ./scene { Scene, scene_diameter, slight_angle }
+import ./sight { Sight }
 import ./stretches { Place, Shadow, fraction_at, whole }
 import ./surfaces { Surfaces }
 import ./tree { Screen, Tree }
@@ -109,11 +110,8 @@ fn find_gaps(
         (a, b) = ends_of(edges[number], scene)
         if sight.part_beside(a, b, reach) is none or tried.has(number) { continue }
         tried.add(number)
-        for part in visible_parts(edges[number], scene, faces, surfaces) {
-          (from, to) = (a.mix(b, fraction_at(part.from)), a.mix(b, fraction_at(part.to)))
-          closed = sight.part_beside(from, to, reach) else continue
-          gaps = without(gaps, closed, sight.slack())
-        }
+        parts = visible_parts(edges[number], scene, faces, surfaces)
+        close_gaps(edit gaps, sight, edges[number], parts, scene)
       }
     }
 
@@ -121,6 +119,16 @@ fn find_gaps(
   })
 
   gaps
+}
+
+// Takes out of a fold's gaps whatever has one of these parts of a line beside it.
+fn close_gaps(edit gaps: List<Shadow>, fold: Sight, line: Edge, parts: [Shadow], scene: Scene) {
+  (start, end) = ends_of(line, scene)
+  for part in parts {
+    (from, to) = (start.mix(end, fraction_at(part.from)), start.mix(end, fraction_at(part.to)))
+    closed = fold.part_beside(from, to, reach_tolerances * scene.tolerance) else continue
+    gaps = without(gaps, closed, fold.slack())
+  }
 }
 
 fn ends_of(edge: Edge, scene: Scene) -> (Vec3<F64>, Vec3<F64>) {
