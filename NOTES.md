@@ -1,19 +1,19 @@
 # Notes
 
 ## Open questions
-- Should the rule on lines that are seen end on give way to rule 7? It doesn't here, since the owner said that such a line stays undrawn. So a finely cut prism that's seen within half a degree of its axis can have a short gap at a corner of its outline, of up to a hundredth of its length. The alternative is to draw such a line just where it closes an outline.
-- Does a triangle "have area" in rule 3 if joining vertices leaves it no wider than the tolerance? It doesn't here, so a line may follow its flat diagonal. That can happen to one that's up to three tolerances wide as given.
-- Should stray lines be removed where slivers cover a whole patch of a curve? The faces around the patch are joined across it, which can draw a crease along a chord, and at larger tolerances a border or a silhouette. The ticket's post has one such crease on its top at a tolerance of 0.01. They're left here, since a real crease may follow slivers too.
+- How are the million hatch lines counted? Here they're counted as the ticket's cases count them, so a line that crosses a bore is two. That's before anything hides them. Counting it once would put no bound on the drawing's size.
+- Is there cut outline where a groove or a bore only touches the plane along an edge, with cut face on both sides? There isn't here, and the hatching runs across it. The edge is drawn as usual if its faces stay.
 
 ## Rules that must always hold
-1. The visible and hidden stretches of each drawn edge cover it exactly once.
+1. The visible and hidden stretches of each drawn edge cover its kept part exactly once, and none of its removed part. With no section, all of it is kept.
 2. An edge is never hidden by its own two faces.
-3. The diagonal between two triangles that have area, and lie flat in one plane as given, is never drawn.
-4. Every crease, open border and silhouette is drawn, unless it's seen end on, and nothing else is.
-5. A stretch is hidden where a nearer triangle covers it, and only there. Nothing shows through the seam between two triangles.
+3. The diagonal between two triangles that have area, and lie flat in one plane as given, is never drawn, unless the cut outline runs along it.
+4. Every crease, open border and silhouette that's kept is drawn, unless it's seen end on. Cutting adds the cut outline and the hatching, and nothing else is drawn.
+5. A stretch is hidden where a nearer cut face, or the kept part of a nearer triangle, covers it, and only there. Nothing shows through a cut face, or the seam between two faces.
 6. Each segment of a polyline lies on the source edge that it names.
 7. A convex solid that's alone in the scene has a visible outline all the way round, from any side, at any tolerance inside README.md's limit. Only a part that's seen end on is left out.
 8. A part that's wholly covered, and well clear of what covers it, has no visible line, however steep the covering faces are.
+9. Hatching lies only where the plane passes through a cut solid's material, and fills all of that which can be seen.
 
 ## Other rules
 - A face doesn't hide an edge that lies on it, or is behind it by up to twice the tolerance. That's measured from the face itself, however steep it is, so being near its plane isn't enough. Both sides of a face hide things.
@@ -26,6 +26,7 @@
 - A bend of exactly the crease angle is a crease. So is one that moving the faces' corners by the tolerance would bring to that angle.
 - On a curve that's finer than the tolerance, a whole outline comes first. It may run between faces that count as flat, along a diagonal that rounding has bent or along triangles without area. It may be doubled, or step sideways, so long as it stays within a few tolerances of the true outline on the page. Any visible line within two tolerances can stand for it, even a crease or another mesh's.
 - Flat or thin faces can seem to turn away only because of the tolerance, or because they're joined across triangles without area. They get a line only if their mesh drops away within two tolerances of it, or they bend enough for a crease.
+- Where slivers cover a whole patch of a curve, the faces around it are joined across it. That can draw a stray crease, border or silhouette.
 - A surface that fits between planes two tolerances apart never hides its own edges, however rough it is.
 - An edge where three or more faces part is always drawn. Faces that lie on top of each other count as one, so a two-sided sheet has a border.
 - Separate meshes are never joined, so each draws its own edges where they touch.
@@ -37,3 +38,13 @@
 - The tolerance is never less than 1e-12 to 2e-12 of the scene's size, or 4e-15 of its distance from the origin. Anything smaller isn't drawn.
 - A large tolerance isn't refused. Past README.md's limit, a solid may lose its outline. Where vertices are about a tolerance apart, two copies of one that differ slightly may be joined to different neighbors, which draws a crack.
 - A vertex is refused if it isn't finite, or has a coordinate over half of the largest F64. One that no triangle uses is ignored.
+
+### In a section
+- An edge's kind is decided on the whole mesh, before it's cut. Whether it's seen end on is decided on its kept part.
+- An edge that lies in the plane goes if all of its faces do. An open border there stays a border if its face stays.
+- An edge that lies along its own mesh's cut outline for only part of its length is drawn whole, as rule 1 asks. That takes two shells that touch without sharing vertices.
+- Points of one mesh's cut outline that are within the tolerance of each other are joined, as vertices are.
+- A hatch line carries on past a corner of the outline that it touches from inside. A piece that's no longer than the tolerance is left out.
+- A cut face that's seen edge on adds nothing to the count of hatch lines, and one that faces away does.
+- A mesh that's left whole may be given a hatch angle, which is checked and not used.
+- The scene's size, which sets the least tolerance, includes what's removed.
