@@ -60,6 +60,10 @@ pub type Scene {
   pub readonly points: List<Point> = [],
   pub readonly faces: List<Face> = [],
 
+  // The model was moved to have `center` at the origin, and divided by 2 to this power.
+  pub readonly center: Vec3<F64>,
+  pub readonly exponent: Int,
+
   // How far the rounding of F64s alone may have moved a point.
   pub readonly rounding: F64,
 
@@ -124,6 +128,8 @@ pub fn Scene.new(meshes: [Mesh], view: View, tolerance: F64) -> Scene {
   distance = center.max_abs_component().ldexp(-exponent)
   rounding = (distance * input_rounding).clamp(least_rounding, scene_diameter)
   var scene = Scene {
+    center,
+    exponent,
     rounding,
     tolerance: tolerance.ldexp(-exponent).clamp(rounding, scene_diameter),
   }

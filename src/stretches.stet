@@ -9,8 +9,11 @@ pub type Place = Int where 0 <= it <= whole
 
 pub type Visibility = visible | hidden
 
+// A part of an edge.
+pub data Span { from: Place, to: Place } where from < to
+
 // The part of an edge that one face covers.
-pub data Shadow { from: Place, to: Place } where from < to
+pub type Shadow = Span
 
 pub data Stretch { from: Place, to: Place, visibility: Visibility }
 

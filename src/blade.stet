@@ -1,0 +1,74 @@
+// The plane of a section, and where it passes through a scene's edges and faces.
+
+import vectors { Vec3 }
+import ./scene { Scene }
+import ./section { Section }
+import ./stretches { Place, Span, fraction_at, place_at, whole }
+import ./view { View, unit }
+
+pub type Blade {
+  // A unit vector in the scene's axes, toward the side that's removed.
+  pub readonly normal: Vec3<F64>,
+
+  // How far the plane is from the scene's center, along the normal.
+  offset: F64,
+
+  // How far each of the scene's points is on the removed side. It's 0 within the tolerance, and
+  // negative for all of a mesh that's left whole.
+  pub readonly heights: List<F64>,
+}
+
+// A corner of what's left of a face. It's where the plane passes between two of the scene's points,
+// the lower first, or else it's one point, given twice.
+pub type Corner = (Int, Int)
+
+// The section has to have passed its check.
+pub fn Blade.new(section: Section, scene: Scene, view: View) -> Blade {
+  direction = unit(section.normal) else panic("the normal was checked")
+  normal = view.turn(direction)
+
+  // Taking quarters keeps the sums finite. A plane that's far enough away may end up at infinity.
+  offset = (section.point / 4.0 - scene.center / 4.0).dot(direction).ldexp(2 - scene.exponent)
+  left_whole = Set.of(section.left_whole)
+  heights = scene.points.map(point => {
+    if left_whole.has(point.mesh) { return -F64.infinity() }
+    height = point.position.dot(normal) - offset
+    if height.abs() <= scene.tolerance { 0.0 } else { height }
+  })
+
+  Blade { normal, offset, heights }
+}
+
+// Returns the part of the line between two points that's kept, or none if that has no length.
+pub fn Blade.kept_span(self, from: Int, to: Int) -> Span? {
+  (start, end) = (@heights[from], @heights[to])
+  if start <= 0.0 and end <= 0.0 { return Span { from: 0, to: whole } }
+  if start >= 0.0 and end >= 0.0 { return none }
+
+  place = @place_of((from, to))
+  if start < 0.0 { Span { from: 0, to: place } } else { Span { from: place, to: whole } }
+}
+
+// Returns the corners of what's kept of a triangle, in its own order.
+pub fn Blade.trim(self, triangle: [Int; 3]) -> List<Corner> {
+  var corners = List<Corner>()
+  for at, point in triangle {
+    next = triangle[(at + 1) % 3]
+    if @heights[point] <= 0.0 { corners.push((point, point)) }
+    if @heights[point] * @heights[next] < 0.0 { corners.push((min(point, next), max(point, next))) }
+  }
+
+  corners
+}
+
+// How far a corner is from its first point toward its second.
+pub fn Blade.place_of(self, corner: Corner) -> Place {
+  (from, to) = corner
+  if from == to { 0 } else { place_at(@heights[from] / (@heights[from] - @heights[to])) }
+}
+
+// Faces that share a corner get the very same position for it, and so leave no crack.
+pub fn Blade.position_of(self, corner: Corner, scene: Scene) -> Vec3<F64> {
+  (start, end) = (scene.points[corner.0].position, scene.points[corner.1].position)
+  start.mix(end, fraction_at(@place_of(corner)))
+}
