@@ -1,8 +1,11 @@
 // Turns opaque triangle meshes into line art for a parallel view. `draw` finds the creases, open
-// borders and silhouettes, and splits each into visible and hidden stretches.
+// borders and silhouettes, and splits each into visible and hidden stretches. `draw_section` cuts
+// the meshes open first.
 
 pub module
 
+import ./src/blade { Blade }
+import ./src/cut { Cut }
 import ./src/drawing { covers_once, lines_of }
 import ./src/edges { drawn_edges }
 import ./src/kinds
@@ -10,12 +13,14 @@ import ./src/mesh
 import ./src/outlines { mend_outlines }
 import ./src/polylines
 import ./src/scene { Scene }
+import ./src/section as sections
 import ./src/stretches
 import ./src/tree { Tree }
 import ./src/view as views
 
 pub type Mesh = mesh.Mesh
 pub type View = views.View
+pub type Section = sections.Section
 
 pub type Polyline = polylines.Polyline
 pub type Source = polylines.Source
@@ -25,6 +30,7 @@ pub type Visibility = stretches.Visibility
 pub type BadIndex = mesh.BadIndex
 pub type BadVertex = mesh.BadVertex
 pub type ViewError = views.ViewError
+pub type SectionError = sections.SectionError
 pub type SettingError = bad_crease_angle | bad_tolerance
 
 pub SettingError is Shown {
@@ -49,12 +55,36 @@ pub fn draw(meshes: [Mesh], view: View, crease_degrees: F64, tolerance: F64 = 0.
   // The visible and hidden stretches of each drawn edge cover it exactly once.
   claim if succeeds { covers_once(result) }
 
-  if not 0.0 <= crease_degrees <= 180.0 { fail SettingError.bad_crease_angle }
-  if not tolerance.is_finite() or tolerance < 0.0 { fail SettingError.bad_tolerance }
+  check_settings(crease_degrees, tolerance)
 
   scene = Scene(meshes, view, tolerance)
   (edges, surfaces) = drawn_edges(scene, crease_degrees.to_radians())
   faces = Tree(scene)
   mended = mend_outlines(edges, scene, faces, surfaces)
   lines_of(mended, scene, faces, surfaces, meshes, view)
+}
+
+// Returns the drawing of what a section leaves of some meshes. The other arguments are as for
+// `draw`.
+pub fn draw_section(
+  meshes: [Mesh],
+  view: View,
+  section: Section,
+  crease_degrees: F64,
+  tolerance: F64 = 0.0,
+) -> List<Polyline> fails BadIndex | BadVertex | SettingError | SectionError {
+  check_settings(crease_degrees, tolerance)
+  section.check(meshes.size)
+
+  var scene = Scene(meshes, view, tolerance)
+  scene.set_cut(Cut(scene, Blade(section, scene, view)))
+  (edges, surfaces) = drawn_edges(scene, crease_degrees.to_radians())
+  faces = Tree(scene)
+  mended = mend_outlines(edges, scene, faces, surfaces)
+  lines_of(mended, scene, faces, surfaces, meshes, view)
+}
+
+fn check_settings(crease_degrees: F64, tolerance: F64) fails SettingError {
+  if not 0.0 <= crease_degrees <= 180.0 { fail :bad_crease_angle }
+  if not tolerance.is_finite() or tolerance < 0.0 { fail :bad_tolerance }
 }

@@ -39,6 +39,9 @@ pub fn Blade.new(section: Section, scene: Scene, view: View) -> Blade {
   Blade { normal, offset, heights }
 }
 
+// Says whether all of these points are on the plane.
+pub fn Blade.holds(self, points: [Int]) -> Bool { points.all(point => @heights[point] == 0.0) }
+
 // Returns the part of the line between two points that's kept, or none if that has no length.
 pub fn Blade.kept_span(self, from: Int, to: Int) -> Span? {
   (start, end) = (@heights[from], @heights[to])

@@ -7,7 +7,7 @@ import ./hiding { stretches_of }
 import ./mesh { Mesh }
 import ./polylines { Polyline, Segment, Source, Stroke, draw_just, draws, join, times_drawn }
 import ./scene { Scene }
-import ./stretches { Place, Stretch, fraction_at, times_covered, whole }
+import ./stretches { Place, Stretch, fit_into, fraction_at, times_covered, whole }
 import ./surfaces { Surfaces }
 import ./tree { Tree }
 import ./view { View }
@@ -34,7 +34,7 @@ pub fn lines_of(
 ) -> List<Polyline> {
   proved require scene.is_from(meshes) and faces.is_of(scene) and are_distinct(edges, scene)
   proved require every edge in edges { knows_its_faces(edge, scene) }
-  claim covers_once(result)
+  claim if scene.cut is none { covers_once(result) }
 
   // No edge is left out, and nothing else is drawn.
   claim every edge in old edges {
@@ -53,7 +53,7 @@ pub fn lines_of(
   claim every line in result {
     every source in line.sources {
       any edge in old edges {
-        any stretch in stretches_of(scene, old faces, surfaces, edge) {
+        any stretch in kept_stretches(scene, old faces, surfaces, edge) {
           draws(line, source, Segment { stroke: Stroke(edge, scene, meshes, view), stretch })
         }
       }
@@ -94,11 +94,11 @@ fn segments_of(
 ) -> List<Segment> {
   proved require scene.is_from(meshes) and faces.is_of(scene) and are_distinct(edges, scene)
   proved require every edge in edges { knows_its_faces(edge, scene) }
-  claim cover_once(result)
+  claim if scene.cut is none { cover_once(result) }
   claim every segment in result {
     any edge in edges {
       identical(segment.stroke, Stroke(edge, scene, meshes, view))
-        and stretches_of(scene, faces, surfaces, edge).has(segment.stretch)
+        and kept_stretches(scene, faces, surfaces, edge).has(segment.stretch)
     }
   }
 
@@ -113,11 +113,18 @@ fn segments_of(
   var segments = List<Segment>()
   for edge in edges {
     stroke = Stroke(edge, scene, meshes, view)
-    stretches = stretches_of(scene, faces, surfaces, edge)
+    stretches = kept_stretches(scene, faces, surfaces, edge)
 
     proof new_edge_is_covered_once(segments, stroke, stretches)
     segments.append(stretches.map(stretch => Segment { stroke, stretch }))
   }
 
   segments
+}
+
+// Returns the stretches of an edge's kept part, with places along the whole edge.
+fn kept_stretches(scene: Scene, faces: Tree, surfaces: Surfaces, edge: Edge) -> List<Stretch> {
+  proved require faces.is_of(scene) and knows_its_faces(edge, scene)
+
+  fit_into(scene.kept_span(edge.from, edge.to), stretches_of(scene, faces, surfaces, edge))
 }

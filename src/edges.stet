@@ -3,6 +3,7 @@
 part proofs/edges
 
 import graph { UnionFind }
+import vectors { Vec3 }
 import ./facings { settle_facings }
 import ./guides { find_guides }
 import ./kinds { Kind, Wing, bend_by, classify, is_flat }
@@ -74,9 +75,10 @@ pub fn drawn_edges(scene: Scene, crease_angle: F64) -> (List<Edge>, Surfaces) {
 
     kind = line else continue
     (from, to) = meeting[0].edge()
-    if is_seen_end_on(scene, from, to) { continue }
+    faces = meeting.map(side => side.face)
+    if not has_stroke(scene, from, to, faces) { continue }
     is_guess = kind != :crease and is_doubtful_turn(meeting, wings, scene, crease_angle)
-    edge = Edge { from, to, kind, faces: meeting.map(side => side.face), is_guess }
+    edge = Edge { from, to, kind, faces, is_guess }
     prove every number, face in scene.faces {
       if face.has_side((from, to)) and not face.is_sliver() { lists(meeting, number, (from, to)) }
     }
@@ -104,9 +106,15 @@ fn is_doubtful_turn(meeting: [Side], wings: [Wing], scene: Scene, crease_angle: 
     and faces[0].plane.normal.dot(faces[1].plane.normal).abs() > crease_angle.cos()
 }
 
+// Says whether there's anything to draw of an edge. `faces` are those that meet along it.
+pub fn has_stroke(scene: Scene, from: Int, to: Int, faces: [Int]) -> Bool {
+  if scene.cut is some(cut) and not cut.spares(from, to, faces) { return false }
+  (start, end) = scene.kept_ends(from, to)
+  not is_seen_end_on(scene, end - start)
+}
+
 // Such an edge is only a point on the page, so there's no stroke to draw. An edge that's just short
 // is drawn, since many of those can add up to a line.
-pub fn is_seen_end_on(scene: Scene, from: Int, to: Int) -> Bool {
-  run = scene.points[to].position - scene.points[from].position
+pub fn is_seen_end_on(scene: Scene, run: Vec3<F64>) -> Bool {
   run.xy().length() <= (slight_angle * run.length()).clamp(scene.rounding, scene.tolerance)
 }

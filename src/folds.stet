@@ -4,7 +4,7 @@
 // rounding makes many other folds, so these are only candidates for drawing.
 
 import graph { UnionFind }
-import ./edges { Edge, is_in_one_mesh, is_seen_end_on, knows_its_faces, meetings_are_complete }
+import ./edges { Edge, has_stroke, is_in_one_mesh, knows_its_faces, meetings_are_complete }
 import ./scene { Scene }
 import ./sides { Side, is_fold, lists, sides_among, were_flat }
 import ./surfaces { Surfaces }
@@ -28,12 +28,13 @@ pub fn find_folds(scene: Scene, surfaces: Surfaces) -> List<Edge> {
     // This also skips an edge with only one face, which is a border or a lone sliver's side.
     if meeting[1..].all(side => surfaces.join_flat(side.face, meeting[0].face)) { continue }
     (from, to) = meeting[0].edge()
-    if were_flat(meeting, scene) or is_seen_end_on(scene, from, to) { continue }
+    faces = meeting.map(side => side.face)
+    if were_flat(meeting, scene) or not has_stroke(scene, from, to, faces) { continue }
     prove every number, face in scene.faces {
       if face.has_side((from, to)) { lists(meeting, number, (from, to)) }
     }
 
-    folds.push(Edge { from, to, kind: :silhouette, faces: meeting.map(side => side.face) })
+    folds.push(Edge { from, to, kind: :silhouette, faces })
   }
 
   folds

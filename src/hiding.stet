@@ -1,7 +1,8 @@
 // Finds what hides each edge.
 
+import ./cut { Remnant }
 import ./edges { Edge, knows_its_faces }
-import ./scene { Face, Scene }
+import ./scene { Scene }
 import ./sight { Sight }
 import ./stretches {
   Place, Shadow, Stretch, alternates, divide, is_dark, is_near_shadow, tiles, times_covered, whole,
@@ -10,17 +11,20 @@ import ./surfaces { Surfaces }
 import ./touching { lies_on }
 import ./tree { Screen, Tree, is_too_steep }
 
-// The face covers this place on the edge, or one that's within `slack` of it.
-spec fn covers(face: Face, place: Int, slack: Int, scene: Scene, sight: Sight) -> Bool {
-  sight.shadow(scene.positions(face.corners), face.plane.normal) is some(shadow)
+// The remnant covers this place on the edge, or one that's within `slack` of it.
+spec fn covers(remnant: Remnant, place: Int, slack: Int, scene: Scene, sight: Sight) -> Bool {
+  scene.faces.get(remnant.face) is some(face)
+    and sight.shadow(remnant.corners, face.plane.normal) is some(shadow)
     and shadow.from - slack <= place < shadow.to + slack
 }
 
 // A sliver isn't one of an edge's own faces, since the faces on each side of it count as joined.
 spec fn is_behind_other(place: Int, edge: Edge, scene: Scene, sight: Sight) -> Bool {
-  any face in scene.faces {
-    (face.is_sliver() or not face.has_side((edge.from, edge.to)))
-      and covers(face, place, sight.slack(), scene, sight)
+  any number in 0..scene.remnant_count() {
+    scene.remnant(number) is some(remnant)
+      and scene.faces.get(remnant.face) is some(face)
+      and (face.is_sliver() or not face.has_side((edge.from, edge.to)))
+      and covers(remnant, place, sight.slack(), scene, sight)
   }
 }
 
@@ -34,17 +38,20 @@ spec fn must_be_hidden(
   surfaces: Surfaces,
   sight: Sight,
 ) -> Bool {
-  any number, face in scene.faces {
-    not edge.faces.has(number)
-      and sight.shadow(scene.positions(face.corners), face.plane.normal) is some(shadow)
+  any number in 0..scene.remnant_count() {
+    scene.remnant(number) is some(remnant)
+      and scene.faces.get(remnant.face) is some(face)
+      and not edge.faces.has(remnant.face)
+      and sight.shadow(remnant.corners, face.plane.normal) is some(shadow)
       and shadow.from <= place < shadow.to
-      and not lies_on(edge, sight, Screen(scene, number), shadow, scene, faces, surfaces)
+      and not lies_on(edge, sight, Screen(scene, remnant), shadow, scene, faces, surfaces)
       and not is_too_steep(face, scene)
-      and not faces.rules_out(scene.positions(face.corners), sight)
+      and not faces.rules_out(remnant.corners, sight)
   }
 }
 
-// Returns the edge's visible and hidden stretches, in order.
+// Returns the visible and hidden stretches of the edge's kept part, in order. Their places run from
+// one end of that part to the other.
 pub fn stretches_of(scene: Scene, faces: Tree, surfaces: Surfaces, edge: Edge) -> List<Stretch> {
   proved require faces.is_of(scene) and knows_its_faces(edge, scene)
   claim tiles(result, whole) and alternates(result)
@@ -161,7 +168,7 @@ fn shadows_on(
 }
 
 pub fn sight_of(scene: Scene, edge: Edge) -> Sight {
-  (start, end) = (scene.points[edge.from].position, scene.points[edge.to].position)
+  (start, end) = scene.kept_ends(edge.from, edge.to)
   Sight(start, end, scene.rounding, scene.tolerance, drift_of(scene, edge))
 }
 

@@ -54,7 +54,8 @@ pub fn mend_outlines(
 
     if edges_at[fold.from].any(number => edges[number].to == fold.to) { continue }
     gaps = find_gaps(fold, edges, edges_at, scene, faces, surfaces)
-    if gaps.any(gap => is_at_brink(fold, (gap.from + gap.to) / 2, scene, faces)) {
+    kept = scene.kept_span(fold.from, fold.to)
+    if gaps.any(gap => is_at_brink(fold, kept.place_at((gap.from + gap.to) / 2), scene, faces)) {
       note_ends(edit edges_at, fold, edges.size)
       edges.push(fold)
     }
@@ -132,7 +133,7 @@ fn close_gaps(edit gaps: List<Shadow>, fold: Sight, line: Edge, parts: [Shadow],
 }
 
 fn ends_of(edge: Edge, scene: Scene) -> (Vec3<F64>, Vec3<F64>) {
-  (scene.points[edge.from].position, scene.points[edge.to].position)
+  scene.kept_ends(edge.from, edge.to)
 }
 
 fn visible_parts(edge: Edge, scene: Scene, faces: Tree, surfaces: Surfaces) -> List<Shadow> {
@@ -158,7 +159,7 @@ fn without(gaps: [Shadow], closed: Shadow, slack: Place) -> List<Shadow> {
 // Says whether the mesh drops away on one side of an edge, just beyond a place on it. If it carries
 // on to both sides, the edge is only a wrinkle.
 fn is_at_brink(edge: Edge, place: Place, scene: Scene, faces: Tree) -> Bool {
-  (start, end) = ends_of(edge, scene)
+  (start, end) = (scene.points[edge.from].position, scene.points[edge.to].position)
   across = Vec3.of((end - start).xy().perpendicular().normalize_or_zero(), 0.0)
   [reach_tolerances, -reach_tolerances].any(step => {
     probe = start.mix(end, fraction_at(place)) + across * (step * scene.tolerance)

@@ -2,8 +2,10 @@
 // turned so that x and y are on the page and z grows toward the viewer.
 
 import vectors { Vec3 }
+import ./cut { Cut, Remnant }
 import ./mesh { Mesh, checked_bounds }
 import ./planes { Plane }
+import ./stretches { Span, fraction_at, whole }
 import ./view { View }
 import ./weld { Welder }
 
@@ -70,6 +72,9 @@ pub type Scene {
   // Things that are closer than this count as touching. It's at least `rounding`.
   pub readonly tolerance: F64,
 
+  // What a section leaves of the points and faces.
+  pub readonly cut: Cut? = none,
+
   // For each mesh, the point that each of its vertices became.
   joins: ProofOnly<List<List<Int?>>> = proof_only([]),
 }
@@ -118,7 +123,7 @@ spec fn are_named(points: [Point], faces: [Face], joins: [List<Int?>], meshes: [
 
 // `tolerance` is in the model's units. It's raised to cover rounding if it's less than that.
 pub fn Scene.new(meshes: [Mesh], view: View, tolerance: F64) -> Scene {
-  claim if succeeds { result.is_from(meshes) }
+  claim if succeeds { result.is_from(meshes) and result.cut is none }
 
   bounds = checked_bounds(meshes)
   center = bounds.center()
@@ -248,4 +253,33 @@ fn longest(sides: [Vec3<F64>; 3], length: fn(Vec3<F64>) -> F64) -> F64 {
 
 pub fn Scene.positions(self, corners: [Int; 3]) -> [Vec3<F64>; 3] {
   [@points[corners[0]].position, @points[corners[1]].position, @points[corners[2]].position]
+}
+
+pub fn Scene.set_cut(edit self, take cut: Cut) { @cut = cut }
+
+// Returns the part of the line between two points that's kept, which has to have some length.
+pub fn Scene.kept_span(self, from: Int, to: Int) -> Span {
+  cut = @cut else return Span { from: 0, to: whole }
+  cut.blade.kept_span(from, to) else panic("an edge that's removed isn't drawn")
+}
+
+// Returns the positions of that part's ends.
+pub fn Scene.kept_ends(self, from: Int, to: Int) -> (Vec3<F64>, Vec3<F64>) {
+  (start, end, kept) = (@points[from].position, @points[to].position, @kept_span(from, to))
+  if kept.from > 0 { return (start.mix(end, fraction_at(kept.from)), end) }
+  if kept.to < whole { (start, start.mix(end, fraction_at(kept.to))) } else { (start, end) }
+}
+
+// The triangles that can hide things have numbers below this. An intact face has its own number,
+// and the remnants of trimmed faces come after all of those.
+pub fn Scene.remnant_count(self) -> Int { @faces.size + (@cut?.remnants.size else 0) }
+
+// Returns none for the number of a face that isn't intact.
+pub fn Scene.remnant(self, number: Int) -> Remnant? {
+  if @cut is some(cut) {
+    if number >= @faces.size { return cut.remnants[number - @faces.size] }
+    if cut.fates[number] != :intact { return none }
+  }
+
+  Remnant { face: number, corners: @positions(@faces[number].corners) }
 }

@@ -23,6 +23,13 @@ pub fn place_at(fraction: F64) -> Place {
 
 pub fn fraction_at(place: Place) -> F64 { F64(place) / F64(whole) }
 
+// Takes a place along the span, and returns it as a place along the whole edge.
+pub fn Span.place_at(self, place: Place) -> Place {
+  claim @from <= result <= @to and (place < whole or result == @to)
+
+  @from + Int(i128(@to - @from) * place / whole)
+}
+
 // The stretches run from 0 to `end`, each beginning where the one before it ends.
 pub spec fn tiles(stretches: [Stretch], end: Int) -> Bool {
   if stretches.size == 0 { return end == 0 }
@@ -186,4 +193,23 @@ fn merge(shadows: [Shadow], slack: Place) -> List<Shadow> {
   }
 
   runs
+}
+
+// Takes the stretches of an edge's kept part, and returns them with places along the whole edge.
+pub fn fit_into(kept: Span, take stretches: List<Stretch>) -> List<Stretch> {
+  proved require tiles(stretches, whole)
+  claim every stretch in result { stretch.from < stretch.to }
+  claim every place in 0..whole {
+    times_covered(result, place) == Int(kept.from <= place < kept.to)
+  }
+
+  if kept.from == 0 and kept.to == whole { return stretches }
+
+  var fitted = List<Stretch>()
+  for stretch in stretches {
+    (from, to) = (kept.place_at(stretch.from), kept.place_at(stretch.to))
+    if from < to { fitted.push(Stretch { ..stretch, from, to }) }
+  }
+
+  fitted
 }

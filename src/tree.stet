@@ -2,18 +2,19 @@
 
 import vectors { Vec3 }
 import ./bounds { Bounds }
+import ./cut { Remnant }
 import ./scene { Face, Scene, scene_diameter }
 import ./sight { Sight }
 
 const leaf_size = 4
 
-// A face, as something that hides edges. It has its own copy of its corners, so that a search reads
-// memory in order.
+// A remnant of a face, as something that hides edges. It has its own copy of its corners, so that a
+// search reads memory in order.
 pub data Screen { face: Int, corners: [Vec3<F64>; 3], normal: Vec3<F64>, is_edge_on: Bool }
 
-pub fn Screen.new(scene: Scene, number: Int) -> Screen {
+pub fn Screen.new(scene: Scene, remnant: Remnant) -> Screen {
+  Remnant { face: number, corners } = remnant
   face = scene.faces[number]
-  corners = scene.positions(face.corners)
   Screen { face: number, corners, normal: face.plane.normal, is_edge_on: face.is_edge_on() }
 }
 
@@ -25,7 +26,7 @@ pub type Tree { nodes: List<Node>, pub readonly screens: List<Screen> }
   claim every at in 0..@nodes.size { is_sound(@nodes, @screens, at) }
   claim first_screen(@nodes, @screens, 0) == 0
 
-data Item { center: Vec3<F64>, face: Int }
+data Item { center: Vec3<F64>, number: Int }
 
 spec fn first_screen(nodes: [Node], screens: [Screen], at: Int) -> Int {
   if 0 <= at < nodes.size { nodes[at].first } else { screens.size }
@@ -40,18 +41,29 @@ spec fn is_sound(nodes: [Node], screens: [Screen], at: Int) -> Bool {
     and every i in node.first..node.end { node.bounds.holds(screens[i].corners) }
 }
 
+spec fn stands_for(screen: Screen, number: Int, scene: Scene) -> Bool {
+  scene.remnant(number) is some(remnant)
+    and screen.face == remnant.face
+    and identical(screen.corners, remnant.corners)
+}
+
+spec fn can_hide(number: Int, scene: Scene) -> Bool {
+  scene.remnant(number) is some(remnant) and not is_too_steep(scene.faces[remnant.face], scene)
+}
+
 spec fn is_copy(screen: Screen, scene: Scene) -> Bool {
   face = scene.faces.get(screen.face) else return false
-  identical(screen.corners, scene.positions(face.corners))
+  (any number in 0..scene.remnant_count() { stands_for(screen, number, scene) })
     and identical(screen.normal, face.plane.normal)
     and screen.is_edge_on == face.is_edge_on()
 }
 
-// Each screen is a face of the scene, and each face that could hide something has a screen.
+// Each screen is one of the scene's remnants, and each that could hide something has a screen.
 pub spec fn Tree.is_of(self, scene: Scene) -> Bool {
-  (every screen in @screens { is_copy(screen, scene) }) and every number, face in scene.faces {
-    is_too_steep(face, scene) or any screen in @screens { screen.face == number }
-  }
+  (every screen in @screens { is_copy(screen, scene) })
+    and every number in 0..scene.remnant_count() {
+      not can_hide(number, scene) or any screen in @screens { stands_for(screen, number, scene) }
+    }
 }
 
 // The sight misses one of the tree's boxes that the triangle is inside.
@@ -78,13 +90,14 @@ pub fn Tree.new(scene: Scene) -> Tree {
   claim result.is_of(scene)
 
   var items = List<Item>()
-  for number, face in scene.faces {
+  for number in 0..scene.remnant_count() {
     invariant every past in 0..number {
-      is_too_steep(scene.faces[past], scene) or any item in items { item.face == past }
+      not can_hide(past, scene) or any item in items { item.number == past }
     }
 
-    if is_too_steep(face, scene) { continue }
-    items.push(Item { center: Bounds.around(scene.positions(face.corners)).center(), face: number })
+    remnant = scene.remnant(number) else continue
+    if is_too_steep(scene.faces[remnant.face], scene) { continue }
+    items.push(Item { center: Bounds.around(remnant.corners).center(), number })
   }
 
   var nodes = List<Node>(), screens = List<Screen>()
@@ -106,7 +119,7 @@ fn add_node(edit nodes: List<Node>, edit screens: List<Screen>, scene: Scene, ed
   claim every at in root..nodes.size { is_sound(nodes, screens, at) }
   claim every i in earlier..screens.size { is_copy(screens[i], scene) }
   claim every item in old items {
-    any screen in screens { screen.face == item.face }
+    any screen in screens { stands_for(screen, item.number, scene) }
   }
 
   (at, first) = (nodes.size, screens.size)
@@ -132,11 +145,11 @@ fn add_screens(edit screens: List<Screen>, scene: Scene, items: [Item]) -> Bound
     is_copy(screens[i], scene) and result.holds(screens[i].corners)
   }
 
-  claim every i, item in items { screens[earlier + i].face == item.face }
+  claim every i, item in items { stands_for(screens[earlier + i], item.number, scene) }
 
   var bounds = Bounds.empty()
   for item in items {
-    screen = Screen(scene, item.face)
+    screen = Screen(scene, scene.remnant(item.number) else panic("each item is a remnant"))
     bounds = bounds.joined(Bounds.around(screen.corners))
     screens.push(screen)
   }

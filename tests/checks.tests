@@ -47,7 +47,7 @@ pub fn expect_covered_once(lines: [Polyline]) {
   }
 }
 
-fn expect_on_sources(line: Polyline, meshes: [Mesh], view: View, tolerance: F64) {
+pub fn expect_on_sources(line: Polyline, meshes: [Mesh], view: View, tolerance: F64) {
   expect line.points.size == line.sources.size + 1 and not line.sources.is_empty()
   for at, source in line.sources {
     mesh = meshes[source.mesh]

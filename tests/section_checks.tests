@@ -1,0 +1,57 @@
+// The checks that every section has to pass, and some that many tests start from.
+
+import hiddenline { Mesh, Polyline, Section, View, draw_section }
+import vectors { Vec3, vec3 }
+import ../demo/solids { box }
+import ./checks { expect_on_sources, parts_by_edge }
+
+pub const block = box(vec3(0.0, 0.0, 0.0), vec3(4.0, 4.0, 4.0))
+pub const down = vec3(0.0, 0.0, -1.0)
+pub const oblique = vec3(-3.0, -2.0, -1.5)
+
+// Removes what's above `z`.
+pub fn cut_at(z: F64) -> Section {
+  Section { point: vec3(0.0, 0.0, z), normal: vec3(0.0, 0.0, 1.0), spacing: 1.0 }
+}
+
+pub fn checked_section(
+  meshes: [Mesh],
+  direction: Vec3<F64>,
+  section: Section,
+  crease_degrees: F64 = 30.0,
+  tolerance: F64 = 0.0,
+  up: Vec3<F64>? = none,
+) -> List<Polyline> {
+  view = View(direction, up)
+  lines = draw_section(meshes, view, section, crease_degrees, tolerance)
+  for line in lines { expect_on_sources(line, meshes, view, tolerance) }
+  expect_kept_parts_covered(lines, meshes, section, tolerance)
+  lines
+}
+
+fn height_of(point: Vec3<F64>, section: Section) -> F64 {
+  (point - section.point).dot(section.normal.normalize_or_zero())
+}
+
+// Each edge's parts follow on from each other. They stop only at its ends or at the plane, and
+// never go past that. Joining a vertex to another can move it by a second tolerance.
+fn expect_kept_parts_covered(lines: [Polyline], meshes: [Mesh], section: Section, tolerance: F64) {
+  for (mesh, a, b), parts in parts_by_edge(lines) {
+    expect parts.all(part => part.from < part.to)
+    for i in 1..parts.size {
+      expect parts[i - 1].to == parts[i].from and parts[i - 1].visibility != parts[i].visibility
+    }
+
+    (start, end) = (meshes[mesh].vertices[a], meshes[mesh].vertices[b])
+    allowed = 2.0 * tolerance + 1e-11 * max(start.max_abs_component(), end.max_abs_component())
+    for fraction in [parts[0].from, parts[parts.size - 1].to] {
+      is_at_end = fraction == 0.0 or fraction == 1.0
+      height = height_of(start.mix(end, fraction), section)
+      if section.left_whole.has(mesh) {
+        expect is_at_end
+      } else {
+        expect height <= allowed and (is_at_end or height >= -allowed)
+      }
+    }
+  }
+}
