@@ -6,6 +6,7 @@ pub module
 
 import ./src/blade { Blade }
 import ./src/cut { Cut }
+import ./src/cut_outline { cut_outlines }
 import ./src/drawing { covers_once, lines_of }
 import ./src/edges { drawn_edges }
 import ./src/kinds
@@ -78,10 +79,14 @@ pub fn draw_section(
 
   var scene = Scene(meshes, view, tolerance)
   scene.set_cut(Cut(scene, Blade(section, scene, view)))
+  cut = scene.cut else panic("it was just set")
+
   (edges, surfaces) = drawn_edges(scene, crease_degrees.to_radians())
   faces = Tree(scene)
+  outlines = cut_outlines(cut, scene, faces, surfaces)
   mended = mend_outlines(edges, scene, faces, surfaces)
   lines_of(mended, scene, faces, surfaces, meshes, view)
+    + outlines.flat_map(outline => outline.lines(cut.blade, scene, meshes, view))
 }
 
 fn check_settings(crease_degrees: F64, tolerance: F64) fails SettingError {

@@ -5,7 +5,9 @@
 
 import vectors { Vec3 }
 import ./blade { Blade }
+import ./rims { Rim, rims_across, rims_along }
 import ./scene { Face, Scene }
+import ./sides { sides_among }
 
 // What becomes of a face.
 pub type Fate = intact | trimmed | removed
@@ -21,12 +23,25 @@ pub type Cut {
 
   // One or two for each face that's trimmed.
   pub readonly remnants: List<Remnant>,
+
+  // The segments of the cut outline, in order of mesh.
+  pub readonly rims: List<Rim>,
 }
 
 pub fn Cut.new(scene: Scene, take blade: Blade) -> Cut {
   fates = scene.faces.map(face => fate_of(face, blade))
   remnants = remnants_of(scene, blade, fates)
-  Cut { blade, fates, remnants }
+
+  level_sides = sides_among(scene, blade.heights.map(height => height == 0.0))
+  var rims = rims_across(scene, blade, fates)
+  rims.append(rims_along(level_sides, scene, rim => is_parted(rim, fates)))
+  rims.sort_by_int(rim => rim.mesh)
+  Cut { blade, fates, remnants, rims }
+}
+
+// Says whether the cut outline runs along an edge that's in the plane.
+fn is_parted(rim: Rim, fates: [Fate]) -> Bool {
+  0 < rim.faces.count(face => fates[face] != :removed) < rim.faces.size
 }
 
 fn fate_of(face: Face, blade: Blade) -> Fate {
@@ -47,8 +62,9 @@ fn remnants_of(scene: Scene, blade: Blade, fates: [Fate]) -> List<Remnant> {
   remnants
 }
 
-// Says whether any of an edge is left to be drawn. `faces` are those that meet along it.
+// Says whether any of an edge is left to be drawn, other than as cut outline. `faces` are those
+// that meet along it.
 pub fn Cut.spares(self, from: Int, to: Int, faces: [Int]) -> Bool {
   if not @blade.holds([from, to]) { return @blade.kept_span(from, to) is not none }
-  faces.any(face => @fates[face] != :removed)
+  faces.all(face => @fates[face] != :removed)
 }

@@ -44,7 +44,7 @@ spec fn must_be_hidden(
       and not edge.faces.has(remnant.face)
       and sight.shadow(remnant.corners, face.plane.normal) is some(shadow)
       and shadow.from <= place < shadow.to
-      and not lies_on(edge, sight, Screen(scene, remnant), shadow, scene, faces, surfaces)
+      and not lies_on(edge.faces, sight, Screen(scene, remnant), shadow, scene, faces, surfaces)
       and not is_too_steep(face, scene)
       and not faces.rules_out(remnant.corners, sight)
   }
@@ -81,7 +81,7 @@ pub fn stretches_of(scene: Scene, faces: Tree, surfaces: Surfaces, edge: Edge) -
   }
 
   sight = sight_of(scene, edge)
-  shadows = shadows_on(edge, sight, scene, faces, surfaces)
+  shadows = shadows_on(edge.faces, sight, scene, faces, surfaces)
   prove every place in 0..whole {
     if must_be_hidden(place, edge, scene, faces, surfaces, sight) {
       is_near_shadow(shadows, place, 0)
@@ -97,10 +97,26 @@ pub fn stretches_of(scene: Scene, faces: Tree, surfaces: Surfaces, edge: Edge) -
   divide(shadows, sight.slack())
 }
 
+// The same for a line that isn't an edge. It isn't hidden by `own_faces`, which it runs along.
+pub fn stretches_along(
+  sight: Sight,
+  own_faces: [Int],
+  scene: Scene,
+  faces: Tree,
+  surfaces: Surfaces,
+) -> List<Stretch> {
+  divide(shadows_on(own_faces, sight, scene, faces, surfaces), sight.slack())
+}
+
 // Some face other than the edge's own casts this shadow.
-spec fn is_cast_by_other(shadow: Shadow, sight: Sight, screens: [Screen], edge: Edge) -> Bool {
+spec fn is_cast_by_other(
+  shadow: Shadow,
+  sight: Sight,
+  screens: [Screen],
+  own_faces: [Int],
+) -> Bool {
   any screen in screens {
-    not edge.faces.has(screen.face) and sight.shadow(screen.corners, screen.normal) == shadow
+    not own_faces.has(screen.face) and sight.shadow(screen.corners, screen.normal) == shadow
   }
 }
 
@@ -108,29 +124,29 @@ spec fn is_cast_by_other(shadow: Shadow, sight: Sight, screens: [Screen], edge: 
 spec fn is_dealt_with(
   screen: Screen,
   shadows: [Shadow],
-  edge: Edge,
+  own_faces: [Int],
   sight: Sight,
   scene: Scene,
   faces: Tree,
   surfaces: Surfaces,
 ) -> Bool {
-  if edge.faces.has(screen.face) or faces.rules_out(screen.corners, sight) { return true }
+  if own_faces.has(screen.face) or faces.rules_out(screen.corners, sight) { return true }
   shadow = sight.shadow(screen.corners, screen.normal) else return true
-  shadows.has(shadow) or lies_on(edge, sight, screen, shadow, scene, faces, surfaces)
+  shadows.has(shadow) or lies_on(own_faces, sight, screen, shadow, scene, faces, surfaces)
 }
 
 // Returns enough of the shadows on an edge to cover all that's hidden of it.
 fn shadows_on(
-  edge: Edge,
+  own_faces: [Int],
   sight: Sight,
   scene: Scene,
   faces: Tree,
   surfaces: Surfaces,
 ) -> List<Shadow> {
-  claim every shadow in result { is_cast_by_other(shadow, sight, faces.screens, edge) }
+  claim every shadow in result { is_cast_by_other(shadow, sight, faces.screens, own_faces) }
   claim (every place in 0..whole { is_near_shadow(result, place, 0) })
     or every screen in faces.screens {
-      is_dealt_with(screen, result, edge, sight, scene, faces, surfaces)
+      is_dealt_with(screen, result, own_faces, sight, scene, faces, surfaces)
     }
 
   // All of the edge before `open_from` and after `open_to` is known to be hidden. Once they meet,
@@ -139,7 +155,7 @@ fn shadows_on(
   while faces.next_leaf(node, sight) is some(leaf) {
     invariant every i, screen in faces.screens {
       i >= faces.screens_before(node)
-        or is_dealt_with(screen, shadows, edge, sight, scene, faces, surfaces)
+        or is_dealt_with(screen, shadows, own_faces, sight, scene, faces, surfaces)
     }
 
     for at in leaf.first..leaf.end {
@@ -148,13 +164,13 @@ fn shadows_on(
       }
 
       invariant every i, screen in faces.screens {
-        i >= at or is_dealt_with(screen, shadows, edge, sight, scene, faces, surfaces)
+        i >= at or is_dealt_with(screen, shadows, own_faces, sight, scene, faces, surfaces)
       }
 
       screen = faces.screens[at]
-      if edge.faces.has(screen.face) { continue }
+      if own_faces.has(screen.face) { continue }
       shadow = sight.shadow(screen.corners, screen.normal) else continue
-      if lies_on(edge, sight, screen, shadow, scene, faces, surfaces) { continue }
+      if lies_on(own_faces, sight, screen, shadow, scene, faces, surfaces) { continue }
       shadows.push(shadow)
       if shadow.from <= open_from { open_from = max(open_from, shadow.to) }
       if shadow.to >= open_to { open_to = min(open_to, shadow.from) }

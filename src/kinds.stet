@@ -5,8 +5,9 @@ part proofs/kinds
 import vectors { Vec3 }
 import ./planes { Plane }
 
-// An edge that's both a silhouette and a crease is a silhouette.
-pub type Kind = border | silhouette | crease
+// An edge that's both a silhouette and a crease is a silhouette. Only a section has the last two
+// kinds, which don't follow edges.
+pub type Kind = border | silhouette | crease | cut_outline | hatching
 
 // A face as it leaves an edge.
 pub data Wing {

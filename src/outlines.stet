@@ -165,7 +165,7 @@ fn is_at_brink(edge: Edge, place: Place, scene: Scene, faces: Tree) -> Bool {
     probe = start.mix(end, fraction_at(place)) + across * (step * scene.tolerance)
     not faces.any_in(Bounds.near(probe, probe, 0.0, drop_tolerances * scene.tolerance), screen => {
       passes_by(screen, probe, scene)
-        and scene.points[scene.faces[screen.face].corners[0]].mesh == scene.points[edge.from].mesh
+        and scene.mesh_of(scene.faces[screen.face]) == scene.points[edge.from].mesh
     })
   })
 }

@@ -12,12 +12,16 @@ import ./stretches { Place, Stretch, Visibility, fraction_at, whole }
 import ./view { View }
 
 // `sources[i]` is where the segment from `points[i]` to `points[i + 1]` came from. A closed loop
-// ends on the point that it starts on.
+// ends on the point that it starts on. A cut outline or a hatch line has no sources.
 pub data Polyline {
   visibility: Visibility,
   kind: Kind,
   points: List<Vec2<F64>>,
   sources: List<Source>,
+  mesh: Int,
+
+  // For each segment of a cut outline, the number of a triangle of the mesh that it lies on.
+  triangles: List<Int> = [],
 }
 
 // A stretch of an edge. `edge` is two indexes into the vertices of mesh number `mesh`, the lower
@@ -114,8 +118,8 @@ fn vertices_of(edge: Edge, scene: Scene, mesh: Mesh) -> (Int, Int) {
 }
 
 // This gives the ends exactly, so strokes that share a vertex meet on the page.
-fn Stroke.point_at(self, place: Place) -> Vec2<F64> {
-  @ends.0 * fraction_at(whole - place) + @ends.1 * fraction_at(place)
+pub fn point_between(ends: (Vec2<F64>, Vec2<F64>), place: Place) -> Vec2<F64> {
+  ends.0 * fraction_at(whole - place) + ends.1 * fraction_at(place)
 }
 
 fn Stroke.source(self, from: Place, to: Place) -> Source {
@@ -202,17 +206,13 @@ fn polyline_of(chain: [Step], segments: [Segment]) -> Polyline {
   var points = List<Vec2<F64>>(), sources = List<Source>()
   for step in chain {
     Segment { stroke, stretch } = segments[step.piece]
-    (from, to) = if step.is_reversed {
-      (stretch.to, stretch.from)
-    } else {
-      (stretch.from, stretch.to)
-    }
-
-    if points.is_empty() { points.push(stroke.point_at(from)) }
-    points.push(stroke.point_at(to))
+    (from, to) = stretch.ends(step.is_reversed)
+    if points.is_empty() { points.push(point_between(stroke.ends, from)) }
+    points.push(point_between(stroke.ends, to))
     sources.push(stroke.source(from, to))
   }
 
   first = segments[chain[0].piece]
-  Polyline { visibility: first.stretch.visibility, kind: first.stroke.kind, points, sources }
+  Stroke { kind, mesh, .. } = first.stroke
+  Polyline { visibility: first.stretch.visibility, kind, points, sources, mesh }
 }

@@ -255,6 +255,8 @@ pub fn Scene.positions(self, corners: [Int; 3]) -> [Vec3<F64>; 3] {
   [@points[corners[0]].position, @points[corners[1]].position, @points[corners[2]].position]
 }
 
+pub fn Scene.mesh_of(self, face: Face) -> Int { @points[face.corners[0]].mesh }
+
 pub fn Scene.set_cut(edit self, take cut: Cut) { @cut = cut }
 
 // Returns the part of the line between two points that's kept, which has to have some length.

@@ -17,6 +17,10 @@ pub type Shadow = Span
 
 pub data Stretch { from: Place, to: Place, visibility: Visibility }
 
+pub fn Stretch.ends(self, is_reversed: Bool) -> (Place, Place) {
+  if is_reversed { (@to, @from) } else { (@from, @to) }
+}
+
 pub fn place_at(fraction: F64) -> Place {
   (fraction * F64(whole)).to_int(0, whole) else panic("a fraction is from 0 to 1")
 }

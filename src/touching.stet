@@ -3,7 +3,6 @@
 // An edge may be sunk a little way into a surface that it touches. From a low angle, the triangle
 // that's in front of it can then be a long way from the one that it touches.
 
-import ./edges { Edge }
 import ./scene { Scene }
 import ./sight { Sight }
 import ./stretches { Shadow }
@@ -11,9 +10,9 @@ import ./surfaces { Surfaces }
 import ./tree { Screen, Tree }
 
 // Says whether the part of an edge that's in a screen's shadow lies on the screen's surface, and so
-// isn't hidden by it.
+// isn't hidden by it. `own_faces` are those that the edge runs along.
 pub fn lies_on(
-  edge: Edge,
+  own_faces: [Int],
   sight: Sight,
   screen: Screen,
   shadow: Shadow,
@@ -22,7 +21,7 @@ pub fn lies_on(
   surfaces: Surfaces,
 ) -> Bool {
   // No line is drawn along the bumps of a rough, flat surface, so they mustn't hide its rim.
-  if edge.faces.any(own => surfaces.join_flat(own, screen.face)) { return true }
+  if own_faces.any(own => surfaces.join_flat(own, screen.face)) { return true }
 
   // Otherwise the edge has to touch the screen's plane, and a face that lies flat with the screen.
   ends = [shadow.from, shadow.to]
@@ -30,7 +29,7 @@ pub fn lies_on(
     return false
   }
 
-  if edge.faces.any(own => carries_on(own, screen.face, scene, surfaces)) { return true }
+  if own_faces.any(own => carries_on(own, screen.face, scene, surfaces)) { return true }
 
   // All that's behind a face that's seen edge on is in its plane, so searching would be slow.
   not screen.is_edge_on and ends.all(end => faces.any_in(sight.surroundings(end), other => {

@@ -49,6 +49,7 @@ pub fn expect_covered_once(lines: [Polyline]) {
 
 pub fn expect_on_sources(line: Polyline, meshes: [Mesh], view: View, tolerance: F64) {
   expect line.points.size == line.sources.size + 1 and not line.sources.is_empty()
+  expect line.triangles.is_empty() and line.sources.all(source => source.mesh == line.mesh)
   for at, source in line.sources {
     mesh = meshes[source.mesh]
     (a, b) = source.edge

@@ -1,9 +1,9 @@
 // The checks that every section has to pass, and some that many tests start from.
 
-import hiddenline { Mesh, Polyline, Section, View, draw_section }
-import vectors { Vec3, vec3 }
+import hiddenline { Mesh, Polyline, Section, View, Visibility, draw_section }
+import vectors { Vec2, Vec3, vec3 }
 import ../demo/solids { box }
-import ./checks { expect_on_sources, parts_by_edge }
+import ./checks { expect_on_sources, length, parts_by_edge }
 
 pub const block = box(vec3(0.0, 0.0, 0.0), vec3(4.0, 4.0, 4.0))
 pub const down = vec3(0.0, 0.0, -1.0)
@@ -24,7 +24,13 @@ pub fn checked_section(
 ) -> List<Polyline> {
   view = View(direction, up)
   lines = draw_section(meshes, view, section, crease_degrees, tolerance)
-  for line in lines { expect_on_sources(line, meshes, view, tolerance) }
+  for line in lines {
+    match line.kind {
+      :cut_outline => expect_on_triangles(line, meshes[line.mesh], view, section, tolerance)
+      else => expect_on_sources(line, meshes, view, tolerance)
+    }
+  }
+
   expect_kept_parts_covered(lines, meshes, section, tolerance)
   lines
 }
@@ -54,4 +60,52 @@ fn expect_kept_parts_covered(lines: [Polyline], meshes: [Mesh], section: Section
       }
     }
   }
+}
+
+// Each segment of a cut outline is where the plane meets the triangle that it names.
+fn expect_on_triangles(line: Polyline, mesh: Mesh, view: View, section: Section, tolerance: F64) {
+  expect line.sources.is_empty() and line.points.size == line.triangles.size + 1
+  expect not section.left_whole.has(line.mesh)
+  for at, triangle in line.triangles {
+    corners = mesh.triangles[triangle].map(vertex => mesh.vertices[vertex])
+    size = corners.sum(corner => corner.max_abs_component())
+    allowed = 2.0 * tolerance + 1e-11 * size
+    ends = meeting_points(corners, section, allowed).map(point => view.project(point) / size)
+    for point in line.points[at..at + 2] {
+      expect ends.any(a => ends.any(b => distance_to(a, b, point / size) <= allowed / size))
+    }
+  }
+}
+
+// Returns the corners of the part of a triangle that's within `reach` of the plane.
+fn meeting_points(corners: [Vec3<F64>], section: Section, reach: F64) -> List<Vec3<F64>> {
+  var points = corners.filter(corner => height_of(corner, section).abs() <= reach)
+  for at, start in corners {
+    end = corners[(at + 1) % 3]
+    for level in [-reach, reach] {
+      (from, to) = (height_of(start, section) - level, height_of(end, section) - level)
+      if (from < 0.0) != (to < 0.0) { points.push(start.mix(end, from / (from - to))) }
+    }
+  }
+
+  points
+}
+
+// How far a point is from the segment between two others.
+pub fn distance_to(a: Vec2<F64>, b: Vec2<F64>, point: Vec2<F64>) -> F64 {
+  share = if a == b {
+    0.0
+  } else {
+    ((point - a).dot(b - a) / (b - a).length_squared()).clamp(0.0, 1.0)
+  }
+
+  (point - a.mix(b, share)).length()
+}
+
+// The length of each cut outline that has this visibility, to three places, shortest first.
+pub fn outline_lengths(lines: [Polyline], visibility: Visibility) -> List<F64> {
+  lines
+    .filter(line => line.kind == :cut_outline and line.visibility == visibility)
+    .map(line => length([line], visibility).round_to(3))
+    .sorted_by(it => it)
 }

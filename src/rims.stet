@@ -1,0 +1,40 @@
+// Finds where the faces that a section keeps were parted from what it removes.
+
+import ./blade { Blade, Corner }
+import ./cut { Fate }
+import ./scene { Scene }
+import ./sides { Side }
+
+// A line in the plane. `faces` are the one that it crosses, or all of those that meet along it.
+pub data Rim { mesh: Int, ends: (Corner, Corner), faces: List<Int> }
+
+// Returns the line across each trimmed face.
+pub fn rims_across(scene: Scene, blade: Blade, fates: [Fate]) -> List<Rim> {
+  var rims = List<Rim>()
+  for number, face in scene.faces {
+    if fates[number] != :trimmed { continue }
+    on_plane = blade.trim(face.corners).filter(((a, b)) => a != b or blade.holds([a]))
+    [start, end] = on_plane else panic("a plane goes into a triangle once, and out once")
+    rims.push(Rim { mesh: scene.mesh_of(face), ends: (start, end), faces: [number] })
+  }
+
+  rims
+}
+
+// Returns a line along each edge that passes a test. The sides of each edge are next to each other.
+pub fn rims_along(sides: [Side], scene: Scene, passes: fn(Rim) -> Bool) -> List<Rim> {
+  sides.chunks_by(side => side.edge()).filter_map(meeting => {
+    (low, high) = meeting[0].edge()
+    faces = meeting.map(side => side.face)
+    rim = Rim { mesh: scene.points[low].mesh, ends: ((low, low), (high, high)), faces }
+    if passes(rim) { rim } else { none }
+  })
+}
+
+// Returns one of the caller's triangles that the rim lies on. Beside a sliver, it may be only part
+// of a side of each.
+pub fn Rim.triangle(self, scene: Scene) -> Int {
+  ends = [@ends.0.0, @ends.1.0]
+  at = @faces.find_where(face => ends.all(end => scene.faces[face].corners.has(end))) else 0
+  scene.faces[@faces[at]].triangle
+}
