@@ -5,7 +5,7 @@
 // one corner or one side alone, so two faces that share it get the very same number, and leave no
 // crack.
 
-import vectors { Vec2, Vec3 }
+import vectors { Vec2, Vec3, vec2 }
 import ./bounds { Bounds }
 import ./stretches { Place, Shadow, fraction_at, place_at }
 
@@ -166,6 +166,11 @@ fn including(ends: (Spot, Spot)?, spot: Spot) -> (Spot, Spot) {
 fn Sight.offset(self, point: Vec3<F64>) -> F64 {
   offset = @run.cross(point.xy() - @start.xy())
   if offset.abs() <= @rounding * @length { 0.0 } else { offset }
+}
+
+// Returns a point's fraction along the edge on the page as x, and its offset as y.
+pub fn Sight.locate(self, point: Vec3<F64>) -> Vec2<F64> {
+  vec2(@spot(point).fraction, @offset(point))
 }
 
 fn Sight.spot(self, point: Vec3<F64>) -> Spot {

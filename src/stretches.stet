@@ -27,6 +27,12 @@ pub fn place_at(fraction: F64) -> Place {
 
 pub fn fraction_at(place: Place) -> F64 { F64(place) / F64(whole) }
 
+// Returns the part of an edge that's between two fractions, which may be past its ends.
+pub fn Span.between(from: F64, to: F64) -> Span? {
+  (start, end) = (place_at(from.clamp(0.0, 1.0)), place_at(to.clamp(0.0, 1.0)))
+  if start < end { Span { from: start, to: end } } else { none }
+}
+
 // Takes a place along the span, and returns it as a place along the whole edge.
 pub fn Span.place_at(self, place: Place) -> Place {
   claim @from <= result <= @to and (place < whole or result == @to)

@@ -26,7 +26,7 @@ pub type Tree { nodes: List<Node>, pub readonly screens: List<Screen> }
   claim every at in 0..@nodes.size { is_sound(@nodes, @screens, at) }
   claim first_screen(@nodes, @screens, 0) == 0
 
-data Item { center: Vec3<F64>, number: Int }
+pub data Item { center: Vec3<F64>, number: Int }
 
 spec fn first_screen(nodes: [Node], screens: [Screen], at: Int) -> Int {
   if 0 <= at < nodes.size { nodes[at].first } else { screens.size }
@@ -159,7 +159,7 @@ fn add_screens(edit screens: List<Screen>, scene: Scene, items: [Item]) -> Bound
 
 // Splits the items across their widest spread, and returns how many are in the first part. That's
 // the higher part, so a search meets nearer faces sooner. Returns none if they're all in one place.
-fn halve(edit items: [Item], tolerance: F64) -> Int? {
+pub fn halve(edit items: [Item], tolerance: F64) -> Int? {
   claim is_permutation(items, old items)
 
   var centers = Bounds.empty()

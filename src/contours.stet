@@ -1,0 +1,110 @@
+// A tree of boxes around some contours, for finding which parts of a line they enclose.
+//
+// If a line misses the box around a run of a contour, a shortcut between that run's ends encloses
+// the same parts of it. So a search opens only the boxes that the line passes through, however long
+// the contours are.
+
+import vectors { Vec3 }
+import ./bounds { Bounds }
+import ./regions { parts_along, parts_inside }
+import ./scene { scene_diameter }
+import ./sight { Sight }
+import ./stretches { Span }
+import ./tree { Item, halve }
+
+// A path through two or more points. A closed one ends on the point that it starts on.
+pub data Contour { mesh: Int, points: List<Vec3<F64>> } where points.size >= 2
+
+// A straight line between two points of a contour.
+pub data Link { mesh: Int, start: Vec3<F64>, end: Vec3<F64> }
+
+// The part of a contour between two of its points.
+data Run { contour: Int, first: Int, last: Int }
+
+// Nodes are stored depth first, so a node's descendants are the ones after it, up to `next`. One
+// that has no run holds several whole contours.
+data Node { bounds: Bounds, next: Int, run: Run? }
+
+pub type Contours { pub readonly all: List<Contour>, nodes: List<Node> = [] }
+
+pub fn Contours.new(take all: List<Contour>) -> Contours {
+  var items = List.filled_by(all.size, number => Item { center: all[number].points[0], number })
+  var contours = Contours { all }
+  if not items.is_empty() { _ = contours.add_group(edit items) }
+  contours
+}
+
+// Adds a node for some whole contours, and returns its box.
+// allow(may-not-terminate): Each level has fewer items, and halves their spread or their count.
+fn Contours.add_group(edit self, edit items: [Item]) -> Bounds {
+  if items is [item] {
+    return @add_run(Run { contour: item.number, first: 0, last: @all[item.number].points.size - 1 })
+  }
+
+  split = halve(edit items, F64.epsilon()) else items.size / 2
+  at = @open_node(none)
+  first = @add_group(edit items[..split])
+  second = @add_group(edit items[split..])
+  @close_node(at, first.joined(second))
+}
+
+fn Contours.add_run(edit self, run: Run) -> Bounds {
+  max_depth 64
+
+  at = @open_node(run)
+  if run.last == run.first + 1 {
+    // Only the page matters, so the box is as deep as the scene.
+    (start, end) = (@all[run.contour].points[run.first], @all[run.contour].points[run.last])
+    return @close_node(at, Bounds.near(start, end, 0.0, scene_diameter))
+  }
+
+  middle = (run.first + run.last) / 2
+  first = @add_run(Run { ..run, last: middle })
+  second = @add_run(Run { ..run, first: middle })
+  @close_node(at, first.joined(second))
+}
+
+fn Contours.open_node(edit self, run: Run?) -> Int {
+  @nodes.push(Node { bounds: Bounds.empty(), next: @nodes.size + 1, run })
+  @nodes.size - 1
+}
+
+fn Contours.close_node(edit self, at: Int, bounds: Bounds) -> Bounds {
+  @nodes[at] = Node { ..@nodes[at], bounds, next: @nodes.size }
+  bounds
+}
+
+// Returns the contours that a line may pass through, with shortcuts wherever it misses them.
+fn Contours.links_near(self, sight: Sight) -> List<Link> {
+  var links = List<Link>(), at = 0
+  while @nodes.get(at) is some(node) {
+    if node.next > at + 1 and sight.may_pass_behind(node.bounds) {
+      at += 1
+      continue
+    }
+
+    if node.run is some(run) {
+      Contour { mesh, points } = @all[run.contour]
+      links.push(Link { mesh, start: points[run.first], end: points[run.last] })
+    }
+
+    at = node.next
+  }
+
+  links
+}
+
+// Returns the parts of a line that are inside or along one mesh's contours on the page, each with
+// that mesh's number. The contours have to be closed.
+pub fn Contours.parts_enclosed(self, sight: Sight) -> List<(Int, Span)> {
+  var links = @links_near(sight), parts = List<(Int, Span)>()
+  links.sort_by(link => link.mesh)
+  for own in links.chunks_by(link => link.mesh) {
+    chords = own.map(link => (sight.locate(link.start), sight.locate(link.end)))
+    for part in parts_inside(chords) + parts_along(chords) {
+      if Span.between(part.from, part.to) is some(span) { parts.push((own[0].mesh, span)) }
+    }
+  }
+
+  parts
+}

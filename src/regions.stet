@@ -1,0 +1,35 @@
+// Finds the parts of a straight line that are inside some closed outlines.
+//
+// The outlines are given as the line sees them, with x along it and y to its left. A place is
+// inside if they go round it an odd number of times, so neither their order nor their winding
+// matters.
+
+import vectors { Vec2 }
+
+// One side of an outline.
+pub type Chord = (Vec2<F64>, Vec2<F64>)
+
+pub data Interval { from: F64, to: F64 }
+
+// Returns the parts that are inside, in order. One that runs along a chord may or may not count.
+pub fn parts_inside(chords: [Chord]) -> List<Interval> {
+  crossings = chords.filter_map(crossing_of).sorted_by(x => x)
+  List.filled_by(crossings.size / 2, i => Interval {
+    from: crossings[2 * i],
+    to: crossings[2 * i + 1],
+  })
+}
+
+// A corner that's on the line counts as being to its right.
+fn crossing_of(chord: Chord) -> F64? {
+  (right, left) = if chord.0.y < chord.1.y { chord } else { (chord.1, chord.0) }
+  if not right.y <= 0.0 < left.y { return none }
+  right.x + (left.x - right.x) * (right.y / (right.y - left.y))
+}
+
+// Returns the parts that run along a chord.
+pub fn parts_along(chords: [Chord]) -> List<Interval> {
+  chords
+    .filter(((a, b)) => a.y == 0.0 and b.y == 0.0)
+    .map(((a, b)) => Interval { from: min(a.x, b.x), to: max(a.x, b.x) })
+}
