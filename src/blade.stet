@@ -1,6 +1,6 @@
 // The plane of a section, and where it passes through a scene's edges and faces.
 
-import vectors { Vec3 }
+import vectors { Vec3, vec3 }
 import ./scene { Scene }
 import ./section { Section }
 import ./stretches { Place, Span, fraction_at, place_at, whole }
@@ -41,6 +41,16 @@ pub fn Blade.new(section: Section, scene: Scene, view: View) -> Blade {
 
 // Says whether all of these points are on the plane.
 pub fn Blade.holds(self, points: [Int]) -> Bool { points.all(point => @heights[point] == 0.0) }
+
+pub fn Blade.meets(self, triangle: [Int; 3]) -> Bool {
+  triangle.any(point => @heights[point] <= 0.0) and triangle.any(point => @heights[point] >= 0.0)
+}
+
+// Returns where a point would be on a page that lay in the plane.
+pub fn Blade.flatten(self, point: Vec3<F64>) -> Vec3<F64> {
+  across = @normal.unit_perpendicular() else panic("the normal isn't zero")
+  vec3(point.dot(across), point.dot(@normal.cross(across)), 0.0)
+}
 
 // Returns the part of the line between two points that's kept, or none if that has no length.
 pub fn Blade.kept_span(self, from: Int, to: Int) -> Span? {

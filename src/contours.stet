@@ -16,7 +16,7 @@ import ./tree { Item, halve }
 pub data Contour { mesh: Int, points: List<Vec3<F64>> } where points.size >= 2
 
 // A straight line between two points of a contour.
-pub data Link { mesh: Int, start: Vec3<F64>, end: Vec3<F64> }
+data Link { mesh: Int, start: Vec3<F64>, end: Vec3<F64> }
 
 // The part of a contour between two of its points.
 data Run { contour: Int, first: Int, last: Int }
@@ -48,14 +48,12 @@ fn Contours.add_group(edit self, edit items: [Item]) -> Bounds {
   @close_node(at, first.joined(second))
 }
 
+// allow(may-not-terminate): Each level halves the run.
 fn Contours.add_run(edit self, run: Run) -> Bounds {
-  max_depth 64
-
   at = @open_node(run)
   if run.last == run.first + 1 {
-    // Only the page matters, so the box is as deep as the scene.
     (start, end) = (@all[run.contour].points[run.first], @all[run.contour].points[run.last])
-    return @close_node(at, Bounds.near(start, end, 0.0, scene_diameter))
+    return @close_node(at, Bounds.near(start, end, 0.0, 0.0))
   }
 
   middle = (run.first + run.last) / 2
@@ -74,11 +72,13 @@ fn Contours.close_node(edit self, at: Int, bounds: Bounds) -> Bounds {
   bounds
 }
 
-// Returns the contours that a line may pass through, with shortcuts wherever it misses them.
-fn Contours.links_near(self, sight: Sight) -> List<Link> {
+// Returns the contours that a line may pass within `reach` of, with shortcuts wherever it doesn't.
+fn Contours.links_near(self, sight: Sight, reach: F64) -> List<Link> {
   var links = List<Link>(), at = 0
   while @nodes.get(at) is some(node) {
-    if node.next > at + 1 and sight.may_pass_behind(node.bounds) {
+    // Only the page matters, so the box is as deep as the scene.
+    bounds = Bounds.near(node.bounds.low, node.bounds.high, reach, scene_diameter)
+    if node.next > at + 1 and sight.may_pass_behind(bounds) {
       at += 1
       continue
     }
@@ -97,7 +97,7 @@ fn Contours.links_near(self, sight: Sight) -> List<Link> {
 // Returns the parts of a line that are inside or along one mesh's contours on the page, each with
 // that mesh's number. The contours have to be closed.
 pub fn Contours.parts_enclosed(self, sight: Sight) -> List<(Int, Span)> {
-  var links = @links_near(sight), parts = List<(Int, Span)>()
+  var links = @links_near(sight, 0.0), parts = List<(Int, Span)>()
   links.sort_by(link => link.mesh)
   for own in links.chunks_by(link => link.mesh) {
     chords = own.map(link => (sight.locate(link.start), sight.locate(link.end)))
@@ -107,4 +107,12 @@ pub fn Contours.parts_enclosed(self, sight: Sight) -> List<(Int, Span)> {
   }
 
   parts
+}
+
+// Returns the parts of a line that have one of a mesh's contours within `reach` of them on the
+// page.
+pub fn Contours.parts_beside(self, sight: Sight, mesh: Int, reach: F64) -> List<Span> {
+  @links_near(sight, reach)
+    .filter(link => link.mesh == mesh)
+    .filter_map(link => sight.part_beside(link.start, link.end, reach))
 }

@@ -5,12 +5,14 @@
 
 import vectors { Vec3 }
 import ./blade { Blade }
-import ./rims { Rim, rims_across, rims_along }
-import ./scene { Face, Scene }
+import ./contours { Contours }
+import ./fates { Fate, fate_of, find_ceilings }
+import ./rims { Rim, contours_of, rims_across, rims_along }
+import ./scene { Scene }
 import ./sides { sides_among }
-
-// What becomes of a face.
-pub type Fate = intact | trimmed | removed
+import ./sight { Sight }
+import ./solids { Solids }
+import ./stretches { divide }
 
 // A triangle that's all or part of what's kept of a face.
 pub data Remnant { face: Int, corners: [Vec3<F64>; 3] }
@@ -26,27 +28,30 @@ pub type Cut {
 
   // The segments of the cut outline, in order of mesh.
   pub readonly rims: List<Rim>,
+
+  // The same, as they lie in the plane.
+  flattened: Contours,
 }
 
 pub fn Cut.new(scene: Scene, take blade: Blade) -> Cut {
-  fates = scene.faces.map(face => fate_of(face, blade))
-  remnants = remnants_of(scene, blade, fates)
-
+  solids = Solids(scene, blade)
   level_sides = sides_among(scene, blade.heights.map(height => height == 0.0))
+  var fates = scene.faces.map(face => fate_of(face, blade))
   var rims = rims_across(scene, blade, fates)
-  rims.append(rims_along(level_sides, scene, rim => is_parted(rim, fates)))
+  for face in find_ceilings(rims, level_sides, solids, scene, blade) { fates[face] = :removed }
+
+  rims.append(rims_along(level_sides, scene, rim => is_parted(rim, fates, solids)))
   rims.sort_by_int(rim => rim.mesh)
-  Cut { blade, fates, remnants, rims }
+  flattened = contours_of(rims, corner => blade.flatten(blade.position_of(corner, scene)))
+  remnants = remnants_of(scene, blade, fates)
+  Cut { blade, fates, remnants, rims, flattened }
 }
 
-// Says whether the cut outline runs along an edge that's in the plane.
-fn is_parted(rim: Rim, fates: [Fate]) -> Bool {
-  0 < rim.faces.count(face => fates[face] != :removed) < rim.faces.size
-}
-
-fn fate_of(face: Face, blade: Blade) -> Fate {
-  if face.corners.all(point => blade.heights[point] <= 0.0) { return :intact }
-  if face.corners.any(point => blade.heights[point] < 0.0) { :trimmed } else { :removed }
+// Says whether the cut outline runs along an edge that's in the plane. A solid has a cut face
+// beside it just if the faces that stay don't pair off.
+fn is_parted(rim: Rim, fates: [Fate], solids: Solids) -> Bool {
+  staying = rim.faces.count(face => fates[face] != :removed)
+  if solids.has(rim.mesh) { staying % 2 == 1 } else { 0 < staying < rim.faces.size }
 }
 
 fn remnants_of(scene: Scene, blade: Blade, fates: [Fate]) -> List<Remnant> {
@@ -64,7 +69,18 @@ fn remnants_of(scene: Scene, blade: Blade, fates: [Fate]) -> List<Remnant> {
 
 // Says whether any of an edge is left to be drawn, other than as cut outline. `faces` are those
 // that meet along it.
-pub fn Cut.spares(self, from: Int, to: Int, faces: [Int]) -> Bool {
+pub fn Cut.spares(self, from: Int, to: Int, faces: [Int], scene: Scene) -> Bool {
   if not @blade.holds([from, to]) { return @blade.kept_span(from, to) is not none }
-  faces.all(face => @fates[face] != :removed)
+  staying = faces.count(face => @fates[face] != :removed)
+  if staying == 0 { return false }
+
+  // A tiny edge may stand upright in the plane, and have no length there to measure.
+  start = @blade.flatten(scene.points[from].position)
+  end = @blade.flatten(scene.points[to].position)
+  if (end - start).length() <= scene.tolerance { return staying == faces.size }
+
+  // The outline may be that of another shell, which touches this edge and shares no vertex with it.
+  sight = Sight(start, end, scene.rounding, scene.tolerance)
+  outlined = @flattened.parts_beside(sight, scene.points[from].mesh, scene.tolerance)
+  divide(outlined, sight.slack()).any(stretch => stretch.visibility == :visible)
 }

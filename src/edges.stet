@@ -108,7 +108,7 @@ fn is_doubtful_turn(meeting: [Side], wings: [Wing], scene: Scene, crease_angle: 
 
 // Says whether there's anything to draw of an edge. `faces` are those that meet along it.
 pub fn has_stroke(scene: Scene, from: Int, to: Int, faces: [Int]) -> Bool {
-  if scene.cut is some(cut) and not cut.spares(from, to, faces) { return false }
+  if scene.cut is some(cut) and not cut.spares(from, to, faces, scene) { return false }
   (start, end) = scene.kept_ends(from, to)
   not is_seen_end_on(scene, end - start)
 }

@@ -1,7 +1,10 @@
 // Finds where the faces that a section keeps were parted from what it removes.
 
+import vectors { Vec3 }
 import ./blade { Blade, Corner }
-import ./cut { Fate }
+import ./chains { Piece, chains }
+import ./contours { Contour, Contours }
+import ./fates { Fate }
 import ./scene { Scene }
 import ./sides { Side }
 
@@ -37,4 +40,28 @@ pub fn Rim.triangle(self, scene: Scene) -> Int {
   ends = [@ends.0.0, @ends.1.0]
   at = @faces.find_where(face => ends.all(end => scene.faces[face].corners.has(end))) else 0
   scene.faces[@faces[at]].triangle
+}
+
+// Strings rims together. If an even number of them meet at each corner, every contour is closed.
+pub fn contours_of(rims: [Rim], position_of: fn(Corner) -> Vec3<F64>) -> Contours {
+  // The rims at a corner are paired off as they come, so there's never a fork.
+  var joints = List<Int>(), unpaired = Map<Corner, Int>()
+  for corner in rims.flat_map(rim => [rim.ends.0, rim.ends.1]) {
+    joint = unpaired.swap_remove(corner) else joints.size
+    if joint == joints.size { unpaired[corner] = joint }
+    joints.push(joint)
+  }
+
+  pieces = List.filled_by(rims.size, at => Piece { start: joints[2 * at], end: joints[2 * at + 1] })
+  Contours(chains(pieces).map(chain => {
+    var points = List<Vec3<F64>>()
+    for step in chain {
+      (a, b) = rims[step.piece].ends
+      (start, end) = if step.is_reversed { (b, a) } else { (a, b) }
+      if points.is_empty() { points.push(position_of(start)) }
+      points.push(position_of(end))
+    }
+
+    Contour { mesh: rims[chain[0].piece].mesh, points }
+  }))
 }

@@ -3,7 +3,7 @@
 import vectors { Vec3 }
 import ./kinds { Wing }
 import ./planes { Plane, least_tilt }
-import ./scene { Face, Facing, Scene, in_one_mesh }
+import ./scene { Face, Facing, Scene, in_one_mesh, slight_angle }
 import ./slivers { Splits }
 
 // One side of one face, between the points `low` and `high`. It's forward if the face's winding
@@ -62,6 +62,17 @@ pub fn were_flat(meeting: [Side], scene: Scene) -> Bool {
   first = meeting[0].given_plane(scene)
   meeting[1..].all(side => side.given_plane(scene).may_be_parallel(first))
     and meeting[1..].any(side => side.given_plane(scene).normal.dot(first.normal) < 0.0)
+}
+
+// Says whether the faces along an edge lay on top of each other as the caller gave them, as they do
+// at the border of a two-sided sheet. Thin faces could pass for that at any angle, so it's limited.
+pub fn were_stacked(meeting: [Side], scene: Scene) -> Bool {
+  first = meeting[0].given_plane(scene)
+  meeting[1..].all(side => {
+    plane = side.given_plane(scene)
+    wobble = scene.faces[meeting[0].face].plane.wobble + scene.faces[side.face].plane.wobble
+    plane.normal.dot(first.normal) > 0.0 and plane.sine_to(first) <= min(wobble, slight_angle)
+  })
 }
 
 // Its wobble allows only for the rounding of F64s.

@@ -4,7 +4,7 @@ import hiddenline { Mesh, Polyline, Section }
 import vectors { vec3 }
 import ../demo/solids { box }
 import ./checks { length, listed, parts_by_edge }
-import ./section_checks { block, checked_section, cut_at, down, oblique, outline_lengths }
+import ./section_checks { block, checked_section, cut_at, down, oblique, one_mesh, outline_lengths }
 
 fn is_closed(line: Polyline) -> Bool { line.points.first() == line.points.last() }
 
@@ -59,4 +59,11 @@ test "an outline carries on across a triangle without area, and a repeated one" 
   lines = checked_section([mesh], down, cut_at(1.0))
   expect outline_lengths(lines, :visible) == [16.0]
   expect lines.all(line => line.kind != :cut_outline or is_closed(line))
+}
+
+test "an edge along the outline of a shell that it touches isn't drawn, if they're one mesh" {
+  lug = box(vec3(4.0, 1.0, 0.0), vec3(5.0, 3.0, 1.0))
+  joined = parts_by_edge(checked_section([one_mesh([lug, block])], down, cut_at(1.0)))
+  expect joined.has((0, 4, 5)) and not joined.has((0, 4, 6))
+  expect parts_by_edge(checked_section([lug, block], down, cut_at(1.0))).has((0, 4, 6))
 }

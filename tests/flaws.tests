@@ -32,7 +32,7 @@ pub fn with_flaws(meshes: [Mesh], edit rng: Rng) -> List<Mesh> {
 }
 
 // Where two solids touch, that makes edges with four faces or more.
-fn add_mesh(edit mesh: Mesh, other: Mesh) {
+pub fn add_mesh(edit mesh: Mesh, other: Mesh) {
   first = mesh.vertices.size
   mesh.vertices.extend(other.vertices)
   for [a, b, c] in other.triangles { mesh.triangles.push([first + a, first + b, first + c]) }

@@ -4,10 +4,32 @@ import hiddenline { Mesh, Polyline, Section, View, Visibility, draw_section }
 import vectors { Vec2, Vec3, vec3 }
 import ../demo/solids { box }
 import ./checks { expect_on_sources, length, parts_by_edge }
+import ./flaws { add_mesh }
 
 pub const block = box(vec3(0.0, 0.0, 0.0), vec3(4.0, 4.0, 4.0))
 pub const down = vec3(0.0, 0.0, -1.0)
 pub const oblique = vec3(-3.0, -2.0, -1.5)
+
+pub const step = prism([(2.0, 1.0), (2.0, 3.0), (0.0, 3.0), (0.0, 0.0), (4.0, 0.0), (4.0, 1.0)])
+
+// Draws out a profile of (x, z) pairs from y = 0 to 4. Its ends are fans from the first pair.
+pub fn prism(profile: [(F64, F64)]) -> Mesh {
+  vertices = profile.flat_map(((x, z)) => [vec3(x, 0.0, z), vec3(x, 4.0, z)])
+  var triangles = List<[Int; 3]>()
+  for at in 0..profile.size {
+    (a, b) = (2 * at, 2 * ((at + 1) % profile.size))
+    triangles.extend([[a, b, b + 1], [a, b + 1, a + 1]])
+    if a > 0 and b > 0 { triangles.extend([[0, b, a], [1, a + 1, b + 1]]) }
+  }
+
+  Mesh { vertices, triangles }
+}
+
+pub fn one_mesh(shells: [Mesh]) -> Mesh {
+  var mesh = Mesh { vertices: [], triangles: [] }
+  for shell in shells { add_mesh(edit mesh, shell) }
+  mesh
+}
 
 // Removes what's above `z`.
 pub fn cut_at(z: F64) -> Section {
