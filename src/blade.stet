@@ -39,6 +39,11 @@ pub fn Blade.new(section: Section, scene: Scene, view: View) -> Blade {
   Blade { normal, offset, heights }
 }
 
+// How far a point is from the plane, on the side that's away from the viewer.
+pub fn Blade.distance_behind(self, point: Vec3<F64>) -> F64 {
+  (@offset - point.dot(@normal)) * @normal.z.sign()
+}
+
 // Says whether all of these points are on the plane.
 pub fn Blade.holds(self, points: [Int]) -> Bool { points.all(point => @heights[point] == 0.0) }
 

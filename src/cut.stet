@@ -12,7 +12,7 @@ import ./scene { Scene }
 import ./sides { sides_among }
 import ./sight { Sight }
 import ./solids { Solids }
-import ./stretches { divide }
+import ./stretches { Shadow, Span, divide, whole }
 
 // A triangle that's all or part of what's kept of a face.
 pub data Remnant { face: Int, corners: [Vec3<F64>; 3] }
@@ -31,6 +31,9 @@ pub type Cut {
 
   // The same, as they lie in the plane.
   flattened: Contours,
+
+  // The closed contours around the solids' cut faces.
+  pub readonly faces: Contours,
 }
 
 pub fn Cut.new(scene: Scene, take blade: Blade) -> Cut {
@@ -43,8 +46,12 @@ pub fn Cut.new(scene: Scene, take blade: Blade) -> Cut {
   rims.append(rims_along(level_sides, scene, rim => is_parted(rim, fates, solids)))
   rims.sort_by_int(rim => rim.mesh)
   flattened = contours_of(rims, corner => blade.flatten(blade.position_of(corner, scene)))
+  faces = contours_of(
+    rims.filter(rim => solids.has(rim.mesh)),
+    corner => blade.position_of(corner, scene),
+  )
   remnants = remnants_of(scene, blade, fates)
-  Cut { blade, fates, remnants, rims, flattened }
+  Cut { blade, fates, remnants, rims, flattened, faces }
 }
 
 // Says whether the cut outline runs along an edge that's in the plane. A solid has a cut face
@@ -83,4 +90,14 @@ pub fn Cut.spares(self, from: Int, to: Int, faces: [Int], scene: Scene) -> Bool 
   sight = Sight(start, end, scene.rounding, scene.tolerance)
   outlined = @flattened.parts_beside(sight, scene.points[from].mesh, scene.tolerance)
   divide(outlined, sight.slack()).any(stretch => stretch.visibility == :visible)
+}
+
+// Returns the parts of a line that the cut faces cover.
+pub fn Cut.shadows_on(self, sight: Sight) -> List<Shadow> {
+  all = Span { from: 0, to: whole }
+  if sight.part_behind(all, point => @blade.distance_behind(point)) is none { return [] }
+
+  @faces.parts_enclosed(sight).filter_map(((_, span)) => {
+    sight.part_behind(span, point => @blade.distance_behind(point))
+  })
 }

@@ -2,7 +2,7 @@
 
 import ./cut { Remnant }
 import ./edges { Edge, knows_its_faces }
-import ./scene { Scene }
+import ./scene { Scene, scene_diameter }
 import ./sight { Sight }
 import ./stretches {
   Place, Shadow, Stretch, alternates, divide, is_dark, is_near_shadow, tiles, times_covered, whole,
@@ -20,16 +20,17 @@ spec fn covers(remnant: Remnant, place: Int, slack: Int, scene: Scene, sight: Si
 
 // A sliver isn't one of an edge's own faces, since the faces on each side of it count as joined.
 spec fn is_behind_other(place: Int, edge: Edge, scene: Scene, sight: Sight) -> Bool {
-  any number in 0..scene.remnant_count() {
-    scene.remnant(number) is some(remnant)
-      and scene.faces.get(remnant.face) is some(face)
-      and (face.is_sliver() or not face.has_side((edge.from, edge.to)))
-      and covers(remnant, place, sight.slack(), scene, sight)
-  }
+  is_near_shadow(cut_face_shadows(sight, scene), place, sight.slack())
+    or any number in 0..scene.remnant_count() {
+      scene.remnant(number) is some(remnant)
+        and scene.faces.get(remnant.face) is some(face)
+        and (face.is_sliver() or not face.has_side((edge.from, edge.to)))
+        and covers(remnant, place, sight.slack(), scene, sight)
+    }
 }
 
-// A face other than the edge's own covers the place, and no quick test has ruled that face out.
-// Nor does the edge lie on that face's surface there.
+// A cut face covers the place. Or else a face other than the edge's own does, no quick test has
+// ruled that face out, and the edge doesn't lie on its surface there.
 spec fn must_be_hidden(
   place: Int,
   edge: Edge,
@@ -38,16 +39,17 @@ spec fn must_be_hidden(
   surfaces: Surfaces,
   sight: Sight,
 ) -> Bool {
-  any number in 0..scene.remnant_count() {
-    scene.remnant(number) is some(remnant)
-      and scene.faces.get(remnant.face) is some(face)
-      and not edge.faces.has(remnant.face)
-      and sight.shadow(remnant.corners, face.plane.normal) is some(shadow)
-      and shadow.from <= place < shadow.to
-      and not lies_on(edge.faces, sight, Screen(scene, remnant), shadow, scene, faces, surfaces)
-      and not is_too_steep(face, scene)
-      and not faces.rules_out(remnant.corners, sight)
-  }
+  is_near_shadow(cut_face_shadows(sight, scene), place, 0)
+    or any number in 0..scene.remnant_count() {
+      scene.remnant(number) is some(remnant)
+        and scene.faces.get(remnant.face) is some(face)
+        and not edge.faces.has(remnant.face)
+        and sight.shadow(remnant.corners, face.plane.normal) is some(shadow)
+        and shadow.from <= place < shadow.to
+        and not lies_on(edge.faces, sight, Screen(scene, remnant), shadow, scene, faces, surfaces)
+        and not is_too_steep(face, scene)
+        and not faces.rules_out(remnant.corners, sight)
+    }
 }
 
 // Returns the visible and hidden stretches of the edge's kept part, in order. Their places run from
@@ -67,7 +69,7 @@ pub fn stretches_of(scene: Scene, faces: Tree, surfaces: Surfaces, edge: Edge) -
   }
 
   // An edge with nothing around it but its own faces is visible from end to end.
-  claim if faces.screens.all(screen => edge.faces.has(screen.face)) {
+  claim if scene.cut is none and faces.screens.all(screen => edge.faces.has(screen.face)) {
     every stretch in result { stretch.visibility == :visible }
   }
 
@@ -143,7 +145,13 @@ fn shadows_on(
   faces: Tree,
   surfaces: Surfaces,
 ) -> List<Shadow> {
-  claim every shadow in result { is_cast_by_other(shadow, sight, faces.screens, own_faces) }
+  claim every shadow in result {
+    is_cast_by_other(shadow, sight, faces.screens, own_faces)
+      or cut_face_shadows(sight, scene).has(shadow)
+  }
+
+  claim (every place in 0..whole { is_near_shadow(result, place, 0) })
+    or every shadow in cut_face_shadows(sight, scene) { result.has(shadow) }
   claim (every place in 0..whole { is_near_shadow(result, place, 0) })
     or every screen in faces.screens {
       is_dealt_with(screen, result, own_faces, sight, scene, faces, surfaces)
@@ -180,7 +188,18 @@ fn shadows_on(
     node = leaf.next
   }
 
+  shadows.append(cut_face_shadows(sight, scene))
   shadows
+}
+
+// A cut face that's seen exactly edge on hides nothing.
+fn cut_face_shadows(sight: Sight, scene: Scene) -> List<Shadow> {
+  cut = scene.cut else return []
+  if cut.blade.normal.z.abs() * scene_diameter <= scene.rounding {
+    []
+  } else {
+    cut.shadows_on(sight)
+  }
 }
 
 pub fn sight_of(scene: Scene, edge: Edge) -> Sight {

@@ -7,7 +7,7 @@
 
 import vectors { Vec2, Vec3, vec2 }
 import ./bounds { Bounds }
-import ./stretches { Place, Shadow, fraction_at, place_at }
+import ./stretches { Place, Shadow, Span, fraction_at, place_at }
 
 // `run` is the edge as it lies on the page, and `length` is its length there.
 pub type Sight {
@@ -95,6 +95,17 @@ fn Sight.is_clear(
 ) -> Bool {
   depth * normal.z.abs() > @margin
     or (depth > @margin and distance_to(corners, normal, @point_at(fraction)) > @margin)
+}
+
+// Returns the part of a span that a flat face covers, given that it's inside that face on the page.
+pub fn Sight.part_behind(self, span: Span, distance_behind: fn(Vec3<F64>) -> F64) -> Shadow? {
+  (from, to) = (fraction_at(span.from), fraction_at(span.to))
+  (first, last) = (distance_behind(@point_at(from)), distance_behind(@point_at(to)))
+  if not (first > @margin or last > @margin) { return none }
+  if min(first, last) >= -@margin { return span }
+
+  entry = from + (to - from) * (first / (first - last))
+  if first < 0.0 { Span.between(entry, to) } else { Span.between(from, entry) }
 }
 
 pub fn Sight.touches(self, place: Place, corners: [Vec3<F64>; 3], normal: Vec3<F64>) -> Bool {

@@ -3,7 +3,7 @@
 import hiddenline { Mesh, Section }
 import vectors { vec3 }
 import ../demo/solids { box }
-import ./checks { length, parts_by_edge }
+import ./checks { length, listed, parts_by_edge }
 import ./section_checks {
   block, checked_section, cut_at, down, oblique, one_mesh, outline_lengths, step,
 }
@@ -11,6 +11,7 @@ import ./section_checks {
 test "a solid's face in the plane stays if its material is kept, and isn't outlined" {
   lines = checked_section([step], down, cut_at(1.0))
   expect outline_lengths(lines, :visible) == [12.0]
+  expect length(lines, :visible, :silhouette) == 8.0
   edges = parts_by_edge(lines)
   expect [(0, 0, 10), (0, 1, 11), (0, 10, 11)].all(edge => edges.has(edge))
     and not edges.has((0, 0, 1))
@@ -36,4 +37,32 @@ test "boxes of one mesh that the plane parts have a cut face only if they shared
   hinged = one_mesh([block, box(vec3(4.0, 0.0, 4.0), vec3(8.0, 4.0, 8.0))])
   lines = checked_section([hinged], down, cut_at(4.0))
   expect length(lines, :visible) == 16.0 and outline_lengths(lines, :visible) == []
+}
+
+test "a cut face hides what's behind it" {
+  from_above = checked_section([block], down, cut_at(1.0))
+  expect listed(from_above, 0, :hidden) == "0-1 0-2 1-3 2-3"
+    and listed(from_above, 0, :visible) == ""
+
+  lines = checked_section([block], vec3(-1.0, -1.0, -1.0), cut_at(1.0))
+  expect listed(lines, 0, :hidden) == "0-1 0-2 0-4"
+  expect listed(lines, 0, :visible) == "1-3 1-5 2-3 2-6 3-7"
+}
+
+test "a cavity stays open, and a part that lies in it shows" {
+  hollow = one_mesh([box(vec3(-1.0, -1.0, -1.0), vec3(5.0, 5.0, 5.0)), block])
+  lines =
+    checked_section([hollow, box(vec3(1.0, 1.0, 0.0), vec3(2.0, 2.0, 1.0))], down, cut_at(3.0))
+  expect outline_lengths(lines, :visible) == [16.0, 24.0]
+  expect listed(lines, 1, :visible) == "4-5 4-6 5-7 6-7"
+}
+
+test "a whole mesh that pierces a cut face is hidden from where it goes in" {
+  spike = Mesh {
+    vertices: [vec3(1.0, 1.0, 1.0), vec3(3.0, 1.0, 5.0), vec3(3.0, 3.0, 5.0)],
+    triangles: [[0, 1, 2]],
+  }
+
+  lines = checked_section([block, spike], down, Section { ..cut_at(2.0), left_whole: [1] })
+  expect listed(lines, 1, :hidden) == "0-1:0..0.25 0-2:0..0.25"
 }

@@ -10,10 +10,10 @@ test "a trimmed edge has fractions of the whole edge, at any scale" {
   scale = each(1.0, 1e-300, 1e300)
   lines = checked_section([moved(block, p => p * scale)], vec3(-1.0, -1.0, -1.0), cut_at(scale))
   edges = parts_by_edge(lines)
-  for low in 1..4 {
+  for low in 0..4 {
     [Part { from, to, visibility }] = edges.get((0, low, low + 4)) else panic("it has one part")
     expect from == 0.0 and to.is_near(0.25, 1e-15)
-    expect visibility == :visible
+    expect (visibility == :hidden) == (low == 0)
   }
 
   expect edges.keys().all(((_, low, _)) => low < 4)
