@@ -9,6 +9,7 @@ import ./src/cut { Cut }
 import ./src/cut_outline { cut_outlines }
 import ./src/drawing { covers_once, lines_of }
 import ./src/edges { drawn_edges }
+import ./src/hatching { hatch_lines, rule_hatches }
 import ./src/kinds
 import ./src/mesh
 import ./src/outlines { mend_outlines }
@@ -65,8 +66,8 @@ pub fn draw(meshes: [Mesh], view: View, crease_degrees: F64, tolerance: F64 = 0.
   lines_of(mended, scene, faces, surfaces, meshes, view)
 }
 
-// Returns the drawing of what a section leaves of some meshes. The other arguments are as for
-// `draw`.
+// Returns the drawing of what a section leaves of some meshes, with its cut outline and hatching.
+// The other arguments are as for `draw`.
 pub fn draw_section(
   meshes: [Mesh],
   view: View,
@@ -80,13 +81,16 @@ pub fn draw_section(
   var scene = Scene(meshes, view, tolerance)
   scene.set_cut(Cut(scene, Blade(section, scene, view)))
   cut = scene.cut else panic("it was just set")
+  hatches = rule_hatches(cut, section, scene, view)
 
   (edges, surfaces) = drawn_edges(scene, crease_degrees.to_radians())
   faces = Tree(scene)
+  hatching = hatch_lines(hatches, cut.blade, scene, faces, surfaces, view)
   outlines = cut_outlines(cut, scene, faces, surfaces)
   mended = mend_outlines(edges, scene, faces, surfaces)
   lines_of(mended, scene, faces, surfaces, meshes, view)
     + outlines.flat_map(outline => outline.lines(cut.blade, scene, meshes, view))
+    + hatching
 }
 
 fn check_settings(crease_degrees: F64, tolerance: F64) fails SettingError {

@@ -1,6 +1,6 @@
 // The plane of a section, and where it passes through a scene's edges and faces.
 
-import vectors { Vec3, vec3 }
+import vectors { Vec2, Vec3, vec3 }
 import ./scene { Scene }
 import ./section { Section }
 import ./stretches { Place, Span, fraction_at, place_at, whole }
@@ -42,6 +42,11 @@ pub fn Blade.new(section: Section, scene: Scene, view: View) -> Blade {
 // How far a point is from the plane, on the side that's away from the viewer.
 pub fn Blade.distance_behind(self, point: Vec3<F64>) -> F64 {
   (@offset - point.dot(@normal)) * @normal.z.sign()
+}
+
+// Returns the point of the plane that's at a place on the page. The plane mustn't be seen edge on.
+pub fn Blade.point_over(self, place: Vec2<F64>) -> Vec3<F64> {
+  Vec3.of(place, (@offset - place.dot(@normal.xy())) / @normal.z)
 }
 
 // Says whether all of these points are on the plane.

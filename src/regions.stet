@@ -33,3 +33,26 @@ pub fn parts_along(chords: [Chord]) -> List<Interval> {
     .filter(((a, b)) => a.y == 0.0 and b.y == 0.0)
     .map(((a, b)) => Interval { from: min(a.x, b.x), to: max(a.x, b.x) })
 }
+
+// Returns the parts that are inside and don't run along a chord. A gap or a part that's no longer
+// than the tolerance is left out.
+pub fn parts_within(chords: [Chord], tolerance: F64) -> List<Interval> {
+  // Each mark is an x, and a change to a level that's 1 on the parts that are wanted.
+  var marks = parts_inside(chords).flat_map(part => [(part.from, 1), (part.to, -1)])
+  marks.append(parts_along(chords).flat_map(part => [(part.from, -1), (part.to, 1)]))
+  marks.sort_by(mark => mark.0)
+
+  var parts = List<Interval>(), level = 0
+  for at in 1..marks.size {
+    level += marks[at - 1].1
+    (from, to) = (marks[at - 1].0, marks[at].0)
+    if level != 1 or from == to { continue }
+    if parts.last() is some(last) and from - last.to <= tolerance {
+      parts[parts.size - 1].to = to
+    } else {
+      parts.push(Interval { from, to })
+    }
+  }
+
+  parts.filter(part => part.to - part.from > tolerance)
+}

@@ -2,6 +2,8 @@
 
 import vectors { Vec3 }
 
+pub const max_hatch_lines = 1_000_000
+
 pub data Section {
   // The plane goes through `point`, and `normal` points to the side that's removed.
   point: Vec3<F64>,
@@ -23,6 +25,7 @@ pub type SectionError =
   | bad_normal
   | zero_normal
   | bad_spacing
+  | spacing_too_fine
   // Each of these holds a mesh's number.
   | bad_angle(Int)
   | no_mesh_to_hatch(Int)
@@ -35,6 +38,7 @@ pub SectionError is Shown {
       :bad_normal => "the plane's normal must be finite"
       :zero_normal => "the plane's normal must not be zero"
       :bad_spacing => "the hatch spacing must be finite and positive"
+      :spacing_too_fine => "the hatch spacing is so fine that it gives over a million lines"
       :bad_angle(mesh) => "the hatch angle of mesh {mesh} must be finite"
       :no_mesh_to_hatch(mesh) => "mesh {mesh} has a hatch angle, but doesn't exist"
       :no_mesh_to_leave_whole(mesh) => "mesh {mesh} is to be left whole, but doesn't exist"
@@ -55,4 +59,8 @@ pub fn Section.check(self, mesh_count: Int) fails SectionError {
   for mesh in @left_whole {
     if not 0 <= mesh < mesh_count { fail :no_mesh_to_leave_whole(mesh) }
   }
+}
+
+pub fn Section.angle_of(self, mesh: Int) -> F64 {
+  @angles.get(mesh) else if mesh % 2 == 0 { 45.0 } else { 135.0 }
 }

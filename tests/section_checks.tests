@@ -1,7 +1,7 @@
 // The checks that every section has to pass, and some that many tests start from.
 
 import hiddenline { Mesh, Polyline, Section, View, Visibility, draw_section }
-import vectors { Vec2, Vec3, vec3 }
+import vectors { Vec2, Vec3, vec2, vec3 }
 import ../demo/solids { box }
 import ./checks { expect_on_sources, length, parts_by_edge }
 import ./flaws { add_mesh }
@@ -49,12 +49,29 @@ pub fn checked_section(
   for line in lines {
     match line.kind {
       :cut_outline => expect_on_triangles(line, meshes[line.mesh], view, section, tolerance)
+      :hatching => expect_ruled(line, section)
       else => expect_on_sources(line, meshes, view, tolerance)
     }
   }
 
   expect_kept_parts_covered(lines, meshes, section, tolerance)
   lines
+}
+
+// A hatch line is at its mesh's angle, and a whole number of spacings from the origin.
+fn expect_ruled(line: Polyline, section: Section) {
+  expect line.visibility == :visible and line.points.size == 2 and line.points[0] != line.points[1]
+  expect line.sources.is_empty()
+    and line.triangles.is_empty()
+    and not section.left_whole.has(line.mesh)
+  along = hatch_direction(section, line.mesh)
+  counts = line.points.map(point => along.cross(point) / section.spacing)
+  expect counts.all(count => (count - counts[0].round()).abs() <= 1e-7)
+}
+
+pub fn hatch_direction(section: Section, mesh: Int) -> Vec2<F64> {
+  angle = (section.angles.get(mesh) else [45.0, 135.0][mesh % 2]).floor_mod(360.0).to_radians()
+  vec2(angle.cos(), angle.sin())
 }
 
 fn height_of(point: Vec3<F64>, section: Section) -> F64 {

@@ -8,7 +8,8 @@ import ./section_checks { block, checked_section, cut_at, down, oblique }
 
 test "a trimmed edge has fractions of the whole edge, at any scale" {
   scale = each(1.0, 1e-300, 1e300)
-  lines = checked_section([moved(block, p => p * scale)], vec3(-1.0, -1.0, -1.0), cut_at(scale))
+  section = Section { ..cut_at(scale), spacing: scale }
+  lines = checked_section([moved(block, p => p * scale)], vec3(-1.0, -1.0, -1.0), section)
   edges = parts_by_edge(lines)
   for low in 0..4 {
     [Part { from, to, visibility }] = edges.get((0, low, low + 4)) else panic("it has one part")
