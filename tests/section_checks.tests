@@ -116,12 +116,13 @@ fn expect_on_triangles(line: Polyline, mesh: Mesh, view: View, section: Section,
   }
 }
 
-// Returns the corners of the part of a triangle that's within `reach` of the plane.
+// Returns the corners of the part of a triangle that's within `reach` of the plane, and the points
+// where its sides cross the plane itself.
 fn meeting_points(corners: [Vec3<F64>], section: Section, reach: F64) -> List<Vec3<F64>> {
   var points = corners.filter(corner => height_of(corner, section).abs() <= reach)
   for at, start in corners {
     end = corners[(at + 1) % 3]
-    for level in [-reach, reach] {
+    for level in [-reach, 0.0, reach] {
       (from, to) = (height_of(start, section) - level, height_of(end, section) - level)
       if (from < 0.0) != (to < 0.0) { points.push(start.mix(end, from / (from - to))) }
     }
