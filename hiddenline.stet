@@ -89,7 +89,7 @@ pub fn draw_section(
   outlines = cut_outlines(cut, scene, faces, surfaces)
   mended = mend_outlines(edges, scene, faces, surfaces)
   lines_of(mended, scene, faces, surfaces, meshes, view)
-    + outlines.flat_map(outline => outline.lines(cut.blade, scene, meshes, view))
+    + outlines.flat_map(outline => outline.lines(scene, meshes, view))
     + hatching
 }
 

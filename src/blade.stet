@@ -18,9 +18,15 @@ pub type Blade {
   pub readonly heights: List<F64>,
 }
 
-// A corner of what's left of a face. It's where the plane passes between two of the scene's points,
-// the lower first, or else it's one point, given twice.
-pub type Corner = (Int, Int)
+// A corner of what a section leaves, as a place on the line between two of the scene's points.
+pub data Corner { from: Int, to: Int, place: Place }
+
+pub fn Corner.at(point: Int) -> Corner { Corner { from: point, to: point, place: 0 } }
+
+// Faces that share a corner get the very same position for it, and so leave no crack.
+pub fn Corner.position(self, scene: Scene) -> Vec3<F64> {
+  scene.points[@from].position.mix(scene.points[@to].position, fraction_at(@place))
+}
 
 // The section has to have passed its check.
 pub fn Blade.new(section: Section, scene: Scene, view: View) -> Blade {
@@ -68,7 +74,7 @@ pub fn Blade.kept_span(self, from: Int, to: Int) -> Span? {
   if start <= 0.0 and end <= 0.0 { return Span { from: 0, to: whole } }
   if start >= 0.0 and end >= 0.0 { return none }
 
-  place = @place_of((from, to))
+  place = @crossing(from, to).place
   if start < 0.0 { Span { from: 0, to: place } } else { Span { from: place, to: whole } }
 }
 
@@ -77,21 +83,16 @@ pub fn Blade.trim(self, triangle: [Int; 3]) -> List<Corner> {
   var corners = List<Corner>()
   for at, point in triangle {
     next = triangle[(at + 1) % 3]
-    if @heights[point] <= 0.0 { corners.push((point, point)) }
-    if @heights[point] * @heights[next] < 0.0 { corners.push((min(point, next), max(point, next))) }
+    if @heights[point] <= 0.0 { corners.push(Corner.at(point)) }
+    if @heights[point] * @heights[next] < 0.0 {
+      corners.push(@crossing(min(point, next), max(point, next)))
+    }
   }
 
   corners
 }
 
-// How far a corner is from its first point toward its second.
-pub fn Blade.place_of(self, corner: Corner) -> Place {
-  (from, to) = corner
-  if from == to { 0 } else { place_at(@heights[from] / (@heights[from] - @heights[to])) }
-}
-
-// Faces that share a corner get the very same position for it, and so leave no crack.
-pub fn Blade.position_of(self, corner: Corner, scene: Scene) -> Vec3<F64> {
-  (start, end) = (scene.points[corner.0].position, scene.points[corner.1].position)
-  start.mix(end, fraction_at(@place_of(corner)))
+// Returns where the plane passes between two points that are on opposite sides of it.
+fn Blade.crossing(self, from: Int, to: Int) -> Corner {
+  Corner { from, to, place: place_at(@heights[from] / (@heights[from] - @heights[to])) }
 }

@@ -10,6 +10,8 @@ fn blade_at(z: F64, normal_length: F64 = 1.0, left_whole: List<Int> = []) -> Bla
   Blade(Section { point: vec3(0.0, 0.0, z), normal, spacing: 1.0, left_whole }, scene, view)
 }
 
+fn Blade.corners(self) -> List<(Int, Int)> { @trim([0, 1, 2]).map(it => (it.from, it.to)) }
+
 test "an edge is kept up to the plane, however long the normal is" {
   blade = blade_at(1.0, each(1.0, 5e-324, 1e308))
   expect blade.kept_span(0, 2) == Span { from: 0, to: whole / 4 }
@@ -18,13 +20,13 @@ test "an edge is kept up to the plane, however long the normal is" {
 }
 
 test "a vertex within the tolerance is on the plane" {
-  expect blade_at(1.89).trim([0, 1, 2]) == [(0, 0), (0, 1), (0, 2)]
-  expect blade_at(each(1.91, 2.0, 2.09)).trim([0, 1, 2]) == [(0, 0), (1, 1), (0, 2)]
-  expect blade_at(2.11).trim([0, 1, 2]) == [(0, 0), (1, 1), (1, 2), (0, 2)]
+  expect blade_at(1.89).corners() == [(0, 0), (0, 1), (0, 2)]
+  expect blade_at(each(1.91, 2.0, 2.09)).corners() == [(0, 0), (1, 1), (0, 2)]
+  expect blade_at(2.11).corners() == [(0, 0), (1, 1), (1, 2), (0, 2)]
 }
 
 test "a distant plane keeps all or nothing, except of a mesh that's left whole" {
-  expect blade_at(F64.max_value()).trim([0, 1, 2]).size == 3
-  expect blade_at(-F64.max_value()).trim([0, 1, 2]).is_empty()
-  expect blade_at(-F64.max_value(), left_whole: [0]).trim([0, 1, 2]).size == 3
+  expect blade_at(F64.max_value()).corners().size == 3
+  expect blade_at(-F64.max_value()).corners().is_empty()
+  expect blade_at(-F64.max_value(), left_whole: [0]).corners().size == 3
 }

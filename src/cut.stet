@@ -45,11 +45,8 @@ pub fn Cut.new(scene: Scene, take blade: Blade) -> Cut {
 
   rims.append(rims_along(level_sides, scene, rim => is_parted(rim, fates, solids)))
   rims.sort_by_int(rim => rim.mesh)
-  flattened = contours_of(rims, corner => blade.flatten(blade.position_of(corner, scene)))
-  faces = contours_of(
-    rims.filter(rim => solids.has(rim.mesh)),
-    corner => blade.position_of(corner, scene),
-  )
+  flattened = contours_of(rims, corner => blade.flatten(corner.position(scene)))
+  faces = contours_of(rims.filter(rim => solids.has(rim.mesh)), corner => corner.position(scene))
   remnants = remnants_of(scene, blade, fates)
   Cut { blade, fates, remnants, rims, flattened, faces }
 }
@@ -65,7 +62,7 @@ fn remnants_of(scene: Scene, blade: Blade, fates: [Fate]) -> List<Remnant> {
   var remnants = List<Remnant>()
   for face, fate in fates {
     if fate != :trimmed { continue }
-    ring = blade.trim(scene.faces[face].corners).map(corner => blade.position_of(corner, scene))
+    ring = blade.trim(scene.faces[face].corners).map(corner => corner.position(scene))
     for at in 2..ring.size {
       remnants.push(Remnant { face, corners: [ring[0], ring[at - 1], ring[at]] })
     }

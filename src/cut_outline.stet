@@ -1,7 +1,7 @@
 // Draws the rims of a cut, as visible and hidden polylines.
 
 import vectors { Vec2, Vec3 }
-import ./blade { Blade, Corner }
+import ./blade { Corner }
 import ./chains { Piece, Step, chains }
 import ./cut { Cut }
 import ./edges { is_seen_end_on }
@@ -31,22 +31,14 @@ pub type CutOutline {
 data Dash { joints: (Int, Int), triangle: Int, stretch: Stretch }
 
 pub fn cut_outlines(cut: Cut, scene: Scene, faces: Tree, surfaces: Surfaces) -> List<CutOutline> {
-  cut.rims
-    .chunks_by(rim => rim.mesh)
-    .map(rims => CutOutline(rims, cut.blade, scene, faces, surfaces))
+  cut.rims.chunks_by(rim => rim.mesh).map(rims => CutOutline(rims, scene, faces, surfaces))
 }
 
-fn CutOutline.new(
-  rims: [Rim],
-  blade: Blade,
-  scene: Scene,
-  faces: Tree,
-  surfaces: Surfaces,
-) -> CutOutline {
+fn CutOutline.new(rims: [Rim], scene: Scene, faces: Tree, surfaces: Surfaces) -> CutOutline {
   var outline = CutOutline { mesh: rims[0].mesh, joints: [], dashes: [] }
   var welder = Welder(scene.tolerance), drawn = Set<(Int, Int)>()
   for rim in rims {
-    (start, end) = (blade.position_of(rim.ends.0, scene), blade.position_of(rim.ends.1, scene))
+    (start, end) = (rim.ends.0.position(scene), rim.ends.1.position(scene))
     from = outline.joint_for(rim.ends.0, start, edit welder)
     to = outline.joint_for(rim.ends.1, end, edit welder)
 
@@ -76,18 +68,13 @@ fn CutOutline.joint_for(
 }
 
 // The scene is of `meshes` and `view`.
-pub fn CutOutline.lines(
-  self,
-  blade: Blade,
-  scene: Scene,
-  meshes: [Mesh],
-  view: View,
-) -> List<Polyline> {
+pub fn CutOutline.lines(self, scene: Scene, meshes: [Mesh], view: View) -> List<Polyline> {
   // A joint is placed as a trimmed edge's end is, so the two meet exactly on the page.
   vertices = meshes[@mesh].vertices
   places = @joints.map(corner => {
-    (from, to) = (vertices[scene.points[corner.0].vertex], vertices[scene.points[corner.1].vertex])
-    point_between((view.project(from), view.project(to)), blade.place_of(corner))
+    (from, to) =
+      (vertices[scene.points[corner.from].vertex], vertices[scene.points[corner.to].vertex])
+    point_between((view.project(from), view.project(to)), corner.place)
   })
 
   chains(@dashes.map(dash => dash.piece())).map(chain => @polyline_of(chain, places))

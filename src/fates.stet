@@ -40,7 +40,7 @@ pub fn find_ceilings(
   })
 
   rims = (across + along).filter(rim => solids.has(rim.mesh))
-  material = contours_of(rims, corner => blade.flatten(blade.position_of(corner, scene)))
+  material = contours_of(rims, corner => blade.flatten(corner.position(scene)))
   sheets.filter(sheet => not is_inside(sheet, material, scene, blade)).flat_map(sheet => sheet)
 }
 

@@ -16,7 +16,7 @@ pub fn rims_across(scene: Scene, blade: Blade, fates: [Fate]) -> List<Rim> {
   var rims = List<Rim>()
   for number, face in scene.faces {
     if fates[number] != :trimmed { continue }
-    on_plane = blade.trim(face.corners).filter(((a, b)) => a != b or blade.holds([a]))
+    on_plane = blade.trim(face.corners).filter(it => it.from != it.to or blade.holds([it.from]))
     [start, end] = on_plane else panic("a plane goes into a triangle once, and out once")
     rims.push(Rim { mesh: scene.mesh_of(face), ends: (start, end), faces: [number] })
   }
@@ -29,7 +29,7 @@ pub fn rims_along(sides: [Side], scene: Scene, passes: fn(Rim) -> Bool) -> List<
   sides.chunks_by(side => side.edge()).filter_map(meeting => {
     (low, high) = meeting[0].edge()
     faces = meeting.map(side => side.face)
-    rim = Rim { mesh: scene.points[low].mesh, ends: ((low, low), (high, high)), faces }
+    rim = Rim { mesh: scene.points[low].mesh, ends: (Corner.at(low), Corner.at(high)), faces }
     if passes(rim) { rim } else { none }
   })
 }
@@ -37,7 +37,7 @@ pub fn rims_along(sides: [Side], scene: Scene, passes: fn(Rim) -> Bool) -> List<
 // Returns one of the caller's triangles that the rim lies on. Beside a sliver, it may be only part
 // of a side of each.
 pub fn Rim.triangle(self, scene: Scene) -> Int {
-  ends = [@ends.0.0, @ends.1.0]
+  ends = [@ends.0.from, @ends.1.from]
   at = @faces.find_where(face => ends.all(end => scene.faces[face].corners.has(end))) else 0
   scene.faces[@faces[at]].triangle
 }
