@@ -6,17 +6,18 @@
 
 import vectors { Vec3 }
 import ./bounds { Bounds }
-import ./regions { parts_along, parts_inside }
+import ./regions { Chord, parts_along, parts_inside }
 import ./scene { scene_diameter }
 import ./sight { Sight }
 import ./stretches { Span }
 import ./tree { Item, halve }
 
-// A path through two or more points. A closed one ends on the point that it starts on.
-pub data Contour { mesh: Int, points: List<Vec3<F64>> } where points.size >= 2
+// A path through two or more points. A closed one ends on the point that it starts on, and is a
+// hole if it's inside another with the same owner.
+pub data Contour { owner: Int, points: List<Vec3<F64>> } where points.size >= 2
 
 // A straight line between two points of a contour.
-data Link { mesh: Int, start: Vec3<F64>, end: Vec3<F64> }
+data Link { owner: Int, start: Vec3<F64>, end: Vec3<F64> }
 
 // The part of a contour between two of its points.
 data Run { contour: Int, first: Int, last: Int }
@@ -84,8 +85,8 @@ fn Contours.links_near(self, sight: Sight, reach: F64) -> List<Link> {
     }
 
     if node.run is some(run) {
-      Contour { mesh, points } = @all[run.contour]
-      links.push(Link { mesh, start: points[run.first], end: points[run.last] })
+      Contour { owner, points } = @all[run.contour]
+      links.push(Link { owner, start: points[run.first], end: points[run.last] })
     }
 
     at = node.next
@@ -94,25 +95,32 @@ fn Contours.links_near(self, sight: Sight, reach: F64) -> List<Link> {
   links
 }
 
-// Returns the parts of a line that are inside or along one mesh's contours on the page, each with
-// that mesh's number. The contours have to be closed.
-pub fn Contours.parts_enclosed(self, sight: Sight) -> List<(Int, Span)> {
-  var links = @links_near(sight, 0.0), parts = List<(Int, Span)>()
-  links.sort_by(link => link.mesh)
-  for own in links.chunks_by(link => link.mesh) {
-    chords = own.map(link => (sight.locate(link.start), sight.locate(link.end)))
-    for part in parts_inside(chords) + parts_along(chords) {
-      if Span.between(part.from, part.to) is some(span) { parts.push((own[0].mesh, span)) }
-    }
-  }
-
-  parts
+// Returns some owners, with chords that enclose the same parts of a line as their contours do.
+// Those have to be closed. Any other owner's enclose none of it.
+pub fn Contours.chords_near(self, sight: Sight) -> List<(Int, List<Chord>)> {
+  var links = @links_near(sight, 0.0)
+  links.sort_by(link => link.owner)
+  links.chunks_by(link => link.owner).map(own => {
+    (own[0].owner, own.map(link => (sight.locate(link.start), sight.locate(link.end))))
+  })
 }
 
-// Returns the parts of a line that have one of a mesh's contours within `reach` of them on the
+// The same for one owner.
+pub fn Contours.chords_of(self, owner: Int, sight: Sight) -> List<Chord> {
+  @chords_near(sight).filter(own => own.0 == owner).flat_map(own => own.1)
+}
+
+// Returns the parts of a line that are inside or along any owner's closed contours on the page.
+pub fn Contours.parts_enclosed(self, sight: Sight) -> List<Span> {
+  @chords_near(sight)
+    .flat_map(((_, chords)) => parts_inside(chords) + parts_along(chords))
+    .filter_map(part => Span.between(part.from, part.to))
+}
+
+// Returns the parts of a line that have one of an owner's contours within `reach` of them on the
 // page.
-pub fn Contours.parts_beside(self, sight: Sight, mesh: Int, reach: F64) -> List<Span> {
+pub fn Contours.parts_beside(self, sight: Sight, owner: Int, reach: F64) -> List<Span> {
   @links_near(sight, reach)
-    .filter(link => link.mesh == mesh)
+    .filter(link => link.owner == owner)
     .filter_map(link => sight.part_beside(link.start, link.end, reach))
 }

@@ -2,19 +2,19 @@ import random { Rng }
 import vectors { vec3 }
 import ./stretches { Stretch, divide, fraction_at }
 
-fn closed(mesh: Int, points: [Vec3<F64>]) -> Contour {
-  Contour { mesh, points: points + [points[0]] }
+fn closed(owner: Int, points: [Vec3<F64>]) -> Contour {
+  Contour { owner, points: points + [points[0]] }
 }
 
-fn square(mesh: Int, low: F64, high: F64) -> Contour {
+fn square(owner: Int, low: F64, high: F64) -> Contour {
   closed(
-    mesh,
+    owner,
     [(low, low), (high, low), (high, high), (low, high)].map(((x, y)) => vec3(x, y, 0.0)),
   )
 }
 
 fn stretches_in(contours: [Contour], sight: Sight) -> List<Stretch> {
-  divide(Contours(contours).parts_enclosed(sight).map(part => part.1), sight.slack())
+  divide(Contours(contours).parts_enclosed(sight), sight.slack())
 }
 
 // The line runs along x from 0 to 8. Returns the x at each end of each part that's enclosed.
@@ -24,7 +24,7 @@ fn enclosed(contours: [Contour], y: F64) -> List<F64> {
     .flat_map(stretch => [8.0 * fraction_at(stretch.from), 8.0 * fraction_at(stretch.to)])
 }
 
-test "a contour inside another of the same mesh is a hole" {
+test "a contour inside another of the same owner is a hole" {
   expect enclosed([square(0, 1.0, 7.0), square(0, 3.0, 5.0)], 4.0) == [1.0, 3.0, 5.0, 7.0]
   expect enclosed([square(0, 1.0, 7.0), square(1, 3.0, 5.0)], 4.0) == [1.0, 7.0]
   expect enclosed([square(0, -9.0, 9.0)], 4.0) == [0.0, 8.0]

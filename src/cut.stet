@@ -7,7 +7,7 @@ import vectors { Vec3 }
 import ./blade { Blade }
 import ./contours { Contours }
 import ./fates { Fate, fate_of, find_ceilings }
-import ./rims { Rim, contours_of, rims_across, rims_along }
+import ./rims { Rim, contours_of, flat_contours, rims_across, rims_along }
 import ./scene { Scene }
 import ./sides { sides_among }
 import ./sight { Sight }
@@ -45,8 +45,9 @@ pub fn Cut.new(scene: Scene, take blade: Blade) -> Cut {
 
   rims.append(rims_along(level_sides, scene, rim => is_parted(rim, fates, solids)))
   rims.sort_by_int(rim => rim.mesh)
-  flattened = contours_of(rims, corner => blade.flatten(corner.position(scene)))
-  faces = contours_of(rims.filter(rim => solids.has(rim.mesh)), corner => corner.position(scene))
+  flattened = flat_contours(rims, scene, blade)
+  closed = rims.filter(rim => solids.has(rim.mesh))
+  faces = contours_of(closed, rim => rim.mesh, corner => corner.position(scene))
   remnants = remnants_of(scene, blade, fates)
   Cut { blade, fates, remnants, rims, flattened, faces }
 }
@@ -94,7 +95,7 @@ pub fn Cut.shadows_on(self, sight: Sight) -> List<Shadow> {
   all = Span { from: 0, to: whole }
   if sight.part_behind(all, point => @blade.distance_behind(point)) is none { return [] }
 
-  @faces.parts_enclosed(sight).filter_map(((_, span)) => {
+  @faces.parts_enclosed(sight).filter_map(span => {
     sight.part_behind(span, point => @blade.distance_behind(point))
   })
 }

@@ -4,11 +4,13 @@ import graph { UnionFind }
 import vectors { vec3 }
 import ./blade { Blade }
 import ./contours { Contours }
-import ./rims { Rim, contours_of, rims_along }
+import ./regions { parts_inside, parts_within }
+import ./rims { Rim, contours_of, flat_contours, rims_along }
 import ./scene { Face, Scene }
 import ./sides { Side }
 import ./sight { Sight }
 import ./solids { Solids }
+import ./stretches { Span }
 
 pub type Fate = intact | trimmed | removed
 
@@ -31,41 +33,42 @@ pub fn find_ceilings(
   scene: Scene,
   blade: Blade,
 ) -> List<Int> {
-  sheets = level_sheets(level_sides, solids, scene, blade)
-  if sheets.is_empty() { return [] }
+  sheet_of = level_sheets(level_sides, solids, scene, blade)
+  if sheet_of.is_empty() { return [] }
 
   // These rims go round the material that's just on the kept side.
   along = rims_along(level_sides, scene, rim => {
     rim.faces.count(face => reaches_kept_side(scene.faces[face], blade)) % 2 == 1
   })
 
-  rims = (across + along).filter(rim => solids.has(rim.mesh))
-  material = contours_of(rims, corner => blade.flatten(corner.position(scene)))
-  sheets.filter(sheet => not is_inside(sheet, material, scene, blade)).flat_map(sheet => sheet)
+  material = flat_contours((across + along).filter(rim => solids.has(rim.mesh)), scene, blade)
+  var ceilings = overhanging_sheets(sheet_of, along, level_sides, scene, blade)
+  for sheet, faces in sheet_of.keys().group_by(face => sheet_of[face]) {
+    if not is_inside(faces, material, scene, blade) { ceilings.add(sheet) }
+  }
+
+  sheet_of.keys().filter(face => ceilings.has(sheet_of[face]))
 }
 
-// Gathers the solids' faces that lie in the plane into sheets, which each have material on one
-// side.
-fn level_sheets(
-  level_sides: [Side],
-  solids: Solids,
-  scene: Scene,
-  blade: Blade,
-) -> List<List<Int>> {
-  var joined = UnionFind(), sheets = Map<Int, List<Int>>()
+// Gathers the solids' faces that lie in the plane into sheets, which each have their material on
+// one side. Returns the number of each such face's sheet, which is that of one of its faces.
+fn level_sheets(level_sides: [Side], solids: Solids, scene: Scene, blade: Blade) -> Map<Int, Int> {
+  var joined = UnionFind(), sheet_of = Map<Int, Int>()
   for meeting in level_sides.chunks_by(side => side.edge()) {
-    if meeting is [a, b] and meeting.all(side => blade.holds(scene.faces[side.face].corners)) {
-      _ = joined.union(a.face, b.face)
-    }
+    if is_within_sheet(meeting, scene, blade) { _ = joined.union(meeting[0].face, meeting[1].face) }
   }
 
   for number, face in scene.faces {
     if blade.holds(face.corners) and solids.has(scene.mesh_of(face)) {
-      sheets.get_or_insert(joined.find(number), []).push(number)
+      sheet_of[number] = joined.find(number)
     }
   }
 
-  sheets.values()
+  sheet_of
+}
+
+fn is_within_sheet(meeting: [Side], scene: Scene, blade: Blade) -> Bool {
+  meeting.size == 2 and meeting.all(side => blade.holds(scene.faces[side.face].corners))
 }
 
 // The widest face decides, since rounding can move a thin one's middle across an outline.
@@ -75,6 +78,42 @@ fn is_inside(sheet: [Int], material: Contours, scene: Scene, blade: Blade) -> Bo
   [a, b, c] = scene.positions(face.corners)
   middle = blade.flatten((a + b + c) / 3.0)
   probe = Sight(middle, middle + vec3(scene.tolerance, 0.0, 0.0), rounding: 0.0, tolerance: 0.0)
-  material.parts_enclosed(probe)
-    .any(((mesh, span)) => mesh == scene.mesh_of(face) and span.from == 0)
+  parts_inside(material.chords_of(scene.mesh_of(face), probe))
+    .any(part => part.from <= 0.0 < part.to)
+}
+
+// Returns the sheets that one of these rims runs across. Each belongs to a shell that rests on
+// another of its mesh, and reaches out past it.
+fn overhanging_sheets(
+  sheet_of: Map<Int, Int>,
+  rims: [Rim],
+  level_sides: [Side],
+  scene: Scene,
+  blade: Blade,
+) -> Set<Int> {
+  var borders = List<Rim>(), crossed = Set<Int>()
+  for meeting in level_sides.chunks_by(side => side.edge()) {
+    if is_within_sheet(meeting, scene, blade) { continue }
+    for side in meeting {
+      if sheet_of.has(side.face) { borders.push(Rim.along([side], scene)) }
+    }
+  }
+
+  outlines = contours_of(
+    borders,
+    rim => sheet_of[rim.faces[0]],
+    corner => blade.flatten(corner.position(scene)),
+  )
+  for rim in rims {
+    sight = rim.flat_sight(2.0 * scene.tolerance, scene, blade) else continue
+    for (sheet, chords) in outlines.chords_near(sight) {
+      spans = parts_within(chords, 0.0).filter_map(part => Span.between(part.from, part.to))
+      if scene.mesh_of(scene.faces[sheet]) == rim.mesh
+          and spans.any(it => it.to - it.from > sight.slack()) {
+        crossed.add(sheet)
+      }
+    }
+  }
+
+  crossed
 }

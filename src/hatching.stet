@@ -26,10 +26,10 @@ pub fn rule_hatches(cut: Cut, section: Section, scene: Scene, view: View) -> Lis
   claim if succeeds { result.size <= 1_000_000 }
 
   fields = cut.faces.all
-    .sorted_by(contour => contour.mesh)
-    .chunks_by(contour => contour.mesh)
+    .sorted_by(contour => contour.owner)
+    .chunks_by(contour => contour.owner)
     .filter(contours => not is_edge_on(contours, cut.blade, scene))
-    .map(contours => Field(contours, section.angle_of(contours[0].mesh)))
+    .map(contours => Field(contours, section.angle_of(contours[0].owner)))
 
   // At a spacing that's too wide for an F64, only the line through the origin can be in the scene.
   spacing = min(section.spacing.ldexp(-scene.exponent), F64.max_value())
@@ -65,7 +65,7 @@ fn Field.new(contours: [Contour], degrees: F64) -> Field {
     List.filled_by(turned.size - 1, at => (turned[at], turned[at + 1]))
   })
 
-  Field { mesh: contours[0].mesh, along, chords }
+  Field { mesh: contours[0].owner, along, chords }
 }
 
 // Counts the lines without making them. It may miss one of their ends on each chord.

@@ -66,3 +66,11 @@ test "a whole mesh that pierces a cut face is hidden from where it goes in" {
   lines = checked_section([block, spike], down, Section { ..cut_at(2.0), left_whole: [1] })
   expect listed(lines, 1, :hidden) == "0-1:0..0.25 0-2:0..0.25"
 }
+
+test "a lid goes with its material, even where it rests on a shell of the same mesh" {
+  lid = box(vec3(-0.5, -0.5, 4.0), vec3(4.5, 4.5, 5.0))
+  lines = checked_section([one_mesh([block, lid])], down, cut_at(4.0))
+  expect lines.all(
+    line => line.points.all(point => (point - 2.0).max_abs_component() <= 2.0 + 1e-12)
+  )
+}
