@@ -5,6 +5,7 @@
 
 import vectors { Vec3 }
 import ./blade { Blade }
+import ./contacts { contact_rims }
 import ./contours { Contours }
 import ./fates { Fate, fate_of, find_ceilings }
 import ./rims { Rim, contours_of, flat_contours, rims_across, rims_along }
@@ -44,6 +45,7 @@ pub fn Cut.new(scene: Scene, take blade: Blade) -> Cut {
   for face in find_ceilings(rims, level_sides, solids, scene, blade) { fates[face] = :removed }
 
   rims.append(rims_along(level_sides, scene, rim => is_parted(rim, fates, solids)))
+  rims.append(contact_rims(level_sides, fates, scene, blade))
   rims.sort_by_int(rim => rim.mesh)
   flattened = flat_contours(rims, scene, blade)
   closed = rims.filter(rim => solids.has(rim.mesh))

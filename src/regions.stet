@@ -34,25 +34,47 @@ pub fn parts_along(chords: [Chord]) -> List<Interval> {
     .map(((a, b)) => Interval { from: min(a.x, b.x), to: max(a.x, b.x) })
 }
 
-// Returns the parts that are inside and don't run along a chord. A gap or a part that's no longer
-// than the tolerance is left out.
+// Returns the parts that are inside and don't run along a chord.
 pub fn parts_within(chords: [Chord], tolerance: F64) -> List<Interval> {
-  // Each mark is an x, and a change to a level that's 1 on the parts that are wanted.
-  var marks = parts_inside(chords).flat_map(part => [(part.from, 1), (part.to, -1)])
-  marks.append(parts_along(chords).flat_map(part => [(part.from, -1), (part.to, 1)]))
-  marks.sort_by(mark => mark.0)
+  parts_where(
+    [parts_inside(chords), parts_along(chords)],
+    tolerance,
+    is_in => is_in[0] and not is_in[1],
+  )
+}
 
-  var parts = List<Interval>(), level = 0
-  for at in 1..marks.size {
-    level += marks[at - 1].1
-    (from, to) = (marks[at - 1].0, marks[at].0)
-    if level != 1 or from == to { continue }
-    if parts.last() is some(last) and from - last.to <= tolerance {
-      parts[parts.size - 1].to = to
-    } else {
-      parts.push(Interval { from, to })
+// Returns the parts of the line that pass a test, which is told which layers have a part there. A
+// gap or a part that's no longer than the tolerance is left out.
+pub fn parts_where(
+  layers: [List<Interval>],
+  tolerance: F64,
+  passes: fn([Bool]) -> Bool,
+) -> List<Interval> {
+  var marks = List<Mark>()
+  for layer, parts in layers {
+    for part in parts {
+      marks.extend([
+        Mark { x: part.from, layer, change: 1 },
+        Mark { x: part.to, layer, change: -1 },
+      ])
     }
   }
 
-  parts.filter(part => part.to - part.from > tolerance)
+  marks.sort_by(mark => mark.x)
+  var found = List<Interval>(), depths = List.filled(layers.size, 0)
+  for at in 1..marks.size {
+    depths[marks[at - 1].layer] += marks[at - 1].change
+    (from, to) = (marks[at - 1].x, marks[at].x)
+    if from == to or not passes(depths.map(depth => depth > 0)) { continue }
+    if found.last() is some(last) and from - last.to <= tolerance {
+      found[found.size - 1].to = to
+    } else {
+      found.push(Interval { from, to })
+    }
+  }
+
+  found.filter(part => part.to - part.from > tolerance)
 }
+
+// Where one of a layer's parts begins or ends.
+data Mark { x: F64, layer: Int, change: Int }

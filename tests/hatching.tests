@@ -150,3 +150,12 @@ test "the widest spacing leaves the line through the origin" {
   section = Section { ..cut_at(scale), spacing: F64.max_value() }
   expect hatches(checked_section([moved(block, p => p * scale)], down, section)).size == 1
 }
+
+test "shells of one mesh that touch in the plane are hatched where they overlap" {
+  (low, high, area) = each((1.0, 3.0, 4.0), (-1.0, 5.0, 16.0), (1.0, 5.0, 9.0), (0.0, 4.0, 16.0))
+  pile = one_mesh([block, box(vec3(low, low, 4.0), vec3(high, high, 5.0))])
+  direction = each(down, -down)
+  section = Section { ..level(cut_at(4.0)), normal: -direction }
+  lines = checked_section([moved(pile, p => p + vec3(0.0, 0.5, 0.0))], direction, section)
+  expect tally(lines).1 == area and outline_lengths(lines, :visible) == [4.0 * area.sqrt()]
+}
