@@ -77,7 +77,10 @@ fn is_inside(sheet: [Int], material: Contours, scene: Scene, blade: Blade) -> Bo
   face = scene.faces[widest]
   [a, b, c] = scene.positions(face.corners)
   middle = blade.flatten((a + b + c) / 3.0)
-  probe = Sight(middle, middle + vec3(scene.tolerance, 0.0, 0.0), rounding: 0.0, tolerance: 0.0)
+
+  // The middle is a third of the face's width from its sides, so this rounding can't reach them.
+  probe =
+    Sight(middle, middle + vec3(scene.tolerance, 0.0, 0.0), scene.rounding / 4.0, scene.tolerance)
   parts_inside(material.chords_of(scene.mesh_of(face), probe))
     .any(part => part.from <= 0.0 < part.to)
 }

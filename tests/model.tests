@@ -100,6 +100,17 @@ fn model_kind(normals: [Exact3], direction: Exact3, crease_degrees: F64) -> Kind
   }
 }
 
+// Says whether a mesh has no border, and an even number of triangles along each edge.
+pub fn is_model_solid(mesh: Mesh) -> Bool {
+  var counts = Map<Line, Int>()
+  for [a, b, c] in corners_of(mesh) {
+    for (from, to) in [(a, b), (b, c), (c, a)] { counts.increment(line_between(0, from, to)) }
+  }
+
+  counts.all((_, count) => count % 2 == 0)
+    and model_edges([mesh], [101, 103, 107], 180.0).all((_, kind) => kind != :border)
+}
+
 // Edges are sampled at multiples of 1 / steps. It's a prime, and larger than the denominator of any
 // place where visibility can change.
 const steps = 10_007
@@ -184,7 +195,7 @@ fn runs_behind(others: [[Exact3; 2]], direction: Exact3, point: Exact3, along: E
   })
 }
 
-fn random_point(edit rng: Rng, low: Int, high: Int) -> Vec3<F64> {
+pub fn random_point(edit rng: Rng, low: Int, high: Int) -> Vec3<F64> {
   [x, y, z] = map3([0; 3], _ => F64(low + rng.below(high - low + 1)))
   vec3(x, y, z)
 }
@@ -204,7 +215,7 @@ fn random_fins(edit rng: Rng) -> Mesh {
 }
 
 // Returns a box, a tetrahedron, a cluster of fins or a crumpled sheet, within the cube from 0 to 2.
-fn random_shape(edit rng: Rng) -> Mesh {
+pub fn random_shape(edit rng: Rng) -> Mesh {
   match rng.below(4) {
     0 => {
       low = random_point(edit rng, 0, 1)
