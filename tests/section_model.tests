@@ -262,7 +262,10 @@ fn Model.expect_hatching(self, lines: [Polyline], body: Body, along: Vec2<F64>) 
     if lines.any(line => line.points.any(end => (end - place).length() <= 1e-4)) { continue }
     point = @point_over(place)
     count = lines.count(line => distance_to(line.points[0], line.points[1], place) <= tie)
-    if body.sides_cut(point, @section) < 2 or @is_outline(body, point) == true {
+
+    // From the kept side, the bottom of a groove may be in the plane, but that shows no cut face.
+    is_groove = @direction.dot(@section.normal) > 0.0 and body.triangles.any(it => it.has(point))
+    if body.sides_cut(point, @section) < 2 or @is_outline(body, point) == true or is_groove {
       expect count == 0
     } else if @is_outline(body, point) == false {
       expect count <= 1
