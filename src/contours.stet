@@ -117,10 +117,15 @@ pub fn Contours.parts_enclosed(self, sight: Sight) -> List<Span> {
     .filter_map(part => Span.between(part.from, part.to))
 }
 
-// Returns the parts of a line that have one of an owner's contours within `reach` of them on the
-// page.
-pub fn Contours.parts_beside(self, sight: Sight, owner: Int, reach: F64) -> List<Span> {
+// Returns the parts of a line that have a contour within `reach` of them on the page, if its owner
+// passes a test.
+pub fn Contours.parts_beside(
+  self,
+  sight: Sight,
+  reach: F64,
+  passes: fn(Int) -> Bool,
+) -> List<Span> {
   @links_near(sight, reach)
-    .filter(link => link.owner == owner)
+    .filter(link => passes(link.owner))
     .filter_map(link => sight.part_beside(link.start, link.end, reach))
 }

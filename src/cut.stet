@@ -88,7 +88,8 @@ pub fn Cut.spares(self, from: Int, to: Int, faces: [Int], scene: Scene) -> Bool 
 
   // The outline may be that of another shell, which touches this edge and shares no vertex with it.
   sight = Sight(start, end, scene.rounding, scene.tolerance)
-  outlined = @flattened.parts_beside(sight, scene.points[from].mesh, scene.tolerance)
+  outlined =
+    @flattened.parts_beside(sight, scene.tolerance, mesh => mesh == scene.points[from].mesh)
   divide(outlined, sight.slack()).any(stretch => stretch.visibility == :visible)
 }
 

@@ -3,6 +3,7 @@
 import vectors { Vec2, Vec3 }
 import ./blade { Corner }
 import ./chains { Piece, Step, chains }
+import ./contours { Contour, Contours }
 import ./cut { Cut }
 import ./edges { is_seen_end_on }
 import ./hiding { stretches_along }
@@ -11,7 +12,7 @@ import ./polylines { Polyline, point_between }
 import ./rims { Rim }
 import ./scene { Scene }
 import ./sight { Sight }
-import ./stretches { Stretch, Visibility, whole }
+import ./stretches { Stretch, Visibility, fraction_at, whole }
 import ./surfaces { Surfaces }
 import ./tree { Tree }
 import ./view { View }
@@ -65,6 +66,21 @@ fn CutOutline.joint_for(
   joint = welder.number(position)
   if joint == @joints.size { @joints.push(corner) }
   joint
+}
+
+pub fn visible_contours(outlines: [CutOutline], scene: Scene) -> Contours {
+  var contours = List<Contour>()
+  for outline in outlines {
+    for Dash { joints, stretch, .. } in outline.dashes {
+      if stretch.visibility == :hidden { continue }
+      (start, end) =
+        (outline.joints[joints.0].position(scene), outline.joints[joints.1].position(scene))
+      points = [stretch.from, stretch.to].map(place => start.mix(end, fraction_at(place)))
+      contours.push(Contour { owner: outline.mesh, points })
+    }
+  }
+
+  Contours(contours)
 }
 
 // The scene is of `meshes` and `view`.

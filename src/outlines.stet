@@ -6,6 +6,7 @@
 
 import vectors { Vec3 }
 import ./bounds { Bounds }
+import ./contours { Contours }
 import ./edges { Edge, are_distinct, is_in_one_mesh, knows_its_faces }
 import ./folds { find_folds }
 import ./hiding { sight_of, stretches_of }
@@ -24,12 +25,22 @@ const drop_tolerances = reach_tolerances / slight_angle
 // For each of the scene's points, the numbers of the edges that end there.
 type EdgesAt = List<List<Int>>
 
+// What else has to be known in a section.
+pub data Opening {
+  // The faces as they were before the cut. It mustn't make a wrinkle beside it look like a brink.
+  uncut_faces: Tree,
+
+  // The visible parts of the cut outline, which can stand for a fold as any other line can.
+  outline: Contours,
+}
+
 // `edges` and `surfaces` are from `drawn_edges`.
 pub fn mend_outlines(
   take edges: List<Edge>,
   scene: Scene,
   faces: Tree,
   surfaces: Surfaces,
+  opening: Opening? = none,
 ) -> List<Edge> {
   proved require faces.is_of(scene) and are_distinct(edges, scene)
   proved require every edge in edges { knows_its_faces(edge, scene) }
@@ -41,8 +52,9 @@ pub fn mend_outlines(
   claim scene.has_tolerance() or identical(result, old edges)
 
   if not scene.has_tolerance() { return edges }
+  uncut = if opening is some(given) { given.uncut_faces } else { faces }
   places = [whole / 4, whole / 4 * 3]
-  edges.retain(edge => not edge.is_guess or places.any(at => is_at_brink(edge, at, scene, faces)))
+  edges.retain(edge => not edge.is_guess or places.any(at => is_at_brink(edge, at, scene, uncut)))
 
   folds = find_folds(scene, surfaces)
   if folds.is_empty() { return edges }
@@ -53,9 +65,10 @@ pub fn mend_outlines(
     invariant every edge in edges { is_in_one_mesh(edge, scene) and knows_its_faces(edge, scene) }
 
     if edges_at[fold.from].any(number => edges[number].to == fold.to) { continue }
-    gaps = find_gaps(fold, edges, edges_at, scene, faces, surfaces)
+    var gaps = find_gaps(fold, edges, edges_at, scene, faces, surfaces)
+    if opening is some(given) { close_outlined_gaps(edit gaps, fold, given.outline, scene) }
     kept = scene.kept_span(fold.from, fold.to)
-    if gaps.any(gap => is_at_brink(fold, kept.place_at((gap.from + gap.to) / 2), scene, faces)) {
+    if gaps.any(gap => is_at_brink(fold, kept.place_at((gap.from + gap.to) / 2), scene, uncut)) {
       note_ends(edit edges_at, fold, edges.size)
       edges.push(fold)
     }
@@ -129,6 +142,14 @@ fn close_gaps(edit gaps: List<Shadow>, fold: Sight, line: Edge, parts: [Shadow],
     (from, to) = (start.mix(end, fraction_at(part.from)), start.mix(end, fraction_at(part.to)))
     closed = fold.part_beside(from, to, reach_tolerances * scene.tolerance) else continue
     gaps = without(gaps, closed, fold.slack())
+  }
+}
+
+fn close_outlined_gaps(edit gaps: List<Shadow>, fold: Edge, outline: Contours, scene: Scene) {
+  if gaps.is_empty() { return }
+  sight = sight_of(scene, fold)
+  for closed in outline.parts_beside(sight, reach_tolerances * scene.tolerance, _ => true) {
+    gaps = without(gaps, closed, sight.slack())
   }
 }
 

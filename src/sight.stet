@@ -101,8 +101,11 @@ fn Sight.is_clear(
 pub fn Sight.part_behind(self, span: Span, distance_behind: fn(Vec3<F64>) -> F64) -> Shadow? {
   (from, to) = (fraction_at(span.from), fraction_at(span.to))
   (first, last) = (distance_behind(@point_at(from)), distance_behind(@point_at(to)))
-  if not (first > @margin or last > @margin) { return none }
-  if min(first, last) >= -@margin { return span }
+
+  // The edge's drift isn't allowed for, since that only takes it behind its own surface.
+  margin = 2.0 * @tolerance
+  if not (first > margin or last > margin) { return none }
+  if min(first, last) >= -margin { return span }
 
   entry = from + (to - from) * (first / (first - last))
   if first < 0.0 { Span.between(entry, to) } else { Span.between(from, entry) }
