@@ -10,8 +10,9 @@ import ./contours { Contours }
 import ./fates { Fate, fate_of, find_ceilings }
 import ./rims { Rim, contours_of, flat_contours, rims_across, rims_along }
 import ./scene { Scene }
-import ./sides { sides_among }
+import ./sides { split_sides_among }
 import ./sight { Sight }
+import ./slivers { is_filler }
 import ./solids { Solids }
 import ./stretches { Shadow, Span, divide, whole }
 
@@ -39,7 +40,12 @@ pub type Cut {
 
 pub fn Cut.new(scene: Scene, take blade: Blade) -> Cut {
   solids = Solids(scene, blade)
-  level_sides = sides_among(scene, blade.heights.map(height => height == 0.0))
+
+  // A filler in the plane has no side for its material to be on, so its neighbors meet directly.
+  is_level = blade.heights.map(height => height == 0.0)
+  level_sides =
+    split_sides_among(scene, is_level, face => blade.holds(face.corners) and is_filler(face, scene))
+
   var fates = scene.faces.map(face => fate_of(face, blade))
   var rims = rims_across(scene, blade, fates)
   for face in find_ceilings(rims, level_sides, solids, scene, blade) { fates[face] = :removed }
@@ -78,13 +84,16 @@ fn remnants_of(scene: Scene, blade: Blade, fates: [Fate]) -> List<Remnant> {
 // that meet along it.
 pub fn Cut.spares(self, from: Int, to: Int, faces: [Int], scene: Scene) -> Bool {
   if not @blade.holds([from, to]) { return @blade.kept_span(from, to) is not none }
-  staying = faces.count(face => @fates[face] != :removed)
-  if staying == 0 { return false }
+  if faces.all(face => @fates[face] == :removed or is_filler(scene.faces[face], scene)) {
+    return false
+  }
 
   // A tiny edge may stand upright in the plane, and have no length there to measure.
   start = @blade.flatten(scene.points[from].position)
   end = @blade.flatten(scene.points[to].position)
-  if (end - start).length() <= scene.tolerance { return staying == faces.size }
+  if (end - start).length() <= scene.tolerance {
+    return faces.all(face => @fates[face] != :removed)
+  }
 
   // The outline may be that of another shell, which touches this edge and shares no vertex with it.
   sight = Sight(start, end, scene.rounding, scene.tolerance)

@@ -129,7 +129,7 @@ pub fn sorted_sides(scene: Scene) -> List<Side> {
 
   claim scene.has_slivers() or every side in result { is_own(side, scene) }
 
-  splits = Splits(scene)
+  splits = Splits(scene, _ => true)
   var sides = List<Side>()
   for number, face in scene.faces {
     invariant every side in sides { is_whole(side, scene, splits) }
@@ -188,6 +188,22 @@ pub fn sides_among(scene: Scene, is_marked: [Bool]) -> List<Side> {
     if is_marked[a] and is_marked[b] { sides.push(Side(a, b, number)) }
     if is_marked[b] and is_marked[c] { sides.push(Side(b, c, number)) }
     if is_marked[c] and is_marked[a] { sides.push(Side(c, a, number)) }
+  }
+
+  sort_by_edge(edit sides, scene.points.size)
+  sides
+}
+
+// The same, except that the slivers that pass a test split the sides beside them and aren't listed.
+pub fn split_sides_among(
+  scene: Scene,
+  is_marked: [Bool],
+  passes: pure fn(Face) -> Bool,
+) -> List<Side> {
+  splits = Splits(scene, passes)
+  var sides = List<Side>()
+  for side in sides_among(scene, is_marked) {
+    if not passes(scene.faces[side.face]) { add_parts(edit sides, side, scene, splits) }
   }
 
   sort_by_edge(edit sides, scene.points.size)

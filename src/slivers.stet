@@ -4,20 +4,33 @@
 // plane to measure a bend against, so that side is split at the vertex instead. Then the faces on
 // each side of the sliver meet each other directly.
 
-import ./scene { Scene, in_one_mesh }
+import ./scene { Face, Scene, in_one_mesh }
+
+// Joining vertices leaves the needles of a fine curve with a side of up to this many tolerances.
+const needle_tolerances = 4.0
+
+// Says whether a face is a sliver that fills a seam. The others are needles, which may add up to a
+// wide surface.
+pub fn is_filler(face: Face, scene: Scene) -> Bool {
+  if not face.is_sliver() { return false }
+  [a, b, c] = scene.positions(face.corners)
+  [b - a, c - b, a - c].all(side => side.length() > needle_tolerances * scene.tolerance)
+}
 
 // For each side that's split, by its lower and higher point, the path that it takes between them.
 // Each step of that ranks below the side, so splitting those in turn comes to an end.
 pub type Splits { paths: Map<(Int, Int), List<Int>> }
 
 // Each sliver leaves a gap between the other faces, which is given as the ring of points around it.
-// A gap is closed by splitting its longest side, and that may leave smaller gaps.
-pub fn Splits.new(scene: Scene) -> Splits {
+// A gap is closed by splitting its longest side, and that may leave smaller gaps. Only the slivers
+// that pass a test are seen through.
+pub fn Splits.new(scene: Scene, passes: pure fn(Face) -> Bool) -> Splits {
   claim result.fit(scene)
   claim if not scene.has_slivers() { result.is_empty() }
 
   var paths = Map<(Int, Int), List<Int>>()
-  var gaps = scene.faces.filter(face => face.is_sliver()).map(face => copy face.corners[..])
+  var gaps =
+    scene.faces.filter(face => face.is_sliver() and passes(face)).map(face => copy face.corners[..])
   while gaps.pop() is some(ring) {
     invariant every gap in gaps { are_in_one_mesh(scene, gap) }
     invariant Splits { paths }.fit(scene)

@@ -3,7 +3,7 @@
 import hiddenline { Mesh, Section }
 import vectors { vec3 }
 import ../demo/solids { box }
-import ./checks { length, listed, parts_by_edge }
+import ./checks { checked_drawing, length, listed, parts_by_edge }
 import ./section_checks {
   block, checked_section, cut_at, down, oblique, one_mesh, outline_lengths, step,
 }
@@ -73,4 +73,20 @@ test "a lid goes with its material, even where it rests on a shell of the same m
   expect lines.all(
     line => line.points.all(point => (point - 2.0).max_abs_component() <= 2.0 + 1e-12)
   )
+}
+
+// The sliver fills the seam where vertex 8 lies halfway along an edge of the top.
+test "a sliver in the plane leaves no line of its own" {
+  var mesh = block
+  mesh.vertices.push(vec3(2.0, each(0.0, 1e-7, -1e-7), 4.0))
+  mesh.triangles[2] = [4, 8, 7]
+  mesh.triangles.extend([[8, 5, 7], [4, 5, 8]])
+  expect checked_section([mesh], oblique, cut_at(4.0), tolerance: 1e-5)
+    == checked_drawing([mesh], oblique, tolerance: 1e-5)
+  expect checked_section([mesh], oblique, Section { ..cut_at(4.0), normal: down }, tolerance: 1e-5)
+    .is_empty()
+
+  flap = Mesh { ..mesh, triangles: [[4, 8, 0], [8, 5, 0], [4, 5, 8]] }
+  expect checked_section([flap], oblique, Section { ..cut_at(4.0), normal: down }, tolerance: 1e-5)
+    .is_empty()
 }

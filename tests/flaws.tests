@@ -4,10 +4,11 @@ import hiddenline { Mesh }
 import random { Rng }
 
 // Returns the same solids, with some joined into one mesh, and some faces doubled, split or loose.
-pub fn with_flaws(meshes: [Mesh], edit rng: Rng) -> List<Mesh> {
+// Unless `is_tangled`, none are joined or doubled, so no edge gains a face.
+pub fn with_flaws(meshes: [Mesh], edit rng: Rng, is_tangled: Bool = true) -> List<Mesh> {
   var flawed = List<Mesh>()
   for mesh in meshes {
-    if flawed.is_empty() or rng.below(3) == 0 {
+    if flawed.is_empty() or not is_tangled or rng.below(3) == 0 {
       flawed.push(mesh)
     } else {
       add_mesh(edit flawed[flawed.size - 1], mesh)
@@ -19,7 +20,7 @@ pub fn with_flaws(meshes: [Mesh], edit rng: Rng) -> List<Mesh> {
       at = rng.below(mesh.triangles.size)
       rng.shuffle(edit mesh.triangles[at])
       match rng.below(3) {
-        0 => mesh.triangles.push(mesh.triangles[at])
+        0 if is_tangled => mesh.triangles.push(mesh.triangles[at])
         1 => repeat_vertex(edit mesh, at)
         else => add_sliver(edit mesh, at)
       }

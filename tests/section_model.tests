@@ -9,7 +9,7 @@ import vectors { Vec2, Vec3, vec2, vec3 }
 import extra/space { Quat }
 import ../demo/solids { box, moved }
 import ./checks { EdgeName, checked_drawing, parts_by_edge }
-import ./flaws { add_mesh }
+import ./flaws { add_mesh, with_flaws }
 import ./model { is_model_solid, random_point, random_shape }
 import ./section_checks { checked_section, distance_to, hatch_direction, one_mesh, step }
 
@@ -403,3 +403,11 @@ test "a section agrees with the model" (seed: u64) {
 // In the first, two shells partly overlap in the plane. In the second, a top face's middle is level
 // with a corner of the outline around it.
 test "so do two that once didn't" { try_seed(each(589824, 4659340546895592965), :as_is) }
+
+test "so does one with repeated vertices and slivers, and perhaps doubled faces" (seed: u64) {
+  set_time_limit(120s)
+  var rng = random.new(seed)
+  is_tangled = rng.below(3) == 0
+  meshes = with_flaws(random_assembly(edit rng, false), edit rng, is_tangled)
+  expect_like_model(meshes, is_tangled, each(Placing.all), edit rng)
+}
