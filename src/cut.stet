@@ -43,10 +43,13 @@ pub fn Cut.new(scene: Scene, take blade: Blade) -> Cut {
 
   // A filler in the plane has no side for its material to be on, so its neighbors meet directly.
   is_level = blade.heights.map(height => height == 0.0)
-  level_sides =
+  var level_sides =
     split_sides_among(scene, is_level, face => blade.holds(face.corners) and is_filler(face, scene))
 
   var fates = scene.faces.map(face => fate_of(face, blade))
+  level_sides.retain(side => not solids.spare_faces.has(side.face))
+  for face in solids.spare_faces { fates[face] = :removed }
+
   var rims = rims_across(scene, blade, fates)
   for face in find_ceilings(rims, level_sides, solids, scene, blade) { fates[face] = :removed }
 

@@ -5,7 +5,7 @@ import random
 import vectors { vec3 }
 import extra/space { Quat }
 import ../demo/solids { box, cylinder, lathe, moved }
-import ./checks { length }
+import ./checks { checked_drawing, length }
 import ./section_checks { block, checked_section, cut_at, down, one_mesh, outline_lengths, step }
 
 const bush = lathe([(1.0, 0.0), (3.0, 0.0), (3.0, 4.0), (1.0, 4.0), (1.0, 0.0)], 32)
@@ -158,4 +158,19 @@ test "shells of one mesh that touch in the plane are hatched where they overlap"
   section = Section { ..level(cut_at(4.0)), normal: -direction }
   lines = checked_section([moved(pile, p => p + vec3(0.0, 0.5, 0.0))], direction, section)
   expect tally(lines).1 == area and outline_lengths(lines, :visible) == [4.0 * area.sqrt()]
+}
+
+test "repeated triangles and stray slivers don't open a solid" {
+  var mesh = block
+  mesh.vertices.extend([vec3(0.0, 0.0, 2.0), vec3(0.0, 0.0, 3.0)])
+  extras: List<List<[Int; 3]>> = [
+    [[5, 1, 0]],
+    block.triangles,
+    [[0, 8, 4]],
+    [[0, 8, 4], [8, 9, 4], [4, 8, 0]],
+  ]
+  mesh.triangles.extend(extras[each(0..4)])
+  lines = checked_section([mesh], down, level(cut_at(1.0)))
+  expect tally(lines) == (3, 12.0) and outline_lengths(lines, :visible) == [16.0]
+  expect checked_section([mesh], down, cut_at(4.0)) == checked_drawing([mesh], down)
 }

@@ -100,15 +100,29 @@ fn model_kind(normals: [Exact3], direction: Exact3, crease_degrees: F64) -> Kind
   }
 }
 
-// Says whether a mesh has no border, and an even number of triangles along each edge.
-pub fn is_model_solid(mesh: Mesh) -> Bool {
-  var counts = Map<Line, Int>()
-  for [a, b, c] in corners_of(mesh) {
-    for (from, to) in [(a, b), (b, c), (c, a)] { counts.increment(line_between(0, from, to)) }
+// Returns the numbers of the triangles that enclose a mesh's material, or none if it's open.
+pub fn model_skin(mesh: Mesh) -> List<Int>? {
+  if model_edges([mesh], [101, 103, 107], 180.0).any((_, kind) => kind == :border) { return none }
+
+  corners = corners_of(mesh).map(it => it.sorted())
+  sides = corners.map(it => [(it[0], it[1]), (it[0], it[2]), (it[1], it[2])])
+  for counts_repeats in [false, true] {
+    var skin = List.filled_by(sides.size, at => at)
+    skin.retain(at => counts_repeats or corners.find(corners[at]) == at)
+    loop {
+      uses = skin.flat_map(at => sides[at]).group_by(side => side)
+      if uses.all((_, same) => same.size % 2 == 0) { return skin }
+
+      stray = skin.find_where(at => {
+        [a, b, c] = corners[at] else panic("there are three")
+        cross(minus(b, a), minus(c, a)) == [0, 0, 0] and sides[at].any(side => uses[side].size == 1)
+      })
+
+      _ = skin.remove(stray else break)
+    }
   }
 
-  counts.all((_, count) => count % 2 == 0)
-    and model_edges([mesh], [101, 103, 107], 180.0).all((_, kind) => kind != :border)
+  none
 }
 
 // Edges are sampled at multiples of 1 / steps. It's a prime, and larger than the denominator of any

@@ -10,7 +10,7 @@ import extra/space { Quat }
 import ../demo/solids { box, moved }
 import ./checks { EdgeName, checked_drawing, parts_by_edge }
 import ./flaws { add_mesh, with_flaws }
-import ./model { is_model_solid, random_point, random_shape }
+import ./model { model_skin, random_point, random_shape }
 import ./section_checks { checked_section, distance_to, hatch_direction, one_mesh, step }
 
 const tie = 1e-9
@@ -19,7 +19,7 @@ type Point = Vec3<F64>
 
 data Triangle { corners: [Point; 3] }
 
-data Body { triangles: List<Triangle>, is_cut: Bool, is_solid: Bool }
+data Body { triangles: List<Triangle>, is_cut: Bool, is_solid: Bool, skin: List<Triangle> }
 
 data Model {
   bodies: List<Body>,
@@ -55,7 +55,7 @@ fn Triangle.has(self, point: Point) -> Bool {
 
 fn Body.has_material(self, point: Point) -> Bool {
   ray = vec3(0.5381, 0.7193, 0.4397)
-  @triangles.count(it => it.steps_from(point, ray, 0.0) is some(steps) and steps > 0.0) % 2 == 1
+  @skin.count(it => it.steps_from(point, ray, 0.0) is some(steps) and steps > 0.0) % 2 == 1
 }
 
 fn Body.new(mesh: Mesh, is_cut: Bool) -> Body {
@@ -63,7 +63,13 @@ fn Body.new(mesh: Mesh, is_cut: Bool) -> Body {
     corners: [mesh.vertices[a], mesh.vertices[b], mesh.vertices[c]],
   })
 
-  Body { triangles, is_cut, is_solid: is_model_solid(mesh) }
+  skin = model_skin(mesh)
+  Body {
+    triangles,
+    is_cut,
+    is_solid: skin is not none,
+    skin: (skin else []).map(at => triangles[at]),
+  }
 }
 
 // Whether a triangle has any area that's kept, and any that's removed.
