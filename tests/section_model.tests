@@ -208,6 +208,10 @@ fn Model.expect_outline(self, lines: [Polyline], body: Body) {
   for (start, end) in body.triangles.flat_map(triangle => @level_lines(triangle)) {
     if (end - start).cross(@direction).length() <= tie { continue }
     for point in samples.map(at => start.mix(end, at)) {
+      // Rounding can end a stretch anywhere along a line that's right behind another.
+      ends = lines.flat_map(line => [line.points[0], line.points[line.points.size - 1]])
+      if @is_rounded and ends.any(it => (it - @view.project(point)).length() <= 2e-5) { continue }
+
       var found = List<Bool>()
       for line in lines {
         for at, triangle in line.triangles {
