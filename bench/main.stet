@@ -1,6 +1,6 @@
 // Times the drawing of large scenes, each of which strains something different.
 
-import hiddenline { Mesh, View, draw }
+import hiddenline { Mesh, Section, View, draw, draw_section }
 import vectors { Vec3, vec3 }
 import ../demo/solids { box, cylinder, moved, torus }
 
@@ -14,6 +14,24 @@ fn time(name: Str, meshes: [Mesh], direction: Vec3<F64>, crease_degrees: F64) {
   triangles = meshes.sum(mesh => mesh.triangles.size).with_commas()
   segments = lines.sum(line => line.sources.size).with_commas()
   Console.print("{name}: {triangles} triangles, {segments} segments, {elapsed.ms()} ms")
+}
+
+// Times a section beside the plain drawing of the same meshes.
+fn time_section(
+  name: Str,
+  meshes: [Mesh],
+  section: Section,
+  crease_degrees: F64,
+  tolerance: F64 = 0.0,
+) {
+  start = Clock.monotonic()
+  _ = draw(meshes, View(oblique), crease_degrees, tolerance)
+  middle = Clock.monotonic()
+  lines = draw_section(meshes, View(oblique), section, crease_degrees, tolerance)
+  (plain, elapsed) = (middle - start, Clock.monotonic() - middle)
+
+  hatches = lines.count(line => line.kind == :hatching).with_commas()
+  Console.print("{name}: {hatches} hatch lines, {elapsed.ms()} ms, against {plain.ms()} ms uncut")
 }
 
 fn cubes(side: Int) -> List<Mesh> {
@@ -37,4 +55,21 @@ fn main() {
 
   rod = moved(cylinder(1.0, 0.0, 20.0, 5000), p => vec3(p.x + p.z, p.y, p.z - p.x))
   time("every facet of a long slanting rod", [rod], oblique, 0.0)
+
+  level = Section { point: vec3(0.0, 0.0, 0.0), normal: vec3(0.0, 0.0, 1.0), spacing: 0.02 }
+  slanting = Section { ..level, normal: vec3(0.1, -0.2, 1.0) }
+  time_section("the ring, cut along its edges", [ring], level, 30.0)
+  time_section("cut at a slant, with a tolerance", [ring], slanting, 30.0, 1e-5)
+  time_section(
+    "every facet of it, with its top cut off",
+    [ring],
+    Section { ..level, point: vec3(0.0, 0.0, 0.6) },
+    0.0,
+  )
+  time_section(
+    "the cubes, cut",
+    cubes(44),
+    Section { ..level, point: vec3(0.0, 0.0, 40.3), spacing: 0.2 },
+    30.0,
+  )
 }

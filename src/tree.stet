@@ -96,8 +96,12 @@ pub fn Tree.new(scene: Scene) -> Tree {
     }
 
     remnant = scene.remnant(number) else continue
-    if is_too_steep(scene.faces[remnant.face], scene) { continue }
-    items.push(Item { center: Bounds.around(remnant.corners).center(), number })
+    face = scene.faces[remnant.face]
+    if is_too_steep(face, scene) { continue }
+
+    // The remnants of a face stay together, or a search of a stack would meet one from each layer
+    // before it met the next.
+    items.push(Item { center: Bounds.around(scene.positions(face.corners)).center(), number })
   }
 
   var nodes = List<Node>(), screens = List<Screen>()
