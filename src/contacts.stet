@@ -13,7 +13,7 @@ import ./sides { Side }
 import ./stretches { Span, fraction_at }
 import ./weld { Welder }
 
-// Returns the rims around each overlap. `level_sides` are the sides that lie in the plane.
+// Returns the rims around each overlap. `level_sides` are from `Sheets`.
 pub fn contact_rims(level_sides: [Side], fates: [Fate], scene: Scene, blade: Blade) -> List<Rim> {
   floors = borders_of(:intact, level_sides, fates, scene, blade)
   var rims = List<Rim>()

@@ -10,7 +10,7 @@ import ./contours { Contours }
 import ./fates { Fate, fate_of, find_ceilings }
 import ./rims { Rim, contours_of, flat_contours, rims_across, rims_along }
 import ./scene { Scene }
-import ./sides { split_sides_among }
+import ./sheets { Sheets }
 import ./sight { Sight }
 import ./slivers { is_filler }
 import ./solids { Solids }
@@ -40,21 +40,15 @@ pub type Cut {
 
 pub fn Cut.new(scene: Scene, take blade: Blade) -> Cut {
   solids = Solids(scene, blade)
-
-  // A filler in the plane has no side for its material to be on, so its neighbors meet directly.
-  is_level = blade.heights.map(height => height == 0.0)
-  var level_sides =
-    split_sides_among(scene, is_level, face => blade.holds(face.corners) and is_filler(face, scene))
-
+  sheets = Sheets(scene, blade, solids)
   var fates = scene.faces.map(face => fate_of(face, blade))
-  level_sides.retain(side => not solids.spare_faces.has(side.face))
   for face in solids.spare_faces { fates[face] = :removed }
 
   var rims = rims_across(scene, blade, fates)
-  for face in find_ceilings(rims, level_sides, solids, scene, blade) { fates[face] = :removed }
+  for face in find_ceilings(rims, sheets, solids, scene, blade) { fates[face] = :removed }
 
-  rims.append(rims_along(level_sides, scene, rim => is_parted(rim, fates, solids)))
-  rims.append(contact_rims(level_sides, fates, scene, blade))
+  rims.append(rims_along(sheets.sides, scene, rim => is_parted(rim, fates, solids)))
+  rims.append(contact_rims(sheets.sides, fates, scene, blade))
   rims.sort_by_int(rim => rim.mesh)
   flattened = flat_contours(rims, scene, blade)
   closed = rims.filter(rim => solids.has(rim.mesh))

@@ -1,13 +1,12 @@
 // Decides what a section does to each face.
 
-import graph { UnionFind }
 import vectors { vec3 }
 import ./blade { Blade }
 import ./contours { Contours }
 import ./regions { parts_inside, parts_within }
 import ./rims { Rim, contours_of, flat_contours, rims_along }
 import ./scene { Face, Scene }
-import ./sides { Side }
+import ./sheets { Sheets }
 import ./sight { Sight }
 import ./solids { Solids }
 import ./stretches { Span }
@@ -25,56 +24,39 @@ fn reaches_kept_side(face: Face, blade: Blade) -> Bool {
 }
 
 // Returns the solids' faces that lie in the plane, and have no material on its kept side. `across`
-// is from `rims_across`, and `level_sides` are the sides that lie in the plane.
+// is from `rims_across`.
 pub fn find_ceilings(
   across: [Rim],
-  level_sides: [Side],
+  sheets: Sheets,
   solids: Solids,
   scene: Scene,
   blade: Blade,
 ) -> List<Int> {
-  sheet_of = level_sheets(level_sides, solids, scene, blade)
-  if sheet_of.is_empty() { return [] }
+  var level_faces = List<Int>()
+  for number, face in scene.faces {
+    if blade.holds(face.corners) and solids.has(scene.mesh_of(face)) { level_faces.push(number) }
+  }
+
+  if level_faces.is_empty() { return [] }
 
   // These rims go round the material that's just on the kept side.
-  along = rims_along(level_sides, scene, rim => {
+  along = rims_along(sheets.sides, scene, rim => {
     rim.faces.count(face => reaches_kept_side(scene.faces[face], blade)) % 2 == 1
   })
 
   material = flat_contours((across + along).filter(rim => solids.has(rim.mesh)), scene, blade)
-  var ceilings = overhanging_sheets(sheet_of, along, level_sides, scene, blade)
-  for sheet, faces in sheet_of.keys().group_by(face => sheet_of[face]) {
-    if not is_inside(faces, material, scene, blade) { ceilings.add(sheet) }
-  }
-
-  sheet_of.keys().filter(face => ceilings.has(sheet_of[face]))
-}
-
-// Gathers the solids' faces that lie in the plane into sheets, which each have their material on
-// one side. Returns the number of each such face's sheet, which is that of one of its faces.
-fn level_sheets(level_sides: [Side], solids: Solids, scene: Scene, blade: Blade) -> Map<Int, Int> {
-  var joined = UnionFind(), sheet_of = Map<Int, Int>()
-  for meeting in level_sides.chunks_by(side => side.edge()) {
-    if is_within_sheet(meeting, scene, blade) { _ = joined.union(meeting[0].face, meeting[1].face) }
-  }
-
-  for number, face in scene.faces {
-    if blade.holds(face.corners) and solids.has(scene.mesh_of(face)) {
-      sheet_of[number] = joined.find(number)
+  var ceilings = overhanging_sheets(sheets, along, scene, blade)
+  for face in level_faces {
+    if sheets.widest[face] == face and not is_inside(scene.faces[face], material, scene, blade) {
+      ceilings.add(face)
     }
   }
 
-  sheet_of
+  level_faces.filter(face => ceilings.has(sheets.widest[face]))
 }
 
-fn is_within_sheet(meeting: [Side], scene: Scene, blade: Blade) -> Bool {
-  meeting.size == 2 and meeting.all(side => blade.holds(scene.faces[side.face].corners))
-}
-
-// The widest face decides, since rounding can move a thin one's middle across an outline.
-fn is_inside(sheet: [Int], material: Contours, scene: Scene, blade: Blade) -> Bool {
-  widest = sheet.min_by(face => scene.faces[face].plane.wobble) else panic("a sheet has a face")
-  face = scene.faces[widest]
+// Tries a face's middle. It has to be a wide one, or rounding could move that across an outline.
+fn is_inside(face: Face, material: Contours, scene: Scene, blade: Blade) -> Bool {
   [a, b, c] = scene.positions(face.corners)
   middle = blade.flatten((a + b + c) / 3.0)
 
@@ -87,26 +69,15 @@ fn is_inside(sheet: [Int], material: Contours, scene: Scene, blade: Blade) -> Bo
 
 // Returns the sheets that one of these rims runs across. Each belongs to a shell that rests on
 // another of its mesh, and reaches out past it.
-fn overhanging_sheets(
-  sheet_of: Map<Int, Int>,
-  rims: [Rim],
-  level_sides: [Side],
-  scene: Scene,
-  blade: Blade,
-) -> Set<Int> {
-  var borders = List<Rim>(), crossed = Set<Int>()
-  for meeting in level_sides.chunks_by(side => side.edge()) {
-    if is_within_sheet(meeting, scene, blade) { continue }
-    for side in meeting {
-      if sheet_of.has(side.face) { borders.push(Rim.along([side], scene)) }
-    }
-  }
-
+fn overhanging_sheets(sheets: Sheets, rims: [Rim], scene: Scene, blade: Blade) -> Set<Int> {
+  borders = sheets.sides.filter(side => blade.holds(scene.faces[side.face].corners))
   outlines = contours_of(
-    borders,
-    rim => sheet_of[rim.faces[0]],
+    borders.map(side => Rim.along([side], scene)),
+    rim => sheets.widest[rim.faces[0]],
     corner => blade.flatten(corner.position(scene)),
   )
+
+  var crossed = Set<Int>()
   for rim in rims {
     sight = rim.flat_sight(2.0 * scene.tolerance, scene, blade) else continue
     for (sheet, chords) in outlines.chords_near(sight) {

@@ -200,6 +200,8 @@ pub fn split_sides_among(
   is_marked: [Bool],
   passes: pure fn(Face) -> Bool,
 ) -> List<Side> {
+  if not scene.faces.any(passes) { return sides_among(scene, is_marked) }
+
   splits = Splits(scene, passes)
   var sides = List<Side>()
   for side in sides_among(scene, is_marked) {
