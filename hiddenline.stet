@@ -12,7 +12,7 @@ import ./src/edges { drawn_edges }
 import ./src/hatching { hatch_lines, rule_hatches }
 import ./src/kinds
 import ./src/mesh
-import ./src/outlines { Opening, mend_outlines }
+import ./src/outlines { mend_outlines }
 import ./src/polylines
 import ./src/scene { Scene }
 import ./src/section as sections
@@ -79,9 +79,6 @@ pub fn draw_section(
   section.check(meshes.size)
 
   var scene = Scene(meshes, view, tolerance)
-
-  // Only the mending of outlines needs these, and that does nothing without a tolerance.
-  uncut = if scene.has_tolerance() { some(Tree(scene)) } else { none }
   scene.set_cut(Cut(scene, Blade(section, scene, view)))
   cut = scene.cut else panic("it was just set")
   hatches = rule_hatches(cut, section, scene, view)
@@ -90,13 +87,7 @@ pub fn draw_section(
   faces = Tree(scene)
   hatching = hatch_lines(hatches, cut.blade, scene, faces, surfaces, view)
   outlines = cut_outlines(cut, scene, faces, surfaces)
-  opening = if take uncut is some(uncut_faces) {
-    some(Opening { uncut_faces, outline: visible_contours(outlines, scene) })
-  } else {
-    none
-  }
-
-  mended = mend_outlines(edges, scene, faces, surfaces, opening)
+  mended = mend_outlines(edges, scene, faces, surfaces, outlines)
   lines_of(mended, scene, faces, surfaces, meshes, view)
     + outlines.flat_map(outline => outline.lines(scene, meshes, view))
     + hatching

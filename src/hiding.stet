@@ -22,7 +22,8 @@ spec fn covers(remnant: Remnant, place: Int, slack: Int, scene: Scene, sight: Si
 spec fn is_behind_other(place: Int, edge: Edge, scene: Scene, sight: Sight) -> Bool {
   is_near_shadow(cut_face_shadows(sight, scene), place, sight.slack())
     or any number in 0..scene.remnant_count() {
-      scene.remnant(number) is some(remnant)
+      remnant = scene.remnant(number)
+      not scene.is_cut_away(number)
         and scene.faces.get(remnant.face) is some(face)
         and (face.is_sliver() or not face.has_side((edge.from, edge.to)))
         and covers(remnant, place, sight.slack(), scene, sight)
@@ -41,7 +42,8 @@ spec fn must_be_hidden(
 ) -> Bool {
   is_near_shadow(cut_face_shadows(sight, scene), place, 0)
     or any number in 0..scene.remnant_count() {
-      scene.remnant(number) is some(remnant)
+      remnant = scene.remnant(number)
+      not scene.is_cut_away(number)
         and scene.faces.get(remnant.face) is some(face)
         and not edge.faces.has(remnant.face)
         and sight.shadow(remnant.corners, face.plane.normal) is some(shadow)

@@ -7,6 +7,7 @@
 import vectors { Vec3 }
 import ./bounds { Bounds }
 import ./contours { Contours }
+import ./cut_outline { CutOutline, visible_contours }
 import ./edges { Edge, are_distinct, is_in_one_mesh, knows_its_faces }
 import ./folds { find_folds }
 import ./hiding { sight_of, stretches_of }
@@ -25,22 +26,14 @@ const drop_tolerances = reach_tolerances / slight_angle
 // For each of the scene's points, the numbers of the edges that end there.
 type EdgesAt = List<List<Int>>
 
-// What else has to be known in a section.
-pub data Opening {
-  // The faces as they were before the cut. It mustn't make a wrinkle beside it look like a brink.
-  uncut_faces: Tree,
-
-  // The visible parts of the cut outline, which can stand for a fold as any other line can.
-  outline: Contours,
-}
-
-// `edges` and `surfaces` are from `drawn_edges`.
+// `edges` and `surfaces` are from `drawn_edges`. A cut outline stands for a fold as any other line
+// does.
 pub fn mend_outlines(
   take edges: List<Edge>,
   scene: Scene,
   faces: Tree,
   surfaces: Surfaces,
-  opening: Opening? = none,
+  cut_outlines: [CutOutline] = [],
 ) -> List<Edge> {
   proved require faces.is_of(scene) and are_distinct(edges, scene)
   proved require every edge in edges { knows_its_faces(edge, scene) }
@@ -52,13 +45,16 @@ pub fn mend_outlines(
   claim scene.has_tolerance() or identical(result, old edges)
 
   if not scene.has_tolerance() { return edges }
-  uncut = if opening is some(given) { given.uncut_faces } else { faces }
+  cut_away = Tree.of_cut_away(scene)
   places = [whole / 4, whole / 4 * 3]
-  edges.retain(edge => not edge.is_guess or places.any(at => is_at_brink(edge, at, scene, uncut)))
+  edges.retain(
+    edge => not edge.is_guess or places.any(at => is_at_brink(edge, at, scene, faces, cut_away))
+  )
 
   folds = find_folds(scene, surfaces)
   if folds.is_empty() { return edges }
 
+  outline = visible_contours(cut_outlines, scene)
   var edges_at: EdgesAt = List.filled(scene.points.size, List<Int>())
   for number, edge in edges { note_ends(edit edges_at, edge, number) }
   for fold in folds {
@@ -66,9 +62,11 @@ pub fn mend_outlines(
 
     if edges_at[fold.from].any(number => edges[number].to == fold.to) { continue }
     var gaps = find_gaps(fold, edges, edges_at, scene, faces, surfaces)
-    if opening is some(given) { close_outlined_gaps(edit gaps, fold, given.outline, scene) }
+    close_outlined_gaps(edit gaps, fold, outline, scene)
     kept = scene.kept_span(fold.from, fold.to)
-    if gaps.any(gap => is_at_brink(fold, kept.place_at((gap.from + gap.to) / 2), scene, uncut)) {
+    if gaps.any(
+      gap => is_at_brink(fold, kept.place_at((gap.from + gap.to) / 2), scene, faces, cut_away)
+    ) {
       note_ends(edit edges_at, fold, edges.size)
       edges.push(fold)
     }
@@ -178,21 +176,22 @@ fn without(gaps: [Shadow], closed: Shadow, slack: Place) -> List<Shadow> {
 }
 
 // Says whether the mesh drops away on one side of an edge, just beyond a place on it. If it carries
-// on to both sides, the edge is only a wrinkle.
-fn is_at_brink(edge: Edge, place: Place, scene: Scene, faces: Tree) -> Bool {
+// on to both sides, the edge is only a wrinkle, even if a section has removed one of them.
+fn is_at_brink(edge: Edge, place: Place, scene: Scene, faces: Tree, cut_away: Tree) -> Bool {
   (start, end) = (scene.points[edge.from].position, scene.points[edge.to].position)
+  mesh = scene.points[edge.from].mesh
   across = Vec3.of((end - start).xy().perpendicular().normalize_or_zero(), 0.0)
   [reach_tolerances, -reach_tolerances].any(step => {
     probe = start.mix(end, fraction_at(place)) + across * (step * scene.tolerance)
-    not faces.any_in(Bounds.near(probe, probe, 0.0, drop_tolerances * scene.tolerance), screen => {
-      passes_by(screen, probe, scene)
-        and scene.mesh_of(scene.faces[screen.face]) == scene.points[edge.from].mesh
-    })
+    bounds = Bounds.near(probe, probe, 0.0, drop_tolerances * scene.tolerance)
+    not faces.any_in(bounds, screen => passes_by(screen, mesh, probe, scene))
+      and not cut_away.any_in(bounds, screen => passes_by(screen, mesh, probe, scene))
   })
 }
 
-// Says whether a face is at a point's place on the page, and its plane may pass near the point.
-fn passes_by(screen: Screen, point: Vec3<F64>, scene: Scene) -> Bool {
+// Says whether one of a mesh's faces is at a point's place on the page, and its plane may pass near
+// the point.
+fn passes_by(screen: Screen, mesh: Int, point: Vec3<F64>, scene: Scene) -> Bool {
   (a, b, c) = (screen.corners[0] - point, screen.corners[1] - point, screen.corners[2] - point)
   if [a.cross(b), b.cross(c), c.cross(a)].any(turn => turn.z * screen.normal.z < 0.0) {
     return false
@@ -203,4 +202,5 @@ fn passes_by(screen: Screen, point: Vec3<F64>, scene: Scene) -> Bool {
   doubt = scene.faces[screen.face].plane.wobble * depth
   depth <= drop_tolerances * scene.tolerance
     and distance <= 2.0 * reach_tolerances * scene.tolerance + doubt
+    and scene.mesh_of(scene.faces[screen.face]) == mesh
 }

@@ -272,16 +272,16 @@ pub fn Scene.kept_ends(self, from: Int, to: Int) -> (Vec3<F64>, Vec3<F64>) {
   if kept.to < whole { (start, start.mix(end, fraction_at(kept.to))) } else { (start, end) }
 }
 
-// The triangles that can hide things have numbers below this. An intact face has its own number,
-// and the remnants of trimmed faces come after all of those.
+// Each face as it was given has its own number here, and the remnants of trimmed faces come after
+// all of those.
 pub fn Scene.remnant_count(self) -> Int { @faces.size + (@cut?.remnants.size else 0) }
 
-// Returns none for the number of a face that isn't intact.
-pub fn Scene.remnant(self, number: Int) -> Remnant? {
-  if @cut is some(cut) {
-    if number >= @faces.size { return cut.remnants[number - @faces.size] }
-    if cut.fates[number] != :intact { return none }
-  }
-
+pub fn Scene.remnant(self, number: Int) -> Remnant {
+  if number >= @faces.size and @cut is some(cut) { return cut.remnants[number - @faces.size] }
   Remnant { face: number, corners: @positions(@faces[number].corners) }
+}
+
+// Says whether a number is that of a face that's removed or trimmed, and so hides nothing as it is.
+pub fn Scene.is_cut_away(self, number: Int) -> Bool {
+  @cut is some(cut) and number < @faces.size and cut.fates[number] != :intact
 }

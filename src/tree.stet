@@ -28,6 +28,12 @@ pub type Tree { nodes: List<Node>, pub readonly screens: List<Screen> }
 
 pub data Item { center: Vec3<F64>, number: Int }
 
+// The remnants of a face share its center. Otherwise a search of a stack would meet one from each
+// layer before it met the next.
+fn center_of(face: Face, scene: Scene) -> Vec3<F64> {
+  Bounds.around(scene.positions(face.corners)).center()
+}
+
 spec fn first_screen(nodes: [Node], screens: [Screen], at: Int) -> Int {
   if 0 <= at < nodes.size { nodes[at].first } else { screens.size }
 }
@@ -42,25 +48,26 @@ spec fn is_sound(nodes: [Node], screens: [Screen], at: Int) -> Bool {
 }
 
 spec fn stands_for(screen: Screen, number: Int, scene: Scene) -> Bool {
-  scene.remnant(number) is some(remnant)
-    and screen.face == remnant.face
-    and identical(screen.corners, remnant.corners)
+  remnant = scene.remnant(number)
+  screen.face == remnant.face and identical(screen.corners, remnant.corners)
 }
 
 spec fn can_hide(number: Int, scene: Scene) -> Bool {
-  scene.remnant(number) is some(remnant) and not is_too_steep(scene.faces[remnant.face], scene)
+  not scene.is_cut_away(number) and not is_too_steep(scene.faces[scene.remnant(number).face], scene)
 }
 
 spec fn is_copy(screen: Screen, scene: Scene) -> Bool {
   face = scene.faces.get(screen.face) else return false
-  (any number in 0..scene.remnant_count() { stands_for(screen, number, scene) })
-    and identical(screen.normal, face.plane.normal)
-    and screen.is_edge_on == face.is_edge_on()
+  identical(screen.normal, face.plane.normal) and screen.is_edge_on == face.is_edge_on()
 }
 
 // Each screen is one of the scene's remnants, and each that could hide something has a screen.
 pub spec fn Tree.is_of(self, scene: Scene) -> Bool {
-  (every screen in @screens { is_copy(screen, scene) })
+  (every screen in @screens {
+    is_copy(screen, scene) and any number in 0..scene.remnant_count() {
+      not scene.is_cut_away(number) and stands_for(screen, number, scene)
+    }
+  })
     and every number in 0..scene.remnant_count() {
       not can_hide(number, scene) or any screen in @screens { stands_for(screen, number, scene) }
     }
@@ -95,16 +102,25 @@ pub fn Tree.new(scene: Scene) -> Tree {
       not can_hide(past, scene) or any item in items { item.number == past }
     }
 
-    remnant = scene.remnant(number) else continue
-    face = scene.faces[remnant.face]
-    if is_too_steep(face, scene) { continue }
-
-    // The remnants of a face stay together, or a search of a stack would meet one from each layer
-    // before it met the next.
-    items.push(Item { center: Bounds.around(scene.positions(face.corners)).center(), number })
+    if scene.is_cut_away(number) { continue }
+    face = scene.faces[scene.remnant(number).face]
+    if not is_too_steep(face, scene) { items.push(Item { center: center_of(face, scene), number }) }
   }
 
   var nodes = List<Node>(), screens = List<Screen>()
+  add_node(edit nodes, edit screens, scene, edit items)
+  Tree { nodes, screens }
+}
+
+// Returns a tree of the faces that a section removes or trims, as they were before that.
+pub fn Tree.of_cut_away(scene: Scene) -> Tree {
+  var items = List<Item>(), nodes = List<Node>(), screens = List<Screen>()
+  for number, face in scene.faces {
+    if scene.is_cut_away(number) and not is_too_steep(face, scene) {
+      items.push(Item { center: center_of(face, scene), number })
+    }
+  }
+
   add_node(edit nodes, edit screens, scene, edit items)
   Tree { nodes, screens }
 }
@@ -121,7 +137,11 @@ fn add_node(edit nodes: List<Node>, edit screens: List<Screen>, scene: Scene, ed
     and nodes[root].end == screens.size
     and nodes[root].next == nodes.size
   claim every at in root..nodes.size { is_sound(nodes, screens, at) }
-  claim every i in earlier..screens.size { is_copy(screens[i], scene) }
+  claim every i in earlier..screens.size {
+    is_copy(screens[i], scene)
+      and any item in old items { stands_for(screens[i], item.number, scene) }
+  }
+
   claim every item in old items {
     any screen in screens { stands_for(screen, item.number, scene) }
   }
@@ -153,7 +173,7 @@ fn add_screens(edit screens: List<Screen>, scene: Scene, items: [Item]) -> Bound
 
   var bounds = Bounds.empty()
   for item in items {
-    screen = Screen(scene, scene.remnant(item.number) else panic("each item is a remnant"))
+    screen = Screen(scene, scene.remnant(item.number))
     bounds = bounds.joined(Bounds.around(screen.corners))
     screens.push(screen)
   }
