@@ -78,6 +78,11 @@ fn expect_solid_cut_face(seed: u64) {
   expect not shown(lines)
     .any(track => track.any(point => inner.all(it => is_inside(point, it, blur))))
 
+  // From a low angle, the outline's own roughness may hide some of it.
+  if toward_viewer.dot(section.normal) > 0.1 {
+    expect lines.all(line => line.kind != :cut_outline or line.visibility == :visible)
+  }
+
   along = hatch_direction(section, 0)
   for _ in 0..min(outer.size, 40) {
     near = outer[rng.below(outer.size)].mix(outer[rng.below(outer.size)], rng.float())

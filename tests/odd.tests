@@ -1,6 +1,6 @@
 // The spec's rules, on input that no sensible model would have.
 
-import hiddenline { Mesh, View, draw }
+import hiddenline { Mesh, Section, View, draw, draw_section }
 import random { Rng }
 import vectors { Vec3, vec3 }
 import ./checks { checked_drawing, expect_covered_once, parts_by_edge }
@@ -52,8 +52,8 @@ const odd_numbers = [
   -8e307,
 ]
 
-test "any tangle of triangles can be drawn" (seed: u64) {
-  var rng = random.new(seed), mesh = Mesh { vertices: [], triangles: [] }
+fn random_tangle(edit rng: Rng) -> Mesh {
+  var mesh = Mesh { vertices: [], triangles: [] }
 
   // Each axis has only a few values, so that corners often coincide or line up.
   axes = List.filled_by(
@@ -69,10 +69,47 @@ test "any tangle of triangles can be drawn" (seed: u64) {
     mesh.triangles.push([rng.below(12), rng.below(12), rng.below(12)])
   }
 
+  mesh
+}
+
+test "any tangle of triangles can be drawn" (seed: u64) {
+  var rng = random.new(seed)
+  mesh = random_tangle(edit rng)
   view = View(each(vec3(0.0, 0.0, 1.0), uneven_point(edit rng)))
   lines = draw([mesh], view, 30.0, each(0.0, 0.3))
   expect_covered_once(lines)
   expect lines.all(line => line.points.all(point => point.is_finite()))
+}
+
+// Each triangle is made into a tetrahedron, so the mesh is closed unless one of those is flat.
+fn closed_up(mesh: Mesh, count: Int) -> Mesh {
+  triangles =
+    mesh.triangles[..count].flat_map(([a, b, c]) => [[a, b, c], [0, a, b], [0, b, c], [0, c, a]])
+  Mesh { ..mesh, triangles }
+}
+
+test "any tangle can be cut by any plane" (seed: u64) {
+  var rng = random.new(seed)
+  tangle = random_tangle(edit rng)
+  loose = Mesh { ..tangle, vertices: tangle.vertices.map(_ => uneven_point(edit rng)) }
+  mesh = [tangle, closed_up(tangle, 1 + rng.below(4)), closed_up(loose, 8)][rng.below(3)]
+  size = mesh.vertices.map(it => it.max_abs_component()).max_by(it => it) else panic("there are 12")
+  section = Section {
+    point: mesh.vertices[rng.below(12)] * [1.0, 1.0, 0.5, -2.0][rng.below(4)],
+    normal: [vec3(0.0, 0.0, 5e-324), vec3(-1e308, 0.0, 0.0), uneven_point(edit rng)][rng.below(3)],
+    spacing: [5e-324, max(size / 20.0, 5e-324), F64.max_value()][rng.below(3)],
+  }
+
+  view = View(each(vec3(0.0, 0.0, -1.0), uneven_point(edit rng)))
+  lines = draw_section([mesh], view, section, 30.0, each(0.0, 1e-4, 0.3)) catch :spacing_too_fine {
+    expect section.spacing == 5e-324
+    return
+  }
+
+  expect lines.all(line => line.points.size >= 2 and line.points.all(point => point.is_finite()))
+  for _, parts in parts_by_edge(lines) {
+    for i in 1..parts.size { expect parts[i - 1].to == parts[i].from }
+  }
 }
 
 // The center rounds to the high end of x, which once made the scene seem as small as its y.
