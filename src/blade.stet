@@ -4,7 +4,7 @@ import vectors { Vec2, Vec3, vec3 }
 import ./scene { Scene }
 import ./section { Section }
 import ./stretches { Place, Span, fraction_at, place_at, whole }
-import ./view { View, unit }
+import ./view { View }
 
 pub type Blade {
   // A unit vector in the scene's axes, toward the side that's removed.
@@ -30,11 +30,15 @@ pub fn Corner.position(self, scene: Scene) -> Vec3<F64> {
 
 // The section has to have passed its check.
 pub fn Blade.new(section: Section, scene: Scene, view: View) -> Blade {
-  direction = unit(section.normal) else panic("the normal was checked")
-  normal = view.turn(direction)
+  // Scaling by a power of two doesn't tilt the plane, which would matter if its point were far off.
+  (_, exponent) = section.normal.max_abs_component().frexp()
+  direction = section.normal.map(x => x.ldexp(-exponent))
+  normal = view.turn(direction / direction.length())
 
-  // Taking quarters keeps the sums finite. A plane that's far enough away may end up at infinity.
-  offset = (section.point / 4.0 - scene.center / 4.0).dot(direction).ldexp(2 - scene.exponent)
+  // Taking eighths keeps the sums finite. A plane that's far enough away may end up at infinity.
+  eighth = ((section.point / 8.0).dot(direction) - (scene.center / 8.0).dot(direction))
+    / direction.length()
+  offset = eighth.ldexp(3 - scene.exponent)
   left_whole = Set.of(section.left_whole)
   heights = scene.points.map(point => {
     if left_whole.has(point.mesh) { return -F64.infinity() }

@@ -38,7 +38,7 @@ fn rightward(forward: Vec3<F64>, up: Vec3<F64>) -> Vec3<F64>? {
   if side.length() < parallel_sine { none } else { side }
 }
 
-pub fn unit(direction: Vec3<F64>) -> Vec3<F64>? {
+fn unit(direction: Vec3<F64>) -> Vec3<F64>? {
   largest = direction.max_abs_component()
   if not direction.is_finite() or largest == 0.0 { return none }
 

@@ -44,6 +44,12 @@ test "a plane that removes nothing changes nothing" {
   expect checked_section([], down, cut_at(1.0)).is_empty()
 }
 
+test "a plane is on a slanting face, even if its point is far along it" {
+  wedge = moved(block, p => vec3(p.x, p.y, p.z - 3.0 * p.x - 7.0 * p.y))
+  section = Section { point: vec3(1e9, 2e9, 4.0 - 17e9), normal: vec3(3.0, 7.0, 1.0), spacing: 1.0 }
+  expect checked_section([wedge], down, section) == checked_drawing([wedge], down)
+}
+
 fn draw_block(section: Section) { _ = draw_section([block], View(down), section, 30.0) }
 
 test "a bad section is refused" {
