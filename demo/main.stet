@@ -1,6 +1,7 @@
-// Draws a flanged bearing with a ball and a ring beside it, and prints the drawing as an SVG file.
+// Draws a flanged bearing with a ball and a ring beside it, and below that a section of them
+// around a shaft. It prints both as one SVG file.
 
-import hiddenline { Mesh, Polyline, View, draw }
+import hiddenline { Mesh, Polyline, Section, View, draw, draw_section }
 import markup
 import math { tau }
 import vectors { Vec2, vec2, vec3 }
@@ -8,6 +9,7 @@ import ./solids { box, cylinder, lathe, moved, sphere, torus }
 
 const pixels_per_unit = 60.0
 const margin = 20.0
+const section_drop = 9.5
 
 fn parts() -> List<Mesh> {
   flange = [
@@ -45,7 +47,12 @@ fn stroke(line: Polyline) -> Html {
     return "<polyline points='{points}' stroke='#999' stroke-width='0.7' stroke-dasharray='5 4'/>\n"
   }
 
-  width = if line.kind == :crease { 1.1 } else { 2.0 }
+  width = match line.kind {
+    :hatching => 0.6
+    :crease => 1.1
+    :border | :silhouette | :cut_outline => 2.0
+  }
+
   "<polyline points='{points}' stroke='black' stroke-width='{width}'/>\n"
 }
 
@@ -63,7 +70,25 @@ fn picture(lines: [Polyline]) -> Html {
     """
 }
 
+fn section(view: View) -> List<Polyline> {
+  meshes = parts() + [cylinder(1.0, 0.0, 4.2, 96)]
+  through_axis = Section {
+    point: vec3(0.0, 0.0, 0.0),
+    normal: vec3(-2.2, -5.2, 0.0),  // That takes it through the middle of the ball too.
+    spacing: 0.15,
+    angles: Map.of_pairs([(2, 120.0)]),
+    left_whole: [meshes.size - 1],
+  }
+
+  draw_section(meshes, view, through_axis, crease_degrees: 30.0)
+}
+
+fn lowered(line: Polyline) -> Polyline {
+  Polyline { ..line, points: line.points.map(point => point - vec2(0.0, section_drop)) }
+}
+
 fn main() {
-  lines = draw(parts(), View(vec3(-2.0, 3.0, -2.1)), crease_degrees: 30.0)
+  view = View(vec3(-2.0, 3.0, -2.1))
+  lines = draw(parts(), view, crease_degrees: 30.0) + section(view).map(lowered)
   Console.print(picture(lines).text())
 }
