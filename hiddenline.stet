@@ -7,7 +7,7 @@ pub module
 import ./src/blade { Blade }
 import ./src/cut { Cut }
 import ./src/cut_outline { cut_outlines, visible_contours }
-import ./src/drawing { covers_once, lines_of }
+import ./src/drawing { covers_kept_once, covers_once, lines_of, other_lines_keep_cover }
 import ./src/edges { drawn_edges }
 import ./src/hatching { hatch_lines, rule_hatches }
 import ./src/kinds
@@ -75,12 +75,37 @@ pub fn draw_section(
   crease_degrees: F64,
   tolerance: F64 = 0.0,
 ) -> List<Polyline> fails BadIndex | BadVertex | SettingError | SectionError {
+  // The stretches of each drawn edge cover its kept part exactly once, and none of its removed
+  // part.
+  claim if succeeds {
+    covers_kept_once(result, cut_scene(meshes, view, section, tolerance))
+  }
+
   check_settings(crease_degrees, tolerance)
   section.check(meshes.size)
 
+  section_lines(cut_scene(meshes, view, section, tolerance), meshes, view, section, crease_degrees)
+}
+
+fn cut_scene(meshes: [Mesh], view: View, section: Section, tolerance: F64) -> Scene {
+  claim if succeeds { result.is_from(meshes) }
+
   var scene = Scene(meshes, view, tolerance)
   scene.set_cut(Cut(scene, Blade(section, scene, view)))
-  cut = scene.cut else panic("it was just set")
+  scene
+}
+
+fn section_lines(
+  scene: Scene,
+  meshes: [Mesh],
+  view: View,
+  section: Section,
+  crease_degrees: F64,
+) -> List<Polyline> {
+  proved require scene.is_from(meshes)
+  claim if succeeds { covers_kept_once(result, scene) }
+
+  cut = scene.cut else panic("the scene is from `cut_scene`")
   hatches = rule_hatches(cut, section, scene, view)
 
   (edges, surfaces) = drawn_edges(scene, crease_degrees.to_radians())
@@ -88,9 +113,10 @@ pub fn draw_section(
   hatching = hatch_lines(hatches, cut.blade, scene, faces, surfaces, view)
   outlines = cut_outlines(cut, scene, faces, surfaces)
   mended = mend_outlines(edges, scene, faces, surfaces, outlines)
-  lines_of(mended, scene, faces, surfaces, meshes, view)
-    + outlines.flat_map(outline => outline.lines(scene, meshes, view))
-    + hatching
+  edge_lines = lines_of(mended, scene, faces, surfaces, meshes, view)
+  cut_lines = outlines.flat_map(outline => outline.lines(scene, meshes, view)) + hatching
+  proof other_lines_keep_cover(edge_lines, cut_lines, scene)
+  edge_lines + cut_lines
 }
 
 fn check_settings(crease_degrees: F64, tolerance: F64) fails SettingError {

@@ -74,6 +74,11 @@ pub fn Blade.flatten(self, point: Vec3<F64>) -> Vec3<F64> {
 
 // Returns the part of the line between two points that's kept, or none if that has no length.
 pub fn Blade.kept_span(self, from: Int, to: Int) -> Span? {
+  // An end on the kept side is never lost, and a line that's all on the removed side is.
+  claim if @heights[from] < 0.0 { result?.from == 0 }
+  claim if @heights[to] < 0.0 { result?.to == whole }
+  claim if @heights[from] > 0.0 and @heights[to] > 0.0 { result is none }
+
   (start, end) = (@heights[from], @heights[to])
   if start <= 0.0 and end <= 0.0 { return Span { from: 0, to: whole } }
   if start >= 0.0 and end >= 0.0 { return none }

@@ -32,10 +32,14 @@ pub type CutOutline {
 data Dash { joints: (Int, Int), triangle: Int, stretch: Stretch }
 
 pub fn cut_outlines(cut: Cut, scene: Scene, faces: Tree, surfaces: Surfaces) -> List<CutOutline> {
+  proved require faces.is_of(scene)
+
   cut.rims.chunks_by(rim => rim.mesh).map(rims => CutOutline(rims, scene, faces, surfaces))
 }
 
 fn CutOutline.new(rims: [Rim], scene: Scene, faces: Tree, surfaces: Surfaces) -> CutOutline {
+  proved require faces.is_of(scene)
+
   var outline = CutOutline { mesh: rims[0].mesh, joints: [], dashes: [] }
   var welder = Welder(scene.tolerance), drawn = Set<(Int, Int)>()
   for rim in rims {
@@ -85,6 +89,8 @@ pub fn visible_contours(outlines: [CutOutline], scene: Scene) -> Contours {
 
 // The scene is of `meshes` and `view`.
 pub fn CutOutline.lines(self, scene: Scene, meshes: [Mesh], view: View) -> List<Polyline> {
+  claim every line in result { line.sources.is_empty() }
+
   // A joint is placed as a trimmed edge's end is, so the two meet exactly on the page.
   vertices = meshes[@mesh].vertices
   places = @joints.map(corner => {
@@ -106,8 +112,12 @@ fn Dash.piece(self) -> Piece {
 
 // `places` says where each joint is on the page.
 fn CutOutline.polyline_of(self, chain: [Step], places: [Vec2<F64>]) -> Polyline {
+  claim result.sources.is_empty() and result.points.size == result.triangles.size + 1
+
   var points = List<Vec2<F64>>()
-  for step in chain {
+  for at, step in chain {
+    invariant points.size == if at == 0 { 0 } else { at + 1 }
+
     Dash { joints, stretch, .. } = @dashes[step.piece]
     ends = (places[joints.0], places[joints.1])
     (from, to) = stretch.ends(step.is_reversed)

@@ -7,7 +7,7 @@ import ./hiding { stretches_of }
 import ./mesh { Mesh }
 import ./polylines { Polyline, Segment, Source, Stroke, draw_just, draws, join, times_drawn }
 import ./scene { Scene }
-import ./stretches { Place, Stretch, fit_into, fraction_at, times_covered, whole }
+import ./stretches { Place, Span, Stretch, fit_into, fraction_at, times_covered, whole }
 import ./surfaces { Surfaces }
 import ./tree { Tree }
 import ./view { View }
@@ -18,6 +18,27 @@ pub spec fn covers_once(lines: [Polyline]) -> Bool {
     every source in line.sources {
       every x: F64 {
         if 0.0 <= x < 1.0 { times_drawn(lines, source.mesh, source.edge, x) == 1 }
+      }
+    }
+  }
+}
+
+// The fraction `x` of one of the caller's edges is in the part that the scene keeps.
+spec fn is_kept(scene: Scene, mesh: Int, edge: (Int, Int), x: F64) -> Bool {
+  a = scene.point_named(mesh, edge.0) else return false
+  b = scene.point_named(mesh, edge.1) else return false
+  scene.kept_span(min(a, b), max(a, b)).has_fraction(x, is_reversed: a > b)
+}
+
+// The same for the kept part of each edge, and nothing draws the rest of it.
+pub spec fn covers_kept_once(lines: [Polyline], scene: Scene) -> Bool {
+  every line in lines {
+    every source in line.sources {
+      every x: F64 {
+        if 0.0 <= x < 1.0 {
+          times_drawn(lines, source.mesh, source.edge, x)
+            == Int(is_kept(scene, source.mesh, source.edge, x))
+        }
       }
     }
   }
@@ -34,6 +55,7 @@ pub fn lines_of(
 ) -> List<Polyline> {
   proved require scene.is_from(meshes) and faces.is_of(scene) and are_distinct(edges, scene)
   proved require every edge in edges { knows_its_faces(edge, scene) }
+  claim covers_kept_once(result, scene)
   claim if scene.cut is none { covers_once(result) }
 
   // No edge is left out, and nothing else is drawn.
@@ -67,18 +89,19 @@ pub fn lines_of(
   _ = take faces
 
   lines = join(segments)
-  proof joining_keeps_cover(lines, segments)
+  proof joining_keeps_cover(lines, segments, scene)
+  proof if scene.cut is none { all_is_kept(lines, scene) }
   lines
 }
 
-// The same as `covers_once`, for segments that are yet to be joined.
-spec fn cover_once(segments: [Segment]) -> Bool {
+// The same as `covers_kept_once`, for segments that are yet to be joined.
+spec fn cover_once(segments: [Segment], scene: Scene) -> Bool {
   every segment in segments {
     every x: F64 {
       if 0.0 <= x < 1.0 {
         segments.count(
           other => other.source().covers(segment.source().mesh, segment.source().edge, x)
-        ) == 1
+        ) == Int(is_kept(scene, segment.source().mesh, segment.source().edge, x))
       }
     }
   }
@@ -94,7 +117,7 @@ fn segments_of(
 ) -> List<Segment> {
   proved require scene.is_from(meshes) and faces.is_of(scene) and are_distinct(edges, scene)
   proved require every edge in edges { knows_its_faces(edge, scene) }
-  claim if scene.cut is none { cover_once(result) }
+  claim cover_once(result, scene)
   claim every segment in result {
     any edge in edges {
       identical(segment.stroke, Stroke(edge, scene, meshes, view))
@@ -111,11 +134,21 @@ fn segments_of(
   }
 
   var segments = List<Segment>()
-  for edge in edges {
+  for at, edge in edges {
+    invariant every past in edges[..at] {
+      any segment in segments { segment.stroke.is_along(past, scene) }
+    }
+
     stroke = Stroke(edge, scene, meshes, view)
     stretches = kept_stretches(scene, faces, surfaces, edge)
 
-    proof new_edge_is_covered_once(segments, stroke, stretches)
+    proof new_edge_is_covered_once(
+      segments,
+      stroke,
+      stretches,
+      scene.kept_span(edge.from, edge.to),
+      scene,
+    )
     segments.append(stretches.map(stretch => Segment { stroke, stretch }))
   }
 
@@ -125,6 +158,14 @@ fn segments_of(
 // Returns the stretches of an edge's kept part, with places along the whole edge.
 fn kept_stretches(scene: Scene, faces: Tree, surfaces: Surfaces, edge: Edge) -> List<Stretch> {
   proved require faces.is_of(scene) and knows_its_faces(edge, scene)
+  spec kept = scene.kept_span(edge.from, edge.to)
+  claim not result.is_empty() and every stretch in result { stretch.from < stretch.to }
+  claim every place in 0..whole {
+    times_covered(result, place) == Int(kept.from <= place < kept.to)
+  }
 
-  fit_into(scene.kept_span(edge.from, edge.to), stretches_of(scene, faces, surfaces, edge))
+  stretches =
+    fit_into(scene.kept_span(edge.from, edge.to), stretches_of(scene, faces, surfaces, edge))
+  prove times_covered(stretches, kept.from) == 1
+  stretches
 }

@@ -129,6 +129,7 @@ pub fn hatch_lines(
   surfaces: Surfaces,
   view: View,
 ) -> List<Polyline> {
+  proved require faces.is_of(scene)
   claim every line in result {
     line.kind == :hatching
       and line.visibility == :visible

@@ -18,6 +18,17 @@ spec fn covers(remnant: Remnant, place: Int, slack: Int, scene: Scene, sight: Si
     and shadow.from - slack <= place < shadow.to + slack
 }
 
+// A cut face covers the place, or nearly, or else a kept part of a face that isn't listed does.
+spec fn is_behind(place: Int, scene: Scene, sight: Sight, own_faces: [Int]) -> Bool {
+  is_near_shadow(cut_face_shadows(sight, scene), place, sight.slack())
+    or any number in 0..scene.remnant_count() {
+      remnant = scene.remnant(number)
+      not scene.is_cut_away(number)
+        and not own_faces.has(remnant.face)
+        and covers(remnant, place, sight.slack(), scene, sight)
+    }
+}
+
 // A sliver isn't one of an edge's own faces, since the faces on each side of it count as joined.
 spec fn is_behind_other(place: Int, edge: Edge, scene: Scene, sight: Sight) -> Bool {
   is_near_shadow(cut_face_shadows(sight, scene), place, sight.slack())
@@ -34,7 +45,7 @@ spec fn is_behind_other(place: Int, edge: Edge, scene: Scene, sight: Sight) -> B
 // ruled that face out, and the edge doesn't lie on its surface there.
 spec fn must_be_hidden(
   place: Int,
-  edge: Edge,
+  own_faces: [Int],
   scene: Scene,
   faces: Tree,
   surfaces: Surfaces,
@@ -45,10 +56,10 @@ spec fn must_be_hidden(
       remnant = scene.remnant(number)
       not scene.is_cut_away(number)
         and scene.faces.get(remnant.face) is some(face)
-        and not edge.faces.has(remnant.face)
+        and not own_faces.has(remnant.face)
         and sight.shadow(remnant.corners, face.plane.normal) is some(shadow)
         and shadow.from <= place < shadow.to
-        and not lies_on(edge.faces, sight, Screen(scene, remnant), shadow, scene, faces, surfaces)
+        and not lies_on(own_faces, sight, Screen(scene, number), shadow, scene, faces, surfaces)
         and not is_too_steep(face, scene)
         and not faces.rules_out(remnant.corners, sight)
     }
@@ -78,30 +89,16 @@ pub fn stretches_of(scene: Scene, faces: Tree, surfaces: Surfaces, edge: Edge) -
   // Any span that's longer than the slack is hidden, if other faces cover it between them.
   claim every span: Shadow {
     if span.to - span.from > sight_of(scene, edge).slack() and every place in span.from..span.to {
-      must_be_hidden(place, edge, scene, faces, surfaces, sight_of(scene, edge))
+      must_be_hidden(place, edge.faces, scene, faces, surfaces, sight_of(scene, edge))
     } {
       is_dark(result, span)
     }
   }
 
-  sight = sight_of(scene, edge)
-  shadows = shadows_on(edge.faces, sight, scene, faces, surfaces)
-  prove every place in 0..whole {
-    if must_be_hidden(place, edge, scene, faces, surfaces, sight) {
-      is_near_shadow(shadows, place, 0)
-    }
-  }
-
-  prove every shadow in shadows {
-    every place in shadow.from - sight.slack()..shadow.to + sight.slack() {
-      is_behind_other(place, edge, scene, sight)
-    }
-  }
-
-  divide(shadows, sight.slack())
+  stretches_along(sight_of(scene, edge), edge.faces, scene, faces, surfaces)
 }
 
-// The same for a line that isn't an edge. It isn't hidden by `own_faces`, which it runs along.
+// The same for any line, such as a hatch line. It isn't hidden by `own_faces`, which it runs along.
 pub fn stretches_along(
   sight: Sight,
   own_faces: [Int],
@@ -109,7 +106,44 @@ pub fn stretches_along(
   faces: Tree,
   surfaces: Surfaces,
 ) -> List<Stretch> {
-  divide(shadows_on(own_faces, sight, scene, faces, surfaces), sight.slack())
+  proved require faces.is_of(scene)
+  claim tiles(result, whole) and alternates(result)
+  claim every place in 0..whole { times_covered(result, place) == 1 }
+
+  // What's removed hides nothing.
+  claim every stretch in result {
+    if stretch.visibility == :hidden {
+      every place in stretch.from..stretch.to { is_behind(place, scene, sight, own_faces) }
+    }
+  }
+
+  claim if scene.cut is none and faces.screens.all(screen => own_faces.has(screen.face)) {
+    every stretch in result { stretch.visibility == :visible }
+  }
+
+  // Nothing shows through what's kept, or through a cut face.
+  claim every span: Shadow {
+    if span.to - span.from > sight.slack() and every place in span.from..span.to {
+      must_be_hidden(place, own_faces, scene, faces, surfaces, sight)
+    } {
+      is_dark(result, span)
+    }
+  }
+
+  shadows = shadows_on(own_faces, sight, scene, faces, surfaces)
+  prove every place in 0..whole {
+    if must_be_hidden(place, own_faces, scene, faces, surfaces, sight) {
+      is_near_shadow(shadows, place, 0)
+    }
+  }
+
+  prove every shadow in shadows {
+    every place in shadow.from - sight.slack()..shadow.to + sight.slack() {
+      is_behind(place, scene, sight, own_faces)
+    }
+  }
+
+  divide(shadows, sight.slack())
 }
 
 // Some face other than the edge's own casts this shadow.
@@ -196,6 +230,8 @@ fn shadows_on(
 
 // A cut face that's seen exactly edge on hides nothing.
 fn cut_face_shadows(sight: Sight, scene: Scene) -> List<Shadow> {
+  claim if scene.cut is none { result.is_empty() }
+
   cut = scene.cut else return []
   if cut.blade.normal.z.abs() * scene_diameter <= scene.rounding {
     []

@@ -261,6 +261,8 @@ pub fn Scene.set_cut(edit self, take cut: Cut) { @cut = cut }
 
 // Returns the part of the line between two points that's kept, which has to have some length.
 pub fn Scene.kept_span(self, from: Int, to: Int) -> Span {
+  claim if @cut is none or from == to { result.from == 0 and result.to == whole }
+
   cut = @cut else return Span { from: 0, to: whole }
   cut.blade.kept_span(from, to) else panic("an edge that's removed isn't drawn")
 }
@@ -283,5 +285,5 @@ pub fn Scene.remnant(self, number: Int) -> Remnant {
 
 // Says whether a number is that of a face that's removed or trimmed, and so hides nothing as it is.
 pub fn Scene.is_cut_away(self, number: Int) -> Bool {
-  @cut is some(cut) and number < @faces.size and cut.fates[number] != :intact
+  @cut is some(cut) and cut.fates.get(number) is some(fate) and fate != :intact
 }

@@ -47,6 +47,14 @@ pub SectionError is Shown {
 }
 
 pub fn Section.check(self, mesh_count: Int) fails SectionError {
+  claim succeeds
+    == (@point.is_finite()
+      and @normal.is_finite()
+      and @normal != Vec3<F64>.zero()
+      and 0.0 < @spacing < F64.infinity()
+      and (every mesh, degrees in @angles { 0 <= mesh < mesh_count and degrees.is_finite() })
+      and every mesh in @left_whole { 0 <= mesh < mesh_count })
+
   if not @point.is_finite() { fail :bad_point }
   if not @normal.is_finite() { fail :bad_normal }
   if @normal == Vec3<F64>.zero() { fail :zero_normal }

@@ -33,6 +33,15 @@ pub fn Span.between(from: F64, to: F64) -> Span? {
   if start < end { Span { from: start, to: end } } else { none }
 }
 
+// `x` is a fraction of the edge, which is measured from its far end if `is_reversed`.
+pub spec fn Span.has_fraction(self, x: F64, is_reversed: Bool) -> Bool {
+  if is_reversed {
+    return fraction_at(whole - @to) <= x < fraction_at(whole - @from)
+  }
+
+  fraction_at(@from) <= x < fraction_at(@to)
+}
+
 // Takes a place along the span, and returns it as a place along the whole edge.
 pub fn Span.place_at(self, place: Place) -> Place {
   claim @from <= result <= @to and (place < whole or result == @to)
@@ -208,15 +217,29 @@ fn merge(shadows: [Shadow], slack: Place) -> List<Shadow> {
 // Takes the stretches of an edge's kept part, and returns them with places along the whole edge.
 pub fn fit_into(kept: Span, take stretches: List<Stretch>) -> List<Stretch> {
   proved require tiles(stretches, whole)
+  proved require every place in 0..whole { times_covered(stretches, place) == 1 }
   claim every stretch in result { stretch.from < stretch.to }
   claim every place in 0..whole {
     times_covered(result, place) == Int(kept.from <= place < kept.to)
   }
 
+  // Each is one of those that were given, and they're unchanged if all of the edge is kept.
+  claim if kept.from == 0 and kept.to == whole { result == old stretches }
+  claim every moved in result {
+    any given in old stretches {
+      moved == Stretch { ..given, from: kept.place_at(given.from), to: kept.place_at(given.to) }
+    }
+  }
+
   if kept.from == 0 and kept.to == whole { return stretches }
 
   var fitted = List<Stretch>()
-  for stretch in stretches {
+  for at, stretch in stretches {
+    invariant every place in 0..whole {
+      times_covered(fitted, place)
+        == Int(at > 0 and kept.from <= place < kept.place_at(stretches[at - 1].to))
+    }
+
     (from, to) = (kept.place_at(stretch.from), kept.place_at(stretch.to))
     if from < to { fitted.push(Stretch { ..stretch, from, to }) }
   }

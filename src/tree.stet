@@ -10,12 +10,18 @@ const leaf_size = 4
 
 // A remnant of a face, as something that hides edges. It has its own copy of its corners, so that a
 // search reads memory in order.
-pub data Screen { face: Int, corners: [Vec3<F64>; 3], normal: Vec3<F64>, is_edge_on: Bool }
+pub data Screen {
+  number: ProofOnly<Int>,
+  face: Int,
+  corners: [Vec3<F64>; 3],
+  normal: Vec3<F64>,
+  is_edge_on: Bool,
+}
 
-pub fn Screen.new(scene: Scene, remnant: Remnant) -> Screen {
-  Remnant { face: number, corners } = remnant
-  face = scene.faces[number]
-  Screen { face: number, corners, normal: face.plane.normal, is_edge_on: face.is_edge_on() }
+pub fn Screen.new(scene: Scene, number: Int) -> Screen {
+  Remnant { face, corners } = scene.remnant(number)
+  (normal, is_edge_on) = (scene.faces[face].plane.normal, scene.faces[face].is_edge_on())
+  Screen { number: proof_only(number), face, corners, normal, is_edge_on }
 }
 
 // Nodes are stored depth first, so a node's descendants are the ones after it, up to `next`. Its
@@ -47,29 +53,29 @@ spec fn is_sound(nodes: [Node], screens: [Screen], at: Int) -> Bool {
     and every i in node.first..node.end { node.bounds.holds(screens[i].corners) }
 }
 
-spec fn stands_for(screen: Screen, number: Int, scene: Scene) -> Bool {
-  remnant = scene.remnant(number)
-  screen.face == remnant.face and identical(screen.corners, remnant.corners)
-}
-
 spec fn can_hide(number: Int, scene: Scene) -> Bool {
-  not scene.is_cut_away(number) and not is_too_steep(scene.faces[scene.remnant(number).face], scene)
+  0 <= number < scene.remnant_count()
+    and not scene.is_cut_away(number)
+    and scene.faces.get(scene.remnant(number).face) is some(face)
+    and not is_too_steep(face, scene)
 }
 
 spec fn is_copy(screen: Screen, scene: Scene) -> Bool {
   face = scene.faces.get(screen.face) else return false
-  identical(screen.normal, face.plane.normal) and screen.is_edge_on == face.is_edge_on()
+  0 <= screen.number < scene.remnant_count()
+    and screen.face == scene.remnant(screen.number).face
+    and identical(screen.corners, scene.remnant(screen.number).corners)
+    and identical(screen.normal, face.plane.normal)
+    and screen.is_edge_on == face.is_edge_on()
 }
 
-// Each screen is one of the scene's remnants, and each that could hide something has a screen.
+// Each screen is a remnant that the scene keeps, and each that could hide something has a screen.
 pub spec fn Tree.is_of(self, scene: Scene) -> Bool {
   (every screen in @screens {
-    is_copy(screen, scene) and any number in 0..scene.remnant_count() {
-      not scene.is_cut_away(number) and stands_for(screen, number, scene)
-    }
+    is_copy(screen, scene) and not scene.is_cut_away(screen.number)
   })
     and every number in 0..scene.remnant_count() {
-      not can_hide(number, scene) or any screen in @screens { stands_for(screen, number, scene) }
+      not can_hide(number, scene) or any screen in @screens { screen.number == number }
     }
 }
 
@@ -98,6 +104,7 @@ pub fn Tree.new(scene: Scene) -> Tree {
 
   var items = List<Item>()
   for number in 0..scene.remnant_count() {
+    invariant every item in items { not scene.is_cut_away(item.number) }
     invariant every past in 0..number {
       not can_hide(past, scene) or any item in items { item.number == past }
     }
@@ -138,12 +145,11 @@ fn add_node(edit nodes: List<Node>, edit screens: List<Screen>, scene: Scene, ed
     and nodes[root].next == nodes.size
   claim every at in root..nodes.size { is_sound(nodes, screens, at) }
   claim every i in earlier..screens.size {
-    is_copy(screens[i], scene)
-      and any item in old items { stands_for(screens[i], item.number, scene) }
+    is_copy(screens[i], scene) and any item in old items { screens[i].number == item.number }
   }
 
   claim every item in old items {
-    any screen in screens { stands_for(screen, item.number, scene) }
+    any screen in screens { screen.number == item.number }
   }
 
   (at, first) = (nodes.size, screens.size)
@@ -169,11 +175,11 @@ fn add_screens(edit screens: List<Screen>, scene: Scene, items: [Item]) -> Bound
     is_copy(screens[i], scene) and result.holds(screens[i].corners)
   }
 
-  claim every i, item in items { stands_for(screens[earlier + i], item.number, scene) }
+  claim every i, item in items { screens[earlier + i].number == item.number }
 
   var bounds = Bounds.empty()
   for item in items {
-    screen = Screen(scene, scene.remnant(item.number))
+    screen = Screen(scene, item.number)
     bounds = bounds.joined(Bounds.around(screen.corners))
     screens.push(screen)
   }
