@@ -174,3 +174,10 @@ test "repeated triangles and stray slivers don't open a solid" {
   expect tally(lines) == (3, 12.0) and outline_lengths(lines, :visible) == [16.0]
   expect checked_section([mesh], down, cut_at(4.0)) == checked_drawing([mesh], down)
 }
+
+test "a face within the tolerance of the plane is in it" {
+  (offset, width) = each((-0.011, 4.0), (-0.009, 2.0), (0.009, 2.0))
+  lines = checked_section([step], down, level(cut_at(1.0 + offset)), tolerance: 0.01)
+  expect tally(lines) == (3, 3.0 * width)
+    and outline_lengths(lines, :visible) == [8.0 + 2.0 * width]
+}
