@@ -43,7 +43,11 @@
 - An edge's kind is decided on the whole mesh, before it's cut. Whether it's seen end on is decided on its kept part.
 - An edge that lies in the plane goes if all of its faces do. An open border there stays a border if its face stays.
 - An edge that lies along its own mesh's cut outline for only part of its length is drawn whole, as rule 1 asks. That takes two shells that touch without sharing vertices.
+- Shells of one solid that touch face to face are each outlined where the plane crosses them. If they touch in the plane, their overlap is a cut face. If they intersect, their overlap counts as a cavity.
+- A triangle without area counts toward the faces at an edge, unless it fills no seam and each of its sides is over four tolerances long.
+- On a curve that's finer than the tolerance, the outline is made whole for what the section shows, so it may follow edges that the plain drawing doesn't. The cut outline can stand for it.
 - Points of one mesh's cut outline that are within the tolerance of each other are joined, as vertices are.
+- A corner of the outline that's within the tolerance of a hatch line is on it, so the line may end that far to the side of the outline.
 - A hatch line carries on past a corner of the outline that it touches from inside. A piece that's no longer than the tolerance is left out.
 - A cut face that's seen edge on adds nothing to the count of hatch lines, and one that faces away does.
 - A mesh that's left whole may be given a hatch angle, which is checked and not used.
