@@ -159,6 +159,10 @@ fn segments_of(
 fn kept_stretches(scene: Scene, faces: Tree, surfaces: Surfaces, edge: Edge) -> List<Stretch> {
   proved require faces.is_of(scene) and knows_its_faces(edge, scene)
   spec kept = scene.kept_span(edge.from, edge.to)
+  claim if kept.from == 0 and kept.to == whole {
+    result == stretches_of(scene, faces, surfaces, edge)
+  }
+
   claim not result.is_empty() and every stretch in result { stretch.from < stretch.to }
   claim every place in 0..whole {
     times_covered(result, place) == Int(kept.from <= place < kept.to)

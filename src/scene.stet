@@ -262,6 +262,7 @@ pub fn Scene.set_cut(edit self, take cut: Cut) { @cut = cut }
 // Returns the part of the line between two points that's kept, which has to have some length.
 pub fn Scene.kept_span(self, from: Int, to: Int) -> Span {
   claim if @cut is none or from == to { result.from == 0 and result.to == whole }
+  claim if @cut is some(cut) { cut.blade.kept_span(from, to) == result }
 
   cut = @cut else return Span { from: 0, to: whole }
   cut.blade.kept_span(from, to) else panic("an edge that's removed isn't drawn")
@@ -276,14 +277,24 @@ pub fn Scene.kept_ends(self, from: Int, to: Int) -> (Vec3<F64>, Vec3<F64>) {
 
 // Each face as it was given has its own number here, and the remnants of trimmed faces come after
 // all of those.
-pub fn Scene.remnant_count(self) -> Int { @faces.size + (@cut?.remnants.size else 0) }
+pub fn Scene.remnant_count(self) -> Int {
+  claim result >= @faces.size and (@cut is not none or result == @faces.size)
+
+  @faces.size + (@cut?.remnants.size else 0)
+}
 
 pub fn Scene.remnant(self, number: Int) -> Remnant {
+  claim if @faces.get(number) is some(face) {
+    result.face == number and identical(result.corners, @positions(face.corners))
+  }
+
   if number >= @faces.size and @cut is some(cut) { return cut.remnants[number - @faces.size] }
   Remnant { face: number, corners: @positions(@faces[number].corners) }
 }
 
 // Says whether a number is that of a face that's removed or trimmed, and so hides nothing as it is.
 pub fn Scene.is_cut_away(self, number: Int) -> Bool {
+  claim if @cut is none { not result }
+
   @cut is some(cut) and cut.fates.get(number) is some(fate) and fate != :intact
 }
