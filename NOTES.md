@@ -46,6 +46,7 @@
 - Shells of one solid that touch face to face are each outlined where the plane crosses them. If they touch in the plane, their overlap is a cut face. If they intersect, their overlap counts as a cavity.
 - A triangle without area counts toward the faces at an edge, unless it fills no seam and each of its sides is over four tolerances long.
 - On a curve that's finer than the tolerance, the outline is made whole for what the section shows, so it may follow edges that the plain drawing doesn't. The cut outline can stand for it.
+- From the removed side, only a mesh that's left whole can hide the cut outline or the hatching, unless the plane is within about half a degree of edge on.
 - Points of one mesh's cut outline that are within the tolerance of each other are joined, as vertices are.
 - A corner of the outline that's within the tolerance of a hatch line is on it, so the line may end that far to the side of the outline.
 - A hatch line carries on past a corner of the outline that it touches from inside. A piece that's no longer than the tolerance is left out.

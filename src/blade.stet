@@ -1,7 +1,7 @@
 // The plane of a section, and where it passes through a scene's edges and faces.
 
 import vectors { Vec2, Vec3, vec3 }
-import ./scene { Scene }
+import ./scene { Scene, slight_angle }
 import ./section { Section }
 import ./stretches { Place, Span, fraction_at, place_at, whole }
 import ./view { View }
@@ -14,7 +14,7 @@ pub type Blade {
   offset: F64,
 
   // How far each of the scene's points is on the removed side. It's 0 within the tolerance, and
-  // negative for all of a mesh that's left whole.
+  // minus infinity for all of a mesh that's left whole.
   pub readonly heights: List<F64>,
 }
 
@@ -57,6 +57,11 @@ pub fn Blade.distance_behind(self, point: Vec3<F64>) -> F64 {
 // Returns the point of the plane that's at a place on the page. The plane mustn't be seen edge on.
 pub fn Blade.point_over(self, place: Vec2<F64>) -> Vec3<F64> {
   Vec3.of(place, (@offset - place.dot(@normal.xy())) / @normal.z)
+}
+
+// Says whether the plane is plainly in front of all that's kept of a point's mesh.
+pub fn Blade.is_in_front_of(self, point: Int) -> Bool {
+  @normal.z > slight_angle and @heights[point] > -F64.infinity()
 }
 
 // Says whether all of these points are on the plane.

@@ -52,7 +52,7 @@ fn CutOutline.new(rims: [Rim], scene: Scene, faces: Tree, surfaces: Surfaces) ->
     if from == to or drawn.has(pair) or is_seen_end_on(scene, end - start) { continue }
     drawn.add(pair)
 
-    sight = Sight(start, end, scene.rounding, scene.tolerance)
+    sight = Sight.on_cut(start, end, scene.rounding, scene.tolerance)
     for stretch in stretches_along(sight, rim.faces, scene, faces, surfaces) {
       outline.dashes.push(Dash { joints: (from, to), triangle: rim.triangle(scene), stretch })
     }

@@ -142,7 +142,7 @@ pub fn hatch_lines(
 
   var lines = List<Polyline>()
   for hatch in hatches {
-    sight = Sight(
+    sight = Sight.on_cut(
       blade.point_over(hatch.start),
       blade.point_over(hatch.end),
       scene.rounding,

@@ -20,6 +20,9 @@ pub type Sight {
 
   // The edge touches whatever is this near to it.
   margin: F64,
+
+  // It's a cut outline or a hatch line, and not an edge.
+  pub readonly is_on_cut: Bool = false,
 }
 
 // The edge has to be longer on the page than `rounding`. That and `tolerance` are the scene's.
@@ -35,6 +38,10 @@ pub fn Sight.new(
   margin = 2.0 * tolerance + drift
   run = end.xy() - start.xy()
   Sight { start, end, run, length: run.length(), rounding, tolerance, margin }
+}
+
+pub fn Sight.on_cut(start: Vec3<F64>, end: Vec3<F64>, rounding: F64, tolerance: F64) -> Sight {
+  Sight { ..Sight(start, end, rounding, tolerance), is_on_cut: true }
 }
 
 // The tolerance, as a distance along the edge. An edge that's no longer than that gets half of its

@@ -23,6 +23,13 @@ pub fn lies_on(
   // No line is drawn along the bumps of a rough, flat surface, so they mustn't hide its rim.
   if own_faces.any(own => surfaces.join_flat(own, screen.face)) { return true }
 
+  // A vertex that counts as on a section's plane may stand above it, but mustn't hide the cut.
+  if sight.is_on_cut
+      and scene.cut is some(cut)
+      and cut.blade.is_in_front_of(scene.faces[screen.face].corners[0]) {
+    return true
+  }
+
   // Otherwise the edge has to touch the screen's plane, and a face that lies flat with the screen.
   ends = [shadow.from, shadow.to]
   if not ends.all(end => sight.touches_plane(end, screen.corners[0], screen.normal)) {

@@ -78,8 +78,8 @@ fn expect_solid_cut_face(seed: u64) {
   expect not shown(lines)
     .any(track => track.any(point => inner.all(it => is_inside(point, it, blur))))
 
-  // From a low angle, the outline's own roughness may hide some of it.
-  if toward_viewer.dot(section.normal) > 0.1 {
+  // Within half a degree of edge on, the outline's own roughness may hide some of it.
+  if toward_viewer.dot(section.normal) > 0.011 {
     expect lines.all(line => line.kind != :cut_outline or line.visibility == :visible)
   }
 
@@ -101,6 +101,10 @@ test "a convex solid's cut face is hatched all over, and nothing shows through i
 
 test "not even a crease that slivers have led far from its own faces" {
   expect_solid_cut_face(13656269929867439309)
+}
+
+test "a vertex that's just above the plane doesn't hide the outline from a low angle" {
+  expect_solid_cut_face(12878913492840646219)
 }
 
 test "a fine ball has a whole outline once its case is cut open" (seed: u64) {
