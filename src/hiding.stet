@@ -143,6 +143,10 @@ pub fn stretches_along(
     }
   }
 
+  prove if scene.cut is none and faces.screens.all(screen => own_faces.has(screen.face)) {
+    shadows.first() is none
+  }
+
   divide(shadows, sight.slack())
 }
 

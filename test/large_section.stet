@@ -1,6 +1,6 @@
 // Cuts a quarter of a million triangles, and rules the most hatch lines that are allowed.
 
-import hiddenline { Mesh, Polyline, Section, View, draw_section }
+import hiddenline { Mesh, Polyline, Section, SectionError, View, draw_section }
 import vectors { vec3 }
 import ../demo/solids { box, torus }
 
@@ -21,7 +21,7 @@ fn hatches_a_ring() -> Bool {
 // Returns none if a strip that `count` lines would cross is refused.
 fn hatch_count(count: Int) -> Int? {
   strip = box(vec3(0.0, 0.0, -1.0), vec3(1000.0, F64(count + 1), 1.0))
-  lines = section_of(strip, 1.0) catch :spacing_too_fine { return none }
+  lines = section_of(strip, 1.0) catch SectionError.spacing_too_fine { return none }
   lines.count(line => line.kind == :hatching)
 }
 
