@@ -1,32 +1,33 @@
 # Notes
 
 ## Open questions
-- How are the million hatch lines counted? Here they're counted as the ticket's cases count them, so a line that crosses a bore is two. That's before anything hides them. Counting it once would put no bound on the drawing's size.
-- Is there cut outline where a groove or a bore only touches the plane along an edge, with cut face on both sides? There isn't here, and the hatching runs across it. The edge is drawn as usual if its faces stay.
+- Should there be a patch line where two patches meet with no bend at all, as on a flat face that CAD has split in two? The ticket draws one "however gentle the bend", but SPEC.md never draws the edge between two triangles in one plane (rule 3), and the ticket doesn't lift that. So there's none here. Any bend that's more than the rounding of F64s gets its line, even inside the tolerance, so in F32s such a split may be drawn in part.
 
 ## Rules that must always hold
 1. The visible and hidden stretches of each drawn edge cover its kept part exactly once, and none of its removed part. With no section, all of it is kept.
 2. An edge is never hidden by its own two faces.
-3. The diagonal between two triangles that have area, and lie flat in one plane as given, is never drawn, unless the cut outline runs along it.
-4. Every crease, open border and silhouette that's kept is drawn, unless it's seen end on. Cutting adds the cut outline and the hatching, and nothing else is drawn.
+3. The diagonal between two triangles that have area, and lie flat in one plane as given, is never drawn, unless the cut outline runs along it. That holds even if they're in different patches.
+4. Every crease, open border, silhouette and patch line that's kept is drawn, unless it's seen end on. Cutting adds the cut outline and the hatching, and nothing else is drawn.
 5. A stretch is hidden where a nearer cut face, or the kept part of a nearer triangle, covers it, and only there. Nothing shows through a cut face, or the seam between two faces.
 6. Each segment of a polyline lies on the source edge that it names.
 7. A convex solid that's alone in the scene has a visible outline all the way round, from any side, at any tolerance inside README.md's limit. Only a part that's seen end on is left out.
 8. A part that's wholly covered, and well clear of what covers it, has no visible line, however steep the covering faces are.
 9. Hatching lies only where the plane passes through a cut solid's material, and fills all of that which can be seen.
+10. Patch numbers only add patch lines. Every other line is just as it is without them.
+11. A patch line runs only where two patches of one mesh meet.
 
 ## Other rules
 - A face doesn't hide an edge that lies on it, or is behind it by up to twice the tolerance. That's measured from the face itself, however steep it is, so being near its plane isn't enough. Both sides of a face hide things.
-- A surface carries on across each edge that's flat or has no line. An edge that touches one triangle also counts as touching any other of that surface that lies flat with it, if it's near that one's plane. So it isn't hidden where it crosses a seam. A triangle that's seen edge on makes this allowance only for its own surface's edges.
+- A surface carries on across each edge that's flat, has no line or has only a patch line. An edge that touches one triangle also counts as touching any other of that surface that lies flat with it, if it's near that one's plane. So it isn't hidden where it crosses a seam. A triangle that's seen edge on makes this allowance only for its own surface's edges.
 - An edge that lies exactly behind the outline of a nearer triangle is hidden, so a cube seen face on has a visible front square and a hidden back one. In data that's coarser than F64s, such an edge has really moved to one side, and may be either.
 - Intersecting meshes aren't refused. An edge is hidden from where it enters a face, and no line is drawn where two faces cross.
 - A face that's seen exactly edge on hides nothing. If it's no wider on the page than the tolerance, and within about half a degree of edge on, it counts as seen edge on: its near and far edges are both silhouettes, unless they're flat.
 - A shadow, a gap between shadows or an uncovered end that's no longer on the page than the tolerance takes the visibility of what's around it.
 - An edge is seen end on if it's no longer on the page than the tolerance, and within about half a degree of the viewing direction. A line that's cut into such edges isn't drawn, however long they are together. Any other edge that's so short is drawn, and is hidden if over half of it is covered.
 - A bend of exactly the crease angle is a crease. So is one that moving the faces' corners by the tolerance would bring to that angle.
-- On a curve that's finer than the tolerance, a whole outline comes first. It may run between faces that count as flat, along a diagonal that rounding has bent or along triangles without area. It may be doubled, or step sideways, so long as it stays within a few tolerances of the true outline on the page. Any visible line within two tolerances can stand for it, even a crease or another mesh's.
+- On a curve that's finer than the tolerance, a whole outline comes first. It may run between faces that count as flat, along a diagonal that rounding has bent or along triangles without area. It may be doubled, or step sideways, so long as it stays within a few tolerances of the true outline on the page. Any visible line within two tolerances can stand for it, even a crease or another mesh's, but a patch line can't.
 - Flat or thin faces can seem to turn away only because of the tolerance, or because they're joined across triangles without area. They get a line only if their mesh drops away within two tolerances of it, or they bend enough for a crease.
-- Where slivers cover a whole patch of a curve, the faces around it are joined across it. That can draw a stray crease, border or silhouette.
+- Where slivers cover a whole area of a curve, the faces around it are joined across it. That can draw a stray crease, border or silhouette, and a patch line may stray within that area.
 - A surface that fits between planes two tolerances apart never hides its own edges, however rough it is.
 - An edge where three or more faces part is always drawn. Faces that lie on top of each other count as one, so a two-sided sheet has a border.
 - Separate meshes are never joined, so each draws its own edges where they touch.
@@ -39,10 +40,16 @@
 - A large tolerance isn't refused. Past README.md's limit, a solid may lose its outline. Where vertices are about a tolerance apart, two copies of one that differ slightly may be joined to different neighbors, which draws a crack.
 - A vertex is refused if it isn't finite, or has a coordinate over half of the largest F64. One that no triangle uses is ignored.
 
+### With patch numbers
+- An edge between two patches is a patch line unless it's drawn as a border, a silhouette or a crease. So it's one where a fine curve only seems to turn away.
+- A triangle without area is in no patch, so the faces on each side of it are compared. With a tolerance, that goes for any triangle that's no wider than it.
+- Of faces that lie on top of each other along an edge, the first in the list gives the patch.
+
 ### In a section
 - An edge's kind is decided on the whole mesh, before it's cut. Whether it's seen end on is decided on its kept part.
 - An edge that lies in the plane goes if all of its faces do. An open border there stays a border if its face stays.
 - An edge that lies along its own mesh's cut outline for only part of its length is drawn whole, as rule 1 asks. That takes two shells that touch without sharing vertices.
+- A groove or a bore that only touches the plane along an edge, with cut face on both sides, has no cut outline there, and the hatching runs across it. The edge is drawn as usual if its faces stay.
 - Shells of one solid that touch face to face are each outlined where the plane crosses them. If they touch in the plane, their overlap is a cut face. If they intersect, their overlap counts as a cavity.
 - A triangle without area counts toward the faces at an edge, unless it fills no seam and each of its sides is over four tolerances long.
 - On a curve that's finer than the tolerance, the outline is made whole for what the section shows, so it may follow edges that the plain drawing doesn't. The cut outline can stand for it.
@@ -50,6 +57,6 @@
 - Points of one mesh's cut outline that are within the tolerance of each other are joined, as vertices are.
 - A corner of the outline that's within the tolerance of a hatch line is on it, so the line may end that far to the side of the outline.
 - A hatch line carries on past a corner of the outline that it touches from inside. A piece that's no longer than the tolerance is left out.
-- A cut face that's seen edge on adds nothing to the count of hatch lines, and one that faces away does.
+- The million hatch lines are counted before anything hides them. A cut face that's seen edge on adds nothing to the count, and one that faces away does.
 - A mesh that's left whole may be given a hatch angle, which is checked and not used.
 - The scene's size, which sets the least tolerance, includes what's removed.
