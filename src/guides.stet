@@ -2,7 +2,7 @@
 //
 // A triangle that's only a few tolerances wide lies flat with almost anything. Beside a crease it
 // would lie flat with the faces on both sides, and so the crease would vanish. So thin faces are
-// gathered into flat patches with their neighbors, and each is guided by the widest in its patch.
+// gathered into flat groups with their neighbors, and each is guided by the widest in its group.
 
 import graph { UnionFind }
 import ./scene { Scene }
@@ -26,19 +26,19 @@ pub fn find_guides(scene: Scene, sides: [Side]) -> List<Int> {
   if not scene.faces.any(face => face.is_thin()) { return guides }
 
   // The flattest seams close first, so a thin face goes with the side that it fits best.
-  var seams = flat_seams(scene, sides), patches = UnionFind(), widest = copy guides
+  var seams = flat_seams(scene, sides), groups = UnionFind(), widest = copy guides
   seams.sort_by_int(seam => seam.bend)
   for seam in seams {
-    (a, b) = (widest[patches.find(seam.faces.0)], widest[patches.find(seam.faces.1)])
+    (a, b) = (widest[groups.find(seam.faces.0)], widest[groups.find(seam.faces.1)])
     (first, second) = (scene.faces[a].plane, scene.faces[b].plane)
-    if first.may_be_parallel(second) and patches.union(a, b) {
-      widest[patches.find(a)] = if first.wobble <= second.wobble { a } else { b }
+    if first.may_be_parallel(second) and groups.union(a, b) {
+      widest[groups.find(a)] = if first.wobble <= second.wobble { a } else { b }
     }
   }
 
-  // On a fine curve a patch can spread too far to be flat, and its faces are all about as wide.
+  // On a fine curve a group can spread too far to be flat, and its faces are all about as wide.
   for number, face in scene.faces {
-    guide = widest[patches.find(number)]
+    guide = widest[groups.find(number)]
     plane = scene.faces[guide].plane
     is_much_wider = 2.0 * plane.wobble <= face.plane.wobble
     if face.is_thin() and is_much_wider and plane.may_be_parallel(face.plane) {
