@@ -11,7 +11,7 @@ import ./src/drawing { covers_kept_once, covers_once, lines_of, other_lines_keep
 import ./src/edges { drawn_edges }
 import ./src/hatching { hatch_lines, rule_hatches }
 import ./src/kinds
-import ./src/mesh
+import ./src/mesh { check_patches }
 import ./src/outlines { mend_outlines }
 import ./src/polylines
 import ./src/scene { Scene }
@@ -31,6 +31,7 @@ pub type Visibility = stretches.Visibility
 
 pub type BadIndex = mesh.BadIndex
 pub type BadVertex = mesh.BadVertex
+pub type BadPatches = mesh.BadPatches
 pub type ViewError = views.ViewError
 pub type SectionError = sections.SectionError
 pub type SettingError = bad_crease_angle | bad_tolerance
@@ -53,11 +54,12 @@ pub SettingError is Shown {
 // allowed for, so only give one for coarser data, such as a millionth of the largest coordinate for
 // F32s. A convex solid keeps its whole outline up to a hundredth of its thickness.
 pub fn draw(meshes: [Mesh], view: View, crease_degrees: F64, tolerance: F64 = 0.0) -> List<Polyline>
-    fails BadIndex | BadVertex | SettingError {
+    fails BadIndex | BadVertex | BadPatches | SettingError {
   // The visible and hidden stretches of each drawn edge cover it exactly once.
   claim if succeeds { covers_once(result) }
 
   check_settings(crease_degrees, tolerance)
+  check_patches(meshes)
 
   scene = Scene(meshes, view, tolerance)
   (edges, surfaces) = drawn_edges(scene, crease_degrees.to_radians())
@@ -74,7 +76,7 @@ pub fn draw_section(
   section: Section,
   crease_degrees: F64,
   tolerance: F64 = 0.0,
-) -> List<Polyline> fails BadIndex | BadVertex | SettingError | SectionError {
+) -> List<Polyline> fails BadIndex | BadVertex | BadPatches | SettingError | SectionError {
   // The stretches of each drawn edge cover its kept part exactly once, and none of its removed
   // part.
   claim if succeeds {
@@ -82,6 +84,7 @@ pub fn draw_section(
   }
 
   check_settings(crease_degrees, tolerance)
+  check_patches(meshes)
   section.check(meshes.size)
 
   section_lines(cut_scene(meshes, view, section, tolerance), meshes, view, section, crease_degrees)

@@ -19,7 +19,7 @@ pub fn box(low: Vec3<F64>, high: Vec3<F64>) -> Mesh {
 }
 
 pub fn moved(mesh: Mesh, move: fn(Vec3<F64>) -> Vec3<F64>) -> Mesh {
-  Mesh { vertices: mesh.vertices.map(move), triangles: mesh.triangles }
+  Mesh { ..mesh, vertices: mesh.vertices.map(move) }
 }
 
 // Turns a profile of (radius, height) pairs around the z axis. Repeat the first pair at the end to
