@@ -1,6 +1,6 @@
 // Turns opaque triangle meshes into line art for a parallel view. `draw` finds the creases, open
-// borders and silhouettes, and splits each into visible and hidden stretches. `draw_section` cuts
-// the meshes open first.
+// borders, silhouettes and lines where patches meet, and splits each into visible and hidden
+// stretches. `draw_section` cuts the meshes open first.
 
 pub module
 
@@ -13,6 +13,7 @@ import ./src/hatching { hatch_lines, rule_hatches }
 import ./src/kinds
 import ./src/mesh { check_patches }
 import ./src/outlines { mend_outlines }
+import ./src/patches { with_patch_lines }
 import ./src/polylines
 import ./src/scene { Scene }
 import ./src/section as sections
@@ -47,7 +48,8 @@ pub SettingError is Shown {
 
 // Returns the line drawing of some meshes, which may touch but shouldn't intersect.
 //
-// An edge is a crease if the surface bends there by `crease_degrees` or more, where flat is 0.
+// An edge is a crease if the surface bends there by `crease_degrees` or more, where flat is 0. Any
+// gentler bend between two of a mesh's patches is a patch line.
 //
 // Things that are within `tolerance` of each other, in the model's units, count as touching, and
 // two faces count as flat if they fit between planes that far apart. The rounding of F64s is always
@@ -62,10 +64,10 @@ pub fn draw(meshes: [Mesh], view: View, crease_degrees: F64, tolerance: F64 = 0.
   check_patches(meshes)
 
   scene = Scene(meshes, view, tolerance)
-  (edges, surfaces) = drawn_edges(scene, crease_degrees.to_radians())
+  (edges, surfaces, patch_edges) = drawn_edges(scene, meshes, crease_degrees.to_radians())
   faces = Tree(scene)
   mended = mend_outlines(edges, scene, faces, surfaces)
-  lines_of(mended, scene, faces, surfaces, meshes, view)
+  lines_of(with_patch_lines(mended, patch_edges), scene, faces, surfaces, meshes, view)
 }
 
 // Returns the drawing of what a section leaves of some meshes, with its cut outline and hatching.
@@ -111,12 +113,12 @@ fn section_lines(
   cut = scene.cut else panic("the scene is from `cut_scene`")
   hatches = rule_hatches(cut, section, scene, view)
 
-  (edges, surfaces) = drawn_edges(scene, crease_degrees.to_radians())
+  (edges, surfaces, patch_edges) = drawn_edges(scene, meshes, crease_degrees.to_radians())
   faces = Tree(scene)
   hatching = hatch_lines(hatches, cut.blade, scene, faces, surfaces, view)
   outlines = cut_outlines(cut, scene, faces, surfaces)
   mended = mend_outlines(edges, scene, faces, surfaces, outlines)
-  edge_lines = lines_of(mended, scene, faces, surfaces, meshes, view)
+  edge_lines = lines_of(with_patch_lines(mended, patch_edges), scene, faces, surfaces, meshes, view)
   cut_lines = outlines.flat_map(outline => outline.lines(scene, meshes, view)) + hatching
   proof other_lines_keep_cover(edge_lines, cut_lines, scene)
   edge_lines + cut_lines

@@ -48,7 +48,7 @@ fn stroke(line: Polyline) -> Html {
   }
 
   width = match line.kind {
-    :hatching => 0.6
+    :hatching | :patch_line => 0.6
     :crease => 1.1
     :border | :silhouette | :cut_outline => 2.0
   }

@@ -24,8 +24,8 @@ pub fn moved(mesh: Mesh, move: fn(Vec3<F64>) -> Vec3<F64>) -> Mesh {
 
 // Turns a profile of (radius, height) pairs around the z axis. Repeat the first pair at the end to
 // close it. The vertices that this leaves in one place, at the seam and on the axis, are joined by
-// `draw`.
-pub fn lathe(profile: [(F64, F64)], segments: Int) -> Mesh {
+// `draw`. `patches` may give a patch number for the band between each pair and the next.
+pub fn lathe(profile: [(F64, F64)], segments: Int, patches: [Int] = []) -> Mesh {
   var mesh = Mesh { vertices: [], triangles: [] }
   for row, (radius, height) in profile {
     for column in 0..=segments {
@@ -39,6 +39,7 @@ pub fn lathe(profile: [(F64, F64)], segments: Int) -> Mesh {
     }
   }
 
+  mesh.patches = patches.flat_map(patch => List.filled(2 * segments, patch))
   mesh
 }
 

@@ -7,6 +7,8 @@ import vectors { Vec3 }
 import ./facings { settle_facings }
 import ./guides { find_guides }
 import ./kinds { Kind, Wing, bend_by, classify, is_flat }
+import ./mesh { Mesh }
+import ./patches { find_patch_edges }
 import ./scene { Scene, in_one_mesh, slight_angle }
 import ./sides { Side, are_sorted, is_fold, lists, sorted_sides, were_flat }
 import ./surfaces { Surfaces }
@@ -45,8 +47,13 @@ pub spec fn are_distinct(edges: [Edge], scene: Scene) -> Bool {
   }
 }
 
-// Returns the edges, and the surfaces between them. `crease_angle` is in radians.
-pub fn drawn_edges(scene: Scene, crease_angle: F64) -> (List<Edge>, Surfaces) {
+// Returns the borders, silhouettes and creases, the surfaces between them, and the edges where
+// patches meet. The scene is of `meshes`, and `crease_angle` is in radians.
+pub fn drawn_edges(
+  scene: Scene,
+  meshes: [Mesh],
+  crease_angle: F64,
+) -> (List<Edge>, Surfaces, List<Edge>) {
   claim are_distinct(result.0, scene)
   claim every edge in result.0 { knows_its_faces(edge, scene) }
 
@@ -87,7 +94,25 @@ pub fn drawn_edges(scene: Scene, crease_angle: F64) -> (List<Edge>, Surfaces) {
     edges.push(edge)
   }
 
-  (edges, Surfaces(scene, joined))
+  (edges, Surfaces(scene, joined), find_patch_edges(scene, meshes, sides, guides, facings))
+}
+
+// Sorts the edges by their ends, and keeps one for each pair of those.
+pub fn in_order(take edges: List<Edge>) -> List<Edge> {
+  claim every i, edge in result {
+    every earlier in result[..i] { (earlier.from, earlier.to) < (edge.from, edge.to) }
+  }
+
+  claim every edge in result { (old edges).has(edge) }
+  claim every edge in old edges { has_ends(result, edge.from, edge.to) }
+
+  edges.sort_by(edge => (edge.from, edge.to))
+  edges.dedup_by(edge => (edge.from, edge.to))
+  edges
+}
+
+pub spec fn has_ends(edges: [Edge], from: Int, to: Int) -> Bool {
+  any edge in edges { edge.from == from and edge.to == to }
 }
 
 // Says whether two faces that bend too little for a crease may only seem to turn away. That happens

@@ -1,5 +1,4 @@
 import vectors { Vec3, vec3 }
-import ./mesh { Mesh }
 import ./view { View }
 
 // A low pyramid on a square, whose apex is vertex 4. Its slopes meet at about 16 degrees.
@@ -19,7 +18,8 @@ const down = vec3(0.0, 0.0, -1.0)
 // Lists the drawn edges of one kind, each as the digits of its two vertices.
 fn listed(mesh: Mesh, direction: Vec3<F64>, crease_degrees: F64, kind: Kind) -> Text {
   scene = Scene([mesh], View(direction), 0.0)
-  edges = drawn_edges(scene, crease_degrees.to_radians()).0.filter(edge => edge.kind == kind)
+  edges =
+    drawn_edges(scene, [mesh], crease_degrees.to_radians()).0.filter(edge => edge.kind == kind)
   names = edges.map(edge => {
     (a, b) = (scene.points[edge.from].vertex, scene.points[edge.to].vertex)
     "{min(a, b)}{max(a, b)}"
@@ -44,7 +44,7 @@ test "an edge lists all of the faces that meet along it" {
   var mesh = pyramid
   mesh.vertices.push(vec3(0.0, -2.0, 0.1))
   mesh.triangles.push([1, 0, 5])
-  (edges, _) = drawn_edges(Scene([mesh], View(down), 0.0), 0.0)
+  (edges, _, _) = drawn_edges(Scene([mesh], View(down), 0.0), [mesh], 0.0)
   expect (edges[0].from, edges[0].to, edges[0].faces) == (0, 1, [0, 4, 6])
   expect edges.map(edge => edge.faces.size).sorted() == [1, 1, 2, 2, 2, 2, 2, 2, 2, 3]
 }

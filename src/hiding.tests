@@ -27,7 +27,7 @@ test "the tree finds all that a look at every face does" (seed: u64) {
 
   scene = Scene([mesh], View(vec3(0.0, 0.0, -1.0)), each(0.0, 0.02))
   faces = Tree(scene)
-  (edges, surfaces) = drawn_edges(scene, 0.5)
+  (edges, surfaces, _) = drawn_edges(scene, [mesh], 0.5)
   for edge in edges {
     expect stretches_of(scene, faces, surfaces, edge) == plain_stretches(scene, edge)
   }

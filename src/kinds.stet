@@ -5,9 +5,10 @@ part proofs/kinds
 import vectors { Vec3 }
 import ./planes { Plane }
 
-// An edge that's both a silhouette and a crease is a silhouette. Only a section has the last two
-// kinds, which don't follow edges.
-pub type Kind = border | silhouette | crease | cut_outline | hatching
+// An edge that's both a silhouette and a crease is a silhouette, and one between two patches is a
+// patch line only if it's nothing else. Only a section has cut outline and hatching, which don't
+// follow edges.
+pub type Kind = border | silhouette | crease | cut_outline | hatching | patch_line
 
 // A face as it leaves an edge.
 pub data Wing {
@@ -111,7 +112,10 @@ pub fn classify(wings: [Wing], crease_angle: F64) -> Kind? {
 // Says whether there are just two faces, and they're flat to within the tolerance.
 pub fn is_flat(wings: [Wing]) -> Bool { wings is [a, b] and lie_flat(a, b) }
 
-fn coincide(a: Wing, b: Wing) -> Bool { a.own.normal.dot(b.own.normal) > 0.0 and share_plane(a, b) }
+// Says whether two faces lie on top of each other.
+pub fn coincide(a: Wing, b: Wing) -> Bool {
+  a.own.normal.dot(b.own.normal) > 0.0 and share_plane(a, b)
+}
 
 fn lie_flat(a: Wing, b: Wing) -> Bool {
   a.own.normal.dot(b.own.normal) <= 0.0 and share_plane(a, b)

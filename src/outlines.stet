@@ -8,7 +8,7 @@ import vectors { Vec3 }
 import ./bounds { Bounds }
 import ./contours { Contours }
 import ./cut_outline { CutOutline, visible_contours }
-import ./edges { Edge, are_distinct, is_in_one_mesh, knows_its_faces }
+import ./edges { Edge, are_distinct, has_ends, in_order, is_in_one_mesh, knows_its_faces }
 import ./folds { find_folds }
 import ./hiding { sight_of, stretches_of }
 import ./scene { Scene, scene_diameter, slight_angle }
@@ -73,24 +73,6 @@ pub fn mend_outlines(
   }
 
   in_order(edges)
-}
-
-// Sorts the edges by their ends, and keeps one for each pair of those.
-fn in_order(take edges: List<Edge>) -> List<Edge> {
-  claim every i, edge in result {
-    every earlier in result[..i] { (earlier.from, earlier.to) < (edge.from, edge.to) }
-  }
-
-  claim every edge in result { (old edges).has(edge) }
-  claim every edge in old edges { has_ends(result, edge.from, edge.to) }
-
-  edges.sort_by(edge => (edge.from, edge.to))
-  edges.dedup_by(edge => (edge.from, edge.to))
-  edges
-}
-
-spec fn has_ends(edges: [Edge], from: Int, to: Int) -> Bool {
-  any edge in edges { edge.from == from and edge.to == to }
 }
 
 fn note_ends(edit edges_at: EdgesAt, edge: Edge, number: Int) {

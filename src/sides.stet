@@ -64,6 +64,13 @@ pub fn were_flat(meeting: [Side], scene: Scene) -> Bool {
     and meeting[1..].any(side => side.given_plane(scene).normal.dot(first.normal) < 0.0)
 }
 
+// Says whether two faces along an edge had no bend between them as the caller gave them, or none
+// that the rounding of F64s couldn't have made.
+pub fn carried_straight_on(a: Side, b: Side, scene: Scene) -> Bool {
+  (first, second) = (a.given_plane(scene, most_wobble: 1.0), b.given_plane(scene, most_wobble: 1.0))
+  first.normal.dot(second.normal) < 0.0 and second.may_be_parallel(first)
+}
+
 // Says whether the faces along an edge lay on top of each other as the caller gave them, as they do
 // at the border of a two-sided sheet. Thin faces could pass for that at any angle, so it's limited.
 pub fn were_stacked(meeting: [Side], scene: Scene) -> Bool {
@@ -76,9 +83,9 @@ pub fn were_stacked(meeting: [Side], scene: Scene) -> Bool {
 }
 
 // Its wobble allows only for the rounding of F64s.
-fn Side.given_plane(self, scene: Scene) -> Plane {
+fn Side.given_plane(self, scene: Scene, most_wobble: F64 = least_tilt) -> Plane {
   face = scene.faces[@face]
-  wobble = min(face.plane.wobble * scene.rounding / scene.tolerance, least_tilt)
+  wobble = min(face.plane.wobble * scene.rounding / scene.tolerance, most_wobble)
   Plane { normal: if @is_forward { face.given_normal } else { -face.given_normal }, wobble }
 }
 

@@ -74,7 +74,7 @@ proof fn drawn_as_often(
 spec fn has_own_joints(piece: Piece, segment: Segment) -> Bool {
   every end in [piece.start, piece.end] {
     if end is some(joint) {
-      joint.floor_mod(10) == 2 * Int(segment.stroke.kind) + Int(segment.stretch.visibility)
+      joint.floor_mod(12) == 2 * Int(segment.stroke.kind) + Int(segment.stretch.visibility)
     }
   }
 }
