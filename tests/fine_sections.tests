@@ -43,7 +43,7 @@ fn is_inside(point: Vec2<F64>, outline: Track, margin: F64) -> Bool {
 }
 
 // The plane often goes through a vertex, or only just reaches the solid.
-fn random_section(sitting: Sitting, edit rng: Rng) -> Section {
+pub fn random_section(sitting: Sitting, edit rng: Rng) -> Section {
   vertices = sitting.mesh.vertices
   axis = vertices[vertices.size - 1] - vertices[0]
   slant = vec3(rng.float(), rng.float(), rng.float()) - 0.5

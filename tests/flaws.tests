@@ -32,6 +32,14 @@ pub fn with_flaws(meshes: [Mesh], edit rng: Rng, is_tangled: Bool = true) -> Lis
   flawed
 }
 
+// Gives most of the meshes patch numbers at random. They all use the same few.
+pub fn with_patches(meshes: [Mesh], edit rng: Rng) -> List<Mesh> {
+  meshes.map(mesh => {
+    count = if rng.below(4) == 0 { 0 } else { mesh.triangles.size }
+    Mesh { ..mesh, patches: List.filled_by(count, _ => rng.below(3) - 1) }
+  })
+}
+
 // Where two solids touch, that makes edges with four faces or more.
 pub fn add_mesh(edit mesh: Mesh, other: Mesh) {
   first = mesh.vertices.size

@@ -4,6 +4,7 @@ import hiddenline { Mesh, Section, View, draw, draw_section }
 import random { Rng }
 import vectors { Vec3, vec3 }
 import ./checks { checked_drawing, expect_covered_once, parts_by_edge }
+import ./flaws { with_patches }
 
 // Each coordinate has its own size, from 1 down to 1e-6, so triangles are often long and thin.
 fn uneven_point(edit rng: Rng) -> Vec3<F64> {
@@ -79,6 +80,16 @@ test "any tangle of triangles can be drawn" (seed: u64) {
   lines = draw([mesh], view, 30.0, each(0.0, 0.3))
   expect_covered_once(lines)
   expect lines.all(line => line.points.all(point => point.is_finite()))
+}
+
+test "patch numbers change none of its other lines" (seed: u64) {
+  var rng = random.new(seed)
+  tangle = random_tangle(edit rng)
+  mesh = each(tangle, Mesh { ..tangle, vertices: tangle.vertices.map(_ => uneven_point(edit rng)) })
+  (view, tolerance) = (View(uneven_point(edit rng)), each(0.0, 1e-4, 0.3))
+  lines = draw(with_patches([mesh], edit rng), view, 180.0, tolerance)
+  expect_covered_once(lines)
+  expect lines.filter(line => line.kind != :patch_line) == draw([mesh], view, 180.0, tolerance)
 }
 
 // Each triangle is made into a tetrahedron, so the mesh is closed unless one of those is flat.

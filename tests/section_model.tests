@@ -9,7 +9,7 @@ import vectors { Vec2, Vec3, vec2, vec3 }
 import extra/space { Quat }
 import ../demo/solids { box, moved }
 import ./checks { EdgeName, checked_drawing, parts_by_edge }
-import ./flaws { add_mesh, with_flaws }
+import ./flaws { add_mesh, with_flaws, with_patches }
 import ./model { model_skin, random_point, random_shape }
 import ./section_checks { checked_section, distance_to, hatch_direction, one_mesh, step }
 
@@ -420,4 +420,12 @@ test "so does one with repeated vertices and slivers, and perhaps doubled faces"
   is_tangled = rng.below(3) == 0
   meshes = with_flaws(random_assembly(edit rng, false), edit rng, is_tangled)
   expect_like_model(meshes, is_tangled, each(Placing.all), edit rng)
+}
+
+test "so does one with patch numbers" (seed: u64) {
+  set_time_limit(120s)
+  var rng = random.new(seed)
+  is_tangled = rng.below(3) == 0
+  meshes = with_flaws(random_assembly(edit rng, false), edit rng, is_tangled)
+  expect_like_model(with_patches(meshes, edit rng), is_tangled, each(Placing.all), edit rng)
 }
