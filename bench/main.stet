@@ -49,6 +49,10 @@ fn main() {
   ring = torus(2.0, 0.7, 1000)
   time("a smooth ring", [ring], oblique, 30.0)
   time("every facet of it", [ring], oblique, 0.0)
+  in_bands = Mesh { ..ring, patches: List.filled_by(ring.triangles.size, i => i / 20_000) }
+  time("the ring in 50 patches", [in_bands], oblique, 30.0)
+  in_pieces = Mesh { ..ring, patches: List.filled_by(ring.triangles.size, i => i) }
+  time("a patch for each of its triangles", [in_pieces], oblique, 30.0)
   time("a block of cubes", cubes(44), oblique, 30.0)
   time("a stack of plates, from above", plates(20_000), vec3(0.0, 0.0, -1.0), 30.0)
   time("a stack of plates, at a slant", plates(2000), oblique, 30.0)
@@ -59,6 +63,7 @@ fn main() {
   level = Section { point: vec3(0.0, 0.0, 0.0), normal: vec3(0.0, 0.0, 1.0), spacing: 0.02 }
   slanting = Section { ..level, normal: vec3(0.1, -0.2, 1.0) }
   time_section("the ring, cut along its edges", [ring], level, 30.0)
+  time_section("the same, in 50 patches", [in_bands], level, 30.0)
   time_section("cut at a slant, with a tolerance", [ring], slanting, 30.0, 1e-5)
   time_section(
     "every facet of it, with its top cut off",
