@@ -13,7 +13,7 @@ import ./src/hatching { hatch_lines, rule_hatches }
 import ./src/kinds
 import ./src/mesh { check_patches }
 import ./src/outlines { mend_outlines }
-import ./src/patches { with_patch_lines }
+import ./src/patches { run_between_patches, with_patch_lines }
 import ./src/polylines
 import ./src/scene { Scene }
 import ./src/section as sections
@@ -60,6 +60,11 @@ pub fn draw(meshes: [Mesh], view: View, crease_degrees: F64, tolerance: F64 = 0.
   // The visible and hidden stretches of each drawn edge cover it exactly once.
   claim if succeeds { covers_once(result) }
 
+  // A patch line runs only where two patches of one mesh meet.
+  claim if succeeds {
+    run_between_patches(result, Scene(meshes, view, tolerance), meshes)
+  }
+
   check_settings(crease_degrees, tolerance)
   check_patches(meshes)
 
@@ -67,7 +72,7 @@ pub fn draw(meshes: [Mesh], view: View, crease_degrees: F64, tolerance: F64 = 0.
   (edges, surfaces, patch_edges) = drawn_edges(scene, meshes, crease_degrees.to_radians())
   faces = Tree(scene)
   mended = mend_outlines(edges, scene, faces, surfaces)
-  lines_of(with_patch_lines(mended, patch_edges), scene, faces, surfaces, meshes, view)
+  lines_of(with_patch_lines(mended, patch_edges, scene), scene, faces, surfaces, meshes, view)
 }
 
 // Returns the drawing of what a section leaves of some meshes, with its cut outline and hatching.
@@ -83,6 +88,10 @@ pub fn draw_section(
   // part.
   claim if succeeds {
     covers_kept_once(result, cut_scene(meshes, view, section, tolerance))
+  }
+
+  claim if succeeds {
+    run_between_patches(result, cut_scene(meshes, view, section, tolerance), meshes)
   }
 
   check_settings(crease_degrees, tolerance)
@@ -109,6 +118,7 @@ fn section_lines(
 ) -> List<Polyline> {
   proved require scene.is_from(meshes)
   claim if succeeds { covers_kept_once(result, scene) }
+  claim if succeeds { run_between_patches(result, scene, meshes) }
 
   cut = scene.cut else panic("the scene is from `cut_scene`")
   hatches = rule_hatches(cut, section, scene, view)
@@ -118,7 +128,8 @@ fn section_lines(
   hatching = hatch_lines(hatches, cut.blade, scene, faces, surfaces, view)
   outlines = cut_outlines(cut, scene, faces, surfaces)
   mended = mend_outlines(edges, scene, faces, surfaces, outlines)
-  edge_lines = lines_of(with_patch_lines(mended, patch_edges), scene, faces, surfaces, meshes, view)
+  edge_lines =
+    lines_of(with_patch_lines(mended, patch_edges, scene), scene, faces, surfaces, meshes, view)
   cut_lines = outlines.flat_map(outline => outline.lines(scene, meshes, view)) + hatching
   proof other_lines_keep_cover(edge_lines, cut_lines, scene)
   edge_lines + cut_lines

@@ -8,7 +8,7 @@ import ./facings { settle_facings }
 import ./guides { find_guides }
 import ./kinds { Kind, Wing, bend_by, classify, is_flat }
 import ./mesh { Mesh }
-import ./patches { find_patch_edges }
+import ./patches { find_patch_edges, parts_patches }
 import ./scene { Scene, in_one_mesh, slight_angle }
 import ./sides { Side, are_sorted, is_fold, lists, sorted_sides, were_flat }
 import ./surfaces { Surfaces }
@@ -56,6 +56,12 @@ pub fn drawn_edges(
 ) -> (List<Edge>, Surfaces, List<Edge>) {
   claim are_distinct(result.0, scene)
   claim every edge in result.0 { knows_its_faces(edge, scene) }
+  claim every edge in result.0 { edge.kind != :patch_line }
+  claim every edge in result.2 {
+    is_in_one_mesh(edge, scene)
+      and knows_its_faces(edge, scene)
+      and parts_patches(edge, scene, meshes)
+  }
 
   sides = sorted_sides(scene)
   guides = find_guides(scene, sides)

@@ -13,6 +13,7 @@ import ./surfaces { Surfaces }
 // drawn, so the edges around that take its place.
 pub fn find_folds(scene: Scene, surfaces: Surfaces) -> List<Edge> {
   claim every fold in result { is_in_one_mesh(fold, scene) and knows_its_faces(fold, scene) }
+  claim every fold in result { fold.kind == :silhouette }
 
   sides = sides_among(scene, doubtful_points(scene, surfaces))
   folded = folded_flat_faces(sides, scene, surfaces)

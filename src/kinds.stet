@@ -66,6 +66,7 @@ spec fn may_bend_by(a: Plane, b: Plane, angle: F64) -> Bool {
 // Returns none for an edge that isn't drawn. `crease_angle` is in radians.
 pub fn classify(wings: [Wing], crease_angle: F64) -> Kind? {
   require not wings.is_empty()
+  claim result != :patch_line
 
   // A flat diagonal is never drawn, whatever the view and the crease angle.
   claim if are_flat(wings) { result is none }

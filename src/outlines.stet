@@ -39,6 +39,7 @@ pub fn mend_outlines(
   proved require every edge in edges { knows_its_faces(edge, scene) }
   claim are_distinct(result, scene)
   claim every edge in result { knows_its_faces(edge, scene) }
+  claim every edge in result { edge.kind == :silhouette or (old edges).has(edge) }
 
   // Only a guess is ever dropped, and a drawing with no tolerance is left alone.
   claim every edge in old edges { edge.is_guess or has_ends(result, edge.from, edge.to) }
@@ -59,6 +60,7 @@ pub fn mend_outlines(
   for number, edge in edges { note_ends(edit edges_at, edge, number) }
   for fold in folds {
     invariant every edge in edges { is_in_one_mesh(edge, scene) and knows_its_faces(edge, scene) }
+    invariant every edge in edges { edge.kind == :silhouette or (old edges).has(edge) }
 
     if edges_at[fold.from].any(number => edges[number].to == fold.to) { continue }
     var gaps = find_gaps(fold, edges, edges_at, scene, faces, surfaces)

@@ -3,11 +3,44 @@
 // They're kept apart from the other edges until those are final. So a patch line can't part a
 // surface, stand for an outline or take the place of another line.
 
-import ./edges { Edge, has_stroke, in_order }
+import ./edges {
+  Edge, are_distinct, has_ends, has_stroke, in_order, is_in_one_mesh, knows_its_faces,
+  meetings_are_complete,
+}
 import ./kinds { coincide }
 import ./mesh { Mesh }
+import ./polylines { Polyline }
 import ./scene { Facing, Scene }
-import ./sides { Side, carried_straight_on }
+import ./sides { Side, are_all_sides, carried_straight_on, lists }
+
+// The number that the caller gave to the triangle of one of a mesh's faces.
+spec fn patch_of(face: Int, mesh: Int, scene: Scene, meshes: [Mesh]) -> Int? {
+  (try meshes.get(mesh)).patches.get((try scene.faces.get(face)).triangle)
+}
+
+// Two faces that the edge lists are in different patches.
+pub spec fn parts_patches(edge: Edge, scene: Scene, meshes: [Mesh]) -> Bool {
+  scene.points.get(edge.from) is some(point) and any a in edge.faces {
+    any b in edge.faces {
+      patch_of(a, point.mesh, scene, meshes) is some(first)
+        and patch_of(b, point.mesh, scene, meshes) is some(second)
+        and first != second
+    }
+  }
+}
+
+// Each segment of a patch line is on an edge whose own faces are in two patches.
+pub spec fn run_between_patches(lines: [Polyline], scene: Scene, meshes: [Mesh]) -> Bool {
+  every line in lines {
+    every source in line.sources {
+      line.kind != :patch_line or any edge: Edge {
+        source.names(edge, scene)
+          and knows_its_faces(edge, scene)
+          and parts_patches(edge, scene, meshes)
+      }
+    }
+  }
+}
 
 // Returns them all as patch lines, including those that are also creases or silhouettes. `sides` is
 // from `sorted_sides`, and `guides` and `facings` have one for each of the scene's faces.
@@ -18,10 +51,23 @@ pub fn find_patch_edges(
   guides: [Int],
   facings: [Facing],
 ) -> List<Edge> {
+  proved require are_all_sides(sides, scene)
+  claim every edge in result { is_in_one_mesh(edge, scene) and knows_its_faces(edge, scene) }
+  claim every edge in result {
+    edge.kind == :patch_line and parts_patches(edge, scene, meshes)
+  }
+
   var edges = List<Edge>()
   if meshes.all(mesh => mesh.patches.is_empty()) { return edges }
 
+  proof meetings_are_complete(sides)
   for meeting in sides.chunks_by(side => side.edge()) {
+    invariant every edge in edges { is_in_one_mesh(edge, scene) }
+    invariant every edge in edges { knows_its_faces(edge, scene) }
+    invariant every edge in edges {
+      edge.kind == :patch_line and parts_patches(edge, scene, meshes)
+    }
+
     (from, to) = meeting[0].edge()
     patches = meshes[scene.points[from].mesh].patches
     if patches.is_empty() { continue }
@@ -34,9 +80,16 @@ pub fn find_patch_edges(
     if meeting[1..].any(side => carried_straight_on(meeting[0], side, scene)) { continue }
 
     faces = meeting.map(side => side.face)
-    if has_stroke(scene, from, to, faces) {
-      edges.push(Edge { from, to, kind: :patch_line, faces })
+    if not has_stroke(scene, from, to, faces) { continue }
+    edge = Edge { from, to, kind: :patch_line, faces }
+    prove every number, face in scene.faces {
+      if face.has_side((from, to)) and not face.is_sliver() { lists(meeting, number, (from, to)) }
     }
+
+    prove knows_its_faces(edge, scene)
+    prove edge.faces.has(meeting[0].face) and edge.faces.has(other.face)
+    prove parts_patches(edge, scene, meshes)
+    edges.push(edge)
   }
 
   edges
@@ -45,12 +98,27 @@ pub fn find_patch_edges(
 // Returns the first side whose face doesn't lie on top of the first side's. A meeting is in the
 // order of the caller's triangles, so those two give the patches.
 fn side_across(meeting: [Side], scene: Scene, guides: [Int], facings: [Facing]) -> Side? {
+  claim if result is some(side) { meeting.has(side) }
+
   first = meeting[0].wing(scene, guides, facings)
   meeting[1..].first_where(side => not coincide(first, side.wing(scene, guides, facings)))
 }
 
 // Adds each of the patch edges that isn't already drawn as something else.
-pub fn with_patch_lines(take edges: List<Edge>, take patch_edges: List<Edge>) -> List<Edge> {
+pub fn with_patch_lines(
+  take edges: List<Edge>,
+  take patch_edges: List<Edge>,
+  scene: Scene,
+) -> List<Edge> {
+  proved require are_distinct(edges, scene)
+  proved require every edge in patch_edges { is_in_one_mesh(edge, scene) }
+  claim are_distinct(result, scene)
+
+  // Every other edge stays just as it was, each patch edge gets a line, and nothing else does.
+  claim every edge in old edges { result.has(edge) }
+  claim every edge in old patch_edges { has_ends(result, edge.from, edge.to) }
+  claim every edge in result { (old edges).has(edge) or (old patch_edges).has(edge) }
+
   if patch_edges.is_empty() { return edges }
 
   drawn = Set.of(edges.map(edge => (edge.from, edge.to)))

@@ -120,21 +120,24 @@ spec fn lists_whole_sides(sides: [Side], number: Int, face: Face, splits: Splits
     and (splits.path(c, a) is not none or lists(sides, number, (min(c, a), max(c, a))))
 }
 
+// The sides are sorted, and are those of all the faces that have area.
+pub spec fn are_all_sides(sides: [Side], scene: Scene) -> Bool {
+  are_sorted(sides)
+    and (every side in sides {
+      in_one_mesh(scene.points, side.low, side.high) and side.low <= side.high
+    })
+    // Where one face is listed along an edge, so is every other that has it as a side.
+    and (every side in sides {
+      every number, face in scene.faces {
+        if face.has_side(side.edge()) and not face.is_sliver() { lists(sides, number, side.edge()) }
+      }
+    })
+    and (scene.has_slivers() or every side in sides { is_own(side, scene) })
+}
+
 // Returns all of the sides, with those of each edge next to each other.
 pub fn sorted_sides(scene: Scene) -> List<Side> {
-  claim are_sorted(result)
-  claim every side in result {
-    in_one_mesh(scene.points, side.low, side.high) and side.low <= side.high
-  }
-
-  // Where one face is listed along an edge, so is every other that has it as a side.
-  claim every side in result {
-    every number, face in scene.faces {
-      if face.has_side(side.edge()) and not face.is_sliver() { lists(result, number, side.edge()) }
-    }
-  }
-
-  claim scene.has_slivers() or every side in result { is_own(side, scene) }
+  claim are_all_sides(result, scene)
 
   splits = Splits(scene, _ => true)
   var sides = List<Side>()
