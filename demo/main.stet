@@ -1,5 +1,5 @@
-// Draws a flanged bearing with a ball and a ring beside it, and below that a section of them
-// around a shaft. It prints both as one SVG file.
+// Draws a flanged bearing with a fillet, a ball and a ring beside it, and below that a section of
+// them around a shaft. It prints both as one SVG file.
 
 import hiddenline { Mesh, Polyline, Section, View, draw, draw_section }
 import markup
@@ -10,21 +10,22 @@ import ./solids { box, cylinder, lathe, moved, sphere, torus }
 const pixels_per_unit = 60.0
 const margin = 20.0
 const section_drop = 9.5
+const fillet_facets = 8
+
+// Its patch numbers put a thin line along each side of the fillet at the foot of its hub.
+fn flange() -> Mesh {
+  angles = List.filled_by(fillet_facets + 1, step => tau / 4.0 * F64(step) / F64(fillet_facets))
+  fillet = angles.map(angle => (2.05 - 0.35 * angle.sin(), 0.85 - 0.35 * angle.cos()))
+  profile = [(1.0, 0.0), (3.2, 0.0), (3.2, 0.5)]
+    + fillet
+    + [(1.7, 2.8), (1.45, 3.05), (1.0, 3.05), (1.0, 0.0)]
+  lathe(profile, 96, patches: [0, 1, 2] + List.filled(fillet_facets, 3) + [4, 5, 6, 7])
+}
 
 fn parts() -> List<Mesh> {
-  flange = [
-    (1.0, 0.0),
-    (3.2, 0.0),
-    (3.2, 0.5),
-    (1.7, 0.5),
-    (1.7, 2.8),
-    (1.45, 3.05),
-    (1.0, 3.05),
-    (1.0, 0.0),
-  ]
   var meshes: List<Mesh> = [
     box(vec3(-4.0, -4.0, -0.6), vec3(7.5, 4.0, 0.0)),
-    lathe(flange, 96),
+    flange(),
     moved(sphere(1.1, 96), point => point + vec3(5.2, -2.2, 1.1)),
     moved(torus(1.4, 0.45, 128), point => vec3(point.x + 5.0, point.z + 2.0, point.y + 1.85)),
   ]
