@@ -27,8 +27,9 @@ fn Side.run(self, scene: Scene) -> Vec3<F64> {
   scene.points[@high].position - scene.points[@low].position
 }
 
-// `guides` and `facings` have one for each of the scene's faces.
-pub fn Side.wing(self, scene: Scene, guides: [Int], facings: [Facing]) -> Wing {
+// `guides` and `facings` have one for each of the scene's faces. A call for each side would add
+// about 3% to a drawing.
+pub inline fn Side.wing(self, scene: Scene, guides: [Int], facings: [Facing]) -> Wing {
   (own, guide_face) = (@plane(scene), scene.faces[guides[@face]])
   guide = if guides[@face] == @face {
     own
