@@ -12,7 +12,7 @@ pub data Sitting { mesh: Mesh, view: View, tolerance: F64 }
 pub type Track = List<Vec2<F64>>
 
 // Each power of ten in the range is as likely as any other.
-fn spread(edit rng: Rng, low: F64, high: F64) -> F64 { low * (high / low).pow(rng.float()) }
+pub fn spread(edit rng: Rng, low: F64, high: F64) -> F64 { low * (high / low).pow(rng.float()) }
 
 fn how_many(edit rng: Rng, low: Int, high: Int) -> Int {
   spread(edit rng, F64(low), F64(high + 1)).to_int_clamped(low, high)

@@ -5,6 +5,7 @@ import random { Rng }
 import vectors { Vec3, vec3 }
 import ../demo/solids { moved }
 import ./checks { checked_drawing, parts_by_edge }
+import ./flaws { loosened }
 
 const down = vec3(0.0, 0.0, -1.0)
 
@@ -69,14 +70,6 @@ test "a flat square is just its rim, however it's cut up" (seed: u64) {
 
 test "a sliver that's turned over by joining its corners to others makes no border" {
   expect drawn(square(36, [(18, 19), (15, 21), (16, 23), (17, 17)]), down, 2.5) == rim
-}
-
-// Gives each triangle vertices of its own, as an STL file does.
-fn loosened(mesh: Mesh) -> Mesh {
-  Mesh {
-    vertices: mesh.triangles.flat_map(corners => corners.map(at => mesh.vertices[at])),
-    triangles: List.filled_by(mesh.triangles.size, i => [3 * i, 3 * i + 1, 3 * i + 2]),
-  }
 }
 
 // (18, 20) is within the tolerance of both (17, 22) and (20, 19).

@@ -1,11 +1,15 @@
 // Sections of solids that have one part which is thinner than the tolerance.
 
-import hiddenline { Mesh, Polyline, Section }
+import hiddenline { Kind, Mesh, Polyline, Section, View, draw_section }
 import math { tau }
+import random { Rng }
 import vectors { Vec2, Vec3, vec2, vec3 }
-import ../demo/solids { moved }
+import extra/space { Quat }
+import ../demo/solids { box, lathe, moved }
 import ./checks { length }
-import ./section_checks { checked_section, cut_at, down }
+import ./convex { Track, far_points, spread }
+import ./flaws { loosened }
+import ./section_checks { block, checked_section, cut_at, down, one_mesh }
 
 // Stands a profile up from z = 0 to 4. `end` cuts the profile into triangles.
 fn upright(profile: [Vec2<F64>], end: [[Int; 3]]) -> Mesh {
@@ -89,4 +93,108 @@ test "so is a block with a hairline slit or fin, whether or not the plane meets 
   across = Section { point: vec3(0.0, 1.0, 0.0), normal: vec3(0.0, -1.0, 0.0), spacing: 0.5 }
   lines = checked_section([mesh], vec3(0.0, 1.0, 0.0), across, 30.0, 0.01)
   expect hatching(lines) == (11, 32.225) and shows_only_the_cut(lines)
+}
+
+type ThinPart = slit | fin | feather_edge | cavity | cup_wall | whole_wall
+
+// Returns a solid that's about 4 across, and has a part that's only `width` thick.
+fn with_thin_part(part: ThinPart, width: F64) -> Mesh {
+  match part {
+    :slit => notched(width, 3.0)
+    :fin => notched(width, 5.0)
+    :feather_edge => upright(
+      [vec2(0.0, 0.0), vec2(6.0, 0.0), vec2(4.0, width), vec2(0.0, 4.0)],
+      [[0, 1, 2], [0, 2, 3]],
+    )
+    :cavity => one_mesh([block, box(vec3(2.0, 1.0, 1.0), vec3(2.0 + width, 3.0, 3.0))])
+    :cup_wall => {
+      inside = [(2.0 - width, 4.0), (2.0 - width, 2.0), (0.0, 2.0)]
+      moved(
+        lathe([(0.0, 0.0), (2.0, 0.0), (2.0, 4.0)][..] + inside, 7),
+        p => p + vec3(2.0, 2.0, 0.0),
+      )
+    }
+    :whole_wall =>
+      one_mesh([block, moved(block, point => point.map(x => x.clamp(width, 4.0 - width)))])
+  }
+}
+
+// A repeated triangle or a stray one without area leaves a mesh a solid.
+fn add_flaw(edit mesh: Mesh, edit rng: Rng) {
+  [a, b, c] = mesh.triangles[rng.below(mesh.triangles.size)]
+  match rng.below(4) {
+    0 => mesh.triangles.push([a, c, b])
+    1 => {
+      mesh.triangles.push([a, b, mesh.vertices.size])
+      mesh.vertices.push(mesh.vertices[a].mix(mesh.vertices[b], spread(edit rng, 1e-4, 0.5)))
+    }
+    else => {}
+  }
+
+  rng.shuffle(edit mesh.triangles)
+}
+
+fn tracks(lines: [Polyline], kind: Kind) -> List<Track> {
+  lines.filter(line => line.kind == kind).map(line => line.points)
+}
+
+fn is_enclosed(point: Vec2<F64>, outline: [Track]) -> Bool {
+  crossings = outline.sum(track => List.filled_by(track.size - 1, i => i).count(i => {
+    (a, b) = (track[i] - point, track[i + 1] - point)
+    (a.y < 0.0) != (b.y < 0.0) and a.cross(b) * (b.y - a.y) > 0.0
+  }))
+
+  crossings % 2 == 1
+}
+
+fn any_vector(edit rng: Rng) -> Vec3<F64> { vec3(rng.float(), rng.float(), rng.float()) - 0.5 }
+
+// Says whether the point of the plane that's at a place on the page is near the plane of a
+// triangle.
+fn is_blurred(place: Vec2<F64>, mesh: Mesh, section: Section, view: View, blur: F64) -> Bool {
+  u = section.normal.unit_perpendicular() else panic("the normal isn't zero")
+  v = section.normal.cross(u)
+  (page_u, page_v, offset) = (view.project(u), view.project(v), place - view.project(section.point))
+  point =
+    section.point + (u * offset.cross(page_v) + v * page_u.cross(offset)) / page_u.cross(page_v)
+  mesh.triangles.any(corners => {
+    [a, b, c] = corners.map(at => mesh.vertices[at]) else panic("there are three")
+    across = (b - a).cross(c - a)
+    (point - a).dot(across).abs() < blur * across.length()
+  })
+}
+
+test "however thin one part is, the rest is cut as it is with no tolerance" (seed: u64) {
+  set_time_limit(120s)
+  var rng = random.new(seed)
+  tolerance = spread(edit rng, 1e-5, 0.02)
+  width = tolerance * [spread(edit rng, 1e-3, 1.0), 1.0, spread(edit rng, 1.0, 5.0)][rng.below(3)]
+  part = each(ThinPart.all)
+  var mesh = with_thin_part(part, width)
+
+  // The triangles are loose, and may be apart by rounding, or by a crack that takes a tolerance to
+  // close. Such a crack may stay open where vertices are a tolerance apart, and with one, a wall
+  // that's thin all over can't be told from a solid whose triangles are all repeated.
+  is_cracked = rng.below(3) == 0 and width < tolerance / 2.0 and part != :whole_wall
+  if not is_cracked { add_flaw(edit mesh, edit rng) }
+  turn = Quat.from_rotation_vector(any_vector(edit rng) * 6.0)
+  mesh = moved(mesh, point => turn.rotate(point))
+  var loose = loosened(mesh)
+  gap = if is_cracked { width / 1000.0 } else { [0.0, 2e-15][rng.below(2)] }
+  for edit vertex in loose.vertices { vertex += any_vector(edit rng) * gap }
+
+  // The plane may run along the thin part, and is seen from the side that's removed.
+  normal = turn.rotate([vec3(1.0, 0.0, 0.0), any_vector(edit rng)][min(rng.below(4), 1)])
+  point = turn.rotate(vec3(2.0 + width * 2.0 * rng.float(), 4.0 * rng.float(), 4.0 * rng.float()))
+  section = Section { point, normal, spacing: 0.3 }
+  view = View(any_vector(edit rng) - normal.normalize_or_zero())
+  exact = draw_section([mesh], view, section, 30.0)
+  rough = draw_section([loose], view, section, 30.0, tolerance)
+
+  (expected, found) = (tracks(exact, :hatching), tracks(rough, :hatching))
+  edges = rough.filter(line => line.visibility == :visible and not line.sources.is_empty())
+  showing_through = far_points(edges.map(line => line.points), [], 0.0)
+    .filter(place => is_enclosed(place, tracks(exact, :cut_outline)))
+  faults = far_points(expected, found, 1e-9) + far_points(found, expected, 1e-9) + showing_through
+  expect faults.filter(place => not is_blurred(place, mesh, section, view, 8.0 * tolerance)) == []
 }

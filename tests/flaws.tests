@@ -65,3 +65,11 @@ fn add_sliver(edit mesh: Mesh, triangle: Int) {
   mesh.triangles[triangle] = [a, middle, apex]
   mesh.triangles.extend([[middle, b, apex], [a, b, middle]])
 }
+
+// Gives each triangle vertices of its own, as an STL file does.
+pub fn loosened(mesh: Mesh) -> Mesh {
+  Mesh {
+    vertices: mesh.triangles.flat_map(corners => corners.map(at => mesh.vertices[at])),
+    triangles: List.filled_by(mesh.triangles.size, i => [3 * i, 3 * i + 1, 3 * i + 2]),
+  }
+}
