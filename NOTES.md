@@ -15,6 +15,7 @@
 9. Hatching lies only where the plane passes through a cut solid's material, and fills all of that which can be seen.
 10. Patch numbers only add patch lines. Every other line is just as it is without them.
 11. A patch line runs only where two patches of one mesh meet.
+12. A cut solid has an opaque, hatched cut face, however thin some other part of it is, at any tolerance inside README.md's limit.
 
 ## Other rules
 - A face doesn't hide an edge that lies on it, or is behind it by up to twice the tolerance. That's measured from the face itself, however steep it is, so being near its plane isn't enough. Both sides of a face hide things.
@@ -51,6 +52,8 @@
 - An edge that lies along its own mesh's cut outline for only part of its length is drawn whole, as rule 1 asks. That takes two shells that touch without sharing vertices.
 - A groove or a bore that only touches the plane along an edge, with cut face on both sides, has no cut outline there, and the hatching runs across it. The edge is drawn as usual if its faces stay.
 - Shells of one solid that touch face to face are each outlined where the plane crosses them. If they touch in the plane, their overlap is a cut face. If they intersect, their overlap counts as a cavity.
+- A mesh that fits between planes two tolerances apart, and looks like a two-sided sheet, is open even if it's a solid with no tolerance.
+- A mesh whose cracks take the tolerance to close is a solid too, unless it has a two-sided border with no tolerance. If its wall is also thinner than the tolerance all over, the two sides count as repeats, so its cavity is hatched.
 - A triangle without area counts toward the faces at an edge, unless it fills no seam and each of its sides is over four tolerances long.
 - On a curve that's finer than the tolerance, the outline is made whole for what the section shows, so it may follow edges that the plain drawing doesn't. The cut outline can stand for it.
 - From the removed side, only a mesh that's left whole can hide the cut outline or the hatching, unless the plane is within about half a degree of edge on.

@@ -105,7 +105,7 @@ fn cut_scene(meshes: [Mesh], view: View, section: Section, tolerance: F64) -> Sc
   claim if succeeds { result.is_from(meshes) }
 
   var scene = Scene(meshes, view, tolerance)
-  scene.set_cut(Cut(scene, Blade(section, scene, view)))
+  scene.set_cut(Cut(scene, Blade(section, scene, view), meshes, view))
   scene
 }
 

@@ -8,6 +8,7 @@ import ./blade { Blade }
 import ./contacts { contact_rims }
 import ./contours { Contours }
 import ./fates { Fate, fate_of, find_ceilings }
+import ./mesh { Mesh }
 import ./rims { Rim, contours_of, flat_contours, rims_across, rims_along }
 import ./scene { Scene }
 import ./sheets { Sheets }
@@ -15,6 +16,7 @@ import ./sight { Sight }
 import ./slivers { is_filler }
 import ./solids { Solids }
 import ./stretches { Shadow, Span, divide, whole }
+import ./view { View }
 
 // A triangle that's all or part of what's kept of a face.
 pub data Remnant { face: Int, corners: [Vec3<F64>; 3] }
@@ -38,8 +40,9 @@ pub type Cut {
   pub readonly faces: Contours,
 }
 
-pub fn Cut.new(scene: Scene, take blade: Blade) -> Cut {
-  solids = Solids(scene, blade)
+// The scene is of `meshes` and `view`.
+pub fn Cut.new(scene: Scene, take blade: Blade, meshes: [Mesh], view: View) -> Cut {
+  solids = Solids(scene, blade, meshes, view)
   sheets = Sheets(scene, blade, solids)
   var fates = scene.faces.map(face => fate_of(face, blade))
   for face in solids.spare_faces { fates[face] = :removed }

@@ -158,7 +158,10 @@ fn Scene.add_mesh(
 
   mesh = meshes[number]
   first_point = @points.size
-  var welder = Welder(@tolerance), point_of = List<Int?>.filled(mesh.vertices.size, none)
+
+  // Vertices are often just a tolerance apart, and rounding mustn't join only some of their copies.
+  reach = if @has_tolerance() { @tolerance + @rounding } else { @tolerance }
+  var welder = Welder(reach), point_of = List<Int?>.filled(mesh.vertices.size, none)
   for triangle, vertices in mesh.triangles {
     invariant are_named(@points, @faces, @joins + [point_of], meshes)
     invariant @points.size == first_point + welder.count()

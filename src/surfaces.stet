@@ -17,7 +17,7 @@ pub type Surfaces {
 pub fn Surfaces.new(scene: Scene, take joined: UnionFind) -> Surfaces {
   numbers = List.filled_by(scene.faces.size, face => joined.find(face))
   are_flat = if scene.has_tolerance() {
-    find_flat(scene, numbers)
+    find_flat(scene, numbers, numbers.size)
   } else {
     List.filled(numbers.size, false)
   }
@@ -25,9 +25,11 @@ pub fn Surfaces.new(scene: Scene, take joined: UnionFind) -> Surfaces {
   Surfaces { numbers, are_flat }
 }
 
-fn find_flat(scene: Scene, numbers: [Size]) -> List<Bool> {
+// Says which of `count` groups of faces fit between planes that are two tolerances apart. `numbers`
+// has each face's group.
+pub fn find_flat(scene: Scene, numbers: [Int], count: Int) -> List<Bool> {
   // Weighting the normals by area cancels out the tilts of a rough surface's faces.
-  var normals = List.filled(numbers.size, Vec3<F64>.zero())
+  var normals = List.filled(count, Vec3<F64>.zero())
   for number, face in scene.faces {
     [a, b, c] = scene.positions(face.corners)
     across = (b - a).cross(c - a)
@@ -36,8 +38,8 @@ fn find_flat(scene: Scene, numbers: [Size]) -> List<Bool> {
   }
 
   // Each surface's lowest and highest point along its normal.
-  var spans = List.filled(numbers.size, (F64.infinity(), -F64.infinity()))
-  var are_flat = List.filled(numbers.size, true)
+  var spans = List.filled(count, (F64.infinity(), -F64.infinity()))
+  var are_flat = List.filled(count, true)
   for number, surface in numbers {
     if not are_flat[surface] { continue }
     edit span = spans[surface]
