@@ -20,7 +20,7 @@
 ## Other rules
 - A face doesn't hide an edge that lies on it, or is behind it by up to twice the tolerance. That's measured from the face itself, however steep it is, so being near its plane isn't enough. Both sides of a face hide things.
 - A surface carries on across each edge that's flat, has no line or has only a patch line. An edge that touches one triangle also counts as touching any other of that surface that lies flat with it, if it's near that one's plane. So it isn't hidden where it crosses a seam. A triangle that's seen edge on makes this allowance only for its own surface's edges.
-- An edge that lies exactly behind the outline of a nearer triangle is hidden, so a cube seen face on has a visible front square and a hidden back one. In data that's coarser than F64s, such an edge has really moved to one side, and may be either.
+- An edge that lies exactly behind the outline of a nearer triangle or cut face is hidden, wherever the scene is and however long either is. So a cube seen face on has a visible front square and a hidden back one. In data that's coarser than F64s, such an edge has really moved to one side, and may be either.
 - Intersecting meshes aren't refused. An edge is hidden from where it enters a face, and no line is drawn where two faces cross.
 - A face that's seen exactly edge on hides nothing. If it's no wider on the page than the tolerance, and within about half a degree of edge on, it counts as seen edge on: its near and far edges are both silhouettes, unless they're flat.
 - A shadow, a gap between shadows or an uncovered end that's no longer on the page than the tolerance takes the visibility of what's around it.

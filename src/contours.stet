@@ -101,7 +101,7 @@ pub fn Contours.chords_near(self, sight: Sight) -> List<(Int, List<Chord>)> {
   var links = @links_near(sight, 0.0)
   links.sort_by(link => link.owner)
   links.chunks_by(link => link.owner).map(own => {
-    (own[0].owner, own.map(link => (sight.locate(link.start), sight.locate(link.end))))
+    (own[0].owner, own.flat_map(link => sight.chords_of(link.start, link.end)))
   })
 }
 

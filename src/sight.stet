@@ -7,6 +7,8 @@
 
 import vectors { Vec2, Vec3, vec2 }
 import ./bounds { Bounds }
+import ./regions { Chord }
+import ./scene { scene_diameter, slight_angle }
 import ./stretches { Place, Shadow, Span, fraction_at, place_at }
 
 // `run` is the edge as it lies on the page, and `length` is its length there.
@@ -172,7 +174,48 @@ fn Sight.cut(self, corners: [Vec3<F64>; 3]) -> (Spot, Spot)? {
     }
   }
 
-  ends
+  // Both ends of a side that runs along the edge are this near to its line.
+  near = offsets.count(offset => offset.abs() <= 3.0 * @rounding * scene_diameter)
+  if near < 2 or near == offsets.count(offset => offset == 0.0) {
+    ends
+  } else {
+    @with_sides_along(ends, corners)
+  }
+}
+
+// Widens a triangle's cut to take in each side that runs along the edge.
+fn Sight.with_sides_along(self, cut: (Spot, Spot)?, corners: [Vec3<F64>; 3]) -> (Spot, Spot)? {
+  var ends = cut, is_edge_on = true
+  for at in 0..3 {
+    (a, b) = (corners[at], corners[(at + 1) % 3])
+    if @part_along(a, b) is some((first, last)) {
+      ends = including(including(ends, @spot(first)), @spot(last))
+    } else if @is_level_with(a, b) and (@offset(a) != 0.0 or @offset(b) != 0.0) {
+      is_edge_on = false
+    }
+  }
+
+  if is_edge_on { none } else { ends }
+}
+
+// Returns the part of the line from `a` to `b` that's level with the edge, if it runs along the
+// edge on the page. Its own ends can't tell that, since rounding turns a short edge enough to miss
+// them.
+fn Sight.part_along(self, a: Vec3<F64>, b: Vec3<F64>) -> (Vec3<F64>, Vec3<F64>)? {
+  side = (b - a).xy()
+  is_parallel = @run.cross(side).abs() < slight_angle * @run.dot(side).abs()
+  if not is_parallel or not @is_level_with(a, b) { return none }
+
+  (from, to) = (@spot(a).fraction, @spot(b).fraction)
+  first = a.mix(b, (from.clamp(0.0, 1.0) - from) / (to - from))
+  last = b.mix(a, (to.clamp(0.0, 1.0) - to) / (from - to))
+  if @offset(first) == 0.0 and @offset(last) == 0.0 { (first, last) } else { none }
+}
+
+// Says whether some of the line from `a` to `b` is between the edge's ends, or to one side of that.
+fn Sight.is_level_with(self, a: Vec3<F64>, b: Vec3<F64>) -> Bool {
+  (from, to) = (@spot(a).fraction, @spot(b).fraction)
+  min(from, to) < 1.0 and max(from, to) > 0.0
 }
 
 fn including(ends: (Spot, Spot)?, spot: Spot) -> (Spot, Spot) {
@@ -187,6 +230,17 @@ fn including(ends: (Spot, Spot)?, spot: Spot) -> (Spot, Spot) {
 fn Sight.offset(self, point: Vec3<F64>) -> F64 {
   offset = @run.cross(point.xy() - @start.xy())
   if offset.abs() <= @rounding * @length { 0.0 } else { offset }
+}
+
+// Returns the line from `a` to `b` as the edge sees it. That's in three pieces if only the middle
+// one is seen to run along the edge.
+pub fn Sight.chords_of(self, a: Vec3<F64>, b: Vec3<F64>) -> List<Chord> {
+  (start, end) = (@locate(a), @locate(b))
+  if (start.y != 0.0 or end.y != 0.0) and @part_along(a, b) is some((first, last)) {
+    return [(start, @locate(first)), (@locate(first), @locate(last)), (@locate(last), end)]
+  }
+
+  [(start, end)]
 }
 
 // Returns a point's fraction along the edge on the page as x, and its offset as y.

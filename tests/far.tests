@@ -69,7 +69,8 @@ test "turning and moving a scene changes no line, however unequal its edges are"
   (view, turned_view) = (View(direction), View(turn.rotate(direction)))
   expect_alike(draw(placed, turned_view, 30.0), draw(meshes, view, 30.0))
 
-  point = meshes[0].vertices[0].mix(meshes[0].vertices[7], 0.5 * F64(rng.below(3)))
+  corners = meshes[0].triangles.flat_map(it => it.map(at => meshes[0].vertices[at]))
+  point = corners[rng.below(corners.size)].mix(corners[rng.below(corners.size)], 0.5)
   section = Section { point, normal, spacing: F64(most) / 10.0 }
   moved_section = Section {
     ..section,
