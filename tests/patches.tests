@@ -169,10 +169,32 @@ test "a triangle without area is in no patch, so the faces on each side are comp
   expect summary(lines) == [(:visible, 3.0)] and listed(lines, 0, :visible) == "2-6 3-6"
 }
 
-test "the gentlest bend has a patch line, even inside the tolerance" {
-  mesh = sheet(each(1e-3, 1e-9, -1e-9))
-  lines = checked_drawing([mesh], down, each(30.0, 180.0), each(0.0, 0.01))
-  expect summary(lines) == [(:visible, 3.0)]
+test "the gentlest bend has a patch line, unless it's flat to within the tolerance" {
+  (rise, tolerance, is_drawn) = each(
+    (0.01, 0.001, true),
+    (0.0002, 0.001, false),
+    (1e-3, 0.01, false),
+    (1e-9, 0.01, false),
+    (0.01, 0.0, true),
+    (1e-3, 0.0, true),
+    (0.0002, 0.0, true),
+    (1e-9, 0.0, true),
+  )
+
+  lines = checked_drawing([sheet(rise * each(1.0, -1.0))], down, each(30.0, 180.0), tolerance)
+  expect summary(lines) == if is_drawn { [(:visible, 3.0)] } else { [] }
+}
+
+test "a flat quad in F32s has only its border" {
+  corners = [vec3(0.0, 0.0, 0.0), vec3(10.0, 0.0, 1.0), vec3(10.0, 10.0, 4.3), vec3(0.0, 10.0, 3.3)]
+  quad = Mesh {
+    vertices: corners.map(corner => corner.to_f32().to_f64()),
+    triangles: [[0, 1, 2], [0, 2, 3]],
+    patches: [1, 2],
+  }
+
+  lines = checked_drawing([quad], down, 30.0, each(0.00001, 0.001))
+  expect lines.map(line => line.kind) == [:border] and length(lines, :visible) == 40.0
 }
 
 // SPEC.md's rule on flat diagonals comes before the patches.
