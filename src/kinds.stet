@@ -55,6 +55,12 @@ spec fn may_be_flat(a: Plane, b: Plane) -> Bool {
   a.normal.dot(b.normal) <= 0.0 and a.normal.cross(b.normal).length() <= a.wobble + b.wobble
 }
 
+// The faces are in one plane, or there are two that are flat to within their wobble.
+pub spec fn count_as_flat(wings: [Wing]) -> Bool {
+  are_flat(wings)
+    or (wings is [a, b] and may_be_flat(a.own, b.own) and may_be_flat(a.guide, b.guide))
+}
+
 spec fn surely_bend(a: Plane, b: Plane) -> Bool {
   a.normal.cross(b.normal).length() > a.wobble + b.wobble
 }

@@ -7,7 +7,7 @@ import ./edges {
   Edge, are_distinct, has_ends, has_stroke, in_order, is_in_one_mesh, knows_its_faces,
   meetings_are_complete,
 }
-import ./kinds { coincide }
+import ./kinds { coincide, count_as_flat }
 import ./mesh { Mesh }
 import ./polylines { Polyline }
 import ./scene { Facing, Scene }
@@ -55,6 +55,13 @@ pub fn find_patch_edges(
   claim every edge in result { is_in_one_mesh(edge, scene) and knows_its_faces(edge, scene) }
   claim every edge in result {
     edge.kind == :patch_line and parts_patches(edge, scene, meshes)
+  }
+
+  // A flat diagonal is never drawn, whatever its patches.
+  claim every meeting in sides.chunks_by(side => side.edge()) {
+    if count_as_flat(meeting.map(side => side.wing(scene, guides, facings))) {
+      not has_ends(result, meeting[0].low, meeting[0].high)
+    }
   }
 
   var edges = List<Edge>()

@@ -54,13 +54,7 @@ fn model_pieces(triangles: [[Exact3; 3]], a: Exact3, b: Exact3) -> List<(Exact3,
   [(a, b)]
 }
 
-// Rounding has put a slight bend along each of the lines in `bent`.
-fn model_edges(
-  meshes: [Mesh],
-  direction: Exact3,
-  crease_degrees: F64,
-  bent: Set<Line> = Set(),
-) -> Map<Line, Kind> {
+fn model_edges(meshes: [Mesh], direction: Exact3, crease_degrees: F64) -> Map<Line, Kind> {
   var tips = Map<Line, List<(Exact3, Int?)>>()
   for number, mesh in meshes {
     triangles = corners_of(mesh)
@@ -91,8 +85,7 @@ fn model_edges(
 
     if model_kind(normals, direction, crease_degrees) is some(kind) {
       kinds[line] = kind
-    } else if patches[0] != patches[1]
-        and (cross(normals[0], normals[1]) != [0, 0, 0] or bent.has(line)) {
+    } else if patches[0] != patches[1] and cross(normals[0], normals[1]) != [0, 0, 0] {
       kinds[line] = :patch_line
     }
   }
@@ -317,11 +310,9 @@ fn expect_like_model(meshes: [Mesh], placing: Placing, edit rng: Rng) {
     if placing == :rounded_to_f32 { 8e-6 } else { 0.0 },
   )
 
-  // Rounding to F32 may really bend a flat edge, and between two patches that's enough for a line.
   edges = parts_by_edge(lines)
   found = edges.keys().map(name => line_of(name, meshes))
-  bent = if placing == :rounded_to_f32 { Set.of(found) } else { Set<Line>() }
-  kinds = model_edges(meshes, exact(direction), crease_degrees, bent)
+  kinds = model_edges(meshes, exact(direction), crease_degrees)
   expect found.sorted() == kinds.keys().sorted()
   for line in lines {
     expect line.sources.all(

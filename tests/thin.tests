@@ -209,6 +209,14 @@ test "a rough, flat sheet of thin and wide triangles has no line inside it" (see
   expect inner_lines(sheet, direction, 0.0, edit rng) == []
 }
 
+test "nor has it if each triangle is in a patch of its own" (seed: u64) {
+  var rng = random.new(seed)
+  (xs, ys) = (uneven_marks(edit rng), uneven_marks(edit rng))
+  var sheet = uneven_sheet(edit rng, xs, ys, tolerance * each(0.0, 0.1, 0.5, 0.99))
+  sheet.patches = List.filled_by(sheet.triangles.size, at => at)
+  expect inner_lines(sheet, vec3(rng.float(), rng.float(), -1.0), 30.0, edit rng) == []
+}
+
 test "a fold across such a sheet is drawn from end to end, and nothing else is" (seed: u64) {
   var rng = random.new(seed), ys = uneven_marks(edit rng)
   xs = uneven_marks(edit rng)
