@@ -1,7 +1,7 @@
 # Notes
 
 ## Open questions
-- Should there be a patch line where two patches meet with no bend at all, as on a flat face that CAD has split in two? The ticket draws one "however gentle the bend", but SPEC.md never draws the edge between two triangles in one plane (rule 3), and the ticket doesn't lift that. So there's none here. Any bend that's more than the rounding of F64s gets its line, even inside the tolerance, so in F32s such a split may be drawn in part.
+None.
 
 ## Rules that must always hold
 1. The visible and hidden stretches of each drawn edge cover its kept part exactly once, and none of its removed part. With no section, all of it is kept.
@@ -16,6 +16,7 @@
 10. Patch numbers only add patch lines. Every other line is just as it is without them.
 11. A patch line runs only where two patches of one mesh meet.
 12. A cut solid has an opaque, hatched cut face, however thin some other part of it is, at any tolerance inside README.md's limit.
+13. Two triangles that lie flat in one plane, to within the tolerance, never have a patch line between them.
 
 ## Other rules
 - A face doesn't hide an edge that lies on it, or is behind it by up to twice the tolerance. That's measured from the face itself, however steep it is, so being near its plane isn't enough. Both sides of a face hide things.
@@ -42,7 +43,7 @@
 - A vertex is refused if it isn't finite, or has a coordinate over half of the largest F64. One that no triangle uses is ignored.
 
 ### With patch numbers
-- An edge between two patches is a patch line unless it's drawn as a border, a silhouette or a crease. So it's one where a fine curve only seems to turn away.
+- An edge between two patches is a patch line unless it's flat, or is drawn as a border, a silhouette or a crease. It's flat just as it would be for a crease, so a thin face goes by the wider one that it lies flattest with.
 - A triangle without area is in no patch, so the faces on each side of it are compared. With a tolerance, that goes for any triangle that's no wider than it.
 - Of faces that lie on top of each other along an edge, the first in the list gives the patch.
 

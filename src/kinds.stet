@@ -116,13 +116,24 @@ pub fn classify(wings: [Wing], crease_angle: F64) -> Kind? {
   if is_junction or bend_by(first, second, crease_angle) { :crease } else { none }
 }
 
+// Returns the place of the first face that doesn't lie on top of the first of all, if the surface
+// bends between those two.
+pub fn find_bend(wings: [Wing]) -> Int? {
+  require not wings.is_empty()
+  claim if result is some(at) { 0 < at < wings.size }
+  claim if count_as_flat(wings) { result is none }
+  claim if wings is [a, b] and surely_bend(a.own, b.own) { result == 1 }
+
+  proof if are_flat(wings) { flat_wings_pair_off(wings) }
+  at = 1 + try wings[1..].find_where(wing => not coincide(wings[0], wing))
+  if lie_flat(wings[0], wings[at]) { none } else { at }
+}
+
 // Says whether there are just two faces, and they're flat to within the tolerance.
 pub fn is_flat(wings: [Wing]) -> Bool { wings is [a, b] and lie_flat(a, b) }
 
 // Says whether two faces lie on top of each other.
-pub fn coincide(a: Wing, b: Wing) -> Bool {
-  a.own.normal.dot(b.own.normal) > 0.0 and share_plane(a, b)
-}
+fn coincide(a: Wing, b: Wing) -> Bool { a.own.normal.dot(b.own.normal) > 0.0 and share_plane(a, b) }
 
 fn lie_flat(a: Wing, b: Wing) -> Bool {
   a.own.normal.dot(b.own.normal) <= 0.0 and share_plane(a, b)

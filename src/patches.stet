@@ -7,7 +7,7 @@ import ./edges {
   Edge, are_distinct, has_ends, has_stroke, in_order, is_in_one_mesh, knows_its_faces,
   meetings_are_complete,
 }
-import ./kinds { coincide, count_as_flat }
+import ./kinds { count_as_flat, find_bend }
 import ./mesh { Mesh }
 import ./polylines { Polyline }
 import ./scene { Facing, Scene }
@@ -42,6 +42,11 @@ pub spec fn run_between_patches(lines: [Polyline], scene: Scene, meshes: [Mesh])
   }
 }
 
+spec fn is_flat_diagonal(meeting: [Side], scene: Scene, guides: [Int], facings: [Facing]) -> Bool {
+  opaque
+  count_as_flat(meeting.map(side => side.wing(scene, guides, facings)))
+}
+
 // Returns them all as patch lines, including those that are also creases or silhouettes. `sides` is
 // from `sorted_sides`, and `guides` and `facings` have one for each of the scene's faces.
 pub fn find_patch_edges(
@@ -59,7 +64,7 @@ pub fn find_patch_edges(
 
   // A flat diagonal is never drawn, whatever its patches.
   claim every meeting in sides.chunks_by(side => side.edge()) {
-    if count_as_flat(meeting.map(side => side.wing(scene, guides, facings))) {
+    if is_flat_diagonal(meeting, scene, guides, facings) {
       not has_ends(result, meeting[0].low, meeting[0].high)
     }
   }
@@ -68,7 +73,14 @@ pub fn find_patch_edges(
   if meshes.all(mesh => mesh.patches.is_empty()) { return edges }
 
   proof meetings_are_complete(sides)
-  for meeting in sides.chunks_by(side => side.edge()) {
+  meetings = sides.chunks_by(side => side.edge())
+  for meeting in meetings {
+    invariant every other in meetings {
+      if is_flat_diagonal(other, scene, guides, facings) {
+        not has_ends(edges, other[0].low, other[0].high)
+      }
+    }
+
     invariant every edge in edges { is_in_one_mesh(edge, scene) }
     invariant every edge in edges { knows_its_faces(edge, scene) }
     invariant every edge in edges {
@@ -79,11 +91,12 @@ pub fn find_patch_edges(
     patches = meshes[scene.points[from].mesh].patches
     if patches.is_empty() { continue }
 
+    patch = patches[scene.faces[meeting[0].face].triangle]
+    if meeting.all(side => patches[scene.faces[side.face].triangle] == patch) { continue }
     other = side_across(meeting, scene, guides, facings) else continue
-    (first, second) = (scene.faces[meeting[0].face], scene.faces[other.face])
-    if patches[first.triangle] == patches[second.triangle] { continue }
+    if patches[scene.faces[other.face].triangle] == patch { continue }
 
-    // A flat diagonal is never drawn, whatever its patches.
+    // Joining their corners to others may have bent faces that were flat.
     if meeting[1..].any(side => carried_straight_on(meeting[0], side, scene)) { continue }
 
     faces = meeting.map(side => side.face)
@@ -102,13 +115,13 @@ pub fn find_patch_edges(
   edges
 }
 
-// Returns the first side whose face doesn't lie on top of the first side's. A meeting is in the
-// order of the caller's triangles, so those two give the patches.
+// Returns the first side whose face doesn't lie on top of the first side's, unless they lie flat. A
+// meeting is in the order of the caller's triangles, so those two give the patches.
 fn side_across(meeting: [Side], scene: Scene, guides: [Int], facings: [Facing]) -> Side? {
   claim if result is some(side) { meeting.has(side) }
+  claim if is_flat_diagonal(meeting, scene, guides, facings) { result is none }
 
-  first = meeting[0].wing(scene, guides, facings)
-  meeting[1..].first_where(side => not coincide(first, side.wing(scene, guides, facings)))
+  meeting[try find_bend(meeting.map(side => side.wing(scene, guides, facings)))]
 }
 
 // Adds each of the patch edges that isn't already drawn as something else.

@@ -80,9 +80,12 @@ test "there's a line wherever two patches meet at a bend, and no patch line else
   lines = draw([patched], view, [30.0, 180.0][rng.below(2)], tolerance)
   (facets, reach) = (facets_of(patched), 2.0 * tolerance)
 
-  // Joining its corners to others can take the area from a triangle of up to three tolerances.
+  // Two faces are flat if moving a corner of each by the tolerance would make them so. Joining its
+  // corners to others can move it as far again, and take the area from one of up to three
+  // tolerances.
   bends = boundaries(facets, view, (a, b) => {
-    a.across.cross(b.across).length() > 1e-6 * a.across.length() * b.across.length()
+    sine = a.across.cross(b.across).length() / (a.across.length() * b.across.length())
+    sine > 2.0 * (tolerance / a.width + tolerance / b.width)
       and min(a.width, b.width) > 3.0 * tolerance
   })
 
