@@ -11,6 +11,7 @@ import ./src/drawing { covers_kept_once, covers_once, lines_of, other_lines_keep
 import ./src/edges { drawn_edges }
 import ./src/hatching { hatch_lines, rule_hatches }
 import ./src/kinds
+import ./src/layouts { tree_for }
 import ./src/mesh { check_patches }
 import ./src/outlines { mend_outlines }
 import ./src/patches { run_between_patches, with_patch_lines }
@@ -18,7 +19,6 @@ import ./src/polylines
 import ./src/scene { Scene }
 import ./src/section as sections
 import ./src/stretches
-import ./src/tree { Tree }
 import ./src/view as views
 
 pub type Mesh = mesh.Mesh
@@ -70,7 +70,7 @@ pub fn draw(meshes: [Mesh], view: View, crease_degrees: F64, tolerance: F64 = 0.
 
   scene = Scene(meshes, view, tolerance)
   (edges, surfaces, patch_edges) = drawn_edges(scene, meshes, crease_degrees.to_radians())
-  faces = Tree(scene)
+  faces = tree_for(edges, scene, surfaces)
   mended = mend_outlines(edges, scene, faces, surfaces)
   lines_of(with_patch_lines(mended, patch_edges, scene), scene, faces, surfaces, meshes, view)
 }
@@ -124,7 +124,7 @@ fn section_lines(
   hatches = rule_hatches(cut, section, scene, view)
 
   (edges, surfaces, patch_edges) = drawn_edges(scene, meshes, crease_degrees.to_radians())
-  faces = Tree(scene)
+  faces = tree_for(edges, scene, surfaces)
   hatching = hatch_lines(hatches, cut.blade, scene, faces, surfaces, view)
   outlines = cut_outlines(cut, scene, faces, surfaces)
   mended = mend_outlines(edges, scene, faces, surfaces, outlines)

@@ -17,6 +17,8 @@ pub fn Bounds.include(edit self, point: Vec3<F64>) {
 
 pub fn Bounds.center(self) -> Vec3<F64> { (@low + @high) / 2.0 }
 
+pub fn Bounds.widest_span(self) -> F64 { (@high - @low).max_abs_component() }
+
 // Returns the box around two points, widened by `across` in x and y, and by `deep` in z.
 pub fn Bounds.near(a: Vec3<F64>, b: Vec3<F64>, across: F64, deep: F64) -> Bounds {
   margin = vec3(across, across, deep)

@@ -5,7 +5,8 @@ import ./edges { Edge, knows_its_faces }
 import ./scene { Scene, scene_diameter }
 import ./sight { Sight }
 import ./stretches {
-  Place, Shadow, Stretch, alternates, divide, is_dark, is_near_shadow, tiles, times_covered, whole,
+  Place, Shadow, Span, Stretch, alternates, divide, is_dark, is_near_shadow, tiles, times_covered,
+  whole,
 }
 import ./surfaces { Surfaces }
 import ./touching { lies_on }
@@ -61,7 +62,7 @@ spec fn must_be_hidden(
         and shadow.from <= place < shadow.to
         and not lies_on(own_faces, sight, Screen(scene, number), shadow, scene, faces, surfaces)
         and not is_too_steep(face, scene)
-        and not faces.rules_out(remnant.corners, sight)
+        and not faces.rules_out(remnant.corners, sight, place)
     }
 }
 
@@ -131,12 +132,6 @@ pub fn stretches_along(
   }
 
   shadows = shadows_on(own_faces, sight, scene, faces, surfaces)
-  prove every place in 0..whole {
-    if must_be_hidden(place, own_faces, scene, faces, surfaces, sight) {
-      is_near_shadow(shadows, place, 0)
-    }
-  }
-
   prove every shadow in shadows {
     every place in shadow.from - sight.slack()..shadow.to + sight.slack() {
       is_behind(place, scene, sight, own_faces)
@@ -162,19 +157,120 @@ spec fn is_cast_by_other(
   }
 }
 
-// The screen's shadow is among these, if it's one that counts.
+// What's been found of the shadows on an edge. All of it before `open_from` and after `open_to` is
+// known to be hidden. Once they meet, the search stops, which saves looking through every layer in
+// front of a deep edge.
+type Shade {
+  shadows: List<Shadow> = [],
+  open_from: Place = 0,
+  open_to: Place = whole,
+  leaves_tried: Int = 0,
+}
+  claim every place in 0..whole {
+    @open_from <= place < @open_to or is_near_shadow(@shadows, place, 0)
+  }
+
+fn Shade.is_whole(self) -> Bool { @open_from >= @open_to }
+
+fn Shade.narrow(edit self, shadow: Shadow) {
+  proved require @shadows.has(shadow)
+  claim @open_from >= old @open_from and @open_to <= old @open_to
+
+  if shadow.from <= @open_from { @open_from = max(@open_from, shadow.to) }
+  if shadow.to >= @open_to { @open_to = min(@open_to, shadow.from) }
+}
+
+// The screen's shadow has been found, if it's one that counts.
 spec fn is_dealt_with(
   screen: Screen,
-  shadows: [Shadow],
+  shade: Shade,
   own_faces: [Int],
   sight: Sight,
   scene: Scene,
   faces: Tree,
   surfaces: Surfaces,
 ) -> Bool {
-  if own_faces.has(screen.face) or faces.rules_out(screen.corners, sight) { return true }
+  if own_faces.has(screen.face) { return true }
   shadow = sight.shadow(screen.corners, screen.normal) else return true
-  shadows.has(shadow) or lies_on(own_faces, sight, screen, shadow, scene, faces, surfaces)
+  shade.shadows.has(shadow)
+    or lies_on(own_faces, sight, screen, shadow, scene, faces, surfaces)
+    or every place in shade.open_from..shade.open_to {
+      faces.rules_out(screen.corners, sight, place)
+    }
+}
+
+// Finds enough of the faces' shadows on an edge to cover all that they hide of it.
+fn shade_on(
+  own_faces: [Int],
+  sight: Sight,
+  scene: Scene,
+  faces: Tree,
+  surfaces: Surfaces,
+) -> Shade {
+  claim every shadow in result.shadows { is_cast_by_other(shadow, sight, faces.screens, own_faces) }
+  claim every screen in faces.screens {
+    is_dealt_with(screen, result, own_faces, sight, scene, faces, surfaces)
+  }
+
+  // The fronts of a few columns often hide an edge between them, so those are all tried first.
+  var shade = Shade {}
+  if shade.search(own_faces, sight, scene, faces, surfaces, is_hasty: true) { return shade }
+
+  for shadow in shade.shadows.sorted_by(it => it.from) { shade.narrow(shadow) }
+  for shadow in shade.shadows.sorted_by(it => -it.to) { shade.narrow(shadow) }
+  _ = shade.search(own_faces, sight, scene, faces, surfaces, is_hasty: false)
+  shade
+}
+
+// Returns whether it dealt with every screen. A hasty search skips the rest of a column once it has
+// a shadow from it.
+fn Shade.search(
+  edit self,
+  own_faces: [Int],
+  sight: Sight,
+  scene: Scene,
+  faces: Tree,
+  surfaces: Surfaces,
+  is_hasty: Bool,
+) -> Bool {
+  claim result or is_hasty
+  claim every shadow in @shadows {
+    (old @shadows).has(shadow) or is_cast_by_other(shadow, sight, faces.screens, own_faces)
+  }
+
+  claim not result or every screen in faces.screens {
+    is_dealt_with(screen, self, own_faces, sight, scene, faces, surfaces)
+  }
+
+  var node: Size = 0, has_skipped = false
+  while not @is_whole()
+      and faces.next_leaf(node, sight, Span { from: @open_from, to: @open_to }) is some(leaf) {
+    invariant has_skipped or every i, screen in faces.screens {
+      i >= faces.screens_before(node)
+        or is_dealt_with(screen, self, own_faces, sight, scene, faces, surfaces)
+    }
+
+    count = @shadows.size
+    for at in leaf.first..leaf.end {
+      invariant has_skipped or every i, screen in faces.screens {
+        i >= at or is_dealt_with(screen, self, own_faces, sight, scene, faces, surfaces)
+      }
+
+      screen = faces.screens[at]
+      if own_faces.has(screen.face) { continue }
+      shadow = sight.shadow(screen.corners, screen.normal) else continue
+      if lies_on(own_faces, sight, screen, shadow, scene, faces, surfaces) { continue }
+      @shadows.push(shadow)
+      @narrow(shadow)
+      if @is_whole() { return true }
+    }
+
+    @leaves_tried += 1
+    node = if is_hasty and @shadows.size > count { faces.column_end(leaf) } else { leaf.next }
+    has_skipped = has_skipped or node != leaf.next
+  }
+
+  not has_skipped
 }
 
 // Returns enough of the shadows on an edge to cover all that's hidden of it.
@@ -185,51 +281,26 @@ fn shadows_on(
   faces: Tree,
   surfaces: Surfaces,
 ) -> List<Shadow> {
+  proved require faces.is_of(scene)
   claim every shadow in result {
     is_cast_by_other(shadow, sight, faces.screens, own_faces)
       or cut_face_shadows(sight, scene).has(shadow)
   }
 
-  claim (every place in 0..whole { is_near_shadow(result, place, 0) })
-    or every shadow in cut_face_shadows(sight, scene) { result.has(shadow) }
-  claim (every place in 0..whole { is_near_shadow(result, place, 0) })
-    or every screen in faces.screens {
-      is_dealt_with(screen, result, own_faces, sight, scene, faces, surfaces)
+  claim every place in 0..whole {
+    if must_be_hidden(place, own_faces, scene, faces, surfaces, sight) {
+      is_near_shadow(result, place, 0)
     }
-
-  // All of the edge before `open_from` and after `open_to` is known to be hidden. Once they meet,
-  // the search stops, which saves looking through every layer in front of a deep edge.
-  var shadows = List<Shadow>(), open_from: Place = 0, open_to: Place = whole, node: Size = 0
-  while faces.next_leaf(node, sight) is some(leaf) {
-    invariant every i, screen in faces.screens {
-      i >= faces.screens_before(node)
-        or is_dealt_with(screen, shadows, own_faces, sight, scene, faces, surfaces)
-    }
-
-    for at in leaf.first..leaf.end {
-      invariant every place in 0..whole {
-        open_from <= place < open_to or is_near_shadow(shadows, place, 0)
-      }
-
-      invariant every i, screen in faces.screens {
-        i >= at or is_dealt_with(screen, shadows, own_faces, sight, scene, faces, surfaces)
-      }
-
-      screen = faces.screens[at]
-      if own_faces.has(screen.face) { continue }
-      shadow = sight.shadow(screen.corners, screen.normal) else continue
-      if lies_on(own_faces, sight, screen, shadow, scene, faces, surfaces) { continue }
-      shadows.push(shadow)
-      if shadow.from <= open_from { open_from = max(open_from, shadow.to) }
-      if shadow.to >= open_to { open_to = min(open_to, shadow.from) }
-      if open_from >= open_to { return shadows }
-    }
-
-    node = leaf.next
   }
 
-  shadows.append(cut_face_shadows(sight, scene))
-  shadows
+  var shade = shade_on(own_faces, sight, scene, faces, surfaces)
+  if not shade.is_whole() { shade.shadows.append(cut_face_shadows(sight, scene)) }
+  shade.shadows
+}
+
+// Measures the work of finding what hides an edge.
+pub fn leaves_tried(edge: Edge, scene: Scene, faces: Tree, surfaces: Surfaces) -> Int {
+  shade_on(edge.faces, sight_of(scene, edge), scene, faces, surfaces).leaves_tried
 }
 
 // A cut face that's seen exactly edge on hides nothing.

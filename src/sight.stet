@@ -54,7 +54,7 @@ pub fn Sight.slack(self) -> Place {
 
 // Returns false only if nothing in the box can cover any of the edge.
 pub fn Sight.may_pass_behind(self, bounds: Bounds) -> Bool {
-  margin = 2.0 * @rounding
+  margin = @margin_on_page()
   (low, high) = (@start.min(@end), @start.max(@end))
   if bounds.high.z <= low.z { return false }
   if bounds.high.x < low.x - margin or bounds.low.x > high.x + margin { return false }
@@ -65,6 +65,11 @@ pub fn Sight.may_pass_behind(self, bounds: Bounds) -> Bool {
   reach = @run.x.abs() * half.y + @run.y.abs() * half.x + margin * @length
   @run.cross(bounds.center().xy() - @start.xy()).abs() <= reach
 }
+
+pub fn Sight.on_page(self, place: Place) -> Vec2<F64> { @start.xy() + @run * fraction_at(place) }
+
+// Nothing that's farther than this from a place on the page can cover it.
+pub fn Sight.margin_on_page(self) -> F64 { 2.0 * @rounding }
 
 // A point of the plane of sight. On the page, `fraction` is 0 at the edge's start and 1 at its end.
 data Spot { fraction: F64, z: F64 }
@@ -87,6 +92,12 @@ pub fn Sight.shadow(self, corners: [Vec3<F64>; 3], normal: Vec3<F64>) -> Shadow?
       or @is_clear(to, -depth_at_to, corners, normal) {
     entry = min(from + (to - from) * (depth_at_from / (depth_at_from - depth_at_to)), to)
     if depth_at_from < 0.0 { from = entry } else { to = entry }
+  }
+
+  // A gap that only rounding leaves at an end would send the search through every layer behind.
+  if (to - from) * @length > @tolerance {
+    if from * @length <= @rounding { from = 0.0 }
+    if (1.0 - to) * @length <= @rounding { to = 1.0 }
   }
 
   (start, end) = (place_at(from), place_at(to))
@@ -174,13 +185,20 @@ fn Sight.cut(self, corners: [Vec3<F64>; 3]) -> (Spot, Spot)? {
     }
   }
 
-  // Both ends of a side that runs along the edge are this near to its line.
-  near = offsets.count(offset => offset.abs() <= 3.0 * @rounding * scene_diameter)
-  if near < 2 or near == offsets.count(offset => offset == 0.0) {
-    ends
-  } else {
-    @with_sides_along(ends, corners)
+  if @may_have_side_along(corners, offsets) { @with_sides_along(ends, corners) } else { ends }
+}
+
+// Rounding can take both ends of a side off the edge's line, by more the farther away they are.
+fn Sight.may_have_side_along(self, corners: [Vec3<F64>; 3], offsets: [F64; 3]) -> Bool {
+  if offsets.count(offset => offset.abs() <= 3.0 * @rounding * scene_diameter) < 2 { return false }
+
+  var near = 0
+  for at, offset in offsets {
+    distance = (corners[at] - @start).xy().max_abs_component()
+    near += Int(offset.abs() <= 3.0 * @rounding * (@length + distance))
   }
+
+  near >= 2 and near > offsets.count(offset => offset == 0.0)
 }
 
 // Widens a triangle's cut to take in each side that runs along the edge.

@@ -1,10 +1,13 @@
 // A tree of nested boxes, for finding the few faces that are near an edge among many.
 
-import vectors { Vec3 }
+import vectors { Vec2, Vec3, vec2 }
 import ./bounds { Bounds }
+import ./columns { column_ends_of, column_item, halve_on_page, hull_of }
 import ./cut { Remnant }
+import ./hulls { Hull }
 import ./scene { Face, Scene, scene_diameter }
 import ./sight { Sight }
+import ./stretches { Span }
 
 const leaf_size = 4
 
@@ -28,11 +31,27 @@ pub fn Screen.new(scene: Scene, number: Int) -> Screen {
 // box is around the screens from `first` up to `end`.
 pub data Node { bounds: Bounds, next: Int, first: Int, end: Int }
 
-pub type Tree { nodes: List<Node>, pub readonly screens: List<Screen> }
+// Faces are gathered by where they are in space, or by how they lie on the page (columns.stet).
+pub type Layout = by_place | in_columns
+
+pub type Tree {
+  nodes: List<Node>,
+  pub readonly screens: List<Screen>,
+
+  // If it's in columns, these have one for each node.
+  hulls: List<Hull?> = [],
+  column_ends: List<Int> = [],
+}
   claim every at in 0..@nodes.size { is_sound(@nodes, @screens, at) }
   claim first_screen(@nodes, @screens, 0) == 0
+  claim every at, found in @hulls {
+    if found is some(hull) and @nodes.get(at) is some(node) {
+      every i in node.first..node.end { hull.holds(@screens[i].corners) }
+    }
+  }
 
-pub data Item { center: Vec3<F64>, number: Int }
+// `shape` is only for a tree in columns.
+pub data Item { center: Vec3<F64>, number: Int, shape: Vec2<F64> = vec2(0.0, 0.0) }
 
 // The remnants of a face share its center. Otherwise a search of a stack would meet one from each
 // layer before it met the next.
@@ -79,11 +98,17 @@ pub spec fn Tree.is_of(self, scene: Scene) -> Bool {
     }
 }
 
-// The sight misses one of the tree's boxes that the triangle is inside.
-pub spec fn Tree.rules_out(self, corners: [Vec3<F64>; 3], sight: Sight) -> Bool {
-  any node in @nodes {
+// The sight misses one of the tree's boxes that the triangle is inside, or a part of it that has
+// the place misses such a hull.
+pub spec fn Tree.rules_out(self, corners: [Vec3<F64>; 3], sight: Sight, place: Int) -> Bool {
+  (any node in @nodes {
     node.bounds.holds(corners) and not sight.may_pass_behind(node.bounds)
-  }
+  })
+    or any found in @hulls {
+      found is some(hull) and hull.holds(corners) and any part: Span {
+        part.from <= place < part.to and not hull.may_cover(sight, part)
+      }
+    }
 }
 
 // How many screens come before those of node number `at`.
@@ -99,7 +124,7 @@ pub fn is_too_steep(face: Face, scene: Scene) -> Bool {
 }
 
 // Even slivers go in, or an edge that crossed behind one at a slant would show through it.
-pub fn Tree.new(scene: Scene) -> Tree {
+pub fn Tree.new(scene: Scene, layout: Layout = :by_place) -> Tree {
   claim result.is_of(scene)
 
   var items = List<Item>()
@@ -111,12 +136,20 @@ pub fn Tree.new(scene: Scene) -> Tree {
 
     if scene.is_cut_away(number) { continue }
     face = scene.faces[scene.remnant(number).face]
-    if not is_too_steep(face, scene) { items.push(Item { center: center_of(face, scene), number }) }
+    if is_too_steep(face, scene) { continue }
+    items.push(match layout {
+      :by_place => Item { center: center_of(face, scene), number }
+      :in_columns => column_item(scene.remnant(number).corners, number)
+    })
   }
 
   var nodes = List<Node>(), screens = List<Screen>()
-  add_node(edit nodes, edit screens, scene, edit items)
-  Tree { nodes, screens }
+  add_node(edit nodes, edit screens, scene, edit items, layout)
+  if layout == :by_place { return Tree { nodes, screens } }
+
+  hulls = nodes.map(node => hull_of(node, screens))
+  column_ends = column_ends_of(nodes, hulls, screens)
+  Tree { nodes, screens, hulls, column_ends }
 }
 
 // Returns a tree of the faces that a section removes or trims, as they were before that.
@@ -128,14 +161,20 @@ pub fn Tree.of_cut_away(scene: Scene) -> Tree {
     }
   }
 
-  add_node(edit nodes, edit screens, scene, edit items)
+  add_node(edit nodes, edit screens, scene, edit items, :by_place)
   Tree { nodes, screens }
 }
 
 // Adds a node for the items, with all of its descendants.
-// allow(may-not-terminate): Each level halves the spread of the centers on one axis, until that's
-// down to the tolerance, so the tree is never much over 120 levels deep.
-fn add_node(edit nodes: List<Node>, edit screens: List<Screen>, scene: Scene, edit items: [Item]) {
+// allow(may-not-terminate): Each level halves the spread of the items on one axis, until that's
+// down to the tolerance, so the tree is never much over 200 levels deep.
+fn add_node(
+  edit nodes: List<Node>,
+  edit screens: List<Screen>,
+  scene: Scene,
+  edit items: [Item],
+  layout: Layout,
+) {
   spec root = (old nodes).size
   spec earlier = (old screens).size
   claim root < nodes.size and identical(nodes[..root], old nodes)
@@ -153,12 +192,17 @@ fn add_node(edit nodes: List<Node>, edit screens: List<Screen>, scene: Scene, ed
   }
 
   (at, first) = (nodes.size, screens.size)
-  middle = if items.size <= leaf_size { none } else { halve(edit items, scene.tolerance) }
+  middle = match layout {
+    _ if items.size <= leaf_size => none
+    :by_place => halve(edit items, scene.tolerance)
+    :in_columns => halve_on_page(edit items, scene.tolerance)
+  }
+
   if middle is some(split) {
     nodes.push(Node { bounds: Bounds.empty(), next: at + 1, first, end: first })
-    add_node(edit nodes, edit screens, scene, edit items[..split])
+    add_node(edit nodes, edit screens, scene, edit items[..split], layout)
     second = nodes.size
-    add_node(edit nodes, edit screens, scene, edit items[split..])
+    add_node(edit nodes, edit screens, scene, edit items[split..], layout)
     bounds = nodes[at + 1].bounds.joined(nodes[second].bounds)
     nodes[at] = Node { bounds, next: nodes.size, first, end: screens.size }
   } else {
@@ -199,36 +243,47 @@ pub fn halve(edit items: [Item], tolerance: F64) -> Int? {
   if spread.component(axis) <= tolerance { return none }
 
   middle = centers.center().component(axis)
+  put_first(edit items, item => item.center.component(axis) > middle)
+}
+
+// Moves the items that pass a test ahead of the rest, and returns how many there are.
+pub fn put_first(edit items: [Item], passes: pure fn(Item) -> Bool) -> Int {
+  claim is_permutation(items, old items)
+
   var split = 0
   for at in 0..items.size {
-    is_high = items[at].center.component(axis) > middle
+    is_first = passes(items[at])
     items.swap(at, split)
-    split += Int(is_high)
+    split += Int(is_first)
   }
 
   split
 }
 
-// Returns the first leaf, from node number `from` on, that the edge may pass behind. To carry on
-// from there, pass its `next`.
-pub fn Tree.next_leaf(self, from: Size, sight: Sight) -> Node? {
+// Returns the first leaf, from node number `from` on, that a part of the edge may pass behind. To
+// carry on from there, pass its `next`.
+pub fn Tree.next_leaf(self, from: Size, sight: Sight, part: Span) -> Node? {
   claim if result is some(leaf) {
     leaf.next > from and leaf.first <= leaf.end and @screens_before(leaf.next) == leaf.end
   }
 
   claim every i in @screens_before(from)..(result?.first else @screens.size) {
-    0 <= i < @screens.size and @rules_out(@screens[i].corners, sight)
+    0 <= i < @screens.size
+      and every place in part.from..part.to { @rules_out(@screens[i].corners, sight, place) }
   }
 
   var at = from
   while at < @nodes.size {
     invariant at >= from
     invariant every i in @screens_before(from)..@screens_before(at) {
-      0 <= i < @screens.size and @rules_out(@screens[i].corners, sight)
+      0 <= i < @screens.size
+        and every place in part.from..part.to { @rules_out(@screens[i].corners, sight, place) }
     }
 
     node = @nodes[at]
     if not sight.may_pass_behind(node.bounds) {
+      at = node.next
+    } else if at < @hulls.size and @hulls[at] is some(hull) and not hull.may_cover(sight, part) {
       at = node.next
     } else if node.next == at + 1 {
       return node
@@ -238,6 +293,11 @@ pub fn Tree.next_leaf(self, from: Size, sight: Sight) -> Node? {
   }
 
   none
+}
+
+// Returns the number of the first node after a leaf's column, or else just after the leaf.
+pub fn Tree.column_end(self, leaf: Node) -> Int {
+  if @column_ends.is_empty() { leaf.next } else { @column_ends[leaf.next - 1] }
 }
 
 // Says whether a screen that reaches into the box passes a test. Some others may be tried too.
