@@ -129,3 +129,10 @@ pub fn Contours.parts_beside(
     .filter(link => passes(link.owner))
     .filter_map(link => sight.part_beside(link.start, link.end, reach))
 }
+
+// Returns the owner of each piece of contour that's within `reach` of a line on the page.
+pub fn Contours.owners_beside(self, sight: Sight, reach: F64) -> List<Int> {
+  @links_near(sight, reach)
+    .filter(link => sight.part_beside(link.start, link.end, reach) is not none)
+    .map(link => link.owner)
+}

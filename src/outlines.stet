@@ -11,8 +11,8 @@ import ./cut_outline { CutOutline, visible_contours }
 import ./edges { Edge, are_distinct, has_ends, in_order, is_in_one_mesh, knows_its_faces }
 import ./folds { find_folds }
 import ./hiding { sight_of, stretches_of }
-import ./scene { Scene, scene_diameter, slight_angle }
-import ./sight { Sight }
+import ./lines { Lines }
+import ./scene { Scene, slight_angle }
 import ./stretches { Place, Shadow, fraction_at, whole }
 import ./surfaces { Surfaces }
 import ./tree { Screen, Tree }
@@ -22,9 +22,6 @@ const reach_tolerances = 2.0
 
 // A surface that goes back by more than this within that reach is seen edge on.
 const drop_tolerances = reach_tolerances / slight_angle
-
-// For each of the scene's points, the numbers of the edges that end there.
-type EdgesAt = List<List<Int>>
 
 // `edges` and `surfaces` are from `drawn_edges`. A cut outline stands for a fold as any other line
 // does.
@@ -56,20 +53,20 @@ pub fn mend_outlines(
   if folds.is_empty() { return edges }
 
   outline = visible_contours(cut_outlines, scene)
-  var edges_at: EdgesAt = List.filled(scene.points.size, List<Int>())
-  for number, edge in edges { note_ends(edit edges_at, edge, number) }
+  drawn = Set.of(edges.map(edge => (edge.from, edge.to)))
+  var lines = Lines(edges, scene), shown = Map<Int, List<Shadow>>()
   for fold in folds {
     invariant every edge in edges { is_in_one_mesh(edge, scene) and knows_its_faces(edge, scene) }
     invariant every edge in edges { edge.kind == :silhouette or (old edges).has(edge) }
 
-    if edges_at[fold.from].any(number => edges[number].to == fold.to) { continue }
-    var gaps = find_gaps(fold, edges, edges_at, scene, faces, surfaces)
+    if drawn.has((fold.from, fold.to)) { continue }
+    var gaps = find_gaps(fold, edges, lines, edit shown, scene, faces, surfaces)
     close_outlined_gaps(edit gaps, fold, outline, scene)
     kept = scene.kept_span(fold.from, fold.to)
     if gaps.any(
       gap => is_at_brink(fold, kept.place_at((gap.from + gap.to) / 2), scene, faces, cut_away)
     ) {
-      note_ends(edit edges_at, fold, edges.size)
+      lines.add([fold], scene)
       edges.push(fold)
     }
   }
@@ -77,16 +74,13 @@ pub fn mend_outlines(
   in_order(edges)
 }
 
-fn note_ends(edit edges_at: EdgesAt, edge: Edge, number: Int) {
-  edges_at[edge.from].push(number)
-  edges_at[edge.to].push(number)
-}
-
-// Returns the parts of a fold that would show, and that have no visible line beside them.
+// Returns the parts of a fold that would show, and that have no visible line beside them. `lines`
+// are the edges, and `shown` has the visible parts of those that have been worked out.
 fn find_gaps(
   fold: Edge,
   edges: [Edge],
-  edges_at: EdgesAt,
+  lines: Lines,
+  edit shown: Map<Int, List<Shadow>>,
   scene: Scene,
   faces: Tree,
   surfaces: Surfaces,
@@ -94,37 +88,28 @@ fn find_gaps(
   proved require faces.is_of(scene) and knows_its_faces(fold, scene)
   proved require every edge in edges { knows_its_faces(edge, scene) }
 
-  var gaps = visible_parts(fold, scene, faces, surfaces), tried = Set<Int>()
-  if gaps.is_empty() { return gaps }
-
-  // The lines that are near on the page are found by the faces that they end on.
+  // A surface that's seen edge on has countless folds, each behind countless faces. So it's far
+  // quicker to find the lines beside a fold first, and only then to see whether it shows.
   (sight, reach) = (sight_of(scene, fold), reach_tolerances * scene.tolerance)
-  (start, end) = ends_of(fold, scene)
-  _ = faces.any_in(Bounds.near(start, end, reach, scene_diameter), screen => {
-    for corner in scene.faces[screen.face].corners {
-      for number in edges_at[corner] {
-        (a, b) = ends_of(edges[number], scene)
-        if sight.part_beside(a, b, reach) is none or tried.has(number) { continue }
-        tried.add(number)
-        parts = visible_parts(edges[number], scene, faces, surfaces)
-        close_gaps(edit gaps, sight, edges[number], parts, scene)
-      }
+  var closed = List<Shadow>(), rest: List<Shadow> = [Shadow { from: 0, to: whole }]
+  for number in lines.beside(sight, reach) {
+    (start, end) = scene.kept_ends(edges[number].from, edges[number].to)
+    if not shown.has(number) {
+      shown[number] = visible_parts(edges[number], scene, faces, surfaces)
     }
 
-    gaps.is_empty()
-  })
-
-  gaps
-}
-
-// Takes out of a fold's gaps whatever has one of these parts of a line beside it.
-fn close_gaps(edit gaps: List<Shadow>, fold: Sight, line: Edge, parts: [Shadow], scene: Scene) {
-  (start, end) = ends_of(line, scene)
-  for part in parts {
-    (from, to) = (start.mix(end, fraction_at(part.from)), start.mix(end, fraction_at(part.to)))
-    closed = fold.part_beside(from, to, reach_tolerances * scene.tolerance) else continue
-    gaps = without(gaps, closed, fold.slack())
+    for part in shown[number] {
+      (from, to) = (start.mix(end, fraction_at(part.from)), start.mix(end, fraction_at(part.to)))
+      beside = sight.part_beside(from, to, reach) else continue
+      closed.push(beside)
+      rest = without(rest, beside, sight.slack())
+      if rest.is_empty() { return [] }
+    }
   }
+
+  var gaps = visible_parts(fold, scene, faces, surfaces)
+  for beside in closed { gaps = without(gaps, beside, sight.slack()) }
+  gaps
 }
 
 fn close_outlined_gaps(edit gaps: List<Shadow>, fold: Edge, outline: Contours, scene: Scene) {
@@ -133,10 +118,6 @@ fn close_outlined_gaps(edit gaps: List<Shadow>, fold: Edge, outline: Contours, s
   for closed in outline.parts_beside(sight, reach_tolerances * scene.tolerance, _ => true) {
     gaps = without(gaps, closed, sight.slack())
   }
-}
-
-fn ends_of(edge: Edge, scene: Scene) -> (Vec3<F64>, Vec3<F64>) {
-  scene.kept_ends(edge.from, edge.to)
 }
 
 fn visible_parts(edge: Edge, scene: Scene, faces: Tree, surfaces: Surfaces) -> List<Shadow> {
