@@ -1,0 +1,61 @@
+// Rims, borders and bores that are far larger than the tolerance, and are cut more finely than it.
+
+import hiddenline { Mesh, Polyline, View, Visibility }
+import math { tau }
+import vectors { Vec3, vec3 }
+import ../demo/solids { lathe }
+import ./checks { checked_drawing }
+import ./convex { Track, far_points }
+
+const down = vec3(0.0, 0.0, -1.0)
+const slant = vec3(-1.0, 1.0, -1.0)
+
+fn around(radius: F64, z: F64, turns: F64) -> Vec3<F64> {
+  vec3(radius * (tau * turns).cos(), radius * (tau * turns).sin(), z)
+}
+
+fn circle(radius: F64, z: F64) -> List<Vec3<F64>> {
+  List.filled_by(257, step => around(radius, z, F64(step) / 256.0))
+}
+
+fn tracks(lines: [Polyline], visibility: Visibility) -> List<Track> {
+  lines.filter(line => line.visibility == visibility).map(line => line.points)
+}
+
+// Checks that every point of each curve has a line of its visibility within four tolerances.
+fn expect_drawn(
+  mesh: Mesh,
+  direction: Vec3<F64>,
+  tolerance: F64,
+  curves: [(List<Vec3<F64>>, Visibility)],
+) {
+  (lines, view) = (checked_drawing([mesh], direction, 30.0, tolerance), View(direction))
+  for (curve, visibility) in curves {
+    track = curve.map(point => view.project(point))
+    expect far_points([track], tracks(lines, visibility), 4.0 * tolerance).size == 0
+  }
+}
+
+test "a disc's bore has a visible top rim, and a hidden bottom rim and silhouettes" {
+  disc = lathe([(2.0, 0.0), (50.0, 0.0), (50.0, 20.0), (2.0, 20.0), (2.0, 0.0)], 128)
+  expect_drawn(disc, slant, each(0.1, 0.19), [
+    (circle(2.0, 20.0), :visible),
+    (circle(2.0, 0.0), :hidden),
+    ([around(2.0, 0.0, 0.125), around(2.0, 20.0, 0.125)], :hidden),
+    ([around(2.0, 0.0, 0.625), around(2.0, 20.0, 0.625)], :hidden),
+  ])
+}
+
+test "a pipe has both of its top rims, and the bottom rim of its bore" {
+  pipe = lathe([(0.6, 0.0), (1.0, 0.0), (1.0, 2.0), (0.6, 2.0), (0.6, 0.0)], 1024)
+  expect_drawn(pipe, slant, 0.01, [
+    (circle(1.0, 2.0), :visible),
+    (circle(0.6, 2.0), :visible),
+    (circle(0.6, 0.0), :hidden),
+  ])
+}
+
+test "an open tube has its top border all the way round" {
+  tube = lathe([(1.0, 0.0), (1.0, 2.0)], 1024)
+  expect_drawn(tube, each(slant, down), 0.01, [(circle(1.0, 2.0), :visible)])
+}
