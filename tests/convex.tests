@@ -72,7 +72,7 @@ pub fn random_sitting(edit rng: Rng) -> Sitting {
   }
 }
 
-fn on_grid(point: Vec3<F64>, grain: F64) -> Vec3<F64> {
+pub fn on_grid(point: Vec3<F64>, grain: F64) -> Vec3<F64> {
   if grain > 0.0 { point.map(x => (x / grain).round() * grain) } else { point }
 }
 

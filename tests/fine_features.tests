@@ -1,11 +1,13 @@
 // Rims, borders and bores that are far larger than the tolerance, and are cut more finely than it.
 
-import hiddenline { Mesh, Polyline, View, Visibility }
+import hiddenline { Mesh, Polyline, View, Visibility, draw }
 import math { tau }
+import random
 import vectors { Vec3, vec3 }
 import ../demo/solids { lathe }
 import ./checks { checked_drawing }
 import ./convex { Track, far_points }
+import ./turned { Turned, random_turned }
 
 const down = vec3(0.0, 0.0, -1.0)
 const slant = vec3(-1.0, 1.0, -1.0)
@@ -58,4 +60,20 @@ test "a pipe has both of its top rims, and the bottom rim of its bore" {
 test "an open tube has its top border all the way round" {
   tube = lathe([(1.0, 0.0), (1.0, 2.0)], 1024)
   expect_drawn(tube, each(slant, down), 0.01, [(circle(1.0, 2.0), :visible)])
+}
+
+// Checks that each line of the coarse part has one of the fine part within four tolerances. A line
+// that's hidden behind a visible one may be left to that.
+fn expect_nothing_lost(part: Turned) {
+  (exact, lines) = (draw([part.coarse], part.view, 30.0), draw([part.fine], part.view, 30.0, 1.0))
+  (visible, hidden) = (tracks(exact, :visible), tracks(exact, :hidden))
+  expect far_points(visible + hidden, lines.map(line => line.points), 4.0) == []
+  expect far_points(visible, tracks(lines, :visible), 4.0) == []
+  expect far_points(hidden, tracks(lines, :hidden) + visible, 4.0) == []
+}
+
+test "a turned part loses no line by being cut finely" (seed: u64) {
+  set_time_limit(120s)
+  var rng = random.new(seed)
+  expect_nothing_lost(random_turned(12_000, edit rng))
 }
