@@ -8,13 +8,14 @@ import ./src/blade { Blade }
 import ./src/cut { Cut }
 import ./src/cut_outline { cut_outlines, visible_contours }
 import ./src/drawing { covers_kept_once, covers_once, lines_of, other_lines_keep_cover }
-import ./src/edges { drawn_edges }
+import ./src/edges { drawn_edges, with_others }
+import ./src/fine_lines { with_fine_lines }
 import ./src/hatching { hatch_lines, rule_hatches }
 import ./src/kinds
 import ./src/layouts { tree_for }
 import ./src/mesh { check_patches }
 import ./src/outlines { mend_outlines }
-import ./src/patches { run_between_patches, with_patch_lines }
+import ./src/patches { run_between_patches }
 import ./src/polylines
 import ./src/scene { Scene }
 import ./src/section as sections
@@ -72,7 +73,8 @@ pub fn draw(meshes: [Mesh], view: View, crease_degrees: F64, tolerance: F64 = 0.
   (edges, surfaces, patch_edges) = drawn_edges(scene, meshes, crease_degrees.to_radians())
   faces = tree_for(edges, scene, surfaces)
   mended = mend_outlines(edges, scene, faces, surfaces)
-  lines_of(with_patch_lines(mended, patch_edges, scene), scene, faces, surfaces, meshes, view)
+  complete = with_fine_lines(mended, scene, meshes, view, faces, crease_degrees.to_radians())
+  lines_of(with_others(complete, patch_edges, scene), scene, faces, surfaces, meshes, view)
 }
 
 // Returns the drawing of what a section leaves of some meshes, with its cut outline and hatching.
@@ -128,8 +130,10 @@ fn section_lines(
   hatching = hatch_lines(hatches, cut.blade, scene, faces, surfaces, view)
   outlines = cut_outlines(cut, scene, faces, surfaces)
   mended = mend_outlines(edges, scene, faces, surfaces, outlines)
+  complete =
+    with_fine_lines(mended, scene, meshes, view, faces, crease_degrees.to_radians(), outlines)
   edge_lines =
-    lines_of(with_patch_lines(mended, patch_edges, scene), scene, faces, surfaces, meshes, view)
+    lines_of(with_others(complete, patch_edges, scene), scene, faces, surfaces, meshes, view)
   cut_lines = outlines.flat_map(outline => outline.lines(scene, meshes, view)) + hatching
   proof other_lines_keep_cover(edge_lines, cut_lines, scene)
   edge_lines + cut_lines

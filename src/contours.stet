@@ -4,11 +4,11 @@
 // the same parts of it. So a search opens only the boxes that the line passes through, however long
 // the contours are.
 
-import vectors { Vec3 }
+import vectors { Vec3, vec3 }
 import ./bounds { Bounds }
 import ./regions { Chord, parts_along, parts_inside }
 import ./scene { scene_diameter }
-import ./sight { Sight }
+import ./sight { Sight, distance_to_line }
 import ./stretches { Span }
 import ./tree { Item, halve }
 
@@ -135,4 +135,34 @@ pub fn Contours.owners_beside(self, sight: Sight, reach: F64) -> List<Int> {
   @links_near(sight, reach)
     .filter(link => sight.part_beside(link.start, link.end, reach) is not none)
     .map(link => link.owner)
+}
+
+// Says whether a contour is within `reach` of a point, in space or on the page, and its owner
+// passes a test.
+pub fn Contours.any_near(
+  self,
+  point: Vec3<F64>,
+  reach: F64,
+  is_on_page: Bool,
+  passes: fn(Int) -> Bool,
+) -> Bool {
+  bounds = Bounds.near(point, point, reach, if is_on_page { scene_diameter } else { reach })
+  scale = vec3(1.0, 1.0, if is_on_page { 0.0 } else { 1.0 })
+  var at = 0
+  while @nodes.get(at) is some(node) {
+    if not node.bounds.overlaps(bounds) {
+      at = node.next
+      continue
+    }
+
+    if node.next == at + 1 and node.run is some(run) {
+      Contour { owner, points } = @all[run.contour]
+      (start, end) = (points[run.first].times(scale), points[run.last].times(scale))
+      if distance_to_line(start, end, point.times(scale)) <= reach and passes(owner) { return true }
+    }
+
+    at += 1
+  }
+
+  false
 }

@@ -117,6 +117,25 @@ pub fn in_order(take edges: List<Edge>) -> List<Edge> {
   edges
 }
 
+// Adds each of the others that isn't already drawn as something else.
+pub fn with_others(take edges: List<Edge>, take others: List<Edge>, scene: Scene) -> List<Edge> {
+  proved require are_distinct(edges, scene)
+  proved require every edge in others { is_in_one_mesh(edge, scene) }
+  claim are_distinct(result, scene)
+
+  // Every edge stays just as it was, each of the others gets a line, and nothing else does.
+  claim every edge in old edges { result.has(edge) }
+  claim every edge in old others { has_ends(result, edge.from, edge.to) }
+  claim every edge in result { (old edges).has(edge) or (old others).has(edge) }
+
+  if others.is_empty() { return edges }
+
+  drawn = Set.of(edges.map(edge => (edge.from, edge.to)))
+  others.retain(edge => not drawn.has((edge.from, edge.to)))
+  edges.append(others)
+  in_order(edges)
+}
+
 pub spec fn has_ends(edges: [Edge], from: Int, to: Int) -> Bool {
   any edge in edges { edge.from == from and edge.to == to }
 }

@@ -320,6 +320,10 @@ pub fn sight_of(scene: Scene, edge: Edge) -> Sight {
   Sight(start, end, scene.rounding, scene.tolerance, drift_of(scene, edge))
 }
 
+// A whole surface may be made of slivers, and a side that's joined across that mustn't be seen
+// through it. So no more than this many tolerances are allowed for drift.
+const most_drift = 4.0
+
 // A side that's split follows the slivers beside it, which can take it behind its own surface.
 fn drift_of(scene: Scene, edge: Edge) -> F64 {
   var drift = 0.0
@@ -332,5 +336,5 @@ fn drift_of(scene: Scene, edge: Edge) -> F64 {
     }
   }
 
-  drift
+  min(drift, most_drift * scene.tolerance)
 }

@@ -1,5 +1,6 @@
-// Finds the drawn edges that are beside a line on the page.
+// Finds the drawn edges that are beside a line or near a point.
 
+import vectors { Vec3 }
 import ./contours { Contour, Contours }
 import ./edges { Edge }
 import ./scene { Scene }
@@ -34,4 +35,16 @@ pub fn Lines.add(edit self, edges: [Edge], scene: Scene) {
 // to its left or right.
 pub fn Lines.beside(self, sight: Sight, reach: F64) -> List<Int> {
   @trees.flat_map(tree => tree.owners_beside(sight, reach))
+}
+
+// Says whether the kept part of an edge is within `reach` of a point, in space or on the page, and
+// its number passes a test.
+pub fn Lines.any_near(
+  self,
+  point: Vec3<F64>,
+  reach: F64,
+  is_on_page: Bool,
+  passes: fn(Int) -> Bool,
+) -> Bool {
+  @trees.any(tree => tree.any_near(point, reach, is_on_page, passes))
 }

@@ -13,6 +13,7 @@ import ./folds { find_folds }
 import ./hiding { sight_of, stretches_of }
 import ./lines { Lines }
 import ./scene { Scene, slight_angle }
+import ./slices { Slicer }
 import ./stretches { Place, Shadow, fraction_at, whole }
 import ./surfaces { Surfaces }
 import ./tree { Screen, Tree }
@@ -54,7 +55,7 @@ pub fn mend_outlines(
 
   outline = visible_contours(cut_outlines, scene)
   drawn = Set.of(edges.map(edge => (edge.from, edge.to)))
-  var lines = Lines(edges, scene), shown = Map<Int, List<Shadow>>()
+  var lines = Lines(edges, scene), shown = Map<Int, List<Shadow>>(), slicer = Slicer()
   for fold in folds {
     invariant every edge in edges { is_in_one_mesh(edge, scene) and knows_its_faces(edge, scene) }
     invariant every edge in edges { edge.kind == :silhouette or (old edges).has(edge) }
@@ -63,9 +64,10 @@ pub fn mend_outlines(
     var gaps = find_gaps(fold, edges, lines, edit shown, scene, faces, surfaces)
     close_outlined_gaps(edit gaps, fold, outline, scene)
     kept = scene.kept_span(fold.from, fold.to)
-    if gaps.any(
-      gap => is_at_brink(fold, kept.place_at((gap.from + gap.to) / 2), scene, faces, cut_away)
-    ) {
+    if gaps.is_empty() { continue }
+    places_on_fold = gaps.map(gap => kept.place_at((gap.from + gap.to) / 2))
+    if places_on_fold.any(place => is_at_brink(fold, place, scene, faces, cut_away))
+        or slicer.turns_away(fold, scene) {
       lines.add([fold], scene)
       edges.push(fold)
     }

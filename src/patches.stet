@@ -123,26 +123,3 @@ fn side_across(meeting: [Side], scene: Scene, guides: [Int], facings: [Facing]) 
 
   meeting[try find_bend(meeting.map(side => side.wing(scene, guides, facings)))]
 }
-
-// Adds each of the patch edges that isn't already drawn as something else.
-pub fn with_patch_lines(
-  take edges: List<Edge>,
-  take patch_edges: List<Edge>,
-  scene: Scene,
-) -> List<Edge> {
-  proved require are_distinct(edges, scene)
-  proved require every edge in patch_edges { is_in_one_mesh(edge, scene) }
-  claim are_distinct(result, scene)
-
-  // Every other edge stays just as it was, each patch edge gets a line, and nothing else does.
-  claim every edge in old edges { result.has(edge) }
-  claim every edge in old patch_edges { has_ends(result, edge.from, edge.to) }
-  claim every edge in result { (old edges).has(edge) or (old patch_edges).has(edge) }
-
-  if patch_edges.is_empty() { return edges }
-
-  drawn = Set.of(edges.map(edge => (edge.from, edge.to)))
-  patch_edges.retain(edge => not drawn.has((edge.from, edge.to)))
-  edges.append(patch_edges)
-  in_order(edges)
-}

@@ -39,8 +39,10 @@ pub data Face {
   plane: Plane,
   facing: Facing,
 
-  // Its normal in the model's own axes, before its corners were joined. It's 0 if it was a sliver.
+  // Its normal in the model's own axes, before its corners were joined. It's 0 if it had no area
+  // at all, and can't be trusted alone if it was a sliver.
   given_normal: Vec3<F64>,
+  was_sliver: Bool,
 }
 
 // A sliver is no wider than the tolerance, so its normal can't be trusted.
@@ -217,13 +219,20 @@ fn Scene.add_triangle(edit self, corners: [Int; 3], triangle: Int, given: [Vec3<
   is_narrow = across.z.abs() <= @tolerance * longest(sides, side => side.xy().length())
   facing = if is_narrow { 0 } else if across.z > 0.0 { 1 } else { -1 }
   given_across = (given[1] - given[0]).cross(given[2] - given[0])
-  given_normal = if given_width > @tolerance {
+  given_normal = if given_width > @rounding {
     given_across / given_across.length()
   } else {
     Vec3<F64>.zero()
   }
 
-  @faces.push(Face { corners, triangle, plane: Plane { normal, wobble }, facing, given_normal })
+  @faces.push(Face {
+    corners,
+    triangle,
+    plane: Plane { normal, wobble },
+    facing,
+    given_normal,
+    was_sliver: not given_width > @tolerance,
+  })
 }
 
 // Returns a face's plane as it's seen along a line, so with only its tilt about that line. That's

@@ -2,6 +2,7 @@
 
 import vectors { Vec3 }
 import ./kinds { Wing }
+import ./mesh { Mesh }
 import ./planes { Plane, least_tilt }
 import ./scene { Face, Facing, Scene, in_one_mesh, slight_angle }
 import ./slivers { Splits }
@@ -25,6 +26,12 @@ pub fn Side.plane(self, scene: Scene) -> Plane {
 
 fn Side.run(self, scene: Scene) -> Vec3<F64> {
   scene.points[@high].position - scene.points[@low].position
+}
+
+// How far the face reaches from the side's line. The side has to be all of one of its own.
+pub fn Side.height(self, scene: Scene) -> F64 {
+  [a, b, c] = scene.positions(scene.faces[@face].corners)
+  (b - a).cross(c - a).length() / @run(scene).length()
 }
 
 // `guides` and `facings` have one for each of the scene's faces. A call for each side would add
@@ -87,7 +94,26 @@ pub fn were_stacked(meeting: [Side], scene: Scene) -> Bool {
 fn Side.given_plane(self, scene: Scene, most_wobble: F64 = least_tilt) -> Plane {
   face = scene.faces[@face]
   wobble = min(face.plane.wobble * scene.rounding / scene.tolerance, most_wobble)
-  Plane { normal: if @is_forward { face.given_normal } else { -face.given_normal }, wobble }
+  Plane { normal: if face.was_sliver { Vec3<F64>.zero() } else { @given_normal(scene) }, wobble }
+}
+
+// The normal that the face was given with, as it would be if the side were forward.
+pub fn Side.given_normal(self, scene: Scene) -> Vec3<F64> {
+  normal = scene.faces[@face].given_normal
+  if @is_forward { normal } else { -normal }
+}
+
+// The way that the side ran in the model's own axes, before its ends were joined to others. It has
+// to be all of a side of its face.
+pub fn Side.given_run(self, scene: Scene, meshes: [Mesh]) -> Vec3<F64> {
+  face = scene.faces[@face]
+  mesh = meshes[scene.mesh_of(face)]
+  [start, end] = [@low, @high].map(point => {
+    at = face.corners.find(point) else panic("the side isn't split")
+    mesh.vertices[mesh.triangles[face.triangle][at]]
+  }) else panic("there are two ends")
+
+  (end - start).map(x => x.ldexp(-scene.exponent))
 }
 
 // The sides of each edge are next to each other.

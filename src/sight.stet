@@ -279,14 +279,19 @@ fn Sight.depth_behind(self, first: Spot, last: Spot, fraction: F64) -> F64 {
 fn Sight.point_at(self, fraction: F64) -> Vec3<F64> { @start.mix(@end, fraction) }
 
 // How far a point is from the nearest point of a triangle.
-fn distance_to(corners: [Vec3<F64>; 3], normal: Vec3<F64>, point: Vec3<F64>) -> F64 {
+pub fn distance_to(corners: [Vec3<F64>; 3], normal: Vec3<F64>, point: Vec3<F64>) -> F64 {
   var nearest = F64.infinity(), is_inside = true
   for at in 0..3 {
     (side, offset) = (corners[(at + 1) % 3] - corners[at], point - corners[at])
-    share = (offset.dot(side) / side.dot(side)).clamp(0.0, 1.0)
-    nearest = min(nearest, (offset - side * share).length())
+    nearest = min(nearest, distance_to_line(corners[at], corners[(at + 1) % 3], point))
     is_inside = is_inside and side.cross(offset).dot(normal) > 0.0
   }
 
   if is_inside { (point - corners[0]).dot(normal).abs() } else { nearest }
+}
+
+// The same for the line between two points.
+pub fn distance_to_line(start: Vec3<F64>, end: Vec3<F64>, point: Vec3<F64>) -> F64 {
+  (side, offset) = (end - start, point - start)
+  (offset - side * (offset.dot(side) / side.dot(side)).clamp(0.0, 1.0)).length()
 }

@@ -77,3 +77,9 @@ test "a turned part loses no line by being cut finely" (seed: u64) {
   var rng = random.new(seed)
   expect_nothing_lost(random_turned(12_000, edit rng))
 }
+
+test "pockets, a short boss, and gentle rims that rounding has blunted lose no line" {
+  (seed, most) = each((1945, 60_000), (4641, 60_000), (2411, 20_000), (5549, 20_000))
+  var rng = random.new(u64(seed))
+  expect_nothing_lost(random_turned(most, edit rng))
+}
