@@ -24,6 +24,9 @@ const stand_in_tolerances = 2.5
 // A long edge is checked for that at no more than this many steps along it.
 const most_steps = 32
 
+// A bend that's near the crease angle is measured again, over this many tolerances each way.
+const sure_reach = 200.0
+
 // The lines of each round can stand for those of the next. The folds that the caller gave make one
 // clean line, and those that joining vertices has made can fill its gaps.
 table round_of(shape: Shape) -> Int {
@@ -127,39 +130,16 @@ fn lost_runs(hints: [Hint], is_lost: fn(Edge) -> Bool, passes: fn(Hint) -> Bool)
 // The lines that are drawn so far. `lines` has the same numbers as `edges`.
 type StandIns { edges: List<Edge>, lines: Lines, outline: Contours }
 
-// Says whether there's a line near an edge all the way along. A fold wanders in depth, so for that
-// only the page counts.
+// Says whether there's a line of its mesh near an edge all the way along. A fold wanders in depth,
+// so for that only the page counts.
 fn StandIns.cover(self, edge: Edge, is_fold: Bool, scene: Scene) -> Bool {
   (start, end) = scene.kept_ends(edge.from, edge.to)
-  (length, reach) = ((end - start).length(), stand_in_tolerances * scene.tolerance)
-  mesh = scene.points[edge.from].mesh
-
-  // The short steps of a boss's two rims mustn't stand for all of its side, since one may be
-  // hidden.
-  if is_fold and not @any_near(start.mix(end, 0.5), mesh, true, scene, length / 4.0 - reach) {
-    return false
-  }
-
-  steps = (length / reach).ceil().to_int_clamped(1, most_steps)
-  List
-    .filled_by(steps + 1, step => start.mix(end, F64(step) / F64(steps)))
-    .all(point => @any_near(point, mesh, is_fold, scene))
-}
-
-fn StandIns.any_near(
-  self,
-  point: Vec3<F64>,
-  mesh: Int,
-  is_on_page: Bool,
-  scene: Scene,
-  least_length: F64 = 0.0,
-) -> Bool {
-  reach = stand_in_tolerances * scene.tolerance
-  @outline.any_near(point, reach, is_on_page, owner => owner == mesh)
-    or @lines.any_near(point, reach, is_on_page, number => {
-      (from, to) = (scene.points[@edges[number].from], scene.points[@edges[number].to])
-      from.mesh == mesh and (to.position - from.position).length() >= least_length
-    })
+  (reach, mesh) = (stand_in_tolerances * scene.tolerance, scene.points[edge.from].mesh)
+  steps = ((end - start).length() / reach).ceil().to_int_clamped(1, most_steps)
+  List.filled_by(steps + 1, step => start.mix(end, F64(step) / F64(steps))).all(point => {
+    @lines.any_near(point, reach, is_fold, number => scene.points[@edges[number].from].mesh == mesh)
+      or @outline.any_near(point, reach, is_fold, owner => owner == mesh)
+  })
 }
 
 fn is_real(hint: Hint, edit slicer: Slicer, scene: Scene, faces: Tree, crease_angle: F64) -> Bool {
@@ -192,10 +172,8 @@ fn is_open(edge: Edge, along: Vec3<F64>, edit slicer: Slicer, scene: Scene, face
 fn is_sharp(edge: Edge, bend: Bend, edit slicer: Slicer, scene: Scene, crease_angle: F64) -> Bool {
   // Where the faces bend too little, the slice goes farther, and gets no benefit of the doubt.
   is_blunt = bend.angle + slight_angle < crease_angle
-  reach = (4.0 / bend.angle).clamp(
-    if is_blunt { 2.0 * least_reach } else { least_reach },
-    most_reach,
-  ) * scene.tolerance
+  least = if is_blunt { 2.0 * least_reach } else { least_reach }
+  reach = (4.0 / bend.angle).clamp(least, most_reach) * scene.tolerance
   wobble = 2.0 * scene.tolerance / reach
   arms = slicer.arms(edge, bend.along, reach, scene, _ => true)
   first = arms.first() else return false
@@ -204,10 +182,31 @@ fn is_sharp(edge: Edge, bend: Bend, edit slicer: Slicer, scene: Scene, crease_an
     near = bend_between(first, other, reach * 3.0 / 8.0) else return false
 
     // A smooth curve's bend shrinks with the distance, and so does that of a rim that's elsewhere.
-    wobble < far <= 2.0 * bend.angle + wobble
-      and near >= max(0.55 * far, 0.5 * bend.angle)
-      and (if is_blunt { min(near, far) } else { max(near, far) + wobble }) >= crease_angle
+    if not (wobble < far <= 2.0 * bend.angle + wobble
+        and near >= max(0.55 * far, 0.5 * bend.angle)) {
+      return false
+    }
+
+    if min(near, far) >= crease_angle + wobble { return true }
+    (if is_blunt { min(near, far) } else { max(near, far) + wobble }) >= crease_angle
+      and not is_surely_under(edge, bend.along, edit slicer, scene, crease_angle)
   })
+}
+
+// Says whether the surface runs so far and straight from an edge that it's plainly no crease.
+fn is_surely_under(
+  edge: Edge,
+  along: Vec3<F64>,
+  edit slicer: Slicer,
+  scene: Scene,
+  crease_angle: F64,
+) -> Bool {
+  reach = sure_reach * scene.tolerance
+  arms = slicer.arms(edge, along, reach, scene, _ => true)
+  arms is [first, second]
+    and arms.all(arm => arm.is_straight(reach, scene.tolerance))
+    and bend_between(first, second, reach) is some(angle)
+    and angle + 4.0 / sure_reach < crease_angle
 }
 
 // The angle between the straight lines to the points that are this far along two arms.

@@ -9,7 +9,7 @@ import ./mesh { Mesh }
 import ./planes { least_tilt }
 import ./scene { Scene, slight_angle }
 import ./sides { Side, is_fold, lists, sides_among, were_flat }
-import ./slices { is_dead_end, least_bend, least_reach }
+import ./slices { is_dead_end, least_bend, least_reach, lie_together }
 import ./view { View }
 
 // What an edge may be. A border or a rim has the way that it runs, which joining vertices hasn't
@@ -116,11 +116,6 @@ fn rim_between(a: Vec3<F64>, b: Vec3<F64>, crease_angle: F64) -> (Kind, Shape)? 
   // Rounding may have blunted it.
   if 1.5 * angle < crease_angle { return none }
   (if lean_alike(a, b, slight_angle) { :silhouette } else { :crease }, :rim(Bend { along, angle }))
-}
-
-// A short slice couldn't tell the faces apart.
-fn lie_together(a: Vec3<F64>, b: Vec3<F64>) -> Bool {
-  a.dot(b) > 0.0 and a.cross(b).length() <= 2.0 / least_reach
 }
 
 // They fail to go to opposite sides of the edge on the page.

@@ -23,6 +23,11 @@ const most_faces = 1000
 // A surface has turned away once it has gone back this many tolerances on the page.
 const turn_tolerances = 2.0
 
+// Says whether two unit vectors are too close for a short slice to tell them apart.
+pub fn lie_together(a: Vec3<F64>, b: Vec3<F64>) -> Bool {
+  a.dot(b) > 0.0 and a.cross(b).length() <= 2.0 / least_reach
+}
+
 // A face on one side of an edge, and its corner that's opposite that.
 data Way { face: Int, tip: Int }
 
@@ -63,6 +68,12 @@ pub fn Arm.point_at(self, distance: F64) -> Vec3<F64>? {
   }
 
   none
+}
+
+// Says whether an arm keeps within `slack` of a straight line, for as far as `reach`.
+pub fn Arm.is_straight(self, reach: F64, slack: F64) -> Bool {
+  end = @point_at(reach) else return false
+  @corners[..@corners.size - 1].all(corner => corner.cross(end).length() <= slack * end.length())
 }
 
 // Most drawings take no slice, so the sides are only listed for the first.
@@ -161,6 +172,8 @@ fn Slicer.turns_left(
     -scene.tolerance <= forward.cross(corner.xy()) < turn
   })
 
-  arms.all(arm => forward.cross(arm.end().xy()) >= turn)
-    and arms.any(arm => arm.end() != arms[0].end())
+  // Joining vertices can pleat a flat face, and that's no fold.
+  ends = arms.map(arm => arm.end())
+  ends.all(end => forward.cross(end.xy()) >= turn)
+    and ends.any(end => not lie_together(end.normalize_or_zero(), ends[0].normalize_or_zero()))
 }

@@ -62,11 +62,15 @@ fn any_direction(edit rng: Rng) -> Vec3<F64> {
   vec3(rng.float() - 0.5, rng.float() - 0.5, -0.05 - rng.float())
 }
 
-test "a flat square is just its rim, however it's cut up" (seed: u64) {
+fn expect_just_rim(seed: u64) {
   var rng = random.new(seed)
   tolerance = each(0.99, 3.0) * rng.float()  // From 1 up, it joins vertices too.
   expect drawn(crowded_square(edit rng), any_direction(edit rng), tolerance) == rim
 }
+
+test "a flat square is just its rim, however it's cut up" (seed: u64) { expect_just_rim(seed) }
+
+test "even where joining vertices pleats it" { expect_just_rim(15973511581650278496) }
 
 test "a sliver that's turned over by joining its corners to others makes no border" {
   expect drawn(square(36, [(18, 19), (15, 21), (16, 23), (17, 17)]), down, 2.5) == rim

@@ -218,6 +218,14 @@ test "nor has it if each triangle is in a patch of its own" (seed: u64) {
 }
 
 test "a fold across such a sheet is drawn from end to end, and nothing else is" (seed: u64) {
+  expect_just_fold(seed)
+}
+
+test "a fold that's under the crease angle isn't drawn where its thin faces seem to reach it" {
+  expect_just_fold(2193685990308984237)
+}
+
+fn expect_just_fold(seed: u64) {
   var rng = random.new(seed), ys = uneven_marks(edit rng)
   xs = uneven_marks(edit rng)
 
