@@ -1,6 +1,6 @@
 // Rims, borders and bores that are far larger than the tolerance, and are cut more finely than it.
 
-import hiddenline { Mesh, Polyline, View, Visibility, draw }
+import hiddenline { Mesh, Polyline, Section, View, Visibility, draw, draw_section }
 import math { tau }
 import random
 import vectors { Vec3, vec3 }
@@ -82,4 +82,25 @@ test "pockets, a short boss, and gentle rims that rounding has blunted lose no l
   (seed, most) = each((1945, 60_000), (4641, 60_000), (2411, 20_000), (5549, 20_000))
   var rng = random.new(u64(seed))
   expect_nothing_lost(random_turned(most, edit rng))
+}
+
+test "a section of a fine pipe has the rim that it keeps, and the silhouettes of its bore" {
+  pipe = lathe([(0.6, 0.0), (1.0, 0.0), (1.0, 2.0), (0.6, 2.0), (0.6, 0.0)], 1024)
+  section = Section { point: vec3(0.0, 0.0, 1.5), normal: -down, spacing: 0.1 }
+  view = View(slant)
+  hidden = tracks(draw_section([pipe], view, section, 30.0, 0.01), :hidden)
+  curve = each(
+    circle(0.6, 0.0),
+    [around(0.6, 0.0, 0.125), around(0.6, 1.5, 0.125)],
+    [around(0.6, 0.0, 0.625), around(0.6, 1.5, 0.625)],
+  )
+
+  expect far_points([curve.map(point => view.project(point))], hidden, 0.04) == []
+}
+
+test "a fine rim is drawn only if it reaches the crease angle" {
+  degrees = each(20.0, 40.0)
+  flare = lathe([(1.0, 0.0), (1.0, 1.0), (1.0 + degrees.to_radians().tan(), 2.0)], 1024)
+  lines = draw([flare], View(slant), 30.0, 0.01)
+  expect lines.any(line => line.kind == :crease) == (degrees > 30.0)
 }
