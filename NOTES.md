@@ -1,7 +1,7 @@
 # Notes
 
 ## Open questions
-None.
+- **Should rule 14 cover rounding that's as coarse as the facets?** It isn't fully met there. Where rows of vertices are under a tolerance apart and are also rounded by a good part of that, the faces point any way, and a rim can have a gap. That happened in one of 20,000 random turned parts, which had a grid of 0.3 tolerances. README.md's suggested tolerance is about ten times an F32's grid, and no gap was seen with a grid of 0.06.
 
 ## Rules that must always hold
 1. The visible and hidden stretches of each drawn edge cover its kept part exactly once, and none of its removed part. With no section, all of it is kept.
@@ -17,6 +17,7 @@ None.
 11. A patch line runs only where two patches of one mesh meet.
 12. A cut solid has an opaque, hatched cut face, however thin some other part of it is, at any tolerance inside README.md's limit.
 13. Two triangles that lie flat in one plane, to within the tolerance, never have a patch line between them.
+14. A sharp rim or an open border that's inside README.md's limits is drawn, however finely it's cut, unless it's seen end on.
 
 ## Other rules
 - A face doesn't hide an edge that lies on it, or is behind it by up to twice the tolerance. That's measured from the face itself, however steep it is, so being near its plane isn't enough. Both sides of a face hide things.
@@ -28,14 +29,16 @@ None.
 - An edge is seen end on if it's no longer on the page than the tolerance, and within about half a degree of the viewing direction. A line that's cut into such edges isn't drawn, however long they are together. Any other edge that's so short is drawn, and is hidden if over half of it is covered.
 - A bend of exactly the crease angle is a crease. So is one that moving the faces' corners by the tolerance would bring to that angle.
 - On a curve that's finer than the tolerance, a whole outline comes first. It may run between faces that count as flat, along a diagonal that rounding has bent or along triangles without area. It may be doubled, or step sideways, so long as it stays within a few tolerances of the true outline on the page. Any visible line within two tolerances can stand for it, even a crease or another mesh's, but a patch line can't.
-- Flat or thin faces can seem to turn away only because of the tolerance, or because they're joined across triangles without area. They get a line only if their mesh drops away within two tolerances of it, or they bend enough for a crease.
+- Flat or thin faces can seem to turn away only because of the tolerance, or because they're joined across triangles without area. They get a line only if their mesh drops away within two tolerances of it, the surface goes back by two tolerances on the page both ways from it, or they bend enough for a crease.
+- Among faces that are too narrow to show a bend, a rim is measured across 8 to 40 tolerances of the surface each way. So a bend of under 15 degrees needs more than README.md's twenty, and one of under 3 degrees may be lost at any size. One that's a little under the crease angle may be drawn, and a knife edge of under 15 degrees may be drawn as a border.
+- Such a rim, border or silhouette gets no line of its own where its mesh has another within two and a half tolerances. Among such faces, a crack of up to one and a half tolerances may have no border.
 - Where slivers cover a whole area of a curve, the faces around it are joined across it. That can draw a stray crease, border or silhouette, and a patch line may stray within that area.
 - A surface that fits between planes two tolerances apart never hides its own edges, however rough it is.
 - An edge where three or more faces part is always drawn. Faces that lie on top of each other count as one, so a two-sided sheet has a border.
 - Separate meshes are never joined, so each draws its own edges where they touch.
 - A triangle that's under a hundred tolerances wide goes with the wider faces that it lies flattest with. So a crease beside it is still drawn, though if the triangle is tilted more like the far side, the line runs along its other edges.
 - A vertex is joined to the earliest one within the tolerance that wasn't itself joined to another, in the order that the triangles name them.
-- A triangle that's no wider than the tolerance, before or after that joining, counts as having no area, and is drawn only to complete an outline. A crease beside it is still drawn, and may follow its two shorter sides, even if those are flat diagonals. If it fills the seam where a vertex lies partway along another triangle's side, the faces on its two sides count as joined. Without one, that seam is an open border.
+- A triangle that's no wider than the tolerance, before or after that joining, counts as having no area, and is drawn only to complete an outline, a rim, a border or a silhouette. A crease beside it is still drawn, and may follow its two shorter sides, even if those are flat diagonals. If it fills the seam where a vertex lies partway along another triangle's side, the faces on its two sides count as joined. Without one, that seam is an open border.
 - A source edge is a side of one of the caller's triangles, in that triangle's numbering. The exception is along triangles without area that lie side by side, where it can run between any two of their vertices.
 - A polyline has one mesh, kind and visibility. It goes on through a vertex where just two such stretches meet, and ends at a fork.
 - The tolerance is never less than 1e-12 to 2e-12 of the scene's size, or 4e-15 of its distance from the origin. Anything smaller isn't drawn.
