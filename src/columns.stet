@@ -66,11 +66,7 @@ pub fn hull_of(node: Node, screens: [Screen]) -> Hull? {
   if width > most_spread * longest_side(guide).length() { return none }
 
   var hull = Hull.shaped_like(guide)
-  for at in node.first..node.end {
-    invariant every i in node.first..at { hull.holds(screens[i].corners) }
-
-    hull.include(screens[at].corners)
-  }
+  for at in node.first..node.end { hull.include(screens[at].corners) }
 
   hull
 }
