@@ -25,12 +25,18 @@ fn main() -> u8 {
   // These are off the axis by each power of ten, down to the narrow range that README.md names as
   // slow.
   tilted = List.filled_by(11, power => View(down + bearings(11)[power] * 0.1.powi(power), along_y))
-  edge_on = bearings(12).map(bearing => View(askew(bearing)))
+
+  // README.md names the views of the sheet from behind its bent part as slow too.
+  edge_on = bearings(12).filter(bearing => bearing.x > -0.8).map(bearing => View(askew(bearing)))
+  from_behind =
+    bearings(12).filter(bearing => bearing.x <= -0.8).map(bearing => View(askew(bearing)))
+  askance = View(askew(vec3(-1.0, 1.0, -1.0)))
 
   results = [
     are_quick(rods(4000), View(down, along_y), turned + slanting, 6),
     are_quick(washers(1000), View(down, along_y), tilted, 25),
-    are_quick([sheet(700)], View(askew(vec3(-1.0, 1.0, -1.0))), edge_on, 6, 0.000001),
+    are_quick([sheet(700)], askance, edge_on, 6, 0.000001),
+    are_quick([sheet(700)], askance, from_behind, 20, 0.000001),
   ]
 
   if results.has(false) { 1 } else { 0 }
