@@ -1,54 +1,51 @@
 # Notes
 
 ## Open questions
-- **Should rule 14 cover rounding that's as coarse as the facets?** It isn't fully met there. Where rows of vertices are under a tolerance apart and are also rounded by a good part of that, the faces point any way, and a rim can have a gap. That happened in one of 20,000 random turned parts, which had a grid of 0.3 tolerances. README.md's suggested tolerance is about ten times an F32's grid, and no gap was seen with a grid of 0.06.
+- **Should a crack between fine faces keep its borders from one and a half tolerances up?** These notes used to say so, but the package has always needed four and a half. Two tubes of 1,024 sides and radius 1, end to end in one mesh, have no borders between them at a gap of 0.044 with a tolerance of 0.01. The rule below gives today's number.
 
 ## Rules that must always hold
 1. The visible and hidden stretches of each drawn edge cover its kept part exactly once, and none of its removed part. With no section, all of it is kept.
 2. An edge is never hidden by its own two faces.
-3. The diagonal between two triangles that have area, and lie flat in one plane as given, is never drawn, unless the cut outline runs along it. That holds even if they're in different patches.
-4. Every crease, open border, silhouette and patch line that's kept is drawn, unless it's seen end on. Cutting adds the cut outline and the hatching, and nothing else is drawn.
-5. A stretch is hidden where a nearer cut face, or the kept part of a nearer triangle, covers it, and only there. Nothing shows through a cut face, or the seam between two faces.
+3. The diagonal between two triangles that have area, and lie flat in one plane as given, is never drawn, whatever their patches, unless the cut outline runs along it. Nor is there a patch line between two that are flat to within the tolerance.
+4. Every crease, open border, silhouette and patch line that's kept is drawn, unless it's seen end on. Inside README.md's limits, that goes for a sharp rim or an open border however finely it's cut. Cutting adds the cut outline and the hatching, and nothing else is drawn.
+5. A stretch is hidden where a nearer cut face, or the kept part of a nearer triangle, covers it, and only there. Nothing shows through a cut face or the seam between two faces. So a part that's wholly covered, and well clear of what covers it, has no visible line, however steep the covering faces are.
 6. Each segment of a polyline lies on the source edge that it names.
 7. A convex solid that's alone in the scene has a visible outline all the way round, from any side, at any tolerance inside README.md's limit. Only a part that's seen end on is left out.
-8. A part that's wholly covered, and well clear of what covers it, has no visible line, however steep the covering faces are.
-9. Hatching lies only where the plane passes through a cut solid's material, and fills all of that which can be seen.
-10. Patch numbers only add patch lines. Every other line is just as it is without them.
-11. A patch line runs only where two patches of one mesh meet.
-12. A cut solid has an opaque, hatched cut face, however thin some other part of it is, at any tolerance inside README.md's limit.
-13. Two triangles that lie flat in one plane, to within the tolerance, never have a patch line between them.
-14. A sharp rim or an open border that's inside README.md's limits is drawn, however finely it's cut, unless it's seen end on.
+8. A cut solid has an opaque cut face wherever the plane passes through its material. Hatching lies only there, and fills all of it that can be seen. That holds however thin some other part of the solid is, at any tolerance inside README.md's limit.
+9. Patch numbers add only patch lines, which run only where two patches of one mesh meet. Every other line is just as it is without them.
 
 ## Other rules
-- A face doesn't hide an edge that lies on it, or is behind it by up to twice the tolerance. That's measured from the face itself, however steep it is, so being near its plane isn't enough. Both sides of a face hide things.
-- A surface carries on across each edge that's flat, has no line or has only a patch line. An edge that touches one triangle also counts as touching any other of that surface that lies flat with it, if it's near that one's plane. So it isn't hidden where it crosses a seam. A triangle that's seen edge on makes this allowance only for its own surface's edges.
-- An edge that lies exactly behind the outline of a nearer triangle or cut face is hidden, wherever the scene is and however long either is. So a cube seen face on has a visible front square and a hidden back one. In data that's coarser than F64s, such an edge has really moved to one side, and may be either.
-- Intersecting meshes aren't refused. An edge is hidden from where it enters a face, and no line is drawn where two faces cross.
-- A face that's seen exactly edge on hides nothing. If it's no wider on the page than the tolerance, and within about half a degree of edge on, it counts as seen edge on: its near and far edges are both silhouettes, unless they're flat.
-- A shadow, a gap between shadows or an uncovered end that's no longer on the page than the tolerance takes the visibility of what's around it.
-- An edge is seen end on if it's no longer on the page than the tolerance, and within about half a degree of the viewing direction. A line that's cut into such edges isn't drawn, however long they are together. Any other edge that's so short is drawn, and is hidden if over half of it is covered.
+
+### Input and output
+- A vertex is refused if it isn't finite, or has a coordinate over half of the largest F64. One that no triangle uses is ignored.
+- The tolerance is never less than 1e-12 to 2e-12 of the scene's size, or 4e-15 of its distance from the origin. Anything smaller isn't drawn.
+- A vertex is joined to the earliest one within the tolerance that wasn't itself joined to another, in the order that the triangles name them. Where vertices are about a tolerance apart, two copies of one that differ slightly may be joined to different neighbors, which draws a crack.
+- Separate meshes are never joined, so each draws its own edges where they touch.
+- A source edge is a side of one of the caller's triangles, in that triangle's numbering. The exception is along triangles without area that lie side by side, where it can run between any two of their vertices.
+- A polyline has one mesh, kind and visibility. It goes on through a vertex where just two such stretches meet, and ends at a fork.
+
+### Which edges are drawn
 - A bend of exactly the crease angle is a crease. So is one that moving the faces' corners by the tolerance would bring to that angle.
+- An edge where three or more faces part is always drawn. Faces that lie on top of each other count as one, so a two-sided sheet has a border.
+- An edge is seen end on if it's no longer on the page than the tolerance, and within about half a degree of the viewing direction. A line that's cut into such edges isn't drawn, however long they are together. Any other edge that's so short is drawn, and is hidden if over half of it is covered.
+- A face that's seen exactly edge on hides nothing. If it's no wider on the page than the tolerance, and within about half a degree of edge on, it counts as seen edge on: its near and far edges are both silhouettes, unless they're flat.
+- A triangle that's under a hundred tolerances wide goes with the wider faces that it lies flattest with, for a crease or a patch line. So a crease beside it is still drawn, though if the triangle is tilted more like the far side, the line runs along its other edges.
+- A triangle that's no wider than the tolerance, before or after that joining, counts as having no area, and is drawn only to complete an outline, a rim, a border or a silhouette. A crease beside it is still drawn, and may follow its two shorter sides, even if those are flat diagonals. If it fills the seam where a vertex lies partway along another triangle's side, the faces on its two sides count as joined.
+
+### On curves that are finer than the tolerance
 - On a curve that's finer than the tolerance, a whole outline comes first. It may run between faces that count as flat, along a diagonal that rounding has bent or along triangles without area. It may be doubled, or step sideways, so long as it stays within a few tolerances of the true outline on the page. Any visible line within two tolerances can stand for it, even a crease or another mesh's, but a patch line can't.
 - Flat or thin faces can seem to turn away only because of the tolerance, or because they're joined across triangles without area. They get a line only if their mesh drops away within two tolerances of it, the surface goes back by two tolerances on the page both ways from it, or they bend enough for a crease.
 - Among faces that are too narrow to show a bend, a rim is measured across 8 to 40 tolerances of the surface each way. So a bend of under 15 degrees needs more than README.md's twenty, and one of under 3 degrees may be lost at any size. One that's a little under the crease angle may be drawn, and a knife edge of under 15 degrees may be drawn as a border.
-- Such a rim, border or silhouette gets no line of its own where its mesh has another within two and a half tolerances. Among such faces, a crack of up to one and a half tolerances may have no border.
+- Such a rim, border or silhouette gets no line of its own where its mesh has another within two and a half tolerances. Among such faces, a crack of up to four and a half tolerances may have no border.
 - Where slivers cover a whole area of a curve, the faces around it are joined across it. That can draw a stray crease, border or silhouette, and a patch line may stray within that area.
-- A surface that fits between planes two tolerances apart never hides its own edges, however rough it is.
-- An edge where three or more faces part is always drawn. Faces that lie on top of each other count as one, so a two-sided sheet has a border.
-- Separate meshes are never joined, so each draws its own edges where they touch.
-- A triangle that's under a hundred tolerances wide goes with the wider faces that it lies flattest with. So a crease beside it is still drawn, though if the triangle is tilted more like the far side, the line runs along its other edges.
-- A vertex is joined to the earliest one within the tolerance that wasn't itself joined to another, in the order that the triangles name them.
-- A triangle that's no wider than the tolerance, before or after that joining, counts as having no area, and is drawn only to complete an outline, a rim, a border or a silhouette. A crease beside it is still drawn, and may follow its two shorter sides, even if those are flat diagonals. If it fills the seam where a vertex lies partway along another triangle's side, the faces on its two sides count as joined. Without one, that seam is an open border.
-- A source edge is a side of one of the caller's triangles, in that triangle's numbering. The exception is along triangles without area that lie side by side, where it can run between any two of their vertices.
-- A polyline has one mesh, kind and visibility. It goes on through a vertex where just two such stretches meet, and ends at a fork.
-- The tolerance is never less than 1e-12 to 2e-12 of the scene's size, or 4e-15 of its distance from the origin. Anything smaller isn't drawn.
-- A large tolerance isn't refused. Past README.md's limit, a solid may lose its outline. Where vertices are about a tolerance apart, two copies of one that differ slightly may be joined to different neighbors, which draws a crack.
-- A vertex is refused if it isn't finite, or has a coordinate over half of the largest F64. One that no triangle uses is ignored.
 
-### With patch numbers
-- An edge between two patches is a patch line unless it's flat, or is drawn as a border, a silhouette or a crease. It's flat just as it would be for a crease, so a thin face goes by the wider one that it lies flattest with.
-- A triangle without area is in no patch, so the faces on each side of it are compared. With a tolerance, that goes for any triangle that's no wider than it.
-- Of faces that lie on top of each other along an edge, the first in the list gives the patch.
+### What's hidden
+- A face doesn't hide an edge that lies on it, or is behind it by up to twice the tolerance. That's measured from the face itself, however steep it is, so being near its plane isn't enough. Both sides of a face hide things.
+- A surface carries on across each edge that's flat, has no line or has only a patch line. An edge that touches one triangle also counts as touching any other of that surface that lies flat with it, if it's near that one's plane. So it isn't hidden where it crosses a seam. A triangle that's seen edge on makes this allowance only for its own surface's edges.
+- A surface that fits between planes two tolerances apart never hides its own edges, however rough it is.
+- An edge that lies exactly behind the outline of a nearer triangle or cut face is hidden, wherever the scene is and however long either is. So a cube seen face on has a visible front square and a hidden back one. In data that's coarser than F64s, such an edge has really moved to one side, and may be either.
+- Intersecting meshes aren't refused. An edge is hidden from where it enters a face, and no line is drawn where two faces cross.
+- A shadow, a gap between shadows or an uncovered end that's no longer on the page than the tolerance takes the visibility of what's around it.
 
 ### In a section
 - An edge's kind is decided on the whole mesh, before it's cut. Whether it's seen end on is decided on its kept part.
