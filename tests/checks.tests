@@ -1,7 +1,7 @@
 // Ways to read a drawing, and the checks that every drawing has to pass.
 
-import hiddenline { Kind, Mesh, Polyline, View, Visibility, draw }
-import vectors { Vec3 }
+import hiddenline { Kind, Mesh, Polyline, Section, View, Visibility, draw, draw_section }
+import vectors { Vec3, vec3 }
 
 pub data Part { from: F64, to: F64, visibility: Visibility }
 
@@ -35,6 +35,21 @@ pub fn checked_drawing(
   for line in lines { expect_on_sources(line, meshes, view, tolerance) }
   expect_covered_once(lines)
   lines
+}
+
+// Returns the message that a drawing or a section fails with, or none if it doesn't fail.
+pub fn refusal(meshes: [Mesh], crease_degrees: F64 = 30.0, section: Section? = none) -> Text? {
+  view = View(vec3(0.0, 0.0, -1.0))
+  _ = {
+    match section {
+      some(cut) => draw_section(meshes, view, cut, crease_degrees)
+      none => draw(meshes, view, crease_degrees)
+    }
+  } catch e {
+    return "{e}"
+  }
+
+  none
 }
 
 pub fn expect_covered_once(lines: [Polyline]) {

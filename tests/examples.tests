@@ -3,7 +3,7 @@
 import hiddenline { BadIndex, BadVertex, Mesh, View, draw }
 import vectors { vec3 }
 import ../demo/solids { box, moved }
-import ./checks { checked_drawing, listed }
+import ./checks { checked_drawing, length, listed }
 
 const cube = box(vec3(0.0, 0.0, 0.0), vec3(1.0, 1.0, 1.0))
 const down = vec3(0.0, 0.0, -1.0)
@@ -57,6 +57,20 @@ test "a sheet hides what's just under it, whichever way it faces" {
   expect listed(lines, 0, :visible) == ""
   expect listed(lines, 1, :visible) == "0-1 0-2 1-2"
   expect lines.all(line => (line.kind == :border) == (line.sources[0].mesh == 1))
+}
+
+test "a sheet doesn't hide the edges that it lies on, but a plate does" {
+  block = moved(cube, p => p * 4.0)
+  plate = box(vec3(-1.0, -1.0, 4.0), vec3(5.0, 5.0, 4.1))
+  sheet = Mesh { ..plate, triangles: plate.triangles[..2] }
+
+  under_sheet = checked_drawing([block, sheet], down).filter(line => line.mesh == 0)
+  expect listed(under_sheet, 0, :visible) == "4-5 4-6 5-7 6-7"
+  expect listed(under_sheet, 0, :hidden) == "0-1 0-2 1-3 2-3"
+  expect length(under_sheet, :visible) == 16.0 and length(under_sheet, :hidden) == 16.0
+
+  under_plate = checked_drawing([block, plate], down).filter(line => line.mesh == 0)
+  expect length(under_plate, :visible) == 0.0 and length(under_plate, :hidden) == 32.0
 }
 
 test "triangles with vertices of their own make one solid" {

@@ -5,7 +5,7 @@ import random
 import vectors { vec3 }
 import extra/space { Quat }
 import ../demo/solids { box, cylinder, lathe, moved }
-import ./checks { checked_drawing, length }
+import ./checks { checked_drawing, length, refusal }
 import ./section_checks { block, checked_section, cut_at, down, one_mesh, outline_lengths, step }
 
 const bush = lathe([(1.0, 0.0), (3.0, 0.0), (3.0, 4.0), (1.0, 4.0), (1.0, 0.0)], 32)
@@ -180,4 +180,53 @@ test "a face within the tolerance of the plane is in it" {
   lines = checked_section([step], down, level(cut_at(1.0 + offset)), tolerance: 0.01)
   expect tally(lines) == (3, 3.0 * width)
     and outline_lengths(lines, :visible) == [8.0 + 2.0 * width]
+}
+
+const halfway = Section { ..cut_at(2.0), spacing: 0.5 }
+
+test "a T-junction takes away the cut face, until it's filled" {
+  var mesh = block
+  mesh.vertices.push(vec3(2.0, 0.0, 0.0))
+  mesh.triangles[4] = [0, 8, 5]
+  mesh.triangles.push([8, 1, 5])
+  open = checked_section([mesh], down, halfway)
+  expect outline_lengths(open, :visible) == [16.0] and tally(open) == (0, 0.0)
+  expect length(open, :visible, :border) == 8.0
+
+  mesh.triangles.push([0, 1, 8])
+  filled = checked_section([mesh], down, halfway)
+  expect filled.all(line => line.kind != :border) and tally(filled) == (11, 32.225)
+}
+
+// Says whether any hatching is inside the square from (`low`, `low`) to (`high`, `high`).
+fn is_hatched_in(lines: [Polyline], low: F64, high: F64) -> Bool {
+  hatches(lines)
+    .flat_map(
+      line => List.filled_by(101, at => line.points[0].mix(line.points[1], F64(at) / 100.0))
+    )
+    .any(point => [point.x, point.y].all(it => low + 1e-9 < it < high - 1e-9))
+}
+
+test "a body that fills a cavity is hatched only if it's a mesh of its own" {
+  core = box(vec3(1.0, 1.0, 1.0), vec3(3.0, 3.0, 3.0))
+  together = checked_section([one_mesh([block, core, core])], down, halfway)
+  expect tally(together) == (16, 24.083) and not is_hatched_in(together, 1.0, 3.0)
+
+  apart = checked_section([one_mesh([block, core]), core], down, halfway)
+  expect hatches(apart, 0) == hatches(together) and tally(apart, 1) == (6, 7.971)
+}
+
+test "two bodies of one mesh aren't hatched where they intersect" {
+  pair = one_mesh([block, box(vec3(2.0, 2.0, 1.0), vec3(6.0, 6.0, 3.0))])
+  lines = checked_section([pair], down, halfway)
+  expect tally(lines) == (22, 48.167) and not is_hatched_in(lines, 2.0, 4.0)
+  expect length(lines, :visible, :cut_outline) == 32.0 and outline_lengths(lines, :hidden) == []
+}
+
+test "the hatch angle of a mesh that's left whole is checked, and not used" {
+  uncut = Section { ..halfway, left_whole: [0], angles: Map.of_pairs([(0, 10.0)]) }
+  expect checked_section([block], down, uncut) == checked_drawing([block], down)
+
+  bad = Section { ..uncut, angles: Map.of_pairs([(0, F64.infinity())]) }
+  expect refusal([block], section: bad) == "the hatch angle of mesh 0 must be finite"
 }

@@ -5,25 +5,31 @@ import random { Rng }
 import vectors { Vec3, vec3 }
 import extra/space { Quat }
 import ../demo/solids { box, lathe, moved }
-import ./checks { Part, checked_drawing, length, listed, parts_by_edge }
+import ./checks { Part, checked_drawing, length, listed, parts_by_edge, refusal }
 import ./convex { quarter }
 import ./section_checks { checked_section, cut_at, down, prism }
 
 const slant = vec3(-1.0, 1.0, -1.0)
 
-// It runs from y = 0 to 3, with a round of four facets from (x, z) = (4, 2) to (2, 4). Its
-// edges at those two places are 4-5 and 12-13.
-fn bar() -> Mesh {
-  round = quarter(2.0, 2.0, 4).map(((x, z)) => (x, 2.0 + z))
-  mesh =
-    moved(prism([(0.0, 0.0), (4.0, 0.0)] + round + [(0.0, 4.0)]), p => vec3(p.x, 0.75 * p.y, p.z))
+// A block from 0 to 4, whose edge at x = z = 4 is rounded. The round is one patch, and so is each
+// flat side and each end.
+fn rounded_block(radius: F64, facets: Int) -> Mesh {
+  round = quarter(4.0 - radius, radius, facets).map(((x, z)) => (x, 4.0 - radius + z))
+  mesh = prism([(0.0, 0.0), (4.0, 0.0)] + round + [(0.0, 4.0)])
 
   // A side's triangle starts at the profile's point for that side. Odd vertices are at the far end.
+  sides = [0, 1] + List.filled(facets, 2) + [3, 4]
   patches = mesh.triangles.map(([a, b, c]) => {
-    if a % 2 == b % 2 == c % 2 { 5 + a % 2 } else { [0, 1, 2, 2, 2, 2, 3, 4][a / 2] }
+    if a % 2 == b % 2 == c % 2 { 5 + a % 2 } else { sides[a / 2] }
   })
 
   Mesh { ..mesh, patches }
+}
+
+// It runs from y = 0 to 3, with a round of four facets from (x, z) = (4, 2) to (2, 4). Its
+// edges at those two places are 4-5 and 12-13.
+fn bar() -> Mesh {
+  moved(rounded_block(2.0, 4), p => vec3(p.x, 0.75 * p.y, p.z))
 }
 
 fn patch_lines(lines: [Polyline]) -> List<Polyline> {
@@ -69,6 +75,13 @@ test "a mesh with no patch numbers hides part of a patch line" {
   expect lines.size == 3
   expect listed(lines, 0, :visible) == "12-13:0..0.3333 12-13:0.6667..1"
   expect listed(lines, 0, :hidden) == "12-13:0.3333..0.6667"
+}
+
+test "a fine round loses its patch lines once its first facets are flat to within the tolerance" {
+  (tolerance, count) = each((0.0, 2), (0.0001, 2), (0.01, 0))
+  lines = checked_drawing([rounded_block(0.2, 16)], slant, 30.0, tolerance)
+  expect summary(lines) == List.filled(count, (Visibility.visible, 3.266))
+  expect length(lines, :visible, :crease).round_to(3) == 6.499
 }
 
 fn boss() -> Mesh {
@@ -221,12 +234,5 @@ test "a list of the wrong length is refused, with its mesh's number" {
 
 test "so is a list for a mesh with no triangles" {
   empty = Mesh { vertices: [], triangles: [], patches: [4] }
-  message = {
-    _ = draw([empty], View(down), 30.0)
-    ""
-  } catch e {
-    "{e}"
-  }
-
-  expect message == "mesh 0 has 1 patch number for 0 triangles"
+  expect refusal([empty]) == "mesh 0 has 1 patch number for 0 triangles"
 }

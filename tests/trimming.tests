@@ -3,7 +3,7 @@
 import hiddenline { BadIndex, Mesh, Section, View, draw_section }
 import vectors { vec3 }
 import ../demo/solids { box, moved }
-import ./checks { Part, checked_drawing, listed, parts_by_edge }
+import ./checks { Part, checked_drawing, listed, parts_by_edge, refusal }
 import ./section_checks { block, checked_section, cut_at, down, oblique }
 
 test "a trimmed edge has fractions of the whole edge, at any scale" {
@@ -74,4 +74,13 @@ test "a section refuses what a plain drawing does" {
   expect draw_section([block], view, section, 181.0) fails :bad_crease_angle
   expect draw_section([block], view, section, 30.0, -1.0) fails :bad_tolerance
   expect draw_section([Mesh { ..block, vertices: [] }], view, section, 30.0) fails BadIndex { .. }
+}
+
+test "a refusal says what's wrong" {
+  var broken = block
+  broken.triangles[0] = [0, 1, 8]
+  expect refusal([broken]) == "triangle 0 of mesh 0 names vertex 8, which doesn't exist"
+  expect refusal([block], 181.0) == "the crease angle must be from 0 to 180 degrees"
+  expect refusal([block], section: Section { ..cut_at(2.0), spacing: 0.5, left_whole: [1] })
+    == "mesh 1 is to be left whole, but doesn't exist"
 }
