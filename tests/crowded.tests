@@ -4,8 +4,9 @@ import hiddenline { Mesh, View, draw }
 import random { Rng }
 import vectors { Vec3, vec3 }
 import ../demo/solids { moved }
-import ./checks { checked_drawing, parts_by_edge }
-import ./flaws { loosened }
+import ./helpers/checks { checked_drawing }
+import ./helpers/flaws { loosened }
+import ./helpers/measures { parts_by_edge }
 
 const down = vec3(0.0, 0.0, -1.0)
 

@@ -5,7 +5,8 @@ import math { pi, tau }
 import random
 import vectors { vec3 }
 import ../demo/solids { cylinder, lathe, moved, sphere, torus }
-import ./checks { checked_drawing, length, parts_by_edge }
+import ./helpers/checks { checked_drawing }
+import ./helpers/measures { length, parts_by_edge }
 
 test "a sphere is one closed outline, from any side" (x: i8, y: i8, z: i8) {
   set_time_limit(120s)

@@ -3,10 +3,10 @@
 import hiddenline { Mesh, Section }
 import vectors { vec3 }
 import ../demo/solids { box }
-import ./checks { checked_drawing, length, listed, parts_by_edge }
-import ./section_checks {
-  block, checked_section, cut_at, down, oblique, one_mesh, outline_lengths, step,
-}
+import ./helpers/checks { checked_drawing }
+import ./helpers/measures { length, listed, outline_lengths, parts_by_edge }
+import ./helpers/section_checks { checked_section }
+import ./helpers/shapes { block, cut_at, down, oblique, one_mesh, step }
 
 test "a solid's face in the plane stays if its material is kept, and isn't outlined" {
   lines = checked_section([step], down, cut_at(1.0))

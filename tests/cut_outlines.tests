@@ -1,10 +1,11 @@
 // The line along which a mesh is cut.
 
-import hiddenline { Mesh, Polyline, Section }
+import hiddenline { Polyline, Section }
 import vectors { vec3 }
 import ../demo/solids { box }
-import ./checks { length, listed, parts_by_edge }
-import ./section_checks { block, checked_section, cut_at, down, oblique, one_mesh, outline_lengths }
+import ./helpers/measures { length, listed, outline_lengths, parts_by_edge }
+import ./helpers/section_checks { checked_section }
+import ./helpers/shapes { block, cut_at, down, oblique, one_mesh }
 
 fn is_closed(line: Polyline) -> Bool { line.points.first() == line.points.last() }
 

@@ -4,7 +4,8 @@ import hiddenline { Mesh }
 import random
 import vectors { vec3 }
 import ../demo/solids { box, sphere }
-import ./checks { checked_drawing, parts_by_edge }
+import ./helpers/checks { checked_drawing }
+import ./helpers/measures { parts_by_edge }
 
 const tolerance = 0.001
 

@@ -3,7 +3,8 @@
 import hiddenline { BadIndex, BadVertex, Mesh, View, draw }
 import vectors { vec3 }
 import ../demo/solids { box, moved }
-import ./checks { checked_drawing, length, listed }
+import ./helpers/checks { checked_drawing }
+import ./helpers/measures { length, listed }
 
 const cube = box(vec3(0.0, 0.0, 0.0), vec3(1.0, 1.0, 1.0))
 const down = vec3(0.0, 0.0, -1.0)

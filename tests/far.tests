@@ -5,8 +5,9 @@ import random { Rng }
 import vectors { Vec3, vec3 }
 import extra/space { Quat }
 import ../demo/solids { box, moved }
-import ./checks { checked_drawing, length, listed, parts_by_edge }
-import ./model { random_point }
+import ./helpers/chance { random_point }
+import ./helpers/checks { checked_drawing }
+import ./helpers/measures { length, listed, parts_by_edge }
 
 const site = vec3(400_000.0, -6_000_000.0, 300.0)
 

@@ -6,10 +6,11 @@ import random { Rng }
 import vectors { Vec2, Vec3, vec2, vec3 }
 import extra/space { Quat }
 import ../demo/solids { box, lathe, moved }
-import ./checks { length }
-import ./convex { Track, far_points, spread }
-import ./flaws { loosened }
-import ./section_checks { block, checked_section, cut_at, down, one_mesh }
+import ./helpers/chance { spread }
+import ./helpers/flaws { loosened }
+import ./helpers/measures { Track, far_points, length }
+import ./helpers/section_checks { checked_section }
+import ./helpers/shapes { block, cut_at, down, one_mesh }
 
 // Stands a profile up from z = 0 to 4. `end` cuts the profile into triangles.
 fn upright(profile: [Vec2<F64>], end: [[Int; 3]]) -> Mesh {

@@ -5,9 +5,9 @@ import math { tau }
 import random
 import vectors { Vec3, vec3 }
 import ../demo/solids { lathe }
-import ./checks { checked_drawing }
-import ./convex { Track, far_points }
-import ./turned { Turned, random_turned }
+import ./helpers/checks { checked_drawing }
+import ./helpers/measures { Track, far_points }
+import ./helpers/turned { Turned, random_turned }
 
 const down = vec3(0.0, 0.0, -1.0)
 const slant = vec3(-1.0, 1.0, -1.0)

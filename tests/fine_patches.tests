@@ -3,10 +3,10 @@
 import hiddenline { Mesh, Polyline, View, draw, draw_section }
 import random { Rng }
 import vectors { Vec3, vec3 }
-import ./checks { expect_covered_once }
-import ./convex { Sitting, Track, end_on_sides, far_points, random_sitting }
-import ./fine_sections { random_section }
-import ./flaws { with_patches }
+import ./helpers/checks { expect_covered_once }
+import ./helpers/convex { Sitting, end_on_sides, random_section, random_sitting }
+import ./helpers/flaws { with_patches }
+import ./helpers/measures { Track, far_points }
 
 fn other_lines(lines: [Polyline]) -> List<Polyline> {
   lines.filter(line => line.kind != :patch_line)

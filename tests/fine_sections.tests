@@ -1,12 +1,13 @@
 // Sections of convex solids whose triangles may be far narrower than the tolerance.
 
 import hiddenline { Mesh, Polyline, Section, View, draw, draw_section }
-import random { Rng }
+import random
 import vectors { Vec2, Vec3, vec2, vec3 }
 import ../demo/solids { box, lathe, sphere }
-import ./checks { length, parts_by_edge }
-import ./convex { Sitting, Track, far_points, random_sitting, true_outline }
-import ./section_checks { checked_section, cut_at, distance_to, down, hatch_direction }
+import ./helpers/convex { Sitting, random_section, random_sitting, true_outline }
+import ./helpers/measures { Track, distance_to, far_points, length, parts_by_edge }
+import ./helpers/section_checks { hatch_direction }
+import ./helpers/shapes { cut_at, down }
 
 fn shown(lines: [Polyline]) -> List<Track> {
   lines
@@ -40,19 +41,6 @@ fn is_inside(point: Vec2<F64>, outline: Track, margin: F64) -> Bool {
   }
 
   outline.size > 3
-}
-
-// The plane often goes through a vertex, or only just reaches the solid.
-pub fn random_section(sitting: Sitting, edit rng: Rng) -> Section {
-  vertices = sitting.mesh.vertices
-  axis = vertices[vertices.size - 1] - vertices[0]
-  slant = vec3(rng.float(), rng.float(), rng.float()) - 0.5
-  normal = [axis, -axis, slant, slant][rng.below(4)].normalize_or_zero()
-  heights = vertices.map(vertex => vertex.dot(normal)).sorted_by(it => it)
-  (low, high) = (heights[0], heights[heights.size - 1])
-  level = [heights[rng.below(heights.size)], low + (high - low) * rng.float(), high][rng.below(3)]
-  sunk = [0.0, 4.0 * rng.float() * sitting.tolerance][rng.below(2)]
-  Section { point: normal * (level - sunk), normal, spacing: 0.05 }
 }
 
 fn expect_solid_cut_face(seed: u64) {

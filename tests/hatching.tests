@@ -5,8 +5,10 @@ import random
 import vectors { vec3 }
 import extra/space { Quat }
 import ../demo/solids { box, cylinder, lathe, moved }
-import ./checks { checked_drawing, length, refusal }
-import ./section_checks { block, checked_section, cut_at, down, one_mesh, outline_lengths, step }
+import ./helpers/checks { checked_drawing, refusal }
+import ./helpers/measures { length, outline_lengths }
+import ./helpers/section_checks { checked_section }
+import ./helpers/shapes { block, cut_at, down, one_mesh, step }
 
 const bush = lathe([(1.0, 0.0), (3.0, 0.0), (3.0, 4.0), (1.0, 4.0), (1.0, 0.0)], 32)
 const ahead = vec3(0.0, 1.0, 0.0)

@@ -3,8 +3,9 @@
 import hiddenline { Mesh, Section, View, draw, draw_section }
 import random { Rng }
 import vectors { Vec3, vec3 }
-import ./checks { checked_drawing, expect_covered_once, parts_by_edge }
-import ./flaws { with_patches }
+import ./helpers/checks { checked_drawing, expect_covered_once }
+import ./helpers/flaws { with_patches }
+import ./helpers/measures { parts_by_edge }
 
 // Each coordinate has its own size, from 1 down to 1e-6, so triangles are often long and thin.
 fn uneven_point(edit rng: Rng) -> Vec3<F64> {

@@ -5,8 +5,10 @@ import math { tau }
 import random
 import vectors { Vec3, vec3 }
 import ../demo/solids { lathe, moved, sphere }
-import ./checks { checked_drawing, expect_covered_once, length }
-import ./convex { Sitting, Track, end_on_sides, far_points, quarter, random_sitting, true_outline }
+import ./helpers/checks { checked_drawing, expect_covered_once }
+import ./helpers/convex { Sitting, end_on_sides, random_sitting, true_outline }
+import ./helpers/measures { Track, far_points, length }
+import ./helpers/shapes { quarter }
 
 const down = vec3(0.0, 0.0, -1.0)
 

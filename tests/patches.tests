@@ -5,9 +5,10 @@ import random { Rng }
 import vectors { Vec3, vec3 }
 import extra/space { Quat }
 import ../demo/solids { box, lathe, moved }
-import ./checks { Part, checked_drawing, length, listed, parts_by_edge, refusal }
-import ./convex { quarter }
-import ./section_checks { checked_section, cut_at, down, prism }
+import ./helpers/checks { checked_drawing, refusal }
+import ./helpers/measures { Part, length, listed, parts_by_edge }
+import ./helpers/section_checks { checked_section }
+import ./helpers/shapes { cut_at, down, prism, quarter }
 
 const slant = vec3(-1.0, 1.0, -1.0)
 

@@ -8,10 +8,13 @@ import random { Rng }
 import vectors { Vec2, Vec3, vec2, vec3 }
 import extra/space { Quat }
 import ../demo/solids { box, moved }
-import ./checks { EdgeName, checked_drawing, parts_by_edge }
-import ./flaws { add_mesh, with_flaws, with_patches }
-import ./model { model_skin, random_point, random_shape }
-import ./section_checks { checked_section, distance_to, hatch_direction, one_mesh, step }
+import ./helpers/chance { random_point, random_shape }
+import ./helpers/checks { checked_drawing }
+import ./helpers/exact { model_skin }
+import ./helpers/flaws { with_flaws, with_patches }
+import ./helpers/measures { EdgeName, distance_to, parts_by_edge }
+import ./helpers/section_checks { checked_section, hatch_direction }
+import ./helpers/shapes { add_mesh, one_mesh, step }
 
 const tie = 1e-9
 

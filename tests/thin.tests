@@ -1,12 +1,13 @@
 // Triangles that are only a few tolerances wide, whose own normals say little.
 
-import hiddenline { Kind, Mesh, Polyline, View }
+import hiddenline { Kind, Mesh, Polyline }
 import math { tau }
 import random { Rng }
 import vectors { Vec3, vec3 }
 import extra/space { Quat }
 import ../demo/solids { moved }
-import ./checks { checked_drawing, listed }
+import ./helpers/checks { checked_drawing }
+import ./helpers/measures { listed }
 
 // The solids stand this far from the origin, and so README.md advises this tolerance for F32s.
 const distance = 495.0

@@ -4,7 +4,8 @@
 import hiddenline { Kind, Mesh, Polyline, Visibility }
 import vectors { Vec3, vec3 }
 import ../demo/solids { box, moved }
-import ./checks { checked_drawing, listed, parts_by_edge }
+import ./helpers/checks { checked_drawing }
+import ./helpers/measures { listed, parts_by_edge }
 
 const tolerance = 0.001
 const down = vec3(0.0, 0.0, -1.0)

@@ -3,8 +3,10 @@
 import hiddenline { BadIndex, Mesh, Section, View, draw_section }
 import vectors { vec3 }
 import ../demo/solids { box, moved }
-import ./checks { Part, checked_drawing, listed, parts_by_edge, refusal }
-import ./section_checks { block, checked_section, cut_at, down, oblique }
+import ./helpers/checks { checked_drawing, refusal }
+import ./helpers/measures { Part, listed, parts_by_edge }
+import ./helpers/section_checks { checked_section }
+import ./helpers/shapes { block, cut_at, down, oblique }
 
 test "a trimmed edge has fractions of the whole edge, at any scale" {
   scale = each(1.0, 1e-300, 1e300)

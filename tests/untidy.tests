@@ -1,9 +1,10 @@
 // Meshes with the flaws that real ones have.
 
 import hiddenline { Mesh, View, draw }
-import vectors { Vec3, vec3 }
+import vectors { vec3 }
 import ../demo/solids { box, moved }
-import ./checks { checked_drawing, listed, parts_by_edge }
+import ./helpers/checks { checked_drawing }
+import ./helpers/measures { listed, parts_by_edge }
 
 const cube = box(vec3(0.0, 0.0, 0.0), vec3(1.0, 1.0, 1.0))
 const down = vec3(0.0, 0.0, -1.0)

@@ -5,7 +5,8 @@ import random
 import vectors { Vec3, vec3 }
 import extra/space { Quat }
 import ../demo/solids { box, cylinder, lathe, moved, sphere }
-import ./checks { checked_drawing, listed, parts_by_edge }
+import ./helpers/checks { checked_drawing }
+import ./helpers/measures { listed, parts_by_edge }
 
 // Turns the meshes and the view together, so that rounding tilts each upright wall a little.
 fn from_above(meshes: [Mesh], rotation: Vec3<F64>) -> List<Polyline> {

@@ -2,6 +2,8 @@
 
 import hiddenline { Mesh }
 import random { Rng }
+import vectors { Vec3 }
+import ./shapes { add_mesh }
 
 // Returns the same solids, with some joined into one mesh, and some faces doubled, split or loose.
 // Unless `is_tangled`, none are joined or doubled, so no edge gains a face.
@@ -40,13 +42,6 @@ pub fn with_patches(meshes: [Mesh], edit rng: Rng) -> List<Mesh> {
   })
 }
 
-// Where two solids touch, that makes edges with four faces or more.
-pub fn add_mesh(edit mesh: Mesh, other: Mesh) {
-  first = mesh.vertices.size
-  mesh.vertices.extend(other.vertices)
-  for [a, b, c] in other.triangles { mesh.triangles.push([first + a, first + b, first + c]) }
-}
-
 fn repeat_vertex(edit mesh: Mesh, triangle: Int) {
   mesh.vertices.push(mesh.vertices[mesh.triangles[triangle][0]])
   mesh.triangles[triangle][0] = mesh.vertices.size - 1
@@ -72,4 +67,8 @@ pub fn loosened(mesh: Mesh) -> Mesh {
     vertices: mesh.triangles.flat_map(corners => corners.map(at => mesh.vertices[at])),
     triangles: List.filled_by(mesh.triangles.size, i => [3 * i, 3 * i + 1, 3 * i + 2]),
   }
+}
+
+pub fn on_grid(point: Vec3<F64>, grain: F64) -> Vec3<F64> {
+  if grain > 0.0 { point.map(x => (x / grain).round() * grain) } else { point }
 }

@@ -1,27 +1,20 @@
 // Makes convex solids at random, and measures how well a drawing follows their true outline.
 
-import hiddenline { Mesh, View }
+import hiddenline { Mesh, Section, View }
 import math { pi, tau }
 import random { Rng }
 import vectors { Vec2, Vec3, vec3 }
 import extra/space { Quat }
-import ../demo/solids { lathe, moved }
+import ../../demo/solids { lathe, moved }
+import ./chance { spread }
+import ./flaws { on_grid }
+import ./measures { Track }
+import ./shapes { quarter }
 
 pub data Sitting { mesh: Mesh, view: View, tolerance: F64 }
 
-pub type Track = List<Vec2<F64>>
-
-// Each power of ten in the range is as likely as any other.
-pub fn spread(edit rng: Rng, low: F64, high: F64) -> F64 { low * (high / low).pow(rng.float()) }
-
 fn how_many(edit rng: Rng, low: Int, high: Int) -> Int {
   spread(edit rng, F64(low), F64(high + 1)).to_int_clamped(low, high)
-}
-
-// A quarter of a circle around (`offset`, 0), from its side up to its top.
-pub fn quarter(offset: F64, radius: F64, steps: Int) -> List<(F64, F64)> {
-  angles = List.filled_by(steps, step => pi / 2.0 * F64(step) / F64(steps))
-  angles.map(angle => (offset + radius * angle.cos(), radius * angle.sin())) + [(offset, radius)]
 }
 
 // One end of a solid of radius 1, from its wall to its axis. It's flat, domed or has a rounded rim.
@@ -72,8 +65,17 @@ pub fn random_sitting(edit rng: Rng) -> Sitting {
   }
 }
 
-pub fn on_grid(point: Vec3<F64>, grain: F64) -> Vec3<F64> {
-  if grain > 0.0 { point.map(x => (x / grain).round() * grain) } else { point }
+// The plane often goes through a vertex, or only just reaches the solid.
+pub fn random_section(sitting: Sitting, edit rng: Rng) -> Section {
+  vertices = sitting.mesh.vertices
+  axis = vertices[vertices.size - 1] - vertices[0]
+  slant = vec3(rng.float(), rng.float(), rng.float()) - 0.5
+  normal = [axis, -axis, slant, slant][rng.below(4)].normalize_or_zero()
+  heights = vertices.map(vertex => vertex.dot(normal)).sorted_by(it => it)
+  (low, high) = (heights[0], heights[heights.size - 1])
+  level = [heights[rng.below(heights.size)], low + (high - low) * rng.float(), high][rng.below(3)]
+  sunk = [0.0, 4.0 * rng.float() * sitting.tolerance][rng.below(2)]
+  Section { point: normal * (level - sunk), normal, spacing: 0.05 }
 }
 
 // Returns a convex solid's true outline, which ends where it starts.
@@ -106,21 +108,4 @@ pub fn end_on_sides(mesh: Mesh, view: View, tolerance: F64) -> List<Track> {
   }
 
   found
-}
-
-// Returns the points along some tracks that are over `reach` from all of the others.
-pub fn far_points(tracks: [Track], others: [Track], reach: F64) -> List<Vec2<F64>> {
-  targets = segments(others)
-  segments(tracks)
-    .flat_map(((start, end)) => List.filled_by(5, step => start.mix(end, F64(step) / 4.0)))
-    .filter(point => targets.all(((a, b)) => distance(point, a, b) > reach))
-}
-
-fn segments(tracks: [Track]) -> List<(Vec2<F64>, Vec2<F64>)> {
-  tracks.flat_map(track => List.filled_by(track.size - 1, i => (track[i], track[i + 1])))
-}
-
-fn distance(point: Vec2<F64>, a: Vec2<F64>, b: Vec2<F64>) -> F64 {
-  share = if a == b { 0.0 } else { (point - a).dot(b - a) / (b - a).length_squared() }
-  (point - a.mix(b, share.clamp(0.0, 1.0))).length()
 }

@@ -5,8 +5,9 @@ import math { tau }
 import random { Rng }
 import vectors { Vec2, vec2, vec3 }
 import extra/space { Quat }
-import ../demo/solids { lathe, moved }
-import ./convex { on_grid, spread }
+import ../../demo/solids { lathe, moved }
+import ./chance { spread }
+import ./flaws { on_grid }
 
 // `coarse` is the same part in facets that need no tolerance. Lengths are in tolerances.
 pub data Turned { fine: Mesh, coarse: Mesh, view: View }

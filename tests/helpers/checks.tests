@@ -1,27 +1,8 @@
-// Ways to read a drawing, and the checks that every drawing has to pass.
+// The checks that every drawing has to pass.
 
-import hiddenline { Kind, Mesh, Polyline, Section, View, Visibility, draw, draw_section }
+import hiddenline { Mesh, Polyline, Section, View, draw, draw_section }
 import vectors { Vec3, vec3 }
-
-pub data Part { from: F64, to: F64, visibility: Visibility }
-
-// A mesh's number, and the two vertices of one of its edges.
-pub type EdgeName = (Int, Int, Int)
-
-// Returns each drawn edge's parts in order.
-pub fn parts_by_edge(lines: [Polyline]) -> Map<EdgeName, List<Part>> {
-  var edges = Map<EdgeName, List<Part>>()
-  for line in lines {
-    for source in line.sources {
-      (from, to) = (min(source.from, source.to), max(source.from, source.to))
-      part = Part { from, to, visibility: line.visibility }
-      edges.get_or_insert((source.mesh, source.edge.0, source.edge.1), []).push(part)
-    }
-  }
-
-  for _, edit parts in edges { parts.sort_by(part => part.from) }
-  edges
-}
+import ./measures { parts_by_edge }
 
 // Draws the meshes, and checks that each edge is covered once, by segments that lie on it.
 pub fn checked_drawing(
@@ -76,28 +57,4 @@ pub fn expect_on_sources(line: Polyline, meshes: [Mesh], view: View, tolerance: 
       expect (view.project(start.mix(end, fraction)) - point).max_abs_component() <= allowed
     }
   }
-}
-
-// Lists the stretches of one mesh that have a visibility. "2-3" is the whole edge between those
-// vertices, and "2-3:0..0.25" its first quarter.
-pub fn listed(lines: [Polyline], mesh: Int, visibility: Visibility) -> Text {
-  var names = List<Text>()
-  for (number, a, b), parts in parts_by_edge(lines) {
-    for part in parts.filter(part => number == mesh and part.visibility == visibility) {
-      range = "{part.from.round_to(4)}..{part.to.round_to(4)}"
-      names.push(if parts.size == 1 { "{a}-{b}" } else { "{a}-{b}:{range}" })
-    }
-  }
-
-  names.sorted().join(" ")
-}
-
-pub fn length(lines: [Polyline], visibility: Visibility, kind: Kind? = none) -> F64 {
-  var total = 0.0
-  for line in lines {
-    if line.visibility != visibility or (kind is not none and kind != line.kind) { continue }
-    for i in 1..line.points.size { total += (line.points[i] - line.points[i - 1]).length() }
-  }
-
-  total
 }
