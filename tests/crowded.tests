@@ -7,8 +7,7 @@ import ../demo/solids { moved }
 import ./helpers/checks { checked_drawing }
 import ./helpers/flaws { loosened }
 import ./helpers/measures { parts_by_edge }
-
-const down = vec3(0.0, 0.0, -1.0)
+import ./helpers/shapes { down }
 
 // Cuts a square into triangles, by joining each point in turn to the corners around it. Vertices 0
 // to 3 are the square's own.

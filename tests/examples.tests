@@ -5,10 +5,8 @@ import vectors { vec3 }
 import ../demo/solids { box, moved }
 import ./helpers/checks { checked_drawing }
 import ./helpers/measures { length, listed }
+import ./helpers/shapes { cube, down, oblique }
 
-const cube = box(vec3(0.0, 0.0, 0.0), vec3(1.0, 1.0, 1.0))
-const down = vec3(0.0, 0.0, -1.0)
-const oblique = vec3(-3.0, -2.0, -1.5)
 const near_edges = "1-3 1-5 2-3 2-6 3-7 4-5 4-6 5-7 6-7"
 const far_edges = "0-1 0-2 0-4"
 

@@ -2,23 +2,19 @@
 
 import hiddenline { Mesh, Polyline, Section, View, Visibility, draw, draw_section }
 import random { Rng }
-import vectors { Vec3, vec3 }
-import extra/space { Quat }
+import vectors { vec3 }
 import ../demo/solids { box, moved }
-import ./helpers/chance { random_point }
+import ./helpers/chance { random_point, random_turn }
 import ./helpers/checks { checked_drawing }
 import ./helpers/measures { length, listed, parts_by_edge }
+import ./helpers/shapes { slanted }
 
 const site = vec3(400_000.0, -6_000_000.0, 300.0)
-
-fn turned(p: Vec3<F64>) -> Vec3<F64> {
-  (vec3(2.0, -1.0, 2.0) * p.x + vec3(2.0, 2.0, -1.0) * p.y + vec3(-1.0, 2.0, 2.0) * p.z) / 3.0
-}
 
 test "a bar's short edge is hidden right behind its long one" {
   bar = box(vec3(0.0, 0.0, 0.0), vec3(1.0, 2.0, 50.0))
   offset = site * each(0.0, 1.0)
-  lines = checked_drawing([moved(bar, p => offset + turned(p))], vec3(-1.0, 1.0, 0.0))
+  lines = checked_drawing([moved(bar, p => offset + slanted(p))], vec3(-1.0, 1.0, 0.0))
   expect listed(lines, 0, :hidden) == "0-4 2-6 4-5 4-6 6-7"
 }
 
@@ -65,7 +61,7 @@ test "turning and moving a scene changes no line, however unequal its edges are"
     if drawn.length() > 0.0 { drawn } else { vec3(0.0, 0.0, -1.0) }
   }) else panic("there are two")
 
-  turn = Quat.from_rotation_vector(vec3(rng.float(), rng.float(), rng.float()) * 3.0)
+  turn = random_turn(edit rng)
   placed = meshes.map(mesh => moved(mesh, p => offset + turn.rotate(p)))
   (view, turned_view) = (View(direction), View(turn.rotate(direction)))
   expect_alike(draw(placed, turned_view, 30.0), draw(meshes, view, 30.0))

@@ -6,7 +6,7 @@ import random { Rng }
 import vectors { Vec2, Vec3, vec2, vec3 }
 import extra/space { Quat }
 import ../demo/solids { box, lathe, moved }
-import ./helpers/chance { spread }
+import ./helpers/chance { random_vector, spread }
 import ./helpers/flaws { loosened }
 import ./helpers/measures { Track, far_points, length }
 import ./helpers/section_checks { checked_section }
@@ -148,8 +148,6 @@ fn is_enclosed(point: Vec2<F64>, outline: [Track]) -> Bool {
   crossings % 2 == 1
 }
 
-fn any_vector(edit rng: Rng) -> Vec3<F64> { vec3(rng.float(), rng.float(), rng.float()) - 0.5 }
-
 // Says whether the point of the plane that's at a place on the page is near the plane of a
 // triangle.
 fn is_blurred(place: Vec2<F64>, mesh: Mesh, section: Section, view: View, blur: F64) -> Bool {
@@ -178,17 +176,17 @@ test "however thin one part is, the rest is cut as it is with no tolerance" (see
   // that's thin all over can't be told from a solid whose triangles are all repeated.
   is_cracked = rng.below(3) == 0 and width < tolerance / 2.0 and part != :whole_wall
   if not is_cracked { add_flaw(edit mesh, edit rng) }
-  turn = Quat.from_rotation_vector(any_vector(edit rng) * 6.0)
+  turn = Quat.from_rotation_vector(random_vector(edit rng) * 6.0)
   mesh = moved(mesh, point => turn.rotate(point))
   var loose = loosened(mesh)
   gap = if is_cracked { width / 1000.0 } else { [0.0, 2e-15][rng.below(2)] }
-  for edit vertex in loose.vertices { vertex += any_vector(edit rng) * gap }
+  for edit vertex in loose.vertices { vertex += random_vector(edit rng) * gap }
 
   // The plane may run along the thin part, and is seen from the side that's removed.
-  normal = turn.rotate([vec3(1.0, 0.0, 0.0), any_vector(edit rng)][min(rng.below(4), 1)])
+  normal = turn.rotate([vec3(1.0, 0.0, 0.0), random_vector(edit rng)][min(rng.below(4), 1)])
   point = turn.rotate(vec3(2.0 + width * 2.0 * rng.float(), 4.0 * rng.float(), 4.0 * rng.float()))
   section = Section { point, normal, spacing: 0.3 }
-  view = View(any_vector(edit rng) - normal.normalize_or_zero())
+  view = View(random_vector(edit rng) - normal.normalize_or_zero())
   exact = draw_section([mesh], view, section, 30.0)
   rough = draw_section([loose], view, section, 30.0, tolerance)
 

@@ -7,10 +7,8 @@ import vectors { Vec3, vec3 }
 import ../demo/solids { lathe }
 import ./helpers/checks { checked_drawing }
 import ./helpers/measures { Track, far_points }
+import ./helpers/shapes { down, slant }
 import ./helpers/turned { Turned, random_turned }
-
-const down = vec3(0.0, 0.0, -1.0)
-const slant = vec3(-1.0, 1.0, -1.0)
 
 fn around(radius: F64, z: F64, turns: F64) -> Vec3<F64> {
   vec3(radius * (tau * turns).cos(), radius * (tau * turns).sin(), z)

@@ -2,7 +2,8 @@
 
 import hiddenline { Mesh, Polyline, View, draw, draw_section }
 import random { Rng }
-import vectors { Vec3, vec3 }
+import vectors { Vec3 }
+import ./helpers/chance { random_vector }
 import ./helpers/checks { expect_covered_once }
 import ./helpers/convex { Sitting, end_on_sides, random_section, random_sitting }
 import ./helpers/flaws { with_patches }
@@ -66,7 +67,7 @@ fn boundaries(facets: [Facet], view: View, passes: fn(Facet, Facet) -> Bool) -> 
 
 // Puts the triangles whose middles are above a random plane in one patch, and the rest in another.
 fn halved(mesh: Mesh, edit rng: Rng) -> Mesh {
-  normal = vec3(rng.float(), rng.float(), rng.float()) - 0.5
+  normal = random_vector(edit rng)
   heights = mesh.triangles.map(corners => corners.sum(at => mesh.vertices[at].dot(normal)))
   level = heights[rng.below(heights.size)]
   Mesh { ..mesh, patches: heights.map(height => Int(height > level)) }

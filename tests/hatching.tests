@@ -3,8 +3,8 @@
 import hiddenline { Mesh, Polyline, Section, View, draw_section }
 import random
 import vectors { vec3 }
-import extra/space { Quat }
 import ../demo/solids { box, cylinder, lathe, moved }
+import ./helpers/chance { random_turn }
 import ./helpers/checks { checked_drawing, refusal }
 import ./helpers/measures { length, outline_lengths }
 import ./helpers/section_checks { checked_section }
@@ -74,7 +74,7 @@ test "nor has one of loose triangles, or one that's turned and rounded" (seed: u
 
   expect_halved_bush(checked_section([loose], ahead, level(lengthwise)))
 
-  turn = Quat.from_rotation_vector(vec3(rng.float(), rng.float(), rng.float()) * 3.0)
+  turn = random_turn(edit rng)
   rounded =
     moved(if rng.below(2) == 0 { bush } else { loose }, p => turn.rotate(p).to_f32().to_f64())
   section = Section { ..level(lengthwise), normal: turn.rotate(-ahead) }

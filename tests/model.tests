@@ -9,13 +9,13 @@ import random { Rng }
 import vectors { Vec3, vec3 }
 import extra/space { Quat }
 import ../demo/solids { moved }
-import ./helpers/chance { random_point, random_shape }
+import ./helpers/chance { random_point, random_shape, random_turn }
 import ./helpers/checks { checked_drawing }
 import ./helpers/exact {
   Line, corners_of, exact, line_between, minus, model_edges, model_is_hidden, model_parts, point_at,
   runs_behind, steps,
 }
-import ./helpers/flaws { with_flaws, with_patches }
+import ./helpers/flaws { wind_at_random, with_flaws, with_patches }
 import ./helpers/measures { EdgeName, Part, parts_by_edge }
 
 // Returns the middle of each span that's over `error` long, and on which two edges' parts differ.
@@ -63,12 +63,10 @@ fn expect_like_model(meshes: [Mesh], placing: Placing, edit rng: Rng) {
   drawn = random_point(edit rng, -2, 2)
   direction = if drawn.length() == 0.0 { vec3(0.0, 0.0, -1.0) } else { drawn }
   crease_degrees = [0.0, 45.0, 60.0, 90.0, 180.0][rng.below(5)]
-  turn = Quat.from_rotation_vector(vec3(rng.float(), rng.float(), rng.float()) * 3.0)
+  turn = random_turn(edit rng)
 
   var given = meshes.map(mesh => moved(mesh, point => placed(point, placing, turn)))
-  for edit mesh in given {
-    for edit corners in mesh.triangles { rng.shuffle(edit corners) }
-  }
+  for edit mesh in given { wind_at_random(edit mesh, edit rng) }
 
   lines = checked_drawing(
     given,

@@ -8,9 +8,7 @@ import ../demo/solids { lathe, moved, sphere }
 import ./helpers/checks { checked_drawing, expect_covered_once }
 import ./helpers/convex { Sitting, end_on_sides, random_sitting, true_outline }
 import ./helpers/measures { Track, far_points, length }
-import ./helpers/shapes { quarter }
-
-const down = vec3(0.0, 0.0, -1.0)
+import ./helpers/shapes { down, quarter, slanted }
 
 fn post(radius: F64) -> Mesh {
   lathe([(0.0, -2.0 * radius), (radius, -2.0 * radius)] + quarter(0.0, radius, 64), 256)
@@ -63,12 +61,8 @@ test "a domed post keeps its outline when it's seen from just off its axis" {
 }
 
 test "a slanted post in F32s keeps its outline when it's seen along its axis" {
-  slanted = moved(post(1.0), p => {
-    turned = vec3(2.0, -1.0, 2.0) * p.x + vec3(2.0, 2.0, -1.0) * p.y + vec3(-1.0, 2.0, 2.0) * p.z
-    (vec3(499.0, 0.0, 0.0) + turned / 3.0).to_f32().to_f64()
-  })
-
-  expect degrees_seen(slanted, 1.0, vec3(1.0, -2.0, -2.0), 0.0005) == 360
+  mesh = moved(post(1.0), p => (vec3(499.0, 0.0, 0.0) + slanted(p)).to_f32().to_f64())
+  expect degrees_seen(mesh, 1.0, vec3(1.0, -2.0, -2.0), 0.0005) == 360
 }
 
 fn shown(lines: [Polyline]) -> List<Track> {

@@ -3,14 +3,12 @@
 import hiddenline { BadPatches, Mesh, Polyline, Section, View, Visibility, draw, draw_section }
 import random { Rng }
 import vectors { Vec3, vec3 }
-import extra/space { Quat }
 import ../demo/solids { box, lathe, moved }
+import ./helpers/chance { random_turn }
 import ./helpers/checks { checked_drawing, refusal }
 import ./helpers/measures { Part, length, listed, parts_by_edge }
 import ./helpers/section_checks { checked_section }
-import ./helpers/shapes { cut_at, down, prism, quarter }
-
-const slant = vec3(-1.0, 1.0, -1.0)
+import ./helpers/shapes { cut_at, down, prism, quarter, slant }
 
 // A block from 0 to 4, whose edge at x = z = 4 is rounded. The round is one patch, and so is each
 // flat side and each end.
@@ -119,7 +117,7 @@ test "even with loose triangles, or turned and rounded to F32s" (seed: u64) {
   loose = loosened(boss(), edit rng)
   expect_ring(loose, down, 0.0)
 
-  turn = Quat.from_rotation_vector(vec3(rng.float(), rng.float(), rng.float()) * 3.0)
+  turn = random_turn(edit rng)
   for mesh in [boss(), loose] {
     expect_ring(moved(mesh, p => turn.rotate(p).to_f32().to_f64()), turn.rotate(down), 0.00001)
   }
@@ -214,7 +212,7 @@ test "a flat quad in F32s has only its border" {
 // SPEC.md's rule on flat diagonals comes before the patches.
 test "faces in one plane have none, however they're turned and however far away" (seed: u64) {
   var rng = random.new(seed)
-  turn = Quat.from_rotation_vector(vec3(rng.float(), rng.float(), rng.float()) * 3.0)
+  turn = random_turn(edit rng)
   offset = vec3(5.0, -3.0, 1.0) * each(0.0, 1e8)
   mesh = moved(Mesh { ..sheet(0.0), patches: [1, 2, 3, 4] }, p => turn.rotate(p) + offset)
   lines = checked_drawing([mesh], turn.rotate(slant), each(0.0, 30.0), each(0.0, 0.01))

@@ -8,10 +8,10 @@ import random { Rng }
 import vectors { Vec2, Vec3, vec2, vec3 }
 import extra/space { Quat }
 import ../demo/solids { box, moved }
-import ./helpers/chance { random_point, random_shape }
+import ./helpers/chance { random_point, random_shape, random_turn }
 import ./helpers/checks { checked_drawing }
 import ./helpers/exact { model_skin }
-import ./helpers/flaws { with_flaws, with_patches }
+import ./helpers/flaws { wind_at_random, with_flaws, with_patches }
 import ./helpers/measures { EdgeName, distance_to, parts_by_edge }
 import ./helpers/section_checks { checked_section, hatch_direction }
 import ./helpers/shapes { add_mesh, one_mesh, step }
@@ -361,14 +361,14 @@ fn expect_like_model(meshes: [Mesh], is_joined: Bool, placing: Placing, edit rng
   direction = if drawn.dot(section.normal) > 0.0 and rng.below(2) == 0 { -drawn } else { drawn }
   up = if direction.xy().length() == 0.0 { vec3(0.0, 1.0, 0.0) } else { vec3(0.0, 0.0, 1.0) }
   crease_degrees = [0.0, 45.0, 90.0, 180.0][rng.below(4)]
-  axis = vec3(rng.float(), rng.float(), rng.float()) * if placing == :as_is { 0.0 } else { 3.0 }
-  turn = Quat.from_rotation_vector(axis)
+  any_turn = random_turn(edit rng)
+  turn = if placing == :as_is { Quat<F64>.identity() } else { any_turn }
 
   is_rounded = placing == :rounded_to_f32
   var given = meshes.map(mesh => moved(mesh, p => turn.rotate(p)))
   for edit mesh in given {
     if is_rounded { mesh = moved(mesh, p => p.to_f32().to_f64()) }
-    for edit corners in mesh.triangles { rng.shuffle(edit corners) }
+    wind_at_random(edit mesh, edit rng)
   }
 
   tolerance = if is_rounded { 8e-6 } else { 0.0 }

@@ -6,6 +6,7 @@ import random { Rng }
 import vectors { Vec3, vec3 }
 import extra/space { Quat }
 import ../demo/solids { moved }
+import ./helpers/chance { random_turn }
 import ./helpers/checks { checked_drawing }
 import ./helpers/measures { listed }
 
@@ -192,7 +193,7 @@ fn inner_lines(
   crease_degrees: F64,
   edit rng: Rng,
 ) -> List<(Int, Int)> {
-  turn = Quat.from_rotation_vector(vec3(rng.float(), rng.float(), rng.float()) * 3.0)
+  turn = random_turn(edit rng)
   given = moved(sheet, point => turn.rotate(point))
   checked_drawing([given], turn.rotate(direction), crease_degrees, tolerance)
     .flat_map(line => line.sources.map(source => source.edge))

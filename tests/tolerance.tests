@@ -6,9 +6,9 @@ import vectors { Vec3, vec3 }
 import ../demo/solids { box, moved }
 import ./helpers/checks { checked_drawing }
 import ./helpers/measures { listed, parts_by_edge }
+import ./helpers/shapes { down }
 
 const tolerance = 0.001
-const down = vec3(0.0, 0.0, -1.0)
 
 // Which side of a limit a scene is on, and so what share of the limit it uses.
 table Limit | share: F64 {

@@ -2,13 +2,10 @@
 
 import hiddenline { Mesh, View, draw }
 import vectors { vec3 }
-import ../demo/solids { box, moved }
+import ../demo/solids { moved }
 import ./helpers/checks { checked_drawing }
 import ./helpers/measures { listed, parts_by_edge }
-
-const cube = box(vec3(0.0, 0.0, 0.0), vec3(1.0, 1.0, 1.0))
-const down = vec3(0.0, 0.0, -1.0)
-const oblique = vec3(-3.0, -2.0, -1.5)
+import ./helpers/shapes { cube, down, oblique }
 
 // Splits the triangle that has the side from `a` to `b` at a new vertex on that side, and fills the
 // seam with a sliver. The triangle across the side stays whole.

@@ -2,22 +2,23 @@
 
 import hiddenline { Mesh, Polyline, Visibility }
 import random
-import vectors { Vec3, vec3 }
+import vectors { vec3 }
 import extra/space { Quat }
 import ../demo/solids { box, cylinder, lathe, moved, sphere }
+import ./helpers/chance { random_turn }
 import ./helpers/checks { checked_drawing }
 import ./helpers/measures { listed, parts_by_edge }
 
 // Turns the meshes and the view together, so that rounding tilts each upright wall a little.
-fn from_above(meshes: [Mesh], rotation: Vec3<F64>) -> List<Polyline> {
-  turn = Quat.from_rotation_vector(rotation)
+fn from_above(meshes: [Mesh], turn: Quat<F64>) -> List<Polyline> {
   given = meshes.map(mesh => moved(mesh, point => turn.rotate(point).to_f32().to_f64()))
   checked_drawing(given, turn.rotate(vec3(0.0, 0.0, -1.0)), 30.0, 1e-5)
 }
 
 test "a pin under a plate doesn't show through the wall of a boss that's just as wide" {
   plate = lathe([(0.0, 0.0), (2.0, 0.0), (2.0, 0.2), (1.0, 0.2), (1.0, 3.0), (0.0, 3.0)], 24)
-  lines = from_above([plate, cylinder(1.0, -2.0, 0.0, 24)], vec3(0.3, 0.9, 0.5))
+  turn = Quat.from_rotation_vector(vec3(0.3, 0.9, 0.5))
+  lines = from_above([plate, cylinder(1.0, -2.0, 0.0, 24)], turn)
   expect listed(lines, 1, :visible) == ""
 }
 
@@ -30,8 +31,8 @@ test "nothing shows through a sheet of steps, whatever lines up with them" (seed
 
   facets = 3 + rng.below(20)
   under = cylinder(F64(1 + rng.below(4)), -5.0, -0.001 - rng.float(), facets)
-  rotation = vec3(rng.float(), rng.float(), rng.float()) * 3.0
-  expect listed(from_above([lathe(profile, facets), under], rotation), 1, :visible) == ""
+  turn = random_turn(edit rng)
+  expect listed(from_above([lathe(profile, facets), under], turn), 1, :visible) == ""
 }
 
 // Two level treads, at z = 0 and 10, with a riser between them from x = 0 to `width`.

@@ -5,11 +5,22 @@
 import hiddenline { Mesh }
 import random { Rng }
 import vectors { Vec3, vec3 }
+import extra/space { Quat }
 import ../../demo/solids { box }
 
 // Each power of ten in the range is as likely as any other.
 pub fn spread(edit rng: Rng, low: F64, high: F64) -> F64 { low * (high / low).pow(rng.float()) }
 
+// Each coordinate is from -0.5 to 0.5.
+pub fn random_vector(edit rng: Rng) -> Vec3<F64> {
+  vec3(rng.float(), rng.float(), rng.float()) - 0.5
+}
+
+pub fn random_turn(edit rng: Rng) -> Quat<F64> {
+  Quat.from_rotation_vector(vec3(rng.float(), rng.float(), rng.float()) * 3.0)
+}
+
+// Each coordinate is a whole number from `low` to `high`.
 pub fn random_point(edit rng: Rng, low: Int, high: Int) -> Vec3<F64> {
   [x, y, z] = List.filled_by(3, _ => F64(low + rng.below(high - low + 1))) else panic("three")
   vec3(x, y, z)

@@ -1,8 +1,9 @@
 // The checks that every drawing has to pass.
 
 import hiddenline { Mesh, Polyline, Section, View, draw, draw_section }
-import vectors { Vec3, vec3 }
+import vectors { Vec3 }
 import ./measures { parts_by_edge }
+import ./shapes { down }
 
 // Draws the meshes, and checks that each edge is covered once, by segments that lie on it.
 pub fn checked_drawing(
@@ -20,7 +21,7 @@ pub fn checked_drawing(
 
 // Returns the message that a drawing or a section fails with, or none if it doesn't fail.
 pub fn refusal(meshes: [Mesh], crease_degrees: F64 = 30.0, section: Section? = none) -> Text? {
-  view = View(vec3(0.0, 0.0, -1.0))
+  view = View(down)
   _ = {
     match section {
       some(cut) => draw_section(meshes, view, cut, crease_degrees)

@@ -4,10 +4,9 @@ import hiddenline { Mesh, Section, View }
 import math { pi, tau }
 import random { Rng }
 import vectors { Vec2, Vec3, vec3 }
-import extra/space { Quat }
 import ../../demo/solids { lathe, moved }
-import ./chance { spread }
-import ./flaws { on_grid }
+import ./chance { random_turn, random_vector, spread }
+import ./flaws { on_grid, wind_at_random }
 import ./measures { Track }
 import ./shapes { quarter }
 
@@ -51,13 +50,13 @@ pub fn random_sitting(edit rng: Rng) -> Sitting {
   var mesh = moved(lathe(profile, sides), p => vec3(p.x, p.y * squash, p.z) / (1.0 + taper * p.z))
   if rng.below(2) == 0 {
     rng.shuffle(edit mesh.triangles)
-    for edit corners in mesh.triangles { rng.shuffle(edit corners) }
+    wind_at_random(edit mesh, edit rng)
   }
 
   thickness = min(2.0 * squash, profile[profile.size - 1].1 - profile[0].1)
   tolerance = thickness * spread(edit rng, [1e-6, 1e-4][rng.below(2)], 0.01)
   grain = [0.0, 0.0, 0.06, 0.5][rng.below(4)] * tolerance
-  turn = Quat.from_rotation_vector(vec3(rng.float(), rng.float(), rng.float()) * 3.0)
+  turn = random_turn(edit rng)
   Sitting {
     mesh: moved(mesh, point => on_grid(turn.rotate(point), grain)),
     view: View(turn.rotate(random_direction(edit rng, sides))),
@@ -69,7 +68,7 @@ pub fn random_sitting(edit rng: Rng) -> Sitting {
 pub fn random_section(sitting: Sitting, edit rng: Rng) -> Section {
   vertices = sitting.mesh.vertices
   axis = vertices[vertices.size - 1] - vertices[0]
-  slant = vec3(rng.float(), rng.float(), rng.float()) - 0.5
+  slant = random_vector(edit rng)
   normal = [axis, -axis, slant, slant][rng.below(4)].normalize_or_zero()
   heights = vertices.map(vertex => vertex.dot(normal)).sorted_by(it => it)
   (low, high) = (heights[0], heights[heights.size - 1])

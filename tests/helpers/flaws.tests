@@ -72,3 +72,7 @@ pub fn loosened(mesh: Mesh) -> Mesh {
 pub fn on_grid(point: Vec3<F64>, grain: F64) -> Vec3<F64> {
   if grain > 0.0 { point.map(x => (x / grain).round() * grain) } else { point }
 }
+
+pub fn wind_at_random(edit mesh: Mesh, edit rng: Rng) {
+  for edit corners in mesh.triangles { rng.shuffle(edit corners) }
+}

@@ -2,12 +2,14 @@
 
 import hiddenline { Mesh, Section }
 import math { pi }
-import vectors { vec3 }
+import vectors { Vec3, vec3 }
 import ../../demo/solids { box }
 
 pub const down = vec3(0.0, 0.0, -1.0)
 pub const oblique = vec3(-3.0, -2.0, -1.5)
+pub const slant = vec3(-1.0, 1.0, -1.0)
 
+pub const cube = box(vec3(0.0, 0.0, 0.0), vec3(1.0, 1.0, 1.0))
 pub const block = box(vec3(0.0, 0.0, 0.0), vec3(4.0, 4.0, 4.0))
 pub const step = prism([(2.0, 1.0), (2.0, 3.0), (0.0, 3.0), (0.0, 0.0), (4.0, 0.0), (4.0, 1.0)])
 
@@ -46,4 +48,9 @@ pub fn one_mesh(shells: [Mesh]) -> Mesh {
 // Removes what's above `z`.
 pub fn cut_at(z: F64) -> Section {
   Section { point: vec3(0.0, 0.0, z), normal: vec3(0.0, 0.0, 1.0), spacing: 1.0 }
+}
+
+// Turns a point about the origin. The z axis goes to (-1, 2, 2) / 3.
+pub fn slanted(p: Vec3<F64>) -> Vec3<F64> {
+  (vec3(2.0, -1.0, 2.0) * p.x + vec3(2.0, 2.0, -1.0) * p.y + vec3(-1.0, 2.0, 2.0) * p.z) / 3.0
 }

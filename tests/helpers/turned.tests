@@ -4,10 +4,9 @@ import hiddenline { Mesh, View }
 import math { tau }
 import random { Rng }
 import vectors { Vec2, vec2, vec3 }
-import extra/space { Quat }
 import ../../demo/solids { lathe, moved }
-import ./chance { spread }
-import ./flaws { on_grid }
+import ./chance { random_turn, spread }
+import ./flaws { on_grid, wind_at_random }
 
 // `coarse` is the same part in facets that need no tolerance. Lengths are in tolerances.
 pub data Turned { fine: Mesh, coarse: Mesh, view: View }
@@ -56,11 +55,11 @@ pub fn random_turned(most: Int, edit rng: Rng) -> Turned {
   var fine = lathe(rows, sides)
   if rng.below(2) == 0 {
     rng.shuffle(edit fine.triangles)
-    for edit corners in fine.triangles { rng.shuffle(edit corners) }
+    wind_at_random(edit fine, edit rng)
   }
 
   grain = [0.0, 0.0, 0.06, 0.3][rng.below(4)]
-  turn = Quat.from_rotation_vector(vec3(rng.float(), rng.float(), rng.float()) * 3.0)
+  turn = random_turn(edit rng)
   (bearing, tilt) =
     (tau * rng.float(), [0.0, tau / 4.0, tau / 2.0 * rng.float()][min(rng.below(8), 2)])
   Turned {
