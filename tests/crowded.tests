@@ -7,7 +7,7 @@ import ../demo/solids { moved }
 import ./helpers/checks { checked_drawing }
 import ./helpers/flaws { loosened }
 import ./helpers/measures { parts_by_edge }
-import ./helpers/shapes { down }
+import ./helpers/shapes { down, one_mesh }
 
 // Cuts a square into triangles, by joining each point in turn to the corners around it. Vertices 0
 // to 3 are the square's own.
@@ -96,12 +96,7 @@ test "loose triangles are drawn just like those that share their vertices" (seed
 // Hangs `wall` from the side of `top` that's at x = 0, and looks at that corner from over the top.
 // Returns how much of its length has no visible line.
 fn missing_outline(top: Mesh, wall: Mesh, tolerance: F64) -> F64 {
-  first = top.vertices.size
-  corner = Mesh {
-    vertices: top.vertices + wall.vertices.map(p => vec3(0.0, p.y, -p.x)),
-    triangles: top.triangles + wall.triangles.map(([a, b, c]) => [first + a, first + b, first + c]),
-  }
-
+  corner = one_mesh([top, moved(wall, p => vec3(0.0, p.y, -p.x))])
   view = View(vec3(-1.0, 0.0, -1.2))
   var spans = List<(F64, F64)>()
   for line in draw([corner], view, 30.0, tolerance) {

@@ -4,6 +4,7 @@ import hiddenline { BadIndex, BadVertex, Mesh, View, draw }
 import vectors { vec3 }
 import ../demo/solids { box, moved }
 import ./helpers/checks { checked_drawing }
+import ./helpers/flaws { loosened }
 import ./helpers/measures { length, listed }
 import ./helpers/shapes { cube, down, oblique }
 
@@ -73,12 +74,7 @@ test "a sheet doesn't hide the edges that it lies on, but a plate does" {
 }
 
 test "triangles with vertices of their own make one solid" {
-  soup = Mesh {
-    vertices: cube.triangles.flat_map(corners => corners.map(at => cube.vertices[at])),
-    triangles: List.filled_by(12, i => [3 * i, 3 * i + 1, 3 * i + 2]),
-  }
-
-  lines = checked_drawing([soup], oblique)
+  lines = checked_drawing([loosened(cube)], oblique)
   expect listed(lines, 0, :visible).words().count() == 9
   expect listed(lines, 0, :hidden).words().count() == 3
 }

@@ -1,29 +1,19 @@
 // Sections of solids that have one part which is thinner than the tolerance.
 
-import hiddenline { Kind, Mesh, Polyline, Section, View, draw_section }
+import hiddenline { Mesh, Polyline, Section, View, draw_section }
 import math { tau }
 import random { Rng }
-import vectors { Vec2, Vec3, vec2, vec3 }
+import vectors { Vec2, vec2, vec3 }
 import extra/space { Quat }
 import ../demo/solids { box, lathe, moved }
 import ./helpers/chance { random_vector, spread }
 import ./helpers/flaws { loosened }
-import ./helpers/measures { Track, far_points, length }
+import ./helpers/measures { Track, far_points, tally, tracks }
 import ./helpers/section_checks { checked_section }
-import ./helpers/shapes { block, cut_at, down, one_mesh }
+import ./helpers/shapes { block, cut_at, down, one_mesh, prism }
 
-// Stands a profile up from z = 0 to 4. `end` cuts the profile into triangles.
-fn upright(profile: [Vec2<F64>], end: [[Int; 3]]) -> Mesh {
-  count = profile.size
-  vertices = [0.0, 4.0].flat_map(z => profile.map(point => Vec3.of(point, z)))
-  var triangles = end + end.map(([a, b, c]) => [count + a, count + b, count + c])
-  for a in 0..count {
-    b = (a + 1) % count
-    triangles.extend([[a, b, count + b], [a, count + b, count + a]])
-  }
-
-  Mesh { vertices, triangles }
-}
+// Stands a prism on its end, so that its profile is in x and y.
+fn on_end(mesh: Mesh) -> Mesh { moved(mesh, p => vec3(p.x, p.z, p.y)) }
 
 // A Joukowski airfoil, whose trailing edge is a cusp.
 fn wing() -> Mesh {
@@ -35,13 +25,13 @@ fn wing() -> Mesh {
 
   upper = List.filled_by(99, k => [k, k + 1, 199 - k])
   lower = List.filled_by(99, k => [k + 1, 198 - k, 199 - k])
-  upright(profile, upper + lower)
+  on_end(prism(profile.map(point => (point.x, point.y)), upper + lower))
 }
 
 fn gusset() -> Mesh {
   angles = List.filled_by(91, degrees => F64(degrees).to_radians())
-  arc = angles.map(angle => vec2(4.0 - 4.0 * angle.sin(), 4.0 - 4.0 * angle.cos()))
-  upright([vec2(0.0, 0.0)] + arc, List.filled_by(90, i => [0, i + 1, i + 2]))
+  arc = angles.map(angle => (4.0 - 4.0 * angle.sin(), 4.0 - 4.0 * angle.cos()))
+  on_end(prism([(0.0, 0.0)] + arc))
 }
 
 // A block from 0 to 4, whose far side goes to y = `tip` from x = 2 to 2 + `width`. That's a slit if
@@ -56,16 +46,11 @@ fn notched(width: F64, tip: F64) -> Mesh {
     [[0, 1, 3], [1, 2, 3], [0, 3, 6], [3, 4, 5], [3, 5, 6], [0, 6, 7]]
   }
 
-  upright(profile.map(((x, y)) => vec2(x, y)), end)
+  on_end(prism(profile, end))
 }
 
 fn halved(mesh: Mesh, spacing: F64, tolerance: F64) -> List<Polyline> {
   checked_section([mesh], down, Section { ..cut_at(2.0), spacing }, 30.0, tolerance)
-}
-
-// How many hatch lines there are, and how long they are together.
-fn hatching(lines: [Polyline]) -> (Int, F64) {
-  (lines.count(line => line.kind == :hatching), length(lines, :visible, :hatching).round_to(3))
 }
 
 fn shows_only_the_cut(lines: [Polyline]) -> Bool {
@@ -76,24 +61,24 @@ test "a wing in F32s has an opaque, hatched cut face" {
   rounded = moved(wing(), point => point.to_f32().to_f64())
   lines = halved(rounded, 0.1, 0.000004)
   expect rounded.triangles.size == 796
-  expect hatching(lines) == (29, 11.621) and shows_only_the_cut(lines)
+  expect tally(lines) == (29, 11.621) and shows_only_the_cut(lines)
 }
 
 test "it's hatched at tolerances from 0.000001 to 0.001" {
   rounded = moved(wing(), point => point.to_f32().to_f64())
   tolerance = 0.000001 * 1000.0.pow(F64(each(0..=20)) / 20.0)
-  expect hatching(halved(rounded, 0.1, tolerance)).1.is_near(11.621, 0.116)
+  expect tally(halved(rounded, 0.1, tolerance)).1.is_near(11.621, 0.116)
 }
 
-test "so is a feathered gusset" { expect hatching(halved(gusset(), 0.5, 0.001)) == (11, 6.954) }
+test "so is a feathered gusset" { expect tally(halved(gusset(), 0.5, 0.001)) == (11, 6.954) }
 
 test "so is a block with a hairline slit or fin, whether or not the plane meets that" {
   mesh = notched(0.005, each(3.0, 5.0))
-  expect hatching(halved(mesh, 0.5, 0.01)).1.is_near(32.22, 0.05)
+  expect tally(halved(mesh, 0.5, 0.01)).1.is_near(32.22, 0.05)
 
   across = Section { point: vec3(0.0, 1.0, 0.0), normal: vec3(0.0, -1.0, 0.0), spacing: 0.5 }
   lines = checked_section([mesh], vec3(0.0, 1.0, 0.0), across, 30.0, 0.01)
-  expect hatching(lines) == (11, 32.225) and shows_only_the_cut(lines)
+  expect tally(lines) == (11, 32.225) and shows_only_the_cut(lines)
 }
 
 type ThinPart = slit | fin | feather_edge | cavity | cup_wall | whole_wall
@@ -103,10 +88,7 @@ fn with_thin_part(part: ThinPart, width: F64) -> Mesh {
   match part {
     :slit => notched(width, 3.0)
     :fin => notched(width, 5.0)
-    :feather_edge => upright(
-      [vec2(0.0, 0.0), vec2(6.0, 0.0), vec2(4.0, width), vec2(0.0, 4.0)],
-      [[0, 1, 2], [0, 2, 3]],
-    )
+    :feather_edge => on_end(prism([(0.0, 0.0), (6.0, 0.0), (4.0, width), (0.0, 4.0)]))
     :cavity => one_mesh([block, box(vec3(2.0, 1.0, 1.0), vec3(2.0 + width, 3.0, 3.0))])
     :cup_wall => {
       inside = [(2.0 - width, 4.0), (2.0 - width, 2.0), (0.0, 2.0)]
@@ -133,10 +115,6 @@ fn add_flaw(edit mesh: Mesh, edit rng: Rng) {
   }
 
   rng.shuffle(edit mesh.triangles)
-}
-
-fn tracks(lines: [Polyline], kind: Kind) -> List<Track> {
-  lines.filter(line => line.kind == kind).map(line => line.points)
 }
 
 fn is_enclosed(point: Vec2<F64>, outline: [Track]) -> Bool {
@@ -190,10 +168,10 @@ test "however thin one part is, the rest is cut as it is with no tolerance" (see
   exact = draw_section([mesh], view, section, 30.0)
   rough = draw_section([loose], view, section, 30.0, tolerance)
 
-  (expected, found) = (tracks(exact, :hatching), tracks(rough, :hatching))
+  (expected, found) = (tracks(exact, kind: :hatching), tracks(rough, kind: :hatching))
   edges = rough.filter(line => line.visibility == :visible and not line.sources.is_empty())
-  showing_through = far_points(edges.map(line => line.points), [], 0.0)
-    .filter(place => is_enclosed(place, tracks(exact, :cut_outline)))
+  showing_through = far_points(tracks(edges), [], 0.0)
+    .filter(place => is_enclosed(place, tracks(exact, kind: :cut_outline)))
   faults = far_points(expected, found, 1e-9) + far_points(found, expected, 1e-9) + showing_through
   expect faults.filter(place => not is_blurred(place, mesh, section, view, 8.0 * tolerance)) == []
 }

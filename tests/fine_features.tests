@@ -1,12 +1,12 @@
 // Rims, borders and bores that are far larger than the tolerance, and are cut more finely than it.
 
-import hiddenline { Mesh, Polyline, Section, View, Visibility, draw, draw_section }
+import hiddenline { Mesh, Section, View, Visibility, draw, draw_section }
 import math { tau }
 import random
 import vectors { Vec3, vec3 }
 import ../demo/solids { lathe }
 import ./helpers/checks { checked_drawing }
-import ./helpers/measures { Track, far_points }
+import ./helpers/measures { far_points, tracks }
 import ./helpers/shapes { down, slant }
 import ./helpers/turned { Turned, random_turned }
 
@@ -16,10 +16,6 @@ fn around(radius: F64, z: F64, turns: F64) -> Vec3<F64> {
 
 fn circle(radius: F64, z: F64) -> List<Vec3<F64>> {
   List.filled_by(257, step => around(radius, z, F64(step) / 256.0))
-}
-
-fn tracks(lines: [Polyline], visibility: Visibility) -> List<Track> {
-  lines.filter(line => line.visibility == visibility).map(line => line.points)
 }
 
 // Checks that every point of each curve has a line of its visibility within four tolerances.
@@ -65,7 +61,7 @@ test "an open tube has its top border all the way round" {
 fn expect_nothing_lost(part: Turned) {
   (exact, lines) = (draw([part.coarse], part.view, 30.0), draw([part.fine], part.view, 30.0, 1.0))
   (visible, hidden) = (tracks(exact, :visible), tracks(exact, :hidden))
-  expect far_points(visible + hidden, lines.map(line => line.points), 4.0) == []
+  expect far_points(visible + hidden, tracks(lines), 4.0) == []
   expect far_points(visible, tracks(lines, :visible), 4.0) == []
   expect far_points(hidden, tracks(lines, :hidden) + visible, 4.0) == []
 }

@@ -1,17 +1,13 @@
 // Patches on convex solids whose triangles may be far narrower than the tolerance.
 
-import hiddenline { Mesh, Polyline, View, draw, draw_section }
+import hiddenline { Mesh, View, draw, draw_section }
 import random { Rng }
 import vectors { Vec3 }
 import ./helpers/chance { random_vector }
 import ./helpers/checks { expect_covered_once }
 import ./helpers/convex { Sitting, end_on_sides, random_section, random_sitting }
 import ./helpers/flaws { with_patches }
-import ./helpers/measures { Track, far_points }
-
-fn other_lines(lines: [Polyline]) -> List<Polyline> {
-  lines.filter(line => line.kind != :patch_line)
-}
+import ./helpers/measures { Track, all_but, far_points, tracks }
 
 // Nearly every edge that the outline's mending drops or adds is between two patches here.
 test "patch numbers change no other line, in a drawing or a section" (seed: u64) {
@@ -23,10 +19,10 @@ test "patch numbers change no other line, in a drawing or a section" (seed: u64)
     (with_patches([mesh], edit rng), [30.0, 30.0, 0.0, 180.0][rng.below(4)])
   lines = draw(patched, view, crease_degrees, tolerance)
   expect_covered_once(lines)
-  expect other_lines(lines) == draw([mesh], view, crease_degrees, tolerance)
+  expect all_but(:patch_line, lines) == draw([mesh], view, crease_degrees, tolerance)
 
   section = random_section(sitting, edit rng)
-  expect other_lines(draw_section(patched, view, section, crease_degrees, tolerance))
+  expect all_but(:patch_line, draw_section(patched, view, section, crease_degrees, tolerance))
     == draw_section([mesh], view, section, crease_degrees, tolerance)
 }
 
@@ -90,13 +86,13 @@ test "there's a line wherever two patches meet at a bend, and no patch line else
       and min(a.width, b.width) > 3.0 * tolerance
   })
 
-  drawn = lines.map(line => line.points) + end_on_sides(mesh, view, tolerance)
+  drawn = tracks(lines) + end_on_sides(mesh, view, tolerance)
   expect far_points(bends, drawn, reach).size == 0
 
   // Those are in no patch, so the patches around them may meet anywhere across them.
   slivers = facets.filter(facet => facet.width <= 3.0 * tolerance)
   allowed = boundaries(facets, view, (_, _) => true)
     + slivers.map(facet => [0, 1, 2, 0].map(at => view.project(facet.corners[at])))
-  patch_lines = lines.filter(line => line.kind == :patch_line).map(line => line.points)
+  patch_lines = tracks(lines, kind: :patch_line)
   expect far_points(patch_lines, allowed, reach).size == 0
 }

@@ -1,19 +1,13 @@
 // Sections of convex solids whose triangles may be far narrower than the tolerance.
 
-import hiddenline { Mesh, Polyline, Section, View, draw, draw_section }
+import hiddenline { Mesh, Section, View, draw, draw_section }
 import random
 import vectors { Vec2, Vec3, vec2, vec3 }
 import ../demo/solids { box, lathe, sphere }
 import ./helpers/convex { Sitting, random_section, random_sitting, true_outline }
-import ./helpers/measures { Track, distance_to, far_points, length, parts_by_edge }
+import ./helpers/measures { Track, all_but, distance_to, far_points, length, parts_by_edge, tracks }
 import ./helpers/section_checks { hatch_direction }
 import ./helpers/shapes { cut_at, down }
-
-fn shown(lines: [Polyline]) -> List<Track> {
-  lines
-    .filter(line => line.visibility == :visible and line.kind != :hatching)
-    .map(line => line.points)
-}
 
 // Returns the outline of the part of a convex solid that's between two heights above the plane.
 fn slab(mesh: Mesh, section: Section, low: F64, high: F64, view: View) -> Track {
@@ -49,7 +43,7 @@ fn expect_solid_cut_face(seed: u64) {
   Sitting { mesh, view, tolerance } = sitting
   section = random_section(sitting, edit rng)
   lines = draw_section([mesh], view, section, 30.0, tolerance)
-  hatches = lines.filter(line => line.kind == :hatching).map(line => line.points)
+  hatches = tracks(lines, kind: :hatching)
 
   blur = 4.0 * tolerance + 1e-9
   outer = slab(mesh, section, -blur, blur, view)
@@ -63,7 +57,7 @@ fn expect_solid_cut_face(seed: u64) {
   }
 
   inner = [-blur, blur].map(level => slab(mesh, section, level, level, view))
-  expect not shown(lines)
+  expect not tracks(all_but(:hatching, lines), :visible)
     .any(track => track.any(point => inner.all(it => is_inside(point, it, blur))))
 
   // Within half a degree of edge on, the outline's own roughness may hide some of it.
@@ -103,7 +97,8 @@ test "a fine ball has a whole outline once its case is cut open" (seed: u64) {
   lid = box(vec3(-3.0, -3.0, 2.0), vec3(3.0, 3.0, 5.0))
   tolerance = 0.02 * rng.float()
   lines = draw_section([ball, lid], view, cut_at(1.5), 30.0, tolerance)
-  expect far_points([true_outline(ball, view)], shown(lines), 4.0 * tolerance).size == 0
+  visible = tracks(all_but(:hatching, lines), :visible)
+  expect far_points([true_outline(ball, view)], visible, 4.0 * tolerance).size == 0
 }
 
 test "halving a fine ball where it turns away adds no silhouette" (seed: u64) {

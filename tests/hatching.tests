@@ -6,7 +6,8 @@ import vectors { vec3 }
 import ../demo/solids { box, cylinder, lathe, moved }
 import ./helpers/chance { random_turn }
 import ./helpers/checks { checked_drawing, refusal }
-import ./helpers/measures { length, outline_lengths }
+import ./helpers/flaws { loosened, wind_at_random }
+import ./helpers/measures { hatches, length, outline_lengths, tally }
 import ./helpers/section_checks { checked_section }
 import ./helpers/shapes { block, cut_at, down, one_mesh, step }
 
@@ -15,15 +16,6 @@ const ahead = vec3(0.0, 1.0, 0.0)
 const lengthwise = Section { ..cut_at(0.0), normal: -ahead }
 
 fn level(section: Section) -> Section { Section { ..section, angles: Map.of_pairs([(0, 0.0)]) } }
-
-fn hatches(lines: [Polyline], mesh: Int = 0) -> List<Polyline> {
-  lines.filter(line => line.kind == :hatching and line.mesh == mesh)
-}
-
-// How many hatch lines a mesh has, and how long they are together.
-fn tally(lines: [Polyline], mesh: Int = 0) -> (Int, F64) {
-  (hatches(lines, mesh).size, length(hatches(lines, mesh), :visible).round_to(3))
-}
 
 fn heights(lines: [Polyline]) -> List<F64> {
   hatches(lines).map(line => line.points[0].y.round_to(6))
@@ -64,14 +56,8 @@ test "a bush that's cut along its edges has no hatching in its bore" {
 }
 
 test "nor has one of loose triangles, or one that's turned and rounded" (seed: u64) {
-  var rng = random.new(seed), loose = Mesh { vertices: [], triangles: [] }
-  for corners in bush.triangles {
-    var numbers = [loose.vertices.size, loose.vertices.size + 1, loose.vertices.size + 2]
-    rng.shuffle(edit numbers)
-    loose.triangles.push(numbers)
-    loose.vertices.append(corners.map(at => bush.vertices[at]))
-  }
-
+  var rng = random.new(seed), loose = loosened(bush)
+  wind_at_random(edit loose, edit rng)
   expect_halved_bush(checked_section([loose], ahead, level(lengthwise)))
 
   turn = random_turn(edit rng)

@@ -5,7 +5,7 @@ import random { Rng }
 import vectors { Vec3, vec3 }
 import ./helpers/checks { checked_drawing, expect_covered_once }
 import ./helpers/flaws { with_patches }
-import ./helpers/measures { parts_by_edge }
+import ./helpers/measures { all_but, parts_by_edge }
 
 // Each coordinate has its own size, from 1 down to 1e-6, so triangles are often long and thin.
 fn uneven_point(edit rng: Rng) -> Vec3<F64> {
@@ -90,7 +90,7 @@ test "patch numbers change none of its other lines" (seed: u64) {
   (view, tolerance) = (View(uneven_point(edit rng)), each(0.0, 1e-4, 0.3))
   lines = draw(with_patches([mesh], edit rng), view, 180.0, tolerance)
   expect_covered_once(lines)
-  expect lines.filter(line => line.kind != :patch_line) == draw([mesh], view, 180.0, tolerance)
+  expect all_but(:patch_line, lines) == draw([mesh], view, 180.0, tolerance)
 }
 
 // Each triangle is made into a tetrahedron, so the mesh is closed unless one of those is flat.

@@ -1,13 +1,13 @@
 // Convex solids, whose outline has to show all the way round at any tolerance.
 
-import hiddenline { Mesh, Polyline, View, Visibility, draw }
+import hiddenline { Mesh, View, Visibility, draw }
 import math { tau }
 import random
 import vectors { Vec3, vec3 }
 import ../demo/solids { lathe, moved, sphere }
 import ./helpers/checks { checked_drawing, expect_covered_once }
 import ./helpers/convex { Sitting, end_on_sides, random_sitting, true_outline }
-import ./helpers/measures { Track, far_points, length }
+import ./helpers/measures { far_points, length, tracks }
 import ./helpers/shapes { down, quarter, slanted }
 
 fn post(radius: F64) -> Mesh {
@@ -65,10 +65,6 @@ test "a slanted post in F32s keeps its outline when it's seen along its axis" {
   expect degrees_seen(mesh, 1.0, vec3(1.0, -2.0, -2.0), 0.0005) == 360
 }
 
-fn shown(lines: [Polyline]) -> List<Track> {
-  lines.filter(line => line.visibility == :visible).map(line => line.points)
-}
-
 // The first few rows of the lip are flat with the wall, and the rest are slivers.
 test "a wall whose lip curls in by a few tolerances keeps its outline" {
   var mesh = lathe([(0.0, -4.0), (1.0, -4.0)] + quarter(0.998, 0.002, 11) + [(0.0, 0.002)], 12)
@@ -77,7 +73,7 @@ test "a wall whose lip curls in by a few tolerances keeps its outline" {
 
   (view, tolerance) = (View(vec3(0.0, 0.0003, -1.0)), 0.000278)
   lines = draw([mesh], view, 30.0, tolerance)
-  expect far_points([true_outline(mesh, view)], shown(lines), 4.0 * tolerance).size == 0
+  expect far_points([true_outline(mesh, view)], tracks(lines, :visible), 4.0 * tolerance).size == 0
 }
 
 // A finely cut line that's seen end on isn't drawn, so the outline is let off there.
@@ -89,14 +85,18 @@ test "a convex solid has a visible line all the way round, from any side" (seed:
   expect_covered_once(lines)
 
   let_off = end_on_sides(mesh, view, tolerance)
-  expect far_points([true_outline(mesh, view)], shown(lines) + let_off, 4.0 * tolerance).size == 0
+  expect far_points(
+    [true_outline(mesh, view)],
+    tracks(lines, :visible) + let_off,
+    4.0 * tolerance,
+  ).size == 0
 }
 
 // Counts the points along silhouettes that are over four tolerances from the true outline.
 fn stray_points(mesh: Mesh, direction: Vec3<F64>, tolerance: F64) -> Int {
   view = View(direction)
-  lines = draw([mesh], view, 30.0, tolerance).filter(line => line.kind == :silhouette)
-  far_points(lines.map(line => line.points), [true_outline(mesh, view)], 4.0 * tolerance).size
+  silhouettes = tracks(draw([mesh], view, 30.0, tolerance), kind: :silhouette)
+  far_points(silhouettes, [true_outline(mesh, view)], 4.0 * tolerance).size
 }
 
 test "a domed post has no stray marks where its outline passes its top" {
@@ -119,7 +119,7 @@ test "a tolerance doesn't cut short a silhouette that fades out" (seed: u64) {
   vase = lathe(List.filled_by(60, i => (1.0 + 0.5 * (F64(i) / 8.0).sin(), F64(i) / 25.0)), 150)
   view = View(vec3(1.0, rng.float(), 2.0 * rng.float()))
   [exact, rough] = [0.0, 0.005 * rng.float()].map(
-    tolerance => shown(draw([vase], view, 30.0, tolerance))
+    tolerance => tracks(draw([vase], view, 30.0, tolerance), :visible)
   ) else panic("there are two drawings")
 
   expect far_points(exact, rough, 0.04).size == 0  // That's the height of one row.

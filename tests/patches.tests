@@ -1,11 +1,12 @@
 // Patch lines, in small scenes whose drawings can be worked out by hand.
 
 import hiddenline { BadPatches, Mesh, Polyline, Section, View, Visibility, draw, draw_section }
-import random { Rng }
+import random
 import vectors { Vec3, vec3 }
 import ../demo/solids { box, lathe, moved }
 import ./helpers/chance { random_turn }
 import ./helpers/checks { checked_drawing, refusal }
+import ./helpers/flaws { loosened, wind_at_random }
 import ./helpers/measures { Part, length, listed, parts_by_edge }
 import ./helpers/section_checks { checked_section }
 import ./helpers/shapes { cut_at, down, prism, quarter, slant }
@@ -89,14 +90,6 @@ fn boss() -> Mesh {
   lathe(profile, 32, patches: [0, 1, 2, 3, 3, 3, 3, 4, 5])
 }
 
-// Gives each triangle its own vertices, and winds it at random.
-fn loosened(mesh: Mesh, edit rng: Rng) -> Mesh {
-  vertices = mesh.triangles.flat_map(corners => corners.map(at => mesh.vertices[at]))
-  var triangles = List.filled_by(mesh.triangles.size, i => [3 * i, 3 * i + 1, 3 * i + 2])
-  for edit corners in triangles { rng.shuffle(edit corners) }
-  Mesh { ..mesh, vertices, triangles }
-}
-
 fn expect_ring(mesh: Mesh, above: Vec3<F64>, tolerance: F64) {
   for (direction, visibility) in [(above, Visibility.visible), (-above, Visibility.hidden)] {
     lines = patch_lines(checked_drawing([mesh], direction, 30.0, tolerance))
@@ -114,7 +107,8 @@ test "a boss has a closed patch line round the foot of its fillet" {
 test "even with loose triangles, or turned and rounded to F32s" (seed: u64) {
   set_time_limit(120s)
   var rng = random.new(seed)
-  loose = loosened(boss(), edit rng)
+  var loose = loosened(boss())
+  wind_at_random(edit loose, edit rng)
   expect_ring(loose, down, 0.0)
 
   turn = random_turn(edit rng)

@@ -5,7 +5,7 @@ import vectors { vec3 }
 import ../demo/solids { moved }
 import ./helpers/checks { checked_drawing }
 import ./helpers/measures { listed, parts_by_edge }
-import ./helpers/shapes { cube, down, oblique }
+import ./helpers/shapes { cube, down, oblique, one_mesh }
 
 // Splits the triangle that has the side from `a` to `b` at a new vertex on that side, and fills the
 // seam with a sliver. The triangle across the side stays whole.
@@ -71,12 +71,7 @@ test "a two-sided sheet has a border and no diagonal" {
 
 test "cubes that share a face in one mesh have no diagonal on it" {
   upper = moved(cube, p => p + vec3(0.0, 0.0, 1.0))
-  stack = Mesh {
-    vertices: cube.vertices + upper.vertices,
-    triangles: cube.triangles + upper.triangles.map(([a, b, c]) => [a + 8, b + 8, c + 8]),
-  }
-
-  lines = checked_drawing([stack], oblique, 0.0)
+  lines = checked_drawing([one_mesh([cube, upper])], oblique, 0.0)
   expect parts_by_edge(lines).size == 20
   expect listed(lines, 0, :hidden) == "0-1 0-2 0-4 4-5 4-6 8-12"
 }

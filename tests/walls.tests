@@ -8,6 +8,7 @@ import ../demo/solids { box, cylinder, lathe, moved, sphere }
 import ./helpers/chance { random_turn }
 import ./helpers/checks { checked_drawing }
 import ./helpers/measures { listed, parts_by_edge }
+import ./helpers/shapes { one_mesh }
 
 // Turns the meshes and the view together, so that rounding tilts each upright wall a little.
 fn from_above(meshes: [Mesh], turn: Quat<F64>) -> List<Polyline> {
@@ -69,15 +70,6 @@ test "a box that's sunk into a tread by the tolerance still only touches it" {
   expect whole_edges(lines, :visible) == 9 and whole_edges(lines, :hidden) == 3
 }
 
-// Makes one mesh of two, as an STL file of an assembly does.
-fn merged(first: Mesh, second: Mesh) -> Mesh {
-  n = first.vertices.size
-  Mesh {
-    vertices: first.vertices + second.vertices,
-    triangles: first.triangles + second.triangles.map(([a, b, c]) => [n + a, n + b, n + c]),
-  }
-}
-
 // Each part has some of its outline right under the riser. The round ones may be fine curves.
 test "a covered part has no visible line, however steep its cover is" (seed: u64) {
   set_time_limit(120s)
@@ -92,7 +84,7 @@ test "a covered part has no visible line, however steep its cover is" (seed: u64
 
   place = vec3(1.0 + width * rng.float(), rng.float(), -1.1 - 3.0 * rng.float())
   (sheet, part) = (stepped_sheet(width), moved(shape, point => point + place))
-  meshes: List<Mesh> = if rng.below(2) == 0 { [sheet, part] } else { [merged(sheet, part)] }
+  meshes: List<Mesh> = if rng.below(2) == 0 { [sheet, part] } else { [one_mesh([sheet, part])] }
   lines = checked_drawing(meshes, vec3(0.0, 0.0, -1.0), 180.0 * rng.float(), tolerance)
   for line in lines.filter(line => line.visibility == :visible) {
     expect line.sources.all(source => source.mesh == 0 and source.edge.1 < sheet.vertices.size)

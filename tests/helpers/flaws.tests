@@ -64,6 +64,7 @@ fn add_sliver(edit mesh: Mesh, triangle: Int) {
 // Gives each triangle vertices of its own, as an STL file does.
 pub fn loosened(mesh: Mesh) -> Mesh {
   Mesh {
+    ..mesh,
     vertices: mesh.triangles.flat_map(corners => corners.map(at => mesh.vertices[at])),
     triangles: List.filled_by(mesh.triangles.size, i => [3 * i, 3 * i + 1, 3 * i + 2]),
   }

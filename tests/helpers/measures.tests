@@ -55,32 +55,47 @@ pub fn outline_lengths(lines: [Polyline], visibility: Visibility) -> List<F64> {
     .sorted_by(it => it)
 }
 
+pub fn all_but(kind: Kind, lines: [Polyline]) -> List<Polyline> {
+  lines.filter(line => line.kind != kind)
+}
+
+pub fn hatches(lines: [Polyline], mesh: Int = 0) -> List<Polyline> {
+  lines.filter(line => line.kind == :hatching and line.mesh == mesh)
+}
+
+// How many hatch lines a mesh has, and how long they are together.
+pub fn tally(lines: [Polyline], mesh: Int = 0) -> (Int, F64) {
+  (hatches(lines, mesh).size, length(hatches(lines, mesh), :visible).round_to(3))
+}
+
 pub type Track = List<Vec2<F64>>
 
+// Returns the points of each line, or of just those with a visibility or a kind.
+pub fn tracks(
+  lines: [Polyline],
+  visibility: Visibility? = none,
+  kind: Kind? = none,
+) -> List<Track> {
+  lines
+    .filter(line => visibility is none or visibility == line.visibility)
+    .filter(line => kind is none or kind == line.kind)
+    .map(line => line.points)
+}
+
 // Returns the points along some tracks that are over `reach` from all of the others.
-pub fn far_points(tracks: [Track], others: [Track], reach: F64) -> List<Vec2<F64>> {
+pub fn far_points(paths: [Track], others: [Track], reach: F64) -> List<Vec2<F64>> {
   targets = segments(others)
-  segments(tracks)
+  segments(paths)
     .flat_map(((start, end)) => List.filled_by(5, step => start.mix(end, F64(step) / 4.0)))
-    .filter(point => targets.all(((a, b)) => distance(point, a, b) > reach))
+    .filter(point => targets.all(((a, b)) => distance_to(a, b, point) > reach))
 }
 
-fn segments(tracks: [Track]) -> List<(Vec2<F64>, Vec2<F64>)> {
-  tracks.flat_map(track => List.filled_by(track.size - 1, i => (track[i], track[i + 1])))
-}
-
-fn distance(point: Vec2<F64>, a: Vec2<F64>, b: Vec2<F64>) -> F64 {
-  share = if a == b { 0.0 } else { (point - a).dot(b - a) / (b - a).length_squared() }
-  (point - a.mix(b, share.clamp(0.0, 1.0))).length()
+fn segments(paths: [Track]) -> List<(Vec2<F64>, Vec2<F64>)> {
+  paths.flat_map(path => List.filled_by(path.size - 1, i => (path[i], path[i + 1])))
 }
 
 // How far a point is from the segment between two others.
 pub fn distance_to(a: Vec2<F64>, b: Vec2<F64>, point: Vec2<F64>) -> F64 {
-  share = if a == b {
-    0.0
-  } else {
-    ((point - a).dot(b - a) / (b - a).length_squared()).clamp(0.0, 1.0)
-  }
-
-  (point - a.mix(b, share)).length()
+  share = if a == b { 0.0 } else { (point - a).dot(b - a) / (b - a).length_squared() }
+  (point - a.mix(b, share.clamp(0.0, 1.0))).length()
 }

@@ -19,14 +19,19 @@ pub fn quarter(offset: F64, radius: F64, steps: Int) -> List<(F64, F64)> {
   angles.map(angle => (offset + radius * angle.cos(), radius * angle.sin())) + [(offset, radius)]
 }
 
-// Draws out a profile of (x, z) pairs from y = 0 to 4. Its ends are fans from the first pair.
-pub fn prism(profile: [(F64, F64)]) -> Mesh {
+// Draws out a profile of (x, z) pairs from y = 0 to 4. Vertices 2i and 2i + 1 are those of pair i.
+// `end` cuts the profile into triangles, and without it they're a fan from the first pair.
+pub fn prism(profile: [(F64, F64)], end: [[Int; 3]] = []) -> Mesh {
+  require end.is_empty() or end.size == profile.size - 2
+
   vertices = profile.flat_map(((x, z)) => [vec3(x, 0.0, z), vec3(x, 4.0, z)])
   var triangles = List<[Int; 3]>()
   for at in 0..profile.size {
     (a, b) = (2 * at, 2 * ((at + 1) % profile.size))
     triangles.extend([[a, b, b + 1], [a, b + 1, a + 1]])
-    if a > 0 and b > 0 { triangles.extend([[0, b, a], [1, a + 1, b + 1]]) }
+    if a == 0 or b == 0 { continue }
+    [i, j, k] = if end.is_empty() { [0, at, at + 1] } else { end[at - 1] }
+    triangles.extend([[2 * i, 2 * k, 2 * j], [2 * i + 1, 2 * j + 1, 2 * k + 1]])
   }
 
   Mesh { vertices, triangles }
@@ -39,6 +44,7 @@ pub fn add_mesh(edit mesh: Mesh, other: Mesh) {
   for [a, b, c] in other.triangles { mesh.triangles.push([first + a, first + b, first + c]) }
 }
 
+// Makes one mesh of several, as an STL file of an assembly does.
 pub fn one_mesh(shells: [Mesh]) -> Mesh {
   var mesh = Mesh { vertices: [], triangles: [] }
   for shell in shells { add_mesh(edit mesh, shell) }
