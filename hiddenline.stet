@@ -4,22 +4,22 @@
 
 pub module
 
-import ./src/blade { Blade }
-import ./src/cut { Cut }
-import ./src/cut_outline { cut_outlines, visible_contours }
+import ./src/cutting/blade { Blade }
+import ./src/cutting/cut { Cut }
+import ./src/cutting/cut_outline { cut_outlines }
+import ./src/cutting/hatching { hatch_lines, rule_hatches }
 import ./src/drawing { covers_kept_once, covers_once, lines_of, other_lines_keep_cover }
-import ./src/edges { drawn_edges, with_others }
-import ./src/fine_lines { with_fine_lines }
-import ./src/hatching { hatch_lines, rule_hatches }
-import ./src/kinds
-import ./src/layouts { tree_for }
+import ./src/hiding/layouts { tree_for }
+import ./src/hiding/stretches
 import ./src/mesh { check_patches }
-import ./src/outlines { mend_outlines }
-import ./src/patches { run_between_patches }
+import ./src/picking/edges { drawn_edges, with_others }
+import ./src/picking/kinds
+import ./src/picking/patches { run_between_patches }
 import ./src/polylines
+import ./src/repair/fine_lines { with_fine_lines }
+import ./src/repair/outlines { mend_outlines }
 import ./src/scene { Scene }
 import ./src/section as sections
-import ./src/stretches
 import ./src/view as views
 
 pub type Mesh = mesh.Mesh

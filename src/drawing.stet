@@ -2,14 +2,14 @@
 
 part proofs/drawing
 
-import ./edges { Edge, are_distinct, knows_its_faces }
-import ./hiding { stretches_of }
+import ./hiding/hiding { stretches_of }
+import ./hiding/stretches { Place, Span, Stretch, fit_into, fraction_at, times_covered, whole }
+import ./hiding/tree { Tree }
 import ./mesh { Mesh }
-import ./polylines { Polyline, Segment, Source, Stroke, draw_just, draws, join, times_drawn }
+import ./picking/edges { Edge, are_distinct, knows_its_faces }
+import ./picking/surfaces { Surfaces }
+import ./polylines { Polyline, Segment, Stroke, draw_just, draws, join, times_drawn }
 import ./scene { Scene }
-import ./stretches { Place, Span, Stretch, fit_into, fraction_at, times_covered, whole }
-import ./surfaces { Surfaces }
-import ./tree { Tree }
 import ./view { View }
 
 // Each place along each edge that the lines name is drawn by exactly one segment of one of them.

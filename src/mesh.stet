@@ -1,7 +1,7 @@
 // The caller's meshes, and what can be wrong with them.
 
 import vectors { Vec3 }
-import ./bounds { Bounds }
+import ./geometry/bounds { Bounds }
 
 // Each triangle is three indexes into `vertices`, wound either way. Vertices that are in the same
 // place count as one, so each triangle may have its own, as in an STL file.

@@ -3,12 +3,12 @@
 part proofs/polylines
 
 import vectors { Vec2 }
-import ./chains { Piece, Step, chains, is_unbroken, times_in, times_used }
-import ./edges { Edge }
-import ./kinds { Kind }
+import ./geometry/chains { Piece, Step, chains, is_unbroken, times_in, times_used }
+import ./hiding/stretches { Place, Stretch, Visibility, fraction_at, whole }
 import ./mesh { Mesh }
+import ./picking/edges { Edge }
+import ./picking/kinds { Kind }
 import ./scene { Scene, in_one_mesh }
-import ./stretches { Place, Stretch, Visibility, fraction_at, whole }
 import ./view { View }
 
 // `sources[i]` is where the segment from `points[i]` to `points[i + 1]` came from. A closed loop

@@ -2,12 +2,12 @@
 // turned so that x and y are on the page and z grows toward the viewer.
 
 import vectors { Vec3 }
-import ./cut { Cut, Remnant }
+import ./cutting/cut { Cut, Remnant }
+import ./geometry/planes { Plane }
+import ./geometry/weld { Welder }
+import ./hiding/stretches { Span, fraction_at, whole }
 import ./mesh { Mesh, checked_bounds }
-import ./planes { Plane }
-import ./stretches { Span, fraction_at, whole }
 import ./view { View }
-import ./weld { Welder }
 
 // What's allowed for rounding, as a share of the scene's size. That's some thousands of times what
 // one operation can lose.

@@ -1,216 +1,0 @@
-// Adds the rims, borders and silhouettes that are lost among faces too narrow to show a bend.
-//
-// A hint says where such a line may be. It's drawn if a slice across the surface shows it too, and
-// no other line already stands for it.
-
-import vectors { Vec3 }
-import ./bounds { Bounds }
-import ./contours { Contours }
-import ./cut_outline { CutOutline, visible_contours }
-import ./edges { Edge, are_distinct, is_in_one_mesh, knows_its_faces, with_others }
-import ./hints { Bend, Hint, Shape, find_hints }
-import ./lines { Lines }
-import ./mesh { Mesh }
-import ./scene { Scene, slight_angle }
-import ./sight { distance_to }
-import ./slices { Arm, Slicer, least_reach, most_reach }
-import ./tree { Tree }
-import ./view { View }
-
-// A line isn't lost if there's another within this many tolerances. Joining vertices may have moved
-// it by one more.
-const stand_in_tolerances = 2.5
-
-// A long edge is checked for that at no more than this many steps along it.
-const most_steps = 32
-
-// A bend that's near the crease angle is measured again, over this many tolerances each way.
-const sure_reach = 200.0
-
-// The lines of each round can stand for those of the next. The folds that the caller gave make one
-// clean line, and those that joining vertices has made can fill its gaps.
-table round_of(shape: Shape) -> Int {
-  :border(_) or :rim(_) => 0
-  :given_fold           => 1
-  :joined_fold          => 2
-}
-
-// `edges` are from `mend_outlines`. The scene is of `meshes` and `view`, and `crease_angle` is in
-// radians.
-pub fn with_fine_lines(
-  take edges: List<Edge>,
-  scene: Scene,
-  meshes: [Mesh],
-  view: View,
-  faces: Tree,
-  crease_angle: F64,
-  cut_outlines: [CutOutline] = [],
-) -> List<Edge> {
-  proved require are_distinct(edges, scene)
-  claim are_distinct(result, scene)
-
-  // Every edge stays just as it was, and a drawing with no tolerance gains none.
-  claim every edge in old edges { result.has(edge) }
-  claim scene.has_tolerance() or identical(result, old edges)
-  claim every edge in result {
-    (old edges).has(edge) or (knows_its_faces(edge, scene) and edge.kind != :patch_line)
-  }
-
-  if not scene.has_tolerance() { return edges }
-  var hints = find_hints(scene, meshes, view, crease_angle)
-  hints.retain(hint => not is_drawn(hint.edge, edges))
-  if hints.is_empty() { return edges }
-
-  var stand_ins = StandIns {
-    edges,
-    lines: Lines(edges, scene),
-    outline: visible_contours(cut_outlines, scene),
-  }
-
-  var slicer = Slicer(), found = List<Edge>()
-  var edge_counts = List.filled(scene.points.size, 0)
-  for edge in edges {
-    for end in [edge.from, edge.to] { edge_counts[end] += 1 }
-  }
-
-  for round in 0..3 {
-    invariant every edge in found {
-      any hint in hints { hint.edge == edge }
-    }
-
-    // A rim that's drawn in dashes would pass for a hidden line, however short its gaps are.
-    lost = lost_runs(
-      hints.filter(hint => round_of(hint.shape) == round),
-      edge => (round == 0 and (edge_counts[edge.from] == 1 or edge_counts[edge.to] == 1))
-        or not stand_ins.cover(edge, round > 0, scene),
-      hint => is_real(hint, edit slicer, scene, faces, crease_angle),
-    )
-
-    stand_ins.lines.add(lost, scene)
-    stand_ins.edges.append(lost)
-    found.append(lost)
-  }
-
-  with_others(edges, found, scene)
-}
-
-// `edges` are in order.
-fn is_drawn(edge: Edge, edges: [Edge]) -> Bool {
-  at = edges.partition_point(other => (other.from, other.to) < (edge.from, edge.to))
-  edges.get(at) is some(other) and other.from == edge.from and other.to == edge.to
-}
-
-// Returns each run of edges that pass a test, if it's lost at any point. All of such a run is
-// drawn, so that it has no gap where it crosses another line.
-fn lost_runs(hints: [Hint], is_lost: fn(Edge) -> Bool, passes: fn(Hint) -> Bool) -> List<Edge> {
-  claim every edge in result {
-    any hint in hints { hint.edge == edge }
-  }
-
-  var ending_at = Map<Int, List<Int>>()
-  for number, hint in hints {
-    for end in [hint.edge.from, hint.edge.to] { ending_at.get_or_insert(end, []).push(number) }
-  }
-
-  var lost = List<Edge>(), is_tried = List.filled(hints.size, false)
-  for first, hint in hints {
-    if is_tried[first] or not is_lost(hint.edge) { continue }
-    var waiting: List<Int> = [first]
-    while waiting.pop() is some(number) {
-      if replace(edit is_tried[number], true) or not passes(hints[number]) { continue }
-      edge = hints[number].edge
-      lost.push(edge)
-      for end in [edge.from, edge.to] { waiting.append(ending_at.swap_remove(end) else []) }
-    }
-  }
-
-  lost
-}
-
-// The lines that are drawn so far. `lines` has the same numbers as `edges`.
-type StandIns { edges: List<Edge>, lines: Lines, outline: Contours }
-
-// Says whether there's a line of its mesh near an edge all the way along. A fold wanders in depth,
-// so for that only the page counts.
-fn StandIns.cover(self, edge: Edge, is_fold: Bool, scene: Scene) -> Bool {
-  (start, end) = scene.kept_ends(edge.from, edge.to)
-  (reach, mesh) = (stand_in_tolerances * scene.tolerance, scene.points[edge.from].mesh)
-  steps = ((end - start).length() / reach).ceil().to_int_clamped(1, most_steps)
-  List.filled_by(steps + 1, step => start.mix(end, F64(step) / F64(steps))).all(point => {
-    @lines.any_near(point, reach, is_fold, number => scene.points[@edges[number].from].mesh == mesh)
-      or @outline.any_near(point, reach, is_fold, owner => owner == mesh)
-  })
-}
-
-fn is_real(hint: Hint, edit slicer: Slicer, scene: Scene, faces: Tree, crease_angle: F64) -> Bool {
-  // Rounding can turn a tiny triangle any way, so the edge's own direction is tried too.
-  edge = hint.edge
-  run = scene.points[edge.to].position - scene.points[edge.from].position
-  match hint.shape {
-    :border(given) => [given, run].any(along => is_open(edge, along, edit slicer, scene, faces))
-    :rim(bend) => [bend.along, run].any(along => {
-      is_sharp(edge, Bend { ..bend, along }, edit slicer, scene, crease_angle)
-    })
-    :given_fold | :joined_fold => slicer.turns_away(edge, scene)
-  }
-}
-
-// Says whether there's a wide surface on one side of an edge, and none across a mere crack.
-fn is_open(edge: Edge, along: Vec3<F64>, edit slicer: Slicer, scene: Scene, faces: Tree) -> Bool {
-  (reach, near) = (least_reach * scene.tolerance, 1.5 * scene.tolerance)
-  arms = slicer.arms(edge, along, reach, scene, _ => true)
-  inward = arms.first()?.point_at(reach) else return false
-  middle = scene.points[edge.from].position.mix(scene.points[edge.to].position, 0.5)
-  probe = middle - inward.normalize_or_zero() * (2.0 * near)
-  not faces.any_in(Bounds.near(probe, probe, near, near), screen => {
-    scene.mesh_of(scene.faces[screen.face]) == scene.points[edge.from].mesh
-      and distance_to(screen.corners, screen.normal, probe) <= near
-  })
-}
-
-// Says whether a slice across an edge has the bend that its faces seem to.
-fn is_sharp(edge: Edge, bend: Bend, edit slicer: Slicer, scene: Scene, crease_angle: F64) -> Bool {
-  // Where the faces bend too little, the slice goes farther, and gets no benefit of the doubt.
-  is_blunt = bend.angle + slight_angle < crease_angle
-  least = if is_blunt { 2.0 * least_reach } else { least_reach }
-  reach = (4.0 / bend.angle).clamp(least, most_reach) * scene.tolerance
-  wobble = 2.0 * scene.tolerance / reach
-  arms = slicer.arms(edge, bend.along, reach, scene, _ => true)
-  first = arms.first() else return false
-  arms[1..].any(other => {
-    far = bend_between(first, other, reach) else return false
-    near = bend_between(first, other, reach * 3.0 / 8.0) else return false
-
-    // A smooth curve's bend shrinks with the distance, and so does that of a rim that's elsewhere.
-    if not (wobble < far <= 2.0 * bend.angle + wobble
-        and near >= max(0.55 * far, 0.5 * bend.angle)) {
-      return false
-    }
-
-    if min(near, far) >= crease_angle + wobble { return true }
-    (if is_blunt { min(near, far) } else { max(near, far) + wobble }) >= crease_angle
-      and not is_surely_under(edge, bend.along, edit slicer, scene, crease_angle)
-  })
-}
-
-// Says whether the surface runs so far and straight from an edge that it's plainly no crease.
-fn is_surely_under(
-  edge: Edge,
-  along: Vec3<F64>,
-  edit slicer: Slicer,
-  scene: Scene,
-  crease_angle: F64,
-) -> Bool {
-  reach = sure_reach * scene.tolerance
-  arms = slicer.arms(edge, along, reach, scene, _ => true)
-  arms is [first, second]
-    and arms.all(arm => arm.is_straight(reach, scene.tolerance))
-    and bend_between(first, second, reach) is some(angle)
-    and angle + 4.0 / sure_reach < crease_angle
-}
-
-// The angle between the straight lines to the points that are this far along two arms.
-fn bend_between(first: Arm, second: Arm, distance: F64) -> F64? {
-  (a, b) = (try first.point_at(distance), try second.point_at(distance))
-  a.cross(b).length().atan2(-a.dot(b))
-}
