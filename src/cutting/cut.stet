@@ -12,9 +12,9 @@ import ../picking/slivers { is_filler }
 import ../scene { Scene }
 import ../view { View }
 import ./blade { Blade }
-import ./contacts { contact_rims }
+import ./contacts { contact_segments }
+import ./cut_segments { CutSegment, contours_of, flat_contours, segments_across, segments_along }
 import ./fates { Fate, fate_of, find_ceilings }
-import ./rims { Rim, contours_of, flat_contours, rims_across, rims_along }
 import ./sheets { Sheets }
 import ./solids { Solids }
 
@@ -31,7 +31,7 @@ pub type Cut {
   pub readonly remnants: List<Remnant>,
 
   // The segments of the cut outline, in order of mesh.
-  pub readonly rims: List<Rim>,
+  pub readonly segments: List<CutSegment>,
 
   // The same, as they lie in the plane.
   flattened: Contours,
@@ -47,24 +47,24 @@ pub fn Cut.new(scene: Scene, take blade: Blade, meshes: [Mesh], view: View) -> C
   var fates = scene.faces.map(face => fate_of(face, blade))
   for face in solids.spare_faces { fates[face] = :removed }
 
-  var rims = rims_across(scene, blade, fates)
-  for face in find_ceilings(rims, sheets, solids, scene, blade) { fates[face] = :removed }
+  var segments = segments_across(scene, blade, fates)
+  for face in find_ceilings(segments, sheets, solids, scene, blade) { fates[face] = :removed }
 
-  rims.append(rims_along(sheets.sides, scene, rim => is_parted(rim, fates, solids)))
-  rims.append(contact_rims(sheets.sides, fates, scene, blade))
-  rims.sort_by_int(rim => rim.mesh)
-  flattened = flat_contours(rims, scene, blade)
-  closed = rims.filter(rim => solids.has(rim.mesh))
-  faces = contours_of(closed, rim => rim.mesh, corner => corner.position(scene))
+  segments.append(segments_along(sheets.sides, scene, segment => is_parted(segment, fates, solids)))
+  segments.append(contact_segments(sheets.sides, fates, scene, blade))
+  segments.sort_by_int(segment => segment.mesh)
+  flattened = flat_contours(segments, scene, blade)
+  closed = segments.filter(segment => solids.has(segment.mesh))
+  faces = contours_of(closed, segment => segment.mesh, corner => corner.position(scene))
   remnants = remnants_of(scene, blade, fates)
-  Cut { blade, fates, remnants, rims, flattened, faces }
+  Cut { blade, fates, remnants, segments, flattened, faces }
 }
 
 // Says whether the cut outline runs along an edge that's in the plane. A solid has a cut face
 // beside it just if the faces that stay don't pair off.
-fn is_parted(rim: Rim, fates: [Fate], solids: Solids) -> Bool {
-  staying = rim.faces.count(face => fates[face] != :removed)
-  if solids.has(rim.mesh) { staying % 2 == 1 } else { 0 < staying < rim.faces.size }
+fn is_parted(segment: CutSegment, fates: [Fate], solids: Solids) -> Bool {
+  staying = segment.faces.count(face => fates[face] != :removed)
+  if solids.has(segment.mesh) { staying % 2 == 1 } else { 0 < staying < segment.faces.size }
 }
 
 fn remnants_of(scene: Scene, blade: Blade, fates: [Fate]) -> List<Remnant> {

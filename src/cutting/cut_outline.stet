@@ -1,4 +1,4 @@
-// Draws the rims of a cut, as visible and hidden polylines.
+// Draws the segments of a cut, as visible and hidden polylines.
 
 import vectors { Vec2, Vec3 }
 import ../geometry/chains { Piece, Step, chains }
@@ -16,7 +16,7 @@ import ../scene { Scene }
 import ../view { View }
 import ./blade { Corner }
 import ./cut { Cut }
-import ./rims { Rim }
+import ./cut_segments { CutSegment }
 
 // One mesh's cut outline.
 pub type CutOutline {
@@ -28,24 +28,31 @@ pub type CutOutline {
   dashes: List<Dash>,
 }
 
-// One stretch of a rim, which runs between two of the outline's joints.
+// One stretch of a segment, which runs between two of the outline's joints.
 data Dash { joints: (Int, Int), triangle: Int, stretch: Stretch }
 
 pub fn cut_outlines(cut: Cut, scene: Scene, faces: Tree, surfaces: Surfaces) -> List<CutOutline> {
   proved require faces.is_of(scene)
 
-  cut.rims.chunks_by(rim => rim.mesh).map(rims => CutOutline(rims, scene, faces, surfaces))
+  cut.segments
+    .chunks_by(segment => segment.mesh)
+    .map(segments => CutOutline(segments, scene, faces, surfaces))
 }
 
-fn CutOutline.new(rims: [Rim], scene: Scene, faces: Tree, surfaces: Surfaces) -> CutOutline {
+fn CutOutline.new(
+  segments: [CutSegment],
+  scene: Scene,
+  faces: Tree,
+  surfaces: Surfaces,
+) -> CutOutline {
   proved require faces.is_of(scene)
 
-  var outline = CutOutline { mesh: rims[0].mesh, joints: [], dashes: [] }
+  var outline = CutOutline { mesh: segments[0].mesh, joints: [], dashes: [] }
   var welder = Welder(scene.tolerance), drawn = Set<(Int, Int)>()
-  for rim in rims {
-    (start, end) = (rim.ends.0.position(scene), rim.ends.1.position(scene))
-    from = outline.joint_for(rim.ends.0, start, edit welder)
-    to = outline.joint_for(rim.ends.1, end, edit welder)
+  for segment in segments {
+    (start, end) = (segment.ends.0.position(scene), segment.ends.1.position(scene))
+    from = outline.joint_for(segment.ends.0, start, edit welder)
+    to = outline.joint_for(segment.ends.1, end, edit welder)
 
     // Faces that lie on top of each other have one line between them.
     pair = (min(from, to), max(from, to))
@@ -53,8 +60,8 @@ fn CutOutline.new(rims: [Rim], scene: Scene, faces: Tree, surfaces: Surfaces) ->
     drawn.add(pair)
 
     sight = Sight.on_cut(start, end, scene.rounding, scene.tolerance)
-    for stretch in stretches_along(sight, rim.faces, scene, faces, surfaces) {
-      outline.dashes.push(Dash { joints: (from, to), triangle: rim.triangle(scene), stretch })
+    for stretch in stretches_along(sight, segment.faces, scene, faces, surfaces) {
+      outline.dashes.push(Dash { joints: (from, to), triangle: segment.triangle(scene), stretch })
     }
   }
 

@@ -7,7 +7,7 @@ import ../hiding/sight { Sight }
 import ../hiding/stretches { Span }
 import ../scene { Face, Scene }
 import ./blade { Blade }
-import ./rims { Rim, contours_of, flat_contours, rims_along }
+import ./cut_segments { CutSegment, contours_of, flat_contours, segments_along }
 import ./sheets { Sheets }
 import ./solids { Solids }
 
@@ -24,9 +24,9 @@ fn reaches_kept_side(face: Face, blade: Blade) -> Bool {
 }
 
 // Returns the solids' faces that lie in the plane, and have no material on its kept side. `across`
-// is from `rims_across`.
+// is from `segments_across`.
 pub fn find_ceilings(
-  across: [Rim],
+  across: [CutSegment],
   sheets: Sheets,
   solids: Solids,
   scene: Scene,
@@ -39,12 +39,13 @@ pub fn find_ceilings(
 
   if level_faces.is_empty() { return [] }
 
-  // These rims go round the material that's just on the kept side.
-  along = rims_along(sheets.sides, scene, rim => {
-    rim.faces.count(face => reaches_kept_side(scene.faces[face], blade)) % 2 == 1
+  // These segments go round the material that's just on the kept side.
+  along = segments_along(sheets.sides, scene, segment => {
+    segment.faces.count(face => reaches_kept_side(scene.faces[face], blade)) % 2 == 1
   })
 
-  material = flat_contours((across + along).filter(rim => solids.has(rim.mesh)), scene, blade)
+  material =
+    flat_contours((across + along).filter(segment => solids.has(segment.mesh)), scene, blade)
   var ceilings = overhanging_sheets(sheets, along, scene, blade)
   for face in level_faces {
     if sheets.widest[face] == face and not is_inside(scene.faces[face], material, scene, blade) {
@@ -67,22 +68,27 @@ fn is_inside(face: Face, material: Contours, scene: Scene, blade: Blade) -> Bool
     .any(part => part.from <= 0.0 < part.to)
 }
 
-// Returns the sheets that one of these rims runs across. Each belongs to a shell that rests on
+// Returns the sheets that one of these segments runs across. Each belongs to a shell that rests on
 // another of its mesh, and reaches out past it.
-fn overhanging_sheets(sheets: Sheets, rims: [Rim], scene: Scene, blade: Blade) -> Set<Int> {
+fn overhanging_sheets(
+  sheets: Sheets,
+  segments: [CutSegment],
+  scene: Scene,
+  blade: Blade,
+) -> Set<Int> {
   borders = sheets.sides.filter(side => blade.holds(scene.faces[side.face].corners))
   outlines = contours_of(
-    borders.map(side => Rim.along([side], scene)),
-    rim => sheets.widest[rim.faces[0]],
+    borders.map(side => CutSegment.along([side], scene)),
+    segment => sheets.widest[segment.faces[0]],
     corner => blade.flatten(corner.position(scene)),
   )
 
   var crossed = Set<Int>()
-  for rim in rims {
-    sight = rim.flat_sight(2.0 * scene.tolerance, scene, blade) else continue
+  for segment in segments {
+    sight = segment.flat_sight(2.0 * scene.tolerance, scene, blade) else continue
     for (sheet, chords) in outlines.chords_near(sight) {
       spans = parts_within(chords, 0.0).filter_map(part => Span.between(part.from, part.to))
-      if scene.mesh_of(scene.faces[sheet]) == rim.mesh
+      if scene.mesh_of(scene.faces[sheet]) == segment.mesh
           and spans.any(it => it.to - it.from > sight.slack()) {
         crossed.add(sheet)
       }

@@ -20,7 +20,7 @@ pub fn lies_on(
   faces: Tree,
   surfaces: Surfaces,
 ) -> Bool {
-  // No line is drawn along the bumps of a rough, flat surface, so they mustn't hide its rim.
+  // No line is drawn along the bumps of a rough, flat surface, so they mustn't hide its edges.
   if own_faces.any(own => surfaces.join_flat(own, screen.face)) { return true }
 
   // A vertex that counts as on a section's plane may stand above it, but mustn't hide the cut.

@@ -13,9 +13,9 @@ import ../mesh { Mesh }
 import ../picking/edges { Edge, are_distinct, knows_its_faces, with_others }
 import ../scene { Scene, slight_angle }
 import ../view { View }
+import ./edge_index { Lines }
 import ./hints { Bend, Hint, Shape, find_hints }
-import ./lines { Lines }
-import ./slices { Arm, Slicer, least_reach, most_reach }
+import ./walks { Arm, Slicer, least_reach, most_reach }
 
 // A line isn't lost if there's another within this many tolerances. Joining vertices may have moved
 // it by one more.

@@ -10,7 +10,7 @@ import ../picking/kinds { Kind }
 import ../picking/sides { Side, is_fold, lists, sides_among, were_flat }
 import ../scene { Scene, slight_angle }
 import ../view { View }
-import ./slices { is_dead_end, least_bend, least_reach, lie_together }
+import ./walks { is_dead_end, least_bend, least_reach, lie_together }
 
 // What an edge may be. A border or a rim has the way that it runs, which joining vertices hasn't
 // made zigzag. A rim is a crease, or a silhouette that bends about enough for one.

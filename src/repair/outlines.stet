@@ -14,9 +14,9 @@ import ../hiding/tree { Screen, Tree }
 import ../picking/edges { Edge, are_distinct, has_ends, in_order, is_in_one_mesh, knows_its_faces }
 import ../picking/surfaces { Surfaces }
 import ../scene { Scene, slight_angle }
+import ./edge_index { Lines }
 import ./folds { find_folds }
-import ./lines { Lines }
-import ./slices { Slicer }
+import ./walks { Slicer }
 
 // A line stands for an outline that's within this many tolerances of it on the page.
 const reach_tolerances = 2.0
