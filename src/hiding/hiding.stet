@@ -88,7 +88,7 @@ pub fn stretches_of(scene: Scene, faces: Tree, surfaces: Surfaces, edge: Edge) -
   }
 
   // Any span that's longer than the slack is hidden, if other faces cover it between them.
-  claim every span: Shadow {
+  claim every span: Span {
     if span.to - span.from > sight_of(scene, edge).slack() and every place in span.from..span.to {
       must_be_hidden(place, edge.faces, scene, faces, surfaces, sight_of(scene, edge))
     } {
@@ -123,7 +123,7 @@ pub fn stretches_along(
   }
 
   // Nothing shows through what's kept, or through a cut face.
-  claim every span: Shadow {
+  claim every span: Span {
     if span.to - span.from > sight.slack() and every place in span.from..span.to {
       must_be_hidden(place, own_faces, scene, faces, surfaces, sight)
     } {

@@ -147,13 +147,13 @@ pub fn Sight.surroundings(self, place: Place) -> Bounds {
 
 // Returns the part of the edge that has the line from `a` to `b` within `reach` of it on the page,
 // straight across to its left or right.
-pub fn Sight.part_beside(self, a: Vec3<F64>, b: Vec3<F64>, reach: F64) -> Shadow? {
+pub fn Sight.part_beside(self, a: Vec3<F64>, b: Vec3<F64>, reach: F64) -> Span? {
   (limit, offset_a, offset_b) = (reach * @length, @offset(a), @offset(b))
   if min(offset_a, offset_b) > limit or max(offset_a, offset_b) < -limit { return none }
 
   first = @place_beside(a.mix(b, share_beyond(limit, offset_a, offset_b)))
   last = @place_beside(b.mix(a, share_beyond(limit, offset_b, offset_a)))
-  if first == last { none } else { Shadow { from: min(first, last), to: max(first, last) } }
+  if first == last { none } else { Span { from: min(first, last), to: max(first, last) } }
 }
 
 // A line's offset runs from `start` to `end`. Returns the share of it before that's within `limit`.

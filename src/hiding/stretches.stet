@@ -72,14 +72,14 @@ pub spec fn is_near_shadow(shadows: [Shadow], place: Int, slack: Int) -> Bool {
 }
 
 // Between them, the shadows cover all of the span.
-spec fn fill(shadows: [Shadow], span: Shadow) -> Bool {
+spec fn fill(shadows: [Shadow], span: Span) -> Bool {
   every place in span.from..span.to { is_near_shadow(shadows, place, 0) }
 }
 
-// No visible stretch overlaps the shadow.
-pub spec fn is_dark(stretches: [Stretch], shadow: Shadow) -> Bool {
+// No visible stretch overlaps the span.
+pub spec fn is_dark(stretches: [Stretch], span: Span) -> Bool {
   every stretch in stretches {
-    stretch.visibility == :hidden or shadow.to <= stretch.from or stretch.to <= shadow.from
+    stretch.visibility == :hidden or span.to <= stretch.from or stretch.to <= span.from
   }
 }
 
@@ -118,7 +118,7 @@ pub fn divide(take shadows: List<Shadow>, slack: Place) -> List<Stretch> {
   claim is_hidden_only_near(result, old shadows, slack)
 
   // Nor does anything show through the seam where shadows meet.
-  claim every span: Shadow {
+  claim every span: Span {
     if span.to - span.from > slack and fill(old shadows, span) { is_dark(result, span) }
   }
 
@@ -128,7 +128,7 @@ pub fn divide(take shadows: List<Shadow>, slack: Place) -> List<Stretch> {
     every place in run.from - slack..run.to + slack { is_near_shadow(old shadows, place, slack) }
   }
 
-  prove every span: Shadow {
+  prove every span: Span {
     if fill(old shadows, span) {
       any run in runs { run.from <= span.from and span.to <= run.to }
     }
@@ -139,7 +139,7 @@ pub fn divide(take shadows: List<Shadow>, slack: Place) -> List<Stretch> {
   fill_between(runs, slack)
 }
 
-proof fn one_run_fills(runs: [Shadow], span: Shadow, slack: Place) {
+proof fn one_run_fills(runs: [Shadow], span: Span, slack: Place) {
   require are_apart(runs, slack), fill(runs, span)
   claim any run in runs { run.from <= span.from and span.to <= run.to }
 

@@ -8,15 +8,15 @@ import ../scene { Scene }
 
 // The edges are numbered in the order that they're added. A tree can't grow, so there are several,
 // and each is over twice the size of the next.
-pub type Lines { trees: List<Contours> = [], count: Int = 0 }
+pub type EdgeIndex { trees: List<Contours> = [], count: Int = 0 }
 
-pub fn Lines.new(edges: [Edge], scene: Scene) -> Lines {
-  var lines = Lines {}
-  lines.add(edges, scene)
-  lines
+pub fn EdgeIndex.new(edges: [Edge], scene: Scene) -> EdgeIndex {
+  var index = EdgeIndex {}
+  index.add(edges, scene)
+  index
 }
 
-pub fn Lines.add(edit self, edges: [Edge], scene: Scene) {
+pub fn EdgeIndex.add(edit self, edges: [Edge], scene: Scene) {
   var contours = List<Contour>()
   for edge in edges {
     (start, end) = scene.kept_ends(edge.from, edge.to)
@@ -33,13 +33,13 @@ pub fn Lines.add(edit self, edges: [Edge], scene: Scene) {
 
 // Returns the numbers of the edges whose kept parts come within `reach` of a line, straight across
 // to its left or right.
-pub fn Lines.beside(self, sight: Sight, reach: F64) -> List<Int> {
+pub fn EdgeIndex.beside(self, sight: Sight, reach: F64) -> List<Int> {
   @trees.flat_map(tree => tree.owners_beside(sight, reach))
 }
 
 // Says whether the kept part of an edge is within `reach` of a point, in space or on the page, and
 // its number passes a test.
-pub fn Lines.any_near(
+pub fn EdgeIndex.any_near(
   self,
   point: Vec3<F64>,
   reach: F64,

@@ -1,6 +1,6 @@
 // Adds the rims, borders and silhouettes that are lost among faces too narrow to show a bend.
 //
-// A hint says where such a line may be. It's drawn if a slice across the surface shows it too, and
+// A hint says where such a line may be. It's drawn if a walk across the surface shows it too, and
 // no other line already stands for it.
 
 import vectors { Vec3 }
@@ -13,9 +13,9 @@ import ../mesh { Mesh }
 import ../picking/edges { Edge, are_distinct, knows_its_faces, with_others }
 import ../scene { Scene, slight_angle }
 import ../view { View }
-import ./edge_index { Lines }
+import ./edge_index { EdgeIndex }
 import ./hints { Bend, Hint, Shape, find_hints }
-import ./walks { Arm, Slicer, least_reach, most_reach }
+import ./walks { Arm, Walker, least_reach, most_reach }
 
 // A line isn't lost if there's another within this many tolerances. Joining vertices may have moved
 // it by one more.
@@ -63,11 +63,11 @@ pub fn with_fine_lines(
 
   var stand_ins = StandIns {
     edges,
-    lines: Lines(edges, scene),
+    lines: EdgeIndex(edges, scene),
     outline: visible_contours(cut_outlines, scene),
   }
 
-  var slicer = Slicer(), found = List<Edge>()
+  var walker = Walker(), found = List<Edge>()
   var edge_counts = List.filled(scene.points.size, 0)
   for edge in edges {
     for end in [edge.from, edge.to] { edge_counts[end] += 1 }
@@ -83,7 +83,7 @@ pub fn with_fine_lines(
       hints.filter(hint => round_of(hint.shape) == round),
       edge => (round == 0 and (edge_counts[edge.from] == 1 or edge_counts[edge.to] == 1))
         or not stand_ins.cover(edge, round > 0, scene),
-      hint => is_real(hint, edit slicer, scene, faces, crease_angle),
+      hint => is_real(hint, edit walker, scene, faces, crease_angle),
     )
 
     stand_ins.lines.add(lost, scene)
@@ -128,7 +128,7 @@ fn lost_runs(hints: [Hint], is_lost: fn(Edge) -> Bool, passes: fn(Hint) -> Bool)
 }
 
 // The lines that are drawn so far. `lines` has the same numbers as `edges`.
-type StandIns { edges: List<Edge>, lines: Lines, outline: Contours }
+type StandIns { edges: List<Edge>, lines: EdgeIndex, outline: Contours }
 
 // Says whether there's a line of its mesh near an edge all the way along. A fold wanders in depth,
 // so for that only the page counts.
@@ -142,23 +142,23 @@ fn StandIns.cover(self, edge: Edge, is_fold: Bool, scene: Scene) -> Bool {
   })
 }
 
-fn is_real(hint: Hint, edit slicer: Slicer, scene: Scene, faces: Tree, crease_angle: F64) -> Bool {
+fn is_real(hint: Hint, edit walker: Walker, scene: Scene, faces: Tree, crease_angle: F64) -> Bool {
   // Rounding can turn a tiny triangle any way, so the edge's own direction is tried too.
   edge = hint.edge
   run = scene.points[edge.to].position - scene.points[edge.from].position
   match hint.shape {
-    :border(given) => [given, run].any(along => is_open(edge, along, edit slicer, scene, faces))
+    :border(given) => [given, run].any(along => is_open(edge, along, edit walker, scene, faces))
     :rim(bend) => [bend.along, run].any(along => {
-      is_sharp(edge, Bend { ..bend, along }, edit slicer, scene, crease_angle)
+      is_sharp(edge, Bend { ..bend, along }, edit walker, scene, crease_angle)
     })
-    :given_fold | :joined_fold => slicer.turns_away(edge, scene)
+    :given_fold | :joined_fold => walker.turns_away(edge, scene)
   }
 }
 
 // Says whether there's a wide surface on one side of an edge, and none across a mere crack.
-fn is_open(edge: Edge, along: Vec3<F64>, edit slicer: Slicer, scene: Scene, faces: Tree) -> Bool {
+fn is_open(edge: Edge, along: Vec3<F64>, edit walker: Walker, scene: Scene, faces: Tree) -> Bool {
   (reach, near) = (least_reach * scene.tolerance, 1.5 * scene.tolerance)
-  arms = slicer.arms(edge, along, reach, scene, _ => true)
+  arms = walker.arms(edge, along, reach, scene, _ => true)
   inward = arms.first()?.point_at(reach) else return false
   middle = scene.points[edge.from].position.mix(scene.points[edge.to].position, 0.5)
   probe = middle - inward.normalize_or_zero() * (2.0 * near)
@@ -168,14 +168,14 @@ fn is_open(edge: Edge, along: Vec3<F64>, edit slicer: Slicer, scene: Scene, face
   })
 }
 
-// Says whether a slice across an edge has the bend that its faces seem to.
-fn is_sharp(edge: Edge, bend: Bend, edit slicer: Slicer, scene: Scene, crease_angle: F64) -> Bool {
-  // Where the faces bend too little, the slice goes farther, and gets no benefit of the doubt.
+// Says whether a walk across an edge has the bend that its faces seem to.
+fn is_sharp(edge: Edge, bend: Bend, edit walker: Walker, scene: Scene, crease_angle: F64) -> Bool {
+  // Where the faces bend too little, the walk goes farther, and gets no benefit of the doubt.
   is_blunt = bend.angle + slight_angle < crease_angle
   least = if is_blunt { 2.0 * least_reach } else { least_reach }
   reach = (4.0 / bend.angle).clamp(least, most_reach) * scene.tolerance
   wobble = 2.0 * scene.tolerance / reach
-  arms = slicer.arms(edge, bend.along, reach, scene, _ => true)
+  arms = walker.arms(edge, bend.along, reach, scene, _ => true)
   first = arms.first() else return false
   arms[1..].any(other => {
     far = bend_between(first, other, reach) else return false
@@ -189,7 +189,7 @@ fn is_sharp(edge: Edge, bend: Bend, edit slicer: Slicer, scene: Scene, crease_an
 
     if min(near, far) >= crease_angle + wobble { return true }
     (if is_blunt { min(near, far) } else { max(near, far) + wobble }) >= crease_angle
-      and not is_surely_under(edge, bend.along, edit slicer, scene, crease_angle)
+      and not is_surely_under(edge, bend.along, edit walker, scene, crease_angle)
   })
 }
 
@@ -197,12 +197,12 @@ fn is_sharp(edge: Edge, bend: Bend, edit slicer: Slicer, scene: Scene, crease_an
 fn is_surely_under(
   edge: Edge,
   along: Vec3<F64>,
-  edit slicer: Slicer,
+  edit walker: Walker,
   scene: Scene,
   crease_angle: F64,
 ) -> Bool {
   reach = sure_reach * scene.tolerance
-  arms = slicer.arms(edge, along, reach, scene, _ => true)
+  arms = walker.arms(edge, along, reach, scene, _ => true)
   arms is [first, second]
     and arms.all(arm => arm.is_straight(reach, scene.tolerance))
     and bend_between(first, second, reach) is some(angle)

@@ -9,14 +9,14 @@ import ../cutting/cut_outline { CutOutline, visible_contours }
 import ../geometry/bounds { Bounds }
 import ../geometry/contours { Contours }
 import ../hiding/hiding { sight_of, stretches_of }
-import ../hiding/stretches { Place, Shadow, fraction_at, whole }
+import ../hiding/stretches { Place, Span, fraction_at, whole }
 import ../hiding/tree { Screen, Tree }
 import ../picking/edges { Edge, are_distinct, has_ends, in_order, is_in_one_mesh, knows_its_faces }
 import ../picking/surfaces { Surfaces }
 import ../scene { Scene, slight_angle }
-import ./edge_index { Lines }
+import ./edge_index { EdgeIndex }
 import ./folds { find_folds }
-import ./walks { Slicer }
+import ./walks { Walker }
 
 // A line stands for an outline that's within this many tolerances of it on the page.
 const reach_tolerances = 2.0
@@ -55,7 +55,7 @@ pub fn mend_outlines(
 
   outline = visible_contours(cut_outlines, scene)
   drawn = Set.of(edges.map(edge => (edge.from, edge.to)))
-  var lines = Lines(edges, scene), shown = Map<Int, List<Shadow>>(), slicer = Slicer()
+  var lines = EdgeIndex(edges, scene), shown = Map<Int, List<Span>>(), walker = Walker()
   for fold in folds {
     invariant every edge in edges { is_in_one_mesh(edge, scene) and knows_its_faces(edge, scene) }
     invariant every edge in edges { edge.kind == :silhouette or (old edges).has(edge) }
@@ -67,7 +67,7 @@ pub fn mend_outlines(
     if gaps.is_empty() { continue }
     places_on_fold = gaps.map(gap => kept.place_at((gap.from + gap.to) / 2))
     if places_on_fold.any(place => is_at_brink(fold, place, scene, faces, cut_away))
-        or slicer.turns_away(fold, scene) {
+        or walker.turns_away(fold, scene) {
       lines.add([fold], scene)
       edges.push(fold)
     }
@@ -81,19 +81,19 @@ pub fn mend_outlines(
 fn find_gaps(
   fold: Edge,
   edges: [Edge],
-  lines: Lines,
-  edit shown: Map<Int, List<Shadow>>,
+  lines: EdgeIndex,
+  edit shown: Map<Int, List<Span>>,
   scene: Scene,
   faces: Tree,
   surfaces: Surfaces,
-) -> List<Shadow> {
+) -> List<Span> {
   proved require faces.is_of(scene) and knows_its_faces(fold, scene)
   proved require every edge in edges { knows_its_faces(edge, scene) }
 
   // A surface that's seen edge on has countless folds, each behind countless faces. So it's far
   // quicker to find the lines beside a fold first, and only then to see whether it shows.
   (sight, reach) = (sight_of(scene, fold), reach_tolerances * scene.tolerance)
-  var closed = List<Shadow>(), rest: List<Shadow> = [Shadow { from: 0, to: whole }]
+  var closed = List<Span>(), rest: List<Span> = [Span { from: 0, to: whole }]
   for number in lines.beside(sight, reach) {
     (start, end) = scene.kept_ends(edges[number].from, edges[number].to)
     if not shown.has(number) {
@@ -114,7 +114,7 @@ fn find_gaps(
   gaps
 }
 
-fn close_outlined_gaps(edit gaps: List<Shadow>, fold: Edge, outline: Contours, scene: Scene) {
+fn close_outlined_gaps(edit gaps: List<Span>, fold: Edge, outline: Contours, scene: Scene) {
   if gaps.is_empty() { return }
   sight = sight_of(scene, fold)
   for closed in outline.parts_beside(sight, reach_tolerances * scene.tolerance, _ => true) {
@@ -122,20 +122,20 @@ fn close_outlined_gaps(edit gaps: List<Shadow>, fold: Edge, outline: Contours, s
   }
 }
 
-fn visible_parts(edge: Edge, scene: Scene, faces: Tree, surfaces: Surfaces) -> List<Shadow> {
+fn visible_parts(edge: Edge, scene: Scene, faces: Tree, surfaces: Surfaces) -> List<Span> {
   proved require faces.is_of(scene) and knows_its_faces(edge, scene)
 
   stretches_of(scene, faces, surfaces, edge)
     .filter(stretch => stretch.visibility == :visible)
-    .map(stretch => Shadow { from: stretch.from, to: stretch.to })
+    .map(stretch => Span { from: stretch.from, to: stretch.to })
 }
 
 // Returns what's left of the gaps, apart from pieces that are no longer than `slack`.
-fn without(gaps: [Shadow], closed: Shadow, slack: Place) -> List<Shadow> {
-  var rest = List<Shadow>()
+fn without(gaps: [Span], closed: Span, slack: Place) -> List<Span> {
+  var rest = List<Span>()
   for gap in gaps {
     for (from, to) in [(gap.from, min(gap.to, closed.from)), (max(gap.from, closed.to), gap.to)] {
-      if to - from > slack { rest.push(Shadow { from, to }) }
+      if to - from > slack { rest.push(Span { from, to }) }
     }
   }
 

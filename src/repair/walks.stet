@@ -1,4 +1,4 @@
-// Measures the shape of a surface at an edge, by following it away from there in a plane.
+// Measures the shape of a surface at an edge, by walking away from there in a plane.
 //
 // The faces of a fine curve are too narrow to say which way they point. But a path across many of
 // them is as sure as one wide face.
@@ -8,7 +8,7 @@ import ../picking/edges { Edge }
 import ../picking/sides { Side, sides_among }
 import ../scene { Scene, slight_angle }
 
-// A slice across a rim goes this many tolerances each way. The gentler the bend, the farther it
+// A walk across a rim goes this many tolerances each way. The gentler the bend, the farther it
 // goes.
 pub const least_reach = 8.0
 pub const most_reach = 40.0
@@ -23,7 +23,7 @@ const most_faces = 1000
 // A surface has turned away once it has gone back this many tolerances on the page.
 const turn_tolerances = 2.0
 
-// Says whether two unit vectors are too close for a short slice to tell them apart.
+// Says whether two unit vectors are too close for a short walk to tell them apart.
 pub fn lie_together(a: Vec3<F64>, b: Vec3<F64>) -> Bool {
   a.dot(b) > 0.0 and a.cross(b).length() <= 2.0 / least_reach
 }
@@ -76,17 +76,17 @@ pub fn Arm.is_straight(self, reach: F64, slack: F64) -> Bool {
   @corners[..@corners.size - 1].all(corner => corner.cross(end).length() <= slack * end.length())
 }
 
-// Most drawings take no slice, so the sides are only listed for the first.
-pub type Slicer { sides: List<Side> = [] }
+// Most drawings take no walk, so the sides are only listed for the first.
+pub type Walker { sides: List<Side> = [] }
 
-pub fn Slicer.new() -> Slicer { Slicer {} }
+pub fn Walker.new() -> Walker { Walker {} }
 
 // Returns an arm for each way from an edge, in the plane that's square to `along`. Each stops at a
 // border, once it's `reach` long, or at its first corner that fails a test.
 //
 // Returns none of them if they cross no more than a seam between wide faces, since those faces have
 // already decided the edge.
-pub fn Slicer.arms(
+pub fn Walker.arms(
   edit self,
   edge: Edge,
   along: Vec3<F64>,
@@ -139,7 +139,7 @@ pub fn Slicer.arms(
 }
 
 // Returns the ways from the side between two points.
-fn Slicer.ways_between(self, a: Int, b: Int, scene: Scene) -> List<Way> {
+fn Walker.ways_between(self, a: Int, b: Int, scene: Scene) -> List<Way> {
   ends = (min(a, b), max(a, b))
   rest = @sides[@sides.partition_point(side => side.edge() < ends)..]
   meeting = rest[..rest.find_where(side => side.edge() != ends) else rest.size]
@@ -148,19 +148,19 @@ fn Slicer.ways_between(self, a: Int, b: Int, scene: Scene) -> List<Way> {
 
 // Says whether the surface goes back to the same side of an edge on the page, every way from it. It
 // mustn't first go more than the tolerance to the other side.
-pub fn Slicer.turns_away(edit self, edge: Edge, scene: Scene) -> Bool {
+pub fn Walker.turns_away(edit self, edge: Edge, scene: Scene) -> Bool {
   run = scene.points[edge.to].position - scene.points[edge.from].position
   along = run.xy().normalize() else return false
   [along, -along].any(forward => {
-    // A slice along the line of sight may run off the end of a short wall.
+    // A walk along the line of sight may run off the end of a short wall.
     @turns_left(edge, forward, Vec3.of(forward, 0.0), scene)
       or (run.xy().length() > least_reach * scene.tolerance
         and @turns_left(edge, forward, run, scene))
   })
 }
 
-// The same, for the side that's left of `forward`, and a slice that's square to `along`.
-fn Slicer.turns_left(
+// The same, for the side that's left of `forward`, and a walk that's square to `along`.
+fn Walker.turns_left(
   edit self,
   edge: Edge,
   forward: Vec2<F64>,
