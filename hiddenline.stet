@@ -71,10 +71,10 @@ pub fn draw(meshes: [Mesh], view: View, crease_degrees: F64, tolerance: F64 = 0.
 
   scene = Scene(meshes, view, tolerance)
   (edges, surfaces, patch_edges) = drawn_edges(scene, meshes, crease_degrees.to_radians())
-  faces = tree_for(edges, scene, surfaces)
-  mended = mend_outlines(edges, scene, faces, surfaces)
-  complete = with_fine_lines(mended, scene, meshes, view, faces, crease_degrees.to_radians())
-  lines_of(with_others(complete, patch_edges, scene), scene, faces, surfaces, meshes, view)
+  tree = tree_for(edges, scene, surfaces)
+  mended = mend_outlines(edges, scene, tree, surfaces)
+  complete = with_fine_lines(mended, scene, meshes, view, tree, crease_degrees.to_radians())
+  lines_of(with_others(complete, patch_edges, scene), scene, tree, surfaces, meshes, view)
 }
 
 // Returns the drawing of what a section leaves of some meshes, with its cut outline and hatching.
@@ -126,14 +126,14 @@ fn section_lines(
   hatches = rule_hatches(cut, section, scene, view)
 
   (edges, surfaces, patch_edges) = drawn_edges(scene, meshes, crease_degrees.to_radians())
-  faces = tree_for(edges, scene, surfaces)
-  hatching = hatch_lines(hatches, cut.blade, scene, faces, surfaces, view)
-  outlines = cut_outlines(cut, scene, faces, surfaces)
-  mended = mend_outlines(edges, scene, faces, surfaces, outlines)
+  tree = tree_for(edges, scene, surfaces)
+  hatching = hatch_lines(hatches, cut.blade, scene, tree, surfaces, view)
+  outlines = cut_outlines(cut, scene, tree, surfaces)
+  mended = mend_outlines(edges, scene, tree, surfaces, outlines)
   complete =
-    with_fine_lines(mended, scene, meshes, view, faces, crease_degrees.to_radians(), outlines)
+    with_fine_lines(mended, scene, meshes, view, tree, crease_degrees.to_radians(), outlines)
   edge_lines =
-    lines_of(with_others(complete, patch_edges, scene), scene, faces, surfaces, meshes, view)
+    lines_of(with_others(complete, patch_edges, scene), scene, tree, surfaces, meshes, view)
   cut_lines = outlines.flat_map(outline => outline.lines(scene, meshes, view)) + hatching
   proof other_lines_keep_cover(edge_lines, cut_lines, scene)
   edge_lines + cut_lines

@@ -44,16 +44,16 @@ pub spec fn covers_kept_once(lines: [Polyline], scene: Scene) -> Bool {
   }
 }
 
-// `edges` and `faces` are the scene's, and the scene is of `meshes` and `view`.
+// `edges` and `tree` are the scene's, and the scene is of `meshes` and `view`.
 pub fn lines_of(
   take edges: List<Edge>,
   scene: Scene,
-  take faces: Tree,
+  take tree: Tree,
   surfaces: Surfaces,
   meshes: [Mesh],
   view: View,
 ) -> List<Polyline> {
-  proved require scene.is_from(meshes) and faces.is_of(scene) and are_distinct(edges, scene)
+  proved require scene.is_from(meshes) and tree.is_of(scene) and are_distinct(edges, scene)
   proved require every edge in edges { knows_its_faces(edge, scene) }
   claim covers_kept_once(result, scene)
   claim if scene.cut is none { covers_once(result) }
@@ -75,18 +75,18 @@ pub fn lines_of(
   claim every line in result {
     every source in line.sources {
       any edge in old edges {
-        any stretch in kept_stretches(scene, old faces, surfaces, edge) {
+        any stretch in kept_stretches(scene, old tree, surfaces, edge) {
           draws(line, source, Segment { stroke: Stroke(edge, scene, meshes, view), stretch })
         }
       }
     }
   }
 
-  segments = segments_of(edges, scene, faces, surfaces, meshes, view)
+  segments = segments_of(edges, scene, tree, surfaces, meshes, view)
 
   // These are large, so they're freed before the lines are made.
   _ = take edges
-  _ = take faces
+  _ = take tree
 
   lines = join(segments)
   proof joining_keeps_cover(lines, segments, scene)
@@ -110,18 +110,18 @@ spec fn cover_once(segments: [Segment], scene: Scene) -> Bool {
 fn segments_of(
   edges: [Edge],
   scene: Scene,
-  faces: Tree,
+  tree: Tree,
   surfaces: Surfaces,
   meshes: [Mesh],
   view: View,
 ) -> List<Segment> {
-  proved require scene.is_from(meshes) and faces.is_of(scene) and are_distinct(edges, scene)
+  proved require scene.is_from(meshes) and tree.is_of(scene) and are_distinct(edges, scene)
   proved require every edge in edges { knows_its_faces(edge, scene) }
   claim cover_once(result, scene)
   claim every segment in result {
     any edge in edges {
       identical(segment.stroke, Stroke(edge, scene, meshes, view))
-        and kept_stretches(scene, faces, surfaces, edge).has(segment.stretch)
+        and kept_stretches(scene, tree, surfaces, edge).has(segment.stretch)
     }
   }
 
@@ -140,7 +140,7 @@ fn segments_of(
     }
 
     stroke = Stroke(edge, scene, meshes, view)
-    stretches = kept_stretches(scene, faces, surfaces, edge)
+    stretches = kept_stretches(scene, tree, surfaces, edge)
 
     proof new_edge_is_covered_once(
       segments,
@@ -156,11 +156,11 @@ fn segments_of(
 }
 
 // Returns the stretches of an edge's kept part, with places along the whole edge.
-fn kept_stretches(scene: Scene, faces: Tree, surfaces: Surfaces, edge: Edge) -> List<Stretch> {
-  proved require faces.is_of(scene) and knows_its_faces(edge, scene)
+fn kept_stretches(scene: Scene, tree: Tree, surfaces: Surfaces, edge: Edge) -> List<Stretch> {
+  proved require tree.is_of(scene) and knows_its_faces(edge, scene)
   spec kept = scene.kept_span(edge.from, edge.to)
   claim if kept.from == 0 and kept.to == whole {
-    result == stretches_of(scene, faces, surfaces, edge)
+    result == stretches_of(scene, tree, surfaces, edge)
   }
 
   claim not result.is_empty() and every stretch in result { stretch.from < stretch.to }
@@ -169,7 +169,7 @@ fn kept_stretches(scene: Scene, faces: Tree, surfaces: Surfaces, edge: Edge) -> 
   }
 
   stretches =
-    fit_into(scene.kept_span(edge.from, edge.to), stretches_of(scene, faces, surfaces, edge))
+    fit_into(scene.kept_span(edge.from, edge.to), stretches_of(scene, tree, surfaces, edge))
   prove times_covered(stretches, kept.from) == 1
   stretches
 }

@@ -107,7 +107,7 @@ pub fn Stroke.new(edge: Edge, scene: Scene, meshes: [Mesh], view: View) -> Strok
 // Where vertices were joined, an edge is named as one of its own triangles names it. An edge along
 // a sliver may be only part of a side of each of them.
 fn vertices_of(edge: Edge, scene: Scene, mesh: Mesh) -> (Int, Int) {
-  for number in edge.faces {
+  for number in edge.face_numbers {
     face = scene.faces[number]
     if face.corners.find(edge.from) is some(from) and face.corners.find(edge.to) is some(to) {
       return (mesh.triangles[face.triangle][from], mesh.triangles[face.triangle][to])

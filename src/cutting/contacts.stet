@@ -39,8 +39,9 @@ fn borders_of(
   blade: Blade,
 ) -> Map<Int, List<CutSegment>> {
   segments = segments_along(level_sides, scene, segment => {
-    segment.faces.count(face => fates[face] == fate and blade.holds(scene.faces[face].corners)) % 2
-      == 1
+    segment.face_numbers.count(
+      face => fates[face] == fate and blade.holds(scene.faces[face].corners)
+    ) % 2 == 1
   })
 
   segments.group_by(segment => segment.mesh)

@@ -37,7 +37,7 @@ pub type Cut {
   flattened: Contours,
 
   // The closed contours around the solids' cut faces.
-  pub readonly faces: Contours,
+  pub readonly face_contours: Contours,
 }
 
 // The scene is of `meshes` and `view`.
@@ -55,16 +55,16 @@ pub fn Cut.new(scene: Scene, take blade: Blade, meshes: [Mesh], view: View) -> C
   segments.sort_by_int(segment => segment.mesh)
   flattened = flat_contours(segments, scene, blade)
   closed = segments.filter(segment => solids.has(segment.mesh))
-  faces = contours_of(closed, segment => segment.mesh, corner => corner.position(scene))
+  face_contours = contours_of(closed, segment => segment.mesh, corner => corner.position(scene))
   remnants = remnants_of(scene, blade, fates)
-  Cut { blade, fates, remnants, segments, flattened, faces }
+  Cut { blade, fates, remnants, segments, flattened, face_contours }
 }
 
 // Says whether the cut outline runs along an edge that's in the plane. A solid has a cut face
 // beside it just if the faces that stay don't pair off.
 fn is_parted(segment: CutSegment, fates: [Fate], solids: Solids) -> Bool {
-  staying = segment.faces.count(face => fates[face] != :removed)
-  if solids.has(segment.mesh) { staying % 2 == 1 } else { 0 < staying < segment.faces.size }
+  staying = segment.face_numbers.count(face => fates[face] != :removed)
+  if solids.has(segment.mesh) { staying % 2 == 1 } else { 0 < staying < segment.face_numbers.size }
 }
 
 fn remnants_of(scene: Scene, blade: Blade, fates: [Fate]) -> List<Remnant> {
@@ -107,7 +107,7 @@ pub fn Cut.shadows_on(self, sight: Sight) -> List<Shadow> {
   all = Span { from: 0, to: whole }
   if sight.part_behind(all, point => @blade.distance_behind(point)) is none { return [] }
 
-  @faces.parts_enclosed(sight).filter_map(span => {
+  @face_contours.parts_enclosed(sight).filter_map(span => {
     sight.part_behind(span, point => @blade.distance_behind(point))
   })
 }

@@ -31,21 +31,21 @@ pub type CutOutline {
 // One stretch of a segment, which runs between two of the outline's joints.
 data Dash { joints: (Int, Int), triangle: Int, stretch: Stretch }
 
-pub fn cut_outlines(cut: Cut, scene: Scene, faces: Tree, surfaces: Surfaces) -> List<CutOutline> {
-  proved require faces.is_of(scene)
+pub fn cut_outlines(cut: Cut, scene: Scene, tree: Tree, surfaces: Surfaces) -> List<CutOutline> {
+  proved require tree.is_of(scene)
 
   cut.segments
     .chunks_by(segment => segment.mesh)
-    .map(segments => CutOutline(segments, scene, faces, surfaces))
+    .map(segments => CutOutline(segments, scene, tree, surfaces))
 }
 
 fn CutOutline.new(
   segments: [CutSegment],
   scene: Scene,
-  faces: Tree,
+  tree: Tree,
   surfaces: Surfaces,
 ) -> CutOutline {
-  proved require faces.is_of(scene)
+  proved require tree.is_of(scene)
 
   var outline = CutOutline { mesh: segments[0].mesh, joints: [], dashes: [] }
   var welder = Welder(scene.tolerance), drawn = Set<(Int, Int)>()
@@ -60,7 +60,7 @@ fn CutOutline.new(
     drawn.add(pair)
 
     sight = Sight.on_cut(start, end, scene.rounding, scene.tolerance)
-    for stretch in stretches_along(sight, segment.faces, scene, faces, surfaces) {
+    for stretch in stretches_along(sight, segment.face_numbers, scene, tree, surfaces) {
       outline.dashes.push(Dash { joints: (from, to), triangle: segment.triangle(scene), stretch })
     }
   }

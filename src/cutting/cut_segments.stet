@@ -9,14 +9,14 @@ import ../scene { Scene }
 import ./blade { Blade, Corner }
 import ./fates { Fate }
 
-// A straight line in the plane, such as a piece of the cut outline. `faces` are the one that it
+// A straight line in the plane, such as a piece of the cut outline. Its faces are the one that it
 // crosses, or all of those that meet along it.
-pub data CutSegment { mesh: Int, ends: (Corner, Corner), faces: List<Int> }
+pub data CutSegment { mesh: Int, ends: (Corner, Corner), face_numbers: List<Int> }
 
 pub fn CutSegment.along(meeting: [Side], scene: Scene) -> CutSegment {
   (low, high) = meeting[0].edge()
-  faces = meeting.map(side => side.face)
-  CutSegment { mesh: scene.points[low].mesh, ends: (Corner.at(low), Corner.at(high)), faces }
+  face_numbers = meeting.map(side => side.face)
+  CutSegment { mesh: scene.points[low].mesh, ends: (Corner.at(low), Corner.at(high)), face_numbers }
 }
 
 // Returns the line across each trimmed face.
@@ -26,7 +26,11 @@ pub fn segments_across(scene: Scene, blade: Blade, fates: [Fate]) -> List<CutSeg
     if fates[number] != :trimmed { continue }
     on_plane = blade.trim(face.corners).filter(it => it.from != it.to or blade.holds([it.from]))
     [start, end] = on_plane else panic("a plane goes into a triangle once, and out once")
-    segments.push(CutSegment { mesh: scene.mesh_of(face), ends: (start, end), faces: [number] })
+    segments.push(CutSegment {
+      mesh: scene.mesh_of(face),
+      ends: (start, end),
+      face_numbers: [number],
+    })
   }
 
   segments
@@ -48,8 +52,8 @@ pub fn segments_along(
 // part of a side of each.
 pub fn CutSegment.triangle(self, scene: Scene) -> Int {
   ends = [@ends.0.from, @ends.1.from]
-  at = @faces.find_where(face => ends.all(end => scene.faces[face].corners.has(end))) else 0
-  scene.faces[@faces[at]].triangle
+  at = @face_numbers.find_where(face => ends.all(end => scene.faces[face].corners.has(end))) else 0
+  scene.faces[@face_numbers[at]].triangle
 }
 
 // Strings each owner's segments together. If an even number of them meet at each corner, every

@@ -41,7 +41,7 @@ pub fn find_ceilings(
 
   // These segments go round the material that's just on the kept side.
   along = segments_along(sheets.sides, scene, segment => {
-    segment.faces.count(face => reaches_kept_side(scene.faces[face], blade)) % 2 == 1
+    segment.face_numbers.count(face => reaches_kept_side(scene.faces[face], blade)) % 2 == 1
   })
 
   material =
@@ -79,7 +79,7 @@ fn overhanging_sheets(
   borders = sheets.sides.filter(side => blade.holds(scene.faces[side.face].corners))
   outlines = contours_of(
     borders.map(side => CutSegment.along([side], scene)),
-    segment => sheets.widest[segment.faces[0]],
+    segment => sheets.widest[segment.face_numbers[0]],
     corner => blade.flatten(corner.position(scene)),
   )
 

@@ -25,7 +25,7 @@ pub fn rule_hatches(cut: Cut, section: Section, scene: Scene, view: View) -> Lis
     fails SectionError {
   claim if succeeds { result.size <= 1_000_000 }
 
-  fields = cut.faces.all
+  fields = cut.face_contours.all
     .sorted_by(contour => contour.owner)
     .chunks_by(contour => contour.owner)
     .filter(contours => not is_edge_on(contours, cut.blade, scene))
@@ -125,11 +125,11 @@ pub fn hatch_lines(
   hatches: [Hatch],
   blade: Blade,
   scene: Scene,
-  faces: Tree,
+  tree: Tree,
   surfaces: Surfaces,
   view: View,
 ) -> List<Polyline> {
-  proved require faces.is_of(scene)
+  proved require tree.is_of(scene)
   claim every line in result {
     line.kind == :hatching
       and line.visibility == :visible
@@ -149,7 +149,7 @@ pub fn hatch_lines(
       scene.tolerance,
     )
     ends = (on_page(hatch.start, scene, view), on_page(hatch.end, scene, view))
-    for stretch in stretches_along(sight, [], scene, faces, surfaces) {
+    for stretch in stretches_along(sight, [], scene, tree, surfaces) {
       if stretch.visibility == :hidden { continue }
       points = [point_between(ends, stretch.from), point_between(ends, stretch.to)]
       lines.push(Polyline {

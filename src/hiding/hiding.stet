@@ -48,7 +48,7 @@ spec fn must_be_hidden(
   place: Int,
   own_faces: [Int],
   scene: Scene,
-  faces: Tree,
+  tree: Tree,
   surfaces: Surfaces,
   sight: Sight,
 ) -> Bool {
@@ -60,16 +60,16 @@ spec fn must_be_hidden(
         and not own_faces.has(remnant.face)
         and sight.shadow(remnant.corners, face.plane.normal) is some(shadow)
         and shadow.from <= place < shadow.to
-        and not lies_on(own_faces, sight, Screen(scene, number), shadow, scene, faces, surfaces)
+        and not lies_on(own_faces, sight, Screen(scene, number), shadow, scene, tree, surfaces)
         and not is_too_steep(face, scene)
-        and not faces.rules_out(remnant.corners, sight, place)
+        and not tree.rules_out(remnant.corners, sight, place)
     }
 }
 
 // Returns the visible and hidden stretches of the edge's kept part, in order. Their places run from
 // one end of that part to the other.
-pub fn stretches_of(scene: Scene, faces: Tree, surfaces: Surfaces, edge: Edge) -> List<Stretch> {
-  proved require faces.is_of(scene) and knows_its_faces(edge, scene)
+pub fn stretches_of(scene: Scene, tree: Tree, surfaces: Surfaces, edge: Edge) -> List<Stretch> {
+  proved require tree.is_of(scene) and knows_its_faces(edge, scene)
   claim tiles(result, whole) and alternates(result)
   claim every place in 0..whole { times_covered(result, place) == 1 }
 
@@ -83,20 +83,20 @@ pub fn stretches_of(scene: Scene, faces: Tree, surfaces: Surfaces, edge: Edge) -
   }
 
   // An edge with nothing around it but its own faces is visible from end to end.
-  claim if scene.cut is none and faces.screens.all(screen => edge.faces.has(screen.face)) {
+  claim if scene.cut is none and tree.screens.all(screen => edge.face_numbers.has(screen.face)) {
     every stretch in result { stretch.visibility == :visible }
   }
 
   // Any span that's longer than the slack is hidden, if other faces cover it between them.
   claim every span: Span {
     if span.to - span.from > sight_of(scene, edge).slack() and every place in span.from..span.to {
-      must_be_hidden(place, edge.faces, scene, faces, surfaces, sight_of(scene, edge))
+      must_be_hidden(place, edge.face_numbers, scene, tree, surfaces, sight_of(scene, edge))
     } {
       is_dark(result, span)
     }
   }
 
-  stretches_along(sight_of(scene, edge), edge.faces, scene, faces, surfaces)
+  stretches_along(sight_of(scene, edge), edge.face_numbers, scene, tree, surfaces)
 }
 
 // The same for any line, such as a hatch line. It isn't hidden by `own_faces`, which it runs along.
@@ -104,10 +104,10 @@ pub fn stretches_along(
   sight: Sight,
   own_faces: [Int],
   scene: Scene,
-  faces: Tree,
+  tree: Tree,
   surfaces: Surfaces,
 ) -> List<Stretch> {
-  proved require faces.is_of(scene)
+  proved require tree.is_of(scene)
   claim tiles(result, whole) and alternates(result)
   claim every place in 0..whole { times_covered(result, place) == 1 }
 
@@ -118,27 +118,27 @@ pub fn stretches_along(
     }
   }
 
-  claim if scene.cut is none and faces.screens.all(screen => own_faces.has(screen.face)) {
+  claim if scene.cut is none and tree.screens.all(screen => own_faces.has(screen.face)) {
     every stretch in result { stretch.visibility == :visible }
   }
 
   // Nothing shows through what's kept, or through a cut face.
   claim every span: Span {
     if span.to - span.from > sight.slack() and every place in span.from..span.to {
-      must_be_hidden(place, own_faces, scene, faces, surfaces, sight)
+      must_be_hidden(place, own_faces, scene, tree, surfaces, sight)
     } {
       is_dark(result, span)
     }
   }
 
-  shadows = shadows_on(own_faces, sight, scene, faces, surfaces)
+  shadows = shadows_on(own_faces, sight, scene, tree, surfaces)
   prove every shadow in shadows {
     every place in shadow.from - sight.slack()..shadow.to + sight.slack() {
       is_behind(place, scene, sight, own_faces)
     }
   }
 
-  prove if scene.cut is none and faces.screens.all(screen => own_faces.has(screen.face)) {
+  prove if scene.cut is none and tree.screens.all(screen => own_faces.has(screen.face)) {
     shadows.first() is none
   }
 
@@ -187,38 +187,32 @@ spec fn is_dealt_with(
   own_faces: [Int],
   sight: Sight,
   scene: Scene,
-  faces: Tree,
+  tree: Tree,
   surfaces: Surfaces,
 ) -> Bool {
   if own_faces.has(screen.face) { return true }
   shadow = sight.shadow(screen.corners, screen.normal) else return true
   shade.shadows.has(shadow)
-    or lies_on(own_faces, sight, screen, shadow, scene, faces, surfaces)
+    or lies_on(own_faces, sight, screen, shadow, scene, tree, surfaces)
     or every place in shade.open_from..shade.open_to {
-      faces.rules_out(screen.corners, sight, place)
+      tree.rules_out(screen.corners, sight, place)
     }
 }
 
 // Finds enough of the faces' shadows on an edge to cover all that they hide of it.
-fn shade_on(
-  own_faces: [Int],
-  sight: Sight,
-  scene: Scene,
-  faces: Tree,
-  surfaces: Surfaces,
-) -> Shade {
-  claim every shadow in result.shadows { is_cast_by_other(shadow, sight, faces.screens, own_faces) }
-  claim every screen in faces.screens {
-    is_dealt_with(screen, result, own_faces, sight, scene, faces, surfaces)
+fn shade_on(own_faces: [Int], sight: Sight, scene: Scene, tree: Tree, surfaces: Surfaces) -> Shade {
+  claim every shadow in result.shadows { is_cast_by_other(shadow, sight, tree.screens, own_faces) }
+  claim every screen in tree.screens {
+    is_dealt_with(screen, result, own_faces, sight, scene, tree, surfaces)
   }
 
   // The fronts of a few columns often hide an edge between them, so those are all tried first.
   var shade = Shade {}
-  if shade.search(own_faces, sight, scene, faces, surfaces, is_hasty: true) { return shade }
+  if shade.search(own_faces, sight, scene, tree, surfaces, is_hasty: true) { return shade }
 
   for shadow in shade.shadows.sorted_by(it => it.from) { shade.narrow(shadow) }
   for shadow in shade.shadows.sorted_by(it => -it.to) { shade.narrow(shadow) }
-  _ = shade.search(own_faces, sight, scene, faces, surfaces, is_hasty: false)
+  _ = shade.search(own_faces, sight, scene, tree, surfaces, is_hasty: false)
   shade
 }
 
@@ -229,44 +223,44 @@ fn Shade.search(
   own_faces: [Int],
   sight: Sight,
   scene: Scene,
-  faces: Tree,
+  tree: Tree,
   surfaces: Surfaces,
   is_hasty: Bool,
 ) -> Bool {
   claim result or is_hasty
   claim every shadow in @shadows {
-    (old @shadows).has(shadow) or is_cast_by_other(shadow, sight, faces.screens, own_faces)
+    (old @shadows).has(shadow) or is_cast_by_other(shadow, sight, tree.screens, own_faces)
   }
 
-  claim not result or every screen in faces.screens {
-    is_dealt_with(screen, self, own_faces, sight, scene, faces, surfaces)
+  claim not result or every screen in tree.screens {
+    is_dealt_with(screen, self, own_faces, sight, scene, tree, surfaces)
   }
 
   var node: Size = 0, has_skipped = false
   while not @is_whole()
-      and faces.next_leaf(node, sight, Span { from: @open_from, to: @open_to }) is some(leaf) {
-    invariant has_skipped or every i, screen in faces.screens {
-      i >= faces.screens_before(node)
-        or is_dealt_with(screen, self, own_faces, sight, scene, faces, surfaces)
+      and tree.next_leaf(node, sight, Span { from: @open_from, to: @open_to }) is some(leaf) {
+    invariant has_skipped or every i, screen in tree.screens {
+      i >= tree.screens_before(node)
+        or is_dealt_with(screen, self, own_faces, sight, scene, tree, surfaces)
     }
 
     count = @shadows.size
     for at in leaf.first..leaf.end {
-      invariant has_skipped or every i, screen in faces.screens {
-        i >= at or is_dealt_with(screen, self, own_faces, sight, scene, faces, surfaces)
+      invariant has_skipped or every i, screen in tree.screens {
+        i >= at or is_dealt_with(screen, self, own_faces, sight, scene, tree, surfaces)
       }
 
-      screen = faces.screens[at]
+      screen = tree.screens[at]
       if own_faces.has(screen.face) { continue }
       shadow = sight.shadow(screen.corners, screen.normal) else continue
-      if lies_on(own_faces, sight, screen, shadow, scene, faces, surfaces) { continue }
+      if lies_on(own_faces, sight, screen, shadow, scene, tree, surfaces) { continue }
       @shadows.push(shadow)
       @narrow(shadow)
       if @is_whole() { return true }
     }
 
     @leaves_tried += 1
-    node = if is_hasty and @shadows.size > count { faces.column_end(leaf) } else { leaf.next }
+    node = if is_hasty and @shadows.size > count { tree.column_end(leaf) } else { leaf.next }
     has_skipped = has_skipped or node != leaf.next
   }
 
@@ -278,29 +272,29 @@ fn shadows_on(
   own_faces: [Int],
   sight: Sight,
   scene: Scene,
-  faces: Tree,
+  tree: Tree,
   surfaces: Surfaces,
 ) -> List<Shadow> {
-  proved require faces.is_of(scene)
+  proved require tree.is_of(scene)
   claim every shadow in result {
-    is_cast_by_other(shadow, sight, faces.screens, own_faces)
+    is_cast_by_other(shadow, sight, tree.screens, own_faces)
       or cut_face_shadows(sight, scene).has(shadow)
   }
 
   claim every place in 0..whole {
-    if must_be_hidden(place, own_faces, scene, faces, surfaces, sight) {
+    if must_be_hidden(place, own_faces, scene, tree, surfaces, sight) {
       is_near_shadow(result, place, 0)
     }
   }
 
-  var shade = shade_on(own_faces, sight, scene, faces, surfaces)
+  var shade = shade_on(own_faces, sight, scene, tree, surfaces)
   if not shade.is_whole() { shade.shadows.append(cut_face_shadows(sight, scene)) }
   shade.shadows
 }
 
 // Measures the work of finding what hides an edge.
-pub fn leaves_tried(edge: Edge, scene: Scene, faces: Tree, surfaces: Surfaces) -> Int {
-  shade_on(edge.faces, sight_of(scene, edge), scene, faces, surfaces).leaves_tried
+pub fn leaves_tried(edge: Edge, scene: Scene, tree: Tree, surfaces: Surfaces) -> Int {
+  shade_on(edge.face_numbers, sight_of(scene, edge), scene, tree, surfaces).leaves_tried
 }
 
 // A cut face that's seen exactly edge on hides nothing.
@@ -327,7 +321,7 @@ const most_drift = 4.0
 // A side that's split follows the slivers beside it, which can take it behind its own surface.
 fn drift_of(scene: Scene, edge: Edge) -> F64 {
   var drift = 0.0
-  for number in edge.faces {
+  for number in edge.face_numbers {
     face = scene.faces[number]
     for end in [edge.from, edge.to] {
       if face.corners.has(end) { continue }

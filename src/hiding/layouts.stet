@@ -43,12 +43,12 @@ fn count_done(
   budget: Int,
   edges: [Edge],
   scene: Scene,
-  faces: Tree,
+  tree: Tree,
   surfaces: Surfaces,
 ) -> Int {
   var tried = 0
   for done, at in samples {
-    tried += leaves_tried(edges[at], scene, faces, surfaces)
+    tried += leaves_tried(edges[at], scene, tree, surfaces)
     if tried > budget { return done }
   }
 

@@ -40,9 +40,9 @@ fn expect_same_in_both(scene: Scene, hatches: [Hatch], meshes: [Mesh], view: Vie
   }
 
   cut = scene.cut else return
-  [expected, found] = [by_place, in_columns].map(faces => {
-    cut_outlines(cut, scene, faces, surfaces).flat_map(it => it.lines(scene, meshes, view))
-      + hatch_lines(hatches, cut.blade, scene, faces, surfaces, view)
+  [expected, found] = [by_place, in_columns].map(tree => {
+    cut_outlines(cut, scene, tree, surfaces).flat_map(it => it.lines(scene, meshes, view))
+      + hatch_lines(hatches, cut.blade, scene, tree, surfaces, view)
   }) else panic("there are two layouts")
 
   expect found == expected
@@ -77,8 +77,8 @@ test "and in a section, the very same cut outline and hatching too" (seed: u64) 
 fn leaves_for_each_edge(meshes: [Mesh], view: View) -> Int {
   scene = Scene(meshes, view, 0.0)
   (edges, surfaces, _) = drawn_edges(scene, meshes, 0.5)
-  faces = Tree(scene, :in_columns)
-  edges.sum(edge => leaves_tried(edge, scene, faces, surfaces)) / edges.size
+  tree = Tree(scene, :in_columns)
+  edges.sum(edge => leaves_tried(edge, scene, tree, surfaces)) / edges.size
 }
 
 test "in columns, eight times as many parts add little to the work for an edge" {

@@ -17,7 +17,7 @@ pub fn lies_on(
   screen: Screen,
   shadow: Shadow,
   scene: Scene,
-  faces: Tree,
+  tree: Tree,
   surfaces: Surfaces,
 ) -> Bool {
   // No line is drawn along the bumps of a rough, flat surface, so they mustn't hide its edges.
@@ -39,7 +39,7 @@ pub fn lies_on(
   if own_faces.any(own => carries_on(own, screen.face, scene, surfaces)) { return true }
 
   // All that's behind a face that's seen edge on is in its plane, so searching would be slow.
-  not screen.is_edge_on and ends.all(end => faces.any_in(sight.surroundings(end), other => {
+  not screen.is_edge_on and ends.all(end => tree.any_in(sight.surroundings(end), other => {
     carries_on(other.face, screen.face, scene, surfaces)
       and sight.touches(end, other.corners, other.normal)
   }))

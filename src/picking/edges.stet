@@ -13,12 +13,12 @@ import ./patches { find_patch_edges, parts_patches }
 import ./sides { Side, are_sorted, is_fold, lists, sorted_sides, were_flat }
 import ./surfaces { Surfaces }
 
-// `from` and `to` index the scene's points, and `faces` are the ones that meet along the edge.
+// `from` and `to` index the scene's points, and `face_numbers` the faces that meet along the edge.
 pub data Edge {
   from: Int,
   to: Int,
   kind: Kind,
-  faces: List<Int>,
+  face_numbers: List<Int>,
 
   // It may be only a wrinkle in a fine curve.
   is_guess: Bool = false,
@@ -28,9 +28,11 @@ pub data Edge {
 // sliver has split a longer side.
 pub spec fn knows_its_faces(edge: Edge, scene: Scene) -> Bool {
   (every number, face in scene.faces {
-    if face.has_side((edge.from, edge.to)) and not face.is_sliver() { edge.faces.has(number) }
+    if face.has_side((edge.from, edge.to)) and not face.is_sliver() {
+      edge.face_numbers.has(number)
+    }
   })
-    and (scene.has_slivers() or every number in edge.faces {
+    and (scene.has_slivers() or every number in edge.face_numbers {
       0 <= number < scene.faces.size and scene.faces[number].has_side((edge.from, edge.to))
     })
 }
@@ -91,7 +93,7 @@ pub fn drawn_edges(
     faces = meeting.map(side => side.face)
     if not has_stroke(scene, from, to, faces) { continue }
     is_guess = kind != :crease and is_doubtful_turn(meeting, wings, scene, crease_angle)
-    edge = Edge { from, to, kind, faces, is_guess }
+    edge = Edge { from, to, kind, face_numbers: faces, is_guess }
     prove every number, face in scene.faces {
       if face.has_side((from, to)) and not face.is_sliver() { lists(meeting, number, (from, to)) }
     }

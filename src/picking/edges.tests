@@ -45,8 +45,8 @@ test "an edge lists all of the faces that meet along it" {
   mesh.vertices.push(vec3(0.0, -2.0, 0.1))
   mesh.triangles.push([1, 0, 5])
   (edges, _, _) = drawn_edges(Scene([mesh], View(down), 0.0), [mesh], 0.0)
-  expect (edges[0].from, edges[0].to, edges[0].faces) == (0, 1, [0, 4, 6])
-  expect edges.map(edge => edge.faces.size).sorted() == [1, 1, 2, 2, 2, 2, 2, 2, 2, 3]
+  expect (edges[0].from, edges[0].to, edges[0].face_numbers) == (0, 1, [0, 4, 6])
+  expect edges.map(edge => edge.face_numbers.size).sorted() == [1, 1, 2, 2, 2, 2, 2, 2, 2, 3]
 }
 
 test "an open surface has borders" {

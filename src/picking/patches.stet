@@ -19,8 +19,8 @@ spec fn patch_of(face: Int, mesh: Int, scene: Scene, meshes: [Mesh]) -> Int? {
 
 // Two faces that the edge lists are in different patches.
 pub spec fn parts_patches(edge: Edge, scene: Scene, meshes: [Mesh]) -> Bool {
-  scene.points.get(edge.from) is some(point) and any a in edge.faces {
-    any b in edge.faces {
+  scene.points.get(edge.from) is some(point) and any a in edge.face_numbers {
+    any b in edge.face_numbers {
       patch_of(a, point.mesh, scene, meshes) is some(first)
         and patch_of(b, point.mesh, scene, meshes) is some(second)
         and first != second
@@ -100,13 +100,13 @@ pub fn find_patch_edges(
 
     faces = meeting.map(side => side.face)
     if not has_stroke(scene, from, to, faces) { continue }
-    edge = Edge { from, to, kind: :patch_line, faces }
+    edge = Edge { from, to, kind: :patch_line, face_numbers: faces }
     prove every number, face in scene.faces {
       if face.has_side((from, to)) and not face.is_sliver() { lists(meeting, number, (from, to)) }
     }
 
     prove knows_its_faces(edge, scene)
-    prove edge.faces.has(meeting[0].face) and edge.faces.has(other.face)
+    prove edge.face_numbers.has(meeting[0].face) and edge.face_numbers.has(other.face)
     prove parts_patches(edge, scene, meshes)
     edges.push(edge)
   }

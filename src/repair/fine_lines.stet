@@ -42,7 +42,7 @@ pub fn with_fine_lines(
   scene: Scene,
   meshes: [Mesh],
   view: View,
-  faces: Tree,
+  tree: Tree,
   crease_angle: F64,
   cut_outlines: [CutOutline] = [],
 ) -> List<Edge> {
@@ -83,7 +83,7 @@ pub fn with_fine_lines(
       hints.filter(hint => round_of(hint.shape) == round),
       edge => (round == 0 and (edge_counts[edge.from] == 1 or edge_counts[edge.to] == 1))
         or not stand_ins.cover(edge, round > 0, scene),
-      hint => is_real(hint, edit walker, scene, faces, crease_angle),
+      hint => is_real(hint, edit walker, scene, tree, crease_angle),
     )
 
     stand_ins.lines.add(lost, scene)
@@ -142,12 +142,12 @@ fn StandIns.cover(self, edge: Edge, is_fold: Bool, scene: Scene) -> Bool {
   })
 }
 
-fn is_real(hint: Hint, edit walker: Walker, scene: Scene, faces: Tree, crease_angle: F64) -> Bool {
+fn is_real(hint: Hint, edit walker: Walker, scene: Scene, tree: Tree, crease_angle: F64) -> Bool {
   // Rounding can turn a tiny triangle any way, so the edge's own direction is tried too.
   edge = hint.edge
   run = scene.points[edge.to].position - scene.points[edge.from].position
   match hint.shape {
-    :border(given) => [given, run].any(along => is_open(edge, along, edit walker, scene, faces))
+    :border(given) => [given, run].any(along => is_open(edge, along, edit walker, scene, tree))
     :rim(bend) => [bend.along, run].any(along => {
       is_sharp(edge, Bend { ..bend, along }, edit walker, scene, crease_angle)
     })
@@ -156,13 +156,13 @@ fn is_real(hint: Hint, edit walker: Walker, scene: Scene, faces: Tree, crease_an
 }
 
 // Says whether there's a wide surface on one side of an edge, and none across a mere crack.
-fn is_open(edge: Edge, along: Vec3<F64>, edit walker: Walker, scene: Scene, faces: Tree) -> Bool {
+fn is_open(edge: Edge, along: Vec3<F64>, edit walker: Walker, scene: Scene, tree: Tree) -> Bool {
   (reach, near) = (least_reach * scene.tolerance, 1.5 * scene.tolerance)
   arms = walker.arms(edge, along, reach, scene, _ => true)
   inward = arms.first()?.point_at(reach) else return false
   middle = scene.points[edge.from].position.mix(scene.points[edge.to].position, 0.5)
   probe = middle - inward.normalize_or_zero() * (2.0 * near)
-  not faces.any_in(Bounds.near(probe, probe, near, near), screen => {
+  not tree.any_in(Bounds.near(probe, probe, near, near), screen => {
     scene.mesh_of(scene.faces[screen.face]) == scene.points[edge.from].mesh
       and distance_to(screen.corners, screen.normal, probe) <= near
   })

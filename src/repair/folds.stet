@@ -35,7 +35,7 @@ pub fn find_folds(scene: Scene, surfaces: Surfaces) -> List<Edge> {
       if face.has_side((from, to)) { lists(meeting, number, (from, to)) }
     }
 
-    folds.push(Edge { from, to, kind: :silhouette, faces })
+    folds.push(Edge { from, to, kind: :silhouette, face_numbers: faces })
   }
 
   folds

@@ -55,7 +55,7 @@ pub fn find_hints(scene: Scene, meshes: [Mesh], view: View, crease_angle: F64) -
     }
 
     hints.append(shapes.map(((kind, shape)) => Hint {
-      edge: Edge { from, to, kind, faces },
+      edge: Edge { from, to, kind, face_numbers: faces },
       shape,
     }))
   }

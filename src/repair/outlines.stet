@@ -29,11 +29,11 @@ const drop_tolerances = reach_tolerances / slight_angle
 pub fn mend_outlines(
   take edges: List<Edge>,
   scene: Scene,
-  faces: Tree,
+  tree: Tree,
   surfaces: Surfaces,
   cut_outlines: [CutOutline] = [],
 ) -> List<Edge> {
-  proved require faces.is_of(scene) and are_distinct(edges, scene)
+  proved require tree.is_of(scene) and are_distinct(edges, scene)
   proved require every edge in edges { knows_its_faces(edge, scene) }
   claim are_distinct(result, scene)
   claim every edge in result { knows_its_faces(edge, scene) }
@@ -47,7 +47,7 @@ pub fn mend_outlines(
   cut_away = Tree.of_cut_away(scene)
   places = [whole / 4, whole / 4 * 3]
   edges.retain(
-    edge => not edge.is_guess or places.any(at => is_at_brink(edge, at, scene, faces, cut_away))
+    edge => not edge.is_guess or places.any(at => is_at_brink(edge, at, scene, tree, cut_away))
   )
 
   folds = find_folds(scene, surfaces)
@@ -61,12 +61,12 @@ pub fn mend_outlines(
     invariant every edge in edges { edge.kind == :silhouette or (old edges).has(edge) }
 
     if drawn.has((fold.from, fold.to)) { continue }
-    var gaps = find_gaps(fold, edges, lines, edit shown, scene, faces, surfaces)
+    var gaps = find_gaps(fold, edges, lines, edit shown, scene, tree, surfaces)
     close_outlined_gaps(edit gaps, fold, outline, scene)
     kept = scene.kept_span(fold.from, fold.to)
     if gaps.is_empty() { continue }
     places_on_fold = gaps.map(gap => kept.place_at((gap.from + gap.to) / 2))
-    if places_on_fold.any(place => is_at_brink(fold, place, scene, faces, cut_away))
+    if places_on_fold.any(place => is_at_brink(fold, place, scene, tree, cut_away))
         or walker.turns_away(fold, scene) {
       lines.add([fold], scene)
       edges.push(fold)
@@ -84,10 +84,10 @@ fn find_gaps(
   lines: EdgeIndex,
   edit shown: Map<Int, List<Span>>,
   scene: Scene,
-  faces: Tree,
+  tree: Tree,
   surfaces: Surfaces,
 ) -> List<Span> {
-  proved require faces.is_of(scene) and knows_its_faces(fold, scene)
+  proved require tree.is_of(scene) and knows_its_faces(fold, scene)
   proved require every edge in edges { knows_its_faces(edge, scene) }
 
   // A surface that's seen edge on has countless folds, each behind countless faces. So it's far
@@ -97,7 +97,7 @@ fn find_gaps(
   for number in lines.beside(sight, reach) {
     (start, end) = scene.kept_ends(edges[number].from, edges[number].to)
     if not shown.has(number) {
-      shown[number] = visible_parts(edges[number], scene, faces, surfaces)
+      shown[number] = visible_parts(edges[number], scene, tree, surfaces)
     }
 
     for part in shown[number] {
@@ -109,7 +109,7 @@ fn find_gaps(
     }
   }
 
-  var gaps = visible_parts(fold, scene, faces, surfaces)
+  var gaps = visible_parts(fold, scene, tree, surfaces)
   for beside in closed { gaps = without(gaps, beside, sight.slack()) }
   gaps
 }
@@ -122,10 +122,10 @@ fn close_outlined_gaps(edit gaps: List<Span>, fold: Edge, outline: Contours, sce
   }
 }
 
-fn visible_parts(edge: Edge, scene: Scene, faces: Tree, surfaces: Surfaces) -> List<Span> {
-  proved require faces.is_of(scene) and knows_its_faces(edge, scene)
+fn visible_parts(edge: Edge, scene: Scene, tree: Tree, surfaces: Surfaces) -> List<Span> {
+  proved require tree.is_of(scene) and knows_its_faces(edge, scene)
 
-  stretches_of(scene, faces, surfaces, edge)
+  stretches_of(scene, tree, surfaces, edge)
     .filter(stretch => stretch.visibility == :visible)
     .map(stretch => Span { from: stretch.from, to: stretch.to })
 }
@@ -144,14 +144,14 @@ fn without(gaps: [Span], closed: Span, slack: Place) -> List<Span> {
 
 // Says whether the mesh drops away on one side of an edge, just beyond a place on it. If it carries
 // on to both sides, the edge is only a wrinkle, even if a section has removed one of them.
-fn is_at_brink(edge: Edge, place: Place, scene: Scene, faces: Tree, cut_away: Tree) -> Bool {
+fn is_at_brink(edge: Edge, place: Place, scene: Scene, tree: Tree, cut_away: Tree) -> Bool {
   (start, end) = (scene.points[edge.from].position, scene.points[edge.to].position)
   mesh = scene.points[edge.from].mesh
   across = Vec3.of((end - start).xy().perpendicular().normalize_or_zero(), 0.0)
   [reach_tolerances, -reach_tolerances].any(step => {
     probe = start.mix(end, fraction_at(place)) + across * (step * scene.tolerance)
     bounds = Bounds.near(probe, probe, 0.0, drop_tolerances * scene.tolerance)
-    not faces.any_in(bounds, screen => passes_by(screen, mesh, probe, scene))
+    not tree.any_in(bounds, screen => passes_by(screen, mesh, probe, scene))
       and not cut_away.any_in(bounds, screen => passes_by(screen, mesh, probe, scene))
   })
 }

@@ -102,7 +102,7 @@ pub fn Walker.arms(
     @sides = sides_among(scene, List.filled(scene.points.size, true))
   }
 
-  arms = ways_from((edge.from, edge.to), edge.faces, scene).map(first => {
+  arms = ways_from((edge.from, edge.to), edge.face_numbers, scene).map(first => {
     // The arm has just crossed the side between `behind` and `ahead`.
     var behind = edge.from, ahead = edge.to, way = first, arm = Arm {}, crossed = List<Int>()
     if to < 0.0 { swap(edit behind, edit ahead) }
