@@ -7,9 +7,9 @@
 import vectors { Vec3, vec3 }
 import ../hiding/sight { Sight, distance_to_line }
 import ../hiding/stretches { Span }
-import ../hiding/tree { Item, halve }
 import ../scene { scene_diameter }
 import ./bounds { Bounds }
+import ./halving { halve }
 import ./regions { Chord, parts_along, parts_inside }
 
 // A path through two or more points. A closed one ends on the point that it starts on, and is a
@@ -26,26 +26,29 @@ data Run { contour: Int, first: Int, last: Int }
 // that has no run holds several whole contours.
 data Node { bounds: Bounds, next: Int, run: Run? }
 
+// Contours are gathered by where they start.
+data Start { contour: Int, point: Vec3<F64> }
+
 pub type Contours { pub readonly all: List<Contour>, nodes: List<Node> = [] }
 
 pub fn Contours.new(take all: List<Contour>) -> Contours {
-  var items = List.filled_by(all.size, number => Item { center: all[number].points[0], number })
+  var starts = List.filled_by(all.size, contour => Start { contour, point: all[contour].points[0] })
   var contours = Contours { all }
-  if not items.is_empty() { _ = contours.add_group(edit items) }
+  if not starts.is_empty() { _ = contours.add_group(edit starts) }
   contours
 }
 
 // Adds a node for some whole contours, and returns its box.
-// allow(may-not-terminate): Each level has fewer items, and halves their spread or their count.
-fn Contours.add_group(edit self, edit items: [Item]) -> Bounds {
-  if items is [item] {
-    return @add_run(Run { contour: item.number, first: 0, last: @all[item.number].points.size - 1 })
+// allow(may-not-terminate): Each level has fewer of them, and halves their spread or their count.
+fn Contours.add_group(edit self, edit starts: [Start]) -> Bounds {
+  if starts is [Start { contour, .. }] {
+    return @add_run(Run { contour, first: 0, last: @all[contour].points.size - 1 })
   }
 
-  split = halve(edit items, F64.epsilon()) else items.size / 2
+  split = halve(edit starts, F64.epsilon(), start => start.point) else starts.size / 2
   at = @open_node(none)
-  first = @add_group(edit items[..split])
-  second = @add_group(edit items[split..])
+  first = @add_group(edit starts[..split])
+  second = @add_group(edit starts[split..])
   @close_node(at, first.joined(second))
 }
 

@@ -4,13 +4,14 @@ import ../cutting/cut { Remnant }
 import ../picking/edges { Edge, knows_its_faces }
 import ../picking/surfaces { Surfaces }
 import ../scene { Scene, scene_diameter }
+import ./nodes { Screen }
 import ./sight { Sight }
 import ./stretches {
   Place, Shadow, Span, Stretch, alternates, divide, is_dark, is_near_shadow, tiles, times_covered,
   whole,
 }
 import ./touching { lies_on }
-import ./tree { Screen, Tree, is_too_steep }
+import ./tree { Tree, is_too_steep }
 
 // The remnant covers this place on the edge, or one that's within `slack` of it.
 spec fn covers(remnant: Remnant, place: Int, slack: Int, scene: Scene, sight: Sight) -> Bool {
@@ -260,7 +261,12 @@ fn Shade.search(
     }
 
     @leaves_tried += 1
-    node = if is_hasty and @shadows.size > count { tree.column_end(leaf) } else { leaf.next }
+    node = if is_hasty and @shadows.size > count and tree.columns is some(columns) {
+      columns.end_of(leaf)
+    } else {
+      leaf.next
+    }
+
     has_skipped = has_skipped or node != leaf.next
   }
 

@@ -5,9 +5,10 @@
 
 import ../picking/surfaces { Surfaces }
 import ../scene { Scene }
+import ./nodes { Screen }
 import ./sight { Sight }
 import ./stretches { Shadow }
-import ./tree { Screen, Tree }
+import ./tree { Tree }
 
 // Says whether the part of an edge that's in a screen's shadow lies on the screen's surface, and so
 // isn't hidden by it. `own_faces` are those that the edge runs along.

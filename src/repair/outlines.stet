@@ -9,8 +9,9 @@ import ../cutting/cut_outline { CutOutline, visible_contours }
 import ../geometry/bounds { Bounds }
 import ../geometry/contours { Contours }
 import ../hiding/hiding { sight_of, stretches_of }
+import ../hiding/nodes { Screen }
 import ../hiding/stretches { Place, Span, fraction_at, whole }
-import ../hiding/tree { Screen, Tree }
+import ../hiding/tree { Tree }
 import ../picking/edges { Edge, are_distinct, has_ends, in_order, is_in_one_mesh, knows_its_faces }
 import ../picking/surfaces { Surfaces }
 import ../scene { Scene, slight_angle }
