@@ -7,12 +7,12 @@ pub module
 import ./src/cutting/blade { Blade }
 import ./src/cutting/cut { Cut }
 import ./src/cutting/cut_outline { cut_outlines }
-import ./src/cutting/hatching { hatch_lines, rule_hatches }
+import ./src/cutting/hatching { Hatch, hatch_lines, rule_hatches }
 import ./src/drawing { covers_kept_once, covers_once, lines_of, other_lines_keep_cover }
 import ./src/hiding/layouts { tree_for }
 import ./src/hiding/stretches
 import ./src/mesh { check_patches }
-import ./src/picking/edges { drawn_edges, with_others }
+import ./src/picking/edges { Picked, pick_edges, with_others }
 import ./src/picking/kinds
 import ./src/picking/patches { run_between_patches }
 import ./src/polylines
@@ -69,12 +69,7 @@ pub fn draw(meshes: [Mesh], view: View, crease_degrees: F64, tolerance: F64 = 0.
   check_settings(crease_degrees, tolerance)
   check_patches(meshes)
 
-  scene = Scene(meshes, view, tolerance)
-  (edges, surfaces, patch_edges) = drawn_edges(scene, meshes, crease_degrees.to_radians())
-  tree = tree_for(edges, scene, surfaces)
-  mended = mend_outlines(edges, scene, tree, surfaces)
-  complete = with_fine_lines(mended, scene, meshes, view, tree, crease_degrees.to_radians())
-  lines_of(with_others(complete, patch_edges, scene), scene, tree, surfaces, meshes, view)
+  draw_scene(Scene(meshes, view, tolerance), meshes, view, crease_degrees, hatches: [])
 }
 
 // Returns the drawing of what a section leaves of some meshes, with its cut outline and hatching.
@@ -100,7 +95,8 @@ pub fn draw_section(
   check_patches(meshes)
   section.check(meshes.size)
 
-  section_lines(cut_scene(meshes, view, section, tolerance), meshes, view, section, crease_degrees)
+  scene = cut_scene(meshes, view, section, tolerance)
+  draw_scene(scene, meshes, view, crease_degrees, rule_hatches(section, scene, view))
 }
 
 fn cut_scene(meshes: [Mesh], view: View, section: Section, tolerance: F64) -> Scene {
@@ -111,29 +107,32 @@ fn cut_scene(meshes: [Mesh], view: View, section: Section, tolerance: F64) -> Sc
   scene
 }
 
-fn section_lines(
+// Takes the steps of every drawing. Those for a cut do nothing if the scene has none.
+fn draw_scene(
   scene: Scene,
   meshes: [Mesh],
   view: View,
-  section: Section,
   crease_degrees: F64,
+  hatches: [Hatch],
 ) -> List<Polyline> {
   proved require scene.is_from(meshes)
-  claim if succeeds { covers_kept_once(result, scene) }
-  claim if succeeds { run_between_patches(result, scene, meshes) }
+  claim covers_kept_once(result, scene)
+  claim if scene.cut is none { covers_once(result) }
+  claim run_between_patches(result, scene, meshes)
 
-  cut = scene.cut else panic("the scene is from `cut_scene`")
-  hatches = rule_hatches(cut, section, scene, view)
-
-  (edges, surfaces, patch_edges) = drawn_edges(scene, meshes, crease_degrees.to_radians())
+  crease_angle = crease_degrees.to_radians()
+  Picked { edges, patch_edges, surfaces } = pick_edges(scene, meshes, crease_angle)
   tree = tree_for(edges, scene, surfaces)
-  hatching = hatch_lines(hatches, cut.blade, scene, tree, surfaces, view)
-  outlines = cut_outlines(cut, scene, tree, surfaces)
+  hatching = hatch_lines(hatches, scene, tree, surfaces, view)
+  outlines = cut_outlines(scene, tree, surfaces)
+
   mended = mend_outlines(edges, scene, tree, surfaces, outlines)
-  complete =
-    with_fine_lines(mended, scene, meshes, view, tree, crease_degrees.to_radians(), outlines)
-  edge_lines =
-    lines_of(with_others(complete, patch_edges, scene), scene, tree, surfaces, meshes, view)
+  repaired = with_fine_lines(mended, scene, meshes, view, tree, crease_angle, outlines)
+  complete = with_others(repaired, patch_edges, scene)
+
+  edge_lines = lines_of(complete, scene, tree, surfaces, meshes, view)
+  if scene.cut is none { return edge_lines }
+
   cut_lines = outlines.flat_map(outline => outline.lines(scene, meshes, view)) + hatching
   proof other_lines_keep_cover(edge_lines, cut_lines, scene)
   edge_lines + cut_lines

@@ -15,7 +15,6 @@ import ../polylines { Polyline, point_between }
 import ../scene { Scene }
 import ../view { View }
 import ./blade { Corner }
-import ./cut { Cut }
 import ./cut_segments { CutSegment }
 
 // One mesh's cut outline.
@@ -31,9 +30,10 @@ pub type CutOutline {
 // One stretch of a segment, which runs between two of the outline's joints.
 data Dash { joints: (Int, Int), triangle: Int, stretch: Stretch }
 
-pub fn cut_outlines(cut: Cut, scene: Scene, tree: Tree, surfaces: Surfaces) -> List<CutOutline> {
+pub fn cut_outlines(scene: Scene, tree: Tree, surfaces: Surfaces) -> List<CutOutline> {
   proved require tree.is_of(scene)
 
+  cut = scene.cut else return []
   cut.segments
     .chunks_by(segment => segment.mesh)
     .map(segments => CutOutline(segments, scene, tree, surfaces))

@@ -12,7 +12,6 @@ import ../scene { Scene, slight_angle }
 import ../section { Section, SectionError, max_hatch_lines }
 import ../view { View }
 import ./blade { Blade }
-import ./cut { Cut }
 
 // A line from one side of a cut face to the next, on the scene's page.
 pub data Hatch { mesh: Int, start: Vec2<F64>, end: Vec2<F64> }
@@ -21,10 +20,10 @@ pub data Hatch { mesh: Int, start: Vec2<F64>, end: Vec2<F64> }
 data Field { mesh: Int, along: Vec2<F64>, chords: List<Chord> }
 
 // Returns all of the hatch lines, before anything hides them.
-pub fn rule_hatches(cut: Cut, section: Section, scene: Scene, view: View) -> List<Hatch>
-    fails SectionError {
+pub fn rule_hatches(section: Section, scene: Scene, view: View) -> List<Hatch> fails SectionError {
   claim if succeeds { result.size <= 1_000_000 }
 
+  cut = scene.cut else return []
   fields = cut.face_contours.all
     .sorted_by(contour => contour.owner)
     .chunks_by(contour => contour.owner)
@@ -123,7 +122,6 @@ fn seen_from(y: F64, corner: Vec2<F64>, tolerance: F64) -> Vec2<F64> {
 // Returns the visible stretches of the hatches.
 pub fn hatch_lines(
   hatches: [Hatch],
-  blade: Blade,
   scene: Scene,
   tree: Tree,
   surfaces: Surfaces,
@@ -137,14 +135,16 @@ pub fn hatch_lines(
       and line.sources.is_empty()
   }
 
+  cut = scene.cut else return []
+
   // From the kept side, each cut face is behind its own solid.
-  if blade.normal.z < 0.0 { return [] }
+  if cut.blade.normal.z < 0.0 { return [] }
 
   var lines = List<Polyline>()
   for hatch in hatches {
     sight = Sight.on_cut(
-      blade.point_over(hatch.start),
-      blade.point_over(hatch.end),
+      cut.blade.point_over(hatch.start),
+      cut.blade.point_over(hatch.end),
       scene.rounding,
       scene.tolerance,
     )

@@ -1,7 +1,7 @@
 import random
 import vectors { vec3 }
 import ../mesh { Mesh }
-import ../picking/edges { drawn_edges }
+import ../picking/edges { Picked, pick_edges }
 import ../view { View }
 import ./tree { Layout }
 
@@ -28,7 +28,7 @@ test "each layout of the tree finds all that a look at every face does" (seed: u
 
   scene = Scene([mesh], View(vec3(0.0, 0.0, -1.0)), each(0.0, 0.02))
   tree = Tree(scene, each(Layout.all))
-  (edges, surfaces, _) = drawn_edges(scene, [mesh], 0.5)
+  Picked { edges, surfaces, .. } = pick_edges(scene, [mesh], 0.5)
   for edge in edges {
     expect stretches_of(scene, tree, surfaces, edge) == plain_stretches(scene, edge)
   }

@@ -8,7 +8,7 @@ import ../cutting/cut { Cut }
 import ../cutting/cut_outline { cut_outlines }
 import ../cutting/hatching { Hatch, hatch_lines, rule_hatches }
 import ../mesh { Mesh }
-import ../picking/edges { drawn_edges }
+import ../picking/edges { Picked, pick_edges }
 import ../section { Section }
 import ../view { View }
 import ./hiding { stretches_of }
@@ -32,17 +32,16 @@ fn random_view(edit rng: Rng) -> View {
 }
 
 fn expect_same_in_both(scene: Scene, hatches: [Hatch], meshes: [Mesh], view: View) {
-  (edges, surfaces, _) = drawn_edges(scene, meshes, 0.5)
+  Picked { edges, surfaces, .. } = pick_edges(scene, meshes, 0.5)
   (by_place, in_columns) = (Tree(scene, :by_place), Tree(scene, :in_columns))
   for edge in edges {
     expect stretches_of(scene, in_columns, surfaces, edge)
       == stretches_of(scene, by_place, surfaces, edge)
   }
 
-  cut = scene.cut else return
   [expected, found] = [by_place, in_columns].map(tree => {
-    cut_outlines(cut, scene, tree, surfaces).flat_map(it => it.lines(scene, meshes, view))
-      + hatch_lines(hatches, cut.blade, scene, tree, surfaces, view)
+    cut_outlines(scene, tree, surfaces).flat_map(it => it.lines(scene, meshes, view))
+      + hatch_lines(hatches, scene, tree, surfaces, view)
   }) else panic("there are two layouts")
 
   expect found == expected
@@ -70,13 +69,12 @@ test "and in a section, the very same cut outline and hatching too" (seed: u64) 
 
   var scene = Scene(meshes, view, [0.0, 0.001][rng.below(2)])
   scene.set_cut(Cut(scene, Blade(section, scene, view), meshes, view))
-  cut = scene.cut else panic("it was just cut")
-  expect_same_in_both(scene, rule_hatches(cut, section, scene, view), meshes, view)
+  expect_same_in_both(scene, rule_hatches(section, scene, view), meshes, view)
 }
 
 fn leaves_for_each_edge(meshes: [Mesh], view: View) -> Int {
   scene = Scene(meshes, view, 0.0)
-  (edges, surfaces, _) = drawn_edges(scene, meshes, 0.5)
+  Picked { edges, surfaces, .. } = pick_edges(scene, meshes, 0.5)
   tree = Tree(scene, :in_columns)
   edges.sum(edge => leaves_tried(edge, scene, tree, surfaces)) / edges.size
 }

@@ -49,17 +49,21 @@ pub spec fn are_distinct(edges: [Edge], scene: Scene) -> Bool {
   }
 }
 
-// Returns the borders, silhouettes and creases, the surfaces between them, and the edges where
-// patches meet. The scene is of `meshes`, and `crease_angle` is in radians.
-pub fn drawn_edges(
-  scene: Scene,
-  meshes: [Mesh],
-  crease_angle: F64,
-) -> (List<Edge>, Surfaces, List<Edge>) {
-  claim are_distinct(result.0, scene)
-  claim every edge in result.0 { knows_its_faces(edge, scene) }
-  claim every edge in result.0 { edge.kind != :patch_line }
-  claim every edge in result.2 {
+pub data Picked {
+  // The borders, silhouettes and creases, and the surfaces between them.
+  edges: List<Edge>,
+  surfaces: Surfaces,
+
+  // The edges where patches meet. Some of them are in `edges` too.
+  patch_edges: List<Edge>,
+}
+
+// The scene is of `meshes`, and `crease_angle` is in radians.
+pub fn pick_edges(scene: Scene, meshes: [Mesh], crease_angle: F64) -> Picked {
+  claim are_distinct(result.edges, scene)
+  claim every edge in result.edges { knows_its_faces(edge, scene) }
+  claim every edge in result.edges { edge.kind != :patch_line }
+  claim every edge in result.patch_edges {
     is_in_one_mesh(edge, scene)
       and knows_its_faces(edge, scene)
       and parts_patches(edge, scene, meshes)
@@ -102,7 +106,11 @@ pub fn drawn_edges(
     edges.push(edge)
   }
 
-  (edges, Surfaces(scene, joined), find_patch_edges(scene, meshes, sides, guides, facings))
+  Picked {
+    edges,
+    surfaces: Surfaces(scene, joined),
+    patch_edges: find_patch_edges(scene, meshes, sides, guides, facings),
+  }
 }
 
 // Sorts the edges by their ends, and keeps one for each pair of those.

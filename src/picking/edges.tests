@@ -19,7 +19,7 @@ const down = vec3(0.0, 0.0, -1.0)
 fn listed(mesh: Mesh, direction: Vec3<F64>, crease_degrees: F64, kind: Kind) -> Text {
   scene = Scene([mesh], View(direction), 0.0)
   edges =
-    drawn_edges(scene, [mesh], crease_degrees.to_radians()).0.filter(edge => edge.kind == kind)
+    pick_edges(scene, [mesh], crease_degrees.to_radians()).edges.filter(edge => edge.kind == kind)
   names = edges.map(edge => {
     (a, b) = (scene.points[edge.from].vertex, scene.points[edge.to].vertex)
     "{min(a, b)}{max(a, b)}"
@@ -44,7 +44,7 @@ test "an edge lists all of the faces that meet along it" {
   var mesh = pyramid
   mesh.vertices.push(vec3(0.0, -2.0, 0.1))
   mesh.triangles.push([1, 0, 5])
-  (edges, _, _) = drawn_edges(Scene([mesh], View(down), 0.0), [mesh], 0.0)
+  edges = pick_edges(Scene([mesh], View(down), 0.0), [mesh], 0.0).edges
   expect (edges[0].from, edges[0].to, edges[0].face_numbers) == (0, 1, [0, 4, 6])
   expect edges.map(edge => edge.face_numbers.size).sorted() == [1, 1, 2, 2, 2, 2, 2, 2, 2, 3]
 }

@@ -44,7 +44,7 @@ pub fn with_fine_lines(
   view: View,
   tree: Tree,
   crease_angle: F64,
-  cut_outlines: [CutOutline] = [],
+  cut_outlines: [CutOutline],
 ) -> List<Edge> {
   proved require are_distinct(edges, scene)
   claim are_distinct(result, scene)

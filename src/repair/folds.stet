@@ -9,7 +9,7 @@ import ../picking/sides { Side, is_fold, lists, sides_among, were_flat }
 import ../picking/surfaces { Surfaces }
 import ../scene { Scene }
 
-// Returns the folds that `drawn_edges` may have missed. A fold across something flat mustn't be
+// Returns the folds that `pick_edges` may have missed. A fold across something flat mustn't be
 // drawn, so the edges around that take its place.
 pub fn find_folds(scene: Scene, surfaces: Surfaces) -> List<Edge> {
   claim every fold in result { is_in_one_mesh(fold, scene) and knows_its_faces(fold, scene) }

@@ -1,6 +1,6 @@
 // Makes the outline of a fine curve whole.
 //
-// Where a curve is finer than the tolerance, `drawn_edges` can only guess where it turns away. Its
+// Where a curve is finer than the tolerance, `pick_edges` can only guess where it turns away. Its
 // line may stray, be hidden behind the curve, or be missing. So the guess is checked on the page. A
 // stray edge is dropped, and a true fold is added wherever it shows with no visible line beside it.
 
@@ -25,14 +25,14 @@ const reach_tolerances = 2.0
 // A surface that goes back by more than this within that reach is seen edge on.
 const drop_tolerances = reach_tolerances / slight_angle
 
-// `edges` and `surfaces` are from `drawn_edges`. A cut outline stands for a fold as any other line
+// `edges` and `surfaces` are from `pick_edges`. A cut outline stands for a fold as any other line
 // does.
 pub fn mend_outlines(
   take edges: List<Edge>,
   scene: Scene,
   tree: Tree,
   surfaces: Surfaces,
-  cut_outlines: [CutOutline] = [],
+  cut_outlines: [CutOutline],
 ) -> List<Edge> {
   proved require tree.is_of(scene) and are_distinct(edges, scene)
   proved require every edge in edges { knows_its_faces(edge, scene) }
