@@ -9,7 +9,7 @@ import ./src/cutting/cut { Cut }
 import ./src/cutting/cut_outline { cut_outlines }
 import ./src/cutting/hatching { Hatch, hatch_lines, rule_hatches }
 import ./src/drawing { covers_kept_once, covers_once, lines_of, other_lines_keep_cover }
-import ./src/hiding/layouts { tree_for }
+import ./src/hiding/layouts { occluders_for }
 import ./src/hiding/stretches
 import ./src/mesh { check_patches }
 import ./src/picking/edges { Picked, pick_edges, with_others }
@@ -122,15 +122,15 @@ fn draw_scene(
 
   crease_angle = crease_degrees.to_radians()
   Picked { edges, patch_edges, surfaces } = pick_edges(scene, meshes, crease_angle)
-  tree = tree_for(edges, scene, surfaces)
-  hatching = hatch_lines(hatches, scene, tree, surfaces, view)
-  outlines = cut_outlines(scene, tree, surfaces)
+  occluders = occluders_for(edges, scene, surfaces)
+  hatching = hatch_lines(hatches, occluders, view)
+  outlines = cut_outlines(occluders)
 
-  mended = mend_outlines(edges, scene, tree, surfaces, outlines)
-  repaired = with_fine_lines(mended, scene, meshes, view, tree, crease_angle, outlines)
+  mended = mend_outlines(edges, occluders, outlines)
+  repaired = with_fine_lines(mended, occluders, outlines, meshes, view, crease_angle)
   complete = with_others(repaired, patch_edges, scene)
 
-  edge_lines = lines_of(complete, scene, tree, surfaces, meshes, view)
+  edge_lines = lines_of(complete, occluders, meshes, view)
   if scene.cut is none { return edge_lines }
 
   cut_lines = outlines.flat_map(outline => outline.lines(scene, meshes, view)) + hatching

@@ -3,11 +3,10 @@
 part proofs/drawing
 
 import ./hiding/hiding { stretches_of }
+import ./hiding/occluders { Occluders }
 import ./hiding/stretches { Place, Span, Stretch, fit_into, fraction_at, times_covered, whole }
-import ./hiding/tree { Tree }
 import ./mesh { Mesh }
 import ./picking/edges { Edge, are_distinct, knows_its_faces }
-import ./picking/surfaces { Surfaces }
 import ./polylines { Polyline, Segment, Stroke, draw_just, draws, join, times_drawn }
 import ./scene { Scene }
 import ./view { View }
@@ -44,16 +43,15 @@ pub spec fn covers_kept_once(lines: [Polyline], scene: Scene) -> Bool {
   }
 }
 
-// `edges` and `tree` are the scene's, and the scene is of `meshes` and `view`.
+// `edges` are those of the occluders' scene, which is of `meshes` and `view`.
 pub fn lines_of(
   take edges: List<Edge>,
-  scene: Scene,
-  take tree: Tree,
-  surfaces: Surfaces,
+  take occluders: Occluders,
   meshes: [Mesh],
   view: View,
 ) -> List<Polyline> {
-  proved require scene.is_from(meshes) and tree.is_of(scene) and are_distinct(edges, scene)
+  spec scene = (old occluders).scene
+  proved require scene.is_from(meshes) and are_distinct(edges, scene)
   proved require every edge in edges { knows_its_faces(edge, scene) }
   claim covers_kept_once(result, scene)
   claim if scene.cut is none { covers_once(result) }
@@ -75,18 +73,18 @@ pub fn lines_of(
   claim every line in result {
     every source in line.sources {
       any edge in old edges {
-        any stretch in kept_stretches(scene, old tree, surfaces, edge) {
+        any stretch in kept_stretches(edge, old occluders) {
           draws(line, source, Segment { stroke: Stroke(edge, scene, meshes, view), stretch })
         }
       }
     }
   }
 
-  segments = segments_of(edges, scene, tree, surfaces, meshes, view)
+  segments = segments_of(edges, occluders, meshes, view)
 
   // These are large, so they're freed before the lines are made.
   _ = take edges
-  _ = take tree
+  _ = take occluders
 
   lines = join(segments)
   proof joining_keeps_cover(lines, segments, scene)
@@ -107,21 +105,15 @@ spec fn cover_once(segments: [Segment], scene: Scene) -> Bool {
   }
 }
 
-fn segments_of(
-  edges: [Edge],
-  scene: Scene,
-  tree: Tree,
-  surfaces: Surfaces,
-  meshes: [Mesh],
-  view: View,
-) -> List<Segment> {
-  proved require scene.is_from(meshes) and tree.is_of(scene) and are_distinct(edges, scene)
+fn segments_of(edges: [Edge], occluders: Occluders, meshes: [Mesh], view: View) -> List<Segment> {
+  spec scene = occluders.scene
+  proved require scene.is_from(meshes) and are_distinct(edges, scene)
   proved require every edge in edges { knows_its_faces(edge, scene) }
   claim cover_once(result, scene)
   claim every segment in result {
     any edge in edges {
       identical(segment.stroke, Stroke(edge, scene, meshes, view))
-        and kept_stretches(scene, tree, surfaces, edge).has(segment.stretch)
+        and kept_stretches(edge, occluders).has(segment.stretch)
     }
   }
 
@@ -139,8 +131,8 @@ fn segments_of(
       any segment in segments { segment.stroke.is_along(past, scene) }
     }
 
-    stroke = Stroke(edge, scene, meshes, view)
-    stretches = kept_stretches(scene, tree, surfaces, edge)
+    stroke = Stroke(edge, occluders.scene, meshes, view)
+    stretches = kept_stretches(edge, occluders)
 
     proof new_edge_is_covered_once(
       segments,
@@ -156,20 +148,17 @@ fn segments_of(
 }
 
 // Returns the stretches of an edge's kept part, with places along the whole edge.
-fn kept_stretches(scene: Scene, tree: Tree, surfaces: Surfaces, edge: Edge) -> List<Stretch> {
-  proved require tree.is_of(scene) and knows_its_faces(edge, scene)
-  spec kept = scene.kept_span(edge.from, edge.to)
-  claim if kept.from == 0 and kept.to == whole {
-    result == stretches_of(scene, tree, surfaces, edge)
-  }
+fn kept_stretches(edge: Edge, occluders: Occluders) -> List<Stretch> {
+  proved require knows_its_faces(edge, occluders.scene)
+  spec kept = occluders.scene.kept_span(edge.from, edge.to)
+  claim if kept.from == 0 and kept.to == whole { result == stretches_of(edge, occluders) }
 
   claim not result.is_empty() and every stretch in result { stretch.from < stretch.to }
   claim every place in 0..whole {
     times_covered(result, place) == Int(kept.from <= place < kept.to)
   }
 
-  stretches =
-    fit_into(scene.kept_span(edge.from, edge.to), stretches_of(scene, tree, surfaces, edge))
+  stretches = fit_into(occluders.scene.kept_span(edge.from, edge.to), stretches_of(edge, occluders))
   prove times_covered(stretches, kept.from) == 1
   stretches
 }

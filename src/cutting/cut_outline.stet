@@ -5,12 +5,11 @@ import ../geometry/chains { Piece, Step, chains }
 import ../geometry/contours { Contour, Contours }
 import ../geometry/weld { Welder }
 import ../hiding/hiding { stretches_along }
+import ../hiding/occluders { Occluders }
 import ../hiding/sight { Sight }
 import ../hiding/stretches { Stretch, Visibility, fraction_at, whole }
-import ../hiding/tree { Tree }
 import ../mesh { Mesh }
 import ../picking/edges { is_seen_end_on }
-import ../picking/surfaces { Surfaces }
 import ../polylines { Polyline, point_between }
 import ../scene { Scene }
 import ../view { View }
@@ -30,23 +29,13 @@ pub type CutOutline {
 // One stretch of a segment, which runs between two of the outline's joints.
 data Dash { joints: (Int, Int), triangle: Int, stretch: Stretch }
 
-pub fn cut_outlines(scene: Scene, tree: Tree, surfaces: Surfaces) -> List<CutOutline> {
-  proved require tree.is_of(scene)
-
-  cut = scene.cut else return []
-  cut.segments
-    .chunks_by(segment => segment.mesh)
-    .map(segments => CutOutline(segments, scene, tree, surfaces))
+pub fn cut_outlines(occluders: Occluders) -> List<CutOutline> {
+  cut = occluders.scene.cut else return []
+  cut.segments.chunks_by(segment => segment.mesh).map(segments => CutOutline(segments, occluders))
 }
 
-fn CutOutline.new(
-  segments: [CutSegment],
-  scene: Scene,
-  tree: Tree,
-  surfaces: Surfaces,
-) -> CutOutline {
-  proved require tree.is_of(scene)
-
+fn CutOutline.new(segments: [CutSegment], occluders: Occluders) -> CutOutline {
+  scene = occluders.scene
   var outline = CutOutline { mesh: segments[0].mesh, joints: [], dashes: [] }
   var welder = Welder(scene.tolerance), drawn = Set<(Int, Int)>()
   for segment in segments {
@@ -60,7 +49,7 @@ fn CutOutline.new(
     drawn.add(pair)
 
     sight = Sight.on_cut(start, end, scene.rounding, scene.tolerance)
-    for stretch in stretches_along(sight, segment.face_numbers, scene, tree, surfaces) {
+    for stretch in stretches_along(sight, segment.face_numbers, occluders) {
       outline.dashes.push(Dash { joints: (from, to), triangle: segment.triangle(scene), stretch })
     }
   }

@@ -4,9 +4,8 @@ import vectors { Vec2, vec2 }
 import ../geometry/contours { Contour }
 import ../geometry/regions { Chord, parts_within }
 import ../hiding/hiding { stretches_along }
+import ../hiding/occluders { Occluders }
 import ../hiding/sight { Sight }
-import ../hiding/tree { Tree }
-import ../picking/surfaces { Surfaces }
 import ../polylines { Polyline, point_between }
 import ../scene { Scene, slight_angle }
 import ../section { Section, SectionError, max_hatch_lines }
@@ -120,14 +119,7 @@ fn seen_from(y: F64, corner: Vec2<F64>, tolerance: F64) -> Vec2<F64> {
 }
 
 // Returns the visible stretches of the hatches.
-pub fn hatch_lines(
-  hatches: [Hatch],
-  scene: Scene,
-  tree: Tree,
-  surfaces: Surfaces,
-  view: View,
-) -> List<Polyline> {
-  proved require tree.is_of(scene)
+pub fn hatch_lines(hatches: [Hatch], occluders: Occluders, view: View) -> List<Polyline> {
   claim every line in result {
     line.kind == :hatching
       and line.visibility == :visible
@@ -135,6 +127,7 @@ pub fn hatch_lines(
       and line.sources.is_empty()
   }
 
+  scene = occluders.scene
   cut = scene.cut else return []
 
   // From the kept side, each cut face is behind its own solid.
@@ -149,7 +142,7 @@ pub fn hatch_lines(
       scene.tolerance,
     )
     ends = (on_page(hatch.start, scene, view), on_page(hatch.end, scene, view))
-    for stretch in stretches_along(sight, [], scene, tree, surfaces) {
+    for stretch in stretches_along(sight, [], occluders) {
       if stretch.visibility == :hidden { continue }
       points = [point_between(ends, stretch.from), point_between(ends, stretch.to)]
       lines.push(Polyline {

@@ -2,16 +2,16 @@
 
 import ../cutting/cut { Remnant }
 import ../picking/edges { Edge, knows_its_faces }
-import ../picking/surfaces { Surfaces }
 import ../scene { Scene, scene_diameter }
 import ./nodes { Screen }
+import ./occluders { Occluders }
 import ./sight { Sight }
 import ./stretches {
   Place, Shadow, Span, Stretch, alternates, divide, is_dark, is_near_shadow, tiles, times_covered,
   whole,
 }
 import ./touching { lies_on }
-import ./tree { Tree, is_too_steep }
+import ./tree { is_too_steep }
 
 // The remnant covers this place on the edge, or one that's within `slack` of it.
 spec fn covers(remnant: Remnant, place: Int, slack: Int, scene: Scene, sight: Sight) -> Bool {
@@ -45,14 +45,8 @@ spec fn is_behind_other(place: Int, edge: Edge, scene: Scene, sight: Sight) -> B
 
 // A cut face covers the place. Or else a face other than the edge's own does, no quick test has
 // ruled that face out, and the edge doesn't lie on its surface there.
-spec fn must_be_hidden(
-  place: Int,
-  own_faces: [Int],
-  scene: Scene,
-  tree: Tree,
-  surfaces: Surfaces,
-  sight: Sight,
-) -> Bool {
+spec fn must_be_hidden(place: Int, own_faces: [Int], occluders: Occluders, sight: Sight) -> Bool {
+  scene = occluders.scene
   is_near_shadow(cut_face_shadows(sight, scene), place, 0)
     or any number in 0..scene.remnant_count() {
       remnant = scene.remnant(number)
@@ -61,16 +55,16 @@ spec fn must_be_hidden(
         and not own_faces.has(remnant.face)
         and sight.shadow(remnant.corners, face.plane.normal) is some(shadow)
         and shadow.from <= place < shadow.to
-        and not lies_on(own_faces, sight, Screen(scene, number), shadow, scene, tree, surfaces)
+        and not lies_on(own_faces, sight, Screen(scene, number), shadow, occluders)
         and not is_too_steep(face, scene)
-        and not tree.rules_out(remnant.corners, sight, place)
+        and not occluders.tree.rules_out(remnant.corners, sight, place)
     }
 }
 
 // Returns the visible and hidden stretches of the edge's kept part, in order. Their places run from
 // one end of that part to the other.
-pub fn stretches_of(scene: Scene, tree: Tree, surfaces: Surfaces, edge: Edge) -> List<Stretch> {
-  proved require tree.is_of(scene) and knows_its_faces(edge, scene)
+pub fn stretches_of(edge: Edge, occluders: Occluders) -> List<Stretch> {
+  proved require knows_its_faces(edge, occluders.scene)
   claim tiles(result, whole) and alternates(result)
   claim every place in 0..whole { times_covered(result, place) == 1 }
 
@@ -78,68 +72,67 @@ pub fn stretches_of(scene: Scene, tree: Tree, surfaces: Surfaces, edge: Edge) ->
   claim every stretch in result {
     if stretch.visibility == :hidden {
       every place in stretch.from..stretch.to {
-        is_behind_other(place, edge, scene, sight_of(scene, edge))
+        is_behind_other(place, edge, occluders.scene, sight_of(occluders.scene, edge))
       }
     }
   }
 
   // An edge with nothing around it but its own faces is visible from end to end.
-  claim if scene.cut is none and tree.screens.all(screen => edge.face_numbers.has(screen.face)) {
+  claim if occluders.scene.cut is none
+      and occluders.tree.screens.all(screen => edge.face_numbers.has(screen.face)) {
     every stretch in result { stretch.visibility == :visible }
   }
 
   // Any span that's longer than the slack is hidden, if other faces cover it between them.
   claim every span: Span {
-    if span.to - span.from > sight_of(scene, edge).slack() and every place in span.from..span.to {
-      must_be_hidden(place, edge.face_numbers, scene, tree, surfaces, sight_of(scene, edge))
-    } {
+    if span.to - span.from > sight_of(occluders.scene, edge).slack()
+        and every place in span.from..span.to {
+          must_be_hidden(place, edge.face_numbers, occluders, sight_of(occluders.scene, edge))
+        } {
       is_dark(result, span)
     }
   }
 
-  stretches_along(sight_of(scene, edge), edge.face_numbers, scene, tree, surfaces)
+  stretches_along(sight_of(occluders.scene, edge), edge.face_numbers, occluders)
 }
 
 // The same for any line, such as a hatch line. It isn't hidden by `own_faces`, which it runs along.
-pub fn stretches_along(
-  sight: Sight,
-  own_faces: [Int],
-  scene: Scene,
-  tree: Tree,
-  surfaces: Surfaces,
-) -> List<Stretch> {
-  proved require tree.is_of(scene)
+pub fn stretches_along(sight: Sight, own_faces: [Int], occluders: Occluders) -> List<Stretch> {
   claim tiles(result, whole) and alternates(result)
   claim every place in 0..whole { times_covered(result, place) == 1 }
 
   // What's removed hides nothing.
   claim every stretch in result {
     if stretch.visibility == :hidden {
-      every place in stretch.from..stretch.to { is_behind(place, scene, sight, own_faces) }
+      every place in stretch.from..stretch.to {
+        is_behind(place, occluders.scene, sight, own_faces)
+      }
     }
   }
 
-  claim if scene.cut is none and tree.screens.all(screen => own_faces.has(screen.face)) {
+  claim if occluders.scene.cut is none
+      and occluders.tree.screens.all(screen => own_faces.has(screen.face)) {
     every stretch in result { stretch.visibility == :visible }
   }
 
   // Nothing shows through what's kept, or through a cut face.
   claim every span: Span {
     if span.to - span.from > sight.slack() and every place in span.from..span.to {
-      must_be_hidden(place, own_faces, scene, tree, surfaces, sight)
+      must_be_hidden(place, own_faces, occluders, sight)
     } {
       is_dark(result, span)
     }
   }
 
-  shadows = shadows_on(own_faces, sight, scene, tree, surfaces)
+  shadows = shadows_on(own_faces, sight, occluders)
   prove every shadow in shadows {
     every place in shadow.from - sight.slack()..shadow.to + sight.slack() {
-      is_behind(place, scene, sight, own_faces)
+      is_behind(place, occluders.scene, sight, own_faces)
     }
   }
 
-  prove if scene.cut is none and tree.screens.all(screen => own_faces.has(screen.face)) {
+  prove if occluders.scene.cut is none
+      and occluders.tree.screens.all(screen => own_faces.has(screen.face)) {
     shadows.first() is none
   }
 
@@ -187,33 +180,34 @@ spec fn is_dealt_with(
   shade: Shade,
   own_faces: [Int],
   sight: Sight,
-  scene: Scene,
-  tree: Tree,
-  surfaces: Surfaces,
+  occluders: Occluders,
 ) -> Bool {
   if own_faces.has(screen.face) { return true }
   shadow = sight.shadow(screen.corners, screen.normal) else return true
   shade.shadows.has(shadow)
-    or lies_on(own_faces, sight, screen, shadow, scene, tree, surfaces)
+    or lies_on(own_faces, sight, screen, shadow, occluders)
     or every place in shade.open_from..shade.open_to {
-      tree.rules_out(screen.corners, sight, place)
+      occluders.tree.rules_out(screen.corners, sight, place)
     }
 }
 
 // Finds enough of the faces' shadows on an edge to cover all that they hide of it.
-fn shade_on(own_faces: [Int], sight: Sight, scene: Scene, tree: Tree, surfaces: Surfaces) -> Shade {
-  claim every shadow in result.shadows { is_cast_by_other(shadow, sight, tree.screens, own_faces) }
-  claim every screen in tree.screens {
-    is_dealt_with(screen, result, own_faces, sight, scene, tree, surfaces)
+fn shade_on(own_faces: [Int], sight: Sight, occluders: Occluders) -> Shade {
+  claim every shadow in result.shadows {
+    is_cast_by_other(shadow, sight, occluders.tree.screens, own_faces)
+  }
+
+  claim every screen in occluders.tree.screens {
+    is_dealt_with(screen, result, own_faces, sight, occluders)
   }
 
   // The fronts of a few columns often hide an edge between them, so those are all tried first.
   var shade = Shade {}
-  if shade.search(own_faces, sight, scene, tree, surfaces, is_hasty: true) { return shade }
+  if shade.search(own_faces, sight, occluders, is_hasty: true) { return shade }
 
   for shadow in shade.shadows.sorted_by(it => it.from) { shade.narrow(shadow) }
   for shadow in shade.shadows.sorted_by(it => -it.to) { shade.narrow(shadow) }
-  _ = shade.search(own_faces, sight, scene, tree, surfaces, is_hasty: false)
+  _ = shade.search(own_faces, sight, occluders, is_hasty: false)
   shade
 }
 
@@ -223,45 +217,44 @@ fn Shade.search(
   edit self,
   own_faces: [Int],
   sight: Sight,
-  scene: Scene,
-  tree: Tree,
-  surfaces: Surfaces,
+  occluders: Occluders,
   is_hasty: Bool,
 ) -> Bool {
   claim result or is_hasty
   claim every shadow in @shadows {
-    (old @shadows).has(shadow) or is_cast_by_other(shadow, sight, tree.screens, own_faces)
+    (old @shadows).has(shadow) or is_cast_by_other(shadow, sight, occluders.tree.screens, own_faces)
   }
 
-  claim not result or every screen in tree.screens {
-    is_dealt_with(screen, self, own_faces, sight, scene, tree, surfaces)
+  claim not result or every screen in occluders.tree.screens {
+    is_dealt_with(screen, self, own_faces, sight, occluders)
   }
 
   var node: Size = 0, has_skipped = false
   while not @is_whole()
-      and tree.next_leaf(node, sight, Span { from: @open_from, to: @open_to }) is some(leaf) {
-    invariant has_skipped or every i, screen in tree.screens {
-      i >= tree.screens_before(node)
-        or is_dealt_with(screen, self, own_faces, sight, scene, tree, surfaces)
+      and occluders.tree.next_leaf(node, sight, Span { from: @open_from, to: @open_to })
+        is some(leaf) {
+    invariant has_skipped or every i, screen in occluders.tree.screens {
+      i >= occluders.tree.screens_before(node)
+        or is_dealt_with(screen, self, own_faces, sight, occluders)
     }
 
     count = @shadows.size
     for at in leaf.first..leaf.end {
-      invariant has_skipped or every i, screen in tree.screens {
-        i >= at or is_dealt_with(screen, self, own_faces, sight, scene, tree, surfaces)
+      invariant has_skipped or every i, screen in occluders.tree.screens {
+        i >= at or is_dealt_with(screen, self, own_faces, sight, occluders)
       }
 
-      screen = tree.screens[at]
+      screen = occluders.tree.screens[at]
       if own_faces.has(screen.face) { continue }
       shadow = sight.shadow(screen.corners, screen.normal) else continue
-      if lies_on(own_faces, sight, screen, shadow, scene, tree, surfaces) { continue }
+      if lies_on(own_faces, sight, screen, shadow, occluders) { continue }
       @shadows.push(shadow)
       @narrow(shadow)
       if @is_whole() { return true }
     }
 
     @leaves_tried += 1
-    node = if is_hasty and @shadows.size > count and tree.columns is some(columns) {
+    node = if is_hasty and @shadows.size > count and occluders.tree.columns is some(columns) {
       columns.end_of(leaf)
     } else {
       leaf.next
@@ -274,33 +267,27 @@ fn Shade.search(
 }
 
 // Returns enough of the shadows on an edge to cover all that's hidden of it.
-fn shadows_on(
-  own_faces: [Int],
-  sight: Sight,
-  scene: Scene,
-  tree: Tree,
-  surfaces: Surfaces,
-) -> List<Shadow> {
-  proved require tree.is_of(scene)
+fn shadows_on(own_faces: [Int], sight: Sight, occluders: Occluders) -> List<Shadow> {
   claim every shadow in result {
-    is_cast_by_other(shadow, sight, tree.screens, own_faces)
-      or cut_face_shadows(sight, scene).has(shadow)
+    is_cast_by_other(shadow, sight, occluders.tree.screens, own_faces)
+      or cut_face_shadows(sight, occluders.scene).has(shadow)
   }
 
   claim every place in 0..whole {
-    if must_be_hidden(place, own_faces, scene, tree, surfaces, sight) {
-      is_near_shadow(result, place, 0)
-    }
+    if must_be_hidden(place, own_faces, occluders, sight) { is_near_shadow(result, place, 0) }
   }
 
-  var shade = shade_on(own_faces, sight, scene, tree, surfaces)
-  if not shade.is_whole() { shade.shadows.append(cut_face_shadows(sight, scene)) }
+  var shade = shade_on(own_faces, sight, occluders)
+  if not shade.is_whole() {
+    shade.shadows.append(cut_face_shadows(sight, occluders.scene))
+  }
+
   shade.shadows
 }
 
 // Measures the work of finding what hides an edge.
-pub fn leaves_tried(edge: Edge, scene: Scene, tree: Tree, surfaces: Surfaces) -> Int {
-  shade_on(edge.face_numbers, sight_of(scene, edge), scene, tree, surfaces).leaves_tried
+pub fn leaves_tried(edge: Edge, occluders: Occluders) -> Int {
+  shade_on(edge.face_numbers, sight_of(occluders.scene, edge), occluders).leaves_tried
 }
 
 // A cut face that's seen exactly edge on hides nothing.

@@ -27,9 +27,9 @@ test "each layout of the tree finds all that a look at every face does" (seed: u
   }
 
   scene = Scene([mesh], View(vec3(0.0, 0.0, -1.0)), each(0.0, 0.02))
-  tree = Tree(scene, each(Layout.all))
   Picked { edges, surfaces, .. } = pick_edges(scene, [mesh], 0.5)
+  occluders = Occluders(scene, surfaces, each(Layout.all))
   for edge in edges {
-    expect stretches_of(scene, tree, surfaces, edge) == plain_stretches(scene, edge)
+    expect stretches_of(edge, occluders) == plain_stretches(scene, edge)
   }
 }

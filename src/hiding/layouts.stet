@@ -7,7 +7,7 @@ import ../picking/edges { Edge }
 import ../picking/surfaces { Surfaces }
 import ../scene { Scene }
 import ./hiding { leaves_tried }
-import ./tree { Tree }
+import ./occluders { Occluders }
 
 const edges_per_sample = 64
 
@@ -19,36 +19,30 @@ const leaves_per_edge = 200
 // Steps of this share of a list never fall in with a pattern that repeats along it.
 const golden_share = 0.6180339887498949
 
-pub fn tree_for(edges: [Edge], scene: Scene, surfaces: Surfaces) -> Tree {
-  claim result.is_of(scene)
+pub fn occluders_for(edges: [Edge], scene: Scene, surfaces: Surfaces) -> Occluders {
+  from scene, surfaces
+  claim identical(result.scene, scene)
 
   samples = List.filled_by(edges.size / edges_per_sample, step => {
     (F64(step + 1) * golden_share % 1.0 * F64(edges.size)).to_int() else panic("it's an index")
   })
 
-  by_place = Tree(scene, :by_place)
-  budget =
-    (leaves_per_screen * by_place.screens.size + leaves_per_edge * edges.size) / edges_per_sample
-  done = count_done(samples, budget, edges, scene, by_place, surfaces)
+  by_place = Occluders(scene, surfaces, :by_place)
+  budget = (leaves_per_screen * by_place.tree.screens.size + leaves_per_edge * edges.size)
+    / edges_per_sample
+  done = count_done(samples, budget, edges, by_place)
   if done == samples.size { return by_place }
 
-  in_columns = Tree(scene, :in_columns)
-  is_quicker = count_done(samples, budget, edges, scene, in_columns, surfaces) > done
+  in_columns = Occluders(scene, surfaces, :in_columns)
+  is_quicker = count_done(samples, budget, edges, in_columns) > done
   if is_quicker { in_columns } else { by_place }
 }
 
 // How many of the sampled edges can be worked out without trying more than `budget` leaves.
-fn count_done(
-  samples: [Int],
-  budget: Int,
-  edges: [Edge],
-  scene: Scene,
-  tree: Tree,
-  surfaces: Surfaces,
-) -> Int {
+fn count_done(samples: [Int], budget: Int, edges: [Edge], occluders: Occluders) -> Int {
   var tried = 0
   for done, at in samples {
-    tried += leaves_tried(edges[at], scene, tree, surfaces)
+    tried += leaves_tried(edges[at], occluders)
     if tried > budget { return done }
   }
 

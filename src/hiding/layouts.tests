@@ -33,15 +33,15 @@ fn random_view(edit rng: Rng) -> View {
 
 fn expect_same_in_both(scene: Scene, hatches: [Hatch], meshes: [Mesh], view: View) {
   Picked { edges, surfaces, .. } = pick_edges(scene, meshes, 0.5)
-  (by_place, in_columns) = (Tree(scene, :by_place), Tree(scene, :in_columns))
+  (by_place, in_columns) =
+    (Occluders(scene, surfaces, :by_place), Occluders(scene, surfaces, :in_columns))
   for edge in edges {
-    expect stretches_of(scene, in_columns, surfaces, edge)
-      == stretches_of(scene, by_place, surfaces, edge)
+    expect stretches_of(edge, in_columns) == stretches_of(edge, by_place)
   }
 
-  [expected, found] = [by_place, in_columns].map(tree => {
-    cut_outlines(scene, tree, surfaces).flat_map(it => it.lines(scene, meshes, view))
-      + hatch_lines(hatches, scene, tree, surfaces, view)
+  [expected, found] = [by_place, in_columns].map(occluders => {
+    cut_outlines(occluders).flat_map(it => it.lines(scene, meshes, view))
+      + hatch_lines(hatches, occluders, view)
   }) else panic("there are two layouts")
 
   expect found == expected
@@ -75,8 +75,8 @@ test "and in a section, the very same cut outline and hatching too" (seed: u64) 
 fn leaves_for_each_edge(meshes: [Mesh], view: View) -> Int {
   scene = Scene(meshes, view, 0.0)
   Picked { edges, surfaces, .. } = pick_edges(scene, meshes, 0.5)
-  tree = Tree(scene, :in_columns)
-  edges.sum(edge => leaves_tried(edge, scene, tree, surfaces)) / edges.size
+  occluders = Occluders(scene, surfaces, :in_columns)
+  edges.sum(edge => leaves_tried(edge, occluders)) / edges.size
 }
 
 test "in columns, eight times as many parts add little to the work for an edge" {

@@ -6,9 +6,9 @@
 import ../picking/surfaces { Surfaces }
 import ../scene { Scene }
 import ./nodes { Screen }
+import ./occluders { Occluders }
 import ./sight { Sight }
 import ./stretches { Shadow }
-import ./tree { Tree }
 
 // Says whether the part of an edge that's in a screen's shadow lies on the screen's surface, and so
 // isn't hidden by it. `own_faces` are those that the edge runs along.
@@ -17,10 +17,10 @@ pub fn lies_on(
   sight: Sight,
   screen: Screen,
   shadow: Shadow,
-  scene: Scene,
-  tree: Tree,
-  surfaces: Surfaces,
+  occluders: Occluders,
 ) -> Bool {
+  Occluders { scene, surfaces, tree } = occluders
+
   // No line is drawn along the bumps of a rough, flat surface, so they mustn't hide its edges.
   if own_faces.any(own => surfaces.join_flat(own, screen.face)) { return true }
 

@@ -7,8 +7,8 @@ import vectors { Vec3 }
 import ../cutting/cut_outline { CutOutline, visible_contours }
 import ../geometry/bounds { Bounds }
 import ../geometry/contours { Contours }
+import ../hiding/occluders { Occluders }
 import ../hiding/sight { distance_to }
-import ../hiding/tree { Tree }
 import ../mesh { Mesh }
 import ../picking/edges { Edge, are_distinct, knows_its_faces, with_others }
 import ../scene { Scene, slight_angle }
@@ -39,23 +39,23 @@ table round_of(shape: Shape) -> Int {
 // radians.
 pub fn with_fine_lines(
   take edges: List<Edge>,
-  scene: Scene,
+  occluders: Occluders,
+  cut_outlines: [CutOutline],
   meshes: [Mesh],
   view: View,
-  tree: Tree,
   crease_angle: F64,
-  cut_outlines: [CutOutline],
 ) -> List<Edge> {
-  proved require are_distinct(edges, scene)
-  claim are_distinct(result, scene)
+  proved require are_distinct(edges, occluders.scene)
+  claim are_distinct(result, occluders.scene)
 
   // Every edge stays just as it was, and a drawing with no tolerance gains none.
   claim every edge in old edges { result.has(edge) }
-  claim scene.has_tolerance() or identical(result, old edges)
+  claim occluders.scene.has_tolerance() or identical(result, old edges)
   claim every edge in result {
-    (old edges).has(edge) or (knows_its_faces(edge, scene) and edge.kind != :patch_line)
+    (old edges).has(edge) or (knows_its_faces(edge, occluders.scene) and edge.kind != :patch_line)
   }
 
+  scene = occluders.scene
   if not scene.has_tolerance() { return edges }
   var hints = find_hints(scene, meshes, view, crease_angle)
   hints.retain(hint => not is_drawn(hint.edge, edges))
@@ -83,7 +83,7 @@ pub fn with_fine_lines(
       hints.filter(hint => round_of(hint.shape) == round),
       edge => (round == 0 and (edge_counts[edge.from] == 1 or edge_counts[edge.to] == 1))
         or not stand_ins.cover(edge, round > 0, scene),
-      hint => is_real(hint, edit walker, scene, tree, crease_angle),
+      hint => is_real(hint, edit walker, occluders, crease_angle),
     )
 
     stand_ins.lines.add(lost, scene)
@@ -142,12 +142,13 @@ fn StandIns.cover(self, edge: Edge, is_fold: Bool, scene: Scene) -> Bool {
   })
 }
 
-fn is_real(hint: Hint, edit walker: Walker, scene: Scene, tree: Tree, crease_angle: F64) -> Bool {
+fn is_real(hint: Hint, edit walker: Walker, occluders: Occluders, crease_angle: F64) -> Bool {
   // Rounding can turn a tiny triangle any way, so the edge's own direction is tried too.
   edge = hint.edge
+  scene = occluders.scene
   run = scene.points[edge.to].position - scene.points[edge.from].position
   match hint.shape {
-    :border(given) => [given, run].any(along => is_open(edge, along, edit walker, scene, tree))
+    :border(given) => [given, run].any(along => is_open(edge, along, edit walker, occluders))
     :rim(bend) => [bend.along, run].any(along => {
       is_sharp(edge, Bend { ..bend, along }, edit walker, scene, crease_angle)
     })
@@ -156,7 +157,8 @@ fn is_real(hint: Hint, edit walker: Walker, scene: Scene, tree: Tree, crease_ang
 }
 
 // Says whether there's a wide surface on one side of an edge, and none across a mere crack.
-fn is_open(edge: Edge, along: Vec3<F64>, edit walker: Walker, scene: Scene, tree: Tree) -> Bool {
+fn is_open(edge: Edge, along: Vec3<F64>, edit walker: Walker, occluders: Occluders) -> Bool {
+  Occluders { scene, tree, .. } = occluders
   (reach, near) = (least_reach * scene.tolerance, 1.5 * scene.tolerance)
   arms = walker.arms(edge, along, reach, scene, _ => true)
   inward = arms.first()?.point_at(reach) else return false

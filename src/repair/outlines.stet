@@ -10,10 +10,10 @@ import ../geometry/bounds { Bounds }
 import ../geometry/contours { Contours }
 import ../hiding/hiding { sight_of, stretches_of }
 import ../hiding/nodes { Screen }
+import ../hiding/occluders { Occluders }
 import ../hiding/stretches { Place, Span, fraction_at, whole }
 import ../hiding/tree { Tree }
 import ../picking/edges { Edge, are_distinct, has_ends, in_order, is_in_one_mesh, knows_its_faces }
-import ../picking/surfaces { Surfaces }
 import ../scene { Scene, slight_angle }
 import ./edge_index { EdgeIndex }
 import ./folds { find_folds }
@@ -25,33 +25,31 @@ const reach_tolerances = 2.0
 // A surface that goes back by more than this within that reach is seen edge on.
 const drop_tolerances = reach_tolerances / slight_angle
 
-// `edges` and `surfaces` are from `pick_edges`. A cut outline stands for a fold as any other line
-// does.
+// `edges` are from `pick_edges`. A cut outline stands for a fold as any other line does.
 pub fn mend_outlines(
   take edges: List<Edge>,
-  scene: Scene,
-  tree: Tree,
-  surfaces: Surfaces,
+  occluders: Occluders,
   cut_outlines: [CutOutline],
 ) -> List<Edge> {
-  proved require tree.is_of(scene) and are_distinct(edges, scene)
-  proved require every edge in edges { knows_its_faces(edge, scene) }
-  claim are_distinct(result, scene)
-  claim every edge in result { knows_its_faces(edge, scene) }
+  proved require are_distinct(edges, occluders.scene)
+  proved require every edge in edges { knows_its_faces(edge, occluders.scene) }
+  claim are_distinct(result, occluders.scene)
+  claim every edge in result { knows_its_faces(edge, occluders.scene) }
   claim every edge in result { edge.kind == :silhouette or (old edges).has(edge) }
 
   // Only a guess is ever dropped, and a drawing with no tolerance is left alone.
   claim every edge in old edges { edge.is_guess or has_ends(result, edge.from, edge.to) }
-  claim scene.has_tolerance() or identical(result, old edges)
+  claim occluders.scene.has_tolerance() or identical(result, old edges)
 
+  scene = occluders.scene
   if not scene.has_tolerance() { return edges }
   cut_away = Tree.of_cut_away(scene)
   places = [whole / 4, whole / 4 * 3]
   edges.retain(
-    edge => not edge.is_guess or places.any(at => is_at_brink(edge, at, scene, tree, cut_away))
+    edge => not edge.is_guess or places.any(at => is_at_brink(edge, at, occluders, cut_away))
   )
 
-  folds = find_folds(scene, surfaces)
+  folds = find_folds(scene, occluders.surfaces)
   if folds.is_empty() { return edges }
 
   outline = visible_contours(cut_outlines, scene)
@@ -62,12 +60,12 @@ pub fn mend_outlines(
     invariant every edge in edges { edge.kind == :silhouette or (old edges).has(edge) }
 
     if drawn.has((fold.from, fold.to)) { continue }
-    var gaps = find_gaps(fold, edges, lines, edit shown, scene, tree, surfaces)
+    var gaps = find_gaps(fold, edges, lines, edit shown, occluders)
     close_outlined_gaps(edit gaps, fold, outline, scene)
     kept = scene.kept_span(fold.from, fold.to)
     if gaps.is_empty() { continue }
     places_on_fold = gaps.map(gap => kept.place_at((gap.from + gap.to) / 2))
-    if places_on_fold.any(place => is_at_brink(fold, place, scene, tree, cut_away))
+    if places_on_fold.any(place => is_at_brink(fold, place, occluders, cut_away))
         or walker.turns_away(fold, scene) {
       lines.add([fold], scene)
       edges.push(fold)
@@ -84,22 +82,18 @@ fn find_gaps(
   edges: [Edge],
   lines: EdgeIndex,
   edit shown: Map<Int, List<Span>>,
-  scene: Scene,
-  tree: Tree,
-  surfaces: Surfaces,
+  occluders: Occluders,
 ) -> List<Span> {
-  proved require tree.is_of(scene) and knows_its_faces(fold, scene)
-  proved require every edge in edges { knows_its_faces(edge, scene) }
+  proved require knows_its_faces(fold, occluders.scene)
+  proved require every edge in edges { knows_its_faces(edge, occluders.scene) }
 
   // A surface that's seen edge on has countless folds, each behind countless faces. So it's far
   // quicker to find the lines beside a fold first, and only then to see whether it shows.
-  (sight, reach) = (sight_of(scene, fold), reach_tolerances * scene.tolerance)
+  (sight, reach) = (sight_of(occluders.scene, fold), reach_tolerances * occluders.scene.tolerance)
   var closed = List<Span>(), rest: List<Span> = [Span { from: 0, to: whole }]
   for number in lines.beside(sight, reach) {
-    (start, end) = scene.kept_ends(edges[number].from, edges[number].to)
-    if not shown.has(number) {
-      shown[number] = visible_parts(edges[number], scene, tree, surfaces)
-    }
+    (start, end) = occluders.scene.kept_ends(edges[number].from, edges[number].to)
+    if not shown.has(number) { shown[number] = visible_parts(edges[number], occluders) }
 
     for part in shown[number] {
       (from, to) = (start.mix(end, fraction_at(part.from)), start.mix(end, fraction_at(part.to)))
@@ -110,7 +104,7 @@ fn find_gaps(
     }
   }
 
-  var gaps = visible_parts(fold, scene, tree, surfaces)
+  var gaps = visible_parts(fold, occluders)
   for beside in closed { gaps = without(gaps, beside, sight.slack()) }
   gaps
 }
@@ -123,10 +117,10 @@ fn close_outlined_gaps(edit gaps: List<Span>, fold: Edge, outline: Contours, sce
   }
 }
 
-fn visible_parts(edge: Edge, scene: Scene, tree: Tree, surfaces: Surfaces) -> List<Span> {
-  proved require tree.is_of(scene) and knows_its_faces(edge, scene)
+fn visible_parts(edge: Edge, occluders: Occluders) -> List<Span> {
+  proved require knows_its_faces(edge, occluders.scene)
 
-  stretches_of(scene, tree, surfaces, edge)
+  stretches_of(edge, occluders)
     .filter(stretch => stretch.visibility == :visible)
     .map(stretch => Span { from: stretch.from, to: stretch.to })
 }
@@ -145,7 +139,8 @@ fn without(gaps: [Span], closed: Span, slack: Place) -> List<Span> {
 
 // Says whether the mesh drops away on one side of an edge, just beyond a place on it. If it carries
 // on to both sides, the edge is only a wrinkle, even if a section has removed one of them.
-fn is_at_brink(edge: Edge, place: Place, scene: Scene, tree: Tree, cut_away: Tree) -> Bool {
+fn is_at_brink(edge: Edge, place: Place, occluders: Occluders, cut_away: Tree) -> Bool {
+  Occluders { scene, tree, .. } = occluders
   (start, end) = (scene.points[edge.from].position, scene.points[edge.to].position)
   mesh = scene.points[edge.from].mesh
   across = Vec3.of((end - start).xy().perpendicular().normalize_or_zero(), 0.0)
