@@ -5,10 +5,10 @@ import ../picking/edges { Edge, knows_its_faces }
 import ../scene { Scene, scene_diameter }
 import ./nodes { Screen }
 import ./occluders { Occluders }
+import ./shade { is_cast_by_other, shade_on }
 import ./sight { Sight }
 import ./stretches {
-  Place, Shadow, Span, Stretch, alternates, divide, is_dark, is_near_shadow, tiles, times_covered,
-  whole,
+  Shadow, Span, Stretch, alternates, divide, is_dark, is_near_shadow, tiles, times_covered, whole,
 }
 import ./touching { lies_on }
 import ./tree { is_too_steep }
@@ -139,133 +139,6 @@ pub fn stretches_along(sight: Sight, own_faces: [Int], occluders: Occluders) -> 
   divide(shadows, sight.slack())
 }
 
-// Some face other than the edge's own casts this shadow.
-spec fn is_cast_by_other(
-  shadow: Shadow,
-  sight: Sight,
-  screens: [Screen],
-  own_faces: [Int],
-) -> Bool {
-  any screen in screens {
-    not own_faces.has(screen.face) and sight.shadow(screen.corners, screen.normal) == shadow
-  }
-}
-
-// What's been found of the shadows on an edge. All of it before `open_from` and after `open_to` is
-// known to be hidden. Once they meet, the search stops, which saves looking through every layer in
-// front of a deep edge.
-type Shade {
-  shadows: List<Shadow> = [],
-  open_from: Place = 0,
-  open_to: Place = whole,
-  leaves_tried: Int = 0,
-}
-  claim every place in 0..whole {
-    @open_from <= place < @open_to or is_near_shadow(@shadows, place, 0)
-  }
-
-fn Shade.is_whole(self) -> Bool { @open_from >= @open_to }
-
-fn Shade.narrow(edit self, shadow: Shadow) {
-  proved require @shadows.has(shadow)
-  claim @open_from >= old @open_from and @open_to <= old @open_to
-
-  if shadow.from <= @open_from { @open_from = max(@open_from, shadow.to) }
-  if shadow.to >= @open_to { @open_to = min(@open_to, shadow.from) }
-}
-
-// The screen's shadow has been found, if it's one that counts.
-spec fn is_dealt_with(
-  screen: Screen,
-  shade: Shade,
-  own_faces: [Int],
-  sight: Sight,
-  occluders: Occluders,
-) -> Bool {
-  if own_faces.has(screen.face) { return true }
-  shadow = sight.shadow(screen.corners, screen.normal) else return true
-  shade.shadows.has(shadow)
-    or lies_on(own_faces, sight, screen, shadow, occluders)
-    or every place in shade.open_from..shade.open_to {
-      occluders.tree.rules_out(screen.corners, sight, place)
-    }
-}
-
-// Finds enough of the faces' shadows on an edge to cover all that they hide of it.
-fn shade_on(own_faces: [Int], sight: Sight, occluders: Occluders) -> Shade {
-  claim every shadow in result.shadows {
-    is_cast_by_other(shadow, sight, occluders.tree.screens, own_faces)
-  }
-
-  claim every screen in occluders.tree.screens {
-    is_dealt_with(screen, result, own_faces, sight, occluders)
-  }
-
-  // The fronts of a few columns often hide an edge between them, so those are all tried first.
-  var shade = Shade {}
-  if shade.search(own_faces, sight, occluders, is_hasty: true) { return shade }
-
-  for shadow in shade.shadows.sorted_by(it => it.from) { shade.narrow(shadow) }
-  for shadow in shade.shadows.sorted_by(it => -it.to) { shade.narrow(shadow) }
-  _ = shade.search(own_faces, sight, occluders, is_hasty: false)
-  shade
-}
-
-// Returns whether it dealt with every screen. A hasty search skips the rest of a column once it has
-// a shadow from it.
-fn Shade.search(
-  edit self,
-  own_faces: [Int],
-  sight: Sight,
-  occluders: Occluders,
-  is_hasty: Bool,
-) -> Bool {
-  claim result or is_hasty
-  claim every shadow in @shadows {
-    (old @shadows).has(shadow) or is_cast_by_other(shadow, sight, occluders.tree.screens, own_faces)
-  }
-
-  claim not result or every screen in occluders.tree.screens {
-    is_dealt_with(screen, self, own_faces, sight, occluders)
-  }
-
-  var node: Size = 0, has_skipped = false
-  while not @is_whole()
-      and occluders.tree.next_leaf(node, sight, Span { from: @open_from, to: @open_to })
-        is some(leaf) {
-    invariant has_skipped or every i, screen in occluders.tree.screens {
-      i >= occluders.tree.screens_before(node)
-        or is_dealt_with(screen, self, own_faces, sight, occluders)
-    }
-
-    count = @shadows.size
-    for at in leaf.first..leaf.end {
-      invariant has_skipped or every i, screen in occluders.tree.screens {
-        i >= at or is_dealt_with(screen, self, own_faces, sight, occluders)
-      }
-
-      screen = occluders.tree.screens[at]
-      if own_faces.has(screen.face) { continue }
-      shadow = sight.shadow(screen.corners, screen.normal) else continue
-      if lies_on(own_faces, sight, screen, shadow, occluders) { continue }
-      @shadows.push(shadow)
-      @narrow(shadow)
-      if @is_whole() { return true }
-    }
-
-    @leaves_tried += 1
-    node = if is_hasty and @shadows.size > count and occluders.tree.columns is some(columns) {
-      columns.end_of(leaf)
-    } else {
-      leaf.next
-    }
-
-    has_skipped = has_skipped or node != leaf.next
-  }
-
-  not has_skipped
-}
-
 // Returns enough of the shadows on an edge to cover all that's hidden of it.
 fn shadows_on(own_faces: [Int], sight: Sight, occluders: Occluders) -> List<Shadow> {
   claim every shadow in result {
@@ -277,17 +150,12 @@ fn shadows_on(own_faces: [Int], sight: Sight, occluders: Occluders) -> List<Shad
     if must_be_hidden(place, own_faces, occluders, sight) { is_near_shadow(result, place, 0) }
   }
 
-  var shade = shade_on(own_faces, sight, occluders)
-  if not shade.is_whole() {
-    shade.shadows.append(cut_face_shadows(sight, occluders.scene))
-  }
+  shade = shade_on(own_faces, sight, occluders, after_leaf: () => {})
+  if shade.is_whole() { return shade.shadows }
 
-  shade.shadows
-}
-
-// Measures the work of finding what hides an edge.
-pub fn leaves_tried(edge: Edge, occluders: Occluders) -> Int {
-  shade_on(edge.face_numbers, sight_of(occluders.scene, edge), occluders).leaves_tried
+  var shadows = shade.shadows
+  shadows.append(cut_face_shadows(sight, occluders.scene))
+  shadows
 }
 
 // A cut face that's seen exactly edge on hides nothing.

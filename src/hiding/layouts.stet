@@ -6,8 +6,9 @@
 import ../picking/edges { Edge }
 import ../picking/surfaces { Surfaces }
 import ../scene { Scene }
-import ./hiding { leaves_tried }
+import ./hiding { sight_of }
 import ./occluders { Occluders }
+import ./shade { shade_on }
 
 const edges_per_sample = 64
 
@@ -47,4 +48,11 @@ fn count_done(samples: [Int], budget: Int, edges: [Edge], occluders: Occluders) 
   }
 
   samples.size
+}
+
+// Measures the work of finding what hides an edge.
+fn leaves_tried(edge: Edge, occluders: Occluders) -> Int {
+  var count = 0
+  _ = shade_on(edge.face_numbers, sight_of(occluders.scene, edge), occluders, () => { count += 1 })
+  count
 }
