@@ -10,7 +10,7 @@ import ./facings { settle_facings }
 import ./guides { find_guides }
 import ./kinds { Kind, Wing, bend_by, classify, is_flat }
 import ./patches { find_patch_edges, parts_patches }
-import ./sides { Side, are_sorted, is_fold, lists, sorted_sides, were_flat }
+import ./sides { Side, are_all_sides, are_sorted, is_fold, is_meeting, sorted_sides, were_flat }
 import ./surfaces { Surfaces }
 
 // `from` and `to` index the scene's points, and `face_numbers` the faces that meet along the edge.
@@ -49,6 +49,30 @@ pub spec fn are_distinct(edges: [Edge], scene: Scene) -> Bool {
   }
 }
 
+// Returns the edge where some sides meet, or none if there's nothing of it to draw.
+pub fn Edge.along(meeting: [Side], kind: Kind, scene: Scene) -> Edge? {
+  proved require is_meeting(meeting, scene)
+  claim if result is some(edge) { is_in_one_mesh(edge, scene) and knows_its_faces(edge, scene) }
+  claim if result is some(edge) {
+    edge.kind == kind
+      and (edge.from, edge.to) == meeting[0].edge()
+      and every side in meeting { edge.face_numbers.has(side.face) }
+  }
+
+  (from, to) = meeting[0].edge()
+  face_numbers = meeting.map(side => side.face)
+  if scene.cut is some(cut) and not cut.spares(from, to, face_numbers, scene) { return none }
+
+  (start, end) = scene.kept_ends(from, to)
+  if is_seen_end_on(scene, end - start) { none } else { Edge { from, to, kind, face_numbers } }
+}
+
+// Such an edge is only a point on the page, so there's no stroke to draw. An edge that's just short
+// is drawn, since many of those can add up to a line.
+pub fn is_seen_end_on(scene: Scene, run: Vec3<F64>) -> Bool {
+  run.xy().length() <= (slight_angle * run.length()).clamp(scene.rounding, scene.tolerance)
+}
+
 pub data Picked {
   // The borders, silhouettes and creases, and the surfaces between them.
   edges: List<Edge>,
@@ -74,7 +98,7 @@ pub fn pick_edges(scene: Scene, meshes: [Mesh], crease_angle: F64) -> Picked {
   facings = settle_facings(scene, sides, guides)
 
   var edges = List<Edge>(), wings = List<Wing>(), joined = UnionFind()
-  proof meetings_are_complete(sides)
+  proof chunks_are_meetings(sides, scene)
   meetings = sides.chunks_by(side => side.edge())
   for at, meeting in meetings {
     invariant are_distinct(edges, scene)
@@ -93,16 +117,8 @@ pub fn pick_edges(scene: Scene, meshes: [Mesh], crease_angle: F64) -> Picked {
     }
 
     kind = line else continue
-    (from, to) = meeting[0].edge()
-    faces = meeting.map(side => side.face)
-    if not has_stroke(scene, from, to, faces) { continue }
-    is_guess = kind != :crease and is_doubtful_turn(meeting, wings, scene, crease_angle)
-    edge = Edge { from, to, kind, face_numbers: faces, is_guess }
-    prove every number, face in scene.faces {
-      if face.has_side((from, to)) and not face.is_sliver() { lists(meeting, number, (from, to)) }
-    }
-
-    prove knows_its_faces(edge, scene)
+    var edge = Edge.along(meeting, kind, scene) else continue
+    edge.is_guess = kind != :crease and is_doubtful_turn(meeting, wings, scene, crease_angle)
     edges.push(edge)
   }
 
@@ -164,17 +180,4 @@ fn is_doubtful_turn(meeting: [Side], wings: [Wing], scene: Scene, crease_angle: 
   // A part of a split side can run backward along its face, so the wings can't measure the bend.
   faces.any(face => face.is_thin())
     and faces[0].plane.normal.dot(faces[1].plane.normal).abs() > crease_angle.cos()
-}
-
-// Says whether there's anything to draw of an edge. `faces` are those that meet along it.
-pub fn has_stroke(scene: Scene, from: Int, to: Int, faces: [Int]) -> Bool {
-  if scene.cut is some(cut) and not cut.spares(from, to, faces, scene) { return false }
-  (start, end) = scene.kept_ends(from, to)
-  not is_seen_end_on(scene, end - start)
-}
-
-// Such an edge is only a point on the page, so there's no stroke to draw. An edge that's just short
-// is drawn, since many of those can add up to a line.
-pub fn is_seen_end_on(scene: Scene, run: Vec3<F64>) -> Bool {
-  run.xy().length() <= (slight_angle * run.length()).clamp(scene.rounding, scene.tolerance)
 }

@@ -6,11 +6,9 @@
 import ../mesh { Mesh }
 import ../polylines { Polyline }
 import ../scene { Facing, Scene }
-import ./edges {
-  Edge, has_ends, has_stroke, is_in_one_mesh, knows_its_faces, meetings_are_complete,
-}
+import ./edges { Edge, chunks_are_meetings, has_ends, is_in_one_mesh, knows_its_faces }
 import ./kinds { count_as_flat, find_bend }
-import ./sides { Side, are_all_sides, carried_straight_on, lists }
+import ./sides { Side, are_all_sides, carried_straight_on }
 
 // The number that the caller gave to the triangle of one of a mesh's faces.
 spec fn patch_of(face: Int, mesh: Int, scene: Scene, meshes: [Mesh]) -> Int? {
@@ -71,7 +69,7 @@ pub fn find_patch_edges(
   var edges = List<Edge>()
   if meshes.all(mesh => mesh.patches.is_empty()) { return edges }
 
-  proof meetings_are_complete(sides)
+  proof chunks_are_meetings(sides, scene)
   meetings = sides.chunks_by(side => side.edge())
   for meeting in meetings {
     invariant every other in meetings {
@@ -98,14 +96,7 @@ pub fn find_patch_edges(
     // Joining their corners to others may have bent faces that were flat.
     if meeting[1..].any(side => carried_straight_on(meeting[0], side, scene)) { continue }
 
-    faces = meeting.map(side => side.face)
-    if not has_stroke(scene, from, to, faces) { continue }
-    edge = Edge { from, to, kind: :patch_line, face_numbers: faces }
-    prove every number, face in scene.faces {
-      if face.has_side((from, to)) and not face.is_sliver() { lists(meeting, number, (from, to)) }
-    }
-
-    prove knows_its_faces(edge, scene)
+    edge = Edge.along(meeting, :patch_line, scene) else continue
     prove edge.face_numbers.has(meeting[0].face) and edge.face_numbers.has(other.face)
     prove parts_patches(edge, scene, meshes)
     edges.push(edge)

@@ -162,6 +162,19 @@ pub spec fn are_all_sides(sides: [Side], scene: Scene) -> Bool {
     and (scene.has_slivers() or every side in sides { is_own(side, scene) })
 }
 
+// The sides are all that there are along one edge.
+pub spec fn is_meeting(sides: [Side], scene: Scene) -> Bool {
+  opaque
+  first = sides.first() else return false
+  in_one_mesh(scene.points, first.low, first.high)
+    and first.low <= first.high
+    and (every side in sides { side.edge() == first.edge() })
+    and (every number, face in scene.faces {
+      if face.has_side(first.edge()) and not face.is_sliver() { lists(sides, number, first.edge()) }
+    })
+    and (scene.has_slivers() or every side in sides { is_own(side, scene) })
+}
+
 // Returns all of the sides, with those of each edge next to each other.
 pub fn sorted_sides(scene: Scene) -> List<Side> {
   claim are_all_sides(result, scene)

@@ -4,8 +4,8 @@
 // rounding makes many other folds, so these are only candidates for drawing.
 
 import graph { UnionFind }
-import ../picking/edges { Edge, has_stroke, is_in_one_mesh, knows_its_faces, meetings_are_complete }
-import ../picking/sides { Side, is_fold, lists, sides_among, were_flat }
+import ../picking/edges { Edge, chunks_are_meetings, is_in_one_mesh, knows_its_faces }
+import ../picking/sides { Side, is_fold, sides_among, were_flat }
 import ../picking/surfaces { Surfaces }
 import ../scene { Scene }
 
@@ -19,7 +19,7 @@ pub fn find_folds(scene: Scene, surfaces: Surfaces) -> List<Edge> {
   folded = folded_flat_faces(sides, scene, surfaces)
 
   var folds = List<Edge>()
-  proof meetings_are_complete(sides)
+  proof chunks_are_meetings(sides, scene)
   for meeting in sides.chunks_by(side => side.edge()) {
     invariant every fold in folds { is_in_one_mesh(fold, scene) }
     invariant every fold in folds { knows_its_faces(fold, scene) }
@@ -28,14 +28,8 @@ pub fn find_folds(scene: Scene, surfaces: Surfaces) -> List<Edge> {
 
     // This also skips an edge with only one face, which is a border or a lone sliver's side.
     if meeting[1..].all(side => surfaces.join_flat(side.face, meeting[0].face)) { continue }
-    (from, to) = meeting[0].edge()
-    faces = meeting.map(side => side.face)
-    if were_flat(meeting, scene) or not has_stroke(scene, from, to, faces) { continue }
-    prove every number, face in scene.faces {
-      if face.has_side((from, to)) { lists(meeting, number, (from, to)) }
-    }
-
-    folds.push(Edge { from, to, kind: :silhouette, face_numbers: faces })
+    if were_flat(meeting, scene) { continue }
+    folds.push(Edge.along(meeting, :silhouette, scene) else continue)
   }
 
   folds

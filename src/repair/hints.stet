@@ -5,9 +5,9 @@
 import vectors { Vec3 }
 import ../geometry/planes { least_tilt }
 import ../mesh { Mesh }
-import ../picking/edges { Edge, has_stroke, is_in_one_mesh, knows_its_faces, meetings_are_complete }
+import ../picking/edges { Edge, chunks_are_meetings, is_in_one_mesh, knows_its_faces }
 import ../picking/kinds { Kind }
-import ../picking/sides { Side, is_fold, lists, sides_among, were_flat }
+import ../picking/sides { Side, is_fold, sides_among, were_flat }
 import ../scene { Scene, slight_angle }
 import ../view { View }
 import ./walks { is_dead_end, least_bend, least_reach, lie_together }
@@ -38,7 +38,7 @@ pub fn find_hints(scene: Scene, meshes: [Mesh], view: View, crease_angle: F64) -
 
   sides = sides_among(scene, is_marked)
   var hints = List<Hint>()
-  proof meetings_are_complete(sides)
+  proof chunks_are_meetings(sides, scene)
   for meeting in sides.chunks_by(side => side.edge()) {
     invariant every hint in hints { is_in_one_mesh(hint.edge, scene) }
     invariant every hint in hints { knows_its_faces(hint.edge, scene) }
@@ -46,18 +46,9 @@ pub fn find_hints(scene: Scene, meshes: [Mesh], view: View, crease_angle: F64) -
 
     if not meeting.any(side => is_fine[side.face]) { continue }
     shapes = shapes_at(meeting, scene, meshes, view, crease_angle)
-    if shapes.is_empty() { continue }
-    (from, to) = meeting[0].edge()
-    faces = meeting.map(side => side.face)
-    if were_flat(meeting, scene) or not has_stroke(scene, from, to, faces) { continue }
-    prove every number, face in scene.faces {
-      if face.has_side((from, to)) { lists(meeting, number, (from, to)) }
-    }
-
-    hints.append(shapes.map(((kind, shape)) => Hint {
-      edge: Edge { from, to, kind, face_numbers: faces },
-      shape,
-    }))
+    if shapes.is_empty() or were_flat(meeting, scene) { continue }
+    edge = Edge.along(meeting, shapes[0].0, scene) else continue
+    hints.append(shapes.map(((kind, shape)) => Hint { edge: Edge { ..edge, kind }, shape }))
   }
 
   hints
