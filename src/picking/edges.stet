@@ -130,7 +130,7 @@ pub fn pick_edges(scene: Scene, meshes: [Mesh], crease_angle: F64) -> Picked {
 }
 
 // Sorts the edges by their ends, and keeps one for each pair of those.
-pub fn in_order(take edges: List<Edge>) -> List<Edge> {
+fn in_order(take edges: List<Edge>) -> List<Edge> {
   claim every i, edge in result {
     every earlier in result[..i] { (earlier.from, earlier.to) < (edge.from, edge.to) }
   }
@@ -141,6 +141,12 @@ pub fn in_order(take edges: List<Edge>) -> List<Edge> {
   edges.sort_by(edge => (edge.from, edge.to))
   edges.dedup_by(edge => (edge.from, edge.to))
   edges
+}
+
+// Says whether one of some edges, which are in order, has the same ends.
+pub fn Edge.is_among(self, edges: [Edge]) -> Bool {
+  at = edges.partition_point(other => (other.from, other.to) < (@from, @to))
+  edges.get(at) is some(other) and other.from == @from and other.to == @to
 }
 
 // Adds each of the others that isn't already drawn as something else.

@@ -4,16 +4,15 @@
 // no other line already stands for it.
 
 import vectors { Vec3 }
-import ../cutting/cut_outline { CutOutline, visible_contours }
+import ../cutting/cut_outline { CutOutline }
 import ../geometry/bounds { Bounds }
-import ../geometry/contours { Contours }
 import ../hiding/occluders { Occluders }
 import ../hiding/sight { distance_to }
 import ../mesh { Mesh }
-import ../picking/edges { Edge, are_distinct, knows_its_faces, with_others }
+import ../picking/edges { Edge, are_distinct, knows_its_faces }
 import ../scene { Scene, slight_angle }
 import ../view { View }
-import ./edge_index { EdgeIndex }
+import ./drawn { Drawn }
 import ./hints { Bend, Hint, Shape, find_hints }
 import ./walks { Arm, Walker, least_reach, most_reach }
 
@@ -58,23 +57,17 @@ pub fn with_fine_lines(
   scene = occluders.scene
   if not scene.has_tolerance() { return edges }
   var hints = find_hints(scene, meshes, view, crease_angle)
-  hints.retain(hint => not is_drawn(hint.edge, edges))
+  hints.retain(hint => not hint.edge.is_among(edges))
   if hints.is_empty() { return edges }
 
-  var stand_ins = StandIns {
-    edges,
-    lines: EdgeIndex(edges, scene),
-    outline: visible_contours(cut_outlines, scene),
-  }
-
-  var walker = Walker(), found = List<Edge>()
   var edge_counts = List.filled(scene.points.size, 0)
   for edge in edges {
     for end in [edge.from, edge.to] { edge_counts[end] += 1 }
   }
 
+  var drawn = Drawn(edges, cut_outlines, scene), walker = Walker()
   for round in 0..3 {
-    invariant every edge in found {
+    invariant every edge in drawn.added {
       any hint in hints { hint.edge == edge }
     }
 
@@ -82,22 +75,14 @@ pub fn with_fine_lines(
     lost = lost_runs(
       hints.filter(hint => round_of(hint.shape) == round),
       edge => (round == 0 and (edge_counts[edge.from] == 1 or edge_counts[edge.to] == 1))
-        or not stand_ins.cover(edge, round > 0, scene),
+        or not has_stand_in(edge, round > 0, drawn, scene),
       hint => is_real(hint, edit walker, occluders, crease_angle),
     )
 
-    stand_ins.lines.add(lost, scene)
-    stand_ins.edges.append(lost)
-    found.append(lost)
+    drawn.add(lost, scene)
   }
 
-  with_others(edges, found, scene)
-}
-
-// `edges` are in order.
-fn is_drawn(edge: Edge, edges: [Edge]) -> Bool {
-  at = edges.partition_point(other => (other.from, other.to) < (edge.from, edge.to))
-  edges.get(at) is some(other) and other.from == edge.from and other.to == edge.to
+  drawn.into_edges(scene)
 }
 
 // Returns each run of edges that pass a test, if it's lost at any point. All of such a run is
@@ -127,19 +112,14 @@ fn lost_runs(hints: [Hint], is_lost: fn(Edge) -> Bool, passes: fn(Hint) -> Bool)
   lost
 }
 
-// The lines that are drawn so far. `lines` has the same numbers as `edges`.
-type StandIns { edges: List<Edge>, lines: EdgeIndex, outline: Contours }
-
 // Says whether there's a line of its mesh near an edge all the way along. A fold wanders in depth,
 // so for that only the page counts.
-fn StandIns.cover(self, edge: Edge, is_fold: Bool, scene: Scene) -> Bool {
+fn has_stand_in(edge: Edge, is_fold: Bool, drawn: Drawn, scene: Scene) -> Bool {
   (start, end) = scene.kept_ends(edge.from, edge.to)
   (reach, mesh) = (stand_in_tolerances * scene.tolerance, scene.points[edge.from].mesh)
   steps = ((end - start).length() / reach).ceil().to_int_clamped(1, most_steps)
-  List.filled_by(steps + 1, step => start.mix(end, F64(step) / F64(steps))).all(point => {
-    @lines.any_near(point, reach, is_fold, number => scene.points[@edges[number].from].mesh == mesh)
-      or @outline.any_near(point, reach, is_fold, owner => owner == mesh)
-  })
+  points = List.filled_by(steps + 1, step => start.mix(end, F64(step) / F64(steps)))
+  points.all(point => drawn.has_line_near(mesh, point, reach, is_fold, scene))
 }
 
 fn is_real(hint: Hint, edit walker: Walker, occluders: Occluders, crease_angle: F64) -> Bool {

@@ -5,17 +5,15 @@
 // stray edge is dropped, and a true fold is added wherever it shows with no visible line beside it.
 
 import vectors { Vec3 }
-import ../cutting/cut_outline { CutOutline, visible_contours }
+import ../cutting/cut_outline { CutOutline }
 import ../geometry/bounds { Bounds }
-import ../geometry/contours { Contours }
-import ../hiding/hiding { sight_of, stretches_of }
 import ../hiding/nodes { Screen }
 import ../hiding/occluders { Occluders }
-import ../hiding/stretches { Place, Span, fraction_at, whole }
+import ../hiding/stretches { Place, fraction_at, whole }
 import ../hiding/tree { Tree }
-import ../picking/edges { Edge, are_distinct, has_ends, in_order, is_in_one_mesh, knows_its_faces }
+import ../picking/edges { Edge, are_distinct, has_ends, knows_its_faces }
 import ../scene { Scene, slight_angle }
-import ./edge_index { EdgeIndex }
+import ./drawn { Drawn }
 import ./folds { find_folds }
 import ./walks { Walker }
 
@@ -25,7 +23,7 @@ const reach_tolerances = 2.0
 // A surface that goes back by more than this within that reach is seen edge on.
 const drop_tolerances = reach_tolerances / slight_angle
 
-// `edges` are from `pick_edges`. A cut outline stands for a fold as any other line does.
+// `edges` are from `pick_edges`.
 pub fn mend_outlines(
   take edges: List<Edge>,
   occluders: Occluders,
@@ -49,92 +47,26 @@ pub fn mend_outlines(
     edge => not edge.is_guess or places.any(at => is_at_brink(edge, at, occluders, cut_away))
   )
 
-  folds = find_folds(scene, occluders.surfaces)
+  var folds = find_folds(scene, occluders.surfaces)
+  folds.retain(fold => not fold.is_among(edges))
   if folds.is_empty() { return edges }
 
-  outline = visible_contours(cut_outlines, scene)
-  drawn = Set.of(edges.map(edge => (edge.from, edge.to)))
-  var lines = EdgeIndex(edges, scene), shown = Map<Int, List<Span>>(), walker = Walker()
+  var drawn = Drawn(edges, cut_outlines, scene), walker = Walker()
   for fold in folds {
-    invariant every edge in edges { is_in_one_mesh(edge, scene) and knows_its_faces(edge, scene) }
-    invariant every edge in edges { edge.kind == :silhouette or (old edges).has(edge) }
+    invariant every edge in drawn.added { folds.has(edge) }
 
-    if drawn.has((fold.from, fold.to)) { continue }
-    var gaps = find_gaps(fold, edges, lines, edit shown, occluders)
-    close_outlined_gaps(edit gaps, fold, outline, scene)
-    kept = scene.kept_span(fold.from, fold.to)
+    gaps = drawn.gaps_along(fold, reach_tolerances * scene.tolerance, occluders)
     if gaps.is_empty() { continue }
+
+    kept = scene.kept_span(fold.from, fold.to)
     places_on_fold = gaps.map(gap => kept.place_at((gap.from + gap.to) / 2))
     if places_on_fold.any(place => is_at_brink(fold, place, occluders, cut_away))
         or walker.turns_away(fold, scene) {
-      lines.add([fold], scene)
-      edges.push(fold)
+      drawn.add([fold], scene)
     }
   }
 
-  in_order(edges)
-}
-
-// Returns the parts of a fold that would show, and that have no visible line beside them. `lines`
-// are the edges, and `shown` has the visible parts of those that have been worked out.
-fn find_gaps(
-  fold: Edge,
-  edges: [Edge],
-  lines: EdgeIndex,
-  edit shown: Map<Int, List<Span>>,
-  occluders: Occluders,
-) -> List<Span> {
-  proved require knows_its_faces(fold, occluders.scene)
-  proved require every edge in edges { knows_its_faces(edge, occluders.scene) }
-
-  // A surface that's seen edge on has countless folds, each behind countless faces. So it's far
-  // quicker to find the lines beside a fold first, and only then to see whether it shows.
-  (sight, reach) = (sight_of(occluders.scene, fold), reach_tolerances * occluders.scene.tolerance)
-  var closed = List<Span>(), rest: List<Span> = [Span { from: 0, to: whole }]
-  for number in lines.beside(sight, reach) {
-    (start, end) = occluders.scene.kept_ends(edges[number].from, edges[number].to)
-    if not shown.has(number) { shown[number] = visible_parts(edges[number], occluders) }
-
-    for part in shown[number] {
-      (from, to) = (start.mix(end, fraction_at(part.from)), start.mix(end, fraction_at(part.to)))
-      beside = sight.part_beside(from, to, reach) else continue
-      closed.push(beside)
-      rest = without(rest, beside, sight.slack())
-      if rest.is_empty() { return [] }
-    }
-  }
-
-  var gaps = visible_parts(fold, occluders)
-  for beside in closed { gaps = without(gaps, beside, sight.slack()) }
-  gaps
-}
-
-fn close_outlined_gaps(edit gaps: List<Span>, fold: Edge, outline: Contours, scene: Scene) {
-  if gaps.is_empty() { return }
-  sight = sight_of(scene, fold)
-  for closed in outline.parts_beside(sight, reach_tolerances * scene.tolerance, _ => true) {
-    gaps = without(gaps, closed, sight.slack())
-  }
-}
-
-fn visible_parts(edge: Edge, occluders: Occluders) -> List<Span> {
-  proved require knows_its_faces(edge, occluders.scene)
-
-  stretches_of(edge, occluders)
-    .filter(stretch => stretch.visibility == :visible)
-    .map(stretch => Span { from: stretch.from, to: stretch.to })
-}
-
-// Returns what's left of the gaps, apart from pieces that are no longer than `slack`.
-fn without(gaps: [Span], closed: Span, slack: Place) -> List<Span> {
-  var rest = List<Span>()
-  for gap in gaps {
-    for (from, to) in [(gap.from, min(gap.to, closed.from)), (max(gap.from, closed.to), gap.to)] {
-      if to - from > slack { rest.push(Span { from, to }) }
-    }
-  }
-
-  rest
+  drawn.into_edges(scene)
 }
 
 // Says whether the mesh drops away on one side of an edge, just beyond a place on it. If it carries
