@@ -18,6 +18,20 @@ pub type Solids {
   pub readonly spare_faces: Set<Int> = Set(),
 }
 
+// Whether a mesh encloses material. Some do so only once their spare faces are set aside.
+type Closure = open | closed | closed_without(Set<Int>)
+
+fn Closure.without(take spare: Set<Int>) -> Closure {
+  if spare.is_empty() { :closed } else { :closed_without(spare) }
+}
+
+fn Closure.spare_faces(take self) -> Set<Int> {
+  match take self {
+    :open | :closed => Set()
+    :closed_without(spare) => spare
+  }
+}
+
 // Only looks at the meshes that the plane meets, since it makes no difference to the others. The
 // scene is of `meshes` and `view`.
 pub fn Solids.new(scene: Scene, blade: Blade, meshes: [Mesh], view: View) -> Solids {
@@ -29,19 +43,20 @@ pub fn Solids.new(scene: Scene, blade: Blade, meshes: [Mesh], view: View) -> Sol
   sides = sides_among(scene, scene.points.map(point => met.has(point.mesh)))
   for own in sides.chunks_by(side => scene.points[side.low].mesh) {
     mesh = scene.points[own[0].low].mesh
-    var spare = spare_faces_of(own, scene)
-    if scene.has_tolerance() and spare?.is_empty() != true and not has_plain_border(own, scene) {
+    var closure = closure_of(own, scene)
+    if scene.has_tolerance() and closure is not :closed and not has_plain_border(own, scene) {
       // Rounding can give a flat two-sided sheet some thickness, but it's still only a sheet.
       if are_flat.is_empty() {
         are_flat = find_flat(scene, scene.faces.map(face => scene.mesh_of(face)), meshes.size)
       }
 
       if not are_flat[mesh] {
-        spare = spare_faces_as_given(own, scene, meshes[mesh], view, spare)
+        closure = closure_as_given(own, scene, meshes[mesh], view, closure)
       }
     }
 
-    solids.spare_faces.add_all(spare else continue)
+    if closure is :open { continue }
+    solids.spare_faces.add_all(closure.spare_faces())
     solids.meshes.add(mesh)
   }
 
@@ -57,52 +72,51 @@ fn has_plain_border(sides: [Side], scene: Scene) -> Bool {
     .any(meeting => meeting is [side] and not scene.faces[side.face].is_sliver())
 }
 
-// Takes the sides of one mesh, and returns none if it's open. `blurred` is the answer that allows
-// for the tolerance.
-fn spare_faces_as_given(
+// Takes the sides of one mesh. `blurred` is the answer that allows for the tolerance.
+fn closure_as_given(
   sides: [Side],
   scene: Scene,
   mesh: Mesh,
   view: View,
-  take blurred: Set<Int>?,
-) -> Set<Int>? {
+  take blurred: Closure,
+) -> Closure {
   given = Scene([mesh], view, scene.rounding.ldexp(scene.exponent))
   given_sides = sides_among(given, List.filled(given.points.size, true))
-  if spare_faces_of(given_sides, given) is some(spare) {
-    triangles = Set.of(spare.map(face => given.faces[face].triangle))
-    faces =
+  exact = closure_of(given_sides, given)
+  if exact is not :open {
+    triangles = Set.of(exact.spare_faces().map(face => given.faces[face].triangle))
+    spare =
       Set.of(sides.map(side => side.face).filter(at => triangles.has(scene.faces[at].triangle)))
-    if pair_off(sides.filter(side => not faces.has(side.face))) { return faces }
+    if pair_off(sides.filter(side => not spare.has(side.face))) { return Closure.without(spare) }
   }
+
+  if blurred is not :open { return blurred }
 
   // It may have both a thin part, and a crack that takes the tolerance to close.
   is_two_sided = given_sides
     .chunks_by(side => side.edge())
     .any(meeting => meeting.size > 1 and were_stacked(meeting, given))
-  blurred else if pair_off(sides) and not is_two_sided { Set<Int>() } else { none }
+  if pair_off(sides) and not is_two_sided { :closed } else { :open }
 }
 
-// Takes the sides of one mesh, and returns none if it's open.
-fn spare_faces_of(sides: [Side], scene: Scene) -> Set<Int>? {
+// Takes the sides of one mesh.
+fn closure_of(sides: [Side], scene: Scene) -> Closure {
   repeats = repeated_faces(sides, scene)
   if repeats.is_empty() {
-    return if is_closed(sides, scene) {
-      some(repeats)
-    } else {
-      closed_without(repeats, sides, scene)
-    }
+    return if is_closed(sides, scene) { :closed } else { closure_of_rest(Set(), sides, scene) }
   }
 
   // A repeat may be a slip, or it may be the wall between two shells that touch.
-  closed_without(repeats, sides, scene) else closed_without(Set(), sides, scene)
+  as_slips = closure_of_rest(repeats, sides, scene)
+  if as_slips is :open { closure_of_rest(Set(), sides, scene) } else { as_slips }
 }
 
-// Returns these faces and any stray slivers, if the rest of their mesh is closed.
-fn closed_without(faces: Set<Int>, sides: [Side], scene: Scene) -> Set<Int>? {
-  var rest = sides.filter(side => not faces.has(side.face))
+// The same, once these repeats and any stray slivers are set aside.
+fn closure_of_rest(repeats: Set<Int>, sides: [Side], scene: Scene) -> Closure {
+  var rest = sides.filter(side => not repeats.has(side.face))
   strays = stray_slivers(rest, scene)
   rest.retain(side => not strays.has(side.face))
-  if is_closed(rest, scene) { faces.union(strays) } else { none }
+  if is_closed(rest, scene) { Closure.without(repeats.union(strays)) } else { :open }
 }
 
 fn is_closed(sides: [Side], scene: Scene) -> Bool {

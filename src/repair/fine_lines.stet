@@ -28,10 +28,12 @@ const sure_reach = 200.0
 
 // The lines of each round can stand for those of the next. The folds that the caller gave make one
 // clean line, and those that joining vertices has made can fill its gaps.
-table round_of(shape: Shape) -> Int {
-  :border(_) or :rim(_) => 0
-  :given_fold           => 1
-  :joined_fold          => 2
+type Round = borders_and_rims | given_folds | joined_folds
+
+table round_of(shape: Shape) -> Round {
+  :border(_) or :rim(_) => :borders_and_rims
+  :given_fold           => :given_folds
+  :joined_fold          => :joined_folds
 }
 
 // `edges` are from `mend_outlines`. The scene is of `meshes` and `view`, and `crease_angle` is in
@@ -66,16 +68,14 @@ pub fn with_fine_lines(
   }
 
   var drawn = Drawn(edges, cut_outlines, scene), walker = Walker()
-  for round in 0..3 {
+  for round in Round.all {
     invariant every edge in drawn.added {
       any hint in hints { hint.edge == edge }
     }
 
-    // A rim that's drawn in dashes would pass for a hidden line, however short its gaps are.
     lost = lost_runs(
       hints.filter(hint => round_of(hint.shape) == round),
-      edge => (round == 0 and (edge_counts[edge.from] == 1 or edge_counts[edge.to] == 1))
-        or not has_stand_in(edge, round > 0, drawn, scene),
+      hint => lacks_line(hint, drawn, edge_counts, scene),
       hint => is_real(hint, edit walker, occluders, crease_angle),
     )
 
@@ -87,7 +87,7 @@ pub fn with_fine_lines(
 
 // Returns each run of edges that pass a test, if it's lost at any point. All of such a run is
 // drawn, so that it has no gap where it crosses another line.
-fn lost_runs(hints: [Hint], is_lost: fn(Edge) -> Bool, passes: fn(Hint) -> Bool) -> List<Edge> {
+fn lost_runs(hints: [Hint], is_lost: fn(Hint) -> Bool, passes: fn(Hint) -> Bool) -> List<Edge> {
   claim every edge in result {
     any hint in hints { hint.edge == edge }
   }
@@ -99,7 +99,7 @@ fn lost_runs(hints: [Hint], is_lost: fn(Edge) -> Bool, passes: fn(Hint) -> Bool)
 
   var lost = List<Edge>(), is_tried = List.filled(hints.size, false)
   for first, hint in hints {
-    if is_tried[first] or not is_lost(hint.edge) { continue }
+    if is_tried[first] or not is_lost(hint) { continue }
     var waiting: List<Int> = [first]
     while waiting.pop() is some(number) {
       if replace(edit is_tried[number], true) or not passes(hints[number]) { continue }
@@ -112,14 +112,27 @@ fn lost_runs(hints: [Hint], is_lost: fn(Edge) -> Bool, passes: fn(Hint) -> Bool)
   lost
 }
 
-// Says whether there's a line of its mesh near an edge all the way along. A fold wanders in depth,
-// so for that only the page counts.
-fn has_stand_in(edge: Edge, is_fold: Bool, drawn: Drawn, scene: Scene) -> Bool {
+// `edge_counts` says how many drawn edges end at each of the scene's points.
+fn lacks_line(hint: Hint, drawn: Drawn, edge_counts: [Int], scene: Scene) -> Bool {
+  edge = hint.edge
+  match hint.shape {
+    // A rim that's drawn in dashes would pass for a hidden line, however short its gaps are. So a
+    // line is always carried on from a loose end.
+    :border(_) | :rim(_) => [edge.from, edge.to].any(end => edge_counts[end] == 1)
+      or not has_stand_in(edge, drawn, scene, is_on_page: false)
+
+    // A fold wanders in depth, so only the page counts.
+    :given_fold | :joined_fold => not has_stand_in(edge, drawn, scene, is_on_page: true)
+  }
+}
+
+// Says whether there's a line of its mesh near an edge all the way along, in space or on the page.
+fn has_stand_in(edge: Edge, drawn: Drawn, scene: Scene, is_on_page: Bool) -> Bool {
   (start, end) = scene.kept_ends(edge.from, edge.to)
   (reach, mesh) = (stand_in_tolerances * scene.tolerance, scene.points[edge.from].mesh)
   steps = ((end - start).length() / reach).ceil().to_int_clamped(1, most_steps)
   points = List.filled_by(steps + 1, step => start.mix(end, F64(step) / F64(steps)))
-  points.all(point => drawn.has_line_near(mesh, point, reach, is_fold, scene))
+  points.all(point => drawn.has_line_near(mesh, point, reach, is_on_page, scene))
 }
 
 fn is_real(hint: Hint, edit walker: Walker, occluders: Occluders, crease_angle: F64) -> Bool {
