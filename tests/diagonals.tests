@@ -3,21 +3,36 @@
 import hiddenline { Mesh }
 import random
 import vectors { vec3 }
-import ../demo/solids { box, sphere }
+import ../demo/solids { moved, sphere }
+import ./helpers/chance { random_turn }
 import ./helpers/checks { checked_drawing }
 import ./helpers/measures { parts_by_edge }
+import ./helpers/shapes { cube }
 
 const tolerance = 0.001
 
-test "a flat lid has no diagonal, though the rim that it's joined to is warped" {
-  var tin = box(vec3(0.0, 0.0, 0.0), vec3(1.0, 1.0, 1.0))
+// A cube whose walls have a warped top. Its flat lid has vertices 8 to 11.
+fn warped_tin() -> Mesh {
+  var tin = cube
   tin.triangles.retain(corners => corners.any(corner => corner < 4))
   tin.vertices.append(copy tin.vertices[4..])
   tin.triangles.extend([[8, 9, 11], [8, 11, 10]])
   for at, way in [1.0, -1.0, -1.0, 1.0] { tin.vertices[4 + at].z += 0.9 * tolerance * way }
+  tin
+}
 
-  edges = parts_by_edge(checked_drawing([tin], vec3(1.0, 2.0, -3.0), 0.0, tolerance))
+test "a flat lid has no diagonal, though the rim that it's joined to is warped" {
+  edges = parts_by_edge(checked_drawing([warped_tin()], vec3(1.0, 2.0, -3.0), 0.0, tolerance))
   expect edges.size == 12 and not edges.has((0, 8, 11))
+}
+
+test "nor has it a patch line, even where it's coarsely rounded far from the origin" (seed: u64) {
+  var rng = random.new(seed)
+  turn = random_turn(edit rng)
+  tin = Mesh { ..warped_tin(), patches: List.filled_by(12, at => at) }
+  far = moved(tin, point => turn.rotate(point) + 1e8)
+  lines = checked_drawing([far], turn.rotate(vec3(1.0, 2.0, -3.0)), 30.0, tolerance)
+  expect not parts_by_edge(lines).has((0, 8, 11))
 }
 
 // Each quad has four vertices of its own, and is moved as a whole, so it stays flat.

@@ -3,7 +3,7 @@
 import hiddenline { Mesh, Polyline, Section, View, Visibility, draw, draw_section }
 import random { Rng }
 import vectors { vec3 }
-import ../demo/solids { box, moved }
+import ../demo/solids { box, cylinder, moved }
 import ./helpers/chance { random_point, random_turn }
 import ./helpers/checks { checked_drawing }
 import ./helpers/measures { length, listed, parts_by_edge }
@@ -16,6 +16,18 @@ test "a bar's short edge is hidden right behind its long one" {
   offset = site * each(0.0, 1.0)
   lines = checked_drawing([moved(bar, p => offset + slanted(p))], vec3(-1.0, 1.0, 0.0))
   expect listed(lines, 0, :hidden) == "0-4 2-6 4-5 4-6 6-7"
+}
+
+// Each facet bends from the next by less than rounding could explain.
+test "a fine cylinder that's very far from the origin has a silhouette down each side" {
+  set_time_limit(120s)
+  (center, view) = (vec3(1e8, 0.0, 0.0), View(vec3(1.0, 2.0, -1.0)))
+  mesh = moved(cylinder(1.0, 0.0, 2.0, 12_000), p => p + center)
+  uprights = parts_by_edge(draw([mesh], view, 30.0))
+    .keys()
+    .filter(((_, a, b)) => mesh.vertices[a].z != mesh.vertices[b].z)
+    .map(((_, a, _)) => view.project(mesh.vertices[a] - center).x)
+  expect [-1.0, 1.0].all(side => uprights.any(x => x.is_near(side, 0.001)))
 }
 
 // Fills some cells of a grid with boxes, which may have lost some of their sides. A cell is

@@ -66,6 +66,9 @@ fn Side.lean(self, scene: Scene) -> F64 {
 
 // Says whether the faces along an edge lay flat in one plane, as the caller gave them. Joining
 // their corners to others may have bent them since.
+//
+// This takes away any line, even a silhouette, so it allows for no more than `least_tilt`. If it
+// allowed for all of the rounding, a fine curve that's far from the origin would lose its outline.
 pub fn were_flat(meeting: [Side], scene: Scene) -> Bool {
   first = meeting[0].given_plane(scene)
   meeting[1..].all(side => side.given_plane(scene).may_be_parallel(first))
@@ -74,6 +77,9 @@ pub fn were_flat(meeting: [Side], scene: Scene) -> Bool {
 
 // Says whether two faces along an edge had no bend between them as the caller gave them, or none
 // that the rounding of F64s couldn't have made.
+//
+// Patch lines ask this in place of `were_flat`. The slightest bend would get one at any crease
+// angle, so all of the rounding has to be allowed for, and no outline depends on the answer.
 pub fn carried_straight_on(a: Side, b: Side, scene: Scene) -> Bool {
   (first, second) = (a.given_plane(scene, most_wobble: 1.0), b.given_plane(scene, most_wobble: 1.0))
   first.normal.dot(second.normal) < 0.0 and second.may_be_parallel(first)
