@@ -188,14 +188,21 @@ fn Sight.cut(self, corners: [Vec3<F64>; 3]) -> (Spot, Spot)? {
   if @may_have_side_along(corners, offsets) { @with_sides_along(ends, corners) } else { ends }
 }
 
+// A side that's within one rounding of both ends of an edge splays by up to two more for each
+// length of that edge. A distance's largest coordinate may be short of it by a factor of √2, which
+// makes 2√2, and this is that rounded up.
+const most_splay = 3.0
+
 // Rounding can take both ends of a side off the edge's line, by more the farther away they are.
 fn Sight.may_have_side_along(self, corners: [Vec3<F64>; 3], offsets: [F64; 3]) -> Bool {
-  if offsets.count(offset => offset.abs() <= 3.0 * @rounding * scene_diameter) < 2 { return false }
+  if offsets.count(offset => offset.abs() <= most_splay * @rounding * scene_diameter) < 2 {
+    return false
+  }
 
   var near = 0
   for at, offset in offsets {
     distance = (corners[at] - @start).xy().max_abs_component()
-    near += Int(offset.abs() <= 3.0 * @rounding * (@length + distance))
+    near += Int(offset.abs() <= most_splay * @rounding * (@length + distance))
   }
 
   near >= 2 and near > offsets.count(offset => offset == 0.0)

@@ -70,11 +70,13 @@ proof fn drawn_as_often(
   }
 }
 
-// A joint's number says which kind and visibility it's for.
+// A joint's number says which kind and visibility it's for. Each point has one joint for each
+// pair of those.
 spec fn has_own_joints(piece: Piece, segment: Segment) -> Bool {
   every end in [piece.start, piece.end] {
     if end is some(joint) {
-      joint.floor_mod(12) == 2 * Int(segment.stroke.kind) + Int(segment.stretch.visibility)
+      joint.floor_mod(Kind.all.size * Visibility.all.size)
+        == Visibility.all.size * Int(segment.stroke.kind) + Int(segment.stretch.visibility)
     }
   }
 }

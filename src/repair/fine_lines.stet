@@ -149,10 +149,15 @@ fn is_real(hint: Hint, edit walker: Walker, occluders: Occluders, crease_angle: 
   }
 }
 
+// The surface is looked for within this many tolerances of a point that's twice as far past an
+// edge. That keeps clear of the edge's own side, which joining vertices can make ragged by one
+// tolerance. The other half is a margin that has no derivation, so take it as found by trial.
+const probe_tolerances = 1.5
+
 // Says whether there's a wide surface on one side of an edge, and none across a mere crack.
 fn is_open(edge: Edge, along: Vec3<F64>, edit walker: Walker, occluders: Occluders) -> Bool {
   Occluders { scene, tree, .. } = occluders
-  (reach, near) = (least_reach * scene.tolerance, 1.5 * scene.tolerance)
+  (reach, near) = (least_reach * scene.tolerance, probe_tolerances * scene.tolerance)
   arms = walker.arms(edge, along, reach, scene, _ => true)
   inward = arms.first()?.point_at(reach) else return false
   middle = scene.points[edge.from].position.mix(scene.points[edge.to].position, 0.5)
@@ -163,24 +168,39 @@ fn is_open(edge: Edge, along: Vec3<F64>, edit walker: Walker, occluders: Occlude
   })
 }
 
+// A walk measures a bend twice: at its full reach, and at `near_share` of that. A rim bends as much
+// both times, but a smooth curve's bend shrinks with the distance, to that same share. So
+// `least_share_of_far` has to lie between `near_share` and 1.
+//
+// Only that order has a reason. Take the values, and the next, as found by trial on the rounded
+// parts of tests/fine_features.tests.
+const near_share = 3.0 / 8.0
+const least_share_of_far = 0.55
+
+// Rounding tilts the faces at an edge, so their bend may differ from a walk's by this factor. A
+// walk that's farther off than that has found a rim that's elsewhere, or none.
+const most_mismatch = 2.0
+
 // Says whether a walk across an edge has the bend that its faces seem to.
 fn is_sharp(edge: Edge, bend: Bend, edit walker: Walker, scene: Scene, crease_angle: F64) -> Bool {
   // Where the faces bend too little, the walk goes farther, and gets no benefit of the doubt.
   is_blunt = bend.angle + slight_angle < crease_angle
   least = if is_blunt { 2.0 * least_reach } else { least_reach }
+
+  // Each of two arms may end a tolerance off, which is the wobble. At a reach of 4 tolerances over
+  // the angle, that could explain only half of the bend.
   reach = (4.0 / bend.angle).clamp(least, most_reach) * scene.tolerance
   wobble = 2.0 * scene.tolerance / reach
   arms = walker.arms(edge, bend.along, reach, scene, _ => true)
   first = arms.first() else return false
   arms[1..].any(other => {
     far = bend_between(first, other, reach) else return false
-    near = bend_between(first, other, reach * 3.0 / 8.0) else return false
+    near = bend_between(first, other, reach * near_share) else return false
 
-    // A smooth curve's bend shrinks with the distance, and so does that of a rim that's elsewhere.
-    if not (wobble < far <= 2.0 * bend.angle + wobble
-        and near >= max(0.55 * far, 0.5 * bend.angle)) {
-      return false
-    }
+    is_abrupt = far > wobble and near >= least_share_of_far * far
+    matches_faces =
+      near >= bend.angle / most_mismatch and far <= most_mismatch * bend.angle + wobble
+    if not is_abrupt or not matches_faces { return false }
 
     if min(near, far) >= crease_angle + wobble { return true }
     (if is_blunt { min(near, far) } else { max(near, far) + wobble }) >= crease_angle
@@ -188,7 +208,8 @@ fn is_sharp(edge: Edge, bend: Bend, edit walker: Walker, scene: Scene, crease_an
   })
 }
 
-// Says whether the surface runs so far and straight from an edge that it's plainly no crease.
+// Says whether the surface runs so far and straight from an edge that it's plainly no crease. Its
+// bend has to fall short by twice the wobble at that reach.
 fn is_surely_under(
   edge: Edge,
   along: Vec3<F64>,

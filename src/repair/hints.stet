@@ -96,6 +96,11 @@ fn shows_bend(side: Side, scene: Scene) -> Bool {
   not scene.faces[side.face].is_sliver() and 2.0 * side.plane(scene).wobble <= least_bend
 }
 
+// Rounding can make a rim's faces bend less than it does, so a bend that's short of the crease
+// angle by this factor still gets a hint. The value has no derivation, so take it as found by
+// trial. With 1, tests/fine_features.tests loses rims.
+const most_blunting = 1.5
+
 // Each of these takes the normals of two faces as they leave an edge.
 fn rim_between(a: Vec3<F64>, b: Vec3<F64>, crease_angle: F64) -> (Kind, Shape)? {
   claim result?.0 != :patch_line
@@ -104,8 +109,7 @@ fn rim_between(a: Vec3<F64>, b: Vec3<F64>, crease_angle: F64) -> (Kind, Shape)? 
   if cosine >= 0.0 and along.length() <= least_bend { return none }
   angle = along.length().atan2(cosine)
 
-  // Rounding may have blunted it.
-  if 1.5 * angle < crease_angle { return none }
+  if most_blunting * angle < crease_angle { return none }
   (if lean_alike(a, b, slight_angle) { :silhouette } else { :crease }, :rim(Bend { along, angle }))
 }
 
