@@ -94,6 +94,7 @@ pub fn lines_of(
 
 // The same as `covers_kept_once`, for segments that are yet to be joined.
 spec fn cover_once(segments: [Segment], scene: Scene) -> Bool {
+  opaque
   every segment in segments {
     every x: F64 {
       if 0.0 <= x < 1.0 {
@@ -127,6 +128,7 @@ fn segments_of(edges: [Edge], occluders: Occluders, meshes: [Mesh], view: View) 
 
   var segments = List<Segment>()
   for at, edge in edges {
+    invariant cover_once(segments, scene)
     invariant every past in edges[..at] {
       any segment in segments { segment.stroke.is_along(past, scene) }
     }

@@ -84,8 +84,7 @@ pub fn find_patch_edges(
       edge.kind == :patch_line and parts_patches(edge, scene, meshes)
     }
 
-    (from, to) = meeting[0].edge()
-    patches = meshes[scene.points[from].mesh].patches
+    patches = meshes[scene.points[meeting[0].low].mesh].patches
     if patches.is_empty() { continue }
 
     patch = patches[scene.faces[meeting[0].face].triangle]
