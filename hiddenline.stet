@@ -113,7 +113,7 @@ fn draw_scene(
   meshes: [Mesh],
   view: View,
   crease_degrees: F64,
-  hatches: [Hatch],
+  take hatches: List<Hatch>,
 ) -> List<Polyline> {
   proved require scene.is_from(meshes)
   claim covers_kept_once(result, scene)
@@ -124,6 +124,7 @@ fn draw_scene(
   Picked { edges, patch_edges, surfaces } = pick_edges(scene, meshes, crease_angle)
   occluders = occluders_for(edges, scene, surfaces)
   hatching = hatch_lines(hatches, occluders, view)
+  _ = take hatches  // There may be a million, so they're freed now.
   outlines = cut_outlines(occluders)
 
   mended = mend_outlines(edges, occluders, outlines)

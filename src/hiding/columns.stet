@@ -97,7 +97,7 @@ pub fn Columns.new(nodes: [Node], screens: [Screen]) -> Columns {
 }
 
 // Returns false only if nothing in node number `at` can cover any of this part of an edge.
-pub fn Columns.may_cover(self, at: Int, sight: Sight, part: Span) -> Bool {
+pub inline fn Columns.may_cover(self, at: Int, sight: Sight, part: Span) -> Bool {
   hull = @hulls[at] else return true
   hull.may_cover(sight, part)
 }

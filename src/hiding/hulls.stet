@@ -75,7 +75,7 @@ pub fn Hull.fits_closely(self, corners: [Vec3<F64>; 3]) -> Bool {
 }
 
 // Returns false only if nothing in the hull can cover any of this part of an edge.
-pub fn Hull.may_cover(self, sight: Sight, part: Span) -> Bool {
+pub inline fn Hull.may_cover(self, sight: Sight, part: Span) -> Bool {
   (start, end, margin) = (sight.on_page(part.from), sight.on_page(part.to), sight.margin_on_page())
   var enters = 0.0, leaves = 1.0
   for band in @bands {

@@ -125,7 +125,9 @@ pub fn Tree.of_cut_away(scene: Scene) -> Tree {
 
 // Returns the first leaf, from node number `from` on, that a part of the edge may pass behind. To
 // carry on from there, pass its `next`.
-pub fn Tree.next_leaf(self, from: Size, sight: Sight, part: Span) -> Node? {
+//
+// This and the test of a hull are inline, since calls would add up to 7% to a drawing.
+pub inline fn Tree.next_leaf(self, from: Size, sight: Sight, part: Span) -> Node? {
   claim if result is some(leaf) {
     leaf.next > from and leaf.first <= leaf.end and @screens_before(leaf.next) == leaf.end
   }
