@@ -2,6 +2,7 @@
 
 ## Open questions
 - **Should a crack between fine faces keep its borders from one and a half tolerances up?** These notes used to say so, but the package has always needed four and a half. Two tubes of 1,024 sides and radius 1, end to end in one mesh, have no borders between them at a gap of 0.044 with a tolerance of 0.01. The rule below gives today's number.
+- **Should rule 3 cover a face that's flat only to within the rounding of F64s, and is then bent by joining vertices?** The lid of `warped_tin` in tests/diagonals.tests, turned and moved 1e7 or more times its size from the origin, can get a crease along its diagonal at a crease angle of 0. That wasn't seen at 6e6.
 
 ## Rules that must always hold
 1. The visible and hidden stretches of each drawn edge cover its kept part exactly once, and none of its removed part. With no section, all of it is kept.
@@ -47,20 +48,32 @@
 - Intersecting meshes aren't refused. An edge is hidden from where it enters a face, and no line is drawn where two faces cross.
 - A shadow, a gap between shadows or an uncovered end that's no longer on the page than the tolerance takes the visibility of what's around it.
 
-### In a section
-- An edge's kind is decided on the whole mesh, before it's cut. Whether it's seen end on is decided on its kept part.
-- An edge that lies in the plane goes if all of its faces do. An open border there stays a border if its face stays.
-- An edge that lies along its own mesh's cut outline for only part of its length is drawn whole, as rule 1 asks. That takes two shells that touch without sharing vertices.
-- A groove or a bore that only touches the plane along an edge, with cut face on both sides, has no cut outline there, and the hatching runs across it. The edge is drawn as usual if its faces stay.
-- Shells of one solid that touch face to face are each outlined where the plane crosses them. If they touch in the plane, their overlap is a cut face. If they intersect, their overlap counts as a cavity.
+### With patch numbers
+- An edge between two patches that isn't flat has a line at any crease angle. A patch line is hidden, joined and trimmed like any other.
+- A triangle without area is in no patch, so the faces on each side of it are compared. With a tolerance, that goes for any triangle that's no wider than it.
+- Of faces that lie on top of each other along an edge, the first in the list gives the patch.
+
+### Which meshes are solids
+- Boxes of one mesh that share an edge or a face are a solid, and a box with a single wall across its inside isn't. If counting each repeated triangle once gives every edge an even number of faces, that's how they're counted.
+- A triangle without area counts toward the faces at an edge, unless it fills no seam and each of its sides is over four tolerances long.
 - A mesh that fits between planes two tolerances apart, and looks like a two-sided sheet, is open even if it's a solid with no tolerance.
 - A mesh whose cracks take the tolerance to close is a solid too, unless it has a two-sided border with no tolerance. If its wall is also thinner than the tolerance all over, the two sides count as repeats, so its cavity is hatched.
-- A triangle without area counts toward the faces at an edge, unless it fills no seam and each of its sides is over four tolerances long.
+
+### In a section
+- A vertex within the tolerance of the plane is on it. A solid's face in the plane stays, unhatched, if its material is on the kept side, and otherwise goes. An open mesh's stays.
+- A trimmed edge's sources have fractions of the whole edge.
+- The cut outline is drawn at any crease angle, unless it's seen end on, and may be visible or hidden. Only it has `triangles`.
+- An edge's kind is decided on the whole mesh, before it's cut. Whether it's seen end on is decided on its kept part.
+- An edge that lies in the plane goes if all of its faces do. An open border there stays a border if its face stays.
+- An edge that lies along its own mesh's cut outline is drawn only as that. One that does so for only part of its length is drawn whole, as rule 1 asks. That takes two shells that touch without sharing vertices.
+- A groove or a bore that only touches the plane along an edge, with cut face on both sides, has no cut outline there, and the hatching runs across it. The edge is drawn as usual if its faces stay.
+- Shells of one solid that touch face to face are each outlined where the plane crosses them. If they touch in the plane, their overlap is a cut face. If they intersect, their overlap counts as a cavity.
 - On a curve that's finer than the tolerance, the outline is made whole for what the section shows, so it may follow edges that the plain drawing doesn't. The cut outline can stand for it.
 - From the removed side, only a mesh that's left whole can hide the cut outline or the hatching, unless the plane is within about half a degree of edge on.
 - Points of one mesh's cut outline that are within the tolerance of each other are joined, as vertices are.
+- Hatch lines lie at whole multiples of the spacing from the page's origin. There are none along the outline, or on a cut face that's seen edge on.
 - A corner of the outline that's within the tolerance of a hatch line is on it, so the line may end that far to the side of the outline.
 - A hatch line carries on past a corner of the outline that it touches from inside. A piece that's no longer than the tolerance is left out.
 - The million hatch lines are counted before anything hides them. A cut face that's seen edge on adds nothing to the count, and one that faces away does.
-- A mesh that's left whole may be given a hatch angle, which is checked and not used.
+- A mesh that's left whole is drawn, and hides things, on both sides of the plane. It may be given a hatch angle, which is checked and not used.
 - The scene's size, which sets the least tolerance, includes what's removed.
