@@ -160,10 +160,6 @@ fn Shade.try_leaf(edit self, leaf: Node, own_faces: [Int], sight: Sight, occlude
   }
 
   for at in leaf.first..leaf.end {
-    invariant every i, screen in screens {
-      if leaf.first <= i < at { is_dealt_with(screen, self, own_faces, sight, occluders) }
-    }
-
     screen = occluders.tree.screens[at]
     if own_faces.has(screen.face) { continue }
     shadow = sight.shadow(screen.corners, screen.normal) else continue

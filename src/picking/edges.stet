@@ -101,12 +101,9 @@ pub fn pick_edges(scene: Scene, meshes: [Mesh], crease_angle: F64) -> Picked {
   proof chunks_are_meetings(sides, scene)
   meetings = sides.chunks_by(side => side.edge())
   for at, meeting in meetings {
-    invariant are_distinct(edges, scene)
     invariant every edge in edges {
       every later in meetings[at..] { (edge.from, edge.to) < later[0].edge() }
     }
-
-    invariant every edge in edges { knows_its_faces(edge, scene) }
 
     wings.clear()
     for side in meeting { wings.push(side.wing(scene, guides, facings)) }

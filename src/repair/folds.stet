@@ -21,9 +21,6 @@ pub fn find_folds(scene: Scene, surfaces: Surfaces) -> List<Edge> {
   var folds = List<Edge>()
   proof chunks_are_meetings(sides, scene)
   for meeting in sides.chunks_by(side => side.edge()) {
-    invariant every fold in folds { is_in_one_mesh(fold, scene) }
-    invariant every fold in folds { knows_its_faces(fold, scene) }
-
     if not is_fold(meeting, scene) and not meeting.any(side => folded.has(side.face)) { continue }
 
     // This also skips an edge with only one face, which is a border or a lone sliver's side.

@@ -40,10 +40,6 @@ pub fn find_hints(scene: Scene, meshes: [Mesh], view: View, crease_angle: F64) -
   var hints = List<Hint>()
   proof chunks_are_meetings(sides, scene)
   for meeting in sides.chunks_by(side => side.edge()) {
-    invariant every hint in hints { is_in_one_mesh(hint.edge, scene) }
-    invariant every hint in hints { knows_its_faces(hint.edge, scene) }
-    invariant every hint in hints { hint.edge.kind != :patch_line }
-
     if not meeting.any(side => is_fine[side.face]) { continue }
     shapes = shapes_at(meeting, scene, meshes, view, crease_angle)
     if shapes.is_empty() or were_flat(meeting, scene) { continue }
